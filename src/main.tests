@@ -1,0 +1,31 @@
+// These tests run the real main on a simulated machine.
+import server/scenarios { CommandResult, run_command, write_file }
+
+// Runs a scene in which the folder docs has these files, each holding its own first path.
+fn with_files(paths: [Str], scene: fn()) {
+  scenarios.run(main, autostart: false, () => {
+    for path in paths { write_file("docs/{path}", path) }
+    scene()
+  })
+}
+
+fn refused(problem: Str) -> CommandResult {
+  CommandResult {
+    exit_code: 1,
+    stderr: "regroup: {problem}\nregroup: refused, so nothing was moved\n",
+  }
+}
+
+test "a table that sends two files to one path is refused" with scenarios {
+  with_files(["a", "b"], () => {
+    expect run_command("plan docs -", input: "a\tc\nb\tc\n")
+      == refused(`row 2: row 1 also sends a file to "c"`)
+  })
+}
+
+test "a table that can't be read is an error" with scenarios {
+  with_files(["a"], () => {
+    expect run_command("plan docs absent")
+      == CommandResult { exit_code: 2, stderr: "regroup: \"absent\": no such file or folder\n" }
+  })
+}
