@@ -1,6 +1,9 @@
 import cli
 import io
+import ./layout { Layout }
 import ./rows { Refusal }
+import ./survey
+import ./tree { Tree }
 
 // Moves files to the paths that a table gives, by moving whole folders where that saves operations.
 data Regroup { command: Command }
@@ -20,9 +23,20 @@ fn read_table(file: cli.FileOrDash, options: TableOptions) -> List<rows.Row> {
   rows.parse(input, if options.null { :nulls } else { :lines })
 }
 
+fn lay_out(top: io.Folder, table_rows: [rows.Row]) -> Layout {
+  var paths = Tree.new()
+  wanted = layout.requests(edit paths, table_rows)
+  found = survey.along_paths(top, edit paths)
+  Layout.of_requests(paths, found, wanted)
+}
+
 fn run(command: Command) {
   match command {
-    :plan(_, moves, options) => Console.print("{read_table(moves, options).size} rows")
+    :plan(root, moves, options) => {
+      table_rows = read_table(moves, options)
+      _ = lay_out(io.Folder.open_to_read(root.path()), table_rows)
+      Console.print("{table_rows.size} rows")
+    }
   }
 }
 

@@ -1,5 +1,5 @@
 // These tests run the real main on a simulated machine.
-import server/scenarios { CommandResult, run_command, write_file }
+import server/scenarios { CommandResult, main_host, run_command, write_file }
 
 // Runs a scene in which the folder docs has these files, each holding its own first path.
 fn with_files(paths: [Str], scene: fn()) {
@@ -27,5 +27,30 @@ test "a table that can't be read is an error" with scenarios {
   with_files(["a"], () => {
     expect run_command("plan docs absent")
       == CommandResult { exit_code: 2, stderr: "regroup: \"absent\": no such file or folder\n" }
+  })
+}
+
+test "a row has to name a file" with scenarios {
+  with_files(["a/x"], () => {
+    expect run_command("plan docs -", input: "b/x\tc\n") == refused(`row 1: "b/x" doesn't exist`)
+    expect run_command("plan docs -", input: "a\tc\n")
+      == refused(`row 1: "a" is a folder, not a file`)
+  })
+}
+
+test "a file can't replace a folder that no row leads into" with scenarios {
+  with_files(["a", "b/x"], () => {
+    expect run_command("plan docs -", input: "a\tb\n")
+      == refused(`"b" is taken by something that isn't being moved`)
+  })
+}
+
+test "a row can't lead to another file system" with scenarios {
+  with_files(["a", "usb/x"], () => {
+    main_host().edit_disk(disk => disk.mount("docs/usb"))
+    for row in ["a\tusb/new/a", "usb/x\tx"] {
+      expect run_command("plan docs -", input: row)
+        == refused(`row 1: "usb" is another file system`)
+    }
   })
 }
