@@ -39,6 +39,11 @@ pub fn Layout.before(self, place: Place) -> Shape { @spots[place].before.shape()
 
 pub fn Layout.after(self, place: Place) -> Shape { @spots[place].after }
 
+// Whether there's a folder at `place` both now and in the end.
+pub fn Layout.keeps_folder(self, place: Place) -> Bool {
+  @before(place) is :folder and @after(place) is :folder
+}
+
 // Where the item that's now at `place` has to end. Returns none if there's no item there.
 pub fn Layout.destination(self, place: Place) -> Place? { @spots[place].destination }
 

@@ -1,6 +1,9 @@
 import cli
 import io
 import ./layout { Layout }
+import ./operations
+import ./pairing { Pairing }
+import ./schedule
 import ./rows { Refusal }
 import ./survey
 import ./tree { Tree }
@@ -9,7 +12,8 @@ import ./tree { Tree }
 data Regroup { command: Command }
 
 type Command =
-  | plan(root: cli.File, moves: cli.FileOrDash, TableOptions)  // check the table, and move nothing
+  // list the operations, and move nothing
+  | plan(root: cli.File, moves: cli.FileOrDash, TableOptions)
 
 data TableOptions {
   null: Bool,  // each path in the table ends in a NUL, in place of tabs and line breaks
@@ -34,8 +38,11 @@ fn run(command: Command) {
   match command {
     :plan(root, moves, options) => {
       table_rows = read_table(moves, options)
-      _ = lay_out(io.Folder.open_to_read(root.path()), table_rows)
-      Console.print("{table_rows.size} rows")
+      laid_out = lay_out(io.Folder.open_to_read(root.path()), table_rows)
+      singly = Pairing.in_place(laid_out)
+      for operation in operations.spell_out(laid_out, singly, schedule.order(laid_out, singly)) {
+        Console.print(operation.describe())
+      }
     }
   }
 }

@@ -36,6 +36,8 @@ pub fn Tree.name(self, place: Place) -> Name { @nodes[place].name }
 
 pub fn Tree.spelling(self, name: Name) -> Str { @spellings[name] }
 
+pub fn Tree.has_name(self, spelling: Str) -> Bool { @names.has(spelling) }
+
 pub fn Tree.has_children(self, place: Place) -> Bool { @nodes[place].has_children }
 
 pub fn Tree.child(self, parent: Place, name: Name) -> Place? { @children.get((parent, name)) }

@@ -1,0 +1,96 @@
+// Turns steps into calls to the system, with the paths that entries have at the time of each.
+import ./layout { Layout }
+import ./pairing { Pairing }
+import ./quoting { quoted }
+import ./schedule { Entry, Step }
+import ./tree { Place, root }
+
+pub type Operation =
+  | make_folder(path: Text)
+  | move_item(from: Text, to: Text)
+  | move_folder(from: Text, to: Text)
+  | park(from: Text, to: Text)
+  | remove_folder(path: Text)
+
+pub const parking_prefix = ".regroup-parked-"
+
+pub fn Operation.describe(self) -> Text {
+  match self {
+    :make_folder(path) => "make folder {quoted(path)}"
+    :move_item(from, to) => "move {quoted(from)} to {quoted(to)}"
+    :move_folder(from, to) => "move folder {quoted(from)} to {quoted(to)}"
+    :park(from, to) => "park {quoted(from)} as {quoted(to)}"
+    :remove_folder(path) => "remove folder {quoted(path)}"
+  }
+}
+
+pub fn spell_out(layout: Layout, pairing: Pairing, steps: [Step]) -> List<Operation> {
+  var tracker = Tracker { layout, pairing, has_moved: layout.tree.side_table(false) }
+  steps.map(step => tracker.take_step(step))
+}
+
+type Tracker {
+  layout: read Layout,
+  pairing: read Pairing,
+  has_moved: SideTable<Place, Bool>,
+  parked_names: Map<Place, Text> = Map(),
+  names_tried: Int = 0,
+}
+
+fn Tracker.take_step(edit self, step: Step) -> Operation {
+  match step {
+    :make(place) => :make_folder(@path(:made(place)))
+    :remove(place) => :remove_folder(@path(:found(place)))
+    :park(place) => {
+      from = @path(:found(place))
+      name = @unused_name()
+      @parked_names[place] = name
+      :park(from, @path(:found(place)))
+    }
+    :move(place) => {
+      from = @path(:found(place))
+      @has_moved[place] = true
+      to = @path(:found(place))
+      if @layout.before(place) is :folder { :move_folder(from, to) } else { :move_item(from, to) }
+    }
+  }
+}
+
+fn Tracker.unused_name(edit self) -> Text {
+  loop {
+    @names_tried += 1
+    name = "{parking_prefix}{@names_tried}"
+    if not @layout.tree.has_name(name) { return name }
+  }
+}
+
+fn Tracker.path(self, entry: Entry) -> Text {
+  var parts = List<Str>(), at = entry
+  while at != :found(root) {
+    (holder, name) = @position(at)
+    parts.push(name)
+    at = holder
+  }
+
+  parts.reverse()
+  parts.join("/")
+}
+
+// The folder that holds the entry now, and its name there.
+fn Tracker.position(self, entry: Entry) -> (Entry, Str) {
+  target = match entry {
+    :made(place) => place
+    :found(place) if @has_moved[place] => {
+      @pairing.destination(@layout, place) else panic("a folder with no partner was moved")
+    }
+    :found(place) => {
+      name: Str = @parked_names.get(place) else @layout.tree.spelling(@layout.tree.name(place))
+      return (:found(@layout.tree.parent(place)), name)
+    }
+  }
+
+  (
+    schedule.final_holder(@layout, @pairing, target),
+    @layout.tree.spelling(@layout.tree.name(target)),
+  )
+}
