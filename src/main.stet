@@ -1,9 +1,7 @@
 import cli
 import io
 import ./layout { Layout }
-import ./operations
-import ./pairing { Pairing }
-import ./schedule
+import ./plan { Plan }
 import ./rows { Refusal }
 import ./survey
 import ./tree { Tree }
@@ -38,11 +36,9 @@ fn run(command: Command) {
   match command {
     :plan(root, moves, options) => {
       table_rows = read_table(moves, options)
-      laid_out = lay_out(io.Folder.open_to_read(root.path()), table_rows)
-      singly = Pairing.in_place(laid_out)
-      for operation in operations.spell_out(laid_out, singly, schedule.order(laid_out, singly)) {
-        Console.print(operation.describe())
-      }
+      planned = Plan.new(lay_out(io.Folder.open_to_read(root.path()), table_rows))
+      for operation in planned.operations { Console.print(operation.describe()) }
+      Console.print(planned.report())
     }
   }
 }

@@ -54,3 +54,23 @@ test "a row can't lead to another file system" with scenarios {
     }
   })
 }
+
+test "plan lists the operations, and counts them" with scenarios {
+  with_files(["a", "b"], () => {
+    expect run_command("plan docs -", input: "a\tb\nb\tnew/c\n").stdout == """
+      make folder "new"
+      move "b" to "new/c"
+      move "a" to "b"
+      files with a new path: 2
+      operations: 3
+        folders moved whole: 0
+        single moves: 2
+        temporary names: 0
+        folders made: 1
+        folders removed: 0
+      operations if moved singly: 3
+      operations saved: 0
+
+      """
+  })
+}
