@@ -1,6 +1,7 @@
 import cli
 import io
 import ./layout { Layout }
+import ./mover { Stopped }
 import ./plan { Plan }
 import ./rows { Refusal }
 import ./survey
@@ -12,6 +13,7 @@ data Regroup { command: Command }
 type Command =
   // list the operations, and move nothing
   | plan(root: cli.File, moves: cli.FileOrDash, TableOptions)
+  | apply(root: cli.File, moves: cli.FileOrDash, TableOptions)  // move the files
 
 data TableOptions {
   null: Bool,  // each path in the table ends in a NUL, in place of tabs and line breaks
@@ -32,14 +34,27 @@ fn lay_out(top: io.Folder, table_rows: [rows.Row]) -> Layout {
   Layout.of_requests(paths, found, wanted)
 }
 
+fn show_plan(root: Path, table_rows: [rows.Row]) {
+  top = io.Folder.open_to_read(root)
+  _lock = top.lock(wait: 0s, shared: true)
+  planned = Plan.new(lay_out(top, table_rows))
+  for operation in planned.operations { Console.print(operation.describe()) }
+  Console.print(planned.report())
+}
+
+fn apply(root: Path, table_rows: [rows.Row]) {
+  top = io.Folder.open_to_edit(root)
+  _lock = top.lock(wait: 0s)
+  laid_out = lay_out(top, table_rows)
+  planned = Plan.new(laid_out)
+  mover.carry_out(top, laid_out, planned.operations)
+  Console.print(planned.report())
+}
+
 fn run(command: Command) {
   match command {
-    :plan(root, moves, options) => {
-      table_rows = read_table(moves, options)
-      planned = Plan.new(lay_out(io.Folder.open_to_read(root.path()), table_rows))
-      for operation in planned.operations { Console.print(operation.describe()) }
-      Console.print(planned.report())
-    }
+    :plan(root, moves, options) => show_plan(root.path(), read_table(moves, options))
+    :apply(root, moves, options) => apply(root.path(), read_table(moves, options))
   }
 }
 
@@ -50,6 +65,10 @@ fn main() -> u8 {
       Refusal(refusal) => {
         for problem in refusal.problems { io.print_error("regroup: {problem}") }
         io.report(1, "regroup: refused, so nothing was moved")
+      }
+      Stopped(stopped) => {
+        io.print_error("regroup: couldn't {stopped.doing}: {stopped.cause}")
+        3
       }
       io.Error(error) => io.report(2, "regroup: {error}")
     }

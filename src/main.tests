@@ -1,5 +1,10 @@
 // These tests run the real main on a simulated machine.
-import server/scenarios { CommandResult, main_host, run_command, write_file }
+import file_details
+import random
+import server/scenarios {
+  CommandResult, check_concurrent, main_host, power_loss, run_command, write_file,
+}
+import ./samples
 
 // Runs a scene in which the folder docs has these files, each holding its own first path.
 fn with_files(paths: [Str], scene: fn()) {
@@ -7,6 +12,49 @@ fn with_files(paths: [Str], scene: fn()) {
     for path in paths { write_file("docs/{path}", path) }
     scene()
   })
+}
+
+// The same, for files in the notation of `samples.layout_of`, whose rows go in the file moves.
+fn with_table(files: Str, scene: fn()) {
+  with_files(files.words().map(word => word.cut('>').0), () => {
+    listed = files.words().filter(word => word.has('>'))
+    write_file("moves", listed.join("\n").replace(">", "\t"))
+    scene()
+  })
+}
+
+// All that's in docs: each file with its contents, and each folder with a slash.
+fn on_disk() -> List<Text> {
+  main_host().run_function(() => {
+    read_tree() catch e { panic("{e}") }
+  })
+}
+
+fn read_tree() -> List<Text> {
+  top = io.Folder.open_to_read("docs")
+  top
+    .walk(enter: _ => true)
+    .map(entry => match entry.stat.kind {
+      :folder => "{entry.name}/"
+      :link => "{entry.name} links to {file_details.link_target_in(top, entry.name).utf8_lossy()}"
+      else => "{entry.name}={top.read_text(entry.name)}"
+    })
+    .sorted()
+}
+
+// What `on_disk` should find, by the spec alone, before the table is carried out or after.
+fn expected(files: Str, has_moved: Bool = true) -> List<Text> {
+  var entries = List<Text>()
+  for word in files.words() {
+    (from, to) = word.cut('>')
+    path = if has_moved { to else from } else { from }
+    entries.push("{path}={from}")
+    for at, byte in path.bytes {
+      if byte == '/' { _ = entries.push_unique("{path[..at]}/") }
+    }
+  }
+
+  entries.sorted()
 }
 
 fn refused(problem: Str) -> CommandResult {
@@ -17,9 +65,11 @@ fn refused(problem: Str) -> CommandResult {
 }
 
 test "a table that sends two files to one path is refused" with scenarios {
-  with_files(["a", "b"], () => {
-    expect run_command("plan docs -", input: "a\tc\nb\tc\n")
-      == refused(`row 2: row 1 also sends a file to "c"`)
+  files = "x>y a>c b>c"
+  with_table(files, () => {
+    expect run_command("{each("plan", "apply")} docs moves")
+      == refused(`row 3: row 2 also sends a file to "c"`)
+    expect on_disk() == expected(files, has_moved: false)
   })
 }
 
@@ -72,5 +122,45 @@ test "plan lists the operations, and counts them" with scenarios {
       operations saved: 0
 
       """
+  })
+}
+
+test "each file ends where the table says, or else where it began, for good" (seed: u32)
+    with scenarios {
+  var rng = random.new(seed)
+  files = samples.random_files(edit rng)
+  with_table(files, () => {
+    expect run_command("plan docs moves").exit_code == 0
+    expect on_disk() == expected(files, has_moved: false)
+    expect run_command("apply docs moves").exit_code == 0
+    power_loss()
+    expect on_disk() == expected(files)
+  })
+}
+
+test "a link is moved as a file, and is never followed" with scenarios {
+  with_files(["real/x"], () => {
+    main_host()
+      .run_function(() => file_details.make_symlink("real", "docs/link") catch e { panic("{e}") })
+    expect run_command("apply docs -", input: "link/x\ty")
+      == refused(`row 1: "link/x" doesn't exist`)
+    expect run_command("apply docs -", input: "real/x\tlink/y")
+      == refused(`"link" would have to be both a file and a folder`)
+    expect run_command("apply docs -", input: "link\tother").exit_code == 0
+    expect on_disk() == ["other links to real", "real/", "real/x=real/x"]
+  })
+}
+
+test "a folder that was empty all along stays" with scenarios {
+  with_table("a/1>b/1 a/2>b/2 a/3>b/3", () => {
+    main_host().run_function(() => io.make_folders("docs/a/empty") catch e { panic("{e}") })
+    expect run_command("apply docs moves").exit_code == 0
+    expect on_disk() == ["a/", "a/empty/", "b/", "b/1=a/1", "b/2=a/2", "b/3=a/3"]
+  })
+}
+
+test "two runs at once act as if one ran after the other" with scenarios {
+  with_table("a/1>b/1 b/1>a/1 c>d", () => {
+    check_concurrent("apply docs moves", "{each("plan", "apply")} docs moves", busy: ["it's busy"])
   })
 }

@@ -1,4 +1,5 @@
 // Builds layouts for tests, with no disk.
+import random
 import ./layout { Layout, Survey }
 import ./rows
 import ./tree { Tree, root }
@@ -21,4 +22,42 @@ pub fn layout_of(words: Str) -> Layout {
 
   wanted = layout.requests(edit paths, rows.parse(listing, :lines))
   Layout.of_requests(paths, survey, wanted)
+}
+
+// Makes up files for `layout_of`, in groups that share an old folder and a new one. There are so
+// few names that nesting, rings and files that take the names of folders are all common.
+pub fn random_files(edit rng: random.Rng) -> Text {
+  var old_paths = List<Text>(), new_paths = List<Text>(), words = List<Text>()
+  for _ in 0..1 + rng.below(7) {
+    old_folder = random_folder(edit rng)
+    new_folder = if rng.below(4) == 0 { old_folder } else { random_folder(edit rng) }
+    for _ in 0..1 + rng.below(6) {
+      below = if rng.below(3) == 0 { random_folder(edit rng) } else { "" }
+      name = random_name(edit rng)
+      from = old_folder + below + name
+      to = new_folder + below + if rng.below(5) == 0 { random_name(edit rng) } else { name }
+      if not has_room(old_paths, from) or not has_room(new_paths, to) { continue }
+
+      words.push(if from == to and rng.below(4) != 0 { from } else { "{from}>{to}" })
+      old_paths.push(from)
+      new_paths.push(to)
+    }
+  }
+
+  words.join(" ")
+}
+
+fn random_folder(edit rng: random.Rng) -> Text {
+  var path = ""
+  for _ in 0..[0, 1, 1, 1, 1, 2, 2, 3][rng.below(8)] {
+    path.add("{["a", "b", "c"][rng.below(3)]}/")
+  }
+
+  path
+}
+
+fn random_name(edit rng: random.Rng) -> Text { ["a", "b", "1", "2", "3", "4", "5"][rng.below(7)] }
+
+fn has_room(taken: [Text], path: Str) -> Bool {
+  not taken.any(other => "{other}/".starts_with("{path}/") or path.starts_with("{other}/"))
 }

@@ -1,0 +1,40 @@
+// Carries out operations on the disk.
+import io
+import ./layout { Layout }
+import ./operations { Operation }
+import ./tree { root }
+
+// The run ended early, with files perhaps at neither their old paths nor their new ones.
+pub data Stopped { doing: Text, cause: io.Error }
+
+// When this returns, the changes would survive a power cut.
+pub fn carry_out(top: io.Folder, layout: Layout, planned: [Operation]) {
+  for operation in planned {
+    perform(top, operation) catch cause { fail Stopped { doing: operation.describe(), cause } }
+  }
+
+  sync(top, layout) catch cause { fail Stopped { doing: "sync the folders", cause } }
+}
+
+// None of these calls follows a link, replaces anything or deletes a file, whatever other programs
+// have done since the survey.
+fn perform(top: io.Folder, operation: Operation) {
+  match operation {
+    :make_folder(path) => top.make_folders(path, durable: false)
+    :move_item(from, to) | :move_folder(from, to) | :park(from, to) => {
+      top.rename_new(from, to, durable: false)
+    }
+    :remove_folder(path) => if not top.remove_folder_if_empty(path, durable: false) {
+      fail top.error(path, :not_empty)
+    }
+  }
+}
+
+fn sync(top: io.Folder, layout: Layout) {
+  var folders = List<Text>()
+  for place in root..layout.tree.end() {
+    if layout.after(place) is :folder { folders.push(layout.tree.path(place)) }
+  }
+
+  top.sync_all(folders)
+}
