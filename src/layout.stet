@@ -44,6 +44,11 @@ pub fn Layout.keeps_folder(self, place: Place) -> Bool {
   @before(place) is :folder and @after(place) is :folder
 }
 
+// Whether the old folder at `from` may become the new one at `to`.
+pub fn Layout.may_move(self, from: Place, to: Place) -> Bool {
+  from == to or (from != root and to != root)
+}
+
 // Where the item that's now at `place` has to end. Returns none if there's no item there.
 pub fn Layout.destination(self, place: Place) -> Place? { @spots[place].destination }
 

@@ -1,4 +1,5 @@
 import ./layout { Layout }
+import ./matching
 import ./operations { Operation }
 import ./pairing { Pairing }
 import ./rehearsal
@@ -14,11 +15,18 @@ pub type Plan {
 pub fn Plan.new(layout: Layout) -> Plan {
   claim rehearsal.goes_well(layout, result.operations)
 
-  singly = Pairing.in_place(layout)
-  planned = operations.spell_out(layout, singly, schedule.order(layout, singly))
-  if not rehearsal.goes_well(layout, planned) { panic("the plan failed its rehearsal") }
+  in_place = Pairing.in_place(layout)
+  singly = schedule.order(layout, in_place)
+  matched = matching.propose(layout)
+  together = schedule.order(layout, matched)
+  planned = if together.size < singly.size {
+    operations.spell_out(layout, matched, together)
+  } else {
+    operations.spell_out(layout, in_place, singly)
+  }
 
-  Plan { operations_singly: planned.size, operations: planned, files_moved: files_moved(layout) }
+  if not rehearsal.goes_well(layout, planned) { panic("the plan failed its rehearsal") }
+  Plan { operations: planned, operations_singly: singly.size, files_moved: files_moved(layout) }
 }
 
 fn files_moved(layout: Layout) -> Int {

@@ -42,14 +42,14 @@ type Scheduler {
   found: SideTable<Place, Progress>,
   made: SideTable<Place, Progress>,
   parked: Set<Place> = Set(),
-  to_empty: Map<Place, List<Place>>,  // what may still be in each folder that's to be removed
+  to_empty: Map<Place, List<Place>>,  // what may still be in each folder to remove, last first
   steps: List<Step> = [],
 }
 
 fn Scheduler.new(layout: Layout, pairing: Pairing) -> Scheduler {
   var found = layout.tree.side_table(Progress.done), made = layout.tree.side_table(Progress.done)
   var to_empty = Map<Place, List<Place>>()
-  for place in root..layout.tree.end() {
+  for place in reverse root..layout.tree.end() {
     if layout.after(place) is :folder and pairing.origin(place) is none { made[place] = :due }
     if layout.before(place) is :nothing or pairing.carries(layout, place) { continue }
 

@@ -1,0 +1,59 @@
+import random
+import ./samples { layout_of }
+
+fn listed(files: Str) -> Text {
+  described = Plan.new(layout_of(files)).operations.map(operation => operation.describe())
+  described.join(", ").replace("\"", "").replace(".regroup-parked-", "~")
+}
+
+// Files named `first` up to `end`, which go from one folder to another.
+fn group(from: Str, to: Str, first: Int, end: Int) -> Text {
+  List.filled_by(end - first, i => "{from}/{first + i}>{to}/{first + i} ").join("")
+}
+
+test "a renamed tree takes one operation" {
+  expect listed("a/1>z/1 a/b/1>z/b/1 a/b/c/1>z/b/c/1") == "move folder a to z"
+  expect listed("a/b/c/1>z/b/c/1 a/d/1>z/d/1") == "move folder a to z"
+}
+
+test "a table that changes nothing takes none" { expect listed("a/1>a/1 b") == "" }
+
+test "a folder follows most of its files" {
+  expect listed(group("a", "b", 0, 3) + "a/9>c/9 c/8") == "move a/9 to c/9, move folder a to b"
+  expect listed("a/1>b/1 a/2 a/3 a/4") == "make folder b, move a/1 to b/1"
+}
+
+test "a file that isn't listed is put back" {
+  expect listed(group("a", "b", 0, 4) + "a/9")
+    == "move folder a to b, make folder a, move b/9 to a/9"
+}
+
+test "of two folders that merge, the larger one moves" {
+  expect listed(group("a", "c", 0, 1) + group("b", "c", 1, 4))
+    == "move a/0 to b/0, remove folder a, move folder b to c"
+}
+
+test "a folder settles for its second choice if that keeps more together in all" {
+  moves = listed(group("a", "x", 0, 10) + group("a", "y", 10, 19) + group("b", "x", 20, 29))
+  expect moves.contains("move folder a to y") and moves.contains("move folder b to x")
+}
+
+test "two folders trade places" {
+  expect listed(group("a", "b", 0, 2) + group("b", "a", 2, 4))
+    == "park a as ~1, move folder b to a, move folder ~1 to b"
+}
+
+test "the root never moves" {
+  expect listed("1>a/1 2>a/2") == "make folder a, move 1 to a/1, move 2 to a/2"
+  expect listed("a/1>1 a/2>2") == "move a/1 to 1, move a/2 to 2, remove folder a"
+}
+
+// A plan that fails its rehearsal panics.
+test "every table has a plan, which moves folders only if it's shorter for it" (seed: u32) {
+  var rng = random.new(seed)
+  for _ in 0..20 {
+    planned = Plan.new(layout_of(samples.random_files(edit rng)))
+    moves_folders = planned.operations.any(operation => operation is :move_folder(_, _))
+    expect planned.operations.size + Int(moves_folders) <= planned.operations_singly
+  }
+}
