@@ -34,12 +34,27 @@ pub fn propose(layout: Layout) -> Pairing {
   }
 
   var proposal = Pairing.empty(layout)
-  proposal.join(root, root)
+  proposal.set_partner(root, root)
   for bidder, won in assignment.best(bids, Int(layout.tree.end())) {
-    if won is some(prize) { proposal.join(bidders[bidder], Place(prize)) }
+    if won is some(prize) { proposal.set_partner(bidders[bidder], Place(prize)) }
   }
 
+  carry_leftovers(layout, edit proposal)
   proposal
+}
+
+// A subfolder that keeps none of its entries may still be carried to where a folder is needed.
+fn carry_leftovers(layout: Layout, edit proposal: Pairing) {
+  for folder in root..layout.tree.end() {
+    if layout.before(folder) is not :folder { continue }
+    new_parent = proposal.partner(layout.tree.parent(folder)) else continue
+    to = layout.tree.child(new_parent, layout.tree.name(folder)) else continue
+    if layout.after(to) is :folder
+        and layout.may_move(folder, to)
+        and proposal.are_free(folder, to) {
+      proposal.set_partner(folder, to)
+    }
+  }
 }
 
 // Works from the deepest entries up, so a folder's counts are complete before its parent's.

@@ -10,7 +10,7 @@ pub type Pairing { new_of: SideTable<Place, Place?>, old_of: SideTable<Place, Pl
 pub fn Pairing.in_place(layout: Layout) -> Pairing {
   var pairing = Pairing.empty(layout)
   for place in root..layout.tree.end() {
-    if layout.keeps_folder(place) { pairing.join(place, place) }
+    if layout.keeps_folder(place) { pairing.set_partner(place, place) }
   }
 
   pairing
@@ -21,12 +21,20 @@ pub fn Pairing.empty(layout: Layout) -> Pairing {
   Pairing { new_of: unpaired, old_of: unpaired }
 }
 
-pub fn Pairing.join(edit self, from: Place, to: Place) {
-  require @new_of[from] is none, @old_of[to] is none
+pub fn Pairing.set_partner(edit self, from: Place, to: Place?) {
+  require if to is some(place) { @old_of[place] is none }
 
-  @new_of[from] = to
-  @old_of[to] = from
+  if replace(edit @new_of[from], to) is some(previous) { @old_of[previous] = none }
+  if to is some(place) { @old_of[place] = from }
 }
+
+// Whether neither the old folder at `from` nor the new one at `to` has a partner.
+pub fn Pairing.are_free(self, from: Place, to: Place) -> Bool {
+  @new_of[from] is none and @old_of[to] is none
+}
+
+// The new folder that the old one at `place` becomes, if any.
+pub fn Pairing.partner(self, place: Place) -> Place? { @new_of[place] }
 
 // The old folder that ends at `place`, if any does.
 pub fn Pairing.origin(self, place: Place) -> Place? { @old_of[place] }
@@ -41,4 +49,9 @@ pub fn Pairing.carries(self, layout: Layout, place: Place) -> Bool {
   destination = @destination(layout, place) else return false
   layout.tree.name(place) == layout.tree.name(destination)
     and @new_of[layout.tree.parent(place)] == layout.tree.parent(destination)
+}
+
+// Whether `place` has an old folder that's renamed.
+pub fn Pairing.moves_whole(self, layout: Layout, place: Place) -> Bool {
+  @new_of[place] is not none and not @carries(layout, place)
 }

@@ -2,6 +2,7 @@ import ./layout { Layout }
 import ./matching
 import ./operations { Operation }
 import ./pairing { Pairing }
+import ./pruning
 import ./rehearsal
 import ./schedule
 import ./tree { root }
@@ -16,9 +17,9 @@ pub fn Plan.new(layout: Layout) -> Plan {
   claim rehearsal.goes_well(layout, result.operations)
 
   in_place = Pairing.in_place(layout)
-  singly = schedule.order(layout, in_place)
-  matched = matching.propose(layout)
-  together = schedule.order(layout, matched)
+  singly = schedule.order(layout, in_place).steps
+  var matched = matching.propose(layout)
+  together = pruning.prune(layout, edit matched).steps
   planned = if together.size < singly.size {
     operations.spell_out(layout, matched, together)
   } else {

@@ -43,6 +43,14 @@ test "two folders trade places" {
     == "park a as ~1, move folder b to a, move folder ~1 to b"
 }
 
+test "a move that only breaks even isn't made, even beside one that pays" {
+  paying = "p/1>q/1 "
+  expect listed(paying + "a/1>b/1 b/2>a/2 b/3>a/3")
+    == "move a/1 to b/1, move b/2 to a/2, move b/3 to a/3, move folder p to q"
+  expect listed(paying + "a/1>a/v/1 a/2>a/v/2")
+    == "make folder a/v, move a/1 to a/v/1, move a/2 to a/v/2, move folder p to q"
+}
+
 test "the root never moves" {
   expect listed("1>a/1 2>a/2") == "make folder a, move 1 to a/1, move 2 to a/2"
   expect listed("a/1>1 a/2>2") == "move a/1 to 1, move a/2 to 2, remove folder a"

@@ -12,7 +12,13 @@ pub type Entry = found(Place) | made(Place)
 
 pub type Step = make(Place) | move(Place) | park(Place) | remove(Place)
 
-pub fn order(layout: Layout, pairing: Pairing) -> List<Step> {
+pub data Schedule {
+  steps: List<Step> = [],
+  // a ring's number, and an old folder with a part in it
+  folders_in_rings: List<(Size, Place)> = [],
+}
+
+pub fn order(layout: Layout, pairing: Pairing) -> Schedule {
   var scheduler = Scheduler.new(layout, pairing)
 
   // Exceptions are pulled out before their folders move, unless they have to wait for one that
@@ -24,7 +30,7 @@ pub fn order(layout: Layout, pairing: Pairing) -> List<Step> {
     }
   }
 
-  scheduler.steps
+  scheduler.schedule
 }
 
 // The entry that holds `place` in the end.
@@ -43,7 +49,7 @@ type Scheduler {
   made: SideTable<Place, Progress>,
   parked: Set<Place> = Set(),
   to_empty: Map<Place, List<Place>>,  // what may still be in each folder to remove, last first
-  steps: List<Step> = [],
+  schedule: Schedule = Schedule {},
 }
 
 fn Scheduler.new(layout: Layout, pairing: Pairing) -> Scheduler {
@@ -84,12 +90,33 @@ fn Scheduler.finish(edit self, first: Entry, may_move_folders: Bool) {
 
     @progress(entry) = :on_stack
     if @awaited_by(entry) is some(awaited) {
-      if @progress(awaited) is :on_stack { @break_ring(edit stack) } else { stack.push(awaited) }
+      if @progress(awaited) is :on_stack {
+        @note_ring(stack, awaited)
+        @break_ring(edit stack)
+      } else {
+        stack.push(awaited)
+      }
     } else {
-      @steps.push(@step_of(entry))
+      @schedule.steps.push(@step_of(entry))
       @progress(entry) = :done
       _ = stack.pop()
     }
+  }
+}
+
+// The ring runs from `first` to the top of the stack. A folder has a part in it if it's one of the
+// entries, if one of them is made at its path, or if one of them waits for a name in it.
+fn Scheduler.note_ring(edit self, stack: [Entry], first: Entry) {
+  ring = @parked.size
+  for entry in reverse stack {
+    (:found(place) | :made(place)) = entry
+    if @layout.before(place) is :folder { @schedule.folders_in_rings.push((ring, place)) }
+
+    if @occupant(entry) is some(occupant) {
+      @schedule.folders_in_rings.push((ring, @layout.tree.parent(occupant)))
+    }
+
+    if entry == first { return }
   }
 }
 
@@ -99,7 +126,7 @@ fn Scheduler.break_ring(edit self, edit stack: List<Entry>) {
   loop {
     entry = stack.last() else panic("a ring has no step that waits for a name")
     if @occupant(entry) is some(place) {
-      @steps.push(:park(place))
+      @schedule.steps.push(:park(place))
       @parked.add(place)
       return
     }

@@ -6,13 +6,13 @@ import ./samples { layout_of }
 fn ordered(files: Str, pairs: Str) -> Text {
   made = layout_of(files)
   var paths = copy made.tree, chosen = Pairing.empty(made)
-  chosen.join(root, root)
+  chosen.set_partner(root, root)
   for pair in pairs.words() {
     (from, some(to)) = pair.cut('>') else panic("expected old>new")
-    chosen.join(paths.add_path(from), paths.add_path(to))
+    chosen.set_partner(paths.add_path(from), paths.add_path(to))
   }
 
-  spelled = operations.spell_out(made, chosen, order(made, chosen))
+  spelled = operations.spell_out(made, chosen, order(made, chosen).steps)
   spelled
     .map(each_one => each_one.describe())
     .join(", ")
