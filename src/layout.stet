@@ -1,22 +1,31 @@
 // What's at each path now, and what has to be there in the end.
+import ./access { Access }
 import ./quoting { quoted }
 import ./rows { Refusal, Row }
 import ./tree { Place, Tree, root }
 
 pub type Content =
   | nothing
-  | file           // anything but a folder, including a symbolic link
-  | closed_folder  // a folder that no row leads into, so it's handled like a file that isn't listed
-  | mount          // a folder on another file system
-  | folder
+  | file                           // anything but a folder, including a symbolic link
+  | closed_folder(can_move: Bool)  // no row leads into it, so it's like a file that isn't listed
+  | mount                          // a folder on another file system
+  | folder(Access)
 
 // An item is what can only move as one piece.
 pub type Shape = nothing | item | folder
 
 pub table Content.shape(self) -> Shape {
-  :nothing                          => :nothing
-  :file or :closed_folder or :mount => :item
-  :folder                           => :folder
+  :nothing                             => :nothing
+  :file or :closed_folder(_) or :mount => :item
+  :folder(_)                           => :folder
+}
+
+// Whether this run couldn't put it back, or make another like it, once a folder move had taken it.
+table Content.is_irreplaceable(self) -> Bool {
+  :nothing or :file        => false
+  :closed_folder(can_move) => not can_move
+  :mount                   => true
+  :folder(access)          => not access.can_be_remade
 }
 
 // What was found on the disk.
@@ -31,11 +40,20 @@ pub fn requests(edit tree: Tree, table_rows: [Row]) -> List<Request> {
   })
 }
 
-type Spot { before: Content = :nothing, after: Shape = :nothing, destination: Place? = none }
+type Spot {
+  before: Shape = :nothing,
+  after: Shape = :nothing,
+  destination: Place? = none,
+  is_pinned: Bool = false,  // What's here can't be moved away and put back, so it has to stay.
+}
 
-pub type Layout { pub readonly tree: Tree, spots: SideTable<Place, Spot> }
+pub type Layout {
+  pub readonly tree: Tree,
+  spots: SideTable<Place, Spot>,
+  accesses: Map<Place, Access>,
+}
 
-pub fn Layout.before(self, place: Place) -> Shape { @spots[place].before.shape() }
+pub fn Layout.before(self, place: Place) -> Shape { @spots[place].before }
 
 pub fn Layout.after(self, place: Place) -> Shape { @spots[place].after }
 
@@ -46,8 +64,14 @@ pub fn Layout.keeps_folder(self, place: Place) -> Bool {
 
 // Whether the old folder at `from` may become the new one at `to`.
 pub fn Layout.may_move(self, from: Place, to: Place) -> Bool {
-  from == to or (from != root and to != root)
+  if from == to { return true }
+  if @spots[from].is_pinned or @spots[to].is_pinned { return false }
+  required = @required_access(to) else return true
+  @accesses.get(from) == required
 }
+
+// A path that had a folder keeps its permissions, whichever folder ends there.
+pub fn Layout.required_access(self, place: Place) -> Access? { @accesses.get(place) }
 
 // Where the item that's now at `place` has to end. Returns none if there's no item there.
 pub fn Layout.destination(self, place: Place) -> Place? { @spots[place].destination }
@@ -77,15 +101,18 @@ fn obstacle_to(request: Request, tree: Tree, survey: Survey) -> Text? {
   match survey.get(request.from) else :nothing {
     :file => none
     :nothing => "{quoted(tree.path(request.from))} doesn't exist"
-    :closed_folder | :mount | :folder => "{quoted(tree.path(request.from))} is a folder, not a file"
+    :closed_folder(_) | :mount | :folder(_) =>
+      "{quoted(tree.path(request.from))} is a folder, not a file"
   }
 }
 
 // An item that isn't in `moves` stays where it is. The folders in the end are those above an item.
 fn Layout.new(take tree: Tree, survey: Survey, moves: Map<Place, Place>) -> Layout {
-  var spots = tree.side_table(Spot {}), problems = List<Text>()
+  var spots = tree.side_table(Spot {}), accesses = Map<Place, Access>(), problems = List<Text>()
   for place, content in survey {
-    spots[place].before = content
+    spots[place].before = content.shape()
+    spots[place].is_pinned = content.is_irreplaceable()
+    if content is :folder(access) { accesses[place] = access }
     if content.shape() is not :item { continue }
 
     destination = moves.get(place) else place
@@ -96,13 +123,20 @@ fn Layout.new(take tree: Tree, survey: Survey, moves: Map<Place, Place>) -> Layo
   }
 
   for place in reverse root..tree.end() {
+    // A folder whose path isn't needed in the end has nothing to be put back for.
+    if spots[place].before is :folder and spots[place].after is not :folder {
+      spots[place].is_pinned = false
+    }
+
     if place != root and spots[place].after is :nothing { continue }
+
     parent = tree.parent(place)
+    if place == root or spots[place].is_pinned { spots[parent].is_pinned = true }
     if replace(edit spots[parent].after, :folder) is :item {
       problems.push("{quoted(tree.path(parent))} would have to be both a file and a folder")
     }
   }
 
   if not problems.is_empty() { fail Refusal { problems } }
-  Layout { tree, spots }
+  Layout { tree, spots, accesses }
 }

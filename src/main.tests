@@ -25,21 +25,15 @@ fn with_table(files: Str, scene: fn()) {
 
 // All that's in docs: each file with its contents, and each folder with a slash.
 fn on_disk() -> List<Text> {
-  main_host().run_function(() => {
-    read_tree() catch e { panic("{e}") }
-  })
-}
-
-fn read_tree() -> List<Text> {
-  top = io.Folder.open_to_read("docs")
-  top
-    .walk(enter: _ => true)
-    .map(entry => match entry.stat.kind {
+  in_docs(top => {
+    entries = top.walk(enter: _ => true).map(entry => match entry.stat.kind {
       :folder => "{entry.name}/"
       :link => "{entry.name} links to {file_details.link_target_in(top, entry.name).utf8_lossy()}"
       else => "{entry.name}={top.read_text(entry.name)}"
     })
-    .sorted()
+
+    entries.sorted()
+  })
 }
 
 // What `on_disk` should find, by the spec alone, before the table is carried out or after.
@@ -55,6 +49,26 @@ fn expected(files: Str, has_moved: Bool = true) -> List<Text> {
   }
 
   entries.sorted()
+}
+
+// Calls `f` on the simulated machine, with docs open.
+fn in_docs<R: Owned>(f: fn(io.Folder) -> R fails io.Error) -> R {
+  main_host().run_function(() => f(io.Folder.open_to_edit("docs")) catch e { panic("{e}") })
+}
+
+fn set_access(path: Str, mode: Int, user: Int) {
+  in_docs(top => file_details.set_metadata(top, path, mode: mode, user: user))
+}
+
+fn mode_and_user(path: Str) -> (Int, Int)? {
+  in_docs(top => file_details.metadata_in(top, path).map(details => (details.mode, details.user)))
+}
+
+fn folders_moved(command: Str) -> Int? {
+  outcome = run_command(command)
+  expect outcome.exit_code == 0
+  rest = try outcome.stdout.cut_text("folders moved whole: ").1
+  rest.cut('\n').0.to_int()
 }
 
 fn refused(problem: Str) -> CommandResult {
@@ -140,8 +154,7 @@ test "each file ends where the table says, or else where it began, for good" (se
 
 test "a link is moved as a file, and is never followed" with scenarios {
   with_files(["real/x"], () => {
-    main_host()
-      .run_function(() => file_details.make_symlink("real", "docs/link") catch e { panic("{e}") })
+    in_docs(_ => file_details.make_symlink("real", "docs/link"))
     expect run_command("apply docs -", input: "link/x\ty")
       == refused(`row 1: "link/x" doesn't exist`)
     expect run_command("apply docs -", input: "real/x\tlink/y")
@@ -153,7 +166,7 @@ test "a link is moved as a file, and is never followed" with scenarios {
 
 test "a folder that was empty all along stays" with scenarios {
   with_table("a/1>b/1 a/2>b/2 a/3>b/3", () => {
-    main_host().run_function(() => io.make_folders("docs/a/empty") catch e { panic("{e}") })
+    in_docs(top => top.make_folders("a/empty"))
     expect run_command("apply docs moves").exit_code == 0
     expect on_disk() == ["a/", "a/empty/", "b/", "b/1=a/1", "b/2=a/2", "b/3=a/3"]
   })
@@ -162,5 +175,31 @@ test "a folder that was empty all along stays" with scenarios {
 test "two runs at once act as if one ran after the other" with scenarios {
   with_table("a/1>b/1 b/1>a/1 c>d", () => {
     check_concurrent("apply docs moves", "{each("plan", "apply")} docs moves", busy: ["it's busy"])
+  })
+}
+
+const most_of_a = "a/1>b/1 a/2>b/2 a/3>b/3 a/4>b/4 a/5>b/5 a/stays"
+
+test "a folder that's made again has the permissions that it had" with scenarios {
+  with_table(most_of_a, () => {
+    set_access("a", 0o2750, 1000)
+    expect folders_moved("apply docs moves") == 1
+    expect on_disk() == expected(most_of_a) and mode_and_user("a") == (0o2750, 1000)
+  })
+}
+
+test "a folder doesn't take the place of one with other permissions" with scenarios {
+  with_table("a/1>b/1 a/2>b/2 a/3>b/3 b/4", () => {
+    expect folders_moved("plan docs moves") == 1
+    set_access("b", 0o700, 0)
+    expect folders_moved("apply docs moves") == 0 and mode_and_user("b") == (0o700, 0)
+  })
+}
+
+test "a folder that holds another file system stays" with scenarios {
+  files = most_of_a + " a/usb/x"
+  with_table(files, () => {
+    main_host().edit_disk(disk => disk.mount("docs/a/usb"))
+    expect folders_moved("apply docs moves") == 0 and on_disk() == expected(files)
   })
 }

@@ -20,7 +20,11 @@ pub fn carry_out(top: io.Folder, layout: Layout, planned: [Operation]) {
 // have done since the survey.
 fn perform(top: io.Folder, operation: Operation) {
   match operation {
-    :make_folder(path) => top.make_folders(path, durable: false)
+    :make_folder(path, none) => top.make_folders(path, durable: false)
+    :make_folder(path, some(access)) => {
+      top.make_folders(path, mode: 0o700, durable: false)
+      access.give_to(top, path)
+    }
     :move_item(from, to) | :move_folder(from, to) | :park(from, to) => {
       top.rename_new(from, to, durable: false)
     }

@@ -1,4 +1,5 @@
 // Turns steps into calls to the system, with the paths that entries have at the time of each.
+import ./access { Access }
 import ./layout { Layout }
 import ./pairing { Pairing }
 import ./quoting { quoted }
@@ -6,7 +7,7 @@ import ./schedule { Entry, Step }
 import ./tree { Place, root }
 
 pub type Operation =
-  | make_folder(path: Text)
+  | make_folder(path: Text, access: Access?)
   | move_item(from: Text, to: Text)
   | move_folder(from: Text, to: Text)
   | park(from: Text, to: Text)
@@ -16,7 +17,7 @@ pub const parking_prefix = ".regroup-parked-"
 
 pub fn Operation.describe(self) -> Text {
   match self {
-    :make_folder(path) => "make folder {quoted(path)}"
+    :make_folder(path, _) => "make folder {quoted(path)}"
     :move_item(from, to) => "move {quoted(from)} to {quoted(to)}"
     :move_folder(from, to) => "move folder {quoted(from)} to {quoted(to)}"
     :park(from, to) => "park {quoted(from)} as {quoted(to)}"
@@ -39,7 +40,7 @@ type Tracker {
 
 fn Tracker.take_step(edit self, step: Step) -> Operation {
   match step {
-    :make(place) => :make_folder(@path(:made(place)))
+    :make(place) => :make_folder(@path(:made(place)), @layout.required_access(place))
     :remove(place) => :remove_folder(@path(:found(place)))
     :park(place) => {
       from = @path(:found(place))

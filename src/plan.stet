@@ -46,7 +46,7 @@ pub fn Plan.report(self) -> Text {
       folders moved whole: {@operations.count(operation => operation is :move_folder(_, _))}
       single moves: {@operations.count(operation => operation is :move_item(_, _))}
       temporary names: {@operations.count(operation => operation is :park(_, _))}
-      folders made: {@operations.count(operation => operation is :make_folder(_))}
+      folders made: {@operations.count(operation => operation is :make_folder(_, _))}
       folders removed: {@operations.count(operation => operation is :remove_folder(_))}
     operations if moved singly: {@operations_singly}
     operations saved: {@operations_singly - @operations.size}

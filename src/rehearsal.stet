@@ -44,7 +44,7 @@ fn Stage.perform(edit self, operation: Operation) -> Id? {
   from operation
 
   match operation {
-    :make_folder(path) => {
+    :make_folder(path, _) => {
       made = @next_id
       @next_id += 1
       @folder_sizes[made] = 0

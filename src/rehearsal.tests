@@ -7,7 +7,7 @@ fn accepts(files: Str, written: Str) -> Bool {
     planned.push(match word.cut('>') {
       (from, some(to)) => :move_item(from, to)
       else => if word.starts_with("+") {
-        :make_folder(word[1..])
+        :make_folder(word[1..], none)
       } else {
         :remove_folder(word[1..])
       }

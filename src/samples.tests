@@ -1,13 +1,16 @@
 // Builds layouts for tests, with no disk.
 import random
+import ./access { Access }
 import ./layout { Layout, Survey }
 import ./rows
 import ./tree { Tree, root }
 
+const ordinary = Access { mode: 0o755, user: 0, group: 0, can_be_remade: true }
+
 // Each word is a file: `old>new` if it's listed, and just its path if it isn't.
 pub fn layout_of(words: Str) -> Layout {
   var paths = Tree.new(), survey = Survey(), listing = ""
-  survey[root] = :folder
+  survey[root] = :folder(ordinary)
   for word in words.words() {
     (from, listed) = word.cut('>')
     if listed is some(to) { listing.add("{from}\t{to}\n") }
@@ -16,7 +19,7 @@ pub fn layout_of(words: Str) -> Layout {
     survey[place] = :file
     while place != root {
       place = paths.parent(place)
-      survey[place] = :folder
+      survey[place] = :folder(ordinary)
     }
   }
 

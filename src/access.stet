@@ -1,0 +1,58 @@
+// Who may use a folder. A folder that moves whole takes its permissions along, so one that's made
+// in its place has to be given the same, or a file that's put back could be exposed.
+import file_details
+import io
+import unix { Metadata, Process }
+
+type Mode = Int where 0 <= it <= 0o7777
+type AccountId = Int where 0 <= it < 0xffff_ffff
+
+pub data Access {
+  mode: Mode,
+  user: AccountId,
+  group: AccountId,
+  can_be_remade: Bool,  // whether this run could make a folder just like it, and then fill it
+}
+
+// The user that this program runs as.
+pub data Operator { user: Int, groups: List<Int> }
+
+pub fn Operator.current() -> Operator {
+  // If the other groups are unknown, the only harm is that fewer folders move whole.
+  others: List<Int> = if Process.groups() is :ok(groups) { groups } else { [] }
+  Operator { user: Process.user(), groups: others + [Process.group()] }
+}
+
+// Linux only moves a folder to another parent for a user who may write to it.
+pub fn Operator.can_move(self, folder: Metadata) -> Bool {
+  write_bit = if folder.user == @user {
+    0o200
+  } else if @groups.has(folder.group) {
+    0o020
+  } else {
+    0o002
+  }
+
+  @user == 0 or (folder.mode & write_bit) != 0
+}
+
+fn Operator.can_remake(self, folder: Metadata) -> Bool {
+  @user == 0
+    or (folder.user == @user and @groups.has(folder.group) and (folder.mode & 0o700) == 0o700)
+}
+
+pub fn of_folder(folder: io.Folder, operator: Operator) -> Access {
+  details = file_details.metadata_of(folder)
+  attributes = file_details.attributes(folder) catch io.Error { reason: :unsupported, .. } { [] }
+  has_acl = attributes.any(name => name.starts_with("system.") and name.contains("acl"))
+  Access {
+    mode: details.mode,
+    user: details.user,
+    group: details.group,
+    can_be_remade: operator.can_remake(details) and not has_acl,
+  }
+}
+
+pub fn Access.give_to(self, top: io.Folder, path: Str) {
+  file_details.set_metadata(top, path, mode: @mode, user: @user, group: @group)
+}
