@@ -53,6 +53,10 @@ pub fn of_folder(folder: io.Folder, operator: Operator) -> Access {
   }
 }
 
+pub fn Access.is_that_of(self, folder: Metadata) -> Bool {
+  @mode == folder.mode and @user == folder.user and @group == folder.group
+}
+
 pub fn Access.give_to(self, top: io.Folder, path: Str) {
   file_details.set_metadata(top, path, mode: @mode, user: @user, group: @group)
 }

@@ -5,7 +5,6 @@ import ./rows { Refusal, Row }
 import ./tree { Place, Tree, root }
 
 pub type Content =
-  | nothing
   | file                           // anything but a folder, including a symbolic link
   | closed_folder(can_move: Bool)  // no row leads into it, so it's like a file that isn't listed
   | mount                          // a folder on another file system
@@ -15,21 +14,29 @@ pub type Content =
 pub type Shape = nothing | item | folder
 
 pub table Content.shape(self) -> Shape {
-  :nothing                             => :nothing
   :file or :closed_folder(_) or :mount => :item
   :folder(_)                           => :folder
 }
 
 // Whether this run couldn't put it back, or make another like it, once a folder move had taken it.
 table Content.is_irreplaceable(self) -> Bool {
-  :nothing or :file        => false
+  :file                    => false
   :closed_folder(can_move) => not can_move
   :mount                   => true
   :folder(access)          => not access.can_be_remade
 }
 
+// A mount has no inode on this file system.
+pub data Found { content: Content, inode: Int? }
+
 // What was found on the disk.
-pub type Survey = Map<Place, Content>
+pub type Survey = Map<Place, Found>
+
+pub data Goal {
+  moves: Map<Place, Place>,  // An item that isn't in here stays where it is.
+  // what a folder has to have, if there's one at that path in the end
+  accesses: Map<Place, Access>,
+}
 
 // A row, with its paths as places.
 pub data Request { row_number: Int, from: Place, to: Place }
@@ -44,18 +51,22 @@ type Spot {
   before: Shape = :nothing,
   after: Shape = :nothing,
   destination: Place? = none,
+  inode: Int? = none,
   is_pinned: Bool = false,  // What's here can't be moved away and put back, so it has to stay.
 }
 
 pub type Layout {
   pub readonly tree: Tree,
   spots: SideTable<Place, Spot>,
-  accesses: Map<Place, Access>,
+  found_accesses: Map<Place, Access>,
+  required_accesses: Map<Place, Access>,
 }
 
 pub fn Layout.before(self, place: Place) -> Shape { @spots[place].before }
 
 pub fn Layout.after(self, place: Place) -> Shape { @spots[place].after }
+
+pub fn Layout.inode(self, place: Place) -> Int? { @spots[place].inode }
 
 // Whether there's a folder at `place` both now and in the end.
 pub fn Layout.keeps_folder(self, place: Place) -> Bool {
@@ -67,11 +78,11 @@ pub fn Layout.may_move(self, from: Place, to: Place) -> Bool {
   if from == to { return true }
   if @spots[from].is_pinned or @spots[to].is_pinned { return false }
   required = @required_access(to) else return true
-  @accesses.get(from) == required
+  @found_accesses.get(from) == required
 }
 
 // A path that had a folder keeps its permissions, whichever folder ends there.
-pub fn Layout.required_access(self, place: Place) -> Access? { @accesses.get(place) }
+pub fn Layout.required_access(self, place: Place) -> Access? { @required_accesses.get(place) }
 
 // Where the item that's now at `place` has to end. Returns none if there's no item there.
 pub fn Layout.destination(self, place: Place) -> Place? { @spots[place].destination }
@@ -88,34 +99,44 @@ pub fn Layout.of_requests(take tree: Tree, survey: Survey, wanted: [Request]) ->
   }
 
   if not problems.is_empty() { fail Refusal { problems } }
-  Layout.new(tree, survey, moves)
+  Layout.new(tree, survey, Goal { moves, accesses: accesses_in(survey) })
+}
+
+fn accesses_in(survey: Survey) -> Map<Place, Access> {
+  var accesses = Map<Place, Access>()
+  for place, found in survey {
+    if found.content is :folder(access) { accesses[place] = access }
+  }
+
+  accesses
 }
 
 fn obstacle_to(request: Request, tree: Tree, survey: Survey) -> Text? {
   for end in [request.from, request.to] {
     var found = end
     while not survey.has(found) { found = tree.parent(found) }
-    if survey[found] is :mount { return "{quoted(tree.path(found))} is another file system" }
+    if survey[found].content is :mount {
+      return "{quoted(tree.path(found))} is another file system"
+    }
   }
 
-  match survey.get(request.from) else :nothing {
-    :file => none
-    :nothing => "{quoted(tree.path(request.from))} doesn't exist"
-    :closed_folder(_) | :mount | :folder(_) =>
-      "{quoted(tree.path(request.from))} is a folder, not a file"
+  match survey.get(request.from)?.content {
+    some(:file) => none
+    none => "{quoted(tree.path(request.from))} doesn't exist"
+    some(_) => "{quoted(tree.path(request.from))} is a folder, not a file"
   }
 }
 
-// An item that isn't in `moves` stays where it is. The folders in the end are those above an item.
-fn Layout.new(take tree: Tree, survey: Survey, moves: Map<Place, Place>) -> Layout {
-  var spots = tree.side_table(Spot {}), accesses = Map<Place, Access>(), problems = List<Text>()
-  for place, content in survey {
-    spots[place].before = content.shape()
-    spots[place].is_pinned = content.is_irreplaceable()
-    if content is :folder(access) { accesses[place] = access }
-    if content.shape() is not :item { continue }
+// The folders in the end are those above an item.
+pub fn Layout.new(take tree: Tree, survey: Survey, goal: Goal) -> Layout {
+  var spots = tree.side_table(Spot {}), problems = List<Text>()
+  for place, found in survey {
+    spots[place].before = found.content.shape()
+    spots[place].inode = found.inode
+    spots[place].is_pinned = found.content.is_irreplaceable()
+    if found.content.shape() is not :item { continue }
 
-    destination = moves.get(place) else place
+    destination = goal.moves.get(place) else place
     spots[place].destination = destination
     if replace(edit spots[destination].after, :item) is :item {
       problems.push("{quoted(tree.path(destination))} is taken by something that isn't being moved")
@@ -138,5 +159,5 @@ fn Layout.new(take tree: Tree, survey: Survey, moves: Map<Place, Place>) -> Layo
   }
 
   if not problems.is_empty() { fail Refusal { problems } }
-  Layout { tree, spots, accesses }
+  Layout { tree, spots, found_accesses: accesses_in(survey), required_accesses: goal.accesses }
 }

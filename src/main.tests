@@ -1,8 +1,10 @@
 // These tests run the real main on a simulated machine.
 import file_details
 import random
+import sim
 import server/scenarios {
-  CommandResult, check_concurrent, main_host, power_loss, run_command, write_file,
+  CommandResult, check_concurrent, main_host, power_loss, read_file, run_command, start_command,
+  write_file,
 }
 import ./samples
 
@@ -58,6 +60,7 @@ fn in_docs<R: Owned>(f: fn(io.Folder) -> R fails io.Error) -> R {
 
 fn set_access(path: Str, mode: Int, user: Int) {
   in_docs(top => file_details.set_metadata(top, path, mode: mode, user: user))
+  in_docs(top => top.sync(path))
 }
 
 fn mode_and_user(path: Str) -> (Int, Int)? {
@@ -201,5 +204,80 @@ test "a folder that holds another file system stays" with scenarios {
   with_table(files, () => {
     main_host().edit_disk(disk => disk.mount("docs/a/usb"))
     expect folders_moved("apply docs moves") == 0 and on_disk() == expected(files)
+  })
+}
+
+// It has a swap of folders, a ring of files, a file that's put back and a folder that's removed.
+const tangle = "a/1>b/1 a/2>b/2 b/3>a/3 b/4>a/4 x>y y>x c/1>d/1 c/2>d/2 c/3>d/3 c/stays e/1>z"
+
+// Runs the command again if it asks for spare names to be removed, once they have been.
+fn recover(command: Str) -> CommandResult {
+  first = run_command(command)
+  spare =
+    first.stderr.lines().filter_map(line => (try line.strip_prefix(`regroup: remove "`)).cut('"').0)
+  if spare.is_empty() { return first }
+  for path in spare { in_docs(top => top.remove(path)) }
+  run_command(command)
+}
+
+// What a user would do after a run that may not have got as far as its report.
+fn finish_after(first: CommandResult) {
+  resumed = recover("resume docs")
+  if resumed.exit_code == 0 { return }
+  expect resumed == refused("there's no unfinished run here")
+  if first.stdout.is_empty() { expect run_command("apply docs moves").exit_code == 0 }
+}
+
+test "whatever fails, the run can be finished" with scenarios {
+  with_table(tangle, () => {
+    set_access("c", 0o750, 1000)
+    finish_after(simulate(() => run_command("apply docs moves")))
+    power_loss()
+    expect on_disk() == expected(tangle) and mode_and_user("c") == (0o750, 1000)
+  })
+}
+
+// Leaves a run unfinished, with every file moved.
+fn apply_with_no_reader() {
+  process = start_command("apply docs moves")
+  process.close_output()
+  expect process.wait_for_exit(1m) == 3
+}
+
+test "no table is accepted while a run is unfinished" with scenarios {
+  with_table(tangle, () => {
+    apply_with_no_reader()
+    expect run_command("{each("plan", "apply")} docs moves")
+      == refused("an earlier run is unfinished, so resume it first")
+  })
+}
+
+test "a file that takes a name during the run isn't overwritten" with scenarios {
+  with_table("a>b", () => {
+    operation = each(1..=60)
+    (first, intruded) = sim.pause_at_file_operation(
+      operation,
+      1m,
+      () => run_command("apply docs moves"),
+      _ => if read_file("docs/b") is none { write_file("docs/b", "intruder") },
+    )
+
+    if operation == 60 { expect intruded is none }  // So no operation was left out.
+    if first.exit_code != 0 {
+      expect read_file("docs/a") == "a" and read_file("docs/b") == "intruder"
+      in_docs(top => top.rename_new("b", "c"))
+      finish_after(first)
+      expect on_disk() == ["b=a", "c=intruder"]
+    } else {
+      expect on_disk() == ["b=a"]
+    }
+  })
+}
+
+test "a damaged journal is refused" with scenarios {
+  with_table(tangle, () => {
+    apply_with_no_reader()
+    in_docs(top => top.open_to_write(".regroup-journal").write_at(20, "damage"))
+    expect run_command("resume docs") == refused(".regroup-journal is damaged")
   })
 }

@@ -7,34 +7,41 @@ import ./tree { root }
 // The run ended early, with files perhaps at neither their old paths nor their new ones.
 pub data Stopped { doing: Text, cause: io.Error }
 
-// When this returns, the changes would survive a power cut.
-pub fn carry_out(top: io.Folder, layout: Layout, planned: [Operation]) {
+pub fn stopping_at(doing: Str, work: fn() fails io.Error) {
+  work() catch cause { fail Stopped { doing, cause } }
+}
+
+pub fn carry_out(top: io.Folder, planned: [Operation]) {
   for operation in planned {
     perform(top, operation) catch cause { fail Stopped { doing: operation.describe(), cause } }
   }
-
-  sync(top, layout) catch cause { fail Stopped { doing: "sync the folders", cause } }
 }
 
 // None of these calls follows a link, replaces anything or deletes a file, whatever other programs
 // have done since the survey.
+//
+// Renames aren't synced one by one. But a folder is durable before anything goes into it, and
+// durably empty before it's removed, so a power cut can't leave a file in a folder that doesn't
+// exist.
 fn perform(top: io.Folder, operation: Operation) {
   match operation {
-    :make_folder(path, none) => top.make_folders(path, durable: false)
+    :make_folder(path, none) => top.make_folders(path)
     :make_folder(path, some(access)) => {
-      top.make_folders(path, mode: 0o700, durable: false)
+      top.make_folders(path, mode: 0o700)
       access.give_to(top, path)
     }
     :move_item(from, to) | :move_folder(from, to) | :park(from, to) => {
       top.rename_new(from, to, durable: false)
     }
-    :remove_folder(path) => if not top.remove_folder_if_empty(path, durable: false) {
-      fail top.error(path, :not_empty)
+    :remove_folder(path) => {
+      top.sync(path)
+      if not top.remove_folder_if_empty(path, durable: false) { fail top.error(path, :not_empty) }
     }
   }
 }
 
-fn sync(top: io.Folder, layout: Layout) {
+// When this returns, the changes would survive a power cut.
+pub fn sync(top: io.Folder, layout: Layout) {
   var folders = List<Text>()
   for place in root..layout.tree.end() {
     if layout.after(place) is :folder { folders.push(layout.tree.path(place)) }

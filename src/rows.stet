@@ -1,5 +1,6 @@
 // Reads the relocation table, and checks what can be checked without looking at the disk.
 import system
+import ./journal
 import ./quoting { quoted }
 
 const max_name_bytes = 255  // Linux's NAME_MAX
@@ -119,6 +120,7 @@ fn parse_path(written: [u8]) -> Text {
 fn flaw_in(path: [u8]) -> Text? {
   if path.starts_with("/") { return "isn't relative to the root" }
   if path.has(0) { return "has a NUL in it" }
+  if journal.is_reserved(path.cut('/').0.utf8_lossy()) { return "is reserved for the journal" }
   for name in path.split('/') {
     if name.is_empty() or name == ".".bytes or name == "..".bytes {
       return "has a part that's empty, . or .."

@@ -27,13 +27,14 @@ test "a name may be 255 bytes long, and no longer" {
 }
 
 test problems_in {
-  "a\tx\nb\ty\nc\t./x" => [`row 3: row 1 also sends a file to "x"`]
-  "a\tx\na\ty"         => [`row 2: "a" is also listed in row 1`]
-  "a"                  => ["row 1: expected two paths, the old one and the new one"]
-  "a\tb\tc"            => ["row 1: expected two paths, the old one and the new one"]
-  "a\t/b"              => [`row 1: "/b" isn't relative to the root`]
-  "a\t../b"            => [`row 1: "../b" has a part that's empty, . or ..`]
-  "a\tb/./c"           => [`row 1: "b/./c" has a part that's empty, . or ..`]
-  "a\tb/"              => [`row 1: "b/" has a part that's empty, . or ..`]
-  "a\0\tb"             => [`row 1: "a\x00" has a NUL in it`]
+  "a\tx\nb\ty\nc\t./x"  => [`row 3: row 1 also sends a file to "x"`]
+  "a\tx\na\ty"          => [`row 2: "a" is also listed in row 1`]
+  "a"                   => ["row 1: expected two paths, the old one and the new one"]
+  "a\tb\tc"             => ["row 1: expected two paths, the old one and the new one"]
+  "a\t/b"               => [`row 1: "/b" isn't relative to the root`]
+  "a\t../b"             => [`row 1: "../b" has a part that's empty, . or ..`]
+  "a\tb/./c"            => [`row 1: "b/./c" has a part that's empty, . or ..`]
+  "a\t.regroup-journal" => [`row 1: ".regroup-journal" is reserved for the journal`]
+  "a\tb/"               => [`row 1: "b/" has a part that's empty, . or ..`]
+  "a\0\tb"              => [`row 1: "a\x00" has a NUL in it`]
 }

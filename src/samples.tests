@@ -1,7 +1,7 @@
 // Builds layouts for tests, with no disk.
 import random
 import ./access { Access }
-import ./layout { Layout, Survey }
+import ./layout { Found, Layout, Survey }
 import ./rows
 import ./tree { Tree, root }
 
@@ -10,16 +10,16 @@ const ordinary = Access { mode: 0o755, user: 0, group: 0, can_be_remade: true }
 // Each word is a file: `old>new` if it's listed, and just its path if it isn't.
 pub fn layout_of(words: Str) -> Layout {
   var paths = Tree.new(), survey = Survey(), listing = ""
-  survey[root] = :folder(ordinary)
+  survey[root] = Found { content: :folder(ordinary), inode: none }
   for word in words.words() {
     (from, listed) = word.cut('>')
     if listed is some(to) { listing.add("{from}\t{to}\n") }
 
     var place = paths.add_path(from)
-    survey[place] = :file
+    survey[place] = Found { content: :file, inode: none }
     while place != root {
       place = paths.parent(place)
-      survey[place] = :folder(ordinary)
+      survey[place] = Found { content: :folder(ordinary), inode: none }
     }
   }
 

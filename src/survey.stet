@@ -2,20 +2,30 @@
 import file_details
 import io
 import ./access { Operator }
-import ./layout { Survey }
+import ./journal
+import ./layout { Content, Found, Survey }
 import ./tree { Place, Tree, root }
 
 // Lists the root and each folder that the tree's paths lead into, and adds what's there to the
 // tree. So a small table is quick in a huge root, and needs no access to folders that it leaves be.
 pub fn along_paths(top: io.Folder, edit tree: Tree) -> Survey {
+  take_stock(top, edit tree, (paths, place, _) => paths.has_children(place))
+}
+
+// The same, but `should_enter` chooses the folders, from their places and their inodes.
+pub fn take_stock(
+  top: io.Folder,
+  edit tree: Tree,
+  should_enter: fn(Tree, Place, Int) -> Bool,
+) -> Survey {
   var surveyor = Surveyor {
     device: file_details.metadata_of(top).device,
     operator: Operator.current(),
   }
 
-  surveyor.list(top, root, edit tree)
+  surveyor.list(top, root, edit tree, should_enter)
   while surveyor.unlisted.pop() is some(place) {
-    surveyor.list(top.subfolder(tree.path(place)), place, edit tree)
+    surveyor.list(top.subfolder(tree.path(place)), place, edit tree, should_enter)
   }
 
   surveyor.found
@@ -23,20 +33,33 @@ pub fn along_paths(top: io.Folder, edit tree: Tree) -> Survey {
 
 type Surveyor { device: Int, operator: Operator, found: Survey = Map(), unlisted: List<Place> = [] }
 
-fn Surveyor.list(edit self, folder: io.Folder, parent: Place, edit tree: Tree) {
-  @found[parent] = :folder(access.of_folder(folder, @operator))
+fn Surveyor.list(
+  edit self,
+  folder: io.Folder,
+  parent: Place,
+  edit tree: Tree,
+  should_enter: fn(Tree, Place, Int) -> Bool,
+) {
+  @found[parent] = Found {
+    content: :folder(access.of_folder(folder, @operator)),
+    inode: file_details.metadata_of(folder).inode,
+  }
+
   for entry in folder.list() {
+    if parent == root and journal.is_reserved(entry.name) { continue }
+
     place = tree.add(parent, entry.name)
+    inode = entry.stat.inode
     if entry.stat.kind is not :folder {
-      @found[place] = :file
+      @found[place] = Found { content: :file, inode }
     } else if entry.stat.device != @device {
-      @found[place] = :mount
-    } else if tree.has_children(place) {
+      @found[place] = Found { content: :mount, inode: none }
+    } else if should_enter(tree, place, inode) {
       @unlisted.push(place)
     } else {
       details =
         file_details.metadata_in(folder, entry.name) else fail folder.error(entry.name, :missing)
-      @found[place] = :closed_folder(@operator.can_move(details))
+      @found[place] = Found { content: :closed_folder(@operator.can_move(details)), inode }
     }
   }
 }

@@ -1,0 +1,58 @@
+// Each command holds a lock on the root, so that two runs never work on it at once.
+import io
+import ./journal { Journal }
+import ./layout { Layout }
+import ./mover { stopping_at }
+import ./plan { Plan }
+import ./recovery
+import ./rows { Row }
+import ./survey
+import ./tree { Tree }
+
+pub fn show_plan(root: Path, table_rows: [Row]) {
+  top = io.Folder.open_to_read(root)
+  _lock = top.lock(wait: 0s, shared: true)
+  planned = Plan.new(lay_out(top, table_rows))
+  for operation in planned.operations { Console.print(operation.describe()) }
+  Console.print(planned.report())
+}
+
+pub fn apply(root: Path, table_rows: [Row]) {
+  top = io.Folder.open_to_edit(root)
+  _lock = top.lock(wait: 0s)
+  laid_out = lay_out(top, table_rows)
+  planned = Plan.new(laid_out)
+  journal.save(top, Journal.of(laid_out))
+  mover.carry_out(top, planned.operations)
+  conclude(top, laid_out, planned)
+}
+
+pub fn resume(root: Path) {
+  top = io.Folder.open_to_edit(root)
+  _lock = top.lock(wait: 0s)
+  saved = journal.load(top)
+  laid_out = recovery.lay_out(top, saved)
+  planned = Plan.new(laid_out)
+
+  // The first run may have stopped before its journal was durable.
+  stopping_at("save the journal", () => journal.save(top, saved))
+  mover.carry_out(top, planned.operations)
+  stopping_at("restore permissions", () => recovery.restore_access(top, saved, laid_out))
+  conclude(top, laid_out, planned)
+}
+
+fn lay_out(top: io.Folder, table_rows: [Row]) -> Layout {
+  journal.refuse_if_unfinished(top)
+  var paths = Tree.new()
+  wanted = layout.requests(edit paths, table_rows)
+  found = survey.along_paths(top, edit paths)
+  Layout.of_requests(paths, found, wanted)
+}
+
+// The report comes before the journal goes. So a run that left neither has moved nothing, and its
+// table is safe to apply again, even if it only swaps names.
+fn conclude(top: io.Folder, laid_out: Layout, planned: Plan) {
+  stopping_at("sync the folders", () => mover.sync(top, laid_out))
+  stopping_at("print the report", () => io.write_stdout("{planned.report()}\n"))
+  stopping_at("remove the journal", () => journal.remove(top))
+}

@@ -1,0 +1,82 @@
+// The record that lets a run be finished after it was cut short.
+//
+// It's saved once, before the first operation, and says where each item has to end. Items are known
+// by their inodes, so it doesn't matter which renames survived a crash, and none has to be logged.
+import bytes { Bytes }
+import crc
+import io
+import ./access { Access }
+import ./layout { Layout }
+import ./rows { Refusal }
+import ./tree { Place, Tree, root }
+
+pub const file_name = ".regroup-journal"
+
+// Places are saved as their numbers. `paths` has each but the root, in order.
+pub data Journal { paths: List<SavedPath>, items: List<SavedItem>, folders: List<SavedFolder> }
+pub data SavedPath { parent: u32, name: Text }
+pub data SavedItem { inode: Int, from: u32, to: u32 }
+pub data SavedFolder { inode: Int, place: u32, access: Access }
+
+Journal is Bytes { is_saved = true }
+
+// Whether a name in the root may be the journal's, or that of a draft that its save left behind.
+pub fn is_reserved(name: Str) -> Bool { name.starts_with(".") and name.contains("regroup-journal") }
+
+pub fn Journal.of(layout: Layout) -> Journal {
+  var journal = Journal { paths: [], items: [], folders: [] }
+  for place in root..layout.tree.end() {
+    if place != root {
+      name = layout.tree.spelling(layout.tree.name(place))
+      journal.paths.push(SavedPath { parent: u32(layout.tree.parent(place)), name })
+    }
+
+    inode = layout.inode(place) else continue
+    if layout.destination(place) is some(to) {
+      journal.items.push(SavedItem { inode, from: u32(place), to: u32(to) })
+    } else if layout.required_access(place) is some(access) {
+      journal.folders.push(SavedFolder { inode, place: u32(place), access })
+    }
+  }
+
+  journal
+}
+
+// The places have the same numbers as when they were saved.
+pub fn Journal.tree(self) -> Tree {
+  var paths = Tree.new()
+  for saved in @paths { _ = paths.add(Place(saved.parent), saved.name) }
+  paths
+}
+
+pub fn save(top: io.Folder, journal: Journal) {
+  var encoded = bytes.encode(journal)
+  encoded.put_le32(crc.crc32(0, encoded))
+
+  // It names files in folders that others may not be allowed to list.
+  top.save(file_name, encoded, mode: 0o600)
+}
+
+pub fn load(top: io.Folder) -> Journal {
+  saved = top.read(file_name) catch io.Error { reason: :missing, .. } {
+    top.sync()  // A run may have stopped just as it removed the journal, which mustn't come back.
+    fail Refusal { problems: ["there's no unfinished run here"] }
+  }
+
+  decode(saved) else fail Refusal { problems: ["{file_name} is damaged"] }
+}
+
+fn decode(saved: [u8]) -> Journal? {
+  checksum = try saved.le32(saved.size - 4)
+  encoded = saved[..saved.size - 4]
+  if crc.crc32(0, encoded) == checksum { bytes.try_decode<Journal>(encoded) } else { none }
+}
+
+// A table describes the files as they were before a run, so none can be trusted halfway through.
+pub fn refuse_if_unfinished(top: io.Folder) {
+  if top.exists(file_name) {
+    fail Refusal { problems: ["an earlier run is unfinished, so resume it first"] }
+  }
+}
+
+pub fn remove(top: io.Folder) { top.remove(file_name) }
