@@ -4,6 +4,9 @@ import file_details
 import io
 import unix { Metadata, Process }
 
+// What a folder has between being made and being given its permissions.
+pub const private_mode = 0o700
+
 type Mode = Int where 0 <= it <= 0o7777
 type AccountId = Int where 0 <= it < 0xffff_ffff
 

@@ -27,11 +27,11 @@ pub fn apply(root: Path, table_rows: [Row]) {
   conclude(top, laid_out, planned)
 }
 
-pub fn resume(root: Path) {
+pub fn recover(root: Path, direction: recovery.Direction, skips_missing: Bool) {
   top = io.Folder.open_to_edit(root)
   _lock = top.lock(wait: 0s)
   saved = journal.load(top)
-  laid_out = recovery.lay_out(top, saved)
+  laid_out = recovery.lay_out(top, saved, direction, skips_missing)
   planned = Plan.new(laid_out)
 
   // The first run may have stopped before its journal was durable.

@@ -1,7 +1,8 @@
-// The record that lets a run be finished after it was cut short.
+// The record that lets a run be finished or undone after it was cut short.
 //
-// It's saved once, before the first operation, and says where each item has to end. Items are known
-// by their inodes, so it doesn't matter which renames survived a crash, and none has to be logged.
+// It's saved once, before the first operation, and says where each item began and ends. Items are
+// known by their inodes, so it doesn't matter which renames survived a crash, and none has to be
+// logged.
 import bytes { Bytes }
 import crc
 import io
@@ -75,7 +76,7 @@ fn decode(saved: [u8]) -> Journal? {
 // A table describes the files as they were before a run, so none can be trusted halfway through.
 pub fn refuse_if_unfinished(top: io.Folder) {
   if top.exists(file_name) {
-    fail Refusal { problems: ["an earlier run is unfinished, so resume it first"] }
+    fail Refusal { problems: ["an earlier run is unfinished, so resume or undo it first"] }
   }
 }
 

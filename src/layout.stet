@@ -33,9 +33,9 @@ pub data Found { content: Content, inode: Int? }
 pub type Survey = Map<Place, Found>
 
 pub data Goal {
-  moves: Map<Place, Place>,  // An item that isn't in here stays where it is.
-  // what a folder has to have, if there's one at that path in the end
-  accesses: Map<Place, Access>,
+  moves: Map<Place, Place>,      // An item that isn't in here stays where it is.
+  folders: List<Place> = [],     // These have to exist even if they're empty.
+  accesses: Map<Place, Access>,  // what a path has to have if it ends as a folder
 }
 
 // A row, with its paths as places.
@@ -127,9 +127,10 @@ fn obstacle_to(request: Request, tree: Tree, survey: Survey) -> Text? {
   }
 }
 
-// The folders in the end are those above an item.
+// The folders in the end are the goal's, and those above an item.
 pub fn Layout.new(take tree: Tree, survey: Survey, goal: Goal) -> Layout {
   var spots = tree.side_table(Spot {}), problems = List<Text>()
+  for place in goal.folders { spots[place].after = :folder }
   for place, found in survey {
     spots[place].before = found.content.shape()
     spots[place].inode = found.inode
@@ -138,7 +139,7 @@ pub fn Layout.new(take tree: Tree, survey: Survey, goal: Goal) -> Layout {
 
     destination = goal.moves.get(place) else place
     spots[place].destination = destination
-    if replace(edit spots[destination].after, :item) is :item {
+    if replace(edit spots[destination].after, :item) is not :nothing {
       problems.push("{quoted(tree.path(destination))} is taken by something that isn't being moved")
     }
   }

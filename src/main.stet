@@ -13,14 +13,22 @@ type Command =
   // move the files
   | apply(root: cli.File, moves: cli.FileOrDash, TableOptions)
   // finish a run that was cut short
-  | resume(root: cli.File)
+  | resume(root: cli.File, RecoveryOptions)
+  // put back what a run that was cut short has moved
+  | undo(root: cli.File, RecoveryOptions)
 
 data TableOptions {
   null: Bool,  // each path in the table ends in a NUL, in place of tabs and line breaks
 }
 
+data RecoveryOptions {
+  // go on without the files that have been replaced or removed since the run began
+  skip_missing: Bool,
+}
+
 Regroup is cli.Cli { command as "COMMAND" }
 TableOptions is cli.Cli { null as "-0 --null" }
+RecoveryOptions is cli.Cli
 
 fn read_table(file: cli.FileOrDash, options: TableOptions) -> List<rows.Row> {
   input = io.reader_or_stdin(file.path()).read_all()
@@ -31,7 +39,8 @@ fn run(command: Command) {
   match command {
     :plan(root, moves, options) => commands.show_plan(root.path(), read_table(moves, options))
     :apply(root, moves, options) => commands.apply(root.path(), read_table(moves, options))
-    :resume(root) => commands.resume(root.path())
+    :resume(root, options) => commands.recover(root.path(), :onward, options.skip_missing)
+    :undo(root, options) => commands.recover(root.path(), :back, options.skip_missing)
   }
 }
 
@@ -45,7 +54,7 @@ fn main() -> u8 {
       }
       Stopped(stopped) => {
         io.print_error("regroup: couldn't {stopped.doing}: {stopped.cause}")
-        io.report(3, "regroup: the run is unfinished, so resume it")
+        io.report(3, "regroup: the run is unfinished, so resume or undo it")
       }
       io.Error(error) => io.report(2, "regroup: {error}")
     }

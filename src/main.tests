@@ -248,7 +248,7 @@ test "no table is accepted while a run is unfinished" with scenarios {
   with_table(tangle, () => {
     apply_with_no_reader()
     expect run_command("{each("plan", "apply")} docs moves")
-      == refused("an earlier run is unfinished, so resume it first")
+      == refused("an earlier run is unfinished, so resume or undo it first")
   })
 }
 
@@ -279,5 +279,68 @@ test "a damaged journal is refused" with scenarios {
     apply_with_no_reader()
     in_docs(top => top.open_to_write(".regroup-journal").write_at(20, "damage"))
     expect run_command("resume docs") == refused(".regroup-journal is damaged")
+  })
+}
+
+test "whatever fails, an undo can be finished" with scenarios {
+  with_table(tangle, () => {
+    set_access("e", 0o750, 1000)
+    apply_with_no_reader()
+    _ = simulate(() => run_command("undo docs"))
+    again = recover("undo docs")
+    expect again.exit_code == 0 or again == refused("there's no unfinished run here")
+    power_loss()
+    expect on_disk() == expected(tangle, has_moved: false) and mode_and_user("e") == (0o750, 1000)
+  })
+}
+
+test "any table can be resumed or undone, wherever the disk failed" (seed: u32, goes_back: Bool)
+    with scenarios {
+  var rng = random.new(seed)
+  files = samples.random_files(edit rng)
+  with_table(files, () => {
+    main_host().edit_disk(disk => disk.failing_changes = [rng.below(40)])
+    first = run_command("apply docs moves")
+    main_host().edit_disk(disk => disk.failing_changes = [])
+    undoes = goes_back and in_docs(top => top.exists(".regroup-journal"))
+    if undoes { expect run_command("undo docs").exit_code == 0 } else { finish_after(first) }
+    expect on_disk() == expected(files, has_moved: not undoes)
+  })
+}
+
+test "an undo brings back an empty folder, and each of a file's hard links" with scenarios {
+  with_table("a/1>b/1 a/2>b/2", () => {
+    in_docs(top => {
+      top.make_folders("b")
+      for name in ["a/3", "a/4"] { file_details.make_hard_link_in(top, "a/1", name) }
+    })
+
+    write_file("moves", "a/1\tb/1\na/2\tb/2\na/3\tb/5\n")
+    before = on_disk()
+    apply_with_no_reader()
+    expect run_command("undo docs").exit_code == 0 and on_disk() == before
+  })
+}
+
+test "what has appeared since the run began stays where it is" with scenarios {
+  with_table("a/1>b/1 a/2>b/2", () => {
+    apply_with_no_reader()
+    write_file("docs/b/new", "new")
+    in_docs(top => top.make_folders("fresh/empty"))
+    expect run_command("undo docs").exit_code == 0
+    expect on_disk() == ["a/", "a/1=a/1", "a/2=a/2", "b/", "b/new=new", "fresh/", "fresh/empty/"]
+  })
+}
+
+test "a file that has gone since the run began is only skipped on request" with scenarios {
+  with_table("a/1>b/1 a/2>b/2", () => {
+    apply_with_no_reader()
+    in_docs(top => top.remove("b/1"))
+    problem = `what was at "a/1" has been replaced or removed`
+    expect run_command("undo docs") == refused("{problem} (see --skip-missing)")
+
+    skipped = run_command("undo docs --skip-missing")
+    expect skipped.exit_code == 0 and skipped.stderr == "regroup: {problem}\n"
+    expect on_disk() == ["a/", "a/2=a/2"]
   })
 }

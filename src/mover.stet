@@ -1,5 +1,6 @@
 // Carries out operations on the disk.
 import io
+import ./access { private_mode }
 import ./layout { Layout }
 import ./operations { Operation }
 import ./tree { root }
@@ -27,8 +28,10 @@ fn perform(top: io.Folder, operation: Operation) {
   match operation {
     :make_folder(path, none) => top.make_folders(path)
     :make_folder(path, some(access)) => {
-      top.make_folders(path, mode: 0o700)
-      access.give_to(top, path)
+      top.make_folders(path, mode: private_mode)
+
+      // Only an undo has to make a folder that can't be remade, and it's left private.
+      if access.can_be_remade { access.give_to(top, path) }
     }
     :move_item(from, to) | :move_folder(from, to) | :park(from, to) => {
       top.rename_new(from, to, durable: false)

@@ -2,6 +2,7 @@
 // disk.
 import file_details
 import io
+import ./access
 import ./journal { Journal, SavedItem }
 import ./layout { Goal, Layout, Survey }
 import ./operations { parking_prefix }
@@ -10,21 +11,41 @@ import ./rows { Refusal }
 import ./survey
 import ./tree { Name, Place, Tree, root }
 
+pub type Direction = onward | back
+
 // Whatever has appeared since the run began stays where it is.
-pub fn lay_out(top: io.Folder, saved: Journal) -> Layout {
+pub fn lay_out(
+  top: io.Folder,
+  saved: Journal,
+  direction: Direction,
+  skips_missing: Bool,
+) -> Layout {
   var paths = saved.tree()
   found = search(top, saved, edit paths)
-  located = locate(saved, paths, found)
-  problems = located.missing.map(
-    place => "{quoted(paths.path(place))} has been replaced or removed"
+  located = locate(saved, direction, paths, found)
+  var problems = located.spare.map(
+    place => "remove {quoted(paths.path(place))}, which is a spare name for a file"
   )
-    + located.spare.map(
-      place => "remove {quoted(paths.path(place))}, which is a spare name for a file"
-    )
-  if not problems.is_empty() { fail Refusal { problems } }
+  for place in located.missing {
+    problem = "what was at {quoted(paths.path(place))} has been replaced or removed"
+    if skips_missing {
+      io.print_error("regroup: {problem}")
+    } else {
+      problems.push("{problem} (see --skip-missing)")
+    }
+  }
 
+  if not problems.is_empty() { fail Refusal { problems } }
   accesses = Map.of(saved.folders, folder => (Place(folder.place), folder.access))
-  Layout.new(paths, found, Goal { moves: located.moves, accesses })
+  folders: List<Place> = if direction is :back { accesses.keys() } else { [] }
+  Layout.new(paths, found, Goal { moves: located.moves, folders, accesses })
+}
+
+fn end_of(item: SavedItem, direction: Direction) -> Place {
+  match direction {
+    :onward => Place(item.to)
+    :back => Place(item.from)
+  }
 }
 
 // Lists every folder that the run may have moved or made, wherever it is now.
@@ -47,15 +68,15 @@ type Located {
   spare: List<Place> = [],
 }
 
-fn locate(saved: Journal, paths: Tree, found: Survey) -> Located {
+fn locate(saved: Journal, direction: Direction, paths: Tree, found: Survey) -> Located {
   // Hard links share an inode, and any of them will do for another. Those that are already where
   // one has to end aren't sought, so that they stay there.
   var sought = Map<Int, List<SavedItem>>(), settled = Set<Place>(), names = Set<(Int, Name)>()
   for item in saved.items {
     for end in [item.from, item.to] { names.add((item.inode, paths.name(Place(end)))) }
     edit items = sought.get_or_insert(item.inode, [])
-    if found.get(Place(item.to))?.inode == item.inode {
-      settled.add(Place(item.to))
+    if found.get(end_of(item, direction))?.inode == item.inode {
+      settled.add(end_of(item, direction))
     } else {
       items.push(item)
     }
@@ -71,7 +92,7 @@ fn locate(saved: Journal, paths: Tree, found: Survey) -> Located {
     name = paths.name(place)
     if not names.has((inode, name)) and not is_parked(paths, name) { continue }
     if items.pop() is some(item) {
-      located.moves[place] = Place(item.to)
+      located.moves[place] = end_of(item, direction)
     } else {
       located.spare.push(place)
     }
@@ -90,8 +111,14 @@ pub fn restore_access(top: io.Folder, saved: Journal, layout: Layout) {
 
     path = layout.tree.path(place)
     now = file_details.metadata_in(top, path) else fail top.error(path, :missing)
-    if now.inode != folder.inode and not folder.access.is_that_of(now) {
+
+    // A folder that's removed and made again often gets the same inode.
+    may_be_new = now.inode != folder.inode or (now.mode & 0o777) == access.private_mode
+    if not may_be_new or folder.access.is_that_of(now) { continue }
+    if folder.access.can_be_remade {
       folder.access.give_to(top, path)
+    } else {
+      io.print_error("regroup: {quoted(path)} couldn't be given its old permissions")
     }
   }
 }
