@@ -1,0 +1,106 @@
+#!/usr/bin/env python3
+"""Runs the built program on large tables, and checks where each file ends by its inode.
+
+It starts in an empty folder. Its argument is the number of files, a multiple of 10,000.
+"""
+import os
+import random
+import shutil
+import subprocess
+import sys
+import time
+
+PROGRAM = os.environ["PROGRAM"]
+FILES = int(sys.argv[1]) if len(sys.argv) > 1 else 100_000
+
+
+def inodes(folder="docs", prefix=""):
+    found = {}
+    for entry in os.scandir(folder):
+        if entry.is_dir():
+            below = inodes(entry.path, f"{prefix}{entry.name}/")
+            assert below, f"{entry.path} was left empty"
+            found |= below
+        else:
+            found[prefix + entry.name] = entry.inode()
+    return found
+
+
+def write_table(before, moves):
+    """Returns what `inodes` should find afterwards."""
+    with open("moves.tsv", "w") as table:
+        table.writelines(f"{old}\t{new}\n" for old, new in moves.items())
+    return {moves.get(path, path): inode for path, inode in before.items()}
+
+
+def run(title, *arguments):
+    """Returns the number of operations."""
+    start = time.monotonic()
+    report = subprocess.run([PROGRAM, *arguments], stdout=subprocess.PIPE, text=True, check=True)
+    counts = dict(line.strip().split(": ") for line in report.stdout.splitlines())
+    singly, operations = counts["operations if moved singly"], int(counts["operations"])
+    print(f"{title}: {operations} operations in place of {singly}, in {time.monotonic() - start:.1f} s")
+    return operations
+
+
+def apply(title, before, moves):
+    after = write_table(before, moves)
+    operations = run(title, "apply", "docs", "moves.tsv")
+    assert inodes() == after
+    return after, operations
+
+
+def kill_midway(paths):
+    """Starts a run, and kills it as soon as one of these paths has gone."""
+    process = subprocess.Popen([PROGRAM, "apply", "docs", "moves.tsv"], stdout=subprocess.DEVNULL)
+    while process.poll() is None and all(os.path.exists(f"docs/{path}") for path in paths):
+        time.sleep(0.001)
+    process.kill()
+    process.wait()
+    assert os.path.exists("docs/.regroup-journal"), "the run ended before it could be killed"
+
+
+rng = random.Random(1)
+for i in range(FILES):
+    folder = f"docs/products/p{i // 10_000}/manual-{i // 100}"
+    if i % 100 == 0:
+        os.makedirs(folder)
+    os.close(os.open(f"{folder}/doc-{i}.xml", os.O_CREAT))
+files = inodes()
+
+# Products are regrouped by line. One file in 5,000 goes elsewhere, and one in 50,000 isn't listed.
+moves = {}
+for i, path in enumerate(sorted(files)):
+    _, product, manual, name = path.split("/")
+    if i % 5000 == 1:
+        moves[path] = f"archive/{name}"
+    elif i % 50_000 != 2:
+        moves[path] = f"library/line-{int(product[1:]) % 7}/{product}/{manual}/{name}"
+files, operations = apply("regrouped", files, moves)
+assert operations <= 10 + FILES // 2000
+
+# Every manual takes the path of the next, in one ring.
+manuals = sorted({os.path.dirname(path) for path in files if path.startswith("library/")})
+successor = dict(zip(manuals, manuals[1:] + manuals[:1]))
+moves = {
+    path: f"{successor[os.path.dirname(path)]}/{os.path.basename(path)}"
+    for path in files
+    if path.startswith("library/")
+}
+files, operations = apply("rotated", files, moves)
+assert operations <= len(manuals) + 1
+
+# Every file takes another's path, so nothing can be saved.
+files, _ = apply("shuffled", files, dict(zip(files, rng.sample(list(files), len(files)))))
+
+# Files are scattered over new folders, and the run is killed.
+moves = {path: f"scattered/{rng.randrange(FILES // 100)}/{os.path.basename(path)}" for path in files}
+after = write_table(files, moves)
+kill_midway(rng.sample(list(files), 3))
+run("undone", "undo", "docs")
+assert inodes() == files
+kill_midway(rng.sample(list(files), 3))
+run("resumed", "resume", "docs")
+assert inodes() == after
+
+shutil.rmtree("docs")
