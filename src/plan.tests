@@ -51,6 +51,19 @@ test "a move that only breaks even isn't made, even beside one that pays" {
     == "make folder a/v, move a/1 to a/v/1, move a/2 to a/v/2, move folder p to q"
 }
 
+test "a ring through many folders doesn't cost them all their moves" {
+  // Each folder keeps two files, and passes three on to other folders, which ties them in rings.
+  var files = ""
+  for folder in 0..40 {
+    files.add("d{folder}/kept>n/{folder}/kept d{folder}/also>n/{folder}/also ")
+    for name in 0..3 {
+      files.add("d{folder}/{name}>n/{(folder + 1 + name) % 40}/{name} ")
+    }
+  }
+
+  expect listed(files).count("move folder") >= 35
+}
+
 test "the root never moves" {
   expect listed("1>a/1 2>a/2") == "make folder a, move 1 to a/1, move 2 to a/2"
   expect listed("a/1>1 a/2>2") == "move a/1 to 1, move a/2 to 2, remove folder a"

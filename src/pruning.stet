@@ -15,11 +15,18 @@ const audit_budget = 10_000_000
 // leaves one that's at home without a partner, and none sends a folder away, so this ends.
 pub fn prune(layout: Layout, edit pairing: Pairing) -> Schedule {
   contents = contents_by_folder(layout)
+  judge = Judge { layout, contents }
   var audits_left = audit_budget / Int(layout.tree.end())
+  var last_size: Int? = none, charges_rings = true
   loop {
     scheduled = schedule.order(layout, pairing)
-    judge = Judge { layout, contents }
-    if not judge.estimate(scheduled, edit pairing)
+
+    // Some rings outlive any withdrawal. If paying for them has made the plan longer, stop.
+    if last_size is some(size) and scheduled.steps.size > size { charges_rings = false }
+    last_size = scheduled.steps.size
+
+    charged: [(Size, Place)] = if charges_rings { scheduled.folders_in_rings } else { [] }
+    if not judge.estimate(charged, edit pairing)
         and not judge.audit(scheduled, edit pairing, edit audits_left) {
       return scheduled
     }
@@ -47,28 +54,35 @@ type Trial {
   loss: Int = 0,                        // how many more operations it takes, apart from parkings
 }
 
-// Charges a move for every ring that it has a part in, and withdraws it unless it still pays.
-// Returns true if it withdrew any.
-fn Judge.estimate(self, scheduled: Schedule, edit pairing: Pairing) -> Bool {
-  var rings_of = Map<Place, List<Size>>(), has_withdrawn = false
-  for (ring, folder) in scheduled.folders_in_rings { rings_of.get_or_insert(folder, []).push(ring) }
+// Charges a move for every ring that it has a part in, and withdraws it unless it still pays. A
+// ring may run through thousands of folders and costs only one parking, so it's spent on one
+// withdrawal. Returns true if it withdrew any.
+fn Judge.estimate(self, folders_in_rings: [(Size, Place)], edit pairing: Pairing) -> Bool {
+  var rings_of = Map<Place, List<Size>>(), spent = Set<Size>(), has_withdrawn = false
+  for (ring, folder) in folders_in_rings { rings_of.get_or_insert(folder, []).push(ring) }
 
   for chain in @chains(pairing) {
-    var rings = Set<Size>(), changes_seen = 0
+    var rings = Set<Size>(), changes_seen = 0, rings_spent = 0
     has_withdrawn |= @try_withdrawing(chain, edit pairing, (trial, _) => {
       for (folder, _) in trial.changes[changes_seen..] {
-        if rings_of.get(folder) is some(own) { rings.extend(own) }
+        if rings_of.get(folder) is some(own) {
+          rings.extend(own.filter(ring => not spent.has(ring)))
+        }
       }
 
       changes_seen = trial.changes.size
-      trial.loss <= rings.size
+      if trial.loss > rings.size { return false }
+      rings_spent = rings.size
+      true
     })
+
+    spent.extend(rings.keys()[..rings_spent])
   }
 
   has_withdrawn
 }
 
-// Rarely, a move brings about a ring that it has no part in. That can only matter if it saves no
+// The estimate can miss a ring that a move brings about. That only matters if the move saves no
 // more than the number of parkings, so such a move is tested by scheduling everything without it.
 // Returns true once it has withdrawn one.
 fn Judge.audit(self, scheduled: Schedule, edit pairing: Pairing, edit audits_left: Int) -> Bool {
