@@ -61,7 +61,8 @@ test "a ring through many folders doesn't cost them all their moves" {
     }
   }
 
-  expect listed(files).count("move folder") >= 35
+  planned = Plan.new(layout_of(files))
+  expect planned.operations.count(operation => operation is :move_folder(_, _)) >= 35
 }
 
 test "the root never moves" {
