@@ -10,6 +10,8 @@ import ./survey
 import ./tree { Tree }
 
 pub fn show_plan(root: Path, table_rows: [Row]) {
+  claim never uses files except [files.read, io.Folder.lock]
+
   top = io.Folder.open_to_read(root)
   _lock = top.lock(wait: 0s, shared: true)
   planned = Plan.new(lay_out(top, table_rows))
@@ -18,6 +20,17 @@ pub fn show_plan(root: Path, table_rows: [Row]) {
 }
 
 pub fn apply(root: Path, table_rows: [Row]) {
+  proved require rows.are_distinct(table_rows.map(row => row.to))
+  claim before mover.carry_out(_, performed) {
+    last Plan.new returned rehearsed and performed == rehearsed.operations
+  }
+
+  claim before mover.carry_out(_, _) {
+    journal.refuse_if_unfinished returned _ and journal.save returned _
+  }
+
+  claim before journal.remove(_) { mover.carry_out returned _ and mover.sync returned _ }
+
   top = io.Folder.open_to_edit(root)
   _lock = top.lock(wait: 0s)
   laid_out = lay_out(top, table_rows)
@@ -28,6 +41,12 @@ pub fn apply(root: Path, table_rows: [Row]) {
 }
 
 pub fn recover(root: Path, direction: recovery.Direction, skips_missing: Bool) {
+  claim before mover.carry_out(_, performed) {
+    last Plan.new returned rehearsed and performed == rehearsed.operations
+  }
+
+  claim before journal.remove(_) { mover.carry_out returned _ and mover.sync returned _ }
+
   top = io.Folder.open_to_edit(root)
   _lock = top.lock(wait: 0s)
   saved = journal.load(top)

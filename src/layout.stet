@@ -129,6 +129,15 @@ fn obstacle_to(request: Request, tree: Tree, survey: Survey) -> Text? {
 
 // The folders in the end are the goal's, and those above an item.
 pub fn Layout.new(take tree: Tree, survey: Survey, goal: Goal) -> Layout {
+  // Each item is bound for where the goal sends it, or else for where it is.
+  claim if succeeds {
+    every place, found in survey {
+      if found.content.shape() is :item {
+        result.destination(place) == (goal.moves.get(place) else place)
+      }
+    }
+  }
+
   var spots = tree.side_table(Spot {}), problems = List<Text>()
   for place in goal.folders { spots[place].after = :folder }
   for place, found in survey {

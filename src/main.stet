@@ -1,6 +1,8 @@
 import cli
+import file_details
 import io
 import ./commands
+import ./journal
 import ./mover { Stopped }
 import ./rows { Refusal }
 
@@ -36,6 +38,23 @@ fn read_table(file: cli.FileOrDash, options: TableOptions) -> List<rows.Row> {
 }
 
 fn run(command: Command) {
+  // Apart from the journal, no file is written, replaced or deleted.
+  claim never uses files except [
+    files.read,
+    io.Folder.open_to_edit,
+    io.Folder.lock,
+    io.Folder.rename_new,
+    io.Folder.make_folders,
+    io.Folder.remove_folder_if_empty,
+    io.Folder.sync,
+    io.Folder.sync_all,
+    file_details.set_metadata,
+    io.Folder.save,
+    io.Folder.remove,
+  ]
+  claim before io.Folder.save(path: saved) { saved == journal.file_name }
+  claim before io.Folder.remove(path: removed) { removed == journal.file_name }
+
   match command {
     :plan(root, moves, options) => commands.show_plan(root.path(), read_table(moves, options))
     :apply(root, moves, options) => commands.apply(root.path(), read_table(moves, options))

@@ -26,6 +26,8 @@ pub fn Operation.describe(self) -> Text {
 }
 
 pub fn spell_out(layout: Layout, pairing: Pairing, steps: [Step]) -> List<Operation> {
+  claim result.size == steps.size
+
   var tracker = Tracker { layout, pairing, has_moved: layout.tree.side_table(false) }
   steps.map(step => tracker.take_step(step))
 }
