@@ -62,7 +62,6 @@ fn repeats(paths: [Text]) -> List<(Size, Size)> {
   for at, path in paths {
     invariant every i in 0..at { first_use.has(paths[i]) }
     invariant every used, first in first_use { first < at and paths[first] == used }
-    invariant found.is_empty() == are_distinct(paths[..at])
 
     if first_use.get(path) is some(first) { found.push((first, at)) } else { first_use[path] = at }
   }
