@@ -51,6 +51,8 @@ pub fn Journal.tree(self) -> Tree {
 }
 
 pub fn save(top: io.Folder, journal: Journal) {
+  claim if succeeds { io.Folder.save returned _ }
+
   var encoded = bytes.encode(journal)
   encoded.put_le32(crc.crc32(0, encoded))
 

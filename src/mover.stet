@@ -13,6 +13,10 @@ pub fn stopping_at(doing: Str, work: fn() fails io.Error) {
 }
 
 pub fn carry_out(top: io.Folder, planned: [Operation]) {
+  claim if succeeds {
+    every operation in planned { perform(_, operation) returned _ }
+  }
+
   for operation in planned {
     perform(top, operation) catch cause { fail Stopped { doing: operation.describe(), cause } }
   }
@@ -45,6 +49,8 @@ fn perform(top: io.Folder, operation: Operation) {
 
 // When this returns, the changes would survive a power cut.
 pub fn sync(top: io.Folder, layout: Layout) {
+  claim if succeeds { io.Folder.sync_all returned _ }
+
   var folders = List<Text>()
   for place in root..layout.tree.end() {
     if layout.after(place) is :folder { folders.push(layout.tree.path(place)) }
