@@ -1,8 +1,10 @@
 # Notes
 
 ## Open questions
-- **What is an operation?** The spec doesn't say. Each rename, each folder made and each folder removed counts as one, and savings are measured against moving the files singly, counted in the same way.
+- **What is an operation?** The spec doesn't say. Each rename, each folder made and each folder removed counts as one, and savings are measured against moving the files singly, counted in the same way. The journal, syncs and setting permissions aren't counted.
 - **What happens to folders?** The spec only speaks of files. A folder that the table empties is removed, since a folder that's moved whole leaves nothing behind either. A folder that was empty to begin with stays.
+- **May an unlisted file move in the meantime?** The spec only says where it ends. So it may travel with its folder and be put back, and a backup may see that as a change.
+- **Is an estimate good enough for rule 5 in very large tables?** When steps wait for each other in a ring, one entry needs a temporary name, which costs an operation. What a folder move saves is counted exactly apart from those. Moves whose saving is small enough to be in doubt are tested by planning without them, but only for about a second, and the rest go by an estimate. So a very large table with rings may keep a move that doesn't pay, at a cost of no more than its temporary names. The plan as a whole is still shorter than moving the files singly, or no folder moves.
 
 ## What must always hold
 1. Every file that I listed ends at exactly the path that I asked for.
@@ -11,3 +13,21 @@
 4. A table that sends two files to one path, or that can't be carried out, is refused before anything moves.
 5. A folder is moved whole only when that saves operations.
 6. If a run is cut short, I can finish it or put everything back.
+7. A folder that's still there afterwards has the permissions that it had.
+
+## Other rules
+- A table is also refused if a row names a folder or a missing file, if a file is listed twice, if a new path is taken by something that stays (even an empty folder), or if a path would be both a file and a folder.
+- A lack of permission or space isn't found in advance. It stops the run partway, with exit code 3.
+- A path may begin with `./`, but can't be absolute or have a part that's empty, `.`, `..` or over 255 bytes. Names are compared byte for byte, and needn't be UTF-8.
+- Blank lines, CR LF and a byte-order mark are accepted. A row whose two paths are equal is accepted too.
+- Names in the root that begin with a dot and contain `regroup-journal` are reserved. Temporary names are `.regroup-parked-N`.
+- A symbolic link is moved as a file. It's never followed, and its target isn't rewritten.
+- A row can't lead into another file system, and a folder that the table leads into stays in place if one is mounted in it. A bind mount of the same file system isn't recognized, and may stop the run partway.
+- A folder that's moved whole to a new path takes its permissions along. It only takes the path of another folder if their mode, owner and group are equal. A folder at a wholly new path that has to be made gets the default permissions.
+- A folder whose path is still needed stays in place if it has an ACL, if this user couldn't make another like it, or if it holds a folder that this user couldn't move. Times and other extended attributes aren't given to a folder that's made again.
+- A second run on the same root exits with 2 while the first is working. `plan` and `apply` are refused while a run is unfinished.
+- If `apply` printed no report and `resume` finds no unfinished run, nothing was moved. A finished run can't be undone, and applying its table again would repeat any swaps.
+- `resume` and `undo` find files by their inodes, so they need a file system that keeps those. Their report counts only what was left to do.
+- They refuse if a file has been replaced or removed since the run began, unless you pass `--skip-missing`. New files stay where they are. A new empty folder is removed if it has the name of one of the run's folders.
+- They also refuse if a crash has left a file with both its names, as it can on NFS, and say which name to remove.
+- If `undo` has to make a folder that had an ACL or that this user can't make alike, it leaves it private and says so.
