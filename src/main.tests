@@ -344,3 +344,49 @@ test "a file that has gone since the run began is only skipped on request" with 
     expect on_disk() == ["a/", "a/2=a/2"]
   })
 }
+
+// `counts` has the kinds of operation, in the report's order.
+fn report_of(files: Int, counts: [Int; 5], singly: Int) -> Text {
+  """
+    files with a new path: {files}
+    operations: {counts.sum()}
+      folders moved whole: {counts[0]}
+      single moves: {counts[1]}
+      temporary names: {counts[2]}
+      folders made: {counts[3]}
+      folders removed: {counts[4]}
+    operations if moved singly: {singly}
+    operations saved: {singly - counts.sum()}
+
+    """
+}
+
+test "in one user's hands, a folder with a file that stays is moved whole and made again"
+    with scenarios {
+  with_table(samples.manuals_to("library"), () => {
+    report = report_of(5, [1, 1, 0, 1, 0], singly: 6)
+    expect run_command("plan docs moves").stdout == """
+      move folder "manuals" to "library"
+      make folder "manuals"
+      move "library/keep" to "manuals/keep"
+      {report}
+      """
+    expect run_command("apply docs moves") == CommandResult { stdout: report }
+    expect run_command("resume docs") == refused("there's no unfinished run here")
+  })
+}
+
+test "in one user's hands, a folder is moved whole to below its own name" with scenarios {
+  with_table(samples.manuals_to("manuals/old"), () => {
+    expect run_command("apply docs moves")
+      == CommandResult { stdout: report_of(5, [1, 1, 1, 1, 0], singly: 6) }
+  })
+}
+
+test "emptied folders are removed, and the finished run can't be undone" with scenarios {
+  with_table("a/1>one y/1>z/2 z/1", () => {
+    expect run_command("apply docs moves")
+      == CommandResult { stdout: report_of(2, [0, 2, 0, 0, 2], singly: 4) }
+    expect run_command("undo docs") == refused("there's no unfinished run here")
+  })
+}

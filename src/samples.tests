@@ -27,6 +27,11 @@ pub fn layout_of(words: Str) -> Layout {
   Layout.of_requests(paths, survey, wanted)
 }
 
+// Five files leave a folder together, and one stays.
+pub fn manuals_to(folder: Str) -> Text {
+  List.filled_by(5, i => "manuals/{i + 1}>{folder}/{i + 1} ").join("") + "manuals/keep"
+}
+
 // Makes up files for `layout_of`, in groups that share an old folder and a new one. There are so
 // few names that nesting, rings and files that take the names of folders are all common.
 pub fn random_files(edit rng: random.Rng) -> Text {
