@@ -1,7 +1,8 @@
 // These tests have several users take turns, which main.tests can't, since its machine only has
 // root. The disk keeps owners and refuses to give a folder away, but lets anyone into any folder.
+import random
 import system { FakeDisk, FakeStdout }
-import unix { FakeProcess, FakeStderr }
+import unix { FakeProcess, FakeStderr, FileControl, FileInfo }
 import ./commands
 import ./mover { Stopped }
 import ./rows
@@ -22,22 +23,62 @@ fn act_as(user: Int) {
 
 fn docs() -> io.Folder { io.Folder.open_to_edit("docs") }
 
-data Rights { mode: Int, user: Int, group: Int }
+// The disk can't hold an ACL, so an attribute stands in for one, and is listed under an ACL's name.
+const acl_attribute = "user.acl"
+
+type AclLister {}
+
+AclLister is FileInfo {
+  fn read_attributes(self, f: system.OpenFile) -> FileInfo.read_attributes {
+    match FileInfo.read_attributes(f) {
+      :ok(names) => :ok(names.map(_ => copy "system.posix_acl_access".bytes))
+      :failed(reason) => :failed(reason)
+    }
+  }
+
+  forward stat,
+    stat_of,
+    id_of,
+    open_parent,
+    read_folder,
+    read_names,
+    read_link_in,
+    disk_space,
+    get_attribute,
+    check_access,
+    has_writer_in,
+    real_path_of,
+    take_cause,
+    forget_causes,
+    are_new_files_private
+}
+
+data Rights { mode: Int, user: Int, group: Int, acl: Text? = none }
 
 fn set_rights(path: Str, rights: Rights) {
   act_as(0)
-  file_details.set_metadata(docs(), path, mode: rights.mode, user: rights.user, group: rights.group)
+  folder = docs().subfolder(path)
+  file_details.set_metadata(folder, mode: rights.mode, user: rights.user, group: rights.group)
+  if rights.acl is some(acl) {
+    expect FileControl.set_attribute(folder.handle, acl_attribute, acl) is :done
+  }
 }
 
 fn rights_of(path: Str) -> Rights {
-  details = file_details.metadata_of(docs().subfolder(path))
-  Rights { mode: details.mode, user: details.user, group: details.group }
+  folder = docs().subfolder(path)
+  details = file_details.metadata_of(folder)
+  acl: Text? = match FileInfo.get_attribute(folder.handle, acl_attribute) {
+    :ok(value) => value.utf8_lossy()
+    :failed(_) => none
+  }
+
+  Rights { mode: details.mode, user: details.user, group: details.group, acl }
 }
 
 // Has user 1001 make the files, in the notation of `samples.layout_of`. Each holds its first path.
 fn make_files(files: Str) {
   io.make_folders("docs")
-  set_rights("", Rights { mode: 0o755, user: 1001, group: 1001 })
+  file_details.set_metadata(docs(), user: 1001, group: 1001)
   act_as(1001)
   for word in files.words() {
     path = word.cut('>').0
@@ -65,7 +106,10 @@ fn are_in_place(files: Str, has_moved: Bool) -> Bool {
 fn apply_as(user: Int, files: Str) -> Bool {
   act_as(user)
   listing = files.words().filter(word => word.has('>')).join("\n").replace(">", "\t")
-  commands.apply("docs", rows.parse(listing, :lines)) catch Stopped(_) { return false }
+  with FileInfo = AclLister {} {
+    commands.apply("docs", rows.parse(listing, :lines)) catch Stopped(_) { return false }
+  }
+
   true
 }
 
@@ -80,7 +124,7 @@ fn stop_at(denied: Str, user: Int, files: Str) {
 fn recover_as(user: Int, direction: Direction) -> Text {
   act_as(user)
   Stderr.bytes = []
-  commands.recover("docs", direction, skips_missing: false)
+  with FileInfo = AclLister {} { commands.recover("docs", direction, skips_missing: false) }
   Stderr.bytes.utf8_lossy()
 }
 
@@ -108,4 +152,105 @@ test "root undoes a user's run, and another user's folder is back as it was" {
   warnings = recover_as(0, :back)
   expect rights_of("a") == shared_with_us and rights_of("z") == foreign
   expect warnings == "" and are_in_place(files, has_moved: false)
+}
+
+fn folders() -> List<Text> {
+  docs().walk(enter: _ => true).filter(entry => entry.stat.kind is :folder).map(entry => entry.name)
+}
+
+// Returns what each folder was given. Each ACL is different.
+fn hand_out_rights(edit rng: random.Rng) -> Map<Text, Rights> {
+  kinds = [
+    Rights { mode: 0o755, user: 1001, group: 1001 },
+    Rights { mode: 0o750, user: 1001, group: 1001 },
+    Rights { mode: 0o700, user: 1001, group: 1001 },
+    Rights { mode: 0o770, user: 1001, group: 1002 },
+    Rights { mode: 0o777, user: 1002, group: 1002 },
+    Rights { mode: 0o755, user: 0, group: 0 },
+    foreign,
+    shared_with_us,
+  ]
+
+  // Folders only trade places if they're alike, so most are.
+  usual = kinds[rng.below(kinds.size)]
+  var given = Map<Text, Rights>()
+  for path in folders() {
+    kind = if rng.below(3) == 0 { kinds[rng.below(kinds.size)] } else { usual }
+    given[path] = Rights { ..kind, acl: if rng.below(5) == 0 { path } else { none } }
+    set_rights(path, given[path])
+  }
+
+  given
+}
+
+// Whether the ticket's exception lets this user's undo leave such a folder private.
+fn is_excused(had: Rights, user: Int) -> Bool {
+  had.acl is not none or (user != 0 and (had.user != user or had.group != user))
+}
+
+fn expect_rights_kept(before: Map<Text, Rights>, user: Int, direction: Direction, warnings: Str) {
+  var wanted_warnings = List<Text>()
+  for path in folders() {
+    had = before.get(path) else continue
+    has = rights_of(path)
+    if direction is :back and is_excused(had, user) and has != had {
+      expect (path, has.mode & 0o777, has.acl) == (path, 0o700, none)
+      wanted_warnings.push("regroup: \"{path}\" couldn't be given its old permissions")
+    } else {
+      expect (path, has) == (path, had)
+    }
+  }
+
+  expect warnings.lines().sorted().join("\n") == wanted_warnings.sorted().join("\n")
+}
+
+// Has the disk fail at some point in `work`, unless that ends first.
+fn cut_short(edit rng: random.Rng, work: fn() fails io.Error | Refusal | Stopped) {
+  Fs.failing_changes = [rng.below(40)]
+  work() catch _ {}
+  Fs.failing_changes = []
+}
+
+fn is_unfinished() -> Bool { docs().exists(journal.file_name) }
+
+fn try_random_run(edit rng: random.Rng) {
+  users = [0, 1001, 1002]
+  directions = [Direction.onward, :back]
+  files = samples.random_files(edit rng)
+  make_files(files)
+  before = hand_out_rights(edit rng)
+  var user = users[rng.below(2)]
+  cut_short(edit rng, () => { _ = apply_as(user, files) })
+  var has_changed_hands = false
+  if not is_unfinished() { return }
+
+  if rng.below(3) == 0 {
+    next = users[rng.below(3)]
+    has_changed_hands |= replace(edit user, next) != next
+    direction = directions[rng.below(2)]
+    cut_short(edit rng, () => { _ = recover_as(user, direction) })
+    if not is_unfinished() { return }
+  }
+
+  next = users[rng.below(3)]
+  has_changed_hands |= replace(edit user, next) != next
+  direction = directions[rng.below(2)]
+  warnings = recover_as(user, direction) catch Stopped(stopped) {
+    // Only root can be sure to get past what another user has left.
+    expect stopped.cause.reason is :denied and user != 0 and has_changed_hands
+    user = 0
+    recover_as(user, direction)
+  }
+
+  expect_rights_kept(before, user, direction, warnings)
+  expect are_in_place(files, has_moved: direction is :onward)
+}
+
+test "folders keep their permissions, whoever begins a run and whoever ends it" (seed: u32) {
+  var rng = random.new(seed)
+  for _ in 0..10 {
+    try_random_run(edit rng)
+    act_as(0)
+    io.remove_tree("docs")
+  }
 }
