@@ -1,6 +1,8 @@
 # Notes
 
 ## Open questions
+- **What should `undo` do with a removed folder, in a journal of version 1?** Such a journal only says that the user who began the run couldn't remake the folder, and not whether that was for its owner or for an ACL. Its mode without its ACL could let the wrong people in, so it's treated as having had one: it's left private, with a warning, even by root. Folders that still exist keep their permissions.
+- **Should a recovery take back a change that someone made to a folder's permissions during the run?** It doesn't, if the folder has stayed at its path, since the change may be what lets the run go on.
 - **What is an operation?** The spec doesn't say. Each rename, each folder made and each folder removed counts as one, and savings are measured against moving the files singly, counted in the same way. The journal, syncs and setting permissions aren't counted.
 - **What happens to folders?** The spec only speaks of files. A folder that the table empties is removed, since a folder that's moved whole leaves nothing behind either. A folder that was empty to begin with stays.
 - **May an unlisted file move in the meantime?** The spec only says where it ends. So it may travel with its folder and be put back, and a backup may see that as a change.
@@ -13,7 +15,7 @@
 4. A table that sends two files to one path, or that can't be carried out, is refused before anything moves.
 5. A folder is moved whole only when that saves operations.
 6. If a run is cut short, I can finish it or put everything back.
-7. A folder that's still there afterwards has the permissions that it had.
+7. A folder that's still there afterwards has the permissions that it had, whoever began the run and whoever ends it. The one exception is for `undo`, in the last line below.
 
 ## Other rules
 - A table is also refused if a row names a folder or a missing file, if a file is listed twice, if a new path is taken by something that stays (even an empty folder), or if a path would be both a file and a folder.
@@ -30,4 +32,6 @@
 - `resume` and `undo` find files by their inodes, so they need a file system that keeps those. Their report counts only what was left to do.
 - They refuse if a file has been replaced or removed since the run began, unless you pass `--skip-missing`. New files stay where they are. A new empty folder is removed if it has the name of one of the run's folders.
 - They also refuse if a crash has left a file with both its names, as it can on NFS, and say which name to remove.
-- If `undo` has to make a folder that had an ACL or that this user can't make alike, it leaves it private and says so.
+- `resume` and `undo` go by what the user who runs them can do. Only root and the user who began the run can read the journal.
+- If another user has moved away a folder that the user who runs `resume` can't make alike, it stops with exit code 3, and root can finish the run.
+- If `undo` has to make again a folder that had an ACL, or that the user who runs it can't make alike, it leaves it private and says so.

@@ -7,15 +7,11 @@ import unix { Metadata, Process }
 // What a folder has between being made and being given its permissions.
 pub const private_mode = 0o700
 
-type Mode = Int where 0 <= it <= 0o7777
-type AccountId = Int where 0 <= it < 0xffff_ffff
+pub type Mode = Int where 0 <= it <= 0o7777
+pub type AccountId = Int where 0 <= it < 0xffff_ffff
 
-pub data Access {
-  mode: Mode,
-  user: AccountId,
-  group: AccountId,
-  can_be_remade: Bool,  // whether this run could make a folder just like it, and then fill it
-}
+// The journal saves this, and another user may read it, so it says nothing of who's asking.
+pub data Access { mode: Mode, user: AccountId, group: AccountId, has_acl: Bool }
 
 // The user that this program runs as.
 pub data Operator { user: Int, groups: List<Int> }
@@ -39,25 +35,22 @@ pub fn Operator.can_move(self, folder: Metadata) -> Bool {
   @user == 0 or (folder.mode & write_bit) != 0
 }
 
-fn Operator.can_remake(self, folder: Metadata) -> Bool {
-  @user == 0
-    or (folder.user == @user and @groups.has(folder.group) and (folder.mode & 0o700) == 0o700)
+// Whether this user could make a folder just like it, and then fill it.
+pub fn Operator.can_remake(self, folder: Access) -> Bool {
+  is_own = folder.user == @user and @groups.has(folder.group) and (folder.mode & 0o700) == 0o700
+  not folder.has_acl and (@user == 0 or is_own)
 }
 
-pub fn of_folder(folder: io.Folder, operator: Operator) -> Access {
+pub fn of_folder(folder: io.Folder) -> Access {
   details = file_details.metadata_of(folder)
   attributes = file_details.attributes(folder) catch io.Error { reason: :unsupported, .. } { [] }
   has_acl = attributes.any(name => name.starts_with("system.") and name.contains("acl"))
-  Access {
-    mode: details.mode,
-    user: details.user,
-    group: details.group,
-    can_be_remade: operator.can_remake(details) and not has_acl,
-  }
+  Access { mode: details.mode, user: details.user, group: details.group, has_acl }
 }
 
-pub fn Access.is_that_of(self, folder: Metadata) -> Bool {
-  @mode == folder.mode and @user == folder.user and @group == folder.group
+// Whether they're the same, apart from ACLs.
+pub fn Access.is_like(self, other: Access) -> Bool {
+  @mode == other.mode and @user == other.user and @group == other.group
 }
 
 pub fn Access.give_to(self, top: io.Folder, path: Str) {

@@ -18,13 +18,22 @@ fn folder(mode: Int, user: Int, group: Int) -> Metadata {
   }
 }
 
+fn plain(mode: Mode, user: AccountId, group: AccountId) -> Access {
+  Access { mode, user, group, has_acl: false }
+}
+
 test "a user can only remake a folder of their own, in one of their groups, that they can fill" {
   ann = Operator { user: 1, groups: [10] }
-  expect ann.can_remake(folder(0o750, 1, 10))
-  expect not ann.can_remake(folder(0o777, 2, 10))
-  expect not ann.can_remake(folder(0o750, 1, 20))
-  expect not ann.can_remake(folder(0o550, 1, 10))
-  expect Operator { user: 0, groups: [] }.can_remake(folder(0o500, 2, 20))
+  expect ann.can_remake(plain(0o750, 1, 10))
+  expect not ann.can_remake(plain(0o777, 2, 10))
+  expect not ann.can_remake(plain(0o750, 1, 20))
+  expect not ann.can_remake(plain(0o550, 1, 10))
+  expect Operator { user: 0, groups: [] }.can_remake(plain(0o500, 2, 20))
+}
+
+test "nobody can remake a folder that has an ACL" {
+  operator = Operator { user: each(0, 1), groups: [10] }
+  expect not operator.can_remake(Access { ..plain(0o750, 1, 10), has_acl: true })
 }
 
 test "a user can only move a folder that they may write to" {

@@ -1,5 +1,6 @@
 // Each command holds a lock on the root, so that two runs never work on it at once.
 import io
+import ./access { Operator }
 import ./journal { Journal }
 import ./layout { Layout }
 import ./mover { stopping_at }
@@ -14,18 +15,18 @@ pub fn show_plan(root: Path, table_rows: [Row]) {
 
   top = io.Folder.open_to_read(root)
   _lock = top.lock(wait: 0s, shared: true)
-  planned = Plan.new(lay_out(top, table_rows))
+  planned = Plan.new(lay_out(top, table_rows, Operator.current()))
   for operation in planned.operations { Console.print(operation.describe()) }
   Console.print(planned.report())
 }
 
 pub fn apply(root: Path, table_rows: [Row]) {
   proved require rows.are_distinct(table_rows.map(row => row.to))
-  claim before mover.carry_out(_, performed) {
+  claim before mover.carry_out(_, performed, _) {
     last Plan.new returned rehearsed and performed == rehearsed.operations
   }
 
-  claim before mover.carry_out(_, _) {
+  claim before mover.carry_out(_, _, _) {
     journal.refuse_if_unfinished returned _ and journal.save returned _
   }
 
@@ -33,15 +34,16 @@ pub fn apply(root: Path, table_rows: [Row]) {
 
   top = io.Folder.open_to_edit(root)
   _lock = top.lock(wait: 0s)
-  laid_out = lay_out(top, table_rows)
+  operator = Operator.current()
+  laid_out = lay_out(top, table_rows, operator)
   planned = Plan.new(laid_out)
   journal.save(top, Journal.of(laid_out))
-  mover.carry_out(top, planned.operations)
+  mover.carry_out(top, planned.operations, operator)
   conclude(top, laid_out, planned)
 }
 
 pub fn recover(root: Path, direction: recovery.Direction, skips_missing: Bool) {
-  claim before mover.carry_out(_, performed) {
+  claim before mover.carry_out(_, performed, _) {
     last Plan.new returned rehearsed and performed == rehearsed.operations
   }
 
@@ -50,22 +52,27 @@ pub fn recover(root: Path, direction: recovery.Direction, skips_missing: Bool) {
   top = io.Folder.open_to_edit(root)
   _lock = top.lock(wait: 0s)
   saved = journal.load(top)
-  laid_out = recovery.lay_out(top, saved, direction, skips_missing)
+  operator = Operator.current()
+  laid_out = recovery.lay_out(top, saved, direction, skips_missing, operator)
   planned = Plan.new(laid_out)
+  recovery.stop_if_access_would_be_lost(top, planned.operations, direction, operator)
 
   // The first run may have stopped before its journal was durable.
   stopping_at("save the journal", () => journal.save(top, saved))
-  mover.carry_out(top, planned.operations)
-  stopping_at("restore permissions", () => recovery.restore_access(top, saved, laid_out))
+  mover.carry_out(top, planned.operations, operator)
+  stopping_at(
+    "restore permissions",
+    () => recovery.restore_access(top, saved, laid_out, direction, operator),
+  )
   conclude(top, laid_out, planned)
 }
 
-fn lay_out(top: io.Folder, table_rows: [Row]) -> Layout {
+fn lay_out(top: io.Folder, table_rows: [Row], operator: Operator) -> Layout {
   journal.refuse_if_unfinished(top)
   var paths = Tree.new()
   wanted = layout.requests(edit paths, table_rows)
-  found = survey.along_paths(top, edit paths)
-  Layout.of_requests(paths, found, wanted)
+  found = survey.along_paths(top, operator, edit paths)
+  Layout.of_requests(paths, found, wanted, operator)
 }
 
 // The report comes before the journal goes. So a run that left neither has moved nothing, and its

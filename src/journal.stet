@@ -6,7 +6,7 @@
 import bytes { Bytes }
 import crc
 import io
-import ./access { Access }
+import ./access { Access, AccountId, Mode }
 import ./layout { Layout }
 import ./rows { Refusal }
 import ./tree { Place, Tree, root }
@@ -19,7 +19,41 @@ pub data SavedPath { parent: u32, name: Text }
 pub data SavedItem { inode: Int, from: u32, to: u32 }
 pub data SavedFolder { inode: Int, place: u32, access: Access }
 
-Journal is Bytes { is_saved = true }
+Journal is Bytes {
+  is_saved = true
+  version = 2
+
+  // In version 1, a folder that couldn't be remade either had an ACL or was beyond the user who
+  // began the run. If it had one and its path is needed in the end, no run has moved it, and its
+  // ACL is found on the disk. Any other may be gone, and to guess that it had none could expose it.
+  fn upgrade(take old: JournalV1) -> Journal {
+    var needed = Set<u32>()
+    for item in old.items {
+      var place = item.to
+      while old.paths.get(Int(place) - 1) is some(path) and needed.add(path.parent) {
+        place = path.parent
+      }
+    }
+
+    folders = old.folders.map(folder => {
+      AccessV1 { mode, user, group, can_be_remade } = folder.access
+      has_acl = not can_be_remade and not needed.has(folder.place)
+      SavedFolder {
+        inode: folder.inode,
+        place: folder.place,
+        access: Access { mode, user, group, has_acl },
+      }
+    })
+
+    Journal { paths: old.paths, items: old.items, folders }
+  }
+}
+
+data JournalV1 { paths: List<SavedPath>, items: List<SavedItem>, folders: List<SavedFolderV1> }
+data SavedFolderV1 { inode: Int, place: u32, access: AccessV1 }
+data AccessV1 { mode: Mode, user: AccountId, group: AccountId, can_be_remade: Bool }
+
+JournalV1 is Bytes
 
 // Whether a name in the root may be the journal's, or that of a draft that its save left behind.
 pub fn is_reserved(name: Str) -> Bool { name.starts_with(".") and name.contains("regroup-journal") }

@@ -1,5 +1,5 @@
 // What's at each path now, and what has to be there in the end.
-import ./access { Access }
+import ./access { Access, Operator }
 import ./quoting { quoted }
 import ./rows { Refusal, Row }
 import ./tree { Place, Tree, root }
@@ -19,11 +19,13 @@ pub table Content.shape(self) -> Shape {
 }
 
 // Whether this run couldn't put it back, or make another like it, once a folder move had taken it.
-table Content.is_irreplaceable(self) -> Bool {
-  :file                    => false
-  :closed_folder(can_move) => not can_move
-  :mount                   => true
-  :folder(access)          => not access.can_be_remade
+fn Content.is_irreplaceable(self, operator: Operator) -> Bool {
+  match self {
+    :file => false
+    :closed_folder(can_move) => not can_move
+    :mount => true
+    :folder(access) => not operator.can_remake(access)
+  }
 }
 
 // A mount has no inode on this file system.
@@ -32,10 +34,13 @@ pub data Found { content: Content, inode: Int? }
 // What was found on the disk.
 pub type Survey = Map<Place, Found>
 
+// A folder as it was before the run began.
+pub data Original { inode: Int?, access: Access }
+
 pub data Goal {
-  moves: Map<Place, Place>,      // An item that isn't in here stays where it is.
-  folders: List<Place> = [],     // These have to exist even if they're empty.
-  accesses: Map<Place, Access>,  // what a path has to have if it ends as a folder
+  moves: Map<Place, Place>,         // An item that isn't in here stays where it is.
+  folders: List<Place> = [],        // These have to exist even if they're empty.
+  originals: Map<Place, Original>,  // what a path has to be like if it ends as a folder
 }
 
 // A row, with its paths as places.
@@ -59,7 +64,7 @@ pub type Layout {
   pub readonly tree: Tree,
   spots: SideTable<Place, Spot>,
   found_accesses: Map<Place, Access>,
-  required_accesses: Map<Place, Access>,
+  originals: Map<Place, Original>,
 }
 
 pub fn Layout.before(self, place: Place) -> Shape { @spots[place].before }
@@ -77,18 +82,30 @@ pub fn Layout.keeps_folder(self, place: Place) -> Bool {
 pub fn Layout.may_move(self, from: Place, to: Place) -> Bool {
   if from == to { return true }
   if @spots[from].is_pinned or @spots[to].is_pinned { return false }
-  required = @required_access(to) else return true
-  @found_accesses.get(from) == required
+  original = @originals.get(to) else return true
+  found = @found_accesses.get(from) else return false
+
+  // ACLs aren't compared, so only the folder that had one will do.
+  if original.access.has_acl {
+    @inode(from) == original.inode and found.is_like(original.access)
+  } else {
+    found == original.access
+  }
 }
 
 // A path that had a folder keeps its permissions, whichever folder ends there.
-pub fn Layout.required_access(self, place: Place) -> Access? { @required_accesses.get(place) }
+pub fn Layout.required_access(self, place: Place) -> Access? { @originals.get(place)?.access }
 
 // Where the item that's now at `place` has to end. Returns none if there's no item there.
 pub fn Layout.destination(self, place: Place) -> Place? { @spots[place].destination }
 
 // Refuses rows that don't name a file, or that leave no room for each other or for what stays.
-pub fn Layout.of_requests(take tree: Tree, survey: Survey, wanted: [Request]) -> Layout {
+pub fn Layout.of_requests(
+  take tree: Tree,
+  survey: Survey,
+  wanted: [Request],
+  operator: Operator,
+) -> Layout {
   var moves = Map<Place, Place>(), problems = List<Text>()
   for request in wanted {
     if obstacle_to(request, tree, survey) is some(obstacle) {
@@ -99,7 +116,12 @@ pub fn Layout.of_requests(take tree: Tree, survey: Survey, wanted: [Request]) ->
   }
 
   if not problems.is_empty() { fail Refusal { problems } }
-  Layout.new(tree, survey, Goal { moves, accesses: accesses_in(survey) })
+  var originals = Map<Place, Original>()
+  for place, access in accesses_in(survey) {
+    originals[place] = Original { inode: survey[place].inode, access }
+  }
+
+  Layout.new(tree, survey, Goal { moves, originals }, operator)
 }
 
 fn accesses_in(survey: Survey) -> Map<Place, Access> {
@@ -128,7 +150,7 @@ fn obstacle_to(request: Request, tree: Tree, survey: Survey) -> Text? {
 }
 
 // The folders in the end are the goal's, and those above an item.
-pub fn Layout.new(take tree: Tree, survey: Survey, goal: Goal) -> Layout {
+pub fn Layout.new(take tree: Tree, survey: Survey, goal: Goal, operator: Operator) -> Layout {
   // Each item is bound for where the goal sends it, or else for where it is.
   claim if succeeds {
     every place, found in survey {
@@ -143,13 +165,22 @@ pub fn Layout.new(take tree: Tree, survey: Survey, goal: Goal) -> Layout {
   for place, found in survey {
     spots[place].before = found.content.shape()
     spots[place].inode = found.inode
-    spots[place].is_pinned = found.content.is_irreplaceable()
+    spots[place].is_pinned = found.content.is_irreplaceable(operator)
     if found.content.shape() is not :item { continue }
 
     destination = goal.moves.get(place) else place
     spots[place].destination = destination
     if replace(edit spots[destination].after, :item) is not :nothing {
       problems.push("{quoted(tree.path(destination))} is taken by something that isn't being moved")
+    }
+  }
+
+  for place, original in goal.originals {
+    // Someone may have changed the folder since, but it's the old one that would be made again.
+    if spots[place].before is :folder
+        and not operator.can_remake(original.access)
+        and spots[place].inode == original.inode {
+      spots[place].is_pinned = true
     }
   }
 
@@ -169,5 +200,5 @@ pub fn Layout.new(take tree: Tree, survey: Survey, goal: Goal) -> Layout {
   }
 
   if not problems.is_empty() { fail Refusal { problems } }
-  Layout { tree, spots, found_accesses: accesses_in(survey), required_accesses: goal.accesses }
+  Layout { tree, spots, found_accesses: accesses_in(survey), originals: goal.originals }
 }

@@ -1,6 +1,6 @@
 // Carries out operations on the disk.
 import io
-import ./access { private_mode }
+import ./access { Operator, private_mode }
 import ./layout { Layout }
 import ./operations { Operation }
 import ./tree { root }
@@ -12,13 +12,15 @@ pub fn stopping_at(doing: Str, work: fn() fails io.Error) {
   work() catch cause { fail Stopped { doing, cause } }
 }
 
-pub fn carry_out(top: io.Folder, planned: [Operation]) {
+pub fn carry_out(top: io.Folder, planned: [Operation], operator: Operator) {
   claim if succeeds {
-    every operation in planned { perform(_, operation) returned _ }
+    every operation in planned { perform(_, operation, _) returned _ }
   }
 
   for operation in planned {
-    perform(top, operation) catch cause { fail Stopped { doing: operation.describe(), cause } }
+    perform(top, operation, operator) catch cause {
+      fail Stopped { doing: operation.describe(), cause }
+    }
   }
 }
 
@@ -28,14 +30,14 @@ pub fn carry_out(top: io.Folder, planned: [Operation]) {
 // Renames aren't synced one by one. But a folder is durable before anything goes into it, and
 // durably empty before it's removed, so a power cut can't leave a file in a folder that doesn't
 // exist.
-fn perform(top: io.Folder, operation: Operation) {
+fn perform(top: io.Folder, operation: Operation, operator: Operator) {
   match operation {
     :make_folder(path, none) => top.make_folders(path)
     :make_folder(path, some(access)) => {
       top.make_folders(path, mode: private_mode)
 
       // Only an undo has to make a folder that can't be remade, and it's left private.
-      if access.can_be_remade { access.give_to(top, path) }
+      if operator.can_remake(access) { access.give_to(top, path) }
     }
     :move_item(from, to) | :move_folder(from, to) | :park(from, to) => {
       top.rename_new(from, to, durable: false)

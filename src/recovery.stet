@@ -2,10 +2,11 @@
 // disk.
 import file_details
 import io
-import ./access
+import ./access { Access, Operator }
 import ./journal { Journal, SavedItem }
-import ./layout { Goal, Layout, Survey }
-import ./operations { parking_prefix }
+import ./layout { Goal, Layout, Original, Survey }
+import ./mover { Stopped }
+import ./operations { Operation, parking_prefix }
 import ./quoting { quoted }
 import ./rows { Refusal }
 import ./survey
@@ -19,9 +20,10 @@ pub fn lay_out(
   saved: Journal,
   direction: Direction,
   skips_missing: Bool,
+  operator: Operator,
 ) -> Layout {
   var paths = saved.tree()
-  found = search(top, saved, edit paths)
+  found = search(top, saved, operator, edit paths)
   located = locate(saved, direction, paths, found)
   var problems = located.spare.map(
     place => "remove {quoted(paths.path(place))}, which is a spare name for a file"
@@ -36,9 +38,12 @@ pub fn lay_out(
   }
 
   if not problems.is_empty() { fail Refusal { problems } }
-  accesses = Map.of(saved.folders, folder => (Place(folder.place), folder.access))
-  folders: List<Place> = if direction is :back { accesses.keys() } else { [] }
-  Layout.new(paths, found, Goal { moves: located.moves, folders, accesses })
+  originals = Map.of(
+    saved.folders,
+    folder => (Place(folder.place), Original { inode: folder.inode, access: folder.access }),
+  )
+  folders: List<Place> = if direction is :back { originals.keys() } else { [] }
+  Layout.new(paths, found, Goal { moves: located.moves, folders, originals }, operator)
 }
 
 fn end_of(item: SavedItem, direction: Direction) -> Place {
@@ -49,10 +54,10 @@ fn end_of(item: SavedItem, direction: Direction) -> Place {
 }
 
 // Lists every folder that the run may have moved or made, wherever it is now.
-fn search(top: io.Folder, saved: Journal, edit paths: Tree) -> Survey {
+fn search(top: io.Folder, saved: Journal, operator: Operator, edit paths: Tree) -> Survey {
   item_inodes = Set.of(saved.items.map(item => item.inode))
   folder_names = Set.of(saved.paths.map(path => paths.name(Place(path.parent))))
-  survey.take_stock(top, edit paths, (tree, place, inode) => {
+  survey.take_stock(top, operator, edit paths, (tree, place, inode) => {
     name = tree.name(place)
     not item_inodes.has(inode) and (folder_names.has(name) or is_parked(tree, name))
   })
@@ -102,23 +107,57 @@ fn locate(saved: Journal, direction: Direction, paths: Tree, found: Survey) -> L
   located
 }
 
+// Whether a folder that this user can't remake may be left private. A resume leaves that job for a
+// user who can do it, unless nobody can.
+fn may_give_up(wanted: Access, direction: Direction) -> Bool {
+  direction is :back or wanted.has_acl
+}
+
+// Another user may have moved a folder away that this one can't remake. It's best to stop before
+// any file is shut inside a private one.
+pub fn stop_if_access_would_be_lost(
+  top: io.Folder,
+  planned: [Operation],
+  direction: Direction,
+  operator: Operator,
+) {
+  for operation in planned {
+    :make_folder(path, some(wanted)) = operation else continue
+    if not operator.can_remake(wanted) and not may_give_up(wanted, direction) {
+      fail Stopped { doing: operation.describe(), cause: top.error(path, :denied) }
+    }
+  }
+}
+
 // A crash may have come between making a folder and setting its permissions. A folder that has
 // never left its path is left alone, since someone may have changed it so that the run could go on.
-pub fn restore_access(top: io.Folder, saved: Journal, layout: Layout) {
+pub fn restore_access(
+  top: io.Folder,
+  saved: Journal,
+  layout: Layout,
+  direction: Direction,
+  operator: Operator,
+) {
   for folder in saved.folders {
     place = Place(folder.place)
     if place == root or layout.after(place) is not :folder { continue }
 
     path = layout.tree.path(place)
-    now = file_details.metadata_in(top, path) else fail top.error(path, :missing)
+    details = file_details.metadata_in(top, path) else fail top.error(path, :missing)
 
     // A folder that's removed and made again often gets the same inode.
-    may_be_new = now.inode != folder.inode or (now.mode & 0o777) == access.private_mode
-    if not may_be_new or folder.access.is_that_of(now) { continue }
-    if folder.access.can_be_remade {
+    has_old_inode = details.inode == folder.inode
+    if has_old_inode and (details.mode & 0o777) != access.private_mode { continue }
+
+    now = access.of_folder(top.subfolder(path))
+    has_lost_acl = folder.access.has_acl and not (has_old_inode and now.has_acl)
+    if now.is_like(folder.access) and not has_lost_acl { continue }
+    if operator.can_remake(folder.access) {
       folder.access.give_to(top, path)
-    } else {
+    } else if may_give_up(folder.access, direction) {
       io.print_error("regroup: {quoted(path)} couldn't be given its old permissions")
+    } else {
+      fail top.error(path, :denied)
     }
   }
 }

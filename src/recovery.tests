@@ -1,5 +1,7 @@
 // These tests have several users take turns, which main.tests can't, since its machine only has
 // root. The disk keeps owners and refuses to give a folder away, but lets anyone into any folder.
+import bytes { Bytes }
+import crc
 import random
 import system { FakeDisk, FakeStdout }
 import unix { FakeProcess, FakeStderr, FileControl, FileInfo }
@@ -113,7 +115,7 @@ fn apply_as(user: Int, files: Str) -> Bool {
   true
 }
 
-// Leaves a run unfinished at the step that would put something at `denied`.
+// Leaves a run unfinished at the first step that uses the path `denied`.
 fn stop_at(denied: Str, user: Int, files: Str) {
   Fs.denied = ["docs/{denied}"]
   expect not apply_as(user, files)
@@ -152,6 +154,105 @@ test "root undoes a user's run, and another user's folder is back as it was" {
   warnings = recover_as(0, :back)
   expect rights_of("a") == shared_with_us and rights_of("z") == foreign
   expect warnings == "" and are_in_place(files, has_moved: false)
+}
+
+fn warning_about(path: Str) -> Text {
+  "regroup: \"{path}\" couldn't be given its old permissions\n"
+}
+
+test "a user who can't remake a folder that root has moved away leaves the resume to root" {
+  files = samples.manuals_to("library")
+  make_files(files)
+  set_rights("manuals", foreign)
+  stop_at("library/keep", 0, files)
+  docs().remove("manuals")  // So the run has only moved the folder.
+  expect recover_as(1001, :onward) fails Stopped { doing: `make folder "manuals"`, .. }
+  expect folders() == ["library"]
+  expect recover_as(0, :onward) == "" and rights_of("manuals") == foreign
+}
+
+test "a folder that an undo can't make alike is left private, with a warning" {
+  (user, had) = each(
+    (1001, shared_with_us),
+    (0, Rights { ..shared_with_us, acl: "a" }),
+    (0, Rights { mode: 0o700, user: 0, group: 0, acl: "a" }),
+  )
+
+  files = "a/1>one y/1>z/2 z/1"
+  make_files(files)
+  set_rights("a", had)
+  stop_at("z/2", each(0, 1001), files)
+  expect recover_as(user, :back) == warning_about("a")
+  expect rights_of("a") == Rights { mode: 0o700, user, group: user }
+}
+
+test "a folder that was changed so that the run could go on stays as it's been made" {
+  files = samples.manuals_to("library")
+  make_files(files)
+  set_rights("manuals", foreign)
+  stop_at("library/1", 1001, files)
+  handed_over = Rights { mode: 0o755, user: 1001, group: 1001 }
+  set_rights("manuals", handed_over)
+  expect recover_as(1001, each(:onward, :back)) == "" and rights_of("manuals") == handed_over
+}
+
+data OldJournal { paths: List<journal.SavedPath>, items: List<SavedItem>, folders: List<OldFolder> }
+data OldFolder { inode: Int, place: u32, access: OldAccess }
+data OldAccess { mode: Int, user: Int, group: Int, can_be_remade: Bool }
+
+OldJournal is Bytes
+
+// Replaces the journal with the one that version 1 would have saved for user 1001.
+fn downgrade_journal() {
+  saved = journal.load(docs())
+  old_folders = saved.folders.map(folder => {
+    Access { mode, user, group, has_acl } = folder.access
+    can_be_remade = user == 1001 and group == 1001 and not has_acl
+    OldFolder {
+      inode: folder.inode,
+      place: folder.place,
+      access: OldAccess { mode, user, group, can_be_remade },
+    }
+  })
+
+  var encoded =
+    bytes.encode(OldJournal { paths: saved.paths, items: saved.items, folders: old_folders })
+  encoded.put_le32(crc.crc32(0, encoded))
+  docs().save(journal.file_name, encoded)
+}
+
+test "a run of version 1 is resumed or undone, and a folder that has stayed keeps what it has" {
+  files = samples.manuals_to("library")
+  had = each(foreign, Rights { ..foreign, acl: "manuals" })
+  direction = each(Direction.all)
+  make_files(files)
+  set_rights("manuals", had)
+  stop_at("library/1", 1001, files)
+  downgrade_journal()
+  expect recover_as(0, direction) == "" and rights_of("manuals") == had
+  expect are_in_place(files, has_moved: direction is :onward)
+}
+
+test "a folder that an unfinished resume of version 1 has locked gets its permissions back" {
+  files = samples.manuals_to("library")
+  make_files(files)
+  set_rights("manuals", foreign)
+  stop_at("library/keep", 0, files)
+  set_rights("manuals", Rights { mode: 0o700, user: 0, group: 0 })
+  downgrade_journal()
+  expect recover_as(0, each(Direction.all)) == "" and rights_of("manuals") == foreign
+}
+
+test "an undo of version 1 moves a folder back, but can't tell if one that's gone had an ACL" {
+  files = "a/1>one m/1>n/1 m/2>n/2 p/1>q/1"
+  make_files(files)
+  for path in ["a", "m"] { set_rights(path, shared_with_us) }
+  stop_at("q", 1001, files)
+  expect folders() == ["n", "p"]
+  downgrade_journal()
+  expect recover_as(0, :back) == warning_about("a") and are_in_place(files, has_moved: false)
+  expect rights_of("a") == Rights { mode: 0o700, user: 0, group: 0 }
+  expect rights_of("m") == shared_with_us
 }
 
 fn folders() -> List<Text> {
@@ -195,13 +296,13 @@ fn expect_rights_kept(before: Map<Text, Rights>, user: Int, direction: Direction
     has = rights_of(path)
     if direction is :back and is_excused(had, user) and has != had {
       expect (path, has.mode & 0o777, has.acl) == (path, 0o700, none)
-      wanted_warnings.push("regroup: \"{path}\" couldn't be given its old permissions")
+      wanted_warnings.push(warning_about(path))
     } else {
       expect (path, has) == (path, had)
     }
   }
 
-  expect warnings.lines().sorted().join("\n") == wanted_warnings.sorted().join("\n")
+  expect warnings.lines().map(line => "{line}\n").sorted() == wanted_warnings.sorted()
 }
 
 // Has the disk fail at some point in `work`, unless that ends first.

@@ -1,11 +1,11 @@
 // Builds layouts for tests, with no disk.
 import random
-import ./access { Access }
+import ./access { Access, Operator }
 import ./layout { Found, Layout, Survey }
 import ./rows
 import ./tree { Tree, root }
 
-const ordinary = Access { mode: 0o755, user: 0, group: 0, can_be_remade: true }
+const ordinary = Access { mode: 0o755, user: 0, group: 0, has_acl: false }
 
 // Each word is a file: `old>new` if it's listed, and just its path if it isn't.
 pub fn layout_of(words: Str) -> Layout {
@@ -24,7 +24,7 @@ pub fn layout_of(words: Str) -> Layout {
   }
 
   wanted = layout.requests(edit paths, rows.parse(listing, :lines))
-  Layout.of_requests(paths, survey, wanted)
+  Layout.of_requests(paths, survey, wanted, Operator { user: 0, groups: [] })
 }
 
 // Five files leave a folder together, and one stays.

@@ -8,21 +8,18 @@ import ./tree { Place, Tree, root }
 
 // Lists the root and each folder that the tree's paths lead into, and adds what's there to the
 // tree. So a small table is quick in a huge root, and needs no access to folders that it leaves be.
-pub fn along_paths(top: io.Folder, edit tree: Tree) -> Survey {
-  take_stock(top, edit tree, (paths, place, _) => paths.has_children(place))
+pub fn along_paths(top: io.Folder, operator: Operator, edit tree: Tree) -> Survey {
+  take_stock(top, operator, edit tree, (paths, place, _) => paths.has_children(place))
 }
 
 // The same, but `should_enter` chooses the folders, from their places and their inodes.
 pub fn take_stock(
   top: io.Folder,
+  operator: Operator,
   edit tree: Tree,
   should_enter: fn(Tree, Place, Int) -> Bool,
 ) -> Survey {
-  var surveyor = Surveyor {
-    device: file_details.metadata_of(top).device,
-    operator: Operator.current(),
-  }
-
+  var surveyor = Surveyor { device: file_details.metadata_of(top).device, operator }
   surveyor.list(top, root, edit tree, should_enter)
   while surveyor.unlisted.pop() is some(place) {
     surveyor.list(top.subfolder(tree.path(place)), place, edit tree, should_enter)
@@ -41,7 +38,7 @@ fn Surveyor.list(
   should_enter: fn(Tree, Place, Int) -> Bool,
 ) {
   @found[parent] = Found {
-    content: :folder(access.of_folder(folder, @operator)),
+    content: :folder(access.of_folder(folder)),
     inode: file_details.metadata_of(folder).inode,
   }
 
