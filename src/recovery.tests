@@ -196,6 +196,24 @@ test "a folder that was changed so that the run could go on stays as it's been m
   expect recover_as(1001, each(:onward, :back)) == "" and rights_of("manuals") == handed_over
 }
 
+test "a folder that was passing through another's path when the run stopped doesn't stay there" {
+  // a moves to x, and then c to a, which takes c/b to a/b on its way to z.
+  files = "a/1>x/1 a/2>x/2 a/b/3>x/b/3 c/4>a/4 c/5>a/5 c/b/6>z/6 c/b/7>z/7 d/8>a/b/8 d/9>a/b/9"
+  passing = each(Rights { mode: 0o770, user: 1001, group: 1001, acl: "c/b" }, shared_with_us)
+  direction = each(Direction.all)
+  make_files(files)
+  set_rights("c/b", passing)
+  before = Map.of(folders(), path => (path, rights_of(path)))
+  stop_at("z", 1001, files)
+  expect rights_of("a/b") == passing
+  expect recover_as(each(0, 1001), direction) == ""
+  for path in folders() {
+    if before.get(path) is some(had) { expect (path, rights_of(path)) == (path, had) }
+  }
+
+  expect are_in_place(files, has_moved: direction is :onward)
+}
+
 data OldJournal { paths: List<journal.SavedPath>, items: List<SavedItem>, folders: List<OldFolder> }
 data OldFolder { inode: Int, place: u32, access: OldAccess }
 data OldAccess { mode: Int, user: Int, group: Int, can_be_remade: Bool }
