@@ -37,6 +37,29 @@ pub type Survey = Map<Place, Found>
 // A folder as it was before the run began.
 pub data Original { inode: Int?, access: Access }
 
+// Whether a folder may take this one's path. ACLs aren't compared, so if this one had an ACL, no
+// other will do.
+fn Original.accepts(self, inode: Int?, access: Access) -> Bool {
+  if @access.has_acl { inode == @inode and access.is_like(@access) } else { access == @access }
+}
+
+// Whether a folder that a stopped run has left at this one's path has to make way. It needn't if
+// this user can just set its permissions.
+fn Original.rejects(
+  self,
+  inode: Int?,
+  access: Access,
+  old_inodes: Set<Int>,
+  operator: Operator,
+) -> Bool {
+  if inode == @inode or @accepts(inode, access) { return false }
+  if operator.can_remake(access) and operator.can_remake(@access) { return false }
+
+  // A new folder's ACL was inherited or set for this path. An old one's is meant for another.
+  is_old = inode is some(number) and old_inodes.has(number)
+  is_old or not (access.has_acl and access.is_like(@access))
+}
+
 pub data Goal {
   moves: Map<Place, Place>,         // An item that isn't in here stays where it is.
   folders: List<Place> = [],        // These have to exist even if they're empty.
@@ -58,6 +81,7 @@ type Spot {
   destination: Place? = none,
   inode: Int? = none,
   is_pinned: Bool = false,  // What's here can't be moved away and put back, so it has to stay.
+  is_stray: Bool = false,   // The folder that's here isn't fit for this path.
 }
 
 pub type Layout {
@@ -73,24 +97,17 @@ pub fn Layout.after(self, place: Place) -> Shape { @spots[place].after }
 
 pub fn Layout.inode(self, place: Place) -> Int? { @spots[place].inode }
 
-// Whether there's a folder at `place` both now and in the end.
+// Whether the folder that's now at `place` may be the one that's there in the end.
 pub fn Layout.keeps_folder(self, place: Place) -> Bool {
-  @before(place) is :folder and @after(place) is :folder
+  @before(place) is :folder and @after(place) is :folder and @may_move(place, place)
 }
 
 // Whether the old folder at `from` may become the new one at `to`.
 pub fn Layout.may_move(self, from: Place, to: Place) -> Bool {
-  if from == to { return true }
+  if from == to { return @spots[from].is_pinned or not @spots[from].is_stray }
   if @spots[from].is_pinned or @spots[to].is_pinned { return false }
   original = @originals.get(to) else return true
-  found = @found_accesses.get(from) else return false
-
-  // ACLs aren't compared, so only the folder that had one will do.
-  if original.access.has_acl {
-    @inode(from) == original.inode and found.is_like(original.access)
-  } else {
-    found == original.access
-  }
+  @found_accesses.get(from) is some(access) and original.accepts(@inode(from), access)
 }
 
 // A path that had a folder keeps its permissions, whichever folder ends there.
@@ -175,11 +192,15 @@ pub fn Layout.new(take tree: Tree, survey: Survey, goal: Goal, operator: Operato
     }
   }
 
-  for place, original in goal.originals {
-    // Someone may have changed the folder since, but it's the old one that would be made again.
-    if spots[place].before is :folder
-        and not operator.can_remake(original.access)
-        and spots[place].inode == original.inode {
+  found_accesses = accesses_in(survey)
+  old_inodes = Set.of(goal.originals.filter_map((_, original) => original.inode))
+  for place, access in found_accesses {
+    original = goal.originals.get(place) else continue
+    if original.rejects(spots[place].inode, access, old_inodes, operator) {
+      spots[place].is_stray = true
+      spots[place].is_pinned = false
+    } else if not operator.can_remake(original.access) {
+      // Someone may have changed the folder since, but it's the old one that would be made again.
       spots[place].is_pinned = true
     }
   }
@@ -200,5 +221,5 @@ pub fn Layout.new(take tree: Tree, survey: Survey, goal: Goal, operator: Operato
   }
 
   if not problems.is_empty() { fail Refusal { problems } }
-  Layout { tree, spots, found_accesses: accesses_in(survey), originals: goal.originals }
+  Layout { tree, spots, found_accesses, originals: goal.originals }
 }
