@@ -104,7 +104,7 @@ pub fn Layout.keeps_folder(self, place: Place) -> Bool {
 
 // Whether the old folder at `from` may become the new one at `to`.
 pub fn Layout.may_move(self, from: Place, to: Place) -> Bool {
-  if from == to { return @spots[from].is_pinned or not @spots[from].is_stray }
+  if from == to { return not @spots[from].is_stray }
   if @spots[from].is_pinned or @spots[to].is_pinned { return false }
   original = @originals.get(to) else return true
   @found_accesses.get(from) is some(access) and original.accepts(@inode(from), access)
@@ -198,7 +198,6 @@ pub fn Layout.new(take tree: Tree, survey: Survey, goal: Goal, operator: Operato
     original = goal.originals.get(place) else continue
     if original.rejects(spots[place].inode, access, old_inodes, operator) {
       spots[place].is_stray = true
-      spots[place].is_pinned = false
     } else if not operator.can_remake(original.access) {
       // Someone may have changed the folder since, but it's the old one that would be made again.
       spots[place].is_pinned = true
@@ -206,8 +205,9 @@ pub fn Layout.new(take tree: Tree, survey: Survey, goal: Goal, operator: Operato
   }
 
   for place in reverse root..tree.end() {
-    // A folder whose path isn't needed in the end has nothing to be put back for.
-    if spots[place].before is :folder and spots[place].after is not :folder {
+    // A folder that isn't needed at its path in the end has nothing to be put back for.
+    if spots[place].before is :folder
+        and (spots[place].after is not :folder or spots[place].is_stray) {
       spots[place].is_pinned = false
     }
 

@@ -214,6 +214,21 @@ test "a folder that was passing through another's path when the run stopped does
   expect are_in_place(files, has_moved: direction is :onward)
 }
 
+test "a folder in another's path moves on even if it holds one that belongs there" {
+  files = "a/1>x a/s/2>y c/3>z"
+  make_files(files)
+  for path in ["a/s", "c"] { set_rights(path, Rights { ..foreign, acl: path }) }
+  before = folders().map(path => (path, rights_of(path)))
+  stop_at("x", 1001, files)
+
+  // It takes a much larger table to get here by itself.
+  parked = "{parking_prefix}1"
+  steps: List<(Text, Text)> = [("a", parked), ("c", "a"), ("{parked}/s", "a/s")]
+  for (from, to) in steps { docs().rename_new(from, to) }
+  expect recover_as(0, :back) == "" and are_in_place(files, has_moved: false)
+  expect folders().map(path => (path, rights_of(path))) == before
+}
+
 data OldJournal { paths: List<journal.SavedPath>, items: List<SavedItem>, folders: List<OldFolder> }
 data OldFolder { inode: Int, place: u32, access: OldAccess }
 data OldAccess { mode: Int, user: Int, group: Int, can_be_remade: Bool }
