@@ -229,6 +229,19 @@ test "a folder in another's path moves on even if it holds one that belongs ther
   expect folders().map(path => (path, rights_of(path))) == before
 }
 
+test "an undo brings back an emptied folder that it couldn't remake, if that still exists" {
+  files = "b/1>b b/2>2"
+  (user, had) = each((0, Rights { ..shared_with_us, acl: "b" }), (1001, shared_with_us))
+  make_files(files)
+  set_rights("b", had)
+  Fs.failing_changes = [each(0..20)]
+  _ = apply_as(1001, files) catch _ { false }
+  Fs.failing_changes = []
+  if is_unfinished() and not folders().is_empty() {
+    expect recover_as(user, :back) == "" and rights_of("b") == had
+  }
+}
+
 data OldJournal { paths: List<journal.SavedPath>, items: List<SavedItem>, folders: List<OldFolder> }
 data OldFolder { inode: Int, place: u32, access: OldAccess }
 data OldAccess { mode: Int, user: Int, group: Int, can_be_remade: Bool }
