@@ -44,19 +44,12 @@ fn Original.accepts(self, inode: Int?, access: Access) -> Bool {
 }
 
 // Whether a folder that a stopped run has left at this one's path has to make way. It needn't if
-// this user can just set its permissions.
-fn Original.rejects(
-  self,
-  inode: Int?,
-  access: Access,
-  old_inodes: Set<Int>,
-  operator: Operator,
-) -> Bool {
+// this user can just set its permissions. An old folder is one that was there before the run.
+fn Original.rejects(self, inode: Int?, access: Access, is_old: Bool, operator: Operator) -> Bool {
   if inode == @inode or @accepts(inode, access) { return false }
   if operator.can_remake(access) and operator.can_remake(@access) { return false }
 
   // A new folder's ACL was inherited or set for this path. An old one's is meant for another.
-  is_old = inode is some(number) and old_inodes.has(number)
   is_old or not (access.has_acl and access.is_like(@access))
 }
 
@@ -89,6 +82,7 @@ pub type Layout {
   spots: SideTable<Place, Spot>,
   found_accesses: Map<Place, Access>,
   originals: Map<Place, Original>,
+  homes: Map<Place, Place>,
 }
 
 pub fn Layout.before(self, place: Place) -> Shape { @spots[place].before }
@@ -112,6 +106,9 @@ pub fn Layout.may_move(self, from: Place, to: Place) -> Bool {
 
 // A path that had a folder keeps its permissions, whichever folder ends there.
 pub fn Layout.required_access(self, place: Place) -> Access? { @originals.get(place)?.access }
+
+// Where the folder that's now at `place` began, if this user couldn't make another like it.
+pub fn Layout.home(self, place: Place) -> Place? { @homes.get(place) }
 
 // Where the item that's now at `place` has to end. Returns none if there's no item there.
 pub fn Layout.destination(self, place: Place) -> Place? { @spots[place].destination }
@@ -193,10 +190,16 @@ pub fn Layout.new(take tree: Tree, survey: Survey, goal: Goal, operator: Operato
   }
 
   found_accesses = accesses_in(survey)
-  old_inodes = Set.of(goal.originals.filter_map((_, original) => original.inode))
+  first_places =
+    Map.of_pairs(goal.originals.filter_map((place, original) => (try original.inode, place)))
+  var homes = Map<Place, Place>()
   for place, access in found_accesses {
+    inode = spots[place].inode
+    first_place: Place? = if inode is some(number) { first_places.get(number) } else { none }
+    if first_place is some(home) and not operator.can_remake(access) { homes[place] = home }
+
     original = goal.originals.get(place) else continue
-    if original.rejects(spots[place].inode, access, old_inodes, operator) {
+    if original.rejects(inode, access, first_place is not none, operator) {
       spots[place].is_stray = true
     } else if not operator.can_remake(original.access) {
       // Someone may have changed the folder since, but it's the old one that would be made again.
@@ -221,5 +224,5 @@ pub fn Layout.new(take tree: Tree, survey: Survey, goal: Goal, operator: Operato
   }
 
   if not problems.is_empty() { fail Refusal { problems } }
-  Layout { tree, spots, found_accesses, originals: goal.originals }
+  Layout { tree, spots, found_accesses, originals: goal.originals, homes }
 }

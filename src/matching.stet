@@ -66,6 +66,14 @@ fn choices_by_folder(layout: Layout) -> Map<Place, Choices> {
 
     edit own = choices.get_or_insert(place, Map())
     if layout.keeps_folder(place) { _ = own.get_or_insert(place, 0) }
+
+    // A stopped run may have emptied a folder that can't be made again, but hasn't removed it yet.
+    if layout.home(place) is some(home)
+        and layout.after(home) is :folder
+        and layout.may_move(place, home) {
+      _ = own.get_or_insert(home, 0)
+    }
+
     most = own.values().max() else continue
     for to in own.filter_map((to, kept) => if kept == most { some(to) } else { none }) {
       count_entry(edit choices, layout, place, to)
