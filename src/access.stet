@@ -1,8 +1,9 @@
 // Who may use a folder. A folder that moves whole takes its permissions along, so one that's made
 // in its place has to be given the same, or a file that's put back could be exposed.
+import crc
 import file_details
 import io
-import unix { Metadata, Process }
+import unix { FileInfo, Metadata, Process }
 
 // What a folder has between being made and being given its permissions.
 pub const private_mode = 0o700
@@ -10,8 +11,11 @@ pub const private_mode = 0o700
 pub type Mode = Int where 0 <= it <= 0o7777
 pub type AccountId = Int where 0 <= it < 0xffff_ffff
 
+// An ACL is only compared, and never given to a folder. Only a journal of version 1 has :unknown.
+pub type Acl = absent | present(checksum: u32) | unknown
+
 // The journal saves this, and another user may read it, so it says nothing of who's asking.
-pub data Access { mode: Mode, user: AccountId, group: AccountId, has_acl: Bool }
+pub data Access { mode: Mode, user: AccountId, group: AccountId, acl: Acl }
 
 // The user that this program runs as.
 pub data Operator { user: Int, groups: List<Int> }
@@ -38,14 +42,28 @@ pub fn Operator.can_move(self, folder: Metadata) -> Bool {
 // Whether this user could make a folder just like it, and then fill it.
 pub fn Operator.can_remake(self, folder: Access) -> Bool {
   is_own = folder.user == @user and @groups.has(folder.group) and (folder.mode & 0o700) == 0o700
-  not folder.has_acl and (@user == 0 or is_own)
+  folder.acl is :absent and (@user == 0 or is_own)
 }
 
 pub fn of_folder(folder: io.Folder) -> Access {
   details = file_details.metadata_of(folder)
+  Access { mode: details.mode, user: details.user, group: details.group, acl: acl_of(folder) }
+}
+
+fn acl_of(folder: io.Folder) -> Acl {
   attributes = file_details.attributes(folder) catch io.Error { reason: :unsupported, .. } { [] }
-  has_acl = attributes.any(name => name.starts_with("system.") and name.contains("acl"))
-  Access { mode: details.mode, user: details.user, group: details.group, has_acl }
+  names = attributes.filter(name => name.starts_with("system.") and name.contains("acl"))
+  if names.is_empty() { return :absent }
+
+  var checksum: u32 = 0
+  for name in names.sorted() {
+    match FileInfo.get_attribute(folder.handle, name.utf8_lossy()) {
+      :ok(entries) => checksum = crc.crc32(checksum, concat([name, entries]))
+      :failed(reason) => fail folder.error("", reason)
+    }
+  }
+
+  :present(checksum)
 }
 
 // Whether they're the same, apart from ACLs.

@@ -19,7 +19,7 @@ fn folder(mode: Int, user: Int, group: Int) -> Metadata {
 }
 
 fn plain(mode: Mode, user: AccountId, group: AccountId) -> Access {
-  Access { mode, user, group, has_acl: false }
+  Access { mode, user, group, acl: :absent }
 }
 
 test "a user can only remake a folder of their own, in one of their groups, that they can fill" {
@@ -31,9 +31,12 @@ test "a user can only remake a folder of their own, in one of their groups, that
   expect Operator { user: 0, groups: [] }.can_remake(plain(0o500, 2, 20))
 }
 
-test "nobody can remake a folder that has an ACL" {
+test "nobody can remake a folder that has an ACL, or may have had one" {
   operator = Operator { user: each(0, 1), groups: [10] }
-  expect not operator.can_remake(Access { ..plain(0o750, 1, 10), has_acl: true })
+  expect not operator.can_remake(Access {
+    ..plain(0o750, 1, 10),
+    acl: each(Acl.present(7), :unknown),
+  })
 }
 
 test "a user can only move a folder that they may write to" {

@@ -6,7 +6,7 @@
 import bytes { Bytes }
 import crc
 import io
-import ./access { Access, AccountId, Mode }
+import ./access { Access, AccountId, Acl, Mode }
 import ./layout { Layout }
 import ./rows { Refusal }
 import ./tree { Place, Tree, root }
@@ -37,11 +37,11 @@ Journal is Bytes {
 
     folders = old.folders.map(folder => {
       AccessV1 { mode, user, group, can_be_remade } = folder.access
-      has_acl = not can_be_remade and not needed.has(folder.place)
+      acl: Acl = if can_be_remade or needed.has(folder.place) { :absent } else { :unknown }
       SavedFolder {
         inode: folder.inode,
         place: folder.place,
-        access: Access { mode, user, group, has_acl },
+        access: Access { mode, user, group, acl },
       }
     })
 

@@ -6,14 +6,14 @@ const version_1 = "83f6096146a2f7a2030507610ab8151a07409803021abb40980605a602301
   + "98847c0c8a3e354165c919ed0119ea0319e90300011a064098847c0c8a3e354165c919ed0119ea0319e90300048e"
   + "635e78"
 
-test "a journal of version 1 is read, and an ACL is assumed where its folder may be gone" {
+test "a journal of version 1 is read, and an ACL is unknown where its folder may be gone" {
   journal = decode(codec.from_hex(version_1) else panic("not hex")) else panic("refused")
   paths = journal.tree()
   expect journal.items.map(item => "{paths.path(Place(item.from))}>{paths.path(Place(item.to))}")
     == ["a/1>one", "z/1>z/2"]
   expect journal.folders.map(folder => (paths.path(Place(folder.place)), folder.access)) == [
-    ("", Access { mode: 0o755, user: 0, group: 0, has_acl: false }),
-    ("a", Access { mode: 0o755, user: 1002, group: 1001, has_acl: true }),
-    ("z", Access { mode: 0o755, user: 1002, group: 1001, has_acl: false }),
+    ("", Access { mode: 0o755, user: 0, group: 0, acl: :absent }),
+    ("a", Access { mode: 0o755, user: 1002, group: 1001, acl: :unknown }),
+    ("z", Access { mode: 0o755, user: 1002, group: 1001, acl: :absent }),
   ]
 }

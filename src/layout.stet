@@ -37,20 +37,21 @@ pub type Survey = Map<Place, Found>
 // A folder as it was before the run began.
 pub data Original { inode: Int?, access: Access }
 
-// Whether a folder may take this one's path. ACLs aren't compared, so if this one had an ACL, no
-// other will do.
-fn Original.accepts(self, inode: Int?, access: Access) -> Bool {
-  if @access.has_acl { inode == @inode and access.is_like(@access) } else { access == @access }
+// Whether a folder may take this one's path. If its ACL is unknown, no other will do.
+pub fn Original.accepts(self, inode: Int?, access: Access) -> Bool {
+  if @access.acl is :unknown {
+    inode == @inode and access.is_like(@access)
+  } else {
+    access == @access
+  }
 }
 
 // Whether a folder that a stopped run has left at this one's path has to make way. It needn't if
-// this user can just set its permissions. An old folder is one that was there before the run.
-fn Original.rejects(self, inode: Int?, access: Access, is_old: Bool, operator: Operator) -> Bool {
-  if inode == @inode or @accepts(inode, access) { return false }
-  if operator.can_remake(access) and operator.can_remake(@access) { return false }
-
-  // A new folder's ACL was inherited or set for this path. An old one's is meant for another.
-  is_old or not (access.has_acl and access.is_like(@access))
+// this user can just set its permissions.
+fn Original.rejects(self, inode: Int?, access: Access, operator: Operator) -> Bool {
+  inode != @inode
+    and not @accepts(inode, access)
+    and not (operator.can_remake(access) and operator.can_remake(@access))
 }
 
 pub data Goal {
@@ -190,16 +191,9 @@ pub fn Layout.new(take tree: Tree, survey: Survey, goal: Goal, operator: Operato
   }
 
   found_accesses = accesses_in(survey)
-  first_places =
-    Map.of_pairs(goal.originals.filter_map((place, original) => (try original.inode, place)))
-  var homes = Map<Place, Place>()
   for place, access in found_accesses {
-    inode = spots[place].inode
-    first_place: Place? = if inode is some(number) { first_places.get(number) } else { none }
-    if first_place is some(home) and not operator.can_remake(access) { homes[place] = home }
-
     original = goal.originals.get(place) else continue
-    if original.rejects(inode, access, first_place is not none, operator) {
+    if place != root and original.rejects(spots[place].inode, access, operator) {
       spots[place].is_stray = true
     } else if not operator.can_remake(original.access) {
       // Someone may have changed the folder since, but it's the old one that would be made again.
@@ -224,5 +218,18 @@ pub fn Layout.new(take tree: Tree, survey: Survey, goal: Goal, operator: Operato
   }
 
   if not problems.is_empty() { fail Refusal { problems } }
+  homes = homes_in(survey, goal, operator)
   Layout { tree, spots, found_accesses, originals: goal.originals, homes }
+}
+
+fn homes_in(survey: Survey, goal: Goal, operator: Operator) -> Map<Place, Place> {
+  first_places =
+    Map.of_pairs(goal.originals.filter_map((place, original) => (try original.inode, place)))
+  Map.of_pairs(survey.filter_map((place, found) => {
+    if found.content is not :folder(_) or not found.content.is_irreplaceable(operator) {
+      return none
+    }
+
+    (place, try first_places.get(try found.inode))
+  }))
 }

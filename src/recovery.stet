@@ -3,7 +3,7 @@
 import file_details
 import io
 import ./access { Access, Operator }
-import ./journal { Journal, SavedItem }
+import ./journal { Journal, SavedFolder, SavedItem }
 import ./layout { Goal, Layout, Original, Survey }
 import ./mover { Stopped }
 import ./operations { Operation, parking_prefix }
@@ -38,12 +38,13 @@ pub fn lay_out(
   }
 
   if not problems.is_empty() { fail Refusal { problems } }
-  originals = Map.of(
-    saved.folders,
-    folder => (Place(folder.place), Original { inode: folder.inode, access: folder.access }),
-  )
+  originals = Map.of(saved.folders, folder => (Place(folder.place), original_of(folder)))
   folders: List<Place> = if direction is :back { originals.keys() } else { [] }
   Layout.new(paths, found, Goal { moves: located.moves, folders, originals }, operator)
+}
+
+fn original_of(folder: SavedFolder) -> Original {
+  Original { inode: folder.inode, access: folder.access }
 }
 
 fn end_of(item: SavedItem, direction: Direction) -> Place {
@@ -110,7 +111,7 @@ fn locate(saved: Journal, direction: Direction, paths: Tree, found: Survey) -> L
 // Whether a folder that this user can't remake may be left private. A resume leaves that job for a
 // user who can do it, unless nobody can.
 fn may_give_up(wanted: Access, direction: Direction) -> Bool {
-  direction is :back or wanted.has_acl
+  direction is :back or wanted.acl is not :absent
 }
 
 // Another user may have moved a folder away that this one can't remake. It's best to stop before
@@ -146,12 +147,13 @@ pub fn restore_access(
     details = file_details.metadata_in(top, path) else fail top.error(path, :missing)
 
     // A folder that's removed and made again often gets the same inode.
-    has_old_inode = details.inode == folder.inode
-    if has_old_inode and (details.mode & 0o777) != access.private_mode { continue }
+    if details.inode == folder.inode and (details.mode & 0o777) != access.private_mode { continue }
 
     now = access.of_folder(top.subfolder(path))
-    has_lost_acl = folder.access.has_acl and not (has_old_inode and now.has_acl)
-    if now.is_like(folder.access) and not has_lost_acl { continue }
+    if original_of(folder).accepts(details.inode, now) { continue }
+
+    // A folder that's made again inherits any default ACL from its parent.
+    if folder.access.acl is :absent and now.is_like(folder.access) { continue }
     if operator.can_remake(folder.access) {
       folder.access.give_to(top, path)
     } else if may_give_up(folder.access, direction) {

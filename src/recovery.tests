@@ -38,6 +38,10 @@ AclLister is FileInfo {
     }
   }
 
+  fn get_attribute(self, f: system.OpenFile, _name: Str) -> FileInfo.get_attribute {
+    FileInfo.get_attribute(f, acl_attribute)
+  }
+
   forward stat,
     stat_of,
     id_of,
@@ -46,7 +50,6 @@ AclLister is FileInfo {
     read_names,
     read_link_in,
     disk_space,
-    get_attribute,
     check_access,
     has_writer_in,
     real_path_of,
@@ -242,6 +245,22 @@ test "an undo brings back an emptied folder that it couldn't remake, if that sti
   }
 }
 
+test "a new folder that has a removed one's inode isn't taken for it" {
+  files = "a/1>one z/2>n/two z/3"
+  make_files(files)
+  set_rights("a", Rights { mode: 0o755, user: 0, group: 0, acl: "a" })
+  inode = docs().stat("a")?.inode
+  stop_at("n/two", 0, files)
+  expect docs().stat("n")?.inode == inode
+  if each(false, true) {
+    set_rights("n", Rights { mode: 0o755, user: 0, group: 0, acl: "inherited" })
+  }
+
+  user = each(0, 1001)
+  expect recover_as(user, :back) == warning_about("a")
+  expect rights_of("a") == Rights { mode: 0o700, user, group: user }
+}
+
 data OldJournal { paths: List<journal.SavedPath>, items: List<SavedItem>, folders: List<OldFolder> }
 data OldFolder { inode: Int, place: u32, access: OldAccess }
 data OldAccess { mode: Int, user: Int, group: Int, can_be_remade: Bool }
@@ -252,8 +271,8 @@ OldJournal is Bytes
 fn downgrade_journal() {
   saved = journal.load(docs())
   old_folders = saved.folders.map(folder => {
-    Access { mode, user, group, has_acl } = folder.access
-    can_be_remade = user == 1001 and group == 1001 and not has_acl
+    Access { mode, user, group, acl } = folder.access
+    can_be_remade = user == 1001 and group == 1001 and acl is :absent
     OldFolder {
       inode: folder.inode,
       place: folder.place,

@@ -5,7 +5,7 @@ import ./layout { Found, Layout, Survey }
 import ./rows
 import ./tree { Tree, root }
 
-const ordinary = Access { mode: 0o755, user: 0, group: 0, has_acl: false }
+const ordinary = Access { mode: 0o755, user: 0, group: 0, acl: :absent }
 
 // Each word is a file: `old>new` if it's listed, and just its path if it isn't.
 pub fn layout_of(words: Str) -> Layout {

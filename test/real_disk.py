@@ -47,23 +47,58 @@ def test_paths_can_be_longer_than_path_max():
     assert os.listdir(b"deep") == [b"b"]
 
 
-def test_a_folder_with_an_acl_stays_if_its_path_is_needed():
-    moves = {b"a/%d" % i: b"b/%d" % i for i in range(9)}
-    make_files(b"acl", [*moves, b"a/stays"])
+def deny_by_acl(folder, user):
+    """Returns the ACL, or None if the file system has no ACLs."""
     anyone = 0xFFFFFFFF
-    entries = [(1, 7, anyone), (2, 0, 1234), (4, 5, anyone), (16, 5, anyone), (32, 5, anyone)]
+    entries = [(1, 7, anyone), (2, 0, user), (4, 5, anyone), (16, 5, anyone), (32, 5, anyone)]
     acl = struct.pack("<I", 2) + b"".join(struct.pack("<HHI", *entry) for entry in entries)
     try:
-        os.setxattr(b"acl/a", "system.posix_acl_access", acl)
+        os.setxattr(folder, "system.posix_acl_access", acl)
     except OSError as error:
         if error.errno != errno.EOPNOTSUPP:
             raise
         print("skipped a case, since this file system has no ACLs")
+        return None
+    return acl
+
+
+def test_a_folder_with_an_acl_stays_if_its_path_is_needed():
+    moves = {b"a/%d" % i: b"b/%d" % i for i in range(9)}
+    make_files(b"acl", [*moves, b"a/stays"])
+    acl = deny_by_acl(b"acl/a", 1234)
+    if acl is None:
         return
 
     assert apply(b"acl", moves)["folders moved whole"] == 0
     assert apply(b"acl", {b"a/stays": b"c/stays"})["folders moved whole"] == 1
     assert os.getxattr(b"acl/c", "system.posix_acl_access") == acl
+
+
+def test_an_undo_gives_no_folder_the_acl_of_another():
+    # Both folders merge into c, so one is moved whole and the other is removed.
+    moves = {b"a/1": b"c/1", b"a/2": b"c/2", b"a/3": b"c/3", b"b/4": b"c/4"}
+    make_files(b"undo", moves)
+    acl = deny_by_acl(b"undo/a", 1234)
+    if acl is None:
+        return
+    deny_by_acl(b"undo/b", 5678)
+
+    table = b"".join(old + b"\t" + new + b"\n" for old, new in moves.items())
+    with open("/dev/full", "w") as full:
+        command = [os.environ["PROGRAM"], "apply", "undo", "-"]
+        assert subprocess.run(command, input=table, stdout=full, stderr=subprocess.DEVNULL).returncode == 3
+
+    # With these gone, the folder that was a has more in common with b.
+    for name in "123":
+        os.remove(f"undo/c/{name}")
+    command = [os.environ["PROGRAM"], "undo", "undo", "--skip-missing"]
+    warnings = subprocess.run(command, capture_output=True, text=True, check=True).stderr
+    assert [line for line in warnings.splitlines() if "permissions" in line] == [
+        'regroup: "b" couldn\'t be given its old permissions'
+    ]
+    assert os.getxattr("undo/a", "system.posix_acl_access") == acl
+    assert "system.posix_acl_access" not in os.listxattr("undo/b")
+    assert os.stat("undo/b").st_mode & 0o777 == 0o700
 
 
 for name, test in list(globals().items()):
