@@ -75,7 +75,6 @@ type Spot {
   destination: Place? = none,
   inode: Int? = none,
   is_pinned: Bool = false,  // What's here can't be moved away and put back, so it has to stay.
-  is_stray: Bool = false,   // The folder that's here isn't fit for this path.
 }
 
 pub type Layout {
@@ -83,6 +82,7 @@ pub type Layout {
   spots: SideTable<Place, Spot>,
   found_accesses: Map<Place, Access>,
   originals: Map<Place, Original>,
+  strays: Set<Place>,  // folders that a stopped run has left at paths that they don't fit
   homes: Map<Place, Place>,
 }
 
@@ -99,7 +99,7 @@ pub fn Layout.keeps_folder(self, place: Place) -> Bool {
 
 // Whether the old folder at `from` may become the new one at `to`.
 pub fn Layout.may_move(self, from: Place, to: Place) -> Bool {
-  if from == to { return not @spots[from].is_stray }
+  if from == to { return not @strays.has(from) }
   if @spots[from].is_pinned or @spots[to].is_pinned { return false }
   original = @originals.get(to) else return true
   @found_accesses.get(from) is some(access) and original.accepts(@inode(from), access)
@@ -180,7 +180,7 @@ pub fn Layout.new(take tree: Tree, survey: Survey, goal: Goal, operator: Operato
   for place, found in survey {
     spots[place].before = found.content.shape()
     spots[place].inode = found.inode
-    spots[place].is_pinned = found.content.is_irreplaceable(operator)
+    spots[place].is_pinned = goal.pins(place, found.content, operator)
     if found.content.shape() is not :item { continue }
 
     destination = goal.moves.get(place) else place
@@ -190,21 +190,10 @@ pub fn Layout.new(take tree: Tree, survey: Survey, goal: Goal, operator: Operato
     }
   }
 
-  found_accesses = accesses_in(survey)
-  for place, access in found_accesses {
-    original = goal.originals.get(place) else continue
-    if place != root and original.rejects(spots[place].inode, access, operator) {
-      spots[place].is_stray = true
-    } else if not operator.can_remake(original.access) {
-      // Someone may have changed the folder since, but it's the old one that would be made again.
-      spots[place].is_pinned = true
-    }
-  }
-
+  strays = strays_in(survey, goal, operator)
   for place in reverse root..tree.end() {
     // A folder that isn't needed at its path in the end has nothing to be put back for.
-    if spots[place].before is :folder
-        and (spots[place].after is not :folder or spots[place].is_stray) {
+    if spots[place].before is :folder and (spots[place].after is not :folder or strays.has(place)) {
       spots[place].is_pinned = false
     }
 
@@ -219,7 +208,33 @@ pub fn Layout.new(take tree: Tree, survey: Survey, goal: Goal, operator: Operato
 
   if not problems.is_empty() { fail Refusal { problems } }
   homes = homes_in(survey, goal, operator)
-  Layout { tree, spots, found_accesses, originals: goal.originals, homes }
+  Layout {
+    tree,
+    spots,
+    found_accesses: accesses_in(survey),
+    originals: goal.originals,
+    strays,
+    homes,
+  }
+}
+
+// Someone may have changed a folder since the run began, but it's the old one that would have to be
+// made again.
+fn Goal.pins(self, place: Place, content: Content, operator: Operator) -> Bool {
+  content.is_irreplaceable(operator)
+    or (content is :folder(_)
+      and @originals.get(place) is some(original)
+      and not operator.can_remake(original.access))
+}
+
+fn strays_in(survey: Survey, goal: Goal, operator: Operator) -> Set<Place> {
+  var strays = Set<Place>()
+  for place, original in goal.originals {
+    some(Found { content: :folder(access), inode }) = survey.get(place) else continue
+    if place != root and original.rejects(inode, access, operator) { strays.add(place) }
+  }
+
+  strays
 }
 
 fn homes_in(survey: Survey, goal: Goal, operator: Operator) -> Map<Place, Place> {
