@@ -261,6 +261,20 @@ test "a new folder that has a removed one's inode isn't taken for it" {
   expect rights_of("a") == Rights { mode: 0o700, user, group: user }
 }
 
+test "a folder that was made where one was just removed isn't taken for it" {
+  // a moves to b, so the new b/n is made as a/n.
+  files = "a/1>b/1 a/2>b/2 a/3>b/3 a/4>b/4 a/5>b/5 a/n/x>y "
+    + "b/n/6>q/6 b/n/7>q/7 b/n/8>q/8 b/n/9>q/9 b/n/keep"
+  make_files(files)
+  had = Rights { mode: 0o750, user: 1001, group: 1001 }
+  set_rights("a/n", had)
+  inode = docs().stat("a/n")?.inode
+  stop_at("q", 1001, files)
+  expect docs().stat("a/n")?.inode == inode and rights_of("a/n") != had
+  expect recover_as(each(0, 1001), :back) == "" and rights_of("a/n") == had
+  expect are_in_place(files, has_moved: false)
+}
+
 data OldJournal { paths: List<journal.SavedPath>, items: List<SavedItem>, folders: List<OldFolder> }
 data OldFolder { inode: Int, place: u32, access: OldAccess }
 data OldAccess { mode: Int, user: Int, group: Int, can_be_remade: Bool }
