@@ -62,7 +62,7 @@ pub fn recover(root: Path, direction: recovery.Direction, skips_missing: Bool) {
   mover.carry_out(top, planned.operations, operator)
   stopping_at(
     "restore permissions",
-    () => recovery.restore_access(top, saved, laid_out, direction, operator),
+    () => recovery.restore_access(top, laid_out, direction, operator),
   )
   conclude(top, laid_out, planned)
 }

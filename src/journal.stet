@@ -7,7 +7,7 @@ import bytes { Bytes }
 import crc
 import io
 import ./access { Access, AccountId, Acl, Mode }
-import ./layout { Layout }
+import ./layout { Layout, Original }
 import ./rows { Refusal }
 import ./tree { Place, Tree, root }
 
@@ -17,7 +17,7 @@ pub const file_name = ".regroup-journal"
 pub data Journal { paths: List<SavedPath>, items: List<SavedItem>, folders: List<SavedFolder> }
 pub data SavedPath { parent: u32, name: Text }
 pub data SavedItem { inode: Int, from: u32, to: u32 }
-pub data SavedFolder { inode: Int, place: u32, access: Access }
+pub data SavedFolder { inode: Int, created: Int?, place: u32, access: Access }
 
 Journal is Bytes {
   is_saved = true
@@ -40,6 +40,7 @@ Journal is Bytes {
       acl: Acl = if can_be_remade or needed.has(folder.place) { :absent } else { :unknown }
       SavedFolder {
         inode: folder.inode,
+        created: none,
         place: folder.place,
         access: Access { mode, user, group, acl },
       }
@@ -69,8 +70,8 @@ pub fn Journal.of(layout: Layout) -> Journal {
     inode = layout.inode(place) else continue
     if layout.destination(place) is some(to) {
       journal.items.push(SavedItem { inode, from: u32(place), to: u32(to) })
-    } else if layout.required_access(place) is some(access) {
-      journal.folders.push(SavedFolder { inode, place: u32(place), access })
+    } else if layout.original(place) is some(Original { created, access, .. }) {
+      journal.folders.push(SavedFolder { inode, created, place: u32(place), access })
     }
   }
 

@@ -28,14 +28,15 @@ fn Content.is_irreplaceable(self, operator: Operator) -> Bool {
   }
 }
 
-// A mount has no inode on this file system.
-pub data Found { content: Content, inode: Int? }
+// A mount has no inode on this file system. Only a folder has its time of creation, if the disk
+// keeps one.
+pub data Found { content: Content, inode: Int?, created: Int? = none }
 
 // What was found on the disk.
 pub type Survey = Map<Place, Found>
 
-// A folder as it was before the run began.
-pub data Original { inode: Int?, access: Access }
+// A folder as it was before the run began. It has no inode once that's known to be another's.
+pub data Original { inode: Int?, created: Int?, access: Access }
 
 // Whether a folder may take this one's path. If its ACL is unknown, no other will do.
 pub fn Original.accepts(self, inode: Int?, access: Access) -> Bool {
@@ -106,7 +107,7 @@ pub fn Layout.may_move(self, from: Place, to: Place) -> Bool {
 }
 
 // A path that had a folder keeps its permissions, whichever folder ends there.
-pub fn Layout.required_access(self, place: Place) -> Access? { @originals.get(place)?.access }
+pub fn Layout.original(self, place: Place) -> Original? { @originals.get(place) }
 
 // Where the folder that's now at `place` began, if this user couldn't make another like it.
 pub fn Layout.home(self, place: Place) -> Place? { @homes.get(place) }
@@ -132,8 +133,10 @@ pub fn Layout.of_requests(
 
   if not problems.is_empty() { fail Refusal { problems } }
   var originals = Map<Place, Original>()
-  for place, access in accesses_in(survey) {
-    originals[place] = Original { inode: survey[place].inode, access }
+  for place, found in survey {
+    if found.content is :folder(access) {
+      originals[place] = Original { inode: found.inode, created: found.created, access }
+    }
   }
 
   Layout.new(tree, survey, Goal { moves, originals }, operator)
@@ -230,7 +233,7 @@ fn Goal.pins(self, place: Place, content: Content, operator: Operator) -> Bool {
 fn strays_in(survey: Survey, goal: Goal, operator: Operator) -> Set<Place> {
   var strays = Set<Place>()
   for place, original in goal.originals {
-    some(Found { content: :folder(access), inode }) = survey.get(place) else continue
+    some(Found { content: :folder(access), inode, .. }) = survey.get(place) else continue
     if place != root and original.rejects(inode, access, operator) { strays.add(place) }
   }
 

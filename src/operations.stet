@@ -42,7 +42,7 @@ type Tracker {
 
 fn Tracker.take_step(edit self, step: Step) -> Operation {
   match step {
-    :make(place) => :make_folder(@path(:made(place)), @layout.required_access(place))
+    :make(place) => :make_folder(@path(:made(place)), @layout.original(place)?.access)
     :remove(place) => :remove_folder(@path(:found(place)))
     :park(place) => {
       from = @path(:found(place))

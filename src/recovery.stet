@@ -3,7 +3,7 @@
 import file_details
 import io
 import ./access { Access, Operator }
-import ./journal { Journal, SavedFolder, SavedItem }
+import ./journal { Journal, SavedItem }
 import ./layout { Goal, Layout, Original, Survey }
 import ./mover { Stopped }
 import ./operations { Operation, parking_prefix }
@@ -38,13 +38,21 @@ pub fn lay_out(
   }
 
   if not problems.is_empty() { fail Refusal { problems } }
-  originals = Map.of(saved.folders, folder => (Place(folder.place), original_of(folder)))
+  originals = originals_of(saved, found)
   folders: List<Place> = if direction is :back { originals.keys() } else { [] }
   Layout.new(paths, found, Goal { moves: located.moves, folders, originals }, operator)
 }
 
-fn original_of(folder: SavedFolder) -> Original {
-  Original { inode: folder.inode, access: folder.access }
+// A removed folder's inode is often given to the next one that's made, even at the same path.
+fn originals_of(saved: Journal, found: Survey) -> Map<Place, Original> {
+  creations = Map.of_pairs(found.filter_map((_, entry) => (try entry.inode, try entry.created)))
+  Map.of(saved.folders, folder => {
+    is_reused = folder.created is some(created)
+      and creations.get(folder.inode) is some(latest)
+      and latest != created
+    inode: Int? = if is_reused { none } else { folder.inode }
+    (Place(folder.place), Original { inode, created: folder.created, access: folder.access })
+  })
 }
 
 fn end_of(item: SavedItem, direction: Direction) -> Place {
@@ -132,15 +140,9 @@ pub fn stop_if_access_would_be_lost(
 
 // A crash may have come between making a folder and setting its permissions. A folder that has
 // never left its path is left alone, since someone may have changed it so that the run could go on.
-pub fn restore_access(
-  top: io.Folder,
-  saved: Journal,
-  layout: Layout,
-  direction: Direction,
-  operator: Operator,
-) {
-  for folder in saved.folders {
-    place = Place(folder.place)
+pub fn restore_access(top: io.Folder, layout: Layout, direction: Direction, operator: Operator) {
+  for place in root..layout.tree.end() {
+    folder = layout.original(place) else continue
     if place == root or layout.after(place) is not :folder { continue }
 
     path = layout.tree.path(place)
@@ -150,7 +152,7 @@ pub fn restore_access(
     if details.inode == folder.inode and (details.mode & 0o777) != access.private_mode { continue }
 
     now = access.of_folder(top.subfolder(path))
-    if original_of(folder).accepts(details.inode, now) { continue }
+    if folder.accepts(details.inode, now) { continue }
 
     // A folder that's made again inherits any default ACL from its parent.
     if folder.access.acl is :absent and now.is_like(folder.access) { continue }

@@ -4,7 +4,7 @@ import bytes { Bytes }
 import crc
 import random
 import system { FakeDisk, FakeStdout }
-import unix { FakeProcess, FakeStderr, FileControl, FileInfo }
+import unix { FakeProcess, FakeStderr, FileControl, FileIdentity, FileInfo }
 import ./commands
 import ./mover { Stopped }
 import ./rows
@@ -25,17 +25,24 @@ fn act_as(user: Int) {
 
 fn docs() -> io.Folder { io.Folder.open_to_edit("docs") }
 
-// The disk can't hold an ACL, so an attribute stands in for one, and is listed under an ACL's name.
+// The disk has no ACLs and no times of creation, so attributes stand in for them.
 const acl_attribute = "user.acl"
+const age_attribute = "user.was-there-first"
 
-type AclLister {}
+type FullerDisk {}
 
-AclLister is FileInfo {
+FullerDisk is FileInfo {
   fn read_attributes(self, f: system.OpenFile) -> FileInfo.read_attributes {
-    match FileInfo.read_attributes(f) {
-      :ok(names) => :ok(names.map(_ => copy "system.posix_acl_access".bytes))
-      :failed(reason) => :failed(reason)
+    if FileInfo.get_attribute(f, acl_attribute) is :ok(_) {
+      :ok([copy "system.posix_acl_access".bytes])
+    } else {
+      :ok([])
     }
+  }
+
+  fn id_of(self, f: system.OpenFile) -> FileInfo.id_of {
+    is_old = FileInfo.get_attribute(f, age_attribute) is :ok(_)
+    :ok(FileIdentity { mount: 1, created: if is_old { 1 } else { 2 } })
   }
 
   fn get_attribute(self, f: system.OpenFile, _name: Str) -> FileInfo.get_attribute {
@@ -44,7 +51,6 @@ AclLister is FileInfo {
 
   forward stat,
     stat_of,
-    id_of,
     open_parent,
     read_folder,
     read_names,
@@ -90,6 +96,10 @@ fn make_files(files: Str) {
     if path.cut_last('/') is (folder, some(_)) { docs().make_folders(folder) }
     docs().save(path, path)
   }
+
+  for path in folders() {
+    expect FileControl.set_attribute(docs().subfolder(path).handle, age_attribute, "") is :done
+  }
 }
 
 // Whether the files, and no others, are where they should be after the table or before it.
@@ -111,7 +121,7 @@ fn are_in_place(files: Str, has_moved: Bool) -> Bool {
 fn apply_as(user: Int, files: Str) -> Bool {
   act_as(user)
   listing = files.words().filter(word => word.has('>')).join("\n").replace(">", "\t")
-  with FileInfo = AclLister {} {
+  with FileInfo = FullerDisk {} {
     commands.apply("docs", rows.parse(listing, :lines)) catch Stopped(_) { return false }
   }
 
@@ -129,7 +139,7 @@ fn stop_at(denied: Str, user: Int, files: Str) {
 fn recover_as(user: Int, direction: Direction) -> Text {
   act_as(user)
   Stderr.bytes = []
-  with FileInfo = AclLister {} { commands.recover("docs", direction, skips_missing: false) }
+  with FileInfo = FullerDisk {} { commands.recover("docs", direction, skips_missing: false) }
   Stderr.bytes.utf8_lossy()
 }
 

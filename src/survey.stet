@@ -1,6 +1,7 @@
 // Looks at the disk, and changes nothing.
 import file_details
 import io
+import unix { FileInfo }
 import ./access { Operator }
 import ./journal
 import ./layout { Content, Found, Survey }
@@ -40,6 +41,7 @@ fn Surveyor.list(
   @found[parent] = Found {
     content: :folder(access.of_folder(folder)),
     inode: file_details.metadata_of(folder).inode,
+    created: time_of_creation(folder),
   }
 
   for entry in folder.list() {
@@ -58,5 +60,13 @@ fn Surveyor.list(
         file_details.metadata_in(folder, entry.name) else fail folder.error(entry.name, :missing)
       @found[place] = Found { content: :closed_folder(@operator.can_move(details)), inode }
     }
+  }
+}
+
+fn time_of_creation(folder: io.Folder) -> Int? {
+  match FileInfo.id_of(folder.handle) {
+    :ok(identity) => identity.created
+    :unsupported => none
+    :failed(reason) => fail folder.error("", reason)
   }
 }
