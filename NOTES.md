@@ -2,7 +2,8 @@
 
 ## Open questions
 - **What should `undo` do with a removed folder, in a journal of version 1?** Such a journal only says that the user who began the run couldn't remake the folder, and not whether that was for its owner or for an ACL. Its mode without its ACL could let the wrong people in, so it's treated as having had one: it's left private, with a warning, even by root. Folders that still exist keep their permissions.
-- **Should a recovery take back a change that someone made to a folder's permissions during the run?** It doesn't, if the folder has stayed at its path, since the change may be what lets the run go on.
+- **Should a recovery take back a change that someone made to a folder's permissions during the run?** It doesn't, if the folder has stayed at its path, since the change may be what lets the run go on. It knows the folder by its inode and its time of creation. If the disk or the journal (version 1) lacks that time, a new folder with the same inode and path can be taken for it.
+- **Does `undo` "have to" make a folder again if moving it back would save nothing?** Rule 5 says so. That takes a nearly empty folder in a ring of renames.
 - **What is an operation?** The spec doesn't say. Each rename, each folder made and each folder removed counts as one, and savings are measured against moving the files singly, counted in the same way. The journal, syncs and setting permissions aren't counted.
 - **What happens to folders?** The spec only speaks of files. A folder that the table empties is removed, since a folder that's moved whole leaves nothing behind either. A folder that was empty to begin with stays.
 - **May an unlisted file move in the meantime?** The spec only says where it ends. So it may travel with its folder and be put back, and a backup may see that as a change.
@@ -25,13 +26,14 @@
 - Names in the root that begin with a dot and contain `regroup-journal` are reserved. Temporary names are `.regroup-parked-N`.
 - A symbolic link is moved as a file. It's never followed, and its target isn't rewritten.
 - A row can't lead into another file system, and a folder that the table leads into stays in place if one is mounted in it. A bind mount of the same file system isn't recognized, and may stop the run partway.
-- A folder that's moved whole to a new path takes its permissions along. It only takes the path of another folder if their mode, owner and group are equal. A folder at a wholly new path that has to be made gets the default permissions.
-- A folder whose path is still needed stays in place if it has an ACL, if this user couldn't make another like it, or if it holds a folder that this user couldn't move. Times and other extended attributes aren't given to a folder that's made again.
+- A folder that's moved whole to a new path takes its permissions along. It only takes the path of another folder if their mode, owner, group and ACL are equal. A folder at a wholly new path that has to be made gets the default permissions.
+- A folder whose path is still needed stays in place if it has an ACL, if this user couldn't make another like it, or if it holds a folder that this user couldn't move. Times and other extended attributes aren't given to a folder that's made again, and it inherits any default ACL from the folder that it's made in.
 - A second run on the same root exits with 2 while the first is working. `plan` and `apply` are refused while a run is unfinished.
 - If `apply` printed no report and `resume` finds no unfinished run, nothing was moved. A finished run can't be undone, and applying its table again would repeat any swaps.
 - `resume` and `undo` find files by their inodes, so they need a file system that keeps those. Their report counts only what was left to do.
 - They refuse if a file has been replaced or removed since the run began, unless you pass `--skip-missing`. New files stay where they are. A new empty folder is removed if it has the name of one of the run's folders.
 - They also refuse if a crash has left a file with both its names, as it can on NFS, and say which name to remove.
 - `resume` and `undo` go by what the user who runs them can do. Only root and the user who began the run can read the journal.
+- If they find another folder at an old folder's path, and can't just give it the old permissions, they replace it. What's in it stays at its path or goes where the table says.
 - If another user has moved away a folder that the user who runs `resume` can't make alike, it stops with exit code 3, and root can finish the run.
 - If `undo` has to make again a folder that had an ACL, or that the user who runs it can't make alike, it leaves it private and says so.

@@ -25,7 +25,7 @@ Build it with `stet release -o out/regroup`. Then, with out/ on your PATH:
 
 Each line of the table has a file's old path, a tab and its new path, both relative to the root (`docs` here). There's no header. With `--null`, each path ends in a NUL instead, so it can hold tabs and line breaks. `-` reads the table from standard input.
 
-While it works, `apply` keeps a journal in the root, named `.regroup-journal`. If the run is killed, loses power or meets an error, `regroup resume docs` finishes it, and `regroup undo docs` puts everything back. Don't let other programs change the tree during a run.
+While it works, `apply` keeps a journal in the root, named `.regroup-journal`. If the run is killed, loses power or meets an error, `regroup resume docs` finishes it, and `regroup undo docs` puts everything back. Root can do either for another user's run, and folders keep their modes, owners and groups (NOTES.md has `undo`'s one exception). Don't let other programs change the tree during a run.
 
 | Exit code | Meaning |
 |-|-|
@@ -50,7 +50,7 @@ On a million files in ext4, a regrouping with 200 exceptions took 355 operations
 - Every listed file ends at its requested path and every other where it began, on random tables and on large ones. slow/million.sh runs the large ones with a million files.
 - Each folder that's moved whole saves operations: on random tables, the plan without that move is longer. NOTES.md has a limit on this for very large tables. Plans aren't always the shortest possible.
 - Resuming and undoing, after simulated kills, power cuts and disk errors, and after real kills.
-- Keeping folders' permissions. The rules for users other than root are only tested apart from the disk.
+- Keeping folders' permissions, on random trees with owners and ACLs, where one user begins a run and another resumes or undoes it. Users other than root are only simulated, on a disk that lets anyone into any folder.
 
 ## The code
 
