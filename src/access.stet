@@ -3,7 +3,7 @@
 import crc
 import file_details
 import io
-import unix { FileInfo, Metadata, Process }
+import unix { FileControl, FileInfo, Metadata, Process }
 
 // What a folder has between being made and being given its permissions.
 pub const private_mode = 0o700
@@ -50,9 +50,13 @@ pub fn of_folder(folder: io.Folder) -> Access {
   Access { mode: details.mode, user: details.user, group: details.group, acl: acl_of(folder) }
 }
 
-fn acl_of(folder: io.Folder) -> Acl {
+fn acl_names(folder: io.Folder) -> List<List<u8>> {
   attributes = file_details.attributes(folder) catch io.Error { reason: :unsupported, .. } { [] }
-  names = attributes.filter(name => name.starts_with("system.") and name.contains("acl"))
+  attributes.filter(name => name.starts_with("system.") and name.contains("acl"))
+}
+
+fn acl_of(folder: io.Folder) -> Acl {
+  names = acl_names(folder)
   if names.is_empty() { return :absent }
 
   var checksum: u32 = 0
@@ -71,6 +75,20 @@ pub fn Access.is_like(self, other: Access) -> Bool {
   @mode == other.mode and @user == other.user and @group == other.group
 }
 
+// A new folder inherits its parent's default ACL, both as its own and to pass on. Linux removes a
+// POSIX ACL that's set to nothing.
+pub fn remove_acls(top: io.Folder, path: Str) {
+  folder = top.subfolder(path)
+  for name in acl_names(folder) {
+    if name.starts_with("system.posix_acl_")
+        and FileControl.set_attribute(folder.handle, name.utf8_lossy(), []) is :failed(reason) {
+      fail folder.error("", reason)
+    }
+  }
+}
+
+// An inherited ACL lets nobody in while the folder is private, so it has to go before that ends.
 pub fn Access.give_to(self, top: io.Folder, path: Str) {
+  remove_acls(top, path)
   file_details.set_metadata(top, path, mode: @mode, user: @user, group: @group)
 }

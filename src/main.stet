@@ -1,6 +1,7 @@
 import cli
 import file_details
 import io
+import unix { FileControl }
 import ./commands
 import ./journal
 import ./mover { Stopped }
@@ -49,6 +50,7 @@ fn run(command: Command) {
     io.Folder.sync,
     io.Folder.sync_all,
     file_details.set_metadata,
+    FileControl.set_attribute,
     io.Folder.save,
     io.Folder.remove,
   ]

@@ -33,11 +33,15 @@ pub fn carry_out(top: io.Folder, planned: [Operation], operator: Operator) {
 fn perform(top: io.Folder, operation: Operation, operator: Operator) {
   match operation {
     :make_folder(path, none) => top.make_folders(path)
-    :make_folder(path, some(access)) => {
+    :make_folder(path, some(wanted)) => {
       top.make_folders(path, mode: private_mode)
 
       // Only an undo has to make a folder that can't be remade, and it's left private.
-      if operator.can_remake(access) { access.give_to(top, path) }
+      if operator.can_remake(wanted) {
+        wanted.give_to(top, path)
+      } else {
+        access.remove_acls(top, path)
+      }
     }
     :move_item(from, to) | :move_folder(from, to) | :park(from, to) => {
       top.rename_new(from, to, durable: false)

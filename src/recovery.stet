@@ -154,8 +154,13 @@ pub fn restore_access(top: io.Folder, layout: Layout, direction: Direction, oper
     now = access.of_folder(top.subfolder(path))
     if folder.accepts(details.inode, now) { continue }
 
-    // A folder that's made again inherits any default ACL from its parent.
-    if folder.access.acl is :absent and now.is_like(folder.access) { continue }
+    // A journal of version 1 leaves out the ACL of a folder that stays.
+    if details.inode == folder.inode
+        and folder.access.acl is :absent
+        and now.is_like(folder.access) {
+      continue
+    }
+
     if operator.can_remake(folder.access) {
       folder.access.give_to(top, path)
     } else if may_give_up(folder.access, direction) {

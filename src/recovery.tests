@@ -29,14 +29,30 @@ fn docs() -> io.Folder { io.Folder.open_to_edit("docs") }
 const acl_attribute = "user.acl"
 const age_attribute = "user.was-there-first"
 
+// An ACL on docs stands for the worst of default ACLs, which every new folder inherits in both
+// kinds. As on Linux, each kind is removed by setting it to nothing.
+fn inherited_acls(folder: system.OpenFile) -> List<Text> {
+  top = docs() catch e { panic("{e}") }
+  if FileInfo.get_attribute(top.handle, acl_attribute) is not :ok(_) { return [] }
+  if FileInfo.get_attribute(folder, age_attribute) is :ok(_) { return [] }
+
+  kinds: List<Text> = ["system.posix_acl_access", "system.posix_acl_default"]
+  kinds.filter(kind => FileInfo.get_attribute(folder, "user.{kind}") is not :ok([]))
+}
+
+fn acl_text(folder: system.OpenFile) -> Text? {
+  if FileInfo.get_attribute(folder, acl_attribute) is :ok(value) { return value.utf8_lossy() }
+  if inherited_acls(folder).is_empty() { none } else { "inherited" }
+}
+
 type FullerDisk {}
 
 FullerDisk is FileInfo {
   fn read_attributes(self, f: system.OpenFile) -> FileInfo.read_attributes {
     if FileInfo.get_attribute(f, acl_attribute) is :ok(_) {
-      :ok([copy "system.posix_acl_access".bytes])
+      :ok([copy "system.posix_acl_access".bytes, copy "system.posix_acl_default".bytes])
     } else {
-      :ok([])
+      :ok(inherited_acls(f).map(kind => copy kind.bytes))
     }
   }
 
@@ -46,7 +62,7 @@ FullerDisk is FileInfo {
   }
 
   fn get_attribute(self, f: system.OpenFile, _name: Str) -> FileInfo.get_attribute {
-    FileInfo.get_attribute(f, acl_attribute)
+    if acl_text(f) is some(text) { :ok(copy text.bytes) } else { :failed(:missing) }
   }
 
   forward stat,
@@ -64,11 +80,39 @@ FullerDisk is FileInfo {
     are_new_files_private
 }
 
+FullerDisk is FileControl {
+  fn set_attribute(self, f: system.OpenFile, name: Str, data: [u8]) -> FileControl.set_attribute {
+    FileControl.set_attribute(f, "user.{name}", data)
+  }
+
+  forward reopen,
+    check_write_access_in,
+    open_append,
+    append,
+    set_crash_log,
+    set_crash_file,
+    make_pipe_in,
+    remove_in,
+    remove_folder_in,
+    rename_new_in,
+    swap_in,
+    link_in,
+    symlink_in,
+    any_link_in,
+    chmod_in,
+    chown_in,
+    set_times_in,
+    flock,
+    sync_filesystem,
+    send_to_drive,
+    clone_file
+}
+
 data Rights { mode: Int, user: Int, group: Int, acl: Text? = none }
 
 fn set_rights(path: Str, rights: Rights) {
   act_as(0)
-  folder = docs().subfolder(path)
+  folder = if path.is_empty() { docs() } else { docs().subfolder(path) }
   file_details.set_metadata(folder, mode: rights.mode, user: rights.user, group: rights.group)
   if rights.acl is some(acl) {
     expect FileControl.set_attribute(folder.handle, acl_attribute, acl) is :done
@@ -78,12 +122,12 @@ fn set_rights(path: Str, rights: Rights) {
 fn rights_of(path: Str) -> Rights {
   folder = docs().subfolder(path)
   details = file_details.metadata_of(folder)
-  acl: Text? = match FileInfo.get_attribute(folder.handle, acl_attribute) {
-    :ok(value) => value.utf8_lossy()
-    :failed(_) => none
+  Rights {
+    mode: details.mode,
+    user: details.user,
+    group: details.group,
+    acl: acl_text(folder.handle),
   }
-
-  Rights { mode: details.mode, user: details.user, group: details.group, acl }
 }
 
 // Has user 1001 make the files, in the notation of `samples.layout_of`. Each holds its first path.
@@ -121,7 +165,7 @@ fn are_in_place(files: Str, has_moved: Bool) -> Bool {
 fn apply_as(user: Int, files: Str) -> Bool {
   act_as(user)
   listing = files.words().filter(word => word.has('>')).join("\n").replace(">", "\t")
-  with FileInfo = FullerDisk {} {
+  with FileInfo, FileControl = FullerDisk {} {
     commands.apply("docs", rows.parse(listing, :lines)) catch Stopped(_) { return false }
   }
 
@@ -139,7 +183,10 @@ fn stop_at(denied: Str, user: Int, files: Str) {
 fn recover_as(user: Int, direction: Direction) -> Text {
   act_as(user)
   Stderr.bytes = []
-  with FileInfo = FullerDisk {} { commands.recover("docs", direction, skips_missing: false) }
+  with FileInfo, FileControl = FullerDisk {} {
+    commands.recover("docs", direction, skips_missing: false)
+  }
+
   Stderr.bytes.utf8_lossy()
 }
 
@@ -285,6 +332,25 @@ test "a folder that was made where one was just removed isn't taken for it" {
   expect are_in_place(files, has_moved: false)
 }
 
+fn set_default_acl() {
+  set_rights("", Rights { mode: 0o755, user: 1001, group: 1001, acl: "docs" })
+}
+
+test "a folder that's made again doesn't inherit an ACL, wherever the run stops" {
+  files = samples.manuals_to("library")
+  had = Rights { mode: each(0o750, 0o700), user: 1001, group: 1001 }
+  make_files(files)
+  set_rights("manuals", had)
+  set_default_acl()
+  changes = each(0..30)
+  Fs.failing_changes = [changes]
+  has_finished = apply_as(1001, files) catch _ { false }
+  Fs.failing_changes = []
+  if changes == 29 { expect has_finished }  // So no change was left out.
+  if is_unfinished() { expect recover_as(each(0, 1001), each(Direction.all)) == "" }
+  expect rights_of("manuals") == had
+}
+
 data OldJournal { paths: List<journal.SavedPath>, items: List<SavedItem>, folders: List<OldFolder> }
 data OldFolder { inode: Int, place: u32, access: OldAccess }
 data OldAccess { mode: Int, user: Int, group: Int, can_be_remade: Bool }
@@ -403,23 +469,30 @@ fn cut_short(edit rng: random.Rng, work: fn() fails io.Error | Refusal | Stopped
 
 fn is_unfinished() -> Bool { docs().exists(journal.file_name) }
 
-fn try_random_run(edit rng: random.Rng) {
+fn try_random_run(edit rng: random.Rng, has_default_acl: Bool) {
   users = [0, 1001, 1002]
   directions = [Direction.onward, :back]
   files = samples.random_files(edit rng)
   make_files(files)
   before = hand_out_rights(edit rng)
+  if has_default_acl { set_default_acl() }
   var user = users[rng.below(2)]
   cut_short(edit rng, () => { _ = apply_as(user, files) })
   var has_changed_hands = false
-  if not is_unfinished() { return }
+  if not is_unfinished() {
+    expect_rights_kept(before, user, :onward, warnings: "")
+    return
+  }
 
   if rng.below(3) == 0 {
     next = users[rng.below(3)]
     has_changed_hands |= replace(edit user, next) != next
     direction = directions[rng.below(2)]
     cut_short(edit rng, () => { _ = recover_as(user, direction) })
-    if not is_unfinished() { return }
+    if not is_unfinished() {
+      expect_rights_kept(before, user, direction, Stderr.bytes.utf8_lossy())
+      return
+    }
   }
 
   next = users[rng.below(3)]
@@ -436,11 +509,19 @@ fn try_random_run(edit rng: random.Rng) {
   expect are_in_place(files, has_moved: direction is :onward)
 }
 
-test "folders keep their permissions, whoever begins a run and whoever ends it" (seed: u32) {
+fn try_random_runs(seed: u32, has_default_acl: Bool) {
   var rng = random.new(seed)
   for _ in 0..10 {
-    try_random_run(edit rng)
+    try_random_run(edit rng, has_default_acl)
     act_as(0)
     io.remove_tree("docs")
   }
+}
+
+test "folders keep their permissions, whoever begins a run and whoever ends it" (seed: u32) {
+  try_random_runs(seed, has_default_acl: false)
+}
+
+test "folders keep their permissions under a default ACL too" (seed: u32) {
+  try_random_runs(seed, has_default_acl: true)
 }

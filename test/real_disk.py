@@ -30,6 +30,14 @@ def apply(root, moves):
     return {name.strip(): int(n) for name, n in (l.split(": ") for l in report.decode().splitlines())}
 
 
+def apply_but_stop(root, moves):
+    """Leaves a run unfinished, with every file moved."""
+    table = b"".join(old + b"\t" + new + b"\n" for old, new in moves.items())
+    with open("/dev/full", "w") as full:
+        command = [os.environ["PROGRAM"], "apply", root, "-"]
+        assert subprocess.run(command, input=table, stdout=full, stderr=subprocess.DEVNULL).returncode == 3
+
+
 def test_any_bytes_can_be_a_name():
     names = [b"tab\there", b"line\nbreak", b"latin-\xe5\xe4\xf6", "växel".encode(), b"-", b"n" * 255]
     moves = {b"\xe5/" + name: b"\xe4\n/" + name for name in names} | {b"\xe5/x": b"\xff"}
@@ -48,12 +56,16 @@ def test_paths_can_be_longer_than_path_max():
 
 
 def deny_by_acl(folder, user):
+    return set_acl(folder, "access", user, 0)
+
+
+def set_acl(folder, kind, user, rights):
     """Returns the ACL, or None if the file system has no ACLs."""
     anyone = 0xFFFFFFFF
-    entries = [(1, 7, anyone), (2, 0, user), (4, 5, anyone), (16, 5, anyone), (32, 5, anyone)]
+    entries = [(1, 7, anyone), (2, rights, user), (4, 5, anyone), (16, 5, anyone), (32, 5, anyone)]
     acl = struct.pack("<I", 2) + b"".join(struct.pack("<HHI", *entry) for entry in entries)
     try:
-        os.setxattr(folder, "system.posix_acl_access", acl)
+        os.setxattr(folder, f"system.posix_acl_{kind}", acl)
     except OSError as error:
         if error.errno != errno.EOPNOTSUPP:
             raise
@@ -83,10 +95,7 @@ def test_an_undo_gives_no_folder_the_acl_of_another():
         return
     deny_by_acl(b"undo/b", 5678)
 
-    table = b"".join(old + b"\t" + new + b"\n" for old, new in moves.items())
-    with open("/dev/full", "w") as full:
-        command = [os.environ["PROGRAM"], "apply", "undo", "-"]
-        assert subprocess.run(command, input=table, stdout=full, stderr=subprocess.DEVNULL).returncode == 3
+    apply_but_stop("undo", moves)
 
     # With these gone, the folder that was a has more in common with b.
     for name in "123":
@@ -99,6 +108,44 @@ def test_an_undo_gives_no_folder_the_acl_of_another():
     assert os.getxattr("undo/a", "system.posix_acl_access") == acl
     assert "system.posix_acl_access" not in os.listxattr("undo/b")
     assert os.stat("undo/b").st_mode & 0o777 == 0o700
+
+
+def permissions(path):
+    details = os.stat(path)
+    acls = {name: os.getxattr(path, name) for name in os.listxattr(path) if "acl" in name}
+    return details.st_mode & 0o7777, details.st_uid, details.st_gid, acls
+
+
+def test_a_folder_that_is_made_again_inherits_no_acl():
+    moves = {b"hr/%d" % i: b"library/%d" % i for i in range(1, 6)} | {b"top": b"new/top"}
+    make_files(b"default", [*moves, b"hr/keep"])
+    os.chmod("default/hr", 0o750)
+    before = permissions("default/hr")
+    acl = set_acl("default", "default", 2001, 5)
+    if acl is None:
+        return
+
+    assert apply(b"default", moves)["folders moved whole"] == 1
+    assert permissions("default/hr") == permissions("default/library") == before
+
+    # A folder at a wholly new path does inherit.
+    assert os.getxattr("default/new", "system.posix_acl_default") == acl
+
+
+def test_a_folder_that_an_undo_makes_again_inherits_no_acl():
+    moves = {b"plain/1": b"1", b"guarded/2": b"2"}
+    make_files(b"remade", moves)
+    os.chmod("remade/plain", 0o750)
+    before = permissions("remade/plain")
+    if set_acl("remade", "default", 2001, 5) is None:
+        return
+    deny_by_acl("remade/guarded", 1234)
+
+    apply_but_stop("remade", moves)
+    assert permissions("remade/.regroup-journal")[0] == 0o600
+    subprocess.run([os.environ["PROGRAM"], "undo", "remade"], capture_output=True, check=True)
+    assert permissions("remade/plain") == before
+    assert permissions("remade/guarded") == (0o700, *before[1:])
 
 
 for name, test in list(globals().items()):
