@@ -15,6 +15,47 @@ pub type Tree {
   children: Map<(Place, Name), Place>,
   spellings: List<Text>,
   names: Map<Text, Name>,
+  pub readonly routes: ProofOnly<List<Route>>,  // for each place
+}
+  claim @routes.size == @nodes.size > 0 and @routes[0].is_empty() and @nodes[0].parent == root
+  claim @spellings.size > 0
+  claim every at in 1..@nodes.size {
+    node = @nodes[at]
+    Int(node.parent) < at
+      and Int(node.name) < @spellings.size
+      and @routes[at] == @routes[Int(node.parent)] + [@spellings[node.name].bytes]
+      and @children.get((node.parent, node.name)) is some(place)
+      and Int(place) == at
+      and @names.get(@spellings[node.name]) == node.name
+  }
+  claim every key, place in @children {
+    0 < Int(place) < @nodes.size and @nodes[place].parent == key.0 and @nodes[place].name == key.1
+  }
+  claim every spelling, name in @names {
+    Int(name) < @spellings.size and @spellings[name] == spelling
+  }
+
+// Claims speak of a path as the names that lead to it from the root.
+pub type Route = [[u8]]
+
+pub spec fn route_of(path: Str) -> Route { path.parts('/') }
+
+pub spec fn Tree.has(self, place: Place) -> Bool { Int(place) < @routes.size }
+
+pub spec fn Tree.route(self, place: Place) -> Route { @routes.get(Int(place)) else [] }
+
+// Whether every place of the earlier tree still stands for the same path.
+pub spec fn Tree.extends(self, earlier: Tree) -> Bool { earlier.routes.is_prefix_of(@routes) }
+
+// A path has only one place.
+pub proof fn places_differ(tree: Tree, a: Place, b: Place) {
+  require tree.has(a), tree.has(b)
+  claim if tree.route(a) == tree.route(b) { a == b }
+  decreases Int(a)
+
+  if a != root and b != root and tree.route(a) == tree.route(b) {
+    places_differ(tree, tree.parent(a), tree.parent(b))
+  }
 }
 
 pub fn Tree.new() -> Tree {
@@ -23,6 +64,7 @@ pub fn Tree.new() -> Tree {
     children: Map(),
     spellings: [""],
     names: Map(),
+    routes: proof_only([[]]),
   }
 }
 
@@ -60,21 +102,34 @@ pub fn Tree.side_table<T: Copy + Owned>(self, value: T) -> SideTable<Place, T> {
 
 // Returns the place of a name in a folder, and adds it if it's new.
 pub fn Tree.add(edit self, parent: Place, spelling: Str) -> Place {
+  require parent < @end()
+  claim @extends(old self) and @has(result)
+  claim @route(result) == @route(parent) + [spelling.bytes]
+
   name = @names.get_or_insert(spelling, Name(@spellings.size))
   if Int(name) == @spellings.size { @spellings.push(spelling) }
 
   place = @children.get_or_insert((parent, name), Place(@nodes.size))
-  if place == @end() {
+  if Int(place) == @nodes.size {
     @nodes.push(Node { parent, name })
     @nodes[parent].has_children = true
+    @routes = proof_only(@routes + [@routes[Int(parent)] + [spelling.bytes]])
   }
 
   place
 }
 
 pub fn Tree.add_path(edit self, path: Str) -> Place {
+  claim @extends(old self) and @has(result) and @route(result) == route_of(path)
+
   var place = root
-  for spelling in path.split('/') { place = @add(place, spelling) }
+  for spelling in path.split('/') {
+    invariant @extends(old self) and @has(place)
+    invariant @route(place) + _rest.remaining() == route_of(path)
+
+    place = @add(place, spelling)
+  }
+
   place
 }
 
