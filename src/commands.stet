@@ -11,6 +11,7 @@ import ./survey
 import ./tree { Tree }
 
 pub fn show_plan(root: Path, table_rows: [Row]) {
+  proved require rows.are_distinct(table_rows.map(row => row.from))
   claim never uses files except [files.read, io.Folder.lock]
 
   top = io.Folder.open_to_read(root)
@@ -22,8 +23,14 @@ pub fn show_plan(root: Path, table_rows: [Row]) {
 
 pub fn apply(root: Path, table_rows: [Row]) {
   proved require rows.are_distinct(table_rows.map(row => row.to))
+  proved require rows.are_distinct(table_rows.map(row => row.from))
   claim before mover.carry_out(_, performed, _) {
     last Plan.new returned rehearsed and performed == rehearsed.operations
+  }
+
+  // A table that would send a file onto an unlisted one doesn't get as far as the journal.
+  claim before journal.save(_, _) {
+    last lay_out returned laid_out and laid_out.spares_unlisted(table_rows)
   }
 
   claim before mover.carry_out(_, _, _) {
@@ -68,11 +75,34 @@ pub fn recover(root: Path, direction: recovery.Direction, skips_missing: Bool) {
 }
 
 fn lay_out(top: io.Folder, table_rows: [Row], operator: Operator) -> Layout {
+  proved require rows.are_distinct(table_rows.map(row => row.from))
+  claim if succeeds {
+    result.is_for(table_rows) and result.spares_unlisted(table_rows)
+  }
+
+  claim if succeeds {
+    last survey.along_paths returned found and result.matches(found)
+  }
+
   journal.refuse_if_unfinished(top)
   var paths = Tree.new()
   wanted = layout.requests(edit paths, table_rows)
   found = survey.along_paths(top, operator, edit paths)
-  Layout.of_requests(paths, found, wanted, operator)
+  prove layout.stand_for(wanted, table_rows, paths)
+  prove every i in 0..wanted.size {
+    every j in 0..i { wanted[j].from != wanted[i].from }
+  } by {
+    tree.routes_differ(table_rows[i].from, table_rows[j].from)
+  }
+
+  laid_out = Layout.of_requests(paths, found, wanted, operator)
+  prove every at in 0..wanted.size { laid_out.follows(table_rows[at]) } by {
+    prove laid_out.tree.has(wanted[at].from)
+      and laid_out.destination(wanted[at].from) == wanted[at].to
+  }
+
+  proof layout.unlisted_are_spared(laid_out, table_rows)
+  laid_out
 }
 
 // The report comes before the journal goes. So a run that left neither has moved nothing, and its

@@ -2,7 +2,7 @@
 import ./access { Access, Operator }
 import ./quoting { quoted }
 import ./rows { Refusal, Row }
-import ./tree { Place, Tree, root }
+import ./tree { Place, Route, Tree, root, route_of }
 
 pub type Content =
   | file                           // anything but a folder, including a symbolic link
@@ -64,10 +64,30 @@ pub data Goal {
 // A row, with its paths as places.
 pub data Request { row_number: Int, from: Place, to: Place }
 
+pub spec fn stand_for(wanted: [Request], table_rows: [Row], tree: Tree) -> Bool {
+  wanted.size == table_rows.size and every at, request in wanted {
+    tree.has(request.from)
+      and tree.route(request.from) == route_of(table_rows[at].from)
+      and tree.has(request.to)
+      and tree.route(request.to) == route_of(table_rows[at].to)
+  }
+}
+
 pub fn requests(edit tree: Tree, table_rows: [Row]) -> List<Request> {
-  table_rows.map(row => {
-    Request { row_number: row.number, from: tree.add_path(row.from), to: tree.add_path(row.to) }
-  })
+  claim stand_for(result, table_rows, tree)
+
+  var wanted = List<Request>()
+  for at, row in table_rows {
+    invariant stand_for(wanted, table_rows[..at], tree)
+
+    wanted.push(Request {
+      row_number: row.number,
+      from: tree.add_path(row.from),
+      to: tree.add_path(row.to),
+    })
+  }
+
+  wanted
 }
 
 type Spot {
@@ -85,6 +105,67 @@ pub type Layout {
   originals: Map<Place, Original>,
   strays: Set<Place>,  // folders that a stopped run has left at paths that they don't fit
   homes: Map<Place, Place>,
+}
+  claim @spots.items.size == @tree.routes.size
+  claim are_items_bound(@spots.items)
+  claim is_whole(@tree, @spots.items, 1)
+
+// Each item has a destination of its own, and nothing else has one.
+spec fn are_items_bound(spots: [Spot]) -> Bool {
+  every at, spot in spots {
+    match spot.destination {
+      some(to) => spot.before is :item
+        and Int(to) < spots.size
+        and spots[Int(to)].after is :item
+        and every other in 0..at { spots[other].destination != to }
+      none => spot.before is not :item
+    }
+  }
+}
+
+// From the place numbered `first` on, whatever is there in the end is in a folder.
+spec fn is_whole(tree: Tree, spots: [Spot], first: Int) -> Bool {
+  spots.size == tree.routes.size and every place: Place {
+    if first <= Int(place) < spots.size and spots[Int(place)].after is not :nothing {
+      spots[Int(tree.parent(place))].after is :folder
+    }
+  }
+}
+
+// Whether the layout has a file at the row's old path, which is bound for its new one.
+pub spec fn Layout.follows(self, row: Row) -> Bool {
+  any place: Place {
+    @tree.has(place)
+      and @tree.route(place) == route_of(row.from)
+      and @destination(place) is some(to)
+      and @tree.route(to) == route_of(row.to)
+  }
+}
+
+pub spec fn is_listed(table_rows: [Row], route: Route) -> Bool {
+  any row in table_rows { route_of(row.from) == route }
+}
+
+// Whether each listed file is bound for its new path, and every other item for where it is.
+pub spec fn Layout.is_for(self, table_rows: [Row]) -> Bool {
+  (every row in table_rows { @follows(row) }) and every place: Place {
+    if @has_item(place) and not is_listed(table_rows, @tree.route(place)) {
+      @destination(place) == place
+    }
+  }
+}
+
+pub spec fn Layout.has_item(self, place: Place) -> Bool {
+  @tree.has(place) and @before(place) is :item
+}
+
+// Whether the layout has just what was found.
+pub spec fn Layout.matches(self, survey: Survey) -> Bool {
+  (every place, _ in survey { @tree.has(place) }) and every place: Place {
+    if @tree.has(place) {
+      @before(place) == (survey.get(place)?.content.shape() else :nothing)
+    }
+  }
 }
 
 pub fn Layout.before(self, place: Place) -> Shape { @spots[place].before }
@@ -122,8 +203,37 @@ pub fn Layout.of_requests(
   wanted: [Request],
   operator: Operator,
 ) -> Layout {
+  proved require every i in 0..wanted.size {
+    every j in 0..i { wanted[j].from != wanted[i].from }
+  }
+
+  claim if succeeds { result.tree.routes == tree.routes and result.matches(survey) }
+
+  claim if succeeds {
+    every request in wanted {
+      tree.has(request.from) and result.destination(request.from) == request.to
+    }
+  }
+
+  claim if succeeds {
+    every place, found in survey {
+      if found.content.shape() is :item and every request in wanted { request.from != place } {
+        result.destination(place) == place
+      }
+    }
+  }
+
   var moves = Map<Place, Place>(), problems = List<Text>()
-  for request in wanted {
+  for at, request in wanted {
+    invariant every done in wanted[..at] { moves.get(done.from) == done.to }
+    invariant every from, _ in moves {
+      any done in wanted[..at] { done.from == from }
+    }
+
+    invariant if problems.is_empty() {
+      every done in wanted[..at] { survey.get(done.from)?.content is some(:file) }
+    }
+
     if obstacle_to(request, tree, survey) is some(obstacle) {
       problems.push(rows.problem(request.row_number, obstacle))
     }
@@ -169,6 +279,8 @@ fn obstacle_to(request: Request, tree: Tree, survey: Survey) -> Text? {
 
 // The folders in the end are the goal's, and those above an item.
 pub fn Layout.new(take tree: Tree, survey: Survey, goal: Goal, operator: Operator) -> Layout {
+  claim if succeeds { result.tree.routes == tree.routes and result.matches(survey) }
+
   // Each item is bound for where the goal sends it, or else for where it is.
   claim if succeeds {
     every place, found in survey {
@@ -178,9 +290,69 @@ pub fn Layout.new(take tree: Tree, survey: Survey, goal: Goal, operator: Operato
     }
   }
 
-  var spots = tree.side_table(Spot {}), problems = List<Text>()
-  for place in goal.folders { spots[place].after = :folder }
+  var problems = List<Text>()
+  var spots = place_items(tree, survey, goal, operator, edit problems)
+  strays = strays_in(survey, goal, operator)
+  add_folders(tree, strays, edit spots, edit problems)
+  if not problems.is_empty() { fail Refusal { problems } }
+  homes = homes_in(survey, goal, operator)
+  Layout {
+    tree,
+    spots,
+    found_accesses: accesses_in(survey),
+    originals: goal.originals,
+    strays,
+    homes,
+  }
+}
+
+// Whether a spot has what was found there, bound for where the goal sends it.
+spec fn Spot.shows(self, place: Place, found: Found, goal: Goal) -> Bool {
+  @before == found.content.shape()
+    and @inode == found.inode
+    and if @before is :item {
+      @destination == (goal.moves.get(place) else place)
+    } else {
+      @destination is none
+    }
+}
+
+spec fn Spot.is_blank(self) -> Bool { @before is :nothing and @destination is none }
+
+fn place_items(
+  tree: Tree,
+  survey: Survey,
+  goal: Goal,
+  operator: Operator,
+  edit problems: List<Text>,
+) -> SideTable<Place, Spot> {
+  claim result.items.size == tree.routes.size
+  claim every place, found in survey { tree.has(place) and result[place].shows(place, found, goal) }
+  claim every place: Place {
+    if tree.has(place) and not survey.has(place) { result[place].is_blank() }
+  }
+
+  claim if problems.is_empty() { are_items_bound(result.items) }
+
+  var spots = tree.side_table(Spot {})
+  for place in goal.folders {
+    invariant spots.items.size == tree.routes.size and every spot in spots.items { spot.is_blank() }
+
+    spots[place].after = :folder
+  }
+
   for place, found in survey {
+    invariant spots.items.size == tree.routes.size
+    invariant every done, seen in survey {
+      _rest.has(done) or (tree.has(done) and spots[done].shows(done, seen, goal))
+    }
+
+    invariant every other: Place {
+      if tree.has(other) and (_rest.has(other) or not survey.has(other)) { spots[other].is_blank() }
+    }
+
+    invariant if problems.is_empty() { are_items_bound(spots.items) }
+
     spots[place].before = found.content.shape()
     spots[place].inode = found.inode
     spots[place].is_pinned = goal.pins(place, found.content, operator)
@@ -193,8 +365,33 @@ pub fn Layout.new(take tree: Tree, survey: Survey, goal: Goal, operator: Operato
     }
   }
 
-  strays = strays_in(survey, goal, operator)
+  spots
+}
+
+spec fn have_same_items(a: [Spot], b: [Spot]) -> Bool {
+  a.size == b.size and every at in 0..a.size {
+    a[at].before == b[at].before
+      and a[at].inode == b[at].inode
+      and a[at].destination == b[at].destination
+  }
+}
+
+fn add_folders(
+  tree: Tree,
+  strays: Set<Place>,
+  edit spots: SideTable<Place, Spot>,
+  edit problems: List<Text>,
+) {
+  proved require spots.items.size == tree.routes.size
+  proved require if problems.is_empty() { are_items_bound(spots.items) }
+  claim have_same_items(spots.items, old spots.items) and is_whole(tree, spots.items, 1)
+  claim if problems.is_empty() { are_items_bound(spots.items) }
+
   for place in reverse root..tree.end() {
+    invariant have_same_items(spots.items, old spots.items)
+    invariant is_whole(tree, spots.items, max(Int(place), 1))
+    invariant if problems.is_empty() { are_items_bound(spots.items) }
+
     // A folder that isn't needed at its path in the end has nothing to be put back for.
     if spots[place].before is :folder and (spots[place].after is not :folder or strays.has(place)) {
       spots[place].is_pinned = false
@@ -207,17 +404,6 @@ pub fn Layout.new(take tree: Tree, survey: Survey, goal: Goal, operator: Operato
     if replace(edit spots[parent].after, :folder) is :item {
       problems.push("{quoted(tree.path(parent))} would have to be both a file and a folder")
     }
-  }
-
-  if not problems.is_empty() { fail Refusal { problems } }
-  homes = homes_in(survey, goal, operator)
-  Layout {
-    tree,
-    spots,
-    found_accesses: accesses_in(survey),
-    originals: goal.originals,
-    strays,
-    homes,
   }
 }
 
@@ -250,4 +436,59 @@ fn homes_in(survey: Survey, goal: Goal, operator: Operator) -> Map<Place, Place>
 
     (place, try first_places.get(try found.inode))
   }))
+}
+
+// Whether no row sends a file onto an unlisted item, into one, or onto a folder that holds one.
+pub spec fn Layout.spares_unlisted(self, table_rows: [Row]) -> Bool {
+  every row in table_rows {
+    every place: Place {
+      if @has_item(place) and not is_listed(table_rows, @tree.route(place)) {
+        not overlap(route_of(row.to), @tree.route(place))
+      }
+    }
+  }
+}
+
+spec fn overlap(a: Route, b: Route) -> Bool { a.is_prefix_of(b) or b.is_prefix_of(a) }
+
+pub proof fn unlisted_are_spared(layout: Layout, table_rows: [Row]) {
+  require layout.is_for(table_rows)
+  claim layout.spares_unlisted(table_rows)
+
+  prove every a: Place {
+    every b: Place {
+      if layout.has_item(a) and layout.has_item(b) and a != b {
+        layout.destination(a) is some(end)
+          and layout.destination(b) is some(other)
+          and not overlap(layout.tree.route(end), layout.tree.route(other))
+      }
+    }
+  } by {
+    ends_are_apart(layout, a, b)
+    ends_are_apart(layout, b, a)
+  }
+}
+
+// No two items are bound for one path, and none for a path inside another's.
+pub proof fn ends_are_apart(layout: Layout, a: Place, b: Place) {
+  require layout.has_item(a), layout.has_item(b), a != b
+  claim layout.destination(a) is some(end)
+    and layout.destination(b) is some(other)
+    and not layout.tree.route(end).is_prefix_of(layout.tree.route(other))
+
+  if layout.destination(a) is some(end) and layout.destination(b) is some(other) {
+    only_folders_hold(layout, end, other)
+  }
+}
+
+proof fn only_folders_hold(layout: Layout, above: Place, place: Place) {
+  require layout.tree.has(above), layout.tree.has(place), layout.after(place) is not :nothing
+  claim if layout.tree.route(above).is_prefix_of(layout.tree.route(place)) {
+    above == place or layout.after(above) is :folder
+  }
+
+  decreases Int(place)
+
+  tree.places_differ(layout.tree, above, place)
+  if place != root { only_folders_hold(layout, above, layout.tree.parent(place)) }
 }

@@ -10,6 +10,8 @@ import ./tree { Place, Tree, root }
 // Lists the root and each folder that the tree's paths lead into, and adds what's there to the
 // tree. So a small table is quick in a huge root, and needs no access to folders that it leaves be.
 pub fn along_paths(top: io.Folder, operator: Operator, edit tree: Tree) -> Survey {
+  claim tree.extends(old tree)
+
   take_stock(top, operator, edit tree, (paths, place, _) => paths.has_children(place))
 }
 
@@ -20,9 +22,13 @@ pub fn take_stock(
   edit tree: Tree,
   should_enter: fn(Tree, Place, Int) -> Bool,
 ) -> Survey {
+  claim tree.extends(old tree)
+
   var surveyor = Surveyor { device: file_details.metadata_of(top).device, operator }
   surveyor.list(top, root, edit tree, should_enter)
   while surveyor.unlisted.pop() is some(place) {
+    invariant tree.extends(old tree)
+
     surveyor.list(top.subfolder(tree.path(place)), place, edit tree, should_enter)
   }
 
@@ -38,6 +44,8 @@ fn Surveyor.list(
   edit tree: Tree,
   should_enter: fn(Tree, Place, Int) -> Bool,
 ) {
+  claim tree.extends(old tree)
+
   @found[parent] = Found {
     content: :folder(access.of_folder(folder)),
     inode: file_details.metadata_of(folder).inode,
@@ -45,6 +53,8 @@ fn Surveyor.list(
   }
 
   for entry in folder.list() {
+    invariant tree.extends(old tree)
+
     if parent == root and journal.is_reserved(entry.name) { continue }
 
     place = tree.add(parent, entry.name)

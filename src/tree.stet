@@ -40,6 +40,13 @@ pub type Route = [[u8]]
 
 pub spec fn route_of(path: Str) -> Route { path.parts('/') }
 
+pub proof fn routes_differ(a: Str, b: Str) {
+  claim if route_of(a) == route_of(b) { a == b }
+
+  parts_rejoin(a, route_of(a), ['/'])
+  parts_rejoin(b, route_of(b), ['/'])
+}
+
 pub spec fn Tree.has(self, place: Place) -> Bool { Int(place) < @routes.size }
 
 pub spec fn Tree.route(self, place: Place) -> Route { @routes.get(Int(place)) else [] }
