@@ -1,14 +1,16 @@
 // Each command holds a lock on the root, so that two runs never work on it at once.
 import io
 import ./access { Operator }
+import ./effects { follow }
 import ./journal { Journal }
 import ./layout { Layout }
 import ./mover { stopping_at }
+import ./operations { Operation }
 import ./plan { Plan }
 import ./recovery
 import ./rows { Row }
 import ./survey
-import ./tree { Tree }
+import ./tree { Place, Tree, route_of }
 
 pub fn show_plan(root: Path, table_rows: [Row]) {
   proved require rows.are_distinct(table_rows.map(row => row.from))
@@ -26,6 +28,18 @@ pub fn apply(root: Path, table_rows: [Row]) {
   proved require rows.are_distinct(table_rows.map(row => row.from))
   claim before mover.carry_out(_, performed, _) {
     last Plan.new returned rehearsed and performed == rehearsed.operations
+  }
+
+  // The operations take each listed file to the path in its row.
+  claim before mover.carry_out(_, performed, _) {
+    every row in table_rows {
+      follow(performed, route_of(row.from)) == some(route_of(row.to))
+    }
+  }
+
+  // They leave every other file at its path, even inside a folder that wasn't looked into.
+  claim before mover.carry_out(_, performed, _) {
+    last lay_out returned laid_out and leaves_unlisted(laid_out, table_rows, performed)
   }
 
   // A table that would send a file onto an unlisted one doesn't get as far as the journal.
@@ -47,6 +61,17 @@ pub fn apply(root: Path, table_rows: [Row]) {
   journal.save(top, Journal.of(laid_out))
   mover.carry_out(top, planned.operations, operator)
   conclude(top, laid_out, planned)
+}
+
+spec fn leaves_unlisted(laid_out: Layout, table_rows: [Row], performed: [Operation]) -> Bool {
+  every place: Place {
+    if laid_out.has_item(place) and not layout.is_listed(table_rows, laid_out.tree.route(place)) {
+      every below: List<List<u8>> {
+        route = laid_out.tree.route(place) + below
+        follow(performed, route) == some(route)
+      }
+    }
+  }
 }
 
 pub fn recover(root: Path, direction: recovery.Direction, skips_missing: Bool) {

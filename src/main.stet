@@ -54,6 +54,7 @@ fn run(command: Command) {
     io.Folder.save,
     io.Folder.remove,
   ]
+  claim never uses io.Folder.rename_new except [mover.carry_out]
   claim before io.Folder.save(path: saved) { saved == journal.file_name }
   claim before io.Folder.remove(path: removed) { removed == journal.file_name }
 

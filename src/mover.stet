@@ -17,6 +17,13 @@ pub fn carry_out(top: io.Folder, planned: [Operation], operator: Operator) {
     every operation in planned { perform(_, operation, _) returned _ }
   }
 
+  // They're made in order, and none follows one that failed.
+  claim before perform(_, operation, _) {
+    planned.get(perform.calls.size) == operation and perform never failed
+  }
+
+  claim if succeeds { perform.calls.size == planned.size }
+
   for operation in planned {
     perform(top, operation, operator) catch cause {
       fail Stopped { doing: operation.describe(), cause }
@@ -31,6 +38,29 @@ pub fn carry_out(top: io.Folder, planned: [Operation], operator: Operator) {
 // durably empty before it's removed, so a power cut can't leave a file in a folder that doesn't
 // exist.
 fn perform(top: io.Folder, operation: Operation, operator: Operator) {
+  claim before io.Folder.rename_new(from: source, to: target) {
+    operation is :move_item(from, to) | :move_folder(from, to) | :park(from, to)
+      and source == from
+      and target == to
+  }
+
+  claim before io.Folder.make_folders(path: made) {
+    operation is :make_folder(path, _) and made == path
+  }
+
+  claim before io.Folder.remove_folder_if_empty(path: removed) {
+    operation is :remove_folder(path) and removed == path
+  }
+
+  claim io.Folder.rename_new.calls.size <= 1
+  claim if succeeds {
+    match operation {
+      :make_folder(_, _) => io.Folder.make_folders returned _
+      :move_item(_, _) | :move_folder(_, _) | :park(_, _) => io.Folder.rename_new returned _
+      :remove_folder(_) => io.Folder.remove_folder_if_empty returned true
+    }
+  }
+
   match operation {
     :make_folder(path, none) => top.make_folders(path)
     :make_folder(path, some(wanted)) => {

@@ -6,12 +6,15 @@ import ./operations { Operation }
 import ./stage { Id, Stage }
 import ./tree { Place, root }
 
-// Whether each item ends at its destination.
+// Whether each item ends at its destination, with all that's inside it if it's a folder.
 pub spec fn delivers(layout: Layout, planned: [Operation]) -> Bool {
   every place: Place {
     if layout.has_item(place) {
       layout.destination(place) is some(end)
         and follow(planned, layout.tree.route(place)) == some(layout.tree.route(end))
+        and every below: List<List<u8>> {
+          follow(planned, layout.tree.route(place) + below) == some(layout.tree.route(end) + below)
+        }
     }
   }
 }
@@ -24,6 +27,7 @@ pub fn goes_well(layout: Layout, planned: [Operation]) -> Bool {
   var scene = set_up(layout) else return false
   for at, operation in planned {
     invariant has_followed(scene, layout, planned[..at])
+    invariant are_items_whole(scene, layout, planned[..at])
 
     if not scene.perform(operation) { return false }
   }
@@ -39,13 +43,32 @@ spec fn has_followed(scene: Stage, layout: Layout, done: [Operation]) -> Bool {
   }
 }
 
+spec fn are_items_whole(scene: Stage, layout: Layout, done: [Operation]) -> Bool {
+  every place: Place {
+    if layout.has_item(place) {
+      not scene.is_folder(Int(place))
+        and scene.route(Int(place)) is some(now)
+        and every below: List<List<u8>> {
+          follow(done, layout.tree.route(place) + below) == some(now + below)
+        }
+    }
+  }
+}
+
 // What was found has the number of its place.
 fn set_up(layout: Layout) -> Stage? {
-  claim if result is some(scene) { has_followed(scene, layout, []) }
+  claim if result is some(scene) {
+    has_followed(scene, layout, []) and are_items_whole(scene, layout, [])
+  }
 
+  if layout.before(root) is not :folder { return none }
   var scene = Stage.new()
   for place in Place(1)..layout.tree.end() {
     invariant scene.routes.size == Int(place)
+    invariant every done in root..place {
+      if layout.has_item(done) { not scene.is_folder(Int(done)) }
+    }
+
     invariant every done in root..place {
       scene.route(Int(done))
         == if done == root or layout.before(done) is not :nothing {

@@ -46,6 +46,44 @@ pub proof fn entries_differ(stage: Stage, a: Id, b: Id) {
   }
 }
 
+// Nothing is inside an entry that isn't a folder.
+proof fn only_folders_hold(stage: Stage, above: Id, id: Id) {
+  claim if stage.route(above) is some(outer)
+      and stage.route(id) is some(route)
+      and outer.is_prefix_of(route) {
+    above == id or stage.is_folder(above)
+  }
+
+  decreases (stage.route(id) else []).size
+
+  entries_differ(stage, above, id)
+  if stage.route(id) is not none and id != 0 {
+    prove is_in(stage.routes, id, stage.slots[id])
+    only_folders_hold(stage, above, stage.slots[id].0)
+  }
+}
+
+// Whether the path doesn't lead into an item, such as a folder that wasn't listed.
+pub spec fn Stage.keeps_out(self, path: Route) -> Bool {
+  every id, route in @routes {
+    if route is some(item) and not @is_folder(id) and item.is_prefix_of(path) { item == path }
+  }
+}
+
+proof fn entries_keep_out(stage: Stage, entry: Id) {
+  claim if stage.route(entry) is some(route) { stage.keeps_out(route) }
+
+  if stage.route(entry) is some(path) {
+    prove every id, route in stage.routes {
+      if route is some(item) and not stage.is_folder(id) and item.is_prefix_of(path) {
+        item == path
+      }
+    } by {
+      only_folders_hold(stage, id, entry)
+    }
+  }
+}
+
 pub fn Stage.new() -> Stage {
   claim result.routes.size == 1
 
@@ -89,6 +127,11 @@ pub fn Stage.add(edit self, slot: Slot, is_folder: Bool) -> Bool {
       and @routes == old @routes + [some(above + [slot.1.bytes])]
   }
 
+  claim every id: Id {
+    @is_folder(id)
+      == if result and id == old @routes.size { is_folder } else { (old self).is_folder(id) }
+  }
+
   if @entries.has(slot) or not @folder_sizes.has(slot.0) { return false }
   @entries[slot] = @next_id
   @folder_sizes[slot.0] += 1
@@ -112,6 +155,17 @@ pub fn Stage.perform(edit self, operation: Operation) -> Bool {
     @route(old @routes.size) == some(route_of(path))
   }
 
+  // An item is never removed, and whatever is inside it goes where it goes.
+  claim if result {
+    every id, route in old @routes {
+      if route is some(item) and not (old self).is_folder(id) {
+        not @is_folder(id)
+          and @route(id) is some(now)
+          and every below: List<List<u8>> { after(operation, item + below) == some(now + below) }
+      }
+    }
+  }
+
   is_done = match operation {
     :make_folder(path, _) => return @slot(path) is some(slot) and @add(slot, is_folder: true)
     :move_item(from, to) | :move_folder(from, to) | :park(from, to) => @rename(from, to)
@@ -129,8 +183,12 @@ fn Stage.rename(edit self, from: Str, to: Str) -> Bool {
     every id, route in old @routes { @routes[id] == moved(route, route_of(from), route_of(to)) }
   }
 
+  claim if result { (old self).keeps_out(route_of(from)) }
+  claim every id: Id { @is_folder(id) == (old self).is_folder(id) }
+
   source = @slot(from) else return false
   entry = @entry(source) else return false
+  proof entries_keep_out(self, entry)
   target = @slot(to, avoiding: entry) else return false
   if @entries.has(target) { return false }
 
@@ -166,8 +224,14 @@ fn Stage.remove_folder(edit self, path: Str) -> Bool {
     }
   }
 
+  claim if result { (old self).keeps_out(route_of(path)) }
+  claim every id: Id {
+    if not (old self).is_folder(id) { not @is_folder(id) and @route(id) == (old self).route(id) }
+  }
+
   source = @slot(path) else return false
   entry = @entry(source) else return false
+  proof entries_keep_out(self, entry)
   if @folder_sizes.get(entry) != 0 { return false }
 
   prove every id in 0..@next_id { (@routes[id] == some(route_of(path))) == (id == entry) } by {
