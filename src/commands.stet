@@ -8,6 +8,7 @@ import ./mover { stopping_at }
 import ./operations { Operation }
 import ./plan { Plan }
 import ./recovery
+import ./rehearsal
 import ./rows { Row }
 import ./survey
 import ./tree { Place, Tree, route_of }
@@ -51,6 +52,17 @@ pub fn apply(root: Path, table_rows: [Row]) {
     journal.refuse_if_unfinished returned _ and journal.save returned _
   }
 
+  // The journal is that of the layout that's carried out.
+  claim before mover.carry_out(_, performed, _) {
+    last lay_out returned laid_out
+      and last journal.save(_, saved) returned _
+      and saved.describes(laid_out)
+      and rehearsal.delivers(laid_out, performed)
+  }
+
+  claim mover.carry_out.calls.size <= 1
+  claim if succeeds { mover.carry_out returned _ }
+
   claim before journal.remove(_) { mover.carry_out returned _ and mover.sync returned _ }
 
   top = io.Folder.open_to_edit(root)
@@ -79,6 +91,16 @@ pub fn recover(root: Path, direction: recovery.Direction, skips_missing: Bool) {
     last Plan.new returned rehearsed and performed == rehearsed.operations
   }
 
+  // What's carried out comes from the journal, which is saved again just as it was.
+  claim before mover.carry_out(_, performed, _) {
+    last journal.load returned loaded
+      and last journal.save(_, loaded) returned _
+      and last recovery.lay_out(_, loaded, direction, skips_missing, _) returned laid_out
+      and rehearsal.delivers(laid_out, performed)
+  }
+
+  claim mover.carry_out.calls.size <= 1
+  claim if succeeds { mover.carry_out returned _ }
   claim before journal.remove(_) { mover.carry_out returned _ and mover.sync returned _ }
 
   top = io.Folder.open_to_edit(root)

@@ -9,7 +9,7 @@ import io
 import ./access { Access, AccountId, Acl, Mode }
 import ./layout { Layout, Original }
 import ./rows { Refusal }
-import ./tree { Place, Tree, root }
+import ./tree { Place, Route, Tree, root }
 
 pub const file_name = ".regroup-journal"
 
@@ -59,9 +59,59 @@ JournalV1 is Bytes
 // Whether a name in the root may be the journal's, or that of a draft that its save left behind.
 pub fn is_reserved(name: Str) -> Bool { name.starts_with(".") and name.contains("regroup-journal") }
 
+// Whether it has just the layout's paths, items and folders. A mount has no inode, and is left out.
+pub spec fn Journal.describes(self, layout: Layout) -> Bool {
+  @has_paths_of(layout.tree) and @has_entries_of(layout, layout.tree.routes.size)
+}
+
+pub spec fn Journal.has_paths_of(self, tree: Tree) -> Bool {
+  tree.routes.size == @paths.size + 1 and lead_to(@paths, tree.routes)
+}
+
+spec fn lead_to(paths: [SavedPath], routes: [Route]) -> Bool {
+  paths.size < routes.size and every at, saved in paths {
+    saved.parent <= at and routes[at + 1] == routes[saved.parent] + [saved.name.bytes]
+  }
+}
+
+// This is about the places that are numbered below `end`.
+spec fn Journal.has_entries_of(self, layout: Layout, end: Int) -> Bool {
+  (every item in @items { item.is_in(layout) })
+    and (every folder in @folders { folder.is_in(layout) })
+    and every place: Place {
+      if Int(place) < end and layout.tree.has(place) and layout.inode(place) is not none {
+        if layout.has_item(place) {
+          any item in @items { Place(item.from) == place }
+        } else {
+          layout.original(place) is none or any folder in @folders { Place(folder.place) == place }
+        }
+      }
+    }
+}
+
+spec fn SavedItem.is_in(self, layout: Layout) -> Bool {
+  layout.has_item(Place(@from))
+    and layout.inode(Place(@from)) == @inode
+    and layout.destination(Place(@from)) == Place(@to)
+}
+
+spec fn SavedFolder.is_in(self, layout: Layout) -> Bool {
+  layout.tree.has(Place(@place))
+    and layout.inode(Place(@place)) == @inode
+    and layout.original(Place(@place)) is some(original)
+    and original.access == @access
+    and original.created == @created
+}
+
 pub fn Journal.of(layout: Layout) -> Journal {
+  claim result.describes(layout)
+
   var journal = Journal { paths: [], items: [], folders: [] }
   for place in root..layout.tree.end() {
+    invariant journal.paths.size == max(Int(place) - 1, 0)
+      and lead_to(journal.paths, layout.tree.routes)
+    invariant journal.has_entries_of(layout, Int(place))
+
     if place != root {
       name = layout.tree.spelling(layout.tree.name(place))
       journal.paths.push(SavedPath { parent: u32(layout.tree.parent(place)), name })
@@ -78,30 +128,67 @@ pub fn Journal.of(layout: Layout) -> Journal {
   journal
 }
 
-// The places have the same numbers as when they were saved.
-pub fn Journal.tree(self) -> Tree {
+// The places have the same numbers as when they were saved. Returns none if the journal makes no
+// sense, since its checksum only catches accidents.
+pub fn Journal.tree(self) -> Tree? {
+  claim if result is some(tree) { @has_paths_of(tree) }
+
   var paths = Tree.new()
-  for saved in @paths { _ = paths.add(Place(saved.parent), saved.name) }
+  for at, saved in @paths {
+    invariant paths.routes.size == at + 1 and lead_to(@paths[..at], paths.routes)
+
+    if saved.parent > at or saved.name is "" | "." | ".." or saved.name.has('/') { return none }
+    if Int(paths.add(Place(saved.parent), saved.name)) != at + 1 { return none }
+  }
+
+  if @items.any(item => max(item.from, item.to) > @paths.size)
+      or @folders.any(folder => folder.place > @paths.size) {
+    return none
+  }
+
   paths
 }
 
+// So a place that's read back stands for the path that it did in the run's layout.
+pub proof fn paths_read_back(journal: Journal, first: Tree, again: Tree, place: Place) {
+  require journal.has_paths_of(first), journal.has_paths_of(again), first.has(place)
+  claim again.route(place) == first.route(place)
+  decreases Int(place)
+
+  if place != root {
+    paths_read_back(journal, first, again, Place(journal.paths[Int(place) - 1].parent))
+  }
+}
+
+pub fn damaged() -> Refusal { Refusal { problems: ["{file_name} is damaged"] } }
+
 pub fn save(top: io.Folder, journal: Journal) {
   claim if succeeds { io.Folder.save returned _ }
-
-  var encoded = bytes.encode(journal)
-  encoded.put_le32(crc.crc32(0, encoded))
+  claim before io.Folder.save(data: written) { written == encode(journal) }
 
   // It names files in folders that others may not be allowed to list.
-  top.save(file_name, encoded, mode: 0o600)
+  top.save(file_name, encode(journal), mode: 0o600)
 }
 
 pub fn load(top: io.Folder) -> Journal {
+  claim if succeeds {
+    last io.Folder.read returned contents and decode(contents) == result
+  }
+
   saved = top.read(file_name) catch io.Error { reason: :missing, .. } {
     top.sync()  // A run may have stopped just as it removed the journal, which mustn't come back.
     fail Refusal { problems: ["there's no unfinished run here"] }
   }
 
-  decode(saved) else fail Refusal { problems: ["{file_name} is damaged"] }
+  decode(saved) else fail damaged()
+}
+
+fn encode(journal: Journal) -> List<u8> {
+  claim decode(result) == journal
+
+  var encoded = bytes.encode(journal)
+  encoded.put_le32(crc.crc32(0, encoded))
+  encoded
 }
 
 fn decode(saved: [u8]) -> Journal? {

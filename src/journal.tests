@@ -8,7 +8,7 @@ const version_1 = "83f6096146a2f7a2030507610ab8151a07409803021abb40980605a602301
 
 test "a journal of version 1 is read, and an ACL is unknown where its folder may be gone" {
   journal = decode(codec.from_hex(version_1) else panic("not hex")) else panic("refused")
-  paths = journal.tree()
+  paths = journal.tree() else panic("no tree")
   expect journal.items.map(item => "{paths.path(Place(item.from))}>{paths.path(Place(item.to))}")
     == ["a/1>one", "z/1>z/2"]
   expect journal.folders.map(folder => (paths.path(Place(folder.place)), folder.access)) == [

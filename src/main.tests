@@ -6,6 +6,7 @@ import server/scenarios {
   CommandResult, check_concurrent, main_host, power_loss, read_file, run_command, start_command,
   write_file,
 }
+import ./journal { Journal, SavedItem, SavedPath }
 import ./samples
 
 // Runs a scene in which the folder docs has these files, each holding its own first path.
@@ -279,6 +280,45 @@ test "a damaged journal is refused" with scenarios {
     apply_with_no_reader()
     in_docs(top => top.open_to_write(".regroup-journal").write_at(20, "damage"))
     expect run_command("resume docs") == refused(".regroup-journal is damaged")
+  })
+}
+
+// Leaves a journal that sends the file a to the place numbered `to`. The names get numbers from 2.
+fn forge_journal(names: [(u32, Str)], to: u32) {
+  paths: List<SavedPath> = [SavedPath { parent: 0, name: "a" }]
+  more = names.map(((parent, name)) => SavedPath { parent, name })
+  in_docs(top => {
+    inode = top.stat("a")?.inode else panic("no file")
+    journal.save(top, Journal {
+      paths: paths + more,
+      items: [SavedItem { inode, from: 1, to }],
+      folders: [],
+    })
+  })
+}
+
+test "a forged journal that makes no sense, or leads out of the root, is refused" with scenarios {
+  with_files(["a"], () => {
+    match each(0..6) {
+      0 => forge_journal([], to: 2)
+      1 => forge_journal([(2, "b")], to: 2)
+      2 => forge_journal([(0, "a"), (0, "b")], to: 3)
+      3 => forge_journal([(0, ".."), (2, "b")], to: 3)
+      4 => forge_journal([(0, "../b")], to: 2)
+      else => forge_journal([(0, "")], to: 2)
+    }
+
+    expect run_command("{each("resume", "undo")} docs") == refused(".regroup-journal is damaged")
+    expect read_file("docs/a") == "a"
+  })
+}
+
+test "a forged journal can't send a file through a link" with scenarios {
+  with_files(["a"], () => {
+    write_file("outside/x", "x")
+    in_docs(_ => file_details.make_symlink("outside", "docs/link"))
+    forge_journal([(0, "link"), (2, "b")], to: 3)
+    expect run_command("resume docs") == refused(`"link" would have to be both a file and a folder`)
   })
 }
 

@@ -22,7 +22,7 @@ pub fn lay_out(
   skips_missing: Bool,
   operator: Operator,
 ) -> Layout {
-  var paths = saved.tree()
+  var paths = saved.tree() else fail journal.damaged()
   found = search(top, saved, operator, edit paths)
   located = locate(saved, direction, paths, found)
   var problems = located.spare.map(

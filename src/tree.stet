@@ -112,6 +112,7 @@ pub fn Tree.add(edit self, parent: Place, spelling: Str) -> Place {
   require parent < @end()
   claim @extends(old self) and @has(result)
   claim @route(result) == @route(parent) + [spelling.bytes]
+  claim @routes.size == max(old @routes.size, Int(result) + 1)
 
   name = @names.get_or_insert(spelling, Name(@spellings.size))
   if Int(name) == @spellings.size { @spellings.push(spelling) }
