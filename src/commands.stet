@@ -99,6 +99,21 @@ pub fn recover(root: Path, direction: recovery.Direction, skips_missing: Bool) {
       and rehearsal.delivers(laid_out, performed)
   }
 
+  // For each of its items, one with that inode is taken to its new path, or back to its old one.
+  claim before mover.carry_out(_, performed, _) {
+    last journal.load returned loaded
+      and last recovery.lay_out returned laid_out
+      and loaded.has_paths_in(laid_out.tree)
+      and (skips_missing or every item in loaded.items {
+        brings(
+          laid_out,
+          performed,
+          item.inode,
+          Place(if direction is :back { item.from } else { item.to }),
+        )
+      })
+  }
+
   claim mover.carry_out.calls.size <= 1
   claim if succeeds { mover.carry_out returned _ }
   claim before journal.remove(_) { mover.carry_out returned _ and mover.sync returned _ }
@@ -119,6 +134,14 @@ pub fn recover(root: Path, direction: recovery.Direction, skips_missing: Bool) {
     () => recovery.restore_access(top, laid_out, direction, operator),
   )
   conclude(top, laid_out, planned)
+}
+
+spec fn brings(laid_out: Layout, performed: [Operation], inode: Int, end: Place) -> Bool {
+  any place: Place {
+    laid_out.has_item(place)
+      and laid_out.inode(place) == inode
+      and follow(performed, laid_out.tree.route(place)) == some(laid_out.tree.route(end))
+  }
 }
 
 fn lay_out(top: io.Folder, table_rows: [Row], operator: Operator) -> Layout {

@@ -61,12 +61,13 @@ pub fn is_reserved(name: Str) -> Bool { name.starts_with(".") and name.contains(
 
 // Whether it has just the layout's paths, items and folders. A mount has no inode, and is left out.
 pub spec fn Journal.describes(self, layout: Layout) -> Bool {
-  @has_paths_of(layout.tree) and @has_entries_of(layout, layout.tree.routes.size)
+  layout.tree.routes.size == @paths.size + 1
+    and @has_paths_in(layout.tree)
+    and @has_entries_of(layout, layout.tree.routes.size)
 }
 
-pub spec fn Journal.has_paths_of(self, tree: Tree) -> Bool {
-  tree.routes.size == @paths.size + 1 and lead_to(@paths, tree.routes)
-}
+// Whether the tree's first places are the journal's paths.
+pub spec fn Journal.has_paths_in(self, tree: Tree) -> Bool { lead_to(@paths, tree.routes) }
 
 spec fn lead_to(paths: [SavedPath], routes: [Route]) -> Bool {
   paths.size < routes.size and every at, saved in paths {
@@ -131,7 +132,7 @@ pub fn Journal.of(layout: Layout) -> Journal {
 // The places have the same numbers as when they were saved. Returns none if the journal makes no
 // sense, since its checksum only catches accidents.
 pub fn Journal.tree(self) -> Tree? {
-  claim if result is some(tree) { @has_paths_of(tree) }
+  claim if result is some(tree) { @has_paths_in(tree) }
 
   var paths = Tree.new()
   for at, saved in @paths {
@@ -151,7 +152,7 @@ pub fn Journal.tree(self) -> Tree? {
 
 // So a place that's read back stands for the path that it did in the run's layout.
 pub proof fn paths_read_back(journal: Journal, first: Tree, again: Tree, place: Place) {
-  require journal.has_paths_of(first), journal.has_paths_of(again), first.has(place)
+  require journal.has_paths_in(first), journal.has_paths_in(again), Int(place) <= journal.paths.size
   claim again.route(place) == first.route(place)
   decreases Int(place)
 

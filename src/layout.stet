@@ -164,6 +164,7 @@ pub spec fn Layout.matches(self, survey: Survey) -> Bool {
   (every place, _ in survey { @tree.has(place) }) and every place: Place {
     if @tree.has(place) {
       @before(place) == (survey.get(place)?.content.shape() else :nothing)
+        and @inode(place) == survey.get(place)?.inode
     }
   }
 }
@@ -317,7 +318,9 @@ spec fn Spot.shows(self, place: Place, found: Found, goal: Goal) -> Bool {
     }
 }
 
-spec fn Spot.is_blank(self) -> Bool { @before is :nothing and @destination is none }
+spec fn Spot.is_blank(self) -> Bool {
+  @before is :nothing and @inode is none and @destination is none
+}
 
 fn place_items(
   tree: Tree,

@@ -22,13 +22,20 @@ pub fn lay_out(
   skips_missing: Bool,
   operator: Operator,
 ) -> Layout {
+  claim if succeeds { saved.has_paths_in(result.tree) }
+  claim if succeeds and not skips_missing {
+    every item in saved.items { sends(result, item.inode, end_of(item, direction)) }
+  }
+
   var paths = saved.tree() else fail journal.damaged()
   found = search(top, saved, operator, edit paths)
   located = locate(saved, direction, paths, found)
   var problems = located.spare.map(
     place => "remove {quoted(paths.path(place))}, which is a spare name for a file"
   )
-  for place in located.missing {
+  for at, place in located.missing {
+    invariant skips_missing or at == 0 or not problems.is_empty()
+
     problem = "what was at {quoted(paths.path(place))} has been replaced or removed"
     if skips_missing {
       io.print_error("regroup: {problem}")
@@ -41,6 +48,13 @@ pub fn lay_out(
   originals = originals_of(saved, found)
   folders: List<Place> = if direction is :back { originals.keys() } else { [] }
   Layout.new(paths, found, Goal { moves: located.moves, folders, originals }, operator)
+}
+
+// Whether an item with this inode is bound for `end`.
+pub spec fn sends(layout: Layout, inode: Int, end: Place) -> Bool {
+  any place: Place {
+    layout.has_item(place) and layout.inode(place) == inode and layout.destination(place) == end
+  }
 }
 
 // A removed folder's inode is often given to the next one that's made, even at the same path.
@@ -64,6 +78,8 @@ fn end_of(item: SavedItem, direction: Direction) -> Place {
 
 // Lists every folder that the run may have moved or made, wherever it is now.
 fn search(top: io.Folder, saved: Journal, operator: Operator, edit paths: Tree) -> Survey {
+  claim paths.extends(old paths)
+
   item_inodes = Set.of(saved.items.map(item => item.inode))
   folder_names = Set.of(saved.paths.map(path => paths.name(Place(path.parent))))
   survey.take_stock(top, operator, edit paths, (tree, place, inode) => {
@@ -82,14 +98,56 @@ type Located {
   spare: List<Place> = [],
 }
 
+spec fn has_item(found: Survey, place: Place, inode: Int) -> Bool {
+  found.get(place) is some(entry) and entry.inode == inode and entry.content is not :folder(_)
+}
+
+spec fn is_sought(sought: Map<Int, List<SavedItem>>, item: SavedItem) -> Bool {
+  sought.get(item.inode) is some(items) and items.has(item)
+}
+
+// Whether what has the item's inode is at `end` and is among those that stay, or else is sent
+// there.
+spec fn is_located(
+  found: Survey,
+  settled: Set<Place>,
+  moves: Map<Place, Place>,
+  inode: Int,
+  end: Place,
+) -> Bool {
+  (settled.has(end) and has_item(found, end, inode))
+    or any place, to in moves { to == end and has_item(found, place, inode) }
+}
+
 fn locate(saved: Journal, direction: Direction, paths: Tree, found: Survey) -> Located {
+  claim if result.missing.is_empty() {
+    every item in saved.items {
+      any place, _ in found {
+        has_item(found, place, item.inode)
+          and (result.moves.get(place) else place) == end_of(item, direction)
+      }
+    }
+  }
+
   // Hard links share an inode, and any of them will do for another. Those that are already where
   // one has to end aren't sought, so that they stay there.
   var sought = Map<Int, List<SavedItem>>(), settled = Set<Place>(), names = Set<(Int, Name)>()
-  for item in saved.items {
+  for at, item in saved.items {
+    invariant every done in saved.items[..at] {
+      is_sought(sought, done)
+        or (settled.has(end_of(done, direction))
+          and has_item(found, end_of(done, direction), done.inode))
+    }
+
+    invariant every inode, items in sought {
+      every other in items { other.inode == inode }
+    }
+
     for end in [item.from, item.to] { names.add((item.inode, paths.name(Place(end)))) }
     edit items = sought.get_or_insert(item.inode, [])
-    if found.get(end_of(item, direction))?.inode == item.inode {
+    if found.get(end_of(item, direction)) is some(entry)
+        and entry.inode == item.inode
+        and entry.content is not :folder(_) {
       settled.add(end_of(item, direction))
     } else {
       items.push(item)
@@ -98,6 +156,16 @@ fn locate(saved: Journal, direction: Direction, paths: Tree, found: Survey) -> L
 
   var located = Located {}
   for place, entry in found {
+    invariant every inode, items in sought {
+      every other in items { other.inode == inode }
+    }
+
+    invariant every moved, _ in located.moves { not settled.has(moved) and not _rest.has(moved) }
+    invariant every item in saved.items {
+      is_sought(sought, item)
+        or is_located(found, settled, located.moves, item.inode, end_of(item, direction))
+    }
+
     if settled.has(place) or entry.content is :folder(_) { continue }
     inode = entry.inode else continue
     edit items = sought.get(inode) else continue
@@ -112,7 +180,14 @@ fn locate(saved: Journal, direction: Direction, paths: Tree, found: Survey) -> L
     }
   }
 
-  for _, items in sought { located.missing.extend(items.map(item => Place(item.from))) }
+  for _, items in sought {
+    invariant if located.missing.is_empty() {
+      every inode, left in sought { _rest.has(inode) or left.is_empty() }
+    }
+
+    located.missing.extend(items.map(item => Place(item.from)))
+  }
+
   located
 }
 
