@@ -169,6 +169,17 @@ pub spec fn Layout.matches(self, survey: Survey) -> Bool {
   }
 }
 
+// Whether each folder that was found is the original at its path, which only its like can replace.
+pub spec fn Layout.guards_folders_of(self, survey: Survey) -> Bool {
+  every place, found in survey {
+    if found.content is :folder(had) and had.acl is not :unknown {
+      @original(place)?.access == had and every from, other in survey {
+        if @suits(from, place) { other.content == found.content }
+      }
+    }
+  }
+}
+
 pub fn Layout.before(self, place: Place) -> Shape { @spots[place].before }
 
 pub fn Layout.after(self, place: Place) -> Shape { @spots[place].after }
@@ -182,8 +193,12 @@ pub fn Layout.keeps_folder(self, place: Place) -> Bool {
 
 // Whether the old folder at `from` may become the new one at `to`.
 pub fn Layout.may_move(self, from: Place, to: Place) -> Bool {
+  (from == to or not (@spots[from].is_pinned or @spots[to].is_pinned)) and @suits(from, to)
+}
+
+// Whether the old folder at `from` has the permissions to end at `to`.
+pub fn Layout.suits(self, from: Place, to: Place) -> Bool {
   if from == to { return not @strays.has(from) }
-  if @spots[from].is_pinned or @spots[to].is_pinned { return false }
   original = @originals.get(to) else return true
   @found_accesses.get(from) is some(access) and original.accepts(@inode(from), access)
 }
@@ -224,6 +239,8 @@ pub fn Layout.of_requests(
     }
   }
 
+  claim if succeeds { result.guards_folders_of(survey) }
+
   var moves = Map<Place, Place>(), problems = List<Text>()
   for at, request in wanted {
     invariant every done in wanted[..at] { moves.get(done.from) == done.to }
@@ -243,6 +260,14 @@ pub fn Layout.of_requests(
   }
 
   if not problems.is_empty() { fail Refusal { problems } }
+  Layout.new(tree, survey, Goal { moves, originals: originals_in(survey) }, operator)
+}
+
+fn originals_in(survey: Survey) -> Map<Place, Original> {
+  claim every place, found in survey {
+    if found.content is :folder(access) { result.get(place)?.access == access }
+  }
+
   var originals = Map<Place, Original>()
   for place, found in survey {
     if found.content is :folder(access) {
@@ -250,10 +275,12 @@ pub fn Layout.of_requests(
     }
   }
 
-  Layout.new(tree, survey, Goal { moves, originals }, operator)
+  originals
 }
 
 fn accesses_in(survey: Survey) -> Map<Place, Access> {
+  claim every place, access in result { survey.get(place)?.content == :folder(access) }
+
   var accesses = Map<Place, Access>()
   for place, found in survey {
     if found.content is :folder(access) { accesses[place] = access }
@@ -288,6 +315,12 @@ pub fn Layout.new(take tree: Tree, survey: Survey, goal: Goal, operator: Operato
       if found.content.shape() is :item {
         result.destination(place) == (goal.moves.get(place) else place)
       }
+    }
+  }
+
+  claim if succeeds {
+    identical(result.originals, goal.originals) and every place, access in result.found_accesses {
+      survey.get(place)?.content == :folder(access)
     }
   }
 

@@ -16,6 +16,7 @@ pub type Plan {
 pub fn Plan.new(layout: Layout) -> Plan {
   claim rehearsal.goes_well(layout, result.operations)
   claim rehearsal.delivers(layout, result.operations)
+  claim rehearsal.keeps_permissions(layout, result.operations)
   claim result.operations.size <= result.operations_singly
 
   in_place = Pairing.in_place(layout)

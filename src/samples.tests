@@ -5,10 +5,11 @@ import ./layout { Found, Layout, Survey }
 import ./rows
 import ./tree { Tree, root }
 
-const ordinary = Access { mode: 0o755, user: 0, group: 0, acl: :absent }
+pub const ordinary = Access { mode: 0o755, user: 0, group: 0, acl: :absent }
 
-// Each word is a file: `old>new` if it's listed, and just its path if it isn't.
-pub fn layout_of(words: Str) -> Layout {
+// Each word is a file: `old>new` if it's listed, and just its path if it isn't. The folders in
+// `private` have another mode than the rest.
+pub fn layout_of(words: Str, private: Str = "") -> Layout {
   var paths = Tree.new(), survey = Survey(), listing = ""
   survey[root] = Found { content: :folder(ordinary), inode: none }
   for word in words.words() {
@@ -21,6 +22,10 @@ pub fn layout_of(words: Str) -> Layout {
       place = paths.parent(place)
       survey[place] = Found { content: :folder(ordinary), inode: none }
     }
+  }
+
+  for folder in private.words() {
+    survey[paths.add_path(folder)].content = :folder(Access { ..ordinary, mode: 0o700 })
   }
 
   wanted = layout.requests(edit paths, rows.parse(listing, :lines))
