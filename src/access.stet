@@ -41,6 +41,11 @@ pub fn Operator.can_move(self, folder: Metadata) -> Bool {
 
 // Whether this user could make a folder just like it, and then fill it.
 pub fn Operator.can_remake(self, folder: Access) -> Bool {
+  // No ACL is lost this way, and only root is asked to give a folder away.
+  claim if result {
+    folder.acl is :absent and (@user == 0 or @user == folder.user)
+  }
+
   is_own = folder.user == @user and @groups.has(folder.group) and (folder.mode & 0o700) == 0o700
   folder.acl is :absent and (@user == 0 or is_own)
 }
@@ -78,6 +83,8 @@ pub fn Access.is_like(self, other: Access) -> Bool {
 // A new folder inherits its parent's default ACL, both as its own and to pass on. Linux removes a
 // POSIX ACL that's set to nothing.
 pub fn remove_acls(top: io.Folder, path: Str) {
+  claim before FileControl.set_attribute(_, _, value) { value.is_empty() }
+
   folder = top.subfolder(path)
   for name in acl_names(folder) {
     if name.starts_with("system.posix_acl_")
@@ -89,6 +96,16 @@ pub fn remove_acls(top: io.Folder, path: Str) {
 
 // An inherited ACL lets nobody in while the folder is private, so it has to go before that ends.
 pub fn Access.give_to(self, top: io.Folder, path: Str) {
+  claim before file_details.set_metadata(path: changed, mode: mode, user: user, group: group) {
+    changed == path
+      and mode == @mode
+      and user == @user
+      and group == @group
+      and remove_acls(_, path) returned _
+  }
+
+  claim if succeeds { file_details.set_metadata returned _ }
+
   remove_acls(top, path)
   file_details.set_metadata(top, path, mode: @mode, user: @user, group: @group)
 }

@@ -3,7 +3,7 @@ import io
 import ./access { Operator }
 import ./effects { follow }
 import ./journal { Journal }
-import ./layout { Layout }
+import ./layout { Layout, Survey }
 import ./mover { stopping_at }
 import ./operations { Operation }
 import ./plan { Plan }
@@ -43,6 +43,15 @@ pub fn apply(root: Path, table_rows: [Row]) {
     last lay_out returned laid_out and leaves_unlisted(laid_out, table_rows, performed)
   }
 
+  // A folder whose path is still needed ends with the permissions that it was found with.
+  claim before mover.carry_out(_, performed, operator) {
+    last survey.along_paths returned found
+      and last lay_out returned laid_out
+      and laid_out.matches(found)
+      and keeps_folders(found, laid_out, performed)
+      and can_remake_all(operator, performed)
+  }
+
   // A table that would send a file onto an unlisted one doesn't get as far as the journal.
   claim before journal.save(_, _) {
     last lay_out returned laid_out and laid_out.spares_unlisted(table_rows)
@@ -70,6 +79,10 @@ pub fn apply(root: Path, table_rows: [Row]) {
   operator = Operator.current()
   laid_out = lay_out(top, table_rows, operator)
   planned = Plan.new(laid_out)
+  if not can_remake_all(operator, planned.operations) {
+    panic("the plan would lose a folder's permissions")
+  }
+
   journal.save(top, Journal.of(laid_out))
   mover.carry_out(top, planned.operations, operator)
   conclude(top, laid_out, planned)
@@ -84,6 +97,26 @@ spec fn leaves_unlisted(laid_out: Layout, table_rows: [Row], performed: [Operati
       }
     }
   }
+}
+
+spec fn keeps_folders(found: Survey, laid_out: Layout, performed: [Operation]) -> Bool {
+  every place, entry in found {
+    if entry.content is :folder(had) and laid_out.after(place) is :folder {
+      end = laid_out.tree.route(place)
+      rehearsal.is_made_with(performed, end, had) and every from, other in found {
+        if follow(performed, laid_out.tree.route(from)) == some(end) {
+          other.content == entry.content
+        }
+      }
+    }
+  }
+}
+
+// A recovery may find that such a folder is gone, but a new run has to leave it in place.
+fn can_remake_all(operator: Operator, planned: [Operation]) -> Bool {
+  planned.all(
+    operation => operation is not :make_folder(_, some(wanted)) or operator.can_remake(wanted)
+  )
 }
 
 pub fn recover(root: Path, direction: recovery.Direction, skips_missing: Bool) {
@@ -151,7 +184,10 @@ fn lay_out(top: io.Folder, table_rows: [Row], operator: Operator) -> Layout {
   }
 
   claim if succeeds {
-    last survey.along_paths returned found and result.matches(found)
+    last survey.along_paths returned found
+      and result.matches(found)
+      and survey.knows_acls(found)
+      and result.guards_folders_of(found)
   }
 
   journal.refuse_if_unfinished(top)

@@ -2,6 +2,7 @@ import cli
 import file_details
 import io
 import unix { FileControl }
+import ./access
 import ./commands
 import ./journal
 import ./mover { Stopped }
@@ -55,6 +56,8 @@ fn run(command: Command) {
     io.Folder.remove,
   ]
   claim never uses io.Folder.rename_new except [mover.carry_out]
+  claim never uses file_details.set_metadata except [access.Access.give_to]
+  claim never uses FileControl.set_attribute except [access.remove_acls]
   claim before io.Folder.save(path: saved) { saved == journal.file_name }
   claim before io.Folder.remove(path: removed) { removed == journal.file_name }
 

@@ -61,6 +61,20 @@ fn perform(top: io.Folder, operation: Operation, operator: Operator) {
     }
   }
 
+  // A folder that's made again is private at first, and is then given what it had.
+  claim before io.Folder.make_folders(mode: mode) {
+    operation is not :make_folder(_, some(_)) or mode == 0o700
+  }
+
+  claim before access.Access.give_to(given, _, path) { operation == :make_folder(path, given) }
+  claim if succeeds and operation is :make_folder(path, some(wanted)) {
+    if operator.can_remake(wanted) {
+      access.Access.give_to returned _
+    } else {
+      access.remove_acls(_, path) returned _
+    }
+  }
+
   match operation {
     :make_folder(path, none) => top.make_folders(path)
     :make_folder(path, some(wanted)) => {

@@ -11,6 +11,7 @@ import ./tree { Place, Tree, root }
 // tree. So a small table is quick in a huge root, and needs no access to folders that it leaves be.
 pub fn along_paths(top: io.Folder, operator: Operator, edit tree: Tree) -> Survey {
   claim tree.extends(old tree)
+  claim if succeeds { knows_acls(result) }
 
   take_stock(top, operator, edit tree, (paths, place, _) => paths.has_children(place))
 }
@@ -23,6 +24,7 @@ pub fn take_stock(
   should_enter: fn(Tree, Place, Int) -> Bool,
 ) -> Survey {
   claim tree.extends(old tree)
+  claim if succeeds { knows_acls(result) }
 
   var surveyor = Surveyor { device: file_details.metadata_of(top).device, operator }
   surveyor.list(top, root, edit tree, should_enter)
@@ -36,6 +38,13 @@ pub fn take_stock(
 }
 
 type Surveyor { device: Int, operator: Operator, found: Survey = Map(), unlisted: List<Place> = [] }
+  claim knows_acls(@found)
+
+pub spec fn knows_acls(survey: Survey) -> Bool {
+  every _, found in survey {
+    if found.content is :folder(had) { had.acl is not :unknown }
+  }
+}
 
 fn Surveyor.list(
   edit self,
