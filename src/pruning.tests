@@ -1,6 +1,7 @@
 import random
 import ./matching
 import ./samples
+import ./shortest
 
 // The pairing in which a folder stays at its path if that's still needed, as does any folder that
 // it thereby displaces. If it was to end at its own path anyway, it's taken apart and made again.
@@ -59,4 +60,59 @@ test "tangles in which a move only seems to pay" {
       + "3>c/c/3 c/c/2>c/c/c/c/2 1>c/c/1 a/4>c/c/a/4 2>c/c/2",
   ]
   for files in tangles { expect needless_moves(files) == [] }
+}
+
+fn folders_moved(layout: Layout, pairing: Pairing) -> List<Place> {
+  List
+    .filled_by(Int(layout.tree.end()), at => Place(at))
+    .filter(folder => pairing.moves_whole(layout, folder))
+}
+
+test "the model counts a plan as the scheduler does, and more changes without any move" (
+  seed: u32,
+) {
+  var rng = random.new(seed)
+  for _ in 0..20 {
+    layout = samples.layout_of(samples.random_files(edit rng))
+    var pairing = matching.propose(layout)
+    steps = prune(layout, edit pairing).steps
+    changes = shortest.changes(layout, pairing)
+    expect changes == steps.count(step => step is not :park(_))
+    expect shortest.is_enough(steps.size, layout, pairing)
+    for folder in folders_moved(layout, pairing) {
+      expect shortest.changes(layout, without_move(layout, pairing, folder)) > changes
+    }
+  }
+}
+
+// For each move that the best possible order could do without, how many operations it wastes.
+fn waste_by_model(files: Str) -> List<Int> {
+  layout = samples.layout_of(files)
+  var pairing = matching.propose(layout), wastes = List<Int>()
+  size = prune(layout, edit pairing).steps.size
+  for folder in folders_moved(layout, pairing) {
+    other = without_move(layout, pairing, folder)
+    var least = size + 1
+    while shortest.is_enough(least - 1, layout, other) { least -= 1 }
+    if least <= size { wastes.push(size - least) }
+  }
+
+  wastes
+}
+
+// The tables are always the same, since about one in 30,000 is like that in the next test.
+test "without any one of its folder moves, no order at all is as short as the plan" {
+  var rng = random.new(5)
+  for _ in 0..2000 {
+    files = samples.random_files(edit rng)
+    expect (files, waste_by_model(files)) == (files, [])
+  }
+}
+
+// The scheduler doesn't always find the fewest temporary names. NOTES.md has the open question.
+test "a tangle in which a move only breaks even with the best order" {
+  files =
+    "b/a/a>c/c/a/a/a b/4>c/c/a/4 c/c/2>a/4 c/c/c/3>a/c/3 c/c/c/b>a/c/2 b/a/b/5>c/5 b/a/b/b>c/b "
+      + "b/a/b/3>c/3 b/a/b/2>c/2 c/b/c/3>c/a b/a/5>b/a b/a/1>b/1 c/c/a>c/c/c/a c/4>4 c/1>1"
+  expect needless_moves(files) == [] and waste_by_model(files) == [0]
 }
