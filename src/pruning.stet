@@ -8,15 +8,19 @@ import ./pairing { Pairing }
 import ./schedule { Schedule }
 import ./tree { Place, root }
 
-// How many places may be visited in scheduling trials afresh, which is about a second's work.
+// How many places may be visited in scheduling trials afresh, which is about a second's work. Each
+// trial visits them all, so a tangled table of 1,500 files can use it up.
 const audit_budget = 10_000_000
+
+// How many times folders may be noted as having a part in a ring, for it to count as short.
+const max_short_ring = 12
 
 // Returns the schedule of the pairing that's left. Each round but the last brings a folder home or
 // leaves one that's at home without a partner, and none sends a folder away, so this ends.
-pub fn prune(layout: Layout, edit pairing: Pairing) -> Schedule {
+pub fn prune(layout: Layout, edit pairing: Pairing, budget: Size = audit_budget) -> Schedule {
   contents = contents_by_folder(layout)
   judge = Judge { layout, contents }
-  var audits_left = audit_budget / Int(layout.tree.end())
+  var audits_left = budget / Int(layout.tree.end())
   var last_size: Int? = none, charges_rings = true
   loop {
     scheduled = schedule.order(layout, pairing)
@@ -26,11 +30,26 @@ pub fn prune(layout: Layout, edit pairing: Pairing) -> Schedule {
     last_size = scheduled.steps.size
 
     charged: [(Size, Place)] = if charges_rings { scheduled.folders_in_rings } else { [] }
-    if not judge.estimate(charged, edit pairing)
-        and not judge.audit(scheduled, edit pairing, edit audits_left) {
+    if judge.estimate(charged, edit pairing)
+        or judge.audit(scheduled, edit pairing, edit audits_left) {
+      continue
+    }
+
+    // Once no audit is left to clear a move, it has to pay for its short rings after all.
+    if charges_rings
+        or audits_left > 0
+        or not judge.estimate(in_short_rings(scheduled), edit pairing) {
       return scheduled
     }
   }
+}
+
+// A long ring is part of a larger tangle, and tends to close again by another way whatever is
+// withdrawn. Charging for those without end would take away every move in the tangle.
+fn in_short_rings(scheduled: Schedule) -> List<(Size, Place)> {
+  var sizes = Map<Size, Int>()
+  for (ring, _) in scheduled.folders_in_rings { sizes.increment(ring) }
+  scheduled.folders_in_rings.filter(((ring, _)) => sizes[ring] <= max_short_ring)
 }
 
 // Every old folder is a key, with parents first.

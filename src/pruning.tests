@@ -29,10 +29,10 @@ fn without_move(layout: Layout, pairing: Pairing, folder: Place) -> Pairing {
   changed
 }
 
-fn needless_moves(files: Str) -> List<Text> {
+fn needless_moves(files: Str, budget: Size = audit_budget) -> List<Text> {
   layout = samples.layout_of(files)
   var pairing = matching.propose(layout), needless = List<Text>()
-  size = prune(layout, edit pairing).steps.size
+  size = prune(layout, edit pairing, budget).steps.size
   for folder in root..layout.tree.end() {
     if not pairing.moves_whole(layout, folder) { continue }
     if schedule.order(layout, without_move(layout, pairing, folder)).steps.size <= size {
@@ -75,7 +75,7 @@ test "the model counts a plan as the scheduler does, and more changes without an
   for _ in 0..20 {
     layout = samples.layout_of(samples.random_files(edit rng))
     var pairing = matching.propose(layout)
-    steps = prune(layout, edit pairing).steps
+    steps = prune(layout, edit pairing, if rng.below(2) == 0 { 0 } else { audit_budget }).steps
     changes = shortest.changes(layout, pairing)
     expect changes == steps.count(step => step is not :park(_))
     expect shortest.is_enough(steps.size, layout, pairing)
@@ -115,4 +115,41 @@ test "a tangle in which a move only breaks even with the best order" {
     "b/a/a>c/c/a/a/a b/4>c/c/a/4 c/c/2>a/4 c/c/c/3>a/c/3 c/c/c/b>a/c/2 b/a/b/5>c/5 b/a/b/b>c/b "
       + "b/a/b/3>c/3 b/a/b/2>c/2 c/b/c/3>c/a b/a/5>b/a b/a/1>b/1 c/c/a>c/c/c/a c/4>4 c/1>1"
   expect needless_moves(files) == [] and waste_by_model(files) == [0]
+}
+
+test "a move that only seems to pay is withdrawn even with no budget for audits" {
+  tangles = [
+    "c/a/5>c/a/a/5 c/2>c/a/2 c/a/3>c/a/a/3",
+    "b/a/a/3>b/a/3 b/a/a/c/1>b/a/c/1 b/a/2>b/2",
+    "b/1>b/c/a/1 b/c/b>b/c/a/c/b b/c/c/a>b/c/a/c/c/5",
+  ]
+  for files in tangles { expect needless_moves(files, budget: 0) == [] }
+}
+
+test "many tangles side by side have no needless move, wherever the budget runs out" {
+  var rng = random.new(1), words = List<Text>()
+  for part in 0..300 {
+    for word in samples.random_files(edit rng).words() {
+      words.push("t{part}/{word.replace(">", ">t{part}/")}")
+    }
+  }
+
+  expect needless_moves(words.join(" "), budget: each(0, 200_000)).size == 0
+}
+
+test "one large tangle doesn't lose its moves once the budget has run out" {
+  // Folders trade paths at random, and each keeps two files and sends two to others.
+  var rng = random.new(1), files = ""
+  for names in ["1 2", "3", "4"] {
+    var targets = List.filled_by(300, folder => folder)
+    rng.shuffle(edit targets)
+    for folder, target in targets {
+      for name in names.words() { files.add("d{folder}/{name}>d{target}/{name} ") }
+    }
+  }
+
+  layout = samples.layout_of(files)
+  var pairing = matching.propose(layout)
+  _ = prune(layout, edit pairing, budget: 0)
+  expect folders_moved(layout, pairing).size >= 270
 }

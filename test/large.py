@@ -104,3 +104,19 @@ run("resumed", "resume", "docs")
 assert inodes() == after
 
 shutil.rmtree("docs")
+
+# In each of these tangles, moving a folder only breaks even. There are far too many to test each by
+# planning without it. One more folder does pay, so the plan isn't just given up for single moves.
+moves = {"old/1": "new/1"}
+for i in range(2000):
+    moves |= {f"{i}/c/2": f"{i}/c/a/2", f"{i}/c/a/3": f"{i}/c/a/a/3", f"{i}/c/a/5": f"{i}/c/a/a/5"}
+for path in moves:
+    os.makedirs(f"docs/{os.path.dirname(path)}", exist_ok=True)
+    os.close(os.open(f"docs/{path}", os.O_CREAT))
+write_table({}, moves)
+planned = subprocess.run([PROGRAM, "plan", "docs", "moves.tsv"], stdout=subprocess.PIPE, text=True, check=True)
+assert [line for line in planned.stdout.splitlines() if line.startswith("move folder")] == [
+    'move folder "old" to "new"'
+]
+
+shutil.rmtree("docs")
