@@ -351,6 +351,22 @@ test "a folder that's made again doesn't inherit an ACL, wherever the run stops"
   expect rights_of("manuals") == had
 }
 
+test "on a disk with no times of creation, a half-made folder loses its ACL before it's opened up" {
+  files = "a/1>one y/1>z/2 z/1"
+  had = Rights { mode: 0o750, user: 1001, group: 1001 }
+  make_files(files)
+  set_rights("a", had)
+  set_default_acl()
+  inode = docs().stat("a")?.inode
+  stop_at("z/2", 1001, files)
+
+  // An undo has stopped just after making it, with the inode that it had before.
+  docs().make_folders("a", mode: 0o700)
+  expect docs().stat("a")?.inode == inode and rights_of("a").acl == "inherited"
+  downgrade_journal()  // Version 1 has no such times.
+  expect recover_as(each(0, 1001), :back) == "" and rights_of("a") == had
+}
+
 data OldJournal { paths: List<journal.SavedPath>, items: List<SavedItem>, folders: List<OldFolder> }
 data OldFolder { inode: Int, place: u32, access: OldAccess }
 data OldAccess { mode: Int, user: Int, group: Int, can_be_remade: Bool }
@@ -378,7 +394,11 @@ fn downgrade_journal() {
 
 test "a run of version 1 is resumed or undone, and a folder that has stayed keeps what it has" {
   files = samples.manuals_to("library")
-  had = each(foreign, Rights { ..foreign, acl: "manuals" })
+  had = each(
+    foreign,
+    Rights { ..foreign, acl: "manuals" },
+    Rights { ..foreign, mode: 0o700, acl: "manuals" },
+  )
   direction = each(Direction.all)
   make_files(files)
   set_rights("manuals", had)
