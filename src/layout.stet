@@ -18,6 +18,11 @@ pub table Content.shape(self) -> Shape {
   :folder(_)                           => :folder
 }
 
+// The claims about unlisted files speak of items, so nothing that's found may be left out of those.
+claim every content: Content {
+  content.shape() == if content is :folder(_) { :folder } else { :item }
+}
+
 // Whether this run couldn't put it back, or make another like it, once a folder move had taken it.
 fn Content.is_irreplaceable(self, operator: Operator) -> Bool {
   match self {
