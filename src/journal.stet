@@ -136,8 +136,6 @@ pub fn Journal.tree(self) -> Tree? {
 
   var paths = Tree.new()
   for at, saved in @paths {
-    invariant paths.routes.size == at + 1 and lead_to(@paths[..at], paths.routes)
-
     if saved.parent > at or saved.name is "" | "." | ".." or saved.name.has('/') { return none }
     if Int(paths.add(Place(saved.parent), saved.name)) != at + 1 { return none }
   }

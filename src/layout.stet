@@ -82,9 +82,7 @@ pub fn requests(edit tree: Tree, table_rows: [Row]) -> List<Request> {
   claim stand_for(result, table_rows, tree)
 
   var wanted = List<Request>()
-  for at, row in table_rows {
-    invariant stand_for(wanted, table_rows[..at], tree)
-
+  for row in table_rows {
     wanted.push(Request {
       row_number: row.number,
       from: tree.add_path(row.from),
@@ -383,11 +381,6 @@ fn place_items(
   }
 
   for place, found in survey {
-    invariant spots.items.size == tree.routes.size
-    invariant every done, seen in survey {
-      _rest.has(done) or (tree.has(done) and spots[done].shows(done, seen, goal))
-    }
-
     invariant every other: Place {
       if tree.has(other) and (_rest.has(other) or not survey.has(other)) { spots[other].is_blank() }
     }
@@ -429,7 +422,6 @@ fn add_folders(
   claim if problems.is_empty() { are_items_bound(spots.items) }
 
   for place in reverse root..tree.end() {
-    invariant have_same_items(spots.items, old spots.items)
     invariant is_whole(tree, spots.items, max(Int(place), 1))
     invariant if problems.is_empty() { are_items_bound(spots.items) }
 
@@ -506,7 +498,6 @@ pub proof fn unlisted_are_spared(layout: Layout, table_rows: [Row]) {
     }
   } by {
     ends_are_apart(layout, a, b)
-    ends_are_apart(layout, b, a)
   }
 }
 

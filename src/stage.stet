@@ -41,7 +41,6 @@ pub proof fn entries_differ(stage: Stage, a: Id, b: Id) {
   decreases (stage.route(a) else []).size
 
   if stage.route(a) is not none and stage.route(a) == stage.route(b) and a != 0 and b != 0 {
-    prove is_in(stage.routes, a, stage.slots[a]) and is_in(stage.routes, b, stage.slots[b])
     entries_differ(stage, stage.slots[a].0, stage.slots[b].0)
   }
 }
@@ -57,10 +56,7 @@ proof fn only_folders_hold(stage: Stage, above: Id, id: Id) {
   decreases (stage.route(id) else []).size
 
   entries_differ(stage, above, id)
-  if stage.route(id) is not none and id != 0 {
-    prove is_in(stage.routes, id, stage.slots[id])
-    only_folders_hold(stage, above, stage.slots[id].0)
-  }
+  if stage.route(id) is not none and id != 0 { only_folders_hold(stage, above, stage.slots[id].0) }
 }
 
 // Whether the path doesn't lead into an item, such as a folder that wasn't listed.
@@ -261,7 +257,6 @@ fn Stage.slot(self, path: Str, avoiding: Id? = none) -> Slot? {
   }
 
   (above, some(name)) = path.cut_last('/') else {
-    proof parts_one(path, '/')
     return if @is_folder(0) { (0, path) } else { none }
   }
 

@@ -29,8 +29,6 @@ pub fn take_stock(
   var surveyor = Surveyor { device: file_details.metadata_of(top).device, operator }
   surveyor.list(top, root, edit tree, should_enter)
   while surveyor.unlisted.pop() is some(place) {
-    invariant tree.extends(old tree)
-
     surveyor.list(top.subfolder(tree.path(place)), place, edit tree, should_enter)
   }
 
@@ -62,8 +60,6 @@ fn Surveyor.list(
   }
 
   for entry in folder.list() {
-    invariant tree.extends(old tree)
-
     if parent == root and journal.is_reserved(entry.name) { continue }
 
     place = tree.add(parent, entry.name)

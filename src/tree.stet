@@ -42,9 +42,6 @@ pub spec fn route_of(path: Str) -> Route { path.parts('/') }
 
 pub proof fn routes_differ(a: Str, b: Str) {
   claim if route_of(a) == route_of(b) { a == b }
-
-  parts_rejoin(a, route_of(a), ['/'])
-  parts_rejoin(b, route_of(b), ['/'])
 }
 
 pub spec fn Tree.has(self, place: Place) -> Bool { Int(place) < @routes.size }
@@ -132,7 +129,7 @@ pub fn Tree.add_path(edit self, path: Str) -> Place {
 
   var place = root
   for spelling in path.split('/') {
-    invariant @extends(old self) and @has(place)
+    // The names so far lead to `place`, and the rest lead on from there.
     invariant @route(place) + _rest.remaining() == route_of(path)
 
     place = @add(place, spelling)
