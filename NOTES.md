@@ -1,13 +1,15 @@
 # Notes
 
 ## Open questions
+- **Should root follow a journal that another user wrote?** It does, since rule 7 has root finish other users' runs. But the journal's checksum only catches accidents. Anyone who can write in the root can forge one, and root's `resume` or `undo` would then move any file below the root, or give any folder there another mode and owner, including the forger. It can't reach outside the root. To close this, root would have to confirm that it trusts the journal's owner, or do only what that user could, and either would change how root recovers a run.
 - **What should `undo` do with a removed folder, in a journal of version 1?** Such a journal only says that the user who began the run couldn't remake the folder, and not whether that was for its owner or for an ACL. Its mode without its ACL could let the wrong people in, so it's treated as having had one: it's left private, with a warning, even by root. Folders that still exist keep their permissions.
 - **Should a recovery take back a change that someone made to a folder's permissions during the run?** It doesn't, if the folder has stayed at its path, since the change may be what lets the run go on. It knows the folder by its inode and its time of creation. If the disk or the journal (version 1) lacks that time, a new folder with the same inode and path can be taken for it.
 - **Does `undo` "have to" make a folder again if moving it back would save nothing?** Rule 5 says so. That takes a nearly empty folder in a ring of renames.
 - **What is an operation?** The spec doesn't say. Each rename, each folder made and each folder removed counts as one, and savings are measured against moving the files singly, counted in the same way. The journal, syncs and setting permissions aren't counted.
 - **What happens to folders?** The spec only speaks of files. A folder that the table empties is removed, since a folder that's moved whole leaves nothing behind either. A folder that was empty to begin with stays.
 - **May an unlisted file move in the meantime?** The spec only says where it ends. So it may travel with its folder and be put back, and a backup may see that as a change.
-- **Is an estimate good enough for rule 5 in very large tables?** When steps wait for each other in a ring, one entry needs a temporary name, which costs an operation. What a folder move saves is counted exactly apart from those. Moves whose saving is small enough to be in doubt are tested by planning without them, but only for about a second, and the rest go by an estimate. So a very large table with rings may keep a move that doesn't pay, at a cost of no more than its temporary names. The plan as a whole is still shorter than moving the files singly, or no folder moves.
+- **Is an estimate good enough for rule 5 in tangled tables?** When steps wait for each other in a ring, one entry needs a temporary name, which costs an operation. What a folder move saves is counted exactly apart from those. Moves whose saving is small enough to be in doubt are tested by planning without them, but only for about a second, which a table of 1,500 files with many rings can use up. The rest go by an estimate, which charges them for short rings but not always for those that run through many folders. So such a table may keep a move that doesn't pay, at a cost of no more than its temporary names. With no trials at all, that happened in 2 of 100,000 small tangles. The plan as a whole is still shorter than moving the files singly, or no folder moves.
+- **Does a move have to beat the best possible order without it, or just this program's?** It beats this program's, which now and then takes a temporary name that a cleverer order wouldn't. In about one of 30,000 small tangles, a move only seems to pay for that reason. The only sure way that's known here is to try every order, which is far too slow.
 
 ## What must always hold
 1. Every file that I listed ends at exactly the path that I asked for.
@@ -32,6 +34,7 @@
 - If `apply` printed no report and `resume` finds no unfinished run, nothing was moved. A finished run can't be undone, and applying its table again would repeat any swaps.
 - `resume` and `undo` find files by their inodes, so they need a file system that keeps those. Their report counts only what was left to do.
 - They refuse if a file has been replaced or removed since the run began, unless you pass `--skip-missing`. New files stay where they are. A new empty folder is removed if it has the name of one of the run's folders.
+- They refuse a journal as damaged if its checksum is wrong, or if its paths make no sense or would lead out of the root.
 - They also refuse if a crash has left a file with both its names, as it can on NFS, and say which name to remove.
 - `resume` and `undo` go by what the user who runs them can do. Only root and the user who began the run can read the journal.
 - If they find another folder at an old folder's path, and can't just give it the old permissions, they replace it. What's in it stays at its path or goes where the table says.

@@ -27,6 +27,8 @@ Each line of the table has a file's old path, a tab and its new path, both relat
 
 While it works, `apply` keeps a journal in the root, named `.regroup-journal`. If the run is killed, loses power or meets an error, `regroup resume docs` finishes it, and `regroup undo docs` puts everything back. Root can do either for another user's run, and folders keep their modes, owners and groups (NOTES.md has `undo`'s one exception). Don't let other programs change the tree during a run.
 
+**`resume` and `undo` trust the journal, whoever wrote it.** Anyone who can write in the root can forge one. If root then runs either command, it will move any file below the root, and set the mode and owner of any folder there, as that journal says. So as root, only recover the run of a user whom you'd trust with the whole tree.
+
 | Exit code | Meaning |
 |-|-|
 | 0 | Done |
@@ -38,20 +40,28 @@ On a million files in ext4, a regrouping with 200 exceptions took 355 operations
 
 ## How far it's checked
 
-**Proved**
-- A table whose rows give the same new path twice never gets as far as moving anything.
-- Files are only moved by renames that don't replace anything, and only empty folders are removed. The journal is the only file that's written or deleted. `plan` changes nothing.
-- A plan never has more operations than the program's own plan for moving the files singly.
-- `apply` saves the journal before its first move, and removes it only once every operation has succeeded and it has synced. Which folders it syncs is only tested.
+The proofs start from the table's rows and from what was found on the disk, and end at the calls that change it. They're about calls that return. They take it that a rename carries along all that's below it and moves nothing else (src/effects.stet), and that no other program changes the tree.
 
-**Checked on every run.** Before anything moves, the operations are rehearsed on a copy of the names in memory. Each has to be possible in its turn, and every file, listed or not, has to end at its destination. That no plan skips this is proved. The rehearsal itself is only tested, and so are reading the table and the disk.
+**Proved**
+- The operations that `apply` carries out take each listed file to the path in its row. They leave every other file that was found at its own path, along with all that's in the folders that weren't looked into.
+- They're made once each and in order, with their own paths, and none follows one that failed.
+- A table never gets as far as moving anything if it gives the same new path twice, or sends a file onto an unlisted one, into one, or onto a folder that holds one.
+- Files are only moved by renames that don't replace anything, and only empty folders are removed. The journal is the only file that's written or deleted. `plan` changes nothing.
+- In `apply`, if a folder's path is still needed, any folder that ends there was found with the same mode, owner, group and checksum of its ACL, or else is made private and then given that mode, owner and group. A folder that had an ACL is never made again. The step that removes an inherited ACL comes before the mode is set, but that it works is only tested.
+- A plan never has more operations than the program's own plan for moving the files singly.
+- `apply` saves the journal before its first move, and removes it only once every operation has succeeded and it has synced. The journal has the paths, inodes and permissions of the very layout that's carried out, and decodes to what was saved.
+- Without `--skip-missing`, the operations of `resume` take something with each saved file's inode to its new path, and those of `undo` to its old one.
+
+**Checked on every run.** The planner itself isn't proved. Before anything moves, its operations are rehearsed on a copy of the names in memory, with their permissions, and `apply` checks that its user can remake each folder that needs it. What's proved above is that a plan which passes has those effects, and that none skips the checks. One that fails stops the program with a panic, and nothing is moved.
 
 **Only tested**
-- Every listed file ends at its requested path and every other where it began, on random tables and on large ones. slow/million.sh runs the large ones with a million files.
-- Each folder that's moved whole saves operations: on random tables, the plan without that move is longer. NOTES.md has a limit on this for very large tables. Plans aren't always the shortest possible.
-- Resuming and undoing, after simulated kills, power cuts and disk errors, and after real kills.
-- Keeping folders' permissions, on random trees with owners and ACLs, where one user begins a run and another resumes or undoes it. Users other than root are only simulated, on a disk that lets anyone into any folder.
+- Reading the table's text, and reading names, inodes and permissions from the disk.
+- That every table that leaves its files room is accepted, and gets a plan that passes and that the system can carry out: on random tables and on large ones. slow/million.sh runs the large ones with a million files.
+- The other reasons for refusing a table, and that no folder is missing or left over in the end.
+- Each folder that's moved whole saves operations. On random tables, the program's plan without that move is longer, and on 2,000 fixed ones, so is the best order that a slow model can find. Tables that use up the budget for this are tested too. NOTES.md has two known exceptions. Plans aren't always the shortest possible.
+- That `resume` and `undo` find the files, leave new ones alone and sync the right folders, after simulated kills, power cuts and disk errors, and after real kills. Which folders `apply` syncs is only tested too, and so is the lock.
+- That `resume` and `undo` keep folders' permissions, on random trees with owners, ACLs and a default ACL, where one user begins a run and another ends it. Users other than root are only simulated, on a disk that lets anyone into any folder. A few cases use real ACLs.
 
 ## The code
 
-`rows` reads the table, `survey` the disk, and `layout` says what has to be where. `matching` proposes a `pairing` of folders, `pruning` withdraws the moves that don't pay, `schedule` orders the steps, and `operations` gives them paths. `plan` ties those together and runs the `rehearsal`. Only `mover`, `journal` and `recovery` change the disk.
+`rows` reads the table, `survey` the disk, and `layout` says what has to be where. `matching` proposes a `pairing` of folders, `pruning` withdraws the moves that don't pay, `schedule` orders the steps, and `operations` gives them paths. `plan` ties those together and runs the `rehearsal` on a `stage`. Only `mover`, `journal` and `recovery` change the disk, and they set permissions through `access`. The main claims are in `commands`.
