@@ -334,6 +334,17 @@ test "whatever fails, an undo can be finished" with scenarios {
   })
 }
 
+test "a run is resumed or undone on a full disk" with scenarios {
+  with_table(tangle, () => {
+    command = each("resume", "undo")
+    apply_with_no_reader()
+    main_host().edit_disk(disk => disk.free_bytes = 0)
+    outcome = run_command("{command} docs")
+    expect (outcome.exit_code, outcome.stderr) == (0, "")
+    expect on_disk() == expected(tangle, has_moved: command == "resume")
+  })
+}
+
 test "any table can be resumed or undone, wherever the disk failed" (seed: u32, goes_back: Bool)
     with scenarios {
   var rng = random.new(seed)
