@@ -1,5 +1,7 @@
 // Each command holds a lock on the root, so that two runs never work on it at once.
+import file_details
 import io
+import unix { FileControl }
 import ./access { Operator }
 import ./effects { follow }
 import ./journal { Journal }
@@ -120,6 +122,20 @@ fn can_remake_all(operator: Operator, planned: [Operation]) -> Bool {
 }
 
 pub fn recover(root: Path, direction: recovery.Direction, skips_missing: Bool) {
+  // It writes no file, not even the journal, since a full disk may be what stopped the run.
+  claim never uses files except [
+    files.read,
+    io.Folder.open_to_edit,
+    io.Folder.lock,
+    io.Folder.rename_new,
+    io.Folder.make_folders,
+    io.Folder.remove_folder_if_empty,
+    io.Folder.sync,
+    io.Folder.sync_all,
+    file_details.set_metadata,
+    FileControl.set_attribute,
+    io.Folder.remove,
+  ]
   claim before mover.carry_out(_, performed, _) {
     last Plan.new returned rehearsed and performed == rehearsed.operations
   }
