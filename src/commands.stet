@@ -140,10 +140,10 @@ pub fn recover(root: Path, direction: recovery.Direction, skips_missing: Bool) {
     last Plan.new returned rehearsed and performed == rehearsed.operations
   }
 
-  // What's carried out comes from the journal, which is saved again just as it was.
+  // What's carried out comes from the journal, which is made durable first.
   claim before mover.carry_out(_, performed, _) {
     last journal.load returned loaded
-      and last journal.save(_, loaded) returned _
+      and journal.make_durable returned _
       and last recovery.lay_out(_, loaded, direction, skips_missing, _) returned laid_out
       and rehearsal.delivers(laid_out, performed)
   }
@@ -174,9 +174,7 @@ pub fn recover(root: Path, direction: recovery.Direction, skips_missing: Bool) {
   laid_out = recovery.lay_out(top, saved, direction, skips_missing, operator)
   planned = Plan.new(laid_out)
   recovery.stop_if_access_would_be_lost(top, planned.operations, direction, operator)
-
-  // The first run may have stopped before its journal was durable.
-  stopping_at("save the journal", () => journal.save(top, saved))
+  stopping_at("sync the journal", () => journal.make_durable(top))
   mover.carry_out(top, planned.operations, operator)
   stopping_at(
     "restore permissions",

@@ -169,6 +169,14 @@ pub fn save(top: io.Folder, journal: Journal) {
   top.save(file_name, encode(journal), mode: 0o600)
 }
 
+// A save syncs the contents before it gives them the name, but a run may have stopped before it
+// synced the name.
+pub fn make_durable(top: io.Folder) {
+  claim if succeeds { io.Folder.sync(path: "") returned _ }
+
+  top.sync()
+}
+
 pub fn load(top: io.Folder) -> Journal {
   claim if succeeds {
     last io.Folder.read returned contents and decode(contents) == result

@@ -367,6 +367,28 @@ test "on a disk with no times of creation, a half-made folder loses its ACL befo
   expect recover_as(each(0, 1001), :back) == "" and rights_of("a") == had
 }
 
+test "a resume that loses power still has a journal that the first run hadn't made durable" {
+  files = "a/1>b/1 a/2>b/2 x>y y>x"
+  make_files(files)
+  Fs.failing_changes = [each(0..8)]
+  _ = apply_as(0, files) catch _ { false }
+  Fs.failing_changes = []
+  if not is_unfinished() { return }
+
+  Disk.power_loss_after = each(0..6)
+  _ = recover_as(0, :onward) catch _ { "" }
+  Disk.restart(each(0..10))
+  if is_unfinished() {
+    expect recover_as(0, :onward) == "" and are_in_place(files, has_moved: true)
+  } else {
+    for name in docs().list_names() {
+      if journal.is_reserved(name) { docs().remove(name) }  // a draft of the journal
+    }
+
+    expect are_in_place(files, has_moved: false) or are_in_place(files, has_moved: true)
+  }
+}
+
 data OldJournal { paths: List<journal.SavedPath>, items: List<SavedItem>, folders: List<OldFolder> }
 data OldFolder { inode: Int, place: u32, access: OldAccess }
 data OldAccess { mode: Int, user: Int, group: Int, can_be_remade: Bool }
