@@ -396,6 +396,39 @@ test "a file that has gone since the run began is only skipped on request" with 
   })
 }
 
+fn inode_of(path: Str) -> Int? { in_docs(top => top.stat(path)?.inode) }
+
+test "a new file that has the inode and the name of an old one isn't taken for it" with scenarios {
+  with_table("a/index>x/index b/index>y/index", () => {
+    apply_with_no_reader()
+    inode = inode_of("x/index")
+    in_docs(top => for path in ["y/index", "x/index"] { top.remove(path) })
+    in_docs(top => top.open_to_write("y/index").add("new"))
+    expect inode_of("y/index") == inode
+    expect run_command("{each("resume", "undo")} docs --skip-missing").exit_code == 0
+    expect on_disk() == ["y/", "y/index=new"]
+  })
+}
+
+test "files are found in a folder of the run that has a removed file's inode" with scenarios {
+  with_table("1>n/1 bad>n/bad", () => {
+    apply_with_no_reader()
+    inode = inode_of("n/bad")
+
+    // It's as if the run had stopped at once, and a resume that skipped the file had stopped too.
+    in_docs(top => {
+      top.remove("n/bad")
+      top.make_folders("made")
+      top.rename_new("n/1", "made/1")
+      top.remove("n")
+      top.rename_new("made", "n")
+    })
+
+    expect inode_of("n") == inode
+    expect run_command("undo docs --skip-missing").exit_code == 0 and on_disk() == ["1=1"]
+  })
+}
+
 // `counts` has the kinds of operation, in the report's order.
 fn report_of(files: Int, counts: [Int; 5], singly: Int) -> Text {
   """

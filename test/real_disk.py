@@ -4,6 +4,7 @@ import errno
 import os
 import struct
 import subprocess
+import time
 
 
 def make_files(root, paths):
@@ -146,6 +147,33 @@ def test_a_folder_that_an_undo_makes_again_inherits_no_acl():
     subprocess.run([os.environ["PROGRAM"], "undo", "remade"], capture_output=True, check=True)
     assert permissions("remade/plain") == before
     assert permissions("remade/guarded") == (0o700, *before[1:])
+
+
+def has_times_of_creation(path):
+    return subprocess.check_output(["stat", "--format=%W", path]).strip() != b"0"
+
+
+def test_an_undo_tells_a_replaced_file_from_one_that_was_edited_in_place():
+    moves = {b"old/%d/index" % i: b"new/%d/index" % i for i in range(4)}
+    make_files(b"edited", moves)
+    apply_but_stop("edited", moves)
+    time.sleep(0.05)  # The disk's clock moves in ticks.
+
+    # As `sed -i` does. On ext4, each new file gets the inode that the one before it has just freed.
+    for i in range(3):
+        make_files(b"edited", [b"new/%d/draft" % i])
+        os.rename(f"edited/new/{i}/draft", f"edited/new/{i}/index")
+    with open("edited/new/3/index", "ab") as file:
+        file.write(b" and more")
+
+    command = [os.environ["PROGRAM"], "undo", "edited", "--skip-missing"]
+    subprocess.run(command, capture_output=True, check=True)
+    expected = {b"new/%d/index" % i: b"new/%d/draft" % i for i in range(3)}
+    if has_times_of_creation("edited"):
+        expected[b"old/3/index"] = b"old/3/index and more"
+    else:
+        expected[b"new/3/index"] = b"old/3/index and more"
+    assert contents(b"edited") == expected
 
 
 for name, test in list(globals().items()):
