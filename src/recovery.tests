@@ -4,6 +4,7 @@ import bytes { Bytes }
 import crc
 import random
 import system { FakeDisk, FakeStdout }
+import tasks
 import unix { FakeProcess, FakeStderr, FileControl, FileIdentity, FileInfo }
 import ./commands
 import ./mover { Stopped }
@@ -58,7 +59,7 @@ FullerDisk is FileInfo {
 
   fn id_of(self, f: system.OpenFile) -> FileInfo.id_of {
     is_old = FileInfo.get_attribute(f, age_attribute) is :ok(_)
-    :ok(FileIdentity { mount: 1, created: if is_old { 1 } else { 2 } })
+    :ok(FileIdentity { mount: 1, created: if is_old { 1 } else { Int.max_value() } })
   }
 
   fn get_attribute(self, f: system.OpenFile, _name: Str) -> FileInfo.get_attribute {
@@ -139,6 +140,7 @@ fn make_files(files: Str) {
     path = word.cut('>').0
     if path.cut_last('/') is (folder, some(_)) { docs().make_folders(folder) }
     docs().save(path, path)
+    expect FileControl.set_attribute(docs().open_to_write(path).handle, age_attribute, "") is :done
   }
 
   for path in folders() {
@@ -146,13 +148,21 @@ fn make_files(files: Str) {
   }
 }
 
+// Each file's path and contents.
+fn files_on_disk() -> Map<Text, Text> {
+  entries = docs().walk(enter: _ => true).filter(entry => entry.stat.kind is :file)
+  Map.of(
+    entries,
+    entry => (
+      entry.name,
+      if entry.name == journal.file_name { "" } else { docs().read_text(entry.name) },
+    ),
+  )
+}
+
 // Whether the files, and no others, are where they should be after the table or before it.
 fn are_in_place(files: Str, has_moved: Bool) -> Bool {
-  var found = List<Text>()
-  for entry in docs().walk(enter: _ => true) {
-    if entry.stat.kind is :file { found.push("{docs().read_text(entry.name)}>{entry.name}") }
-  }
-
+  found = files_on_disk().map((path, contents) => "{contents}>{path}")
   wanted = files.words().map(word => {
     (from, to) = word.cut('>')
     "{from}>{if has_moved { to else from } else { from }}"
@@ -180,12 +190,10 @@ fn stop_at(denied: Str, user: Int, files: Str) {
 }
 
 // Returns the warnings.
-fn recover_as(user: Int, direction: Direction) -> Text {
+fn recover_as(user: Int, direction: Direction, skips_missing: Bool = false) -> Text {
   act_as(user)
   Stderr.bytes = []
-  with FileInfo, FileControl = FullerDisk {} {
-    commands.recover("docs", direction, skips_missing: false)
-  }
+  with FileInfo, FileControl = FullerDisk {} { commands.recover("docs", direction, skips_missing) }
 
   Stderr.bytes.utf8_lossy()
 }
@@ -566,4 +574,65 @@ test "folders keep their permissions, whoever begins a run and whoever ends it" 
 
 test "folders keep their permissions under a default ACL too" (seed: u32) {
   try_random_runs(seed, has_default_acl: true)
+}
+
+fn overlap(a: Str, b: Str) -> Bool { "{a}/".starts_with("{b}/") or b.starts_with("{a}/") }
+
+// While a run is stopped, someone removes some files, edits others in place, and makes new ones
+// where the removed ones were. The disk hands out the freed inodes again.
+fn try_meddled_run(edit rng: random.Rng) {
+  directions = [Direction.onward, :back]
+  direction = directions[rng.below(2)]
+  listed = samples.random_files(edit rng)
+    .words()
+    .map(word => if word.has('>') { Text(word) } else { "{word}>{word}" })
+  files = listed.join(" ")
+  targets = Map.of(listed, word => (Text(word.cut('>').0), Text(word.cut('>').1 else "")))
+  make_files(files)
+  first_folders = folders()
+  cut_short(edit rng, () => { _ = apply_as(0, files) })
+  if not is_unfinished() { return }
+
+  _ = tasks.sleep(1s)
+  var wanted = Map<Text, Text>(), freed = List<Text>(), warnings = List<Text>()
+  for path, from in files_on_disk() {
+    if path == journal.file_name { continue }
+    if rng.below(3) == 0 {
+      docs().remove(path)
+      freed.push(path)
+      warnings.push("regroup: what was at {quoted(from)} has been replaced or removed")
+    } else {
+      if rng.below(4) == 0 { docs().open_to_write(path).add(" edited") }
+      wanted[if direction is :back { from } else { targets[from] }] = docs().read_text(path)
+    }
+  }
+
+  if rng.below(2) == 0 {
+    first = directions[rng.below(2)]
+    cut_short(edit rng, () => { _ = recover_as(0, first, skips_missing: true) })
+    if not is_unfinished() { return }
+  }
+
+  rng.shuffle(edit freed)
+  for path in freed {
+    is_needed = wanted.any((end, _) => overlap(end, path)) or first_folders.has(path)
+    has_room = path.cut_last('/') is not (folder, some(_)) or folders().has(folder)
+    if is_needed or not has_room or docs().exists(path) { continue }
+    wanted[path] = "new at {path}"
+    docs().open_to_write(path).add(wanted[path])
+  }
+
+  warned = recover_as(0, direction, skips_missing: true)
+  expect files_on_disk() == wanted
+  expect warned.lines().sorted().join("\n") == warnings.sorted().join("\n")
+}
+
+test "whatever was done meanwhile, each old file gets to its end and each new one stays" (
+  seed: u32,
+) {
+  var rng = random.new(seed)
+  for _ in 0..10 {
+    try_meddled_run(edit rng)
+    io.remove_tree("docs")
+  }
 }
