@@ -33,6 +33,7 @@
 - A second run on the same root exits with 2 while the first is working. `plan` and `apply` are refused while a run is unfinished.
 - If `apply` printed no report and `resume` finds no unfinished run, nothing was moved. A finished run can't be undone, and applying its table again would repeat any swaps.
 - `resume` and `undo` find files by their inodes, so they need a file system that keeps those. Their report counts only what was left to do.
+- Inodes are reused, so a file whose size or time of modification has changed is only taken for the old one if it was created before the journal. If the disk keeps no time of creation, or the file can't be opened, it counts as replaced, though a folder doesn't. A journal from before sizes and times were saved goes by inodes and names alone.
 - They refuse if a file has been replaced or removed since the run began, unless you pass `--skip-missing`. New files stay where they are. A new empty folder is removed if it has the name of one of the run's folders.
 - They refuse a journal as damaged if its checksum is wrong, or if its paths make no sense or would lead out of the root.
 - They also refuse if a crash has left a file with both its names, as it can on NFS, and say which name to remove.

@@ -1,22 +1,25 @@
 // The record that lets a run be finished or undone after it was cut short.
 //
 // It's saved once, before the first operation, and says where each item began and ends. Items are
-// known by their inodes, so it doesn't matter which renames survived a crash, and none has to be
-// logged.
+// known by their inodes and stamps, so it doesn't matter which renames survived a crash, and none
+// has to be logged.
 import bytes { Bytes }
 import crc
 import io
+import system { FileTime }
 import ./access { Access, AccountId, Acl, Mode }
 import ./layout { Layout, Original }
 import ./rows { Refusal }
+import ./stamp { Stamp }
 import ./tree { Place, Route, Tree, root }
 
 pub const file_name = ".regroup-journal"
 
-// Places are saved as their numbers. `paths` has each but the root, in order.
+// Places are saved as their numbers. `paths` has each but the root, in order. An older
+// journal has no stamps.
 pub data Journal { paths: List<SavedPath>, items: List<SavedItem>, folders: List<SavedFolder> }
 pub data SavedPath { parent: u32, name: Text }
-pub data SavedItem { inode: Int, from: u32, to: u32 }
+pub data SavedItem { inode: Int, from: u32, to: u32, stamp: Stamp? = none }
 pub data SavedFolder { inode: Int, created: Int?, place: u32, access: Access }
 
 Journal is Bytes {
@@ -93,6 +96,7 @@ spec fn Journal.has_entries_of(self, layout: Layout, end: Int) -> Bool {
 spec fn SavedItem.is_in(self, layout: Layout) -> Bool {
   layout.has_item(Place(@from))
     and layout.inode(Place(@from)) == @inode
+    and layout.stamp(Place(@from)) == @stamp
     and layout.destination(Place(@from)) == Place(@to)
 }
 
@@ -120,7 +124,12 @@ pub fn Journal.of(layout: Layout) -> Journal {
 
     inode = layout.inode(place) else continue
     if layout.destination(place) is some(to) {
-      journal.items.push(SavedItem { inode, from: u32(place), to: u32(to) })
+      journal.items.push(SavedItem {
+        inode,
+        from: u32(place),
+        to: u32(to),
+        stamp: layout.stamp(place),
+      })
     } else if layout.original(place) is some(Original { created, access, .. }) {
       journal.folders.push(SavedFolder { inode, created, place: u32(place), access })
     }
@@ -188,6 +197,11 @@ pub fn load(top: io.Folder) -> Journal {
   }
 
   decode(saved) else fail damaged()
+}
+
+// By the disk's own clock. Each of its items was made before then.
+pub fn time_of_saving(top: io.Folder) -> FileTime {
+  top.stat(file_name)?.modified else fail top.error(file_name, :missing)
 }
 
 fn encode(journal: Journal) -> List<u8> {

@@ -17,3 +17,13 @@ test "a journal of version 1 is read, and an ACL is unknown where its folder may
     ("z", Access { mode: 0o755, user: 1002, group: 1001, acl: :absent }),
   ]
 }
+
+// A run of `a/1>one`, from before items had stamps.
+const unstamped = "840000f6096146a2f702a1030507610ab8151a8440980302a3023016df3000416101413100436f6e"
+  + "65a20405075645cddb2afa1a8140981f8331202ec60cf918847c0c8a3e3541696719ed010000c02e"
+  + "e7001a8240981f8331202ec60cf918847c0c8a3e3541696719ed010000c02ee7014542e613"
+
+test "a journal with no stamps is read" {
+  journal = decode(codec.from_hex(unstamped) else panic("not hex")) else panic("refused")
+  expect journal.items.map(item => (item.from, item.to, item.stamp is none)) == [(2, 3, true)]
+}

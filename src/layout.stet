@@ -2,6 +2,7 @@
 import ./access { Access, Operator }
 import ./quoting { quoted }
 import ./rows { Refusal, Row }
+import ./stamp { Stamp }
 import ./tree { Place, Route, Tree, root, route_of }
 
 pub type Content =
@@ -34,8 +35,8 @@ fn Content.is_irreplaceable(self, operator: Operator) -> Bool {
 }
 
 // A mount has no inode on this file system. Only a folder has its time of creation, if the disk
-// keeps one.
-pub data Found { content: Content, inode: Int?, created: Int? = none }
+// keeps one, and only an item has a stamp.
+pub data Found { content: Content, inode: Int?, created: Int? = none, stamp: Stamp? = none }
 
 // What was found on the disk.
 pub type Survey = Map<Place, Found>
@@ -98,6 +99,7 @@ type Spot {
   after: Shape = :nothing,
   destination: Place? = none,
   inode: Int? = none,
+  stamp: Stamp? = none,
   is_pinned: Bool = false,  // What's here can't be moved away and put back, so it has to stay.
 }
 
@@ -188,6 +190,8 @@ pub fn Layout.before(self, place: Place) -> Shape { @spots[place].before }
 pub fn Layout.after(self, place: Place) -> Shape { @spots[place].after }
 
 pub fn Layout.inode(self, place: Place) -> Int? { @spots[place].inode }
+
+pub fn Layout.stamp(self, place: Place) -> Stamp? { @spots[place].stamp }
 
 // Whether the folder that's now at `place` may be the one that's there in the end.
 pub fn Layout.keeps_folder(self, place: Place) -> Bool {
@@ -389,6 +393,7 @@ fn place_items(
 
     spots[place].before = found.content.shape()
     spots[place].inode = found.inode
+    spots[place].stamp = found.stamp
     spots[place].is_pinned = goal.pins(place, found.content, operator)
     if found.content.shape() is not :item { continue }
 

@@ -405,8 +405,9 @@ test "a new file that has the inode and the name of an old one isn't taken for i
     in_docs(top => for path in ["y/index", "x/index"] { top.remove(path) })
     in_docs(top => top.open_to_write("y/index").add("new"))
     expect inode_of("y/index") == inode
-    expect run_command("{each("resume", "undo")} docs --skip-missing").exit_code == 0
-    expect on_disk() == ["y/", "y/index=new"]
+    (command, folders) = each(("resume", "y/"), ("undo", "a/ b/ y/"))
+    expect run_command("{command} docs --skip-missing").exit_code == 0
+    expect on_disk().join(" ") == "{folders} y/index=new"
   })
 }
 
@@ -426,6 +427,17 @@ test "files are found in a folder of the run that has a removed file's inode" wi
 
     expect inode_of("n") == inode
     expect run_command("undo docs --skip-missing").exit_code == 0 and on_disk() == ["1=1"]
+  })
+}
+
+test "with no times of creation, an edited file counts as replaced, but a busy folder doesn't"
+    with scenarios {
+  with_table("a/1>b/1 a/2>b/2 a/3>b/3 a/4>b/4 a/5>b/5 a/busy/x", () => {
+    apply_with_no_reader()
+    write_file("docs/a/busy/y", "y")
+    in_docs(top => top.open_to_write("b/1").add(" and more"))
+    expect run_command("undo docs")
+      == refused(`what was at "a/1" has been replaced or removed (see --skip-missing)`)
   })
 }
 

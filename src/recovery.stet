@@ -2,6 +2,7 @@
 // disk.
 import file_details
 import io
+import system { FileTime }
 import ./access { Access, Operator }
 import ./journal { Journal, SavedItem }
 import ./layout { Goal, Layout, Original, Survey }
@@ -9,6 +10,7 @@ import ./mover { Stopped }
 import ./operations { Operation, parking_prefix }
 import ./quoting { quoted }
 import ./rows { Refusal }
+import ./stamp { Stamp }
 import ./survey
 import ./tree { Name, Place, Tree, root }
 
@@ -76,16 +78,43 @@ fn end_of(item: SavedItem, direction: Direction) -> Place {
   }
 }
 
-// Lists every folder that the run may have moved or made, wherever it is now.
+// Lists every folder that the run may have moved or made, wherever it is now. An item that isn't
+// one of the journal's is left without an inode, so that it can't be taken for one.
 fn search(top: io.Folder, saved: Journal, operator: Operator, edit paths: Tree) -> Survey {
   claim paths.extends(old paths)
 
-  item_inodes = Set.of(saved.items.map(item => item.inode))
+  known = KnownItems {
+    stamps: Map.of(saved.items, item => (item.inode, item.stamp)),
+    saved_at: journal.time_of_saving(top),
+  }
+
   folder_names = Set.of(saved.paths.map(path => paths.name(Place(path.parent))))
-  survey.take_stock(top, operator, edit paths, (tree, place, inode) => {
+  var found = survey.take_stock(top, operator, edit paths, (tree, place, inode, now) => {
     name = tree.name(place)
-    not item_inodes.has(inode) and (folder_names.has(name) or is_parked(tree, name))
+    (folder_names.has(name) or is_parked(tree, name))
+      and not known.has(top, tree, place, inode, now)
   })
+
+  for place, edit entry in found {
+    if entry.inode is some(inode)
+        and entry.stamp is some(now)
+        and not known.has(top, paths, place, inode, now) {
+      entry.inode = none
+    }
+  }
+
+  found
+}
+
+type KnownItems { stamps: Map<Int, Stamp?>, saved_at: FileTime }  // by inode
+
+// Whether what's at `place` is one of them, even if it has been edited in place.
+fn KnownItems.has(self, top: io.Folder, paths: Tree, place: Place, inode: Int, now: Stamp) -> Bool {
+  saved = @stamps.get(inode) else return false
+  had = saved else return true
+  now == had
+    or (now.is_folder == had.is_folder
+      and stamp.existed_at(@saved_at, top, paths.path(place), now.is_folder))
 }
 
 fn is_parked(paths: Tree, name: Name) -> Bool { paths.spelling(name).starts_with(parking_prefix) }
@@ -170,7 +199,7 @@ fn locate(saved: Journal, direction: Direction, paths: Tree, found: Survey) -> L
     inode = entry.inode else continue
     edit items = sought.get(inode) else continue
 
-    // A new file may have been given the inode of one that was deleted, but hardly its name too.
+    // No run gives a file any other name, so this is a link that someone has made.
     name = paths.name(place)
     if not names.has((inode, name)) and not is_parked(paths, name) { continue }
     if items.pop() is some(item) {

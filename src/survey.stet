@@ -1,10 +1,10 @@
 // Looks at the disk, and changes nothing.
 import file_details
 import io
-import unix { FileInfo }
 import ./access { Operator }
 import ./journal
 import ./layout { Content, Found, Survey }
+import ./stamp { Stamp }
 import ./tree { Place, Tree, root }
 
 // Lists the root and each folder that the tree's paths lead into, and adds what's there to the
@@ -13,15 +13,15 @@ pub fn along_paths(top: io.Folder, operator: Operator, edit tree: Tree) -> Surve
   claim tree.extends(old tree)
   claim if succeeds { knows_acls(result) }
 
-  take_stock(top, operator, edit tree, (paths, place, _) => paths.has_children(place))
+  take_stock(top, operator, edit tree, (paths, place, _, _) => paths.has_children(place))
 }
 
-// The same, but `should_enter` chooses the folders, from their places and their inodes.
+// The same, but `should_enter` chooses the folders, from their places, inodes and stamps.
 pub fn take_stock(
   top: io.Folder,
   operator: Operator,
   edit tree: Tree,
-  should_enter: fn(Tree, Place, Int) -> Bool,
+  should_enter: fn(Tree, Place, Int, Stamp) -> Bool fails io.Error,
 ) -> Survey {
   claim tree.extends(old tree)
   claim if succeeds { knows_acls(result) }
@@ -49,14 +49,14 @@ fn Surveyor.list(
   folder: io.Folder,
   parent: Place,
   edit tree: Tree,
-  should_enter: fn(Tree, Place, Int) -> Bool,
+  should_enter: fn(Tree, Place, Int, Stamp) -> Bool fails io.Error,
 ) {
   claim tree.extends(old tree)
 
   @found[parent] = Found {
     content: :folder(access.of_folder(folder)),
     inode: file_details.metadata_of(folder).inode,
-    created: time_of_creation(folder),
+    created: stamp.time_of_creation(folder.handle, folder),
   }
 
   for entry in folder.list() {
@@ -64,24 +64,21 @@ fn Surveyor.list(
 
     place = tree.add(parent, entry.name)
     inode = entry.stat.inode
+    stamped = Stamp.of(entry.stat)
     if entry.stat.kind is not :folder {
-      @found[place] = Found { content: :file, inode }
+      @found[place] = Found { content: :file, inode, stamp: stamped }
     } else if entry.stat.device != @device {
       @found[place] = Found { content: :mount, inode: none }
-    } else if should_enter(tree, place, inode) {
+    } else if should_enter(tree, place, inode, stamped) {
       @unlisted.push(place)
     } else {
       details =
         file_details.metadata_in(folder, entry.name) else fail folder.error(entry.name, :missing)
-      @found[place] = Found { content: :closed_folder(@operator.can_move(details)), inode }
+      @found[place] = Found {
+        content: :closed_folder(@operator.can_move(details)),
+        inode,
+        stamp: stamped,
+      }
     }
-  }
-}
-
-fn time_of_creation(folder: io.Folder) -> Int? {
-  match FileInfo.id_of(folder.handle) {
-    :ok(identity) => identity.created
-    :unsupported => none
-    :failed(reason) => fail folder.error("", reason)
   }
 }

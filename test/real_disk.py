@@ -176,6 +176,26 @@ def test_an_undo_tells_a_replaced_file_from_one_that_was_edited_in_place():
     assert contents(b"edited") == expected
 
 
+def test_an_undo_tells_a_new_folder_or_link_from_the_one_that_had_its_inode():
+    make_files(b"kinds", [b"a/1", b"b/2", b"a/busy/x"])
+    os.mkdir("kinds/a/empty")
+    os.symlink("old", "kinds/a/link")
+    apply_but_stop("kinds", {b"a/1": b"1", b"b/2": b"2"})
+    if not has_times_of_creation("kinds"):
+        return
+    time.sleep(0.05)
+
+    make_files(b"kinds", [b"a/busy/y"])
+    os.rmdir("kinds/a/empty")
+    os.mkdir("kinds/empty")
+    os.remove("kinds/a/link")
+    os.symlink("new", "kinds/link")
+    command = [os.environ["PROGRAM"], "undo", "kinds", "--skip-missing"]
+    warnings = subprocess.run(command, capture_output=True, text=True, check=True).stderr
+    assert sorted(line.split('"')[1] for line in warnings.splitlines()) == ["a/empty", "a/link"]
+    assert sorted(os.listdir("kinds")) == ["a", "b", "empty", "link"]
+
+
 for name, test in list(globals().items()):
     if name.startswith("test_"):
         test()
