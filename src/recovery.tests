@@ -397,6 +397,18 @@ test "a resume that loses power still has a journal that the first run hadn't ma
   }
 }
 
+test "a new file stays where it is, even if a resume is cut short too" {
+  files = samples.manuals_to("library")
+  make_files(files)
+  stop_at("library", 0, files)
+  docs().save("manuals/new", "manuals/new")
+  Fs.failing_changes = [each(0..12)]
+  _ = recover_as(0, :onward) catch _ { "" }
+  Fs.failing_changes = []
+  if is_unfinished() { expect recover_as(0, :onward) == "" }
+  expect are_in_place("{files} manuals/new", has_moved: true)
+}
+
 data OldJournal { paths: List<journal.SavedPath>, items: List<SavedItem>, folders: List<OldFolder> }
 data OldFolder { inode: Int, place: u32, access: OldAccess }
 data OldAccess { mode: Int, user: Int, group: Int, can_be_remade: Bool }
