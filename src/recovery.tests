@@ -591,7 +591,7 @@ test "folders keep their permissions under a default ACL too" (seed: u32) {
 fn overlap(a: Str, b: Str) -> Bool { "{a}/".starts_with("{b}/") or b.starts_with("{a}/") }
 
 // While a run is stopped, someone removes some files, edits others in place, and makes new ones
-// where the removed ones were. The disk hands out the freed inodes again.
+// where the removed ones were and elsewhere. The disk hands out the freed inodes again.
 fn try_meddled_run(edit rng: random.Rng) {
   directions = [Direction.onward, :back]
   direction = directions[rng.below(2)]
@@ -626,7 +626,7 @@ fn try_meddled_run(edit rng: random.Rng) {
   }
 
   rng.shuffle(edit freed)
-  for path in freed {
+  for path in freed + folders().filter(_ => rng.below(4) == 0).map(folder => "{folder}/new") {
     is_needed = wanted.any((end, _) => overlap(end, path)) or first_folders.has(path)
     has_room = path.cut_last('/') is not (folder, some(_)) or folders().has(folder)
     if is_needed or not has_room or docs().exists(path) { continue }
@@ -634,16 +634,17 @@ fn try_meddled_run(edit rng: random.Rng) {
     docs().open_to_write(path).add(wanted[path])
   }
 
-  warned = recover_as(0, direction, skips_missing: true)
+  cut_short(edit rng, () => { _ = recover_as(0, direction, skips_missing: true) })
+  if is_unfinished() { _ = recover_as(0, direction, skips_missing: true) }
   expect files_on_disk() == wanted
-  expect warned.lines().sorted().join("\n") == warnings.sorted().join("\n")
+  expect Stderr.bytes.utf8_lossy().lines().sorted().join("\n") == warnings.sorted().join("\n")
 }
 
 test "whatever was done meanwhile, each old file gets to its end and each new one stays" (
   seed: u32,
 ) {
   var rng = random.new(seed)
-  for _ in 0..10 {
+  for _ in 0..20 {
     try_meddled_run(edit rng)
     io.remove_tree("docs")
   }
