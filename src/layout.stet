@@ -65,6 +65,8 @@ pub data Goal {
   moves: Map<Place, Place>,         // An item that isn't in here stays where it is.
   folders: List<Place> = [],        // These have to exist even if they're empty.
   originals: Map<Place, Original>,  // what a path has to be like if it ends as a folder
+  // These mustn't leave their paths even for a moment, and nor may the folders above them.
+  fixed: Set<Place> = Set(),
 }
 
 // A row, with its paths as places.
@@ -448,7 +450,8 @@ fn add_folders(
 // Someone may have changed a folder since the run began, but it's the old one that would have to be
 // made again.
 fn Goal.pins(self, place: Place, content: Content, operator: Operator) -> Bool {
-  content.is_irreplaceable(operator)
+  @fixed.has(place)
+    or content.is_irreplaceable(operator)
     or (content is :folder(_)
       and @originals.get(place) is some(original)
       and not operator.can_remake(original.access))

@@ -16,7 +16,8 @@ import ./tree { Name, Place, Tree, root }
 
 pub type Direction = onward | back
 
-// Whatever has appeared since the run began stays where it is.
+// Whatever has appeared since the run began stays where it is. It can't travel with its folder and
+// be put back, since the journal wouldn't know where it belongs if this run stopped too.
 pub fn lay_out(
   top: io.Folder,
   saved: Journal,
@@ -49,7 +50,8 @@ pub fn lay_out(
   if not problems.is_empty() { fail Refusal { problems } }
   originals = originals_of(saved, found)
   folders: List<Place> = if direction is :back { originals.keys() } else { [] }
-  Layout.new(paths, found, Goal { moves: located.moves, folders, originals }, operator)
+  goal = Goal { moves: located.moves, folders, originals, fixed: located.newcomers }
+  Layout.new(paths, found, goal, operator)
 }
 
 // Whether an item with this inode is bound for `end`.
@@ -125,6 +127,7 @@ type Located {
   // Some disks, such as NFS, rename by adding one name and then removing the other. A crash can
   // leave both. It could also be a link that someone made, so it's for the user to remove.
   spare: List<Place> = [],
+  newcomers: Set<Place> = Set(),  // the items that aren't the journal's
 }
 
 spec fn has_item(found: Survey, place: Place, inode: Int) -> Bool {
@@ -216,6 +219,11 @@ fn locate(saved: Journal, direction: Direction, paths: Tree, found: Survey) -> L
 
     located.missing.extend(items.map(item => Place(item.from)))
   }
+
+  located.newcomers = Set.of(found.filter_map((place, entry) => {
+    is_accounted_for = entry.content is :folder(_) or settled.has(place) or located.moves.has(place)
+    if is_accounted_for { none } else { some(place) }
+  }))
 
   located
 }
