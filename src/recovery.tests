@@ -264,6 +264,15 @@ test "a folder that was changed so that the run could go on stays as it's been m
   expect recover_as(1001, each(:onward, :back)) == "" and rights_of("manuals") == handed_over
 }
 
+test "a folder that was locked while the run was stopped isn't opened up again" {
+  files = samples.manuals_to("library")
+  make_files(files)
+  stop_at("library", 0, files)
+  locked = Rights { mode: each(0o700, 0o750), user: 1001, group: 1001 }
+  set_rights("manuals", locked)
+  expect recover_as(0, each(Direction.all)) == "" and rights_of("manuals") == locked
+}
+
 test "a folder that was passing through another's path when the run stopped doesn't stay there" {
   // a moves to x, and then c to a, which takes c/b to a/b on its way to z.
   files = "a/1>x/1 a/2>x/2 a/b/3>x/b/3 c/4>a/4 c/5>a/5 c/b/6>z/6 c/b/7>z/7 d/8>a/b/8 d/9>a/b/9"
