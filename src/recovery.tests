@@ -597,6 +597,41 @@ test "folders keep their permissions under a default ACL too" (seed: u32) {
   try_random_runs(seed, has_default_acl: true)
 }
 
+// While a run is stopped, someone changes the permissions of folders that are still at their paths.
+fn try_run_with_changed_rights(edit rng: random.Rng) {
+  direction = [Direction.onward, :back][rng.below(2)]
+  files = samples.random_files(edit rng)
+  make_files(files)
+  inodes = Map.of(folders(), path => (path, docs().stat(path)?.inode))
+  cut_short(edit rng, () => { _ = apply_as(0, files) })
+  if not is_unfinished() { return }
+
+  var changed = Map<Text, Rights>()
+  for path in folders() {
+    is_old = FileInfo.get_attribute(docs().subfolder(path).handle, age_attribute) is :ok(_)
+    if is_old and inodes.get(path) == some(docs().stat(path)?.inode) and rng.below(2) == 0 {
+      mode = [0o700, 0o2700, 0o750, 0o777][rng.below(4)]
+      changed[path] = Rights { mode, user: 1001 + rng.below(2), group: 1001 }
+      set_rights(path, changed[path])
+    }
+  }
+
+  cut_short(edit rng, () => { _ = recover_as(0, direction) })
+  if is_unfinished() { expect recover_as(0, direction) == "" }
+  expect are_in_place(files, has_moved: direction is :onward)
+  for path in folders() {
+    if changed.get(path) is some(given) { expect (path, rights_of(path)) == (path, given) }
+  }
+}
+
+test "a recovery takes back no change to a folder that it finds at its path" (seed: u32) {
+  var rng = random.new(seed)
+  for _ in 0..20 {
+    try_run_with_changed_rights(edit rng)
+    io.remove_tree("docs")
+  }
+}
+
 fn overlap(a: Str, b: Str) -> Bool { "{a}/".starts_with("{b}/") or b.starts_with("{a}/") }
 
 // While a run is stopped, someone removes some files, edits others in place, and makes new ones
