@@ -5,7 +5,7 @@ import io
 import system { FileTime }
 import ./access { Access, Operator }
 import ./journal { Journal, SavedItem }
-import ./layout { Goal, Layout, Original, Survey }
+import ./layout { Found, Goal, Layout, Original, Survey }
 import ./mover { Stopped }
 import ./operations { Operation, parking_prefix }
 import ./quoting { quoted }
@@ -50,8 +50,17 @@ pub fn lay_out(
   if not problems.is_empty() { fail Refusal { problems } }
   originals = originals_of(saved, found)
   folders: List<Place> = if direction is :back { originals.keys() } else { [] }
-  goal = Goal { moves: located.moves, folders, originals, fixed: located.newcomers }
-  Layout.new(paths, found, goal, operator)
+  fixed = located.newcomers.union(changed_folders(originals, found))
+  Layout.new(paths, found, Goal { moves: located.moves, folders, originals, fixed }, operator)
+}
+
+// The old folders that are at their paths, with other permissions than the journal has. One that's
+// made in the place of such a folder would get the journal's.
+fn changed_folders(originals: Map<Place, Original>, found: Survey) -> Set<Place> {
+  Set.of(originals.filter_map((place, original) => {
+    some(Found { content: :folder(now), inode, .. }) = found.get(place) else return none
+    if inode == original.inode and now != original.access { some(place) } else { none }
+  }))
 }
 
 // Whether an item with this inode is bound for `end`.
@@ -260,10 +269,18 @@ pub fn restore_access(top: io.Folder, layout: Layout, direction: Direction, oper
     path = layout.tree.path(place)
     details = file_details.metadata_in(top, path) else fail top.error(path, :missing)
 
-    // A folder that's removed and made again often gets the same inode.
+    // A folder that's removed and made again often gets the same inode. So a private one may be
+    // half made, unless its time of creation is the old one's too.
     if details.inode == folder.inode and (details.mode & 0o777) != access.private_mode { continue }
 
-    now = access.of_folder(top.subfolder(path))
+    opened = top.subfolder(path)
+    if details.inode == folder.inode
+        and folder.created is some(created)
+        and stamp.time_of_creation(opened.handle, opened) == created {
+      continue
+    }
+
+    now = access.of_folder(opened)
     if folder.accepts(details.inode, now) { continue }
 
     // A journal of version 1 leaves out the ACL of a folder that stays.
