@@ -368,6 +368,34 @@ test "a folder that's made again doesn't inherit an ACL, wherever the run stops"
   expect rights_of("manuals") == had
 }
 
+// Has root's run stop at each of its changes in turn, and resumes it.
+fn stop_anywhere_and_resume(files: Str) {
+  changes = each(0..70)
+  Fs.failing_changes = [changes]
+  has_finished = apply_as(0, files) catch _ { false }
+  Fs.failing_changes = []
+  if changes == 69 { expect has_finished }  // So no change was left out.
+  if is_unfinished() { expect recover_as(0, :onward) == "" }
+}
+
+test "a new folder in one that was left half made gets the group that it should" {
+  files = samples.manuals_to("library") + " x>manuals/new/x"
+  make_files(files)
+  set_rights("manuals", shared_with_us)
+  stop_anywhere_and_resume(files)
+  if docs().exists("manuals/new") {
+    expect rights_of("manuals/new").group == shared_with_us.group
+  }
+}
+
+test "a half-made folder doesn't end at a wholly new path" {
+  // a/c moves to a, so the new a/c is made as a/c/c.
+  files = "x>a/c/c/x a/2>a/b/2 a/3>a/b/5 a/c/1>a/1 a/c/3>a/3 a/c/4>a/4 a/c/6 a/c/7>a/7"
+  make_files(files)
+  stop_anywhere_and_resume(files)
+  if docs().exists("a/c/c") { expect rights_of("a/c/c").mode == 0o755 }
+}
+
 test "on a disk with no times of creation, a half-made folder loses its ACL before it's opened up" {
   files = "a/1>one y/1>z/2 z/1"
   had = Rights { mode: 0o750, user: 1001, group: 1001 }
