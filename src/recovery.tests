@@ -625,6 +625,43 @@ test "folders keep their permissions under a default ACL too" (seed: u32) {
   try_random_runs(seed, has_default_acl: true)
 }
 
+// Adds a row for each old folder that has room, which sends a file to a new folder in it.
+fn with_new_subfolders(files: Str) -> Text {
+  ends = files.words().map(word => Text(word.cut('>').1 else word))
+  old_folders = Set.of(files.words().filter_map(word => {
+    (folder, some(_)) = word.cut('>').0.cut_last('/') else return none
+    Text(folder)
+  }))
+
+  var more = Text(files)
+  for at, folder in old_folders.keys() {
+    if not ends.any(end => overlap(end, "{folder}/new")) { more.add(" x{at}>{folder}/new/x") }
+  }
+
+  more
+}
+
+test "after a resume, a folder is like an old one, or like any that's made beside it" (seed: u32) {
+  var rng = random.new(seed)
+  files = with_new_subfolders(samples.random_files(edit rng))
+  for changes in 0..40 {
+    make_files(files)
+    before = folders()
+    for path in before { set_rights(path, shared_with_us) }
+    Fs.failing_changes = [changes]
+    _ = apply_as(0, files) catch _ { false }
+    Fs.failing_changes = []
+    if is_unfinished() { expect recover_as(0, :onward) == "" }
+    for path in folders() {
+      docs().make_folders("{path}.like")
+      expect rights_of(path) == shared_with_us
+        or (not before.has(path) and rights_of(path) == rights_of("{path}.like"))
+    }
+
+    io.remove_tree("docs")
+  }
+}
+
 // While a run is stopped, someone changes the permissions of folders that are still at their paths.
 fn try_run_with_changed_rights(edit rng: random.Rng) {
   direction = [Direction.onward, :back][rng.below(2)]
