@@ -53,20 +53,13 @@ pub fn Original.accepts(self, inode: Int?, access: Access) -> Bool {
   }
 }
 
-// Whether a folder that a stopped run has left at this one's path has to make way. It needn't if
-// this user can just set its permissions.
-fn Original.rejects(self, inode: Int?, access: Access, operator: Operator) -> Bool {
-  inode != @inode
-    and not @accepts(inode, access)
-    and not (operator.can_remake(access) and operator.can_remake(@access))
-}
-
 pub data Goal {
   moves: Map<Place, Place>,         // An item that isn't in here stays where it is.
   folders: List<Place> = [],        // These have to exist even if they're empty.
   originals: Map<Place, Original>,  // what a path has to be like if it ends as a folder
   // These mustn't leave their paths even for a moment, and nor may the folders above them.
   fixed: Set<Place> = Set(),
+  half_made: Set<Place> = Set(),  // empty folders that may never have been given their permissions
 }
 
 // A row, with its paths as places.
@@ -111,6 +104,7 @@ pub type Layout {
   found_accesses: Map<Place, Access>,
   originals: Map<Place, Original>,
   strays: Set<Place>,  // folders that a stopped run has left at paths that they don't fit
+  half_made: Set<Place>,
   homes: Map<Place, Place>,
 }
   claim @spots.items.size == @tree.routes.size
@@ -207,8 +201,8 @@ pub fn Layout.may_move(self, from: Place, to: Place) -> Bool {
 
 // Whether the old folder at `from` has the permissions to end at `to`.
 pub fn Layout.suits(self, from: Place, to: Place) -> Bool {
+  original = @originals.get(to) else return not @half_made.has(from)
   if from == to { return not @strays.has(from) }
-  original = @originals.get(to) else return true
   @found_accesses.get(from) is some(access) and original.accepts(@inode(from), access)
 }
 
@@ -345,6 +339,7 @@ pub fn Layout.new(take tree: Tree, survey: Survey, goal: Goal, operator: Operato
     found_accesses: accesses_in(survey),
     originals: goal.originals,
     strays,
+    half_made: goal.half_made,
     homes,
   }
 }
@@ -457,11 +452,17 @@ fn Goal.pins(self, place: Place, content: Content, operator: Operator) -> Bool {
       and not operator.can_remake(original.access))
 }
 
+// A folder that's at another's path, and isn't like it, has to make way. It needn't if this user
+// can just set its permissions in the end. A half-made one can't wait for that, since new folders
+// would inherit from it.
 fn strays_in(survey: Survey, goal: Goal, operator: Operator) -> Set<Place> {
   var strays = Set<Place>()
   for place, original in goal.originals {
     some(Found { content: :folder(access), inode, .. }) = survey.get(place) else continue
-    if place != root and original.rejects(inode, access, operator) { strays.add(place) }
+    if place == root or inode == original.inode or original.accepts(inode, access) { continue }
+
+    can_be_mended = operator.can_remake(access) and operator.can_remake(original.access)
+    if goal.half_made.has(place) or not can_be_mended { strays.add(place) }
   }
 
   strays

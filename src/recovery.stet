@@ -51,7 +51,25 @@ pub fn lay_out(
   originals = originals_of(saved, found)
   folders: List<Place> = if direction is :back { originals.keys() } else { [] }
   fixed = located.newcomers.union(changed_folders(originals, found))
-  Layout.new(paths, found, Goal { moves: located.moves, folders, originals, fixed }, operator)
+  half_made = half_made_folders(paths, originals, found)
+  goal = Goal { moves: located.moves, folders, originals, fixed, half_made }
+  Layout.new(paths, found, goal, operator)
+}
+
+// A folder that's made again is private and empty until it's given its permissions. It has the old
+// one's name, though the folder above it may have yet to move.
+fn half_made_folders(paths: Tree, originals: Map<Place, Original>, found: Survey) -> Set<Place> {
+  old_inodes = Set.of(originals.map((_, original) => original.inode))
+  old_names = Set.of(originals.map((place, _) => paths.name(place)))
+  filled = Set.of(found.map((place, _) => paths.parent(place)))
+  Set.of(found.filter_map((place, entry) => {
+    :folder(now) = entry.content else return none
+    is_half_made = (now.mode & 0o777) == access.private_mode
+      and not filled.has(place)
+      and old_names.has(paths.name(place))
+      and not old_inodes.has(entry.inode)
+    if is_half_made { some(place) } else { none }
+  }))
 }
 
 // The old folders that are at their paths, with other permissions than the journal has. One that's

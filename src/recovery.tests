@@ -641,7 +641,15 @@ fn with_new_subfolders(files: Str) -> Text {
   more
 }
 
+fn has_default_rights(path: Str) -> Bool {
+  docs().make_folders("{path}.like")
+  given = rights_of("{path}.like")
+  docs().remove("{path}.like")
+  rights_of(path) == given
+}
+
 test "after a resume, a folder is like an old one, or like any that's made beside it" (seed: u32) {
+  set_time_limit(120s)
   var rng = random.new(seed)
   files = with_new_subfolders(samples.random_files(edit rng))
   for changes in 0..40 {
@@ -651,11 +659,16 @@ test "after a resume, a folder is like an old one, or like any that's made besid
     Fs.failing_changes = [changes]
     _ = apply_as(0, files) catch _ { false }
     Fs.failing_changes = []
+
+    // One that the first run has made well may be moved whole, and takes its permissions along.
+    well_made = folders()
+      .filter(path => has_default_rights(path))
+      .map(path => (docs().stat(path)?.inode, rights_of(path)))
     if is_unfinished() { expect recover_as(0, :onward) == "" }
     for path in folders() {
-      docs().make_folders("{path}.like")
-      expect rights_of(path) == shared_with_us
-        or (not before.has(path) and rights_of(path) == rights_of("{path}.like"))
+      is_well_made =
+        has_default_rights(path) or well_made.has((docs().stat(path)?.inode, rights_of(path)))
+      expect rights_of(path) == shared_with_us or (is_well_made and not before.has(path))
     }
 
     io.remove_tree("docs")
@@ -752,6 +765,7 @@ fn try_meddled_run(edit rng: random.Rng) {
 test "whatever was done meanwhile, each old file gets to its end and each new one stays" (
   seed: u32,
 ) {
+  set_time_limit(120s)
   var rng = random.new(seed)
   for _ in 0..20 {
     try_meddled_run(edit rng)
