@@ -2,8 +2,14 @@
 
 ## Open questions
 - **Should root follow a journal that another user wrote?** It does, since rule 7 has root finish other users' runs. But the journal's checksum only catches accidents. Anyone who can write in the root can forge one, and root's `resume` or `undo` would then move any file below the root, or give any folder there another mode and owner, including the forger. It can't reach outside the root. To close this, root would have to confirm that it trusts the journal's owner, or do only what that user could, and either would change how root recovers a run.
+- **May an unlisted file pass through a place where more people can read it?** It can. If `hr/manuals` moves whole to `public/manuals`, an unlisted file in it is out from under `hr`'s permissions until it's put back, which takes a `resume` or an `undo` if the run stops. The other way is to move files singly whenever the folders above them differ in permissions.
+- **Should a run fall back on single moves when a folder move can't be finished?** It doesn't. If an unlisted file can't be moved (`chattr +i`), it still travels with its folder, and then can't be put back. `resume` stops at the same step each time, though moving the files singly would have worked. `undo` does work.
+- **Are SELinux labels and Samba's Windows ACLs (`security.NTACL`) permissions?** They're treated as any other extended attribute, so a folder that's made again doesn't get them. The other way is to leave such a folder in place, as for a POSIX ACL. Where every folder has one, fewer would move whole.
+- **Should a run notice another one in a root above or below its own?** It doesn't. So `apply docs` goes ahead while a run in `docs/sub` is unfinished, and moves whatever is at each path by then. It could refuse on meeting a journal below, but can't look above its root.
+- **Should a table's last line have to end in a line break?** It needn't, as many exports have none. So a table that's cut off in the middle of a new path sends that file to the shorter path. With `--null`, it's refused.
+- **Should a recovery open every file, to read its time of creation?** It only opens those whose size or time of modification has changed. So a new file is still taken for a removed one if it has the same inode, name, size and time, as it may after a restore from a backup. Checking them all would be slower, and a wrong clock would then make every file look replaced.
 - **What should `undo` do with a removed folder, in a journal of version 1?** Such a journal only says that the user who began the run couldn't remake the folder, and not whether that was for its owner or for an ACL. Its mode without its ACL could let the wrong people in, so it's treated as having had one: it's left private, with a warning, even by root. Folders that still exist keep their permissions.
-- **Should a recovery take back a change that someone made to a folder's permissions during the run?** It doesn't, if the folder has stayed at its path, since the change may be what lets the run go on. It knows the folder by its inode and its time of creation. If the disk or the journal (version 1) lacks that time, a new folder with the same inode and path can be taken for it.
+- **Should a recovery take back a change that someone made to a folder's permissions during the run?** It doesn't, if it finds the folder at its path, since the change may be what lets the run go on. Such a folder stays in place if its path is still needed. It's known by its inode and its time of creation. If the disk or the journal (version 1) lacks that time, a new folder with the same inode and path can be taken for it, and one that was set to mode 700 is taken for half made and gets its old permissions back.
 - **Does `undo` "have to" make a folder again if moving it back would save nothing?** Rule 5 says so. That takes a nearly empty folder in a ring of renames.
 - **What is an operation?** The spec doesn't say. Each rename, each folder made and each folder removed counts as one, and savings are measured against moving the files singly, counted in the same way. The journal, syncs and setting permissions aren't counted.
 - **What happens to folders?** The spec only speaks of files. A folder that the table empties is removed, since a folder that's moved whole leaves nothing behind either. A folder that was empty to begin with stays.
@@ -22,7 +28,7 @@
 
 ## Other rules
 - A table is also refused if a row names a folder or a missing file, if a file is listed twice, if a new path is taken by something that stays (even an empty folder), or if a path would be both a file and a folder.
-- A lack of permission or space isn't found in advance. It stops the run partway, with exit code 3.
+- A lack of permission or space isn't found in advance. It stops the run partway, with exit code 3. `resume` and `undo` write no file, so they only need space for the folders that they make.
 - A path may begin with `./`, but can't be absolute or have a part that's empty, `.`, `..` or over 255 bytes. Names are compared byte for byte, and needn't be UTF-8.
 - Blank lines, CR LF and a byte-order mark are accepted. A row whose two paths are equal is accepted too.
 - Names in the root that begin with a dot and contain `regroup-journal` are reserved. Temporary names are `.regroup-parked-N`.
@@ -34,10 +40,11 @@
 - If `apply` printed no report and `resume` finds no unfinished run, nothing was moved. A finished run can't be undone, and applying its table again would repeat any swaps.
 - `resume` and `undo` find files by their inodes, so they need a file system that keeps those. Their report counts only what was left to do.
 - Inodes are reused, so a file whose size or time of modification has changed is only taken for the old one if it was created before the journal. If the disk keeps no time of creation, or the file can't be opened, it counts as replaced, though a folder doesn't. A journal from before sizes and times were saved goes by inodes and names alone.
-- They refuse if a file has been replaced or removed since the run began, unless you pass `--skip-missing`. New files stay where they are. A new empty folder is removed if it has the name of one of the run's folders.
+- They refuse if a file has been replaced or removed since the run began, unless you pass `--skip-missing`. New files stay where they are, and so do the folders above them, even if that takes more operations. A new empty folder is removed if it has the name of one of the run's folders.
 - They refuse a journal as damaged if its checksum is wrong, or if its paths make no sense or would lead out of the root.
 - They also refuse if a crash has left a file with both its names, as it can on NFS, and say which name to remove.
 - `resume` and `undo` go by what the user who runs them can do. Only root and the user who began the run can read the journal.
-- If they find another folder at an old folder's path, and can't just give it the old permissions, they replace it. What's in it stays at its path or goes where the table says.
+- If they find another folder at an old folder's path, and can't just give it the old permissions, they replace it. What's in it stays at its path or goes where the table says, but a new file in it can be left out of place if that recovery stops too.
+- They take an empty folder of mode 700 for half made if it's new and has an old folder's name. It's made afresh if its path is needed.
 - If another user has moved away a folder that the user who runs `resume` can't make alike, it stops with exit code 3, and root can finish the run.
 - If `undo` has to make again a folder that had an ACL, or that the user who runs it can't make alike, it leaves it private and says so.

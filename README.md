@@ -36,7 +36,7 @@ While it works, `apply` keeps a journal in the root, named `.regroup-journal`. I
 | 2 | A wrong command line, or something that couldn't be read, locked or saved. Nothing was moved |
 | 3 | Stopped partway. Resume it or undo it |
 
-On a million files in ext4, a regrouping with 200 exceptions took 355 operations in place of 1,020,149, and 3 seconds. Shuffling them all, which saves nothing, took 25 seconds. Planning took under 500 MB of memory, and up to 20 seconds on tables made to be hard.
+On a million files in ext4, a regrouping with 200 exceptions took 355 operations in place of 1,020,149, and 3 seconds. Shuffling them all, which saves nothing, took 25 seconds. On tables made to be hard, with up to 333,000 folders, planning took up to 25 seconds and 700 MB of memory.
 
 ## How far it's checked
 
@@ -49,8 +49,9 @@ The proofs start from the table's rows and from what was found on the disk, and 
 - Files are only moved by renames that don't replace anything, and only empty folders are removed. The journal is the only file that's written or deleted. `plan` changes nothing.
 - In `apply`, if a folder's path is still needed, any folder that ends there was found with the same mode, owner, group and checksum of its ACL, or else is made private and then given that mode, owner and group. A folder that had an ACL is never made again. The step that removes an inherited ACL comes before the mode is set, but that it works is only tested.
 - A plan never has more operations than the program's own plan for moving the files singly.
-- `apply` saves the journal before its first move, and removes it only once every operation has succeeded and it has synced. The journal has the paths, inodes and permissions of the very layout that's carried out, and decodes to what was saved.
-- Without `--skip-missing`, the operations of `resume` take something with each saved file's inode to its new path, and those of `undo` to its old one.
+- `apply` saves the journal before its first move, and removes it only once every operation has succeeded and it has synced. The journal has the paths, inodes, stamps (checksums of size and time) and permissions of the very layout that's carried out, and decodes to what was saved.
+- Without `--skip-missing`, the operations of `resume` take something with each saved file's inode to its new path, and those of `undo` to its old one. Inodes are reused, and telling the file from a newer one is only tested.
+- `resume` and `undo` write no file, and sync the root before their first move.
 
 **Checked on every run.** The planner itself isn't proved. Before anything moves, its operations are rehearsed on a copy of the names in memory, with their permissions, and `apply` checks that its user can remake each folder that needs it. What's proved above is that a plan which passes has those effects, and that none skips the checks. One that fails stops the program with a panic, and nothing is moved.
 
@@ -59,9 +60,9 @@ The proofs start from the table's rows and from what was found on the disk, and 
 - That every table that leaves its files room is accepted, and gets a plan that passes and that the system can carry out: on random tables and on large ones. slow/million.sh runs the large ones with a million files.
 - The other reasons for refusing a table, and that no folder is missing or left over in the end.
 - Each folder that's moved whole saves operations. On random tables, the program's plan without that move is longer, and on 2,000 fixed ones, so is the best order that a slow model can find. Tables that use up the budget for this are tested too. NOTES.md has two known exceptions. Plans aren't always the shortest possible.
-- That `resume` and `undo` find the files, leave new ones alone and sync the right folders, after simulated kills, power cuts and disk errors, and after real kills. Which folders `apply` syncs is only tested too, and so is the lock.
-- That `resume` and `undo` keep folders' permissions, on random trees with owners, ACLs and a default ACL, where one user begins a run and another ends it. Users other than root are only simulated, on a disk that lets anyone into any folder. A few cases use real ACLs.
+- That `resume` and `undo` find the files, leave new ones alone and sync the right folders, after simulated kills, power cuts and disk errors, and after real kills. That includes runs in which files are removed, edited and made during the stop. Which folders `apply` syncs is only tested too, and so is the lock.
+- That `resume` and `undo` keep folders' permissions, on random trees with owners, ACLs and a default ACL, where one user begins a run and another ends it. So is keeping a change that someone made during the stop. Users other than root are only simulated, on a disk that lets anyone into any folder. A few cases use real ACLs.
 
 ## The code
 
-`rows` reads the table, `survey` the disk, and `layout` says what has to be where. `matching` proposes a `pairing` of folders, `pruning` withdraws the moves that don't pay, `schedule` orders the steps, and `operations` gives them paths. `plan` ties those together and runs the `rehearsal` on a `stage`. Only `mover`, `journal` and `recovery` change the disk, and they set permissions through `access`. The main claims are in `commands`.
+`rows` reads the table, `survey` the disk, and `layout` says what has to be where. `matching` proposes a `pairing` of folders, `pruning` withdraws the moves that don't pay, `schedule` orders the steps, and `operations` gives them paths. `plan` ties those together and runs the `rehearsal` on a `stage`. Only `mover`, `journal` and `recovery` change the disk, and they set permissions through `access`. `stamp` tells a file from a newer one with its inode. The main claims are in `commands`.

@@ -15,8 +15,8 @@ import ./tree { Place, Route, Tree, root }
 
 pub const file_name = ".regroup-journal"
 
-// Places are saved as their numbers. `paths` has each but the root, in order. An older
-// journal has no stamps.
+// Places are saved as their numbers. `paths` has each but the root, in order. An older journal has
+// no stamps.
 pub data Journal { paths: List<SavedPath>, items: List<SavedItem>, folders: List<SavedFolder> }
 pub data SavedPath { parent: u32, name: Text }
 pub data SavedItem { inode: Int, from: u32, to: u32, stamp: Stamp? = none }
