@@ -39,6 +39,10 @@ fn on_disk() -> List<Text> {
   })
 }
 
+fn names_on_disk() -> List<Text> {
+  in_docs(top => top.walk(enter: _ => true).map(entry => entry.name).sorted())
+}
+
 // What `on_disk` should find, by the spec alone, before the table is carried out or after.
 fn expected(files: Str, has_moved: Bool = true) -> List<Text> {
   var entries = List<Text>()
@@ -319,6 +323,26 @@ test "a forged journal can't send a file through a link" with scenarios {
     in_docs(_ => file_details.make_symlink("outside", "docs/link"))
     forge_journal([(0, "link"), (2, "b")], to: 3)
     expect run_command("resume docs") == refused(`"link" would have to be both a file and a folder`)
+  })
+}
+
+fn distrusted(owner: Int) -> CommandResult {
+  refused(".regroup-journal belongs to user {owner}, so it's only followed with --trust {owner}")
+}
+
+test "root doesn't follow a journal that a user has brought from another tree" with scenarios {
+  with_table("hr/x>x", () => {
+    set_access("hr", 0o777, 1001)
+    apply_with_no_reader()
+    set_access(".regroup-journal", 0o600, 1001)
+
+    // From here on, docs stands for the other tree.
+    write_file("docs/hr/pay", "pay")
+    set_access("hr", 0o700, 1002)
+    before = names_on_disk()
+    outcome = run_command("{each("undo", "resume")} docs")
+    expect mode_and_user("hr") == (0o700, 1002) and names_on_disk() == before
+    expect outcome == distrusted(1001) and mode_and_user(".regroup-journal") == (0o600, 1001)
   })
 }
 
