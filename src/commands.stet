@@ -1,8 +1,8 @@
 // Each command holds a lock on the root, so that two runs never work on it at once.
 import file_details
 import io
-import unix { FileControl }
-import ./access { Operator }
+import unix { FileControl, Process }
+import ./access { AccountId, Operator }
 import ./effects { follow }
 import ./journal { Journal }
 import ./layout { Layout, Survey }
@@ -121,7 +121,12 @@ fn can_remake_all(operator: Operator, planned: [Operation]) -> Bool {
   )
 }
 
-pub fn recover(root: Path, direction: recovery.Direction, skips_missing: Bool) {
+pub fn recover(
+  root: Path,
+  direction: recovery.Direction,
+  skips_missing: Bool,
+  trusted: AccountId?,
+) {
   // It writes no file, not even the journal, since a full disk may be what stopped the run.
   claim never uses files except [
     files.read,
@@ -138,6 +143,11 @@ pub fn recover(root: Path, direction: recovery.Direction, skips_missing: Bool) {
   ]
   claim before mover.carry_out(_, performed, _) {
     last Plan.new returned rehearsed and performed == rehearsed.operations
+  }
+
+  // The only journal that's followed is this user's own, or that of the user who was named.
+  claim before journal.load(_, operator, named) {
+    last Process.user returned user and operator.user == user and named == trusted
   }
 
   // What's carried out comes from the journal, which is made durable first.
@@ -169,8 +179,8 @@ pub fn recover(root: Path, direction: recovery.Direction, skips_missing: Bool) {
 
   top = io.Folder.open_to_edit(root)
   _lock = top.lock(wait: 0s)
-  saved = journal.load(top)
   operator = Operator.current()
+  saved = journal.load(top, operator, trusted)
   laid_out = recovery.lay_out(top, saved, direction, skips_missing, operator)
   planned = Plan.new(laid_out)
   recovery.stop_if_access_would_be_lost(top, planned.operations, direction, operator)

@@ -5,9 +5,10 @@
 // has to be logged.
 import bytes { Bytes }
 import crc
+import file_details
 import io
 import system { FileTime }
-import ./access { Access, AccountId, Acl, Mode }
+import ./access { Access, AccountId, Acl, Mode, Operator }
 import ./layout { Layout, Original }
 import ./rows { Refusal }
 import ./stamp { Stamp }
@@ -186,17 +187,27 @@ pub fn make_durable(top: io.Folder) {
   top.sync()
 }
 
-pub fn load(top: io.Folder) -> Journal {
+// Whether the file that was last read belongs to one of these users. Its name is no guide, since
+// whoever can write in the root can give that to another file at any moment.
+pub spec fn was_read_from(user: Int, other: AccountId?) -> Bool {
+  last io.File.read_all(file) returned _
+    and last file_details.metadata_of<io.File>(file) returned details
+    and (details.user == user or other is some(named) and details.user == named)
+}
+
+pub fn load(top: io.Folder, operator: Operator, trusted: AccountId?) -> Journal {
   claim if succeeds {
-    last io.Folder.read returned contents and decode(contents) == result
+    last io.File.read_all returned contents and decode(contents) == result
   }
 
-  saved = top.read(file_name) catch io.Error { reason: :missing, .. } {
+  claim if succeeds { was_read_from(operator.user, trusted) }
+
+  file = top.open(file_name) catch io.Error { reason: :missing, .. } {
     top.sync()  // A run may have stopped just as it removed the journal, which mustn't come back.
     fail Refusal { problems: ["there's no unfinished run here"] }
   }
 
-  decode(saved) else fail damaged()
+  decode(file.read_all()) else fail damaged()
 }
 
 // By the disk's own clock. Each of its items was made before then.

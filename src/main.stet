@@ -28,11 +28,13 @@ data TableOptions {
 data RecoveryOptions {
   // go on without the files that have been replaced or removed since the run began
   skip_missing: Bool,
+  // follow the journal even if it belongs to the user with this number
+  trust: access.AccountId?,
 }
 
 Regroup is cli.Cli { command as "COMMAND" }
 TableOptions is cli.Cli { null as "-0 --null" }
-RecoveryOptions is cli.Cli
+RecoveryOptions is cli.Cli { trust as "--trust UID" }
 
 fn read_table(file: cli.FileOrDash, options: TableOptions) -> List<rows.Row> {
   input = io.reader_or_stdin(file.path()).read_all()
@@ -64,8 +66,10 @@ fn run(command: Command) {
   match command {
     :plan(root, moves, options) => commands.show_plan(root.path(), read_table(moves, options))
     :apply(root, moves, options) => commands.apply(root.path(), read_table(moves, options))
-    :resume(root, options) => commands.recover(root.path(), :onward, options.skip_missing)
-    :undo(root, options) => commands.recover(root.path(), :back, options.skip_missing)
+    :resume(root, options) =>
+      commands.recover(root.path(), :onward, options.skip_missing, options.trust)
+    :undo(root, options) =>
+      commands.recover(root.path(), :back, options.skip_missing, options.trust)
   }
 }
 

@@ -6,6 +6,7 @@ import random
 import system { FakeDisk, FakeStdout }
 import tasks
 import unix { FakeProcess, FakeStderr, FileControl, FileIdentity, FileInfo }
+import ./access { AccountId }
 import ./commands
 import ./mover { Stopped }
 import ./rows
@@ -189,11 +190,16 @@ fn stop_at(denied: Str, user: Int, files: Str) {
   Fs.denied = []
 }
 
-// Returns the warnings.
+fn journal_owner() -> AccountId? { file_details.metadata_in(docs(), journal.file_name)?.user }
+
+// Trusts whoever began the run, and returns the warnings.
 fn recover_as(user: Int, direction: Direction, skips_missing: Bool = false) -> Text {
   act_as(user)
   Stderr.bytes = []
-  with FileInfo, FileControl = FullerDisk {} { commands.recover("docs", direction, skips_missing) }
+  trusted = journal_owner()
+  with FileInfo, FileControl = FullerDisk {} {
+    commands.recover("docs", direction, skips_missing, trusted)
+  }
 
   Stderr.bytes.utf8_lossy()
 }
@@ -454,7 +460,7 @@ OldJournal is Bytes
 
 // Replaces the journal with the one that version 1 would have saved for user 1001.
 fn downgrade_journal() {
-  saved = journal.load(docs())
+  saved = journal.load(docs(), Operator.current(), journal_owner())
   old_folders = saved.folders.map(folder => {
     Access { mode, user, group, acl } = folder.access
     can_be_remade = user == 1001 and group == 1001 and acl is :absent
