@@ -1,7 +1,6 @@
 # Notes
 
 ## Open questions
-- **Should root follow a journal that another user wrote?** It does, since rule 7 has root finish other users' runs. But the journal's checksum only catches accidents. Anyone who can write in the root can forge one, and root's `resume` or `undo` would then move any file below the root, or give any folder there another mode and owner, including the forger. It can't reach outside the root. To close this, root would have to confirm that it trusts the journal's owner, or do only what that user could, and either would change how root recovers a run.
 - **May an unlisted file pass through a place where more people can read it?** It can. If `hr/manuals` moves whole to `public/manuals`, an unlisted file in it is out from under `hr`'s permissions until it's put back, which takes a `resume` or an `undo` if the run stops. The other way is to move files singly whenever the folders above them differ in permissions.
 - **Should a run fall back on single moves when a folder move can't be finished?** It doesn't. If an unlisted file can't be moved (`chattr +i`), it still travels with its folder, and then can't be put back. `resume` stops at the same step each time, though moving the files singly would have worked. `undo` does work.
 - **Are SELinux labels and Samba's Windows ACLs (`security.NTACL`) permissions?** They're treated as any other extended attribute, so a folder that's made again doesn't get them. The other way is to leave such a folder in place, as for a POSIX ACL. Where every folder has one, fewer would move whole.
@@ -25,6 +24,7 @@
 5. A folder is moved whole only when that saves operations.
 6. If a run is cut short, I can finish it or put everything back.
 7. A folder that's still there afterwards has the permissions that it had, whoever began the run and whoever ends it. The one exception is for `undo`, in the last line below.
+8. Nobody's journal but my own is followed unless I name its owner.
 
 ## Other rules
 - A table is also refused if a row names a folder or a missing file, if a file is listed twice, if a new path is taken by something that stays (even an empty folder), or if a path would be both a file and a folder.
@@ -44,6 +44,8 @@
 - They refuse a journal as damaged if its checksum is wrong, or if its paths make no sense or would lead out of the root.
 - They also refuse if a crash has left a file with both its names, as it can on NFS, and say which name to remove.
 - `resume` and `undo` go by what the user who runs them can do. Only root and the user who began the run can read the journal.
+- Only the journal's owner is checked, and not which tree it was written for. So whoever can write in two roots can move my own journal from one to the other. A disk that gives my files to another user, as NFS may do with root's, needs `--trust` for my own run.
+- `--trust` takes one number, from 0 to 4294967294.
 - If they find another folder at an old folder's path, and can't just give it the old permissions, they replace it. What's in it stays at its path or goes where the table says, but a new file in it can be left out of place if that recovery stops too.
 - They take an empty folder of mode 700 for half made if it's new and has an old folder's name. It's made afresh if its path is needed.
 - If another user has moved away a folder that the user who runs `resume` can't make alike, it stops with exit code 3, and root can finish the run.

@@ -25,9 +25,11 @@ Build it with `stet release -o out/regroup`. Then, with out/ on your PATH:
 
 Each line of the table has a file's old path, a tab and its new path, both relative to the root (`docs` here). There's no header. With `--null`, each path ends in a NUL instead, so it can hold tabs and line breaks. `-` reads the table from standard input.
 
-While it works, `apply` keeps a journal in the root, named `.regroup-journal`. If the run is killed, loses power or meets an error, `regroup resume docs` finishes it, and `regroup undo docs` puts everything back. Root can do either for another user's run, and folders keep their modes, owners and groups (NOTES.md has `undo`'s one exception). Don't let other programs change the tree during a run.
+While it works, `apply` keeps a journal in the root, named `.regroup-journal`. If the run is killed, loses power or meets an error, `regroup resume docs` finishes it, and `regroup undo docs` puts everything back. Folders keep their modes, owners and groups, even if root ends another user's run (NOTES.md has `undo`'s one exception). Don't let other programs change the tree during a run.
 
-**`resume` and `undo` trust the journal, whoever wrote it.** Anyone who can write in the root can forge one. If root then runs either command, it will move any file below the root, and set the mode and owner of any folder there, as that journal says. So as root, only recover the run of a user whom you'd trust with the whole tree.
+`resume` and `undo` only follow a journal that belongs to the user who runs them. For another user's, give that user's number, as in `regroup undo docs --trust 1001`.
+
+**`--trust` trusts that user with the whole tree.** Anyone who can write in the root can forge a journal. If root follows it, root will move any file below the root, and set the mode and owner of any folder there, as that journal says. So only name a user whom you'd allow to do that.
 
 | Exit code | Meaning |
 |-|-|
@@ -51,6 +53,7 @@ The proofs start from the table's rows and from what was found on the disk, and 
 - A plan never has more operations than the program's own plan for moving the files singly.
 - `apply` saves the journal before its first move, and removes it only once every operation has succeeded and it has synced. The journal has the paths, inodes, stamps (checksums of size and time) and permissions of the very layout that's carried out, and decodes to what was saved.
 - Without `--skip-missing`, the operations of `resume` take something with each saved file's inode to its new path, and those of `undo` to its old one. Inodes are reused, and telling the file from a newer one is only tested.
+- `resume` and `undo` only carry out a journal if the open file that it was read from belongs to the user who runs them, or to the one that `--trust` names. That such a journal is accepted is only tested.
 - `resume` and `undo` write no file, and sync the root before their first move.
 
 **Checked on every run.** The planner itself isn't proved. Before anything moves, its operations are rehearsed on a copy of the names in memory, with their permissions, and `apply` checks that its user can remake each folder that needs it. What's proved above is that a plan which passes has those effects, and that none skips the checks. One that fails stops the program with a panic, and nothing is moved.

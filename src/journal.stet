@@ -202,12 +202,29 @@ pub fn load(top: io.Folder, operator: Operator, trusted: AccountId?) -> Journal 
 
   claim if succeeds { was_read_from(operator.user, trusted) }
 
-  file = top.open(file_name) catch io.Error { reason: :missing, .. } {
-    top.sync()  // A run may have stopped just as it removed the journal, which mustn't come back.
-    fail Refusal { problems: ["there's no unfinished run here"] }
+  file = top.open(file_name) catch error {
+    if error.reason is :missing {
+      top.sync()  // A run may have stopped just as it removed the journal, which mustn't come back.
+      fail Refusal { problems: ["there's no unfinished run here"] }
+    }
+
+    // Only root can open another user's journal, but anyone should be told whose it is.
+    if error.reason is :denied and file_details.metadata_in(top, file_name) is some(details) {
+      refuse_unless_trusted(details.user, operator, trusted)
+    }
+
+    fail error
   }
 
+  refuse_unless_trusted(file_details.metadata_of(file).user, operator, trusted)
   decode(file.read_all()) else fail damaged()
+}
+
+// A journal can have any file below the root moved, and any folder there given away.
+fn refuse_unless_trusted(owner: Int, operator: Operator, trusted: AccountId?) {
+  if owner == operator.user or (trusted is some(named) and owner == named) { return }
+  problem = "{file_name} belongs to user {owner}, so it's only followed with --trust {owner}"
+  fail Refusal { problems: [problem] }
 }
 
 // By the disk's own clock. Each of its items was made before then.

@@ -346,6 +346,57 @@ test "root doesn't follow a journal that a user has brought from another tree" w
   })
 }
 
+test "a journal is followed just if it's one's own, or if its owner is named" with scenarios {
+  with_table("a>b", () => {
+    (owner, named, command) = (each(0, 1001), each(0, 1001, 1002), each("resume", "undo"))
+    apply_with_no_reader()
+    set_access(".regroup-journal", 0o600, owner)
+    outcome = run_command("{command} docs --trust {named}")
+    if owner == 0 or owner == named {
+      expect outcome.exit_code == 0 and on_disk() == expected("a>b", has_moved: command == "resume")
+    } else {
+      expect outcome == distrusted(owner) and names_on_disk() == [".regroup-journal", "b"]
+    }
+  })
+}
+
+test "another user's journal isn't followed, whenever it takes the place of one's own"
+    with scenarios {
+  with_files(["a"], () => {
+    forge_journal([(0, "theirs")], to: 2)
+    set_access(".regroup-journal", 0o600, 1001)
+    in_docs(top => top.rename_new(".regroup-journal", ".regroup-journal-2"))
+    forge_journal([(0, "ours")], to: 2)
+    operation = each(1..=60)
+    (outcome, swapped) = sim.pause_at_file_operation(
+      operation,
+      1m,
+      () => run_command("resume docs"),
+      _ => in_docs(top => top.rename(".regroup-journal-2", ".regroup-journal")),
+    )
+
+    if operation == 60 { expect swapped is none }  // So no operation was left out.
+    if outcome.exit_code == 0 {
+      expect read_file("docs/ours") == "a"
+    } else {
+      expect outcome == distrusted(1001) and read_file("docs/a") == "a"
+    }
+  })
+}
+
+test "--trust takes a user's number, and makes up for nothing else" with scenarios {
+  with_files(["a"], () => {
+    expect run_command("resume docs --trust 1001") == refused("there's no unfinished run here")
+    for word in ["ann", "-1", "1.5", "1001x", "4294968297", ""] {
+      outcome = run_command("undo docs --trust={word}")
+      expect (word, outcome.exit_code, outcome.stdout) == (word, 2, "")
+    }
+
+    write_file("docs/.regroup-journal", "not a journal\n")
+    expect run_command("undo docs --trust 54321") == refused(".regroup-journal is damaged")
+  })
+}
+
 test "whatever fails, an undo can be finished" with scenarios {
   with_table(tangle, () => {
     set_access("e", 0o750, 1000)

@@ -218,6 +218,17 @@ test "root resumes a user's run, and another user's folder keeps its permissions
   expect warnings == "" and are_in_place(files, has_moved: true)
 }
 
+test "a user is told whose journal it is, even if they may not open it" {
+  make_files("a>b")
+  owner = each(0, 1001)
+  stop_at("b", owner, "a>b")
+  act_as(1002)
+  top = docs()
+  if each(false, true) { Disk.open.answer_next(:failed(:denied)) }
+  problem = ".regroup-journal belongs to user {owner}, so it's only followed with --trust {owner}"
+  expect journal.load(top, Operator.current(), none) fails Refusal { problems: [problem] }
+}
+
 test "root undoes a user's run, and another user's folder is back as it was" {
   files = "a/1>one y/1>z/2 z/1"
   make_files(files)
