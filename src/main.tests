@@ -257,6 +257,22 @@ test "no table is accepted while a run is unfinished" with scenarios {
   })
 }
 
+fn unfinished_in(folder: Str) -> Text {
+  "an earlier run in \"{folder}\" is unfinished, so resume or undo it first"
+}
+
+test "a run doesn't break into an unfinished one in a folder below its root" with scenarios {
+  with_table("sub/a>sub/c sub/b", () => {
+    write_file("swap", "a\tb\nb\ta\n")
+    process = start_command("apply docs/sub swap")
+    process.close_output()
+    expect process.wait_for_exit(1m) == 3
+    expect run_command("{each("apply", "plan")} docs moves") == refused(unfinished_in("sub"))
+    expect run_command("undo docs/sub").exit_code == 0
+    expect on_disk() == expected("sub/a sub/b")
+  })
+}
+
 test "a file that takes a name during the run isn't overwritten" with scenarios {
   with_table("a>b", () => {
     operation = each(1..=60)
