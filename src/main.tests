@@ -273,6 +273,28 @@ test "a run doesn't break into an unfinished one in a folder below its root" wit
   })
 }
 
+test "a table is refused just if it leads into a folder that has a journal" (seed: u32)
+    with scenarios {
+  var rng = random.new(seed)
+  files = samples.random_files(edit rng)
+  listed_paths =
+    files.words().filter(word => word.has('>')).flat_map(word => word.split('>').list())
+  with_table(files, () => {
+    folders = expected(files, has_moved: false).filter_map(entry => entry.strip_suffix("/"))
+    busy = folders.filter(_ => rng.below(5) == 0)
+    for folder in busy { write_file("docs/{folder}/.regroup-journal", "stopped") }
+    entered = busy.filter(folder => listed_paths.any(path => path.starts_with("{folder}/")))
+    before = on_disk()
+    outcome = run_command("{["plan", "apply"][rng.below(2)]} docs moves")
+    if entered.is_empty() {
+      expect outcome.exit_code == 0
+    } else {
+      problems = entered.map(folder => unfinished_in(folder)).sorted().join("\nregroup: ")
+      expect outcome == refused(problems) and on_disk() == before
+    }
+  })
+}
+
 test "a file that takes a name during the run isn't overwritten" with scenarios {
   with_table("a>b", () => {
     operation = each(1..=60)
