@@ -4,7 +4,6 @@
 - **May an unlisted file pass through a place where more people can read it?** It can. If `hr/manuals` moves whole to `public/manuals`, an unlisted file in it is out from under `hr`'s permissions until it's put back, which takes a `resume` or an `undo` if the run stops. The other way is to move files singly whenever the folders above them differ in permissions.
 - **Should a run fall back on single moves when a folder move can't be finished?** It doesn't. If an unlisted file can't be moved (`chattr +i`), it still travels with its folder, and then can't be put back. `resume` stops at the same step each time, though moving the files singly would have worked. `undo` does work.
 - **Are SELinux labels and Samba's Windows ACLs (`security.NTACL`) permissions?** They're treated as any other extended attribute, so a folder that's made again doesn't get them. The other way is to leave such a folder in place, as for a POSIX ACL. Where every folder has one, fewer would move whole.
-- **Should a run notice another one in a root above or below its own?** It doesn't. So `apply docs` goes ahead while a run in `docs/sub` is unfinished, and moves whatever is at each path by then. It could refuse on meeting a journal below, but can't look above its root.
 - **Should a table's last line have to end in a line break?** It needn't, as many exports have none. So a table that's cut off in the middle of a new path sends that file to the shorter path. With `--null`, it's refused.
 - **Should a recovery open every file, to read its time of creation?** It only opens those whose size or time of modification has changed. So a new file is still taken for a removed one if it has the same inode, name, size and time, as it may after a restore from a backup. Checking them all would be slower, and a wrong clock would then make every file look replaced.
 - **What should `undo` do with a removed folder, in a journal of version 1?** Such a journal only says that the user who began the run couldn't remake the folder, and not whether that was for its owner or for an ACL. Its mode without its ACL could let the wrong people in, so it's treated as having had one: it's left private, with a warning, even by root. Folders that still exist keep their permissions.
@@ -36,7 +35,8 @@
 - A row can't lead into another file system, and a folder that the table leads into stays in place if one is mounted in it. A bind mount of the same file system isn't recognized, and may stop the run partway.
 - A folder that's moved whole to a new path takes its permissions along. It only takes the path of another folder if their mode, owner, group and ACL are equal. A folder at a wholly new path that has to be made gets the default permissions, including any default ACL.
 - A folder whose path is still needed stays in place if it has an ACL, if this user couldn't make another like it, or if it holds a folder that this user couldn't move. Times and other extended attributes aren't given to a folder that's made again. It keeps no POSIX ACL that it inherits. Other kinds, such as NFSv4's, aren't removed.
-- A second run on the same root exits with 2 while the first is working. `plan` and `apply` are refused while a run is unfinished.
+- A second run on the same root exits with 2 while the first is working.
+- A folder that no path leads into may travel with the one above it and be put back, even if a run in it is unfinished.
 - If `apply` printed no report and `resume` finds no unfinished run, nothing was moved. A finished run can't be undone, and applying its table again would repeat any swaps.
 - `resume` and `undo` find files by their inodes, so they need a file system that keeps those. Their report counts only what was left to do.
 - Inodes are reused, so a file whose size or time of modification has changed is only taken for the old one if it was created before the journal. If the disk keeps no time of creation, or the file can't be opened, it counts as replaced, though a folder doesn't. A journal from before sizes and times were saved goes by inodes and names alone.

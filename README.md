@@ -27,6 +27,8 @@ Each line of the table has a file's old path, a tab and its new path, both relat
 
 While it works, `apply` keeps a journal in the root, named `.regroup-journal`. If the run is killed, loses power or meets an error, `regroup resume docs` finishes it, and `regroup undo docs` puts everything back. Folders keep their modes, owners and groups, even if root ends another user's run (NOTES.md has `undo`'s one exception). Don't let other programs change the tree during a run.
 
+`plan` and `apply` are refused while a run is unfinished, in the root or in any folder that an old or a new path leads into. They don't look into other folders, or above the root, so they won't notice a run there.
+
 `resume` and `undo` only follow a journal that belongs to the user who runs them. For another user's, give that user's number, as in `regroup undo docs --trust 1001`.
 
 **`--trust` trusts that user with the whole tree.** Anyone who can write in the root can forge a journal. If root follows it, root will move any file below the root, and set the mode and owner of any folder there, as that journal says. So only name a user whom you'd allow to do that.
@@ -61,7 +63,7 @@ The proofs start from the table's rows and from what was found on the disk, and 
 **Only tested**
 - Reading the table's text, and reading names, inodes and permissions from the disk.
 - That every table that leaves its files room is accepted, and gets a plan that passes and that the system can carry out: on random tables and on large ones. slow/million.sh runs the large ones with a million files.
-- The other reasons for refusing a table, and that no folder is missing or left over in the end.
+- The other reasons for refusing a table, such as an unfinished run below the root, and that no folder is missing or left over in the end.
 - Each folder that's moved whole saves operations. On random tables, the program's plan without that move is longer, and on 2,000 fixed ones, so is the best order that a slow model can find. Tables that use up the budget for this are tested too. NOTES.md has two known exceptions. Plans aren't always the shortest possible.
 - That `resume` and `undo` find the files, leave new ones alone and sync the right folders, after simulated kills, power cuts and disk errors, and after real kills. That includes runs in which files are removed, edited and made during the stop. Which folders `apply` syncs is only tested too, and so is the lock.
 - That `resume` and `undo` keep folders' permissions, on random trees with owners, ACLs and a default ACL, where one user begins a run and another ends it. So is keeping a change that someone made during the stop. Users other than root are only simulated, on a disk that lets anyone into any folder. A few cases use real ACLs.

@@ -60,7 +60,9 @@ pub fn apply(root: Path, table_rows: [Row]) {
   }
 
   claim before mover.carry_out(_, _, _) {
-    journal.refuse_if_unfinished returned _ and journal.save returned _
+    journal.refuse_if_unfinished returned _
+      and journal.refuse_if_unfinished_below returned _
+      and journal.save returned _
   }
 
   // The journal is that of the layout that's carried out.
@@ -218,6 +220,7 @@ fn lay_out(top: io.Folder, table_rows: [Row], operator: Operator) -> Layout {
   var paths = Tree.new()
   wanted = layout.requests(edit paths, table_rows)
   found = survey.along_paths(top, operator, edit paths)
+  journal.refuse_if_unfinished_below(paths, found)
   prove layout.stand_for(wanted, table_rows, paths)
   prove every i in 0..wanted.size {
     every j in 0..i { wanted[j].from != wanted[i].from }

@@ -9,7 +9,8 @@ import file_details
 import io
 import system { FileTime }
 import ./access { Access, AccountId, Acl, Mode, Operator }
-import ./layout { Layout, Original }
+import ./layout { Layout, Original, Survey }
+import ./quoting { quoted }
 import ./rows { Refusal }
 import ./stamp { Stamp }
 import ./tree { Place, Route, Tree, root }
@@ -251,6 +252,17 @@ pub fn refuse_if_unfinished(top: io.Folder) {
   if top.exists(file_name) {
     fail Refusal { problems: ["an earlier run is unfinished, so resume or undo it first"] }
   }
+}
+
+// The same goes for a run in any folder that the table leads into, which are those of the survey.
+pub fn refuse_if_unfinished_below(paths: Tree, found: Survey) {
+  problems = found.filter_map((place, _) => {
+    if paths.spelling(paths.name(place)) != file_name { return none }
+    folder = quoted(paths.path(paths.parent(place)))
+    "an earlier run in {folder} is unfinished, so resume or undo it first"
+  })
+
+  if not problems.is_empty() { fail Refusal { problems: problems.sorted() } }
 }
 
 pub fn remove(top: io.Folder) { top.remove(file_name) }

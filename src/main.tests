@@ -273,6 +273,23 @@ test "a run doesn't break into an unfinished one in a folder below its root" wit
   })
 }
 
+test "a journal only stops a table whose old or new paths lead into its folder" with scenarios {
+  with_files(
+    ["top", "sub/a", "sub/b", "sub/.regroup-journal", "team/inbox/.regroup-journal"],
+    () => {
+      expect run_command("apply docs -", input: "top\tfirst\nsub/a\tsub/c\n")
+        == refused(unfinished_in("sub"))
+      expect run_command("plan docs -", input: "top\tteam/inbox/new/top\n")
+        == refused(unfinished_in("team/inbox"))
+
+      // The other run may be why a file is missing.
+      expect run_command("plan docs -", input: "sub/gone\tx\n") == refused(unfinished_in("sub"))
+      expect run_command("apply docs -", input: "top\tfirst\n")
+        == CommandResult { stdout: report_of(1, [0, 1, 0, 0, 0], singly: 1) }
+    },
+  )
+}
+
 test "a table is refused just if it leads into a folder that has a journal" (seed: u32)
     with scenarios {
   var rng = random.new(seed)
