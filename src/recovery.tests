@@ -29,6 +29,7 @@ fn docs() -> io.Folder { io.Folder.open_to_edit("docs") }
 
 // The disk has no ACLs and no times of creation, so attributes stand in for them.
 const acl_attribute = "user.acl"
+const windows_attribute = "user.security.NTACL"
 const age_attribute = "user.was-there-first"
 
 // An ACL on docs stands for the worst of default ACLs, which every new folder inherits in both
@@ -47,15 +48,25 @@ fn acl_text(folder: system.OpenFile) -> Text? {
   if inherited_acls(folder).is_empty() { none } else { "inherited" }
 }
 
+fn windows_acl_text(folder: system.OpenFile) -> Text? {
+  :ok(value) = FileInfo.get_attribute(folder, windows_attribute) else return none
+  value.utf8_lossy()
+}
+
+// Every folder has an SELinux label too, which mustn't count for anything.
 type FullerDisk {}
 
 FullerDisk is FileInfo {
   fn read_attributes(self, f: system.OpenFile) -> FileInfo.read_attributes {
-    if FileInfo.get_attribute(f, acl_attribute) is :ok(_) {
-      :ok([copy "system.posix_acl_access".bytes, copy "system.posix_acl_default".bytes])
+    var names: List<Text> = if FileInfo.get_attribute(f, acl_attribute) is :ok(_) {
+      ["system.posix_acl_access", "system.posix_acl_default"]
     } else {
-      :ok(inherited_acls(f).map(kind => copy kind.bytes))
+      inherited_acls(f)
     }
+
+    if windows_acl_text(f) is not none { names.push("security.NTACL") }
+    names.push("security.selinux")
+    :ok(names.map(name => copy name.bytes))
   }
 
   fn id_of(self, f: system.OpenFile) -> FileInfo.id_of {
@@ -63,8 +74,9 @@ FullerDisk is FileInfo {
     :ok(FileIdentity { mount: 1, created: if is_old { 1 } else { Int.max_value() } })
   }
 
-  fn get_attribute(self, f: system.OpenFile, _name: Str) -> FileInfo.get_attribute {
-    if acl_text(f) is some(text) { :ok(copy text.bytes) } else { :failed(:missing) }
+  fn get_attribute(self, f: system.OpenFile, name: Str) -> FileInfo.get_attribute {
+    value = if name == "security.NTACL" { windows_acl_text(f) } else { acl_text(f) }
+    if value is some(text) { :ok(copy text.bytes) } else { :failed(:missing) }
   }
 
   forward stat,
@@ -110,7 +122,7 @@ FullerDisk is FileControl {
     clone_file
 }
 
-data Rights { mode: Int, user: Int, group: Int, acl: Text? = none }
+data Rights { mode: Int, user: Int, group: Int, acl: Text? = none, windows_acl: Text? = none }
 
 fn set_rights(path: Str, rights: Rights) {
   act_as(0)
@@ -118,6 +130,10 @@ fn set_rights(path: Str, rights: Rights) {
   file_details.set_metadata(folder, mode: rights.mode, user: rights.user, group: rights.group)
   if rights.acl is some(acl) {
     expect FileControl.set_attribute(folder.handle, acl_attribute, acl) is :done
+  }
+
+  if rights.windows_acl is some(acl) {
+    expect FileControl.set_attribute(folder.handle, windows_attribute, acl) is :done
   }
 }
 
@@ -129,6 +145,7 @@ fn rights_of(path: Str) -> Rights {
     user: details.user,
     group: details.group,
     acl: acl_text(folder.handle),
+    windows_acl: windows_acl_text(folder.handle),
   }
 }
 
@@ -364,6 +381,17 @@ test "a folder that was made where one was just removed isn't taken for it" {
   expect docs().stat("a/n")?.inode == inode and rights_of("a/n") != had
   expect recover_as(each(0, 1001), :back) == "" and rights_of("a/n") == had
   expect are_in_place(files, has_moved: false)
+}
+
+const on_windows = Rights { mode: 0o755, user: 1001, group: 1001, windows_acl: "manuals" }
+
+test "a folder with a Windows ACL stays in place if its path is needed" {
+  files = samples.manuals_to("library")
+  make_files(files)
+  set_rights("manuals", on_windows)
+  inode = docs().stat("manuals")?.inode
+  expect apply_as(each(0, 1001), files) and are_in_place(files, has_moved: true)
+  expect rights_of("manuals") == on_windows and docs().stat("manuals")?.inode == inode
 }
 
 fn set_default_acl() {

@@ -87,6 +87,21 @@ def test_a_folder_with_an_acl_stays_if_its_path_is_needed():
     assert os.getxattr(b"acl/c", "system.posix_acl_access") == acl
 
 
+def test_a_windows_acl_counts_as_an_acl():
+    moves = {b"manuals/%d" % i: b"library/%d" % i for i in range(1, 6)}
+    make_files(b"samba", [*moves, b"manuals/keep"])
+    try:
+        os.setxattr("samba/manuals", "security.NTACL", b"\4\0staff")
+    except OSError as error:
+        if error.errno not in (errno.EOPNOTSUPP, errno.EPERM):
+            raise
+        print("skipped a case, since security.NTACL can't be set here")
+        return
+
+    assert apply(b"samba", moves)["folders moved whole"] == 0
+    assert os.getxattr("samba/manuals", "security.NTACL") == b"\4\0staff"
+
+
 def test_an_undo_gives_no_folder_the_acl_of_another():
     # Both folders merge into c, so one is moved whole and the other is removed.
     moves = {b"a/1": b"c/1", b"a/2": b"c/2", b"a/3": b"c/3", b"b/4": b"c/4"}
