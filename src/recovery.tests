@@ -558,7 +558,7 @@ fn folders() -> List<Text> {
   docs().walk(enter: _ => true).filter(entry => entry.stat.kind is :folder).map(entry => entry.name)
 }
 
-// Returns what each folder was given. Each ACL is different.
+// Returns what each folder was given. Each POSIX ACL is different, but Windows ones may be equal.
 fn hand_out_rights(edit rng: random.Rng) -> Map<Text, Rights> {
   kinds = [
     Rights { mode: 0o755, user: 1001, group: 1001 },
@@ -576,7 +576,12 @@ fn hand_out_rights(edit rng: random.Rng) -> Map<Text, Rights> {
   var given = Map<Text, Rights>()
   for path in folders() {
     kind = if rng.below(3) == 0 { kinds[rng.below(kinds.size)] } else { usual }
-    given[path] = Rights { ..kind, acl: if rng.below(5) == 0 { path } else { none } }
+    given[path] = Rights {
+      ..kind,
+      acl: if rng.below(5) == 0 { path } else { none },
+      windows_acl: if rng.below(5) == 0 { "{rng.below(2)}" } else { none },
+    }
+
     set_rights(path, given[path])
   }
 
@@ -585,7 +590,9 @@ fn hand_out_rights(edit rng: random.Rng) -> Map<Text, Rights> {
 
 // Whether the ticket's exception lets this user's undo leave such a folder private.
 fn is_excused(had: Rights, user: Int) -> Bool {
-  had.acl is not none or (user != 0 and (had.user != user or had.group != user))
+  had.acl is not none
+    or had.windows_acl is not none
+    or (user != 0 and (had.user != user or had.group != user))
 }
 
 fn expect_rights_kept(before: Map<Text, Rights>, user: Int, direction: Direction, warnings: Str) {
@@ -594,7 +601,7 @@ fn expect_rights_kept(before: Map<Text, Rights>, user: Int, direction: Direction
     had = before.get(path) else continue
     has = rights_of(path)
     if direction is :back and is_excused(had, user) and has != had {
-      expect (path, has.mode & 0o777, has.acl) == (path, 0o700, none)
+      expect (path, has.mode & 0o777, has.acl, has.windows_acl) == (path, 0o700, none, none)
       wanted_warnings.push(warning_about(path))
     } else {
       expect (path, has) == (path, had)
