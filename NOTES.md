@@ -3,7 +3,6 @@
 ## Open questions
 - **May an unlisted file pass through a place where more people can read it?** It can. If `hr/manuals` moves whole to `public/manuals`, an unlisted file in it is out from under `hr`'s permissions until it's put back, which takes a `resume` or an `undo` if the run stops. The other way is to move files singly whenever the folders above them differ in permissions.
 - **Should a run fall back on single moves when a folder move can't be finished?** It doesn't. If an unlisted file can't be moved (`chattr +i`), it still travels with its folder, and then can't be put back. `resume` stops at the same step each time, though moving the files singly would have worked. `undo` does work.
-- **Are SELinux labels and Samba's Windows ACLs (`security.NTACL`) permissions?** They're treated as any other extended attribute, so a folder that's made again doesn't get them. The other way is to leave such a folder in place, as for a POSIX ACL. Where every folder has one, fewer would move whole.
 - **Should a table's last line have to end in a line break?** It needn't, as many exports have none. So a table that's cut off in the middle of a new path sends that file to the shorter path. With `--null`, it's refused.
 - **Should a recovery open every file, to read its time of creation?** It only opens those whose size or time of modification has changed. So a new file is still taken for a removed one if it has the same inode, name, size and time, as it may after a restore from a backup. Checking them all would be slower, and a wrong clock would then make every file look replaced.
 - **What should `undo` do with a removed folder, in a journal of version 1?** Such a journal only says that the user who began the run couldn't remake the folder, and not whether that was for its owner or for an ACL. Its mode without its ACL could let the wrong people in, so it's treated as having had one: it's left private, with a warning, even by root. Folders that still exist keep their permissions.

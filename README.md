@@ -29,6 +29,8 @@ While it works, `apply` keeps a journal in the root, named `.regroup-journal`. I
 
 `plan` and `apply` are refused while a run is unfinished, in the root or in any folder that an old or a new path leads into. They don't look into other folders, or above the root, so they won't notice a run there.
 
+A folder's permissions are its mode, owner, group and ACL. Samba's Windows ACL (`security.NTACL`) counts as an ACL. An SELinux label doesn't, so a folder that's made again gets whatever label the system gives it.
+
 `resume` and `undo` only follow a journal that belongs to the user who runs them. For another user's, give that user's number, as in `regroup undo docs --trust 1001`.
 
 **`--trust` trusts that user with the whole tree.** Anyone who can write in the root can forge a journal. If root follows it, root will move any file below the root, and set the mode and owner of any folder there, as that journal says. So only name a user whom you'd allow to do that.

@@ -8,6 +8,9 @@ import unix { FileControl, FileInfo, Metadata, Process }
 // What a folder has between being made and being given its permissions.
 pub const private_mode = 0o700
 
+// Where Samba keeps a folder's Windows ACL.
+const windows_acl = "security.NTACL"
+
 pub type Mode = Int where 0 <= it <= 0o7777
 pub type AccountId = Int where 0 <= it < 0xffff_ffff
 
@@ -57,7 +60,9 @@ pub fn of_folder(folder: io.Folder) -> Access {
 
 fn acl_names(folder: io.Folder) -> List<List<u8>> {
   attributes = file_details.attributes(folder) catch io.Error { reason: :unsupported, .. } { [] }
-  attributes.filter(name => name.starts_with("system.") and name.contains("acl"))
+  attributes.filter(
+    name => name == windows_acl.bytes or (name.starts_with("system.") and name.contains("acl"))
+  )
 }
 
 fn acl_of(folder: io.Folder) -> Acl {
