@@ -48,4 +48,5 @@
 - If they find another folder at an old folder's path, and can't just give it the old permissions, they replace it. What's in it stays at its path or goes where the table says, but a new file in it can be left out of place if that recovery stops too.
 - They take an empty folder of mode 700 for half made if it's new and has an old folder's name. It's made afresh if its path is needed.
 - If another user has moved away a folder that the user who runs `resume` can't make alike, it stops with exit code 3, and root can finish the run.
+- A journal from before Windows ACLs counted gets them from the folders that still exist, and `resume` moves such a folder back if its old path is needed, even if that saves no operations. A folder that such a run has removed is taken to have had none.
 - If `undo` has to make again a folder that had an ACL, or that the user who runs it can't make alike, it leaves it private and says so.

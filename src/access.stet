@@ -55,7 +55,13 @@ pub fn Operator.can_remake(self, folder: Access) -> Bool {
 
 pub fn of_folder(folder: io.Folder) -> Access {
   details = file_details.metadata_of(folder)
-  Access { mode: details.mode, user: details.user, group: details.group, acl: acl_of(folder) }
+  acl = acl_of(folder, acl_names(folder))
+  Access { mode: details.mode, user: details.user, group: details.group, acl }
+}
+
+// What a journal has for this folder, if it's from before Windows ACLs counted.
+pub fn acl_apart_from_windows(folder: io.Folder) -> Acl {
+  acl_of(folder, acl_names(folder).filter(name => name != windows_acl.bytes))
 }
 
 fn acl_names(folder: io.Folder) -> List<List<u8>> {
@@ -65,8 +71,7 @@ fn acl_names(folder: io.Folder) -> List<List<u8>> {
   )
 }
 
-fn acl_of(folder: io.Folder) -> Acl {
-  names = acl_names(folder)
+fn acl_of(folder: io.Folder, names: [List<u8>]) -> Acl {
   if names.is_empty() { return :absent }
 
   var checksum: u32 = 0

@@ -60,6 +60,7 @@ pub data Goal {
   // These mustn't leave their paths even for a moment, and nor may the folders above them.
   fixed: Set<Place> = Set(),
   half_made: Set<Place> = Set(),  // empty folders that may never have been given their permissions
+  displaced: Set<Place> = Set(),  // folders whose ACLs are needed back at their old paths
 }
 
 // A row, with its paths as places.
@@ -105,6 +106,7 @@ pub type Layout {
   originals: Map<Place, Original>,
   strays: Set<Place>,  // folders that a stopped run has left at paths that they don't fit
   half_made: Set<Place>,
+  displaced: Set<Place>,
   homes: Map<Place, Place>,
 }
   claim @spots.items.size == @tree.routes.size
@@ -201,7 +203,7 @@ pub fn Layout.may_move(self, from: Place, to: Place) -> Bool {
 
 // Whether the old folder at `from` has the permissions to end at `to`.
 pub fn Layout.suits(self, from: Place, to: Place) -> Bool {
-  original = @originals.get(to) else return not @half_made.has(from)
+  original = @originals.get(to) else return not (@half_made.has(from) or @displaced.has(from))
   if from == to { return not @strays.has(from) }
   @found_accesses.get(from) is some(access) and original.accepts(@inode(from), access)
 }
@@ -211,6 +213,15 @@ pub fn Layout.original(self, place: Place) -> Original? { @originals.get(place) 
 
 // Where the folder that's now at `place` began, if this user couldn't make another like it.
 pub fn Layout.home(self, place: Place) -> Place? { @homes.get(place) }
+
+// Where the folder that's now at `place` has to go back to, whether or not that saves operations.
+pub fn Layout.owed_to(self, place: Place) -> Place? {
+  if @displaced.has(place) and @home(place) is some(home) and @may_move(place, home) {
+    home
+  } else {
+    none
+  }
+}
 
 // Where the item that's now at `place` has to end. Returns none if there's no item there.
 pub fn Layout.destination(self, place: Place) -> Place? { @spots[place].destination }
@@ -340,6 +351,7 @@ pub fn Layout.new(take tree: Tree, survey: Survey, goal: Goal, operator: Operato
     originals: goal.originals,
     strays,
     half_made: goal.half_made,
+    displaced: goal.displaced,
     homes,
   }
 }
@@ -456,7 +468,7 @@ fn Goal.pins(self, place: Place, content: Content, operator: Operator) -> Bool {
 // can just set its permissions in the end. A half-made one can't wait for that, since new folders
 // would inherit from it.
 fn strays_in(survey: Survey, goal: Goal, operator: Operator) -> Set<Place> {
-  var strays = Set<Place>()
+  var strays = goal.displaced.filter(place => not goal.originals.has(place))
   for place, original in goal.originals {
     some(Found { content: :folder(access), inode, .. }) = survey.get(place) else continue
     if place == root or inode == original.inode or original.accepts(inode, access) { continue }

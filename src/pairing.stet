@@ -11,6 +11,7 @@ pub fn Pairing.in_place(layout: Layout) -> Pairing {
   var pairing = Pairing.empty(layout)
   for place in root..layout.tree.end() {
     if layout.keeps_folder(place) { pairing.set_partner(place, place) }
+    if layout.owed_to(place) is some(home) { pairing.set_partner(place, home) }
   }
 
   pairing

@@ -144,6 +144,7 @@ fn Judge.chains(self, pairing: Pairing) -> List<List<Place>> {
     if pairing.partner(folder) is not none { chains.push([folder]) }
   }
 
+  chains.retain(chain => chain.all(folder => @layout.owed_to(folder) is none))
   chains
 }
 

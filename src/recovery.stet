@@ -48,11 +48,18 @@ pub fn lay_out(
   }
 
   if not problems.is_empty() { fail Refusal { problems } }
-  originals = originals_of(saved, found)
+  var originals = originals_of(saved, found)
+  guarded = add_windows_acls(top, paths, found, edit originals)
+  displaced = if direction is :onward {
+    displaced_folders(paths, found, located.moves, guarded)
+  } else {
+    Set<Place>()
+  }
+
   folders: List<Place> = if direction is :back { originals.keys() } else { [] }
   fixed = located.newcomers.union(changed_folders(originals, found))
   half_made = half_made_folders(paths, originals, found)
-  goal = Goal { moves: located.moves, folders, originals, fixed, half_made }
+  goal = Goal { moves: located.moves, folders, originals, fixed, half_made, displaced }
   Layout.new(paths, found, goal, operator)
 }
 
@@ -98,6 +105,52 @@ fn originals_of(saved: Journal, found: Survey) -> Map<Place, Original> {
     inode: Int? = if is_reused { none } else { folder.inode }
     (Place(folder.place), Original { inode, created: folder.created, access: folder.access })
   })
+}
+
+// An older journal leaves out Windows ACLs, so they're taken from the folders that still exist.
+// Returns where each of those is now, and where it began.
+fn add_windows_acls(
+  top: io.Folder,
+  paths: Tree,
+  found: Survey,
+  edit originals: Map<Place, Original>,
+) -> Map<Place, Place> {
+  homes = Map.of_pairs(originals.filter_map((home, original) => (try original.inode, home)))
+  var guarded = Map<Place, Place>()
+  for place, entry in found {
+    Found { content: :folder(now), inode: some(inode), .. } = entry else continue
+    home = homes.get(inode) else continue
+    had = originals[home].access
+    if place == root or now.acl == had.acl or not now.is_like(had) { continue }
+
+    if access.acl_apart_from_windows(top.subfolder(paths.path(place))) == had.acl {
+      originals[home].access = now
+      guarded[place] = home
+    }
+  }
+
+  guarded
+}
+
+// The run that saved such a journal may have moved one of those folders from a path that's still
+// needed, meaning to make it again.
+fn displaced_folders(
+  paths: Tree,
+  found: Survey,
+  moves: Map<Place, Place>,
+  guarded: Map<Place, Place>,
+) -> Set<Place> {
+  var needed = Set<Place>()
+  for place, entry in found {
+    if entry.content is :folder(_) { continue }
+    var above = paths.parent(moves.get(place) else place)
+    while needed.add(above) { above = paths.parent(above) }
+  }
+
+  Set.of(guarded.filter_map((place, home) => {
+    has_left_gap = needed.has(home) and found.get(home)?.content != found[place].content
+    if has_left_gap { some(place) } else { none }
+  }))
 }
 
 fn end_of(item: SavedItem, direction: Direction) -> Place {

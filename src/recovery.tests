@@ -54,7 +54,7 @@ fn windows_acl_text(folder: system.OpenFile) -> Text? {
 }
 
 // Every folder has an SELinux label too, which mustn't count for anything.
-type FullerDisk {}
+type FullerDisk { shows_windows_acls: Bool = true }
 
 FullerDisk is FileInfo {
   fn read_attributes(self, f: system.OpenFile) -> FileInfo.read_attributes {
@@ -64,7 +64,7 @@ FullerDisk is FileInfo {
       inherited_acls(f)
     }
 
-    if windows_acl_text(f) is not none { names.push("security.NTACL") }
+    if @shows_windows_acls and windows_acl_text(f) is not none { names.push("security.NTACL") }
     names.push("security.selinux")
     :ok(names.map(name => copy name.bytes))
   }
@@ -190,10 +190,10 @@ fn are_in_place(files: Str, has_moved: Bool) -> Bool {
 }
 
 // Returns whether the run finished.
-fn apply_as(user: Int, files: Str) -> Bool {
+fn apply_as(user: Int, files: Str, sees_windows_acls: Bool = true) -> Bool {
   act_as(user)
   listing = files.words().filter(word => word.has('>')).join("\n").replace(">", "\t")
-  with FileInfo, FileControl = FullerDisk {} {
+  with FileInfo, FileControl = FullerDisk { shows_windows_acls: sees_windows_acls } {
     commands.apply("docs", rows.parse(listing, :lines)) catch Stopped(_) { return false }
   }
 
@@ -392,6 +392,32 @@ test "a folder with a Windows ACL stays in place if its path is needed" {
   inode = docs().stat("manuals")?.inode
   expect apply_as(each(0, 1001), files) and are_in_place(files, has_moved: true)
   expect rights_of("manuals") == on_windows and docs().stat("manuals")?.inode == inode
+}
+
+test "a run from before Windows ACLs counted is resumed or undone, and loses none" {
+  files = each(
+    samples.manuals_to("library"),
+    samples.manuals_to("manuals/old"),
+    "manuals/1>other/1 manuals/2>other/2 other/3>manuals/3 other/4>manuals/4",
+  )
+
+  make_files(files)
+  acl: Text? = each(none, some("posix"))
+  for path in folders() {
+    set_rights(path, Rights { ..on_windows, acl, windows_acl: path })
+  }
+
+  before = Map.of(folders(), path => (path, rights_of(path)))
+  changes = each(0..25)
+  Fs.failing_changes = [changes]
+  has_finished = apply_as(0, files, sees_windows_acls: false) catch _ { false }
+  Fs.failing_changes = []
+  if changes == 24 { expect has_finished }  // So no change was left out.
+  if not is_unfinished() { return }
+
+  direction = each(Direction.all)
+  expect recover_as(0, direction) == "" and are_in_place(files, has_moved: direction is :onward)
+  for path, had in before { expect (path, rights_of(path)) == (path, had) }
 }
 
 fn set_default_acl() {
@@ -675,6 +701,26 @@ test "folders keep their permissions, whoever begins a run and whoever ends it" 
 
 test "folders keep their permissions under a default ACL too" (seed: u32) {
   try_random_runs(seed, has_default_acl: true)
+}
+
+test "any run from before Windows ACLs counted can be resumed or undone" (seed: u32) {
+  var rng = random.new(seed)
+  for _ in 0..10 {
+    files = samples.random_files(edit rng)
+    make_files(files)
+    for path in folders() {
+      set_rights(path, Rights { ..on_windows, windows_acl: "{rng.below(2)}" })
+    }
+
+    cut_short(edit rng, () => { _ = apply_as(0, files, sees_windows_acls: false) })
+    if is_unfinished() {
+      direction = Direction.all[rng.below(2)]
+      _ = recover_as(0, direction)
+      expect are_in_place(files, has_moved: direction is :onward)
+    }
+
+    io.remove_tree("docs")
+  }
 }
 
 // Adds a row for each old folder that has room, which sends a file to a new folder in it.
