@@ -870,3 +870,125 @@ test "whatever was done meanwhile, each old file gets to its end and each new on
     io.remove_tree("docs")
   }
 }
+
+// Someone other than root and user 1001, who run the program.
+data Person { user: Int, group: Int }
+
+const people: List<Person> = [
+  Person { user: 1002, group: 1002 },
+  Person { user: 1003, group: 1001 },
+  Person { user: 1004, group: 1002 },
+  Person { user: 1005, group: 1003 },
+  Person { user: 1006, group: 1006 },
+]
+
+// Each ACL shuts out some people, by chance.
+fn Rights.lets_in(self, person: Person) -> Bool {
+  bit = if person.user == @user { 0o100 } else if person.group == @group { 0o010 } else { 0o001 }
+  (@mode & bit) != 0
+    and [@acl, @windows_acl].all(
+      acl => acl is not some(text) or crc.crc32(0, "{text} {person.user}") % 3 != 0
+    )
+}
+
+// Each file, by its contents, with each user who can reach it.
+type Reach = Set<(Text, Int)>
+
+fn reach_now() -> Reach {
+  var rights = Map<Text, Rights>(), reach = Reach()
+  for full_path, contents in copy Fs.files {
+    path = full_path.strip_prefix("docs/") else panic("{full_path} is outside docs")
+    if journal.is_reserved(path) { continue }
+
+    var admitted = copy people
+    for at, byte in path.bytes {
+      if byte != '/' { continue }
+      if not rights.has(path[..at]) { rights[path[..at]] = rights_of(path[..at]) }
+      admitted.retain(person => rights[path[..at]].lets_in(person))
+    }
+
+    reach.extend(admitted.map(person => (contents.utf8_lossy(), person.user)))
+  }
+
+  reach
+}
+
+// Notes who can reach what after each change that could matter.
+type Watcher { seen: Reach = Set() }
+
+fn Watcher.look(edit self) {
+  @seen.add_all(reach_now() catch e { panic("{e}") })
+}
+
+Watcher is FileControl {
+  fn rename_new_in(
+    edit self,
+    from_folder: system.OpenFile,
+    from: [u8],
+    to_folder: system.OpenFile,
+    to: [u8],
+  ) -> FileControl.rename_new_in {
+    outcome = FileControl.rename_new_in(from_folder, from, to_folder, to)
+    @look()
+    outcome
+  }
+
+  fn chmod_in(edit self, at: system.OpenFile, name: [u8], mode: Int) -> FileControl.chmod_in {
+    @look()  // The owner has just been set.
+    outcome = FileControl.chmod_in(at, name, mode)
+    @look()
+    outcome
+  }
+
+  forward reopen,
+    check_write_access_in,
+    open_append,
+    append,
+    set_crash_log,
+    set_crash_file,
+    make_pipe_in,
+    remove_in,
+    remove_folder_in,
+    swap_in,
+    link_in,
+    symlink_in,
+    any_link_in,
+    chown_in,
+    set_times_in,
+    flock,
+    sync_filesystem,
+    send_to_drive,
+    set_attribute,
+    clone_file
+}
+
+const private = Rights { mode: 0o700, user: 1001, group: 1001 }
+
+const pay_stays =
+  "hr/manuals/1>public/manuals/1 hr/manuals/2>public/manuals/2 hr/manuals/3>public/manuals/3 "
+    + "hr/manuals/4>public/manuals/4 hr/manuals/5>public/manuals/5 public/index hr/manuals/pay"
+
+const pay_moves = "public/m/1>hr/m/1 public/m/2>hr/m/2 public/m/3>hr/m/3 public/m/4>hr/m/4 "
+  + "public/m/5>hr/m/5 public/index hr/pay>hr/m/pay"
+
+test "a private file doesn't pass through a public folder" {
+  files = each(pay_stays, pay_moves)
+  make_files(files)
+  set_rights("hr", private)
+  var watcher = Watcher {}
+  with FileControl = edit watcher { expect apply_as(0, files) }
+  expect watcher.seen.filter(((file, _)) => file.ends_with("pay")).keys() == []
+  expect are_in_place(files, has_moved: true)
+}
+
+test "an undo doesn't put a private file back in a public folder that has taken its old one's path" {
+  files = "hr/pay>safe/pay safe/x y/1>z/1 z/2"
+  make_files(files)
+  for path in ["hr", "safe"] { set_rights(path, private) }
+  stop_at("z/1", 0, files)
+  docs().make_folders("hr")
+  var watcher = Watcher {}
+  with FileControl = edit watcher { expect recover_as(0, :back) == "" }
+  expect watcher.seen.filter(((file, _)) => file.ends_with("pay")).keys() == []
+  expect are_in_place(files, has_moved: false) and rights_of("hr") == private
+}
