@@ -124,9 +124,13 @@ FullerDisk is FileControl {
 
 data Rights { mode: Int, user: Int, group: Int, acl: Text? = none, windows_acl: Text? = none }
 
+fn folder_at(path: Str) -> io.Folder {
+  if path.is_empty() { docs() } else { docs().subfolder(path) }
+}
+
 fn set_rights(path: Str, rights: Rights) {
   act_as(0)
-  folder = if path.is_empty() { docs() } else { docs().subfolder(path) }
+  folder = folder_at(path)
   file_details.set_metadata(folder, mode: rights.mode, user: rights.user, group: rights.group)
   if rights.acl is some(acl) {
     expect FileControl.set_attribute(folder.handle, acl_attribute, acl) is :done
@@ -138,7 +142,7 @@ fn set_rights(path: Str, rights: Rights) {
 }
 
 fn rights_of(path: Str) -> Rights {
-  folder = docs().subfolder(path)
+  folder = folder_at(path)
   details = file_details.metadata_of(folder)
   Rights {
     mode: details.mode,
@@ -895,12 +899,13 @@ fn Rights.lets_in(self, person: Person) -> Bool {
 type Reach = Set<(Text, Int)>
 
 fn reach_now() -> Reach {
+  top = rights_of("")
   var rights = Map<Text, Rights>(), reach = Reach()
   for full_path, contents in copy Fs.files {
     path = full_path.strip_prefix("docs/") else panic("{full_path} is outside docs")
     if journal.is_reserved(path) { continue }
 
-    var admitted = copy people
+    var admitted = people.filter(person => top.lets_in(person))
     for at, byte in path.bytes {
       if byte != '/' { continue }
       if not rights.has(path[..at]) { rights[path[..at]] = rights_of(path[..at]) }
@@ -991,4 +996,149 @@ test "an undo doesn't put a private file back in a public folder that has taken 
   with FileControl = edit watcher { expect recover_as(0, :back) == "" }
   expect watcher.seen.filter(((file, _)) => file.ends_with("pay")).keys() == []
   expect are_in_place(files, has_moved: false) and rights_of("hr") == private
+}
+
+test "a folder isn't opened up until a private file has left it for good" {
+  files = "team/1>one hr/pay>hr/old-pay hr/x y/1>z/1 z/2"
+  make_files(files)
+  set_rights("hr", private)
+  stop_at("z/1", 0, files)
+
+  // It's as if a private folder were passing through the path of the public one.
+  docs().make_folders("team", mode: 0o700)
+  docs().rename_new("hr/old-pay", "team/old-pay")
+  io.sync_tree("docs")
+  changes = each(0..25)
+  Disk.power_loss_after = changes
+  has_finished = (recover_as(0, :back) == "") catch _ { false }
+  if changes == 24 { expect has_finished }  // So no change was left out.
+  Disk.restart(each(0..10))
+  expect reach_now().filter(((file, _)) => file == "hr/pay").keys() == []
+}
+
+// Makes the files in folders that let in different people, and always the same for one seed.
+fn make_guarded_files(files: Str, seed: Int) {
+  kinds = [
+    private,
+    Rights { mode: 0o750, user: 1001, group: 1001 },
+    Rights { mode: 0o2750, user: 1001, group: 1002 },
+    Rights { mode: 0o770, user: 1002, group: 1001 },
+    Rights { mode: 0o705, user: 1001, group: 1001 },
+    Rights { mode: 0o754, user: 1001, group: 1003 },
+    Rights { mode: 0o711, user: 1001, group: 1001 },
+    Rights { mode: 0o755, user: 1001, group: 1001, acl: "posix" },
+    on_windows,
+  ]
+
+  var rng = random.new(seed)
+  Fs.default_umask = 0o022
+  make_files(files)
+  Fs.default_umask = [0o022, 0o022, 0o027][rng.below(3)]
+  few = List.filled_by(1 + rng.below(3), _ => kinds[rng.below(kinds.size)])
+  for path in folders().sorted() {
+    if rng.below(2) == 0 { set_rights(path, few[rng.below(few.size)]) }
+  }
+
+  if rng.below(8) == 0 { set_rights("", kinds[1]) }
+}
+
+fn clear_docs() {
+  act_as(0)
+  io.remove_tree("docs")
+}
+
+// Who could reach each file's new path, by the folders above it that exist now. A resume may not
+// put the same folder at a wholly new path as the first run would have, so those can't be told yet.
+fn reach_of_new_paths(files: Str) -> Reach {
+  existing = folders().map(path => ("{path}/", rights_of(path))) + [(Text(""), rights_of(""))]
+  Set.of(files.words().list().flat_map(word => {
+    (from, to) = word.cut('>')
+    above = existing.filter(((prefix, _)) => (to else from).starts_with(prefix))
+    admitted = people.filter(person => above.all(((_, rights)) => rights.lets_in(person)))
+    admitted.map(person => (Text(from), person.user))
+  }))
+}
+
+// Someone makes the folders again that listed files have left, for all to use.
+fn remake_old_folders(files: Str) {
+  for word in files.words() {
+    (from, some(_)) = word.cut('>') else continue
+    (folder, some(_)) = from.cut_last('/') else continue
+    docs().make_folders(folder) catch io.Error { reason: :exists | :not_folder, .. } {}
+  }
+}
+
+// Runs `work` and cuts the power, at some point in it or else afterwards.
+fn reach_after_power_cut(
+  edit rng: random.Rng,
+  work: fn() fails io.Error | Refusal | Stopped,
+) -> Reach {
+  io.sync_tree("docs")
+  Disk.power_loss_after = rng.below(40)
+  work() catch _ {}
+  Disk.restart(rng.below(1000))
+  reach_now()
+}
+
+fn try_watched_run(edit rng: random.Rng) {
+  (files, seed) = (samples.random_crowds(edit rng), rng.below(1 << 30))
+  user = [0, 1001][rng.below(2)]
+  make_guarded_files(files, seed)
+  at_first = reach_now()
+  var watcher = Watcher {}
+  with FileControl = edit watcher { expect apply_as(user, files) }
+  allowed = reach_now().union(at_first)
+  expect (files, watcher.seen.difference(allowed).keys()) == (files, [])
+
+  clear_docs()
+  make_guarded_files(files, seed)
+  after_cut = reach_after_power_cut(edit rng, () => { _ = apply_as(user, files) })
+  expect (files, after_cut.difference(allowed).keys()) == (files, [])
+}
+
+fn try_watched_recovery(edit rng: random.Rng) {
+  files = samples.random_crowds(edit rng)
+  user = [0, 1001][rng.below(2)]
+  (first, last) = (Direction.all[rng.below(2)], Direction.all[rng.below(2)])
+  make_guarded_files(files, rng.below(1 << 30))
+  allowed = reach_now().union(reach_of_new_paths(files))
+  cut_short(edit rng, () => { _ = apply_as(user, files) })
+  if not is_unfinished() { return }
+
+  if rng.below(2) == 0 { remake_old_folders(files) }
+  var watcher = Watcher {}
+  if rng.below(2) == 0 {
+    with FileControl = edit watcher {
+      cut_short(edit rng, () => { _ = recover_as(user, first) })
+    }
+  }
+
+  if is_unfinished() and rng.below(3) == 0 {
+    watcher.seen.add_all(reach_after_power_cut(edit rng, () => { _ = recover_as(0, last) }))
+  } else if is_unfinished() {
+    with FileControl = edit watcher { _ = recover_as(0, last) }
+    expect are_in_place(files, has_moved: last is :onward)
+  }
+
+  expect (files, watcher.seen.difference(allowed).keys()) == (files, [])
+}
+
+test "wherever a run stops, only those who can reach a file's old path or its new one can reach it" (
+  seed: u32,
+) {
+  set_time_limit(120s)
+  var rng = random.new(seed)
+  for _ in 0..10 {
+    try_watched_run(edit rng)
+    clear_docs()
+  }
+}
+
+test "the same goes for wherever a resume or an undo stops" (seed: u32) {
+  set_time_limit(120s)
+  var rng = random.new(seed)
+  for _ in 0..10 {
+    try_watched_recovery(edit rng)
+    clear_docs()
+  }
 }

@@ -60,6 +60,26 @@ pub fn random_files(edit rng: random.Rng) -> Text {
   words.join(" ")
 }
 
+// The same, with more files that follow some of them, so that many folders are worth moving whole
+// despite their exceptions.
+pub fn random_crowds(edit rng: random.Rng) -> Text {
+  files = random_files(edit rng)
+  var more = copy files
+  for at, word in files.words().list() {
+    (from, some(to)) = word.cut('>') else continue
+    if rng.below(5) != 0 { continue }
+    for i in 0..6 {
+      more.add(" {beside(from, "{at}-{i}")}>{beside(to, "{at}-{i}")}")
+    }
+  }
+
+  more
+}
+
+fn beside(path: Str, name: Str) -> Text {
+  if path.cut_last('/') is (folder, some(_)) { "{folder}/{name}" } else { name }
+}
+
 fn random_folder(edit rng: random.Rng) -> Text {
   var path = ""
   for _ in 0..[0, 1, 1, 1, 1, 2, 2, 3][rng.below(8)] {
