@@ -1,7 +1,6 @@
 # Notes
 
 ## Open questions
-- **May an unlisted file pass through a place where more people can read it?** It can. If `hr/manuals` moves whole to `public/manuals`, an unlisted file in it is out from under `hr`'s permissions until it's put back, which takes a `resume` or an `undo` if the run stops. The other way is to move files singly whenever the folders above them differ in permissions.
 - **Should a run fall back on single moves when a folder move can't be finished?** It doesn't. If an unlisted file can't be moved (`chattr +i`), it still travels with its folder, and then can't be put back. `resume` stops at the same step each time, though moving the files singly would have worked. `undo` does work.
 - **Should a table's last line have to end in a line break?** It needn't, as many exports have none. So a table that's cut off in the middle of a new path sends that file to the shorter path. With `--null`, it's refused.
 - **Should a recovery open every file, to read its time of creation?** It only opens those whose size or time of modification has changed. So a new file is still taken for a removed one if it has the same inode, name, size and time, as it may after a restore from a backup. Checking them all would be slower, and a wrong clock would then make every file look replaced.
@@ -23,6 +22,7 @@
 6. If a run is cut short, I can finish it or put everything back.
 7. A folder that's still there afterwards has the permissions that it had, whoever began the run and whoever ends it. The one exception is for `undo`, in the last line below.
 8. Nobody's journal but my own is followed unless I name its owner.
+9. Wherever a run stops, nobody can reach a file who can reach neither its old path nor its new one.
 
 ## Other rules
 - A table is also refused if a row names a folder or a missing file, if a file is listed twice, if a new path is taken by something that stays (even an empty folder), or if a path would be both a file and a folder.
@@ -34,6 +34,8 @@
 - A row can't lead into another file system, and a folder that the table leads into stays in place if one is mounted in it. A bind mount of the same file system isn't recognized, and may stop the run partway.
 - A folder that's moved whole to a new path takes its permissions along. It only takes the path of another folder if their mode, owner, group and ACL are equal. A folder at a wholly new path that has to be made gets the default permissions, including any default ACL.
 - A folder whose path is still needed stays in place if it has an ACL, if this user couldn't make another like it, or if it holds a folder that this user couldn't move. Times and other extended attributes aren't given to a folder that's made again. It keeps no POSIX ACL that it inherits. Other kinds, such as NFSv4's, aren't removed.
+- To reach a file is to have search permission (`x`) on every folder above it. So a folder is open to all if everyone has that and it has no ACL, even with mode 711. Of two other folders whose permissions differ at all, either is taken to let in people whom the other doesn't, and so is a folder that has to be made at a wholly new path.
+- A folder doesn't move whole if rule 9 would then depend on the order of the steps, as a power cut can lose any of them. So one private file that enters or leaves a folder can make all the others there move singly.
 - A second run on the same root exits with 2 while the first is working.
 - A folder that no path leads into may travel with the one above it and be put back, even if a run in it is unfinished.
 - If `apply` printed no report and `resume` finds no unfinished run, nothing was moved. A finished run can't be undone, and applying its table again would repeat any swaps.
@@ -46,6 +48,7 @@
 - Only the journal's owner is checked, and not which tree it was written for. So whoever can write in two roots can move my own journal from one to the other. A disk that gives my files to another user, as NFS may do with root's, needs `--trust` for my own run.
 - `--trust` takes one number, from 0 to 4294967294.
 - If they find another folder at an old folder's path, and can't just give it the old permissions, they replace it. What's in it stays at its path or goes where the table says, but a new file in it can be left out of place if that recovery stops too.
+- If they can give it the old permissions, they do so in the end. Until then it has mode 700 and belongs to the user who runs them, unless the old folder was open to all.
 - They take an empty folder of mode 700 for half made if it's new and has an old folder's name. It's made afresh if its path is needed.
 - If another user has moved away a folder that the user who runs `resume` can't make alike, it stops with exit code 3, and root can finish the run.
 - A journal from before Windows ACLs counted gets them from the folders that still exist, and `resume` moves such a folder back if its old path is needed, even if that saves no operations. A folder that such a run has removed is taken to have had none.

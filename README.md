@@ -31,6 +31,8 @@ While it works, `apply` keeps a journal in the root, named `.regroup-journal`. I
 
 A folder's permissions are its mode, owner, group and ACL. Samba's Windows ACL (`security.NTACL`) counts as an ACL. An SELinux label doesn't, so a folder that's made again gets whatever label the system gives it.
 
+No step puts a file where someone can reach it who can reach neither its old path nor its new one. Where moving a folder whole could do that, its files are moved singly.
+
 `resume` and `undo` only follow a journal that belongs to the user who runs them. For another user's, give that user's number, as in `regroup undo docs --trust 1001`.
 
 **`--trust` trusts that user with the whole tree.** Anyone who can write in the root can forge a journal. If root follows it, root will move any file below the root, and set the mode and owner of any folder there, as that journal says. So only name a user whom you'd allow to do that.
@@ -66,10 +68,11 @@ The proofs start from the table's rows and from what was found on the disk, and 
 - Reading the table's text, and reading names, inodes and permissions from the disk.
 - That every table that leaves its files room is accepted, and gets a plan that passes and that the system can carry out: on random tables and on large ones. slow/million.sh runs the large ones with a million files.
 - The other reasons for refusing a table, such as an unfinished run below the root, and that no folder is missing or left over in the end.
+- That no step lets anyone reach a file who can reach neither of its paths. On random trees with modes, owners and ACLs, five simulated people try every file after each rename and each change of permissions in `apply`, `resume` and `undo`, and after power cuts. For `resume` and `undo`, the test takes a folder at a wholly new path to be open to all.
 - Each folder that's moved whole saves operations. On random tables, the program's plan without that move is longer, and on 2,000 fixed ones, so is the best order that a slow model can find. Tables that use up the budget for this are tested too. NOTES.md has two known exceptions. Plans aren't always the shortest possible.
 - That `resume` and `undo` find the files, leave new ones alone and sync the right folders, after simulated kills, power cuts and disk errors, and after real kills. That includes runs in which files are removed, edited and made during the stop. Which folders `apply` syncs is only tested too, and so is the lock.
 - That `resume` and `undo` keep folders' permissions, on random trees with owners, ACLs and a default ACL, where one user begins a run and another ends it. So is keeping a change that someone made during the stop. Users other than root are only simulated, on a disk that lets anyone into any folder. A few cases use real ACLs.
 
 ## The code
 
-`rows` reads the table, `survey` the disk, and `layout` says what has to be where. `matching` proposes a `pairing` of folders, `pruning` withdraws the moves that don't pay, `schedule` orders the steps, and `operations` gives them paths. `plan` ties those together and runs the `rehearsal` on a `stage`. Only `mover`, `journal` and `recovery` change the disk, and they set permissions through `access`. `stamp` tells a file from a newer one with its inode. The main claims are in `commands`.
+`rows` reads the table, `survey` the disk, and `layout` says what has to be where. `matching` proposes a `pairing` of folders, `pruning` withdraws the moves that don't pay and those that `exposure` finds risky, `schedule` orders the steps, and `operations` gives them paths. `plan` ties those together and runs the `rehearsal` on a `stage`. Only `mover`, `journal` and `recovery` change the disk, and they set permissions through `access`. `stamp` tells a file from a newer one with its inode. The main claims are in `commands`.

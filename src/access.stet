@@ -85,6 +85,9 @@ fn acl_of(folder: io.Folder, names: [List<u8>]) -> Acl {
   :present(checksum)
 }
 
+// Whether anyone can get through it to a name inside. An ACL isn't read, so it may shut anyone out.
+pub fn Access.is_open(self) -> Bool { (@mode & 0o111) == 0o111 and @acl is :absent }
+
 // Whether they're the same, apart from ACLs.
 pub fn Access.is_like(self, other: Access) -> Bool {
   @mode == other.mode and @user == other.user and @group == other.group

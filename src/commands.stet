@@ -187,6 +187,10 @@ pub fn recover(
   planned = Plan.new(laid_out)
   recovery.stop_if_access_would_be_lost(top, planned.operations, direction, operator)
   stopping_at("sync the journal", () => journal.make_durable(top))
+  stopping_at(
+    "make a folder private",
+    () => recovery.close_stand_ins(top, laid_out, planned.stand_ins, operator),
+  )
   mover.carry_out(top, planned.operations, operator)
   stopping_at(
     "restore permissions",

@@ -211,6 +211,23 @@ pub fn Layout.suits(self, from: Place, to: Place) -> Bool {
 // A path that had a folder keeps its permissions, whichever folder ends there.
 pub fn Layout.original(self, place: Place) -> Original? { @originals.get(place) }
 
+pub fn Layout.found_access(self, folder: Place) -> Access { @found_accesses[folder] }
+
+// Whether every folder is either open to all or just like the root, and will be in the end.
+pub fn Layout.has_one_gate(self) -> Bool {
+  top = @found_access(root)
+  @found_accesses.all((_, access) => access.is_open() or access == top)
+    and @originals.all((_, original) => original.access.is_open() or original.access == top)
+}
+
+// If the folder at `place` isn't the original, and may let in people whom that shut out, returns
+// the original's permissions. A recovery only sets those in the end.
+pub fn Layout.stood_in_for(self, place: Place) -> Access? {
+  original = try @originals.get(place)
+  if place == root or original.access.is_open() or @inode(place) == original.inode { return none }
+  if original.accepts(@inode(place), @found_access(place)) { none } else { original.access }
+}
+
 // Where the folder that's now at `place` began, if this user couldn't make another like it.
 pub fn Layout.home(self, place: Place) -> Place? { @homes.get(place) }
 

@@ -204,6 +204,27 @@ test "a folder doesn't take the place of one with other permissions" with scenar
   })
 }
 
+test "a folder with a file that stays only moves whole between folders that let in the same people"
+    with scenarios {
+  manuals = List.filled_by(5, i => "hr/manuals/{i + 1}>public/manuals/{i + 1} ").join("")
+  files = "{manuals}hr/manuals/pay public/index"
+  with_table(files, () => {
+    expect run_command("plan docs moves").stdout == """
+      move folder "hr/manuals" to "public/manuals"
+      make folder "hr/manuals"
+      move "public/manuals/pay" to "hr/manuals/pay"
+      {report_of(5, [1, 1, 0, 1, 0], singly: 6)}
+      """
+
+    set_access("hr", 0o700, 0)
+    report = report_of(5, [0, 5, 0, 1, 0], singly: 6)
+    planned = run_command("plan docs moves").stdout
+    expect planned.ends_with(report) and not planned.contains("pay")
+    expect run_command("apply docs moves") == CommandResult { stdout: report }
+    expect on_disk() == expected(files)
+  })
+}
+
 test "a folder that holds another file system stays" with scenarios {
   files = most_of_a + " a/usb/x"
   with_table(files, () => {

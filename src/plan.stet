@@ -5,11 +5,13 @@ import ./pairing { Pairing }
 import ./pruning
 import ./rehearsal
 import ./schedule
-import ./tree { root }
+import ./tree { Place, root }
 
 pub type Plan {
   pub readonly operations: List<Operation>,
   pub readonly operations_singly: Size,  // how many it would take with no folder moved whole
+  // These folders keep another's path, and have to be made private before the first operation.
+  pub readonly stand_ins: List<Place>,
   files_moved: Int,
 }
 
@@ -19,18 +21,37 @@ pub fn Plan.new(layout: Layout) -> Plan {
   claim rehearsal.keeps_permissions(layout, result.operations)
   claim result.operations.size <= result.operations_singly
 
-  in_place = Pairing.in_place(layout)
+  // In a recovery, even a folder that keeps its path may have to leave the one that it's in.
+  var in_place = Pairing.in_place(layout)
+  pruning.withdraw_risky(layout, edit in_place)
   singly = schedule.order(layout, in_place).steps
   var matched = matching.propose(layout)
   together = pruning.prune(layout, edit matched).steps
-  planned = if together.size < singly.size {
-    operations.spell_out(layout, matched, together)
+  (pairing, steps) = if together.size < singly.size {
+    (matched, together)
   } else {
-    operations.spell_out(layout, in_place, singly)
+    (in_place, singly)
   }
 
+  planned = operations.spell_out(layout, pairing, steps)
   if not rehearsal.goes_well(layout, planned) { panic("the plan failed its rehearsal") }
-  Plan { operations: planned, operations_singly: singly.size, files_moved: files_moved(layout) }
+  Plan {
+    operations: planned,
+    operations_singly: singly.size,
+    stand_ins: stand_ins(layout, pairing),
+    files_moved: files_moved(layout),
+  }
+}
+
+fn stand_ins(layout: Layout, pairing: Pairing) -> List<Place> {
+  var places = List<Place>()
+  for place in root..layout.tree.end() {
+    if pairing.partner(place) == place and layout.stood_in_for(place) is not none {
+      places.push(place)
+    }
+  }
+
+  places
 }
 
 fn files_moved(layout: Layout) -> Int {

@@ -1,8 +1,9 @@
 import random
+import ./exposure
 import ./samples { layout_of }
 
-fn listed(files: Str) -> Text {
-  described = Plan.new(layout_of(files)).operations.map(operation => operation.describe())
+fn listed(files: Str, private: Str = "") -> Text {
+  described = Plan.new(layout_of(files, private)).operations.map(operation => operation.describe())
   described.join(", ").replace("\"", "").replace(".regroup-parked-", "~")
 }
 
@@ -68,6 +69,58 @@ test "a ring through many folders doesn't cost them all their moves" {
 test "the root never moves" {
   expect listed("1>a/1 2>a/2") == "make folder a, move 1 to a/1, move 2 to a/2"
   expect listed("a/1>1 a/2>2") == "move a/1 to 1, move a/2 to 2, remove folder a"
+}
+
+test "a folder moves whole into or out of a private one, if it has no exceptions" {
+  expect listed(group("hr/m", "public/m", 1, 6) + "hr/x public/x", private: "hr")
+    == "move folder hr/m to public/m"
+  expect listed(group("public/m", "hr/m", 1, 6) + "hr/x public/x", private: "hr")
+    == "move folder public/m to hr/m"
+}
+
+fn folder_moves(files: Str, private: Str) -> Text {
+  listed(files, private)
+    .split_text(", ")
+    .filter_map(step => step.strip_prefix("move folder "))
+    .join(", ")
+}
+
+test "a folder still moves whole if its exceptions are no easier to reach on the way" {
+  expect folder_moves(group("hr/a", "hr/b", 0, 5) + "hr/a/pay", "hr") == "hr/a to hr/b"
+  expect folder_moves(group("hr", "staff", 0, 5) + "hr/pay", "hr") == "hr to staff"
+  expect folder_moves(group("m", "hr/m", 0, 5) + "m/index hr/pay", "hr") == "m to hr/m"
+  expect folder_moves(group("hr/m", "m", 0, 5) + "hr/m/ad>ad index>m/index hr/pay", "hr")
+    == "hr/m to m"
+}
+
+test "a private file only holds back the folders that would expose it" {
+  files = group("hr/m", "m", 0, 5)
+    + group("hr/m/a/b", "m/a/b", 0, 5)
+    + "hr/m/a/b/pay "
+    + group("hr/m/a/c", "m/a/c", 0, 5)
+    + group("x", "y", 0, 5)
+    + "x/stays"
+  expect folder_moves(files, "hr") == "hr/m/a/c to m/a/c, x to y"
+}
+
+test "a private file isn't carried in a folder that's to be removed, or that has just been made" {
+  expect folder_moves(group("hr/m", "m", 0, 5) + "hr/m/old/pay>hr/pay", "hr") == ""
+  expect folder_moves(group("m", "hr/m", 0, 5) + "hr/pay>hr/m/new/pay", "hr") == ""
+}
+
+test "no move is withdrawn for privacy if the folders are all alike, or all open to all" (
+  seed: u32,
+) {
+  var rng = random.new(seed)
+  for _ in 0..20 {
+    files = samples.random_crowds(edit rng)
+    all = samples.folders_of(files)
+    expect listed(files, private: all.join(" ")) == listed(files)
+
+    open =
+      layout_of(files, all.filter(_ => rng.below(2) == 0).join(" "), [0o711, 0o777][rng.below(2)])
+    expect exposure.risky_folders(open, matching.propose(open)).is_empty()
+  }
 }
 
 // A plan that fails its rehearsal panics.

@@ -1,8 +1,9 @@
-// Withdraws each folder move that doesn't save operations.
+// Withdraws each folder move that doesn't save operations, or that could expose a file.
 //
 // The matching only estimates what subfolders save, and can't see that a move may tie steps into a
 // ring, which costs a parking. Here each move is withdrawn on trial, and restored only if the plan
 // is longer without it. Apart from parkings, the difference is counted exactly and cheaply.
+import ./exposure
 import ./layout { Layout }
 import ./pairing { Pairing }
 import ./schedule { Schedule }
@@ -23,6 +24,7 @@ pub fn prune(layout: Layout, edit pairing: Pairing, budget: Size = audit_budget)
   var audits_left = budget / Int(layout.tree.end())
   var last_size: Int? = none, charges_rings = true
   loop {
+    withdraw_risky(layout, edit pairing)
     scheduled = schedule.order(layout, pairing)
 
     // Some rings outlive any withdrawal. If paying for them has made the plan longer, stop.
@@ -41,6 +43,20 @@ pub fn prune(layout: Layout, edit pairing: Pairing, budget: Size = audit_budget)
         or not judge.estimate(in_short_rings(scheduled), edit pairing) {
       return scheduled
     }
+  }
+}
+
+// Withdraws each move that could expose a file, whatever it saves.
+pub fn withdraw_risky(layout: Layout, edit pairing: Pairing) {
+  var risky = exposure.risky_folders(layout, pairing)
+  if risky.is_empty() { return }
+
+  contents = contents_by_folder(layout)
+  judge = Judge { layout, contents }
+  var trial = Trial {}
+  while not risky.is_empty() {
+    for folder in risky { judge.withdraw(folder, edit pairing, edit trial) }
+    risky = exposure.risky_folders(layout, pairing)
   }
 }
 

@@ -29,8 +29,8 @@ fn without_move(layout: Layout, pairing: Pairing, folder: Place) -> Pairing {
   changed
 }
 
-fn needless_moves(files: Str, budget: Size = audit_budget) -> List<Text> {
-  layout = samples.layout_of(files)
+fn needless_moves(files: Str, budget: Size = audit_budget, private: Str = "") -> List<Text> {
+  layout = samples.layout_of(files, private)
   var pairing = matching.propose(layout), needless = List<Text>()
   size = prune(layout, edit pairing, budget).steps.size
   for folder in root..layout.tree.end() {
@@ -46,6 +46,15 @@ fn needless_moves(files: Str, budget: Size = audit_budget) -> List<Text> {
 test "without any one of its folder moves, a plan would be longer" (seed: u32) {
   var rng = random.new(seed)
   for _ in 0..20 { expect needless_moves(samples.random_files(edit rng)) == [] }
+}
+
+test "the moves that are left among private folders pay too" (seed: u32) {
+  var rng = random.new(seed)
+  for _ in 0..20 {
+    files = samples.random_crowds(edit rng)
+    private = samples.folders_of(files).filter(_ => rng.below(3) == 0).join(" ")
+    expect (private, needless_moves(files, private: private)) == (private, [])
+  }
 }
 
 test "tangles in which a move only seems to pay" {

@@ -330,9 +330,23 @@ pub fn stop_if_access_would_be_lost(
   }
 }
 
+// Files are about to go into these folders, which may let in people whom the old ones at their
+// paths shut out. They can't have the old permissions yet, as other files may still have to leave
+// them.
+pub fn close_stand_ins(top: io.Folder, layout: Layout, stand_ins: [Place], operator: Operator) {
+  for place in stand_ins {
+    path = layout.tree.path(place)
+    Access { ..layout.found_access(place), mode: access.private_mode, user: operator.user }.give_to(
+      top, path,
+    )
+    top.sync(path)
+  }
+}
+
 // A crash may have come between making a folder and setting its permissions. A folder that has
 // never left its path is left alone, since someone may have changed it so that the run could go on.
 pub fn restore_access(top: io.Folder, layout: Layout, direction: Direction, operator: Operator) {
+  var has_synced = false
   for place in root..layout.tree.end() {
     folder = layout.original(place) else continue
     if place == root or layout.after(place) is not :folder { continue }
@@ -362,6 +376,8 @@ pub fn restore_access(top: io.Folder, layout: Layout, direction: Direction, oper
     }
 
     if operator.can_remake(folder.access) {
+      // Otherwise a power cut could bring a private file back into a folder that's been opened up.
+      if not replace(edit has_synced, true) { mover.sync(top, layout) }
       folder.access.give_to(top, path)
     } else if may_give_up(folder.access, direction) {
       io.print_error("regroup: {quoted(path)} couldn't be given its old permissions")

@@ -1,6 +1,6 @@
 // Builds layouts for tests, with no disk.
 import random
-import ./access { Access, Operator }
+import ./access { Access, Mode, Operator }
 import ./layout { Found, Layout, Survey }
 import ./rows
 import ./tree { Tree, root }
@@ -8,8 +8,8 @@ import ./tree { Tree, root }
 pub const ordinary = Access { mode: 0o755, user: 0, group: 0, acl: :absent }
 
 // Each word is a file: `old>new` if it's listed, and just its path if it isn't. The folders in
-// `private` have another mode than the rest.
-pub fn layout_of(words: Str, private: Str = "") -> Layout {
+// `private` have `mode`, and not the same as the rest.
+pub fn layout_of(words: Str, private: Str = "", mode: Mode = 0o700) -> Layout {
   var paths = Tree.new(), survey = Survey(), listing = ""
   survey[root] = Found { content: :folder(ordinary), inode: none }
   for word in words.words() {
@@ -25,11 +25,24 @@ pub fn layout_of(words: Str, private: Str = "") -> Layout {
   }
 
   for folder in private.words() {
-    survey[paths.add_path(folder)].content = :folder(Access { ..ordinary, mode: 0o700 })
+    survey[paths.add_path(folder)].content = :folder(Access { ..ordinary, mode })
   }
 
   wanted = layout.requests(edit paths, rows.parse(listing, :lines))
   Layout.of_requests(paths, survey, wanted, Operator { user: 0, groups: [] })
+}
+
+// The folders that these files begin in.
+pub fn folders_of(words: Str) -> List<Text> {
+  var folders = Set<Text>()
+  for word in words.words() {
+    path = word.cut('>').0
+    for at, byte in path.bytes {
+      if byte == '/' { folders.add(path[..at]) }
+    }
+  }
+
+  folders.keys()
 }
 
 // Five files leave a folder together, and one stays.

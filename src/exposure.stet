@@ -1,0 +1,133 @@
+// Finds the folder moves that could show a file to someone who can reach neither its old path nor
+// its new one.
+//
+// To reach an entry, a person has to pass the gate of each folder above it. Nothing is assumed of
+// two gates that differ, so an entry is safe only behind all the gates of its old path, or all
+// those of its new one. At any step it's in its old folder or its new one. If that folder is safe,
+// and the entry would be safe in it at either end of the folder's journey, then the entry is safe
+// too. So the order of the steps doesn't matter, and nor does which of them survive a power cut.
+import ./access { Access }
+import ./layout { Layout }
+import ./pairing { Pairing }
+import ./tree { Place, Tree, root }
+
+// There's no telling who will be let into a folder that's made at a wholly new path.
+type Gate = like(Access) | made_at(Place)
+
+// Those of a folder and all that are above it. Most folders share their parents'.
+type Gates = Frozen<Set<Gate>>
+
+// What a folder is behind before any step, and after all of them. One that's removed or made is
+// taken to travel with its parent for the whole run.
+type Journey { start: Gates, end: Gates }
+
+// The folders that mustn't keep their partners. Parting them may bring others to light.
+pub fn risky_folders(layout: Layout, pairing: Pairing) -> Set<Place> {
+  var risky = Set<Place>()
+  if layout.has_one_gate() { return risky }
+
+  (of_old, of_new) = journeys(layout, pairing)
+  for place in Place(1)..layout.tree.end() {
+    destination = pairing.destination(layout, place) else continue
+    (from, to) = (layout.tree.parent(place), layout.tree.parent(destination))
+    if pairing.partner(from) == to { continue }
+
+    (first, last) = (of_old[from], of_new[to])
+    if not is_safe(first.end, first.start, last.end) {
+      var carrier = from
+      while pairing.partner(carrier) is none { carrier = layout.tree.parent(carrier) }
+      blame(layout, pairing, carrier, edit risky)
+    }
+
+    if not is_safe(last.start, first.start, last.end) {
+      var above = to
+      while pairing.origin(above) is none { above = layout.tree.parent(above) }
+      blame(layout, pairing, pairing.origin(above) else panic("it has an origin"), edit risky)
+    }
+  }
+
+  risky
+}
+
+fn is_safe(meanwhile: Gates, old_path: Gates, new_path: Gates) -> Bool {
+  meanwhile.value.has_all(old_path.value) or meanwhile.value.has_all(new_path.value)
+}
+
+// A folder that stays in its parent only gets to other gates because the parent does.
+fn blame(layout: Layout, pairing: Pairing, carrier: Place, edit risky: Set<Place>) {
+  var folder = carrier
+  while risky.add(folder)
+      and pairing.partner(folder) is some(to)
+      and pairing.partner(layout.tree.parent(folder)) == layout.tree.parent(to) {
+    folder = layout.tree.parent(folder)
+  }
+}
+
+// Returns those of the old folders, and those of the new ones.
+fn journeys(layout: Layout, pairing: Pairing) -> (Map<Place, Journey>, Map<Place, Journey>) {
+  own_old = own_gates_of_old(layout, pairing)
+  own_new = own_gates_of_new(layout, pairing, own_old)
+  starts = pass_down(layout.tree, own_old, _ => none)
+  ends = pass_down(layout.tree, own_new, _ => none)
+  later = pass_down(layout.tree, own_old, place => ends[try pairing.partner(place)])
+  earlier = pass_down(layout.tree, own_new, place => starts[try pairing.origin(place)])
+  (
+    Map.of_pairs(starts.map((place, start) => (place, Journey { start, end: later[place] }))),
+    Map.of_pairs(ends.map((place, end) => (place, Journey { start: earlier[place], end }))),
+  )
+}
+
+// Each folder's own gates, with parents first.
+type OwnGates = Map<Place, List<Gate>>
+
+fn own_gates_of_old(layout: Layout, pairing: Pairing) -> OwnGates {
+  var own = OwnGates()
+  for place in root..layout.tree.end() {
+    if layout.before(place) is not :folder { continue }
+    own[place] = gates_of(layout.found_access(place))
+
+    // It's kept private during the run, so it shuts out whoever either of the two would.
+    if pairing.partner(place) == place and layout.stood_in_for(place) is some(original) {
+      own[place] += gates_of(original)
+    }
+  }
+
+  own
+}
+
+fn own_gates_of_new(layout: Layout, pairing: Pairing, own_old: OwnGates) -> OwnGates {
+  var own = OwnGates()
+  for place in root..layout.tree.end() {
+    if layout.after(place) is not :folder { continue }
+    own[place] = if pairing.origin(place) is some(folder) {
+      own_old[folder]
+    } else if layout.original(place) is some(original) {
+      gates_of(original.access)
+    } else {
+      [:made_at(place)]
+    }
+  }
+
+  own
+}
+
+fn gates_of(access: Access) -> List<Gate> {
+  if access.is_open() { [] } else { [:like(access)] }
+}
+
+// Gives each folder its own gates and its parent's, unless `known` has them all.
+fn pass_down(tree: Tree, own: OwnGates, known: fn(Place) -> Gates?) -> Map<Place, Gates> {
+  var all = Map<Place, Gates>()
+  for place, gates in own {
+    all[place] = known(place) else {
+      above = if place == root { Frozen.of(Set<Gate>()) } else { all[tree.parent(place)] }
+      if gates.all(gate => above.value.has(gate)) {
+        above
+      } else {
+        Frozen.of(Set.of(gates).union(above.value))
+      }
+    }
+  }
+
+  all
+}
