@@ -44,7 +44,7 @@ No step puts a file where someone can reach it who can reach neither its old pat
 | 2 | A wrong command line, or something that couldn't be read, locked or saved. Nothing was moved |
 | 3 | Stopped partway. Resume it or undo it |
 
-On a million files in ext4, a regrouping with 200 exceptions took 355 operations in place of 1,020,149, and 3 seconds. Shuffling them all, which saves nothing, took 25 seconds. On tables made to be hard, with up to 333,000 folders, planning took up to 25 seconds and 700 MB of memory.
+On a million files in ext4, a regrouping with 200 exceptions took 355 operations in place of 1,020,149, and 3 seconds. Shuffling them all, which saves nothing, took 25 seconds. On tables made to be hard, with up to 333,000 folders, planning took up to 25 seconds and 800 MB of memory. NOTES.md has one kind that takes more.
 
 ## How far it's checked
 

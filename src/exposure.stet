@@ -26,7 +26,10 @@ pub fn risky_folders(layout: Layout, pairing: Pairing) -> Set<Place> {
   var risky = Set<Place>()
   if layout.has_one_gate() { return risky }
 
+  // An entry that's unsafe in one folder would next be unsafe in those above it, so they're all
+  // taken at once.
   (of_old, of_new) = journeys(layout, pairing)
+  var above_leavers = Set<Place>(), above_arrivals = Set<Place>()
   for place in Place(1)..layout.tree.end() {
     destination = pairing.destination(layout, place) else continue
     (from, to) = (layout.tree.parent(place), layout.tree.parent(destination))
@@ -34,33 +37,35 @@ pub fn risky_folders(layout: Layout, pairing: Pairing) -> Set<Place> {
 
     (first, last) = (of_old[from], of_new[to])
     if not is_safe(first.end, first.start, last.end) {
-      var carrier = from
-      while pairing.partner(carrier) is none { carrier = layout.tree.parent(carrier) }
-      blame(layout, pairing, carrier, edit risky)
+      layout.tree.add_with_ancestors(from, edit above_leavers)
     }
 
     if not is_safe(last.start, first.start, last.end) {
-      var above = to
-      while pairing.origin(above) is none { above = layout.tree.parent(above) }
-      blame(layout, pairing, pairing.origin(above) else panic("it has an origin"), edit risky)
+      layout.tree.add_with_ancestors(to, edit above_arrivals)
+    }
+  }
+
+  for folder in above_leavers {
+    journey = of_old[folder]
+    if pairing.partner(folder) is not none and not covers(journey.end, journey.start) {
+      risky.add(folder)
+    }
+  }
+
+  for place in above_arrivals {
+    journey = of_new[place]
+    if pairing.origin(place) is some(folder) and not covers(journey.start, journey.end) {
+      risky.add(folder)
     }
   }
 
   risky
 }
 
-fn is_safe(meanwhile: Gates, old_path: Gates, new_path: Gates) -> Bool {
-  meanwhile.value.has_all(old_path.value) or meanwhile.value.has_all(new_path.value)
-}
+fn covers(gates: Gates, others: Gates) -> Bool { gates.value.has_all(others.value) }
 
-// A folder that stays in its parent only gets to other gates because the parent does.
-fn blame(layout: Layout, pairing: Pairing, carrier: Place, edit risky: Set<Place>) {
-  var folder = carrier
-  while risky.add(folder)
-      and pairing.partner(folder) is some(to)
-      and pairing.partner(layout.tree.parent(folder)) == layout.tree.parent(to) {
-    folder = layout.tree.parent(folder)
-  }
+fn is_safe(meanwhile: Gates, old_path: Gates, new_path: Gates) -> Bool {
+  covers(meanwhile, old_path) or covers(meanwhile, new_path)
 }
 
 // Returns those of the old folders, and those of the new ones.

@@ -16,16 +16,20 @@ const audit_budget = 10_000_000
 // How many times folders may be noted as having a part in a ring, for it to count as short.
 const max_short_ring = 12
 
+// Taking risky folders apart can tie a tangle into thousands of rings, each of thousands of steps.
+// From then on, only those of up to this many steps are noted.
+const max_ring_after_risks = 100
+
 // Returns the schedule of the pairing that's left. Each round but the last brings a folder home or
 // leaves one that's at home without a partner, and none sends a folder away, so this ends.
 pub fn prune(layout: Layout, edit pairing: Pairing, budget: Size = audit_budget) -> Schedule {
   contents = contents_by_folder(layout)
   judge = Judge { layout, contents }
   var audits_left = budget / Int(layout.tree.end())
-  var last_size: Int? = none, charges_rings = true
+  var last_size: Int? = none, charges_rings = true, longest_noted: Size? = none
   loop {
-    withdraw_risky(layout, edit pairing)
-    scheduled = schedule.order(layout, pairing)
+    if withdraw_risky(layout, edit pairing) { longest_noted = max_ring_after_risks }
+    scheduled = schedule.order(layout, pairing, longest_noted)
 
     // Some rings outlive any withdrawal. If paying for them has made the plan longer, stop.
     if last_size is some(size) and scheduled.steps.size > size { charges_rings = false }
@@ -46,10 +50,10 @@ pub fn prune(layout: Layout, edit pairing: Pairing, budget: Size = audit_budget)
   }
 }
 
-// Withdraws each move that could expose a file, whatever it saves.
-pub fn withdraw_risky(layout: Layout, edit pairing: Pairing) {
+// Withdraws each move that could expose a file, whatever it saves. Returns true if there was one.
+pub fn withdraw_risky(layout: Layout, edit pairing: Pairing) -> ignorable Bool {
   var risky = exposure.risky_folders(layout, pairing)
-  if risky.is_empty() { return }
+  if risky.is_empty() { return false }
 
   contents = contents_by_folder(layout)
   judge = Judge { layout, contents }
@@ -58,6 +62,8 @@ pub fn withdraw_risky(layout: Layout, edit pairing: Pairing) {
     for folder in risky { judge.withdraw(folder, edit pairing, edit trial) }
     risky = exposure.risky_folders(layout, pairing)
   }
+
+  true
 }
 
 // A long ring is part of a larger tangle, and tends to close again by another way whatever is
@@ -128,7 +134,7 @@ fn Judge.audit(self, scheduled: Schedule, edit pairing: Pairing, edit audits_lef
     has_withdrawn = @try_withdrawing(chain, edit pairing, (trial, changed) => {
       if trial.loss > parkings or audits_left == 0 { return false }
       audits_left -= 1
-      schedule.order(@layout, changed).steps.size <= scheduled.steps.size
+      schedule.order(@layout, changed, longest_noted: 0).steps.size <= scheduled.steps.size
     })
 
     if has_withdrawn { return true }

@@ -143,8 +143,7 @@ fn displaced_folders(
   var needed = Set<Place>()
   for place, entry in found {
     if entry.content is :folder(_) { continue }
-    var above = paths.parent(moves.get(place) else place)
-    while needed.add(above) { above = paths.parent(above) }
+    paths.add_with_ancestors(paths.parent(moves.get(place) else place), edit needed)
   }
 
   Set.of(guarded.filter_map((place, home) => {
@@ -336,9 +335,8 @@ pub fn stop_if_access_would_be_lost(
 pub fn close_stand_ins(top: io.Folder, layout: Layout, stand_ins: [Place], operator: Operator) {
   for place in stand_ins {
     path = layout.tree.path(place)
-    Access { ..layout.found_access(place), mode: access.private_mode, user: operator.user }.give_to(
-      top, path,
-    )
+    closed = Access { ..layout.found_access(place), mode: access.private_mode, user: operator.user }
+    closed.give_to(top, path)
     top.sync(path)
   }
 }

@@ -18,8 +18,9 @@ pub data Schedule {
   folders_in_rings: List<(Size, Place)> = [],
 }
 
-pub fn order(layout: Layout, pairing: Pairing) -> Schedule {
-  var scheduler = Scheduler.new(layout, pairing)
+// A ring of more than `longest_noted` steps is left out of `folders_in_rings`.
+pub fn order(layout: Layout, pairing: Pairing, longest_noted: Size? = none) -> Schedule {
+  var scheduler = Scheduler.new(layout, pairing, longest_noted)
 
   // Exceptions are pulled out before their folders move, unless they have to wait for one that
   // does.
@@ -49,10 +50,11 @@ type Scheduler {
   made: SideTable<Place, Progress>,
   parked: Set<Place> = Set(),
   to_empty: Map<Place, List<Place>>,  // what may still be in each folder to remove, last first
+  longest_noted: Size?,
   schedule: Schedule = Schedule {},
 }
 
-fn Scheduler.new(layout: Layout, pairing: Pairing) -> Scheduler {
+fn Scheduler.new(layout: Layout, pairing: Pairing, longest_noted: Size?) -> Scheduler {
   var found = layout.tree.side_table(Progress.done), made = layout.tree.side_table(Progress.done)
   var to_empty = Map<Place, List<Place>>()
   for place in reverse root..layout.tree.end() {
@@ -66,7 +68,7 @@ fn Scheduler.new(layout: Layout, pairing: Pairing) -> Scheduler {
     }
   }
 
-  Scheduler { layout, pairing, found, made, to_empty }
+  Scheduler { layout, pairing, found, made, to_empty, longest_noted }
 }
 
 fn Scheduler.progress(self, entry: Entry) -> edit Progress {
@@ -107,6 +109,8 @@ fn Scheduler.finish(edit self, first: Entry, may_move_folders: Bool) {
 // The ring runs from `first` to the top of the stack. A folder has a part in it if it's one of the
 // entries, if one of them is made at its path, or if one of them waits for a name in it.
 fn Scheduler.note_ring(edit self, stack: [Entry], first: Entry) {
+  if @longest_noted is some(size) and not stack.last_items(size).has(first) { return }
+
   ring = @parked.size
   for entry in reverse stack {
     (:found(place) | :made(place)) = entry

@@ -99,6 +99,12 @@ pub fn Tree.path(self, place: Place) -> Text {
   parts.join("/")
 }
 
+// It stops at a place that's in the set already, whose ancestors are taken to be there too.
+pub fn Tree.add_with_ancestors(self, place: Place, edit places: Set<Place>) {
+  var at = place
+  while places.add(at) { at = @parent(at) }
+}
+
 // Returns a table with the same value for every place.
 pub fn Tree.side_table<T: Copy + Owned>(self, value: T) -> SideTable<Place, T> {
   SideTable<Place, T>.filled(@nodes, value)

@@ -90,6 +90,14 @@ moves = {
 files, operations = apply("rotated", files, moves)
 assert operations <= len(manuals) + 1
 
+# A product of a private line is published, but for one file.
+# Only the folders that hold that file have to stay.
+os.chmod("docs/library/line-0", 0o700)
+private = sorted(path for path in files if path.startswith("library/line-0/p0/"))
+moves = {path: path.replace("library/line-0/p0/", "published/") for path in private[1:]}
+files, operations = apply("published", files, moves)
+assert 100 <= operations <= 250
+
 # Every file takes another's path, so nothing can be saved.
 files, _ = apply("shuffled", files, dict(zip(files, rng.sample(list(files), len(files)))))
 
@@ -118,5 +126,22 @@ planned = subprocess.run([PROGRAM, "plan", "docs", "moves.tsv"], stdout=subproce
 assert [line for line in planned.stdout.splitlines() if line.startswith("move folder")] == [
     'move folder "old" to "new"'
 ]
+
+shutil.rmtree("docs")
+
+# Folders trade paths at random between a private folder and a public one, and each sends one file
+# elsewhere. Those that would expose that file are taken apart, which makes many long rings.
+folders = [f"{['hr', 'public'][i % 2]}/{i // 1000}/{i}" for i in range(FILES // 3)]
+most, rest = (dict(zip(folders, rng.sample(folders, len(folders)))) for _ in range(2))
+moves = {}
+for folder in folders:
+    os.makedirs(f"docs/{folder}")
+    for name, targets in [("1", most), ("2", most), ("3", rest)]:
+        os.close(os.open(f"docs/{folder}/{name}", os.O_CREAT))
+        moves[f"{folder}/{name}"] = f"{targets[folder]}/{name}"
+os.chmod("docs/hr", 0o700)
+write_table({}, moves)
+command = [PROGRAM, "plan", "docs", "moves.tsv"]
+subprocess.run(command, stdout=subprocess.DEVNULL, check=True, timeout=FILES / 2500)
 
 shutil.rmtree("docs")
