@@ -1,17 +1,8 @@
 # Notes
 
 ## Open questions
-- **Should a run fall back on single moves when a folder move can't be finished?** It doesn't. If an unlisted file can't be moved (`chattr +i`), it still travels with its folder, and then can't be put back. `resume` stops at the same step each time, though moving the files singly would have worked. `undo` does work.
-- **Should a table's last line have to end in a line break?** It needn't, as many exports have none. So a table that's cut off in the middle of a new path sends that file to the shorter path. With `--null`, it's refused.
-- **Should a recovery open every file, to read its time of creation?** It only opens those whose size or time of modification has changed. So a new file is still taken for a removed one if it has the same inode, name, size and time, as it may after a restore from a backup. Checking them all would be slower, and a wrong clock would then make every file look replaced.
-- **What should `undo` do with a removed folder, in a journal of version 1?** Such a journal only says that the user who began the run couldn't remake the folder, and not whether that was for its owner or for an ACL. Its mode without its ACL could let the wrong people in, so it's treated as having had one: it's left private, with a warning, even by root. Folders that still exist keep their permissions.
-- **Should a recovery take back a change that someone made to a folder's permissions during the run?** It doesn't, if it finds the folder at its path, since the change may be what lets the run go on. Such a folder stays in place if its path is still needed. It's known by its inode and its time of creation. If the disk or the journal (version 1) lacks that time, a new folder with the same inode and path can be taken for it, and one that was set to mode 700 is taken for half made and gets its old permissions back.
-- **Does `undo` "have to" make a folder again if moving it back would save nothing?** Rule 5 says so. That takes a nearly empty folder in a ring of renames.
-- **What is an operation?** The spec doesn't say. Each rename, each folder made and each folder removed counts as one, and savings are measured against moving the files singly, counted in the same way. The journal, syncs and setting permissions aren't counted.
-- **What happens to folders?** The spec only speaks of files. A folder that the table empties is removed, since a folder that's moved whole leaves nothing behind either. A folder that was empty to begin with stays.
-- **May an unlisted file move in the meantime?** The spec only says where it ends. So it may travel with its folder and be put back, and a backup may see that as a change.
-- **Is an estimate good enough for rule 5 in tangled tables?** When steps wait for each other in a ring, one entry needs a temporary name, which costs an operation. What a folder move saves is counted exactly apart from those. Moves whose saving is small enough to be in doubt are tested by planning without them, but only for about a second, which a table of 1,500 files with many rings can use up. The rest go by an estimate, which charges them for short rings but not always for those that run through many folders. So such a table may keep a move that doesn't pay, at a cost of no more than its temporary names. With no trials at all, that happened in 2 of 100,000 small tangles. The plan as a whole is still shorter than moving the files singly, or no folder moves.
-- **Does a move have to beat the best possible order without it, or just this program's?** It beats this program's, which now and then takes a temporary name that a cleverer order wouldn't. In about one of 30,000 small tangles, a move only seems to pay for that reason. The only sure way that's known here is to try every order, which is far too slow.
+- **Should a folder at a wholly new path be as private as the one that its files came from?** It's only so if that folder moves whole, and otherwise gets the default permissions. Rule 9 takes a new path as it turns out. But it can be the very reason why a private folder doesn't move whole, and a `resume` now and then makes a folder where the first run would have moved one. Either way, more people may reach the files in the end.
+- **Should `undo` rather keep an ACL than rule 9, if it can't move a folder back safely?** It keeps rule 9, and makes the folder again, private and with a warning, as rule 7's exception allows. So does `resume`, in the rare case that it has to move such a folder. That takes a run from before rule 9, a change during the stop or a rare tangle.
 
 ## What must always hold
 1. Every file that I listed ends at exactly the path that I asked for.
@@ -20,15 +11,18 @@
 4. A table that sends two files to one path, or that can't be carried out, is refused before anything moves.
 5. A folder is moved whole only when that saves operations.
 6. If a run is cut short, I can finish it or put everything back.
-7. A folder that's still there afterwards has the permissions that it had, whoever began the run and whoever ends it. The one exception is for `undo`, in the last line below.
+7. A folder that's still there afterwards has the permissions that it had, whoever began the run and whoever ends it. The one exception is for `undo`, in the last of the other rules.
 8. Nobody's journal but my own is followed unless I name its owner.
 9. Wherever a run stops, nobody can reach a file who can reach neither its old path nor its new one.
 
 ## Other rules
+- Each rename, each folder made and each folder removed is one operation. Savings are measured against moving the files singly, counted in the same way. The journal, syncs and setting permissions aren't counted.
+- A folder that the table empties is removed. One that was empty to begin with stays.
+- An unlisted file may travel with its folder and be put back, within rule 9, and a backup may see that as a change.
 - A table is also refused if a row names a folder or a missing file, if a file is listed twice, if a new path is taken by something that stays (even an empty folder), or if a path would be both a file and a folder.
 - A lack of permission or space isn't found in advance. It stops the run partway, with exit code 3. `resume` and `undo` write no file, so they only need space for the folders that they make.
 - A path may begin with `./`, but can't be absolute or have a part that's empty, `.`, `..` or over 255 bytes. Names are compared byte for byte, and needn't be UTF-8.
-- Blank lines, CR LF and a byte-order mark are accepted. A row whose two paths are equal is accepted too.
+- Blank lines, CR LF and a byte-order mark are accepted. A row whose two paths are equal is accepted too, and so is a last line with no line break.
 - Names in the root that begin with a dot and contain `regroup-journal` are reserved. Temporary names are `.regroup-parked-N`.
 - A symbolic link is moved as a file. It's never followed, and its target isn't rewritten.
 - A row can't lead into another file system, and a folder that the table leads into stays in place if one is mounted in it. A bind mount of the same file system isn't recognized, and may stop the run partway.
@@ -37,19 +31,30 @@
 - To reach a file is to have search permission (`x`) on every folder above it. So a folder is open to all if everyone has that and it has no ACL, even with mode 711. Of two other folders whose permissions differ at all, either is taken to let in people whom the other doesn't, and so is a folder that has to be made at a wholly new path.
 - A folder doesn't move whole if rule 9 would then depend on the order of the steps, as a power cut can lose any of them. So one private file that enters or leaves a folder can make all the others there move singly.
 - A second run on the same root exits with 2 while the first is working.
-- A folder that no path leads into may travel with the one above it and be put back, even if a run in it is unfinished.
 - If `apply` printed no report and `resume` finds no unfinished run, nothing was moved. A finished run can't be undone, and applying its table again would repeat any swaps.
+- `--trust` takes one number, from 0 to 4294967294.
 - `resume` and `undo` find files by their inodes, so they need a file system that keeps those. Their report counts only what was left to do.
 - Inodes are reused, so a file whose size or time of modification has changed is only taken for the old one if it was created before the journal. If the disk keeps no time of creation, or the file can't be opened, it counts as replaced, though a folder doesn't. A journal from before sizes and times were saved goes by inodes and names alone.
 - They refuse if a file has been replaced or removed since the run began, unless you pass `--skip-missing`. New files stay where they are, and so do the folders above them, even if that takes more operations. A new empty folder is removed if it has the name of one of the run's folders.
+- They don't take back a change that someone made to a folder's permissions, if they find the folder at its path. It stays in place if that path is still needed.
 - They refuse a journal as damaged if its checksum is wrong, or if its paths make no sense or would lead out of the root.
 - They also refuse if a crash has left a file with both its names, as it can on NFS, and say which name to remove.
 - `resume` and `undo` go by what the user who runs them can do. Only root and the user who began the run can read the journal.
-- Only the journal's owner is checked, and not which tree it was written for. So whoever can write in two roots can move my own journal from one to the other. A disk that gives my files to another user, as NFS may do with root's, needs `--trust` for my own run.
-- `--trust` takes one number, from 0 to 4294967294.
 - If they find another folder at an old folder's path, and can't just give it the old permissions, they replace it. What's in it stays at its path or goes where the table says, but a new file in it can be left out of place if that recovery stops too.
 - If they can give it the old permissions, they do so in the end. Until then it has mode 700 and belongs to the user who runs them, unless the old folder was open to all.
 - They take an empty folder of mode 700 for half made if it's new and has an old folder's name. It's made afresh if its path is needed.
 - If another user has moved away a folder that the user who runs `resume` can't make alike, it stops with exit code 3, and root can finish the run.
 - A journal from before Windows ACLs counted gets them from the folders that still exist, and `resume` moves such a folder back if its old path is needed, even if that saves no operations. A folder that such a run has removed is taken to have had none.
-- If `undo` has to make again a folder that had an ACL, or that the user who runs it can't make alike, it leaves it private and says so.
+- If `undo` has to make again a folder that had an ACL, or that the user who runs it can't make alike, it leaves it private and says so. It has to if the folder is gone, or if moving it back would break rule 5 or rule 9. With a journal of version 1, a removed folder that the first user couldn't have remade counts as having had an ACL.
+
+## Limits
+- Only the journal's owner is checked, and not which tree it was written for. So whoever can write in two roots can move my own journal from one to the other. A disk that gives my files to another user, as NFS may do with root's, needs `--trust` for my own run.
+- A folder that no path leads into may travel with the one above it and be put back, even if a run in it is unfinished.
+- A run doesn't fall back on single moves. If an unlisted file can't be moved (`chattr +i`), it still travels with its folder, and then can't be put back. `resume` stops at the same step each time, but `undo` works.
+- A table that's cut off in the middle of its last new path sends that file to the shorter path. With `--null`, it's refused.
+- A recovery takes a new file for a removed one if it has the same inode, name, size and time, as it may after a restore from a backup.
+- A recovery knows a folder by its inode and its time of creation. If the disk or the journal (version 1) lacks that time, a new folder with the same inode and path can be taken for it, and one that was set to mode 700 is taken for half made and gets its old permissions back.
+- Rule 9 can't help a file that an older program, or a change during a stop, has already exposed. It stays so until the recovery moves it.
+- Rule 5 goes by an estimate in tangled tables. When steps wait for each other in a ring, one entry needs a temporary name. Moves whose saving is in doubt for that reason are tested by planning without them, but only for about a second, which a table of 1,500 files with many rings can use up. The rest are charged for short rings, but not always for long ones. So a move may be kept that doesn't pay, at a cost of no more than its temporary names. The plan as a whole is still shorter than moving the files singly, or no folder moves.
+- A move only has to beat this program's order without it, which now and then takes a temporary name that a cleverer one wouldn't. In about one of 30,000 small tangles, a move only seems to pay for that reason.
+- If folders with different permissions trade paths and files at random, planning can take memory that grows much faster than the table: 300 MB for 30,000 such folders.

@@ -65,7 +65,7 @@ The proofs start from the table's rows and from what was found on the disk, and 
 **Checked on every run.** The planner itself isn't proved. Before anything moves, its operations are rehearsed on a copy of the names in memory, with their permissions, and `apply` checks that its user can remake each folder that needs it. What's proved above is that a plan which passes has those effects, and that none skips the checks. One that fails stops the program with a panic, and nothing is moved.
 
 **Only tested**
-- Reading the table's text, and reading names, inodes and permissions from the disk.
+- Reading the table's text, and reading names, inodes and permissions from the disk, which includes what counts as an ACL.
 - That every table that leaves its files room is accepted, and gets a plan that passes and that the system can carry out: on random tables and on large ones. slow/million.sh runs the large ones with a million files.
 - The other reasons for refusing a table, such as an unfinished run below the root, and that no folder is missing or left over in the end.
 - That no step lets anyone reach a file who can reach neither of its paths. On random trees with modes, owners and ACLs, five simulated people try every file after each rename and each change of permissions in `apply`, `resume` and `undo`, and after power cuts. For `resume` and `undo`, the test takes a folder at a wholly new path to be open to all.

@@ -118,7 +118,7 @@ test "without any one of its folder moves, no order at all is as short as the pl
   }
 }
 
-// The scheduler doesn't always find the fewest temporary names. NOTES.md has the open question.
+// The scheduler doesn't always find the fewest temporary names. NOTES.md lists that as a limit.
 test "a tangle in which a move only breaks even with the best order" {
   files =
     "b/a/a>c/c/a/a/a b/4>c/c/a/4 c/c/2>a/4 c/c/c/3>a/c/3 c/c/c/b>a/c/2 b/a/b/5>c/5 b/a/b/b>c/b "
