@@ -44,7 +44,7 @@
 - If they can give it the old permissions, they do so in the end. Until then it has mode 700 and belongs to the user who runs them, unless the old folder was open to all.
 - They take an empty folder of mode 700 for half made if it's new and has an old folder's name. It's made afresh if its path is needed.
 - If another user has moved away a folder that the user who runs `resume` can't make alike, it stops with exit code 3, and root can finish the run.
-- A journal from before Windows ACLs counted gets them from the folders that still exist, and `resume` moves such a folder back if its old path is needed, even if that saves no operations. A folder that such a run has removed is taken to have had none.
+- A journal from before Windows ACLs counted gets them from the folders that still exist, and a recovery moves such a folder back if its old path is needed, even if that saves no operations. A folder that such a run has removed is taken to have had none.
 - If `undo` has to make again a folder that had an ACL, or that the user who runs it can't make alike, it leaves it private and says so. It has to if the folder is gone, or if moving it back would break rule 5 or rule 9. With a journal of version 1, a removed folder that the first user couldn't have remade counts as having had an ACL.
 
 ## Limits

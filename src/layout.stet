@@ -485,7 +485,7 @@ fn Goal.pins(self, place: Place, content: Content, operator: Operator) -> Bool {
 // can just set its permissions in the end. A half-made one can't wait for that, since new folders
 // would inherit from it.
 fn strays_in(survey: Survey, goal: Goal, operator: Operator) -> Set<Place> {
-  var strays = goal.displaced.filter(place => not goal.originals.has(place))
+  var strays = copy goal.displaced
   for place, original in goal.originals {
     some(Found { content: :folder(access), inode, .. }) = survey.get(place) else continue
     if place == root or inode == original.inode or original.accepts(inode, access) { continue }

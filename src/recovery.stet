@@ -50,12 +50,7 @@ pub fn lay_out(
   if not problems.is_empty() { fail Refusal { problems } }
   var originals = originals_of(saved, found)
   guarded = add_windows_acls(top, paths, found, edit originals)
-  displaced = if direction is :onward {
-    displaced_folders(paths, found, located.moves, guarded)
-  } else {
-    Set<Place>()
-  }
-
+  displaced = displaced_folders(paths, found, located.moves, guarded, direction)
   folders: List<Place> = if direction is :back { originals.keys() } else { [] }
   fixed = located.newcomers.union(changed_folders(originals, found))
   half_made = half_made_folders(paths, originals, found)
@@ -132,14 +127,17 @@ fn add_windows_acls(
   guarded
 }
 
-// The run that saved such a journal may have moved one of those folders from a path that's still
-// needed, meaning to make it again.
+// The run that saved such a journal may have moved one of those folders from a path that's
+// needed in the end, where no other can be made like it.
 fn displaced_folders(
   paths: Tree,
   found: Survey,
   moves: Map<Place, Place>,
   guarded: Map<Place, Place>,
+  direction: Direction,
 ) -> Set<Place> {
+  if guarded.is_empty() { return Set() }
+
   var needed = Set<Place>()
   for place, entry in found {
     if entry.content is :folder(_) { continue }
@@ -147,8 +145,7 @@ fn displaced_folders(
   }
 
   Set.of(guarded.filter_map((place, home) => {
-    has_left_gap = needed.has(home) and found.get(home)?.content != found[place].content
-    if has_left_gap { some(place) } else { none }
+    if place != home and (direction is :back or needed.has(home)) { some(place) } else { none }
   }))
 }
 

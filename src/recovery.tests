@@ -424,6 +424,17 @@ test "a run from before Windows ACLs counted is resumed or undone, and loses non
   for path, had in before { expect (path, rights_of(path)) == (path, had) }
 }
 
+test "an undo of such a run brings back folders that have taken the paths of others like them" {
+  files = "a/1>b/1 a/2>b/2 b/3>c/3 b/4>c/4 y/1>z/1"
+  make_files(files)
+  for path in ["a", "b"] { set_rights(path, on_windows) }
+  Fs.denied = ["docs/z"]
+  expect not apply_as(0, files, sees_windows_acls: false)
+  Fs.denied = []
+  expect folders() == ["b", "c", "y"]
+  expect recover_as(0, :back) == "" and ["a", "b"].all(path => rights_of(path) == on_windows)
+}
+
 fn set_default_acl() {
   set_rights("", Rights { mode: 0o755, user: 1001, group: 1001, acl: "docs" })
 }
