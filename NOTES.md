@@ -1,8 +1,7 @@
 # Notes
 
 ## Open questions
-- **Should a folder at a wholly new path be as private as the one that its files came from?** It's only so if that folder moves whole, and otherwise gets the default permissions. Rule 9 takes a new path as it turns out. But it can be the very reason why a private folder doesn't move whole, and a `resume` now and then makes a folder where the first run would have moved one. Either way, more people may reach the files in the end.
-- **Should `undo` rather keep an ACL than rule 9, if it can't move a folder back safely?** It keeps rule 9, and makes the folder again, private and with a warning, as rule 7's exception allows. So does `resume`, in the rare case that it has to move such a folder. That takes a run from before rule 9, a change during the stop or a rare tangle.
+None.
 
 ## What must always hold
 1. Every file that I listed ends at exactly the path that I asked for.
@@ -14,6 +13,8 @@
 7. A folder that's still there afterwards has the permissions that it had, whoever began the run and whoever ends it. The one exception is for `undo`, in the last of the other rules.
 8. Nobody's journal but my own is followed unless I name its owner.
 9. Wherever a run stops, nobody can reach a file who can reach neither its old path nor its new one.
+10. With `--keep-access`, nobody can reach a file that ends directly in a new folder who couldn't reach it before.
+11. With it, new folders end with the same permissions whichever folders move whole, and whether or not the run is cut short.
 
 ## Other rules
 - Each rename, each folder made and each folder removed is one operation. Savings are measured against moving the files singly, counted in the same way. The journal, syncs and setting permissions aren't counted.
@@ -26,9 +27,12 @@
 - Names in the root that begin with a dot and contain `regroup-journal` are reserved. Temporary names are `.regroup-parked-N`.
 - A symbolic link is moved as a file. It's never followed, and its target isn't rewritten.
 - A row can't lead into another file system, and a folder that the table leads into stays in place if one is mounted in it. A bind mount of the same file system isn't recognized, and may stop the run partway.
-- A folder that's moved whole to a new path takes its permissions along. It only takes the path of another folder if their mode, owner, group and ACL are equal. A folder at a wholly new path that has to be made gets the default permissions, including any default ACL.
+- A folder that's moved whole to a new path takes its permissions along. It only takes the path of another folder if their mode, owner, group and ACL are equal. Without `--keep-access`, a folder at a wholly new path that has to be made gets the default permissions, including any default ACL, and a `resume` now and then makes one where the first run would have moved one.
+- With `--keep-access`, each new folder takes its permissions from an old one, by the three rules in README.md, and a folder only moves whole to that path if it has them already. A path that had a file counts as new.
+- With it, a table is refused if a file would end directly in a new folder without a lock that it was behind, or if this user couldn't make a new folder with its permissions. Nobody can make one with an ACL. A user other than root can only make one that's their own, in one of their groups, and that gives its owner `rwx`. These refusals come after all the others, with a line for each folder in byte order of their paths.
+- Without it, `plan` and `apply` warn of the number of files that will end directly in new folders without a lock that they were behind. They do so before they list or move anything. `resume` doesn't warn.
 - A folder whose path is still needed stays in place if it has an ACL, if this user couldn't make another like it, or if it holds a folder that this user couldn't move. Times and other extended attributes aren't given to a folder that's made again. It keeps no POSIX ACL that it inherits. Other kinds, such as NFSv4's, aren't removed.
-- To reach a file is to have search permission (`x`) on every folder above it. So a folder is open to all if everyone has that and it has no ACL, even with mode 711. Of two other folders whose permissions differ at all, either is taken to let in people whom the other doesn't, and so is a folder that has to be made at a wholly new path.
+- To reach a file is to have search permission (`x`) on every folder above it. So a folder is open to all if everyone has that and it has no ACL, even with mode 711. Of two other folders whose permissions differ at all, either is taken to let in people whom the other doesn't, and so is a folder that has to be made with the default permissions.
 - A folder doesn't move whole if rule 9 would then depend on the order of the steps, as a power cut can lose any of them. So one private file that enters or leaves a folder can make all the others there move singly.
 - A second run on the same root exits with 2 while the first is working.
 - If `apply` printed no report and `resume` finds no unfinished run, nothing was moved. A finished run can't be undone, and applying its table again would repeat any swaps.
@@ -42,10 +46,11 @@
 - `resume` and `undo` go by what the user who runs them can do. Only root and the user who began the run can read the journal.
 - If they find another folder at an old folder's path, and can't just give it the old permissions, they replace it. What's in it stays at its path or goes where the table says, but a new file in it can be left out of place if that recovery stops too.
 - If they can give it the old permissions, they do so in the end. Until then it has mode 700 and belongs to the user who runs them, unless the old folder was open to all.
+- After `apply --keep-access`, `resume` treats a new folder's path as an old folder's, with the permissions that `apply` chose. Any folder that it finds there counts as another, so a change to a new folder's permissions during the stop is taken back.
 - They take an empty folder of mode 700 for half made if it's new and has an old folder's name. It's made afresh if its path is needed.
 - If another user has moved away a folder that the user who runs `resume` can't make alike, it stops with exit code 3, and root can finish the run.
 - A journal from before Windows ACLs counted gets them from the folders that still exist, and a recovery moves such a folder back if its old path is needed, even if that saves no operations. A folder that such a run has removed is taken to have had none.
-- If `undo` has to make again a folder that had an ACL, or that the user who runs it can't make alike, it leaves it private and says so. It has to if the folder is gone, or if moving it back would break rule 5 or rule 9. With a journal of version 1, a removed folder that the first user couldn't have remade counts as having had an ACL.
+- If `undo` has to make again a folder that had an ACL, or that the user who runs it can't make alike, it leaves it private and says so. It has to if the folder is gone, or if moving it back would break rule 5 or rule 9. So does `resume`, in the rare case that it would have to move a folder with an ACL against rule 9. With a journal of version 1, a removed folder that the first user couldn't have remade counts as having had an ACL.
 
 ## Limits
 - Only the journal's owner is checked, and not which tree it was written for. So whoever can write in two roots can move my own journal from one to the other. A disk that gives my files to another user, as NFS may do with root's, needs `--trust` for my own run.
