@@ -6,6 +6,7 @@ import ./access { AccountId, Operator }
 import ./effects { follow }
 import ./journal { Journal }
 import ./layout { Layout, Survey }
+import ./locks
 import ./mover { stopping_at }
 import ./operations { Operation }
 import ./plan { Plan }
@@ -21,7 +22,9 @@ pub fn show_plan(root: Path, table_rows: [Row]) {
 
   top = io.Folder.open_to_read(root)
   _lock = top.lock(wait: 0s, shared: true)
-  planned = Plan.new(lay_out(top, table_rows, Operator.current()))
+  laid_out = lay_out(top, table_rows, Operator.current())
+  planned = Plan.new(laid_out)
+  warn_of_lost_locks(laid_out, planned)
   for operation in planned.operations { Console.print(operation.describe()) }
   Console.print(planned.report())
 }
@@ -87,9 +90,20 @@ pub fn apply(root: Path, table_rows: [Row]) {
     panic("the plan would lose a folder's permissions")
   }
 
+  warn_of_lost_locks(laid_out, planned)
   journal.save(top, Journal.of(laid_out))
   mover.carry_out(top, planned.operations, operator)
   conclude(top, laid_out, planned)
+}
+
+fn warn_of_lost_locks(laid_out: Layout, planned: Plan) {
+  count = locks.unlocked_files(laid_out, planned.brought).size
+  if count == 0 { return }
+
+  files = if count == 1 { "file" } else { "files" }
+  io.print_error(
+    "regroup: new folders may let more people reach {count} {files} (see --keep-access)"
+  )
 }
 
 spec fn leaves_unlisted(laid_out: Layout, table_rows: [Row], performed: [Operation]) -> Bool {

@@ -191,6 +191,11 @@ pub fn Layout.inode(self, place: Place) -> Int? { @spots[place].inode }
 
 pub fn Layout.stamp(self, place: Place) -> Stamp? { @spots[place].stamp }
 
+// Whether there's a folder at `place` in the end, and none now.
+pub fn Layout.is_new_folder(self, place: Place) -> Bool {
+  @after(place) is :folder and @before(place) is not :folder
+}
+
 // Whether the folder that's now at `place` may be the one that's there in the end.
 pub fn Layout.keeps_folder(self, place: Place) -> Bool {
   @before(place) is :folder and @after(place) is :folder and @may_move(place, place)

@@ -220,8 +220,32 @@ test "a folder with a file that stays only moves whole between folders that let 
     report = report_of(5, [0, 5, 0, 1, 0], singly: 6)
     planned = run_command("plan docs moves").stdout
     expect planned.ends_with(report) and not planned.contains("pay")
-    expect run_command("apply docs moves") == CommandResult { stdout: report }
+    expect run_command("apply docs moves")
+      == CommandResult { stdout: report, stderr: warning_of("5 files") }
     expect on_disk() == expected(files)
+  })
+}
+
+fn warning_of(files: Str) -> Text {
+  "regroup: new folders may let more people reach {files} (see --keep-access)\n"
+}
+
+test "there's one warning if files end directly in new folders without a lock that they had"
+    with scenarios {
+  (files, warning) = each(
+    ("hr/1>new/1 hr/2>new/sub/2 hr/x pub/3>new/3", warning_of("2 files")),
+    ("hr/m/1>m/1 hr/x", warning_of("1 file")),  // The folder moves whole, but not its lock.
+    ("hr/1>staff/1 hr/2>staff/2", ""),          // The lock moves too.
+    ("hr/1>hr/new/1 hr/x", ""),
+    ("hr/1>pub/1 hr/x pub/y", ""),
+  )
+
+  with_table(files, () => {
+    set_access("hr", 0o700, 0)
+    for command in ["plan", "apply"] {
+      outcome = run_command("{command} docs moves")
+      expect (outcome.exit_code, outcome.stderr) == (0, warning)
+    }
   })
 }
 

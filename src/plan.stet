@@ -1,3 +1,4 @@
+import ./access { Access }
 import ./layout { Layout }
 import ./matching
 import ./operations { Operation }
@@ -12,6 +13,7 @@ pub type Plan {
   pub readonly operations_singly: Size,  // how many it would take with no folder moved whole
   // These folders keep another's path, and have to be made private before the first operation.
   pub readonly stand_ins: List<Place>,
+  pub readonly brought: Map<Place, Access>,  // the permissions that old folders take to new paths
   files_moved: Int,
 }
 
@@ -39,6 +41,7 @@ pub fn Plan.new(layout: Layout) -> Plan {
     operations: planned,
     operations_singly: singly.size,
     stand_ins: stand_ins(layout, pairing),
+    brought: brought(layout, pairing),
     files_moved: files_moved(layout),
   }
 }
@@ -52,6 +55,17 @@ fn stand_ins(layout: Layout, pairing: Pairing) -> List<Place> {
   }
 
   places
+}
+
+fn brought(layout: Layout, pairing: Pairing) -> Map<Place, Access> {
+  var accesses = Map<Place, Access>()
+  for place in root..layout.tree.end() {
+    if layout.is_new_folder(place) and pairing.origin(place) is some(folder) {
+      accesses[place] = layout.found_access(folder)
+    }
+  }
+
+  accesses
 }
 
 fn files_moved(layout: Layout) -> Int {
