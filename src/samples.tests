@@ -1,7 +1,7 @@
 // Builds layouts for tests, with no disk.
 import random
 import ./access { Access, Mode, Operator }
-import ./layout { Found, Layout, Survey }
+import ./layout { Found, Layout, Request, Survey }
 import ./rows
 import ./tree { Tree, root }
 
@@ -10,6 +10,12 @@ pub const ordinary = Access { mode: 0o755, user: 0, group: 0, acl: :absent }
 // Each word is a file: `old>new` if it's listed, and just its path if it isn't. The folders in
 // `private` have `mode`, and not the same as the rest.
 pub fn layout_of(words: Str, private: Str = "", mode: Mode = 0o700) -> Layout {
+  folders = Map.of(private.words().list(), path => (Text(path), Access { ..ordinary, mode }))
+  layout_and_rows(words, folders).0
+}
+
+// The same, with any permissions for some of the folders. The root's path is empty.
+pub fn layout_and_rows(words: Str, folders: Map<Text, Access>) -> (Layout, List<Request>) {
   var paths = Tree.new(), survey = Survey(), listing = ""
   survey[root] = Found { content: :folder(ordinary), inode: none }
   for word in words.words() {
@@ -24,12 +30,12 @@ pub fn layout_of(words: Str, private: Str = "", mode: Mode = 0o700) -> Layout {
     }
   }
 
-  for folder in private.words() {
-    survey[paths.add_path(folder)].content = :folder(Access { ..ordinary, mode })
+  for path, access in folders {
+    survey[if path.is_empty() { root } else { paths.add_path(path) }].content = :folder(access)
   }
 
   wanted = layout.requests(edit paths, rows.parse(listing, :lines))
-  Layout.of_requests(paths, survey, wanted, Operator { user: 0, groups: [] })
+  (Layout.of_requests(paths, survey, wanted, Operator { user: 0, groups: [] }), wanted)
 }
 
 // The folders that these files begin in.
@@ -43,6 +49,18 @@ pub fn folders_of(words: Str) -> List<Text> {
   }
 
   folders.keys()
+}
+
+// Makes up permissions for the root and each of those folders, of so few kinds that many are equal.
+pub fn random_accesses(words: Str, edit rng: random.Rng) -> Map<Text, Access> {
+  few = List.filled_by(1 + rng.below(4), _ => Access {
+    mode: [0o755, 0o711, 0o2775, 0o700, 0o750, 0o754][rng.below(6)],
+    user: rng.below(2),
+    group: rng.below(2),
+    acl: if rng.below(8) == 0 { :present(1) } else { :absent },
+  })
+
+  Map.of(folders_of(words) + [""], path => (path, few[rng.below(few.size)]))
 }
 
 // Five files leave a folder together, and one stays.

@@ -1,0 +1,76 @@
+// Chooses the old folder that each new one is to be like, for --keep-access. It goes by the table
+// and the old permissions alone, so the choice doesn't depend on which folders move whole.
+import ./access { Access }
+import ./layout { Layout, Request }
+import ./locks { Locks }
+import ./tree { Place, root }
+
+// Each new folder, with the old one that gives it its permissions.
+pub type Models = Map<Place, Place>
+
+pub fn choose(layout: Layout, wanted: [Request]) -> Models {
+  var behind = locks.by_folder(layout, Map()), models = Models()
+  tallies = tally(layout, wanted, behind)
+  for place in root..layout.tree.end() {
+    if not layout.is_new_folder(place) { continue }
+
+    parent = layout.tree.parent(place)
+    model = tallies[place].missing_lock(behind[parent])
+      else tallies[place].majority()
+      else models.get(parent)
+      else parent
+    models[place] = model
+    behind[place] = locks.inside(place, layout.found_access(model), behind[parent])
+  }
+
+  models
+}
+
+// Where the files that end below one new folder were.
+type Tally {
+  files: Int = 0,
+  shared_locks: Map<Access, Place>,  // those of the earliest row that all the others had too
+  holders: Map<Access, Holders> = Map(),
+}
+
+// The folders with equal permissions that held some of them directly.
+type Holders { of_earliest_row: Place, files: Int = 0 }
+
+fn tally(layout: Layout, wanted: [Request], behind: Map<Place, Locks>) -> Map<Place, Tally> {
+  var tallies = Map<Place, Tally>()
+  for request in wanted {
+    holder = layout.tree.parent(request.from)
+    access = layout.found_access(holder)
+    had = behind[holder]
+    var folder = layout.tree.parent(request.to)
+    while layout.is_new_folder(folder) {
+      edit own = tallies.get_or_insert_by(folder, () => Tally { shared_locks: had.value })
+      own.files += 1
+      own.shared_locks.retain((lock, _) => had.value.has(lock))
+      own.holders.get_or_insert(access, Holders { of_earliest_row: holder }).files += 1
+      folder = layout.tree.parent(folder)
+    }
+  }
+
+  tallies
+}
+
+// The outermost folder with a lock that all the files were behind, and that isn't in `above`.
+fn Tally.missing_lock(self, above: Locks) -> Place? {
+  for lock, folder in @shared_locks {
+    if not above.value.has(lock) { return folder }
+  }
+
+  none
+}
+
+// A folder like those that held most of the files, unless it would lock the others in.
+fn Tally.majority(self) -> Place? {
+  for access, holders in @holders {
+    if 2 * holders.files > @files and (access.is_open() or @shared_locks.has(access)) {
+      return holders.of_earliest_row
+    }
+  }
+
+  none
+}
