@@ -6,6 +6,7 @@ import ./access { AccountId, Operator }
 import ./effects { follow }
 import ./journal { Journal }
 import ./layout { Layout, Survey }
+import ./likeness
 import ./locks
 import ./mover { stopping_at }
 import ./operations { Operation }
@@ -16,20 +17,21 @@ import ./rows { Row }
 import ./survey
 import ./tree { Place, Tree, route_of }
 
-pub fn show_plan(root: Path, table_rows: [Row]) {
+pub fn show_plan(root: Path, table_rows: [Row], keeps_access: Bool) {
   proved require rows.are_distinct(table_rows.map(row => row.from))
   claim never uses files except [files.read, io.Folder.lock]
 
   top = io.Folder.open_to_read(root)
   _lock = top.lock(wait: 0s, shared: true)
-  laid_out = lay_out(top, table_rows, Operator.current())
+  laid_out = lay_out(top, table_rows, keeps_access, Operator.current())
   planned = Plan.new(laid_out)
   warn_of_lost_locks(laid_out, planned)
   for operation in planned.operations { Console.print(operation.describe()) }
+  for line in likeness.lines(laid_out) { Console.print(line) }
   Console.print(planned.report())
 }
 
-pub fn apply(root: Path, table_rows: [Row]) {
+pub fn apply(root: Path, table_rows: [Row], keeps_access: Bool) {
   proved require rows.are_distinct(table_rows.map(row => row.to))
   proved require rows.are_distinct(table_rows.map(row => row.from))
   claim before mover.carry_out(_, performed, _) {
@@ -84,7 +86,7 @@ pub fn apply(root: Path, table_rows: [Row]) {
   top = io.Folder.open_to_edit(root)
   _lock = top.lock(wait: 0s)
   operator = Operator.current()
-  laid_out = lay_out(top, table_rows, operator)
+  laid_out = lay_out(top, table_rows, keeps_access, operator)
   planned = Plan.new(laid_out)
   if not can_remake_all(operator, planned.operations) {
     panic("the plan would lose a folder's permissions")
@@ -221,7 +223,7 @@ spec fn brings(laid_out: Layout, performed: [Operation], inode: Int, end: Place)
   }
 }
 
-fn lay_out(top: io.Folder, table_rows: [Row], operator: Operator) -> Layout {
+fn lay_out(top: io.Folder, table_rows: [Row], keeps_access: Bool, operator: Operator) -> Layout {
   proved require rows.are_distinct(table_rows.map(row => row.from))
   claim if succeeds {
     result.is_for(table_rows) and result.spares_unlisted(table_rows)
@@ -246,7 +248,8 @@ fn lay_out(top: io.Folder, table_rows: [Row], operator: Operator) -> Layout {
     tree.routes_differ(table_rows[i].from, table_rows[j].from)
   }
 
-  laid_out = Layout.of_requests(paths, found, wanted, operator)
+  var laid_out = Layout.of_requests(paths, found, wanted, operator)
+  if keeps_access { likeness.keep_access(edit laid_out, wanted, operator) }
   prove every at in 0..wanted.size { laid_out.follows(table_rows[at]) } by {
     prove laid_out.tree.has(wanted[at].from)
       and laid_out.destination(wanted[at].from) == wanted[at].to

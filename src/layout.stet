@@ -41,8 +41,13 @@ pub data Found { content: Content, inode: Int?, created: Int? = none, stamp: Sta
 // What was found on the disk.
 pub type Survey = Map<Place, Found>
 
-// A folder as it was before the run began. It has no inode once that's known to be another's.
+// A folder as it was before the run began. It has no inode once that's known to be another's. With
+// --keep-access, a new folder has one too, with just the permissions that were chosen for it.
 pub data Original { inode: Int?, created: Int?, access: Access }
+
+pub fn Original.of_new_folder(access: Access) -> Original {
+  Original { inode: none, created: none, access }
+}
 
 // Whether a folder may take this one's path. If its ACL is unknown, no other will do.
 pub fn Original.accepts(self, inode: Int?, access: Access) -> Bool {
@@ -90,6 +95,9 @@ pub fn requests(edit tree: Tree, table_rows: [Row]) -> List<Request> {
   wanted
 }
 
+// Each new folder, with the old one that gives it its permissions.
+pub type Models = Map<Place, Place>
+
 type Spot {
   before: Shape = :nothing,
   after: Shape = :nothing,
@@ -108,6 +116,7 @@ pub type Layout {
   half_made: Set<Place>,
   displaced: Set<Place>,
   homes: Map<Place, Place>,
+  pub readonly models: Models = Map(),
 }
   claim @spots.items.size == @tree.routes.size
   claim are_items_bound(@spots.items)
@@ -215,6 +224,15 @@ pub fn Layout.suits(self, from: Place, to: Place) -> Bool {
 
 // A path that had a folder keeps its permissions, whichever folder ends there.
 pub fn Layout.original(self, place: Place) -> Original? { @originals.get(place) }
+
+// From here on, each new folder's path is kept as if it had had a folder like its model.
+pub fn Layout.set_models(edit self, take models: Models) {
+  for folder, model in models {
+    @originals[folder] = Original.of_new_folder(@found_access(model))
+  }
+
+  @models = models
+}
 
 pub fn Layout.found_access(self, folder: Place) -> Access { @found_accesses[folder] }
 

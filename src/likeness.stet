@@ -1,14 +1,66 @@
 // Chooses the old folder that each new one is to be like, for --keep-access. It goes by the table
 // and the old permissions alone, so the choice doesn't depend on which folders move whole.
-import ./access { Access }
-import ./layout { Layout, Request }
+import system
+import ./access { Access, Operator }
+import ./layout { Layout, Models, Request }
 import ./locks { Locks }
+import ./quoting { quoted }
+import ./rows { Refusal }
 import ./tree { Place, root }
 
-// Each new folder, with the old one that gives it its permissions.
-pub type Models = Map<Place, Place>
+// Gives the new folders their models, and refuses the table if that won't do.
+pub fn keep_access(edit layout: Layout, wanted: [Request], operator: Operator) {
+  layout.set_models(choose(layout, wanted))
+  unlocked = locks.unlocked_files(layout)
+  var faults = Map<Place, Text>()
+  for request in wanted {
+    if not unlocked.has(request.from) { continue }
+    _ = faults.get_or_insert_by(
+      layout.tree.parent(request.to),
+      () => "wouldn't keep the file of row {request.row_number} behind every lock that it had",
+    )
+  }
 
-pub fn choose(layout: Layout, wanted: [Request]) -> Models {
+  for folder, model in layout.models {
+    access = layout.found_access(model)
+    if not operator.can_remake(access) {
+      _ = faults.get_or_insert_by(
+        folder,
+        () => "needs {described(access)}, which this user can't give",
+      )
+    }
+  }
+
+  if faults.is_empty() { return }
+  fail Refusal {
+    problems: in_byte_order(layout, faults.keys()).map(folder => {
+      "the new folder {shown(layout, folder)} {faults[folder]} (you can make it yourself first)"
+    }),
+  }
+}
+
+fn described(access: Access) -> Text {
+  if access.acl is not :absent { return "an ACL" }
+  "mode {access.mode.to_radix(8, 3)}, owner {access.user} and group {access.group}"
+}
+
+// What `plan` prints of the new folders.
+pub fn lines(layout: Layout) -> List<Text> {
+  in_byte_order(layout, layout.models.keys()).map(folder => {
+    "folder {shown(layout, folder)} is like {shown(layout, layout.models[folder])}"
+  })
+}
+
+fn shown(layout: Layout, folder: Place) -> Text {
+  quoted(if folder == root { "." } else { layout.tree.path(folder) })
+}
+
+fn in_byte_order(layout: Layout, folders: [Place]) -> List<Place> {
+  paths = folders.map(folder => (system.raw_name_bytes(layout.tree.path(folder)), folder))
+  paths.sorted().map(((_, folder)) => folder)
+}
+
+fn choose(layout: Layout, wanted: [Request]) -> Models {
   var behind = locks.by_folder(layout, Map()), models = Models()
   tallies = tally(layout, wanted, behind)
   for place in root..layout.tree.end() {

@@ -1,4 +1,5 @@
 import random
+import ./plan { Plan }
 import ./plain_rules { Folders }
 import ./samples { ordinary }
 
@@ -48,5 +49,22 @@ test "the choice is that of the plain rules" (seed: u32) {
     folders = samples.random_accesses(files, edit rng)
     like = plain_rules.models(plain_rules.moves_in(files), folders)
     expect chosen_among(files, folders) == like.map((folder, model) => "{folder}={model}").join(" ")
+  }
+}
+
+fn operations_of(made: Layout) -> List<Text> {
+  Plan.new(made).operations.map(operation => operation.describe())
+}
+
+test "where all folders are alike, the option changes no operation" (seed: u32) {
+  var rng = random.new(seed)
+  for _ in 0..20 {
+    files = samples.random_crowds(edit rng)
+    access = Access { ..ordinary, mode: [0o755, 0o700][rng.below(2)] }
+    folders = Map.of(samples.folders_of(files) + [""], path => (path, access))
+    (made, wanted) = samples.layout_and_rows(files, folders)
+    var kept = copy made
+    keep_access(edit kept, wanted, Operator { user: 0, groups: [] })
+    expect operations_of(kept) == operations_of(made)
   }
 }

@@ -22,7 +22,8 @@ type Command =
   | undo(root: cli.File, RecoveryOptions)
 
 data TableOptions {
-  null: Bool,  // each path in the table ends in a NUL, in place of tabs and line breaks
+  null: Bool,         // each path in the table ends in a NUL, in place of tabs and line breaks
+  keep_access: Bool,  // give new folders the permissions that their files had
 }
 
 data RecoveryOptions {
@@ -64,8 +65,10 @@ fn run(command: Command) {
   claim before io.Folder.remove(path: removed) { removed == journal.file_name }
 
   match command {
-    :plan(root, moves, options) => commands.show_plan(root.path(), read_table(moves, options))
-    :apply(root, moves, options) => commands.apply(root.path(), read_table(moves, options))
+    :plan(root, moves, options) =>
+      commands.show_plan(root.path(), read_table(moves, options), options.keep_access)
+    :apply(root, moves, options) =>
+      commands.apply(root.path(), read_table(moves, options), options.keep_access)
     :resume(root, options) =>
       commands.recover(root.path(), :onward, options.skip_missing, options.trust)
     :undo(root, options) =>

@@ -61,7 +61,7 @@ fn perform(top: io.Folder, operation: Operation, operator: Operator) {
     }
   }
 
-  // A folder that's made again is private at first, and is then given what it had.
+  // A folder that has to have certain permissions is private at first, and is then given them.
   claim before io.Folder.make_folders(mode: mode) {
     operation is not :make_folder(_, some(_)) or mode == 0o700
   }

@@ -194,11 +194,18 @@ fn are_in_place(files: Str, has_moved: Bool) -> Bool {
 }
 
 // Returns whether the run finished.
-fn apply_as(user: Int, files: Str, sees_windows_acls: Bool = true) -> Bool {
+fn apply_as(
+  user: Int,
+  files: Str,
+  sees_windows_acls: Bool = true,
+  keeps_access: Bool = false,
+) -> Bool {
   act_as(user)
   listing = files.words().filter(word => word.has('>')).join("\n").replace(">", "\t")
   with FileInfo, FileControl = FullerDisk { shows_windows_acls: sees_windows_acls } {
-    commands.apply("docs", rows.parse(listing, :lines)) catch Stopped(_) { return false }
+    commands.apply("docs", rows.parse(listing, :lines), keeps_access) catch Stopped(_) {
+      return false
+    }
   }
 
   true
@@ -1152,4 +1159,38 @@ test "the same goes for wherever a resume or an undo stops" (seed: u32) {
     try_watched_recovery(edit rng)
     clear_docs()
   }
+}
+
+fn beyond_user(folder: Str, needed: Str) -> Text {
+  "the new folder \"{folder}\" needs {needed}, which this user can't give"
+    + " (you can make it yourself first)"
+}
+
+test "a new folder that this user couldn't make is refused, even if one could move there whole" {
+  (user, had, needed) = each(
+    (0, Rights { ..foreign, acl: "a" }, "an ACL"),
+    (0, on_windows, "an ACL"),
+    (1001, shared_with_us, "mode 2775, owner 1002 and group 1001"),
+    (1001, Rights { ..private, group: 1002 }, "mode 700, owner 1001 and group 1002"),
+  )
+
+  files = "a/1>b/1 a/2>b/2"
+  make_files(files)
+  set_rights("a", had)
+  expect apply_as(user, files, keeps_access: true) fails Refusal {
+    problems: [beyond_user("b", needed)],
+  }
+
+  expect are_in_place(files, has_moved: false)
+}
+
+test "a new folder ends with just its permissions, whatever the umask or a default ACL says" {
+  files = "a/1>b/c/1 a/2"
+  had = Rights { mode: each(0o2770, 0o1777, 0o700), user: 1001, group: 1001 }
+  make_files(files)
+  set_rights("a", had)
+  set_default_acl()
+  Fs.default_umask = each(0, 0o077)
+  expect apply_as(each(0, 1001), files, keeps_access: true)
+  expect rights_of("b") == had and rights_of("b/c") == had
 }
