@@ -18,11 +18,18 @@ import ./tree { Place, Route, Tree, root }
 pub const file_name = ".regroup-journal"
 
 // Places are saved as their numbers. `paths` has each but the root, in order. An older journal has
-// no stamps.
-pub data Journal { paths: List<SavedPath>, items: List<SavedItem>, folders: List<SavedFolder> }
+// no stamps, and only a run with --keep-access has new folders.
+pub data Journal {
+  paths: List<SavedPath>,
+  items: List<SavedItem>,
+  folders: List<SavedFolder>,
+  new_folders: List<SavedNewFolder> = [],
+}
+
 pub data SavedPath { parent: u32, name: Text }
 pub data SavedItem { inode: Int, from: u32, to: u32, stamp: Stamp? = none }
 pub data SavedFolder { inode: Int, created: Int?, place: u32, access: Access }
+pub data SavedNewFolder { place: u32, access: Access }
 
 Journal is Bytes {
   is_saved = true
@@ -124,6 +131,10 @@ pub fn Journal.of(layout: Layout) -> Journal {
       journal.paths.push(SavedPath { parent: u32(layout.tree.parent(place)), name })
     }
 
+    if layout.is_new_folder(place) and layout.original(place) is some(chosen) {
+      journal.new_folders.push(SavedNewFolder { place: u32(place), access: chosen.access })
+    }
+
     inode = layout.inode(place) else continue
     if layout.destination(place) is some(to) {
       journal.items.push(SavedItem {
@@ -152,7 +163,8 @@ pub fn Journal.tree(self) -> Tree? {
   }
 
   if @items.any(item => max(item.from, item.to) > @paths.size)
-      or @folders.any(folder => folder.place > @paths.size) {
+      or @folders.any(folder => folder.place > @paths.size)
+      or @new_folders.any(folder => folder.place > @paths.size) {
     return none
   }
 

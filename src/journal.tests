@@ -27,3 +27,20 @@ test "a journal with no stamps is read" {
   journal = decode(codec.from_hex(unstamped) else panic("not hex")) else panic("refused")
   expect journal.items.map(item => (item.from, item.to, item.stamp is none)) == [(2, 3, true)]
 }
+
+// A run of `a/1>new/one`, from before --keep-access.
+const before_keep_access = "840000f6096146a2f702a1040507610ac60db8151a3640980482cd8487ab001b0bb293"
+  + "6502a4023016df3000416101413100436e657703436f6e65a20405075645cddb2afa1a1140981fc6e0aaf26914f9"
+  + "18847c0c8a3e3541696719ed010000c02ee7001a2140981fc6e0aaf26914f918847c0c8a3e3541696719ed010000"
+  + "c02ee701f1f597ff"
+
+test "a journal from before --keep-access is read, and chooses nothing for new folders" {
+  journal = decode(codec.from_hex(before_keep_access) else panic("not hex")) else panic("refused")
+  expect (journal.items.size, journal.folders.size) == (1, 2) and journal.new_folders == []
+}
+
+test "a journal makes no sense if a new folder isn't one of its paths" {
+  access = Access { mode: 0o700, user: 0, group: 0, acl: :absent }
+  new_folders: List<SavedNewFolder> = [SavedNewFolder { place: 1, access }]
+  expect Journal { paths: [], items: [], folders: [], new_folders }.tree() is none
+}

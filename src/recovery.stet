@@ -49,6 +49,7 @@ pub fn lay_out(
 
   if not problems.is_empty() { fail Refusal { problems } }
   var originals = originals_of(saved, found)
+  if direction is :onward { add_new_folders(saved, edit originals) }
   guarded = add_windows_acls(top, paths, found, edit originals)
   displaced = displaced_folders(paths, found, located.moves, guarded, direction)
   folders: List<Place> = if direction is :back { originals.keys() } else { [] }
@@ -100,6 +101,13 @@ fn originals_of(saved: Journal, found: Survey) -> Map<Place, Original> {
     inode: Int? = if is_reused { none } else { folder.inode }
     (Place(folder.place), Original { inode, created: folder.created, access: folder.access })
   })
+}
+
+// A resume treats their paths as it does those of old folders. An undo has no use for them.
+fn add_new_folders(saved: Journal, edit originals: Map<Place, Original>) {
+  for folder in saved.new_folders {
+    originals[Place(folder.place)] = Original.of_new_folder(folder.access)
+  }
 }
 
 // An older journal leaves out Windows ACLs, so they're taken from the folders that still exist.

@@ -212,9 +212,9 @@ fn apply_as(
 }
 
 // Leaves a run unfinished at the first step that uses the path `denied`.
-fn stop_at(denied: Str, user: Int, files: Str) {
+fn stop_at(denied: Str, user: Int, files: Str, keeps_access: Bool = false) {
   Fs.denied = ["docs/{denied}"]
-  expect not apply_as(user, files)
+  expect not apply_as(user, files, keeps_access: keeps_access)
   Fs.denied = []
 }
 
@@ -1193,4 +1193,64 @@ test "a new folder ends with just its permissions, whatever the umask or a defau
   Fs.default_umask = each(0, 0o077)
   expect apply_as(each(0, 1001), files, keeps_access: true)
   expect rights_of("b") == had and rights_of("b/c") == had
+}
+
+test "a resume gives new folders what apply chose, and an undo removes them, wherever it stopped" {
+  files = "b/3>n/3 c/m/4>n/m/4 c/m/5>n/m/5 d/6>x/6"
+  team = Rights { mode: 0o2770, user: 1001, group: 1001 }
+  make_files(files)
+  for path in ["b", "c"] { set_rights(path, team) }
+  set_rights("d", private)
+  set_default_acl()
+  before = Map.of(folders(), path => (path, rights_of(path)))
+  changes = each(0..40)
+  Fs.failing_changes = [changes]
+  has_finished = apply_as(1001, files, keeps_access: true) catch _ { false }
+  Fs.failing_changes = []
+  if changes == 39 { expect has_finished }  // So no change was left out.
+  if not is_unfinished() { return }
+
+  direction = each(Direction.all)
+  expect recover_as(each(0, 1001), direction) == ""
+  expect are_in_place(files, has_moved: direction is :onward)
+  wanted = match direction {
+    :onward => Map<Text, Rights>.of_pairs([("n", team), ("n/m", before["c/m"]), ("x", private)])
+    :back => before
+  }
+
+  expect Map.of(folders(), path => (path, rights_of(path))) == wanted
+}
+
+test "a resume makes a new folder like an old one that's gone by then" {
+  files = "hr/1>new/one"
+  make_files(files)
+  set_rights("hr", private)
+  stop_at("new", 0, files, keeps_access: true)
+
+  // It's as if the file had gone ahead, in a folder that has yet to move.
+  docs().rename_new("hr/1", "one")
+  docs().remove("hr")
+  expect recover_as(0, :onward) == "" and rights_of("new") == private
+}
+
+test "a folder that a resume finds at a new path is private until it has what apply chose" {
+  files = "hr/pay>new/pay hr/x"
+  make_files(files)
+  set_rights("hr", private)
+  stop_at("new", 0, files, keeps_access: true)
+  docs().make_folders("new")
+  set_rights("new", each(foreign, Rights { ..foreign, acl: "new" }))
+  var watcher = Watcher {}
+  with FileControl = edit watcher { expect recover_as(0, :onward) == "" }
+  expect watcher.seen.keys() == [] and rights_of("new") == private
+  expect are_in_place(files, has_moved: true)
+}
+
+test "a user who can't make a new folder as apply chose leaves the resume to root" {
+  files = "a/1>new/1 a/2"
+  make_files(files)
+  set_rights("a", shared_with_us)
+  stop_at("new", 0, files, keeps_access: true)
+  expect recover_as(1001, :onward) fails Stopped { doing: `make folder "new"`, .. }
+  expect recover_as(0, :onward) == "" and rights_of("new") == shared_with_us
 }
