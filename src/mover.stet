@@ -24,12 +24,36 @@ pub fn carry_out(top: io.Folder, planned: [Operation], operator: Operator) {
 
   claim if succeeds { perform.calls.size == planned.size }
 
+  reused = reused_names(planned)
   for operation in planned {
-    perform(top, operation, operator) catch cause {
+    {
+      perform(top, operation, operator)
+
+      // Otherwise a power cut could bring the folder back, in the place of what has taken its name.
+      if operation is :remove_folder(path) and reused.has(name_of(path)) {
+        top.sync(if path.cut_last('/') is (parent, some(_)) { parent } else { "" })
+      }
+    } catch cause {
       fail Stopped { doing: operation.describe(), cause }
     }
   }
 }
+
+// The names of removed folders that a rename takes, in any folder, since paths change on the way.
+fn reused_names(planned: [Operation]) -> Set<Text> {
+  var removed = Set<Text>(), reused = Set<Text>()
+  for operation in planned {
+    match operation {
+      :remove_folder(path) => removed.add(name_of(path))
+      :move_item(_, to) | :move_folder(_, to) if removed.has(name_of(to)) => reused.add(name_of(to))
+      else => {}
+    }
+  }
+
+  reused
+}
+
+fn name_of(path: Str) -> Str { path.cut_last('/').1 else path }
 
 // None of these calls follows a link, replaces anything or deletes a file, whatever other programs
 // have done since the survey.

@@ -527,6 +527,22 @@ test "a resume that loses power still has a journal that the first run hadn't ma
   }
 }
 
+test "a power cut doesn't bring a removed folder back in the place of one that took its name" {
+  // b/t is removed, a/s moves there, and then a is removed.
+  files = "a/s/1>b/t/1 a/s/2>b/t/2 a/s/4>b/t/4 b/t/3>z b/x"
+  make_files(files)
+  io.sync_tree("docs")
+  changes = each(0..25)
+  Disk.power_loss_after = changes
+  has_finished = apply_as(0, files) catch _ { false }
+  if changes == 24 { expect has_finished }  // So no change was left out.
+  Disk.restart(each(0..12))
+  if is_unfinished() {
+    kept = files_on_disk().values()
+    expect files.words().filter(word => not kept.has(word.cut('>').0)) == []
+  }
+}
+
 test "a new file stays where it is, even if a resume is cut short too" {
   files = samples.manuals_to("library")
   make_files(files)
