@@ -23,7 +23,7 @@ fn folders_above(path: Str) -> List<Text> {
   folders
 }
 
-fn holder(path: Str) -> Text {
+pub fn holder(path: Str) -> Text {
   folders_above(path).last() else panic("the root is above all")
 }
 
@@ -61,4 +61,18 @@ pub fn models(moves: [Move], before: Folders) -> Map<Text, Text> {
   }
 
   like
+}
+
+// The new folder of each row whose file ends directly in one, without a lock that it was behind.
+// A folder that `after` leaves out is no lock.
+pub fn unlocked(moves: [Move], before: Folders, after: Folders) -> List<(Int, Text)> {
+  var rows = List<(Int, Text)>()
+  for at, (from, to) in moves {
+    if before.has(holder(to)) { continue }
+    if locks_of(from, before).any(lock => not locks_of(to, after).has(lock)) {
+      rows.push((at + 1, holder(to)))
+    }
+  }
+
+  rows
 }

@@ -9,6 +9,7 @@ import unix { FakeProcess, FakeStderr, FileControl, FileIdentity, FileInfo }
 import ./access { AccountId }
 import ./commands
 import ./mover { Stopped }
+import ./plain_rules
 import ./rows
 import ./samples
 
@@ -70,8 +71,12 @@ FullerDisk is FileInfo {
   }
 
   fn id_of(self, f: system.OpenFile) -> FileInfo.id_of {
-    is_old = FileInfo.get_attribute(f, age_attribute) is :ok(_)
-    :ok(FileIdentity { mount: 1, created: if is_old { 1 } else { Int.max_value() } })
+    created: Int? = match FileInfo.get_attribute(f, age_attribute) {
+      :ok(time) => time.to_int()
+      else => Int.max_value()
+    }
+
+    :ok(FileIdentity { mount: 1, created })
   }
 
   fn get_attribute(self, f: system.OpenFile, name: Str) -> FileInfo.get_attribute {
@@ -162,11 +167,12 @@ fn make_files(files: Str) {
     path = word.cut('>').0
     if path.cut_last('/') is (folder, some(_)) { docs().make_folders(folder) }
     docs().save(path, path)
-    expect FileControl.set_attribute(docs().open_to_write(path).handle, age_attribute, "") is :done
+    expect FileControl.set_attribute(docs().open_to_write(path).handle, age_attribute, "1") is :done
   }
 
-  for path in folders() {
-    expect FileControl.set_attribute(docs().subfolder(path).handle, age_attribute, "") is :done
+  // After a power cut, this disk can bring a removed folder back with the inode of another.
+  for at, path in folders() {
+    expect FileControl.set_attribute(docs().subfolder(path).handle, age_attribute, "{at}") is :done
   }
 }
 
@@ -1269,4 +1275,183 @@ test "a user who can't make a new folder as apply chose leaves the resume to roo
   stop_at("new", 0, files, keeps_access: true)
   expect recover_as(1001, :onward) fails Stopped { doing: `make folder "new"`, .. }
   expect recover_as(0, :onward) == "" and rights_of("new") == shared_with_us
+}
+
+// The root's path is empty.
+fn all_rights() -> Map<Text, Rights> { Map.of(folders() + [""], path => (path, rights_of(path))) }
+
+fn accesses_of(rights: Map<Text, Rights>) -> plain_rules.Folders {
+  Map.of_pairs(rights.map((path, had) => {
+    acls = "{had.acl else ""}/{had.windows_acl else ""}"
+    acl: access.Acl = if acls == "/" { :absent } else { :present(crc.crc32(0, acls)) }
+    (path, Access { mode: had.mode, user: had.user, group: had.group, acl })
+  }))
+}
+
+test "the warning counts the files that have lost a lock in the end" (seed: u32) {
+  set_time_limit(120s)
+  var rng = random.new(seed)
+  for _ in 0..10 {
+    files = samples.random_crowds(edit rng)
+    make_guarded_files(files, rng.below(1 << 30))
+    before = all_rights()
+    Stderr.bytes = []
+    expect apply_as(0, files)
+
+    var after = all_rights()
+    after.retain((path, _) => {
+      before.has(path) or FileInfo.get_attribute(folder_at(path).handle, age_attribute) is :ok(_)
+    })
+
+    lost =
+      plain_rules.unlocked(plain_rules.moves_in(files), accesses_of(before), accesses_of(after))
+    counts = Stderr.bytes.utf8_lossy().words().filter_map(word => word.to_int())
+    expect (files, counts) == (files, [lost.size].filter(count => count > 0))
+    clear_docs()
+  }
+}
+
+// By the plain rules, what each old or new folder has in the end with --keep-access.
+fn rights_to_be(files: Str, before: Map<Text, Rights>) -> Map<Text, Rights> {
+  var after = copy before
+  for folder, model in plain_rules.models(plain_rules.moves_in(files), accesses_of(before)) {
+    after[folder] = before[model]
+  }
+
+  after
+}
+
+// By the plain rules, each folder at fault, with words that its message has.
+fn faults_of(files: Str, user: Int, before: Map<Text, Rights>) -> List<(Text, Text)> {
+  after = rights_to_be(files, before)
+  lost = plain_rules.unlocked(plain_rules.moves_in(files), accesses_of(before), accesses_of(after))
+  after.filter_map((path, rights) => {
+    if lost.first_where(((_, folder)) => folder == path) is some((row, _)) {
+      return (path, " row {row} ")
+    }
+
+    if before.has(path) or not is_excused(rights, user) { none } else { (path, Text("can't give")) }
+  })
+}
+
+test "with --keep-access, a table is refused just if the plain rules find fault with it" (
+  seed: u32,
+) {
+  set_time_limit(120s)
+  var rng = random.new(seed)
+  for _ in 0..10 {
+    (files, user) = (samples.random_files(edit rng), [0, 1001][rng.below(2)])
+    make_guarded_files(files, rng.below(1 << 30))
+    faults = faults_of(files, user, all_rights())
+    var problems = List<Text>()
+    _ = apply_as(user, files, keeps_access: true) catch Refusal(refusal) {
+      problems = refusal.problems
+      false
+    }
+
+    expect (files, problems.size) == (files, faults.size)
+    for at, (folder, words) in faults {
+      expect problems[at].contains(quoted(folder)) and problems[at].contains(words)
+    }
+
+    expect are_in_place(files, has_moved: faults.is_empty())
+    clear_docs()
+  }
+}
+
+// Begins a run with --keep-access, or else recovers it in this direction.
+fn work_on(files: Str, user: Int, direction: Direction?) {
+  match direction {
+    none => _ = apply_as(user, files, keeps_access: true)
+    some(way) => _ = recover_as(user, way)
+  }
+}
+
+// Has that stop at a disk error or a power cut, unless it ends first.
+fn reach_until_stopped(
+  edit rng: random.Rng,
+  files: Str,
+  user: Int,
+  direction: Direction?,
+) -> Reach {
+  if rng.below(2) == 0 {
+    return reach_after_power_cut(edit rng, () => work_on(files, user, direction))
+  }
+
+  var watcher = Watcher {}
+  with FileControl = edit watcher { cut_short(edit rng, () => work_on(files, user, direction)) }
+  watcher.seen
+}
+
+// A power cut can leave a file with both its names, and the user is told which to remove.
+fn recover_without_spare_names(user: Int, direction: Direction) -> Text {
+  recover_as(user, direction) catch Refusal(refusal) {
+    for problem in refusal.problems {
+      rest = problem.strip_prefix(`remove "`) else fail refusal
+      docs().remove(rest.cut('"').0)
+    }
+
+    recover_as(user, direction)
+  }
+}
+
+// Only a file that ends directly in an old folder may be reached by someone who couldn't before.
+fn reach_allowed_with_option(files: Str) -> Reach {
+  old_folders = folders() + [""]
+  moves = plain_rules.moves_in(files)
+  by_choice = reach_of_new_paths(files).filter(((file, _)) => {
+    moves.any(((from, to)) => from == file and old_folders.has(plain_rules.holder(to)))
+  })
+
+  reach_now().union(by_choice)
+}
+
+fn try_run_that_keeps_access(edit rng: random.Rng) {
+  (files, user) = (samples.random_crowds(edit rng), [0, 1001][rng.below(2)])
+  make_guarded_files(files, rng.below(1 << 30))
+  (before, allowed) = (all_rights(), reach_allowed_with_option(files))
+  if not faults_of(files, user, before).is_empty() { return }
+
+  var watcher = Watcher { seen: reach_until_stopped(edit rng, files, user, none) }
+  var direction = Direction.onward
+  for name in docs().list_names() {
+    if journal.is_reserved(name) and name != journal.file_name { docs().remove(name) }  // a draft
+  }
+
+  if not is_unfinished() and are_in_place(files, has_moved: false) {
+    with FileControl = edit watcher { expect apply_as(user, files, keeps_access: true) }
+  }
+
+  if is_unfinished() and rng.below(2) == 0 {
+    direction = Direction.all[rng.below(2)]
+    watcher.seen.add_all(reach_until_stopped(edit rng, files, user, direction))
+  }
+
+  if is_unfinished() {
+    direction = if rng.below(4) == 0 { :back } else { :onward }
+    with FileControl = edit watcher {
+      warnings = recover_without_spare_names([0, user][rng.below(2)], direction)
+      expect direction is :back or warnings == ""
+    }
+  }
+
+  expect (files, reach_now().union(watcher.seen).difference(allowed).keys()) == (files, [])
+  expect are_in_place(files, has_moved: direction is :onward)
+  if direction is :back {
+    expect all_rights().keys() == before.keys()
+  } else {
+    wanted = rights_to_be(files, before)
+    for path, rights in all_rights() { expect (files, path, rights) == (files, path, wanted[path]) }
+  }
+}
+
+test "with --keep-access, new folders end as chosen and let nobody new in, wherever a run stops" (
+  seed: u32,
+) {
+  set_time_limit(120s)
+  var rng = random.new(seed)
+  for _ in 0..10 {
+    try_run_that_keeps_access(edit rng)
+    clear_docs()
+  }
 }
