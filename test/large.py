@@ -50,9 +50,10 @@ def apply(title, before, moves):
     return after, operations
 
 
-def kill_midway(paths):
+def kill_midway(paths, *options):
     """Starts a run, and kills it as soon as one of these paths has gone."""
-    process = subprocess.Popen([PROGRAM, "apply", "docs", "moves.tsv"], stdout=subprocess.DEVNULL)
+    command = [PROGRAM, "apply", "docs", "moves.tsv", *options]
+    process = subprocess.Popen(command, stdout=subprocess.DEVNULL)
     while process.poll() is None and all(os.path.exists(f"docs/{path}") for path in paths):
         time.sleep(0.001)
     process.kill()
@@ -110,6 +111,23 @@ assert inodes() == files
 kill_midway(rng.sample(list(files), 3))
 run("resumed", "resume", "docs")
 assert inodes() == after
+
+# Five teams' folders are regrouped with --keep-access, and the run is killed. Every other folder's
+# files get new names, so its new folder has to be made.
+files, modes = after, [0o700, 0o750, 0o2770, 0o2775, 0o755]
+for i in range(FILES // 100):
+    os.chmod(f"docs/scattered/{i}", modes[i % 5])
+moves = {}
+for path in files:
+    _, folder, name = path.split("/")
+    moves[path] = f"teams/{int(folder) % 5}/{folder}/{'new-' * (int(folder) % 2)}{name}"
+after = write_table(files, moves)
+kill_midway(rng.sample([path for path in files if "new-" in moves[path]], 3), "--keep-access")
+run("resumed with access kept", "resume", "docs")
+assert inodes() == after
+for i in range(FILES // 100):
+    for folder in [f"docs/teams/{i % 5}", f"docs/teams/{i % 5}/{i}"]:
+        assert os.stat(folder).st_mode & 0o7777 == modes[i % 5]
 
 shutil.rmtree("docs")
 

@@ -23,11 +23,11 @@ def contents(root):
     return found
 
 
-def apply(root, moves):
+def apply(root, moves, *options, umask=-1):
     """Carries out the moves, and returns the report's counts."""
     table = b"".join(old + b"\0" + new + b"\0" for old, new in moves.items())
-    command = [os.environ["PROGRAM"], "apply", "--null", root, "-"]
-    report = subprocess.run(command, input=table, stdout=subprocess.PIPE, check=True).stdout
+    command = [os.environ["PROGRAM"], "apply", "--null", root, "-", *options]
+    report = subprocess.run(command, input=table, stdout=subprocess.PIPE, check=True, umask=umask).stdout
     return {name.strip(): int(n) for name, n in (l.split(": ") for l in report.decode().splitlines())}
 
 
@@ -162,6 +162,33 @@ def test_a_folder_that_an_undo_makes_again_inherits_no_acl():
     subprocess.run([os.environ["PROGRAM"], "undo", "remade"], capture_output=True, check=True)
     assert permissions("remade/plain") == before
     assert permissions("remade/guarded") == (0o700, *before[1:])
+
+
+def test_a_new_folder_gets_just_what_was_chosen_for_it():
+    moves = {b"hr/m/1": b"staff/m/1", b"team/2": b"shared/new/2"}
+    make_files(b"kept", [*moves, b"hr/m/keep", b"team/keep", b"shared/index"])
+    os.chmod("kept/hr", 0o750)
+    os.chmod("kept/team", 0o1777)
+    os.chmod("kept/shared", 0o2775)
+    if os.geteuid() == 0:
+        os.chown("kept/hr", 1001, 1002)
+    if set_acl("kept", "default", 2001, 5) is None:
+        return
+
+    apply(b"kept", moves, "--keep-access", umask=0o077)
+    for new, old in [("staff", "hr"), ("staff/m", "hr/m"), ("shared/new", "team")]:
+        assert permissions(f"kept/{new}") == permissions(f"kept/{old}")
+
+
+def test_a_new_folder_that_would_need_an_acl_is_refused():
+    make_files(b"needy", [b"a/1"])
+    if deny_by_acl("needy/a", 1234) is None:
+        return
+
+    command = [os.environ["PROGRAM"], "apply", "needy", "-", "--keep-access"]
+    outcome = subprocess.run(command, input="a/1\tb/1\n", capture_output=True, text=True)
+    assert outcome.returncode == 1 and '"b" needs an ACL' in outcome.stderr
+    assert os.listdir("needy") == ["a"]
 
 
 def has_times_of_creation(path):
