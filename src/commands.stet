@@ -59,6 +59,14 @@ pub fn apply(root: Path, table_rows: [Row], keeps_access: Bool) {
       and can_remake_all(operator, performed)
   }
 
+  // With --keep-access, a file that ends directly in a new folder loses no lock, and each new
+  // folder ends with the permissions that were chosen for it, whether it's made or moved there.
+  claim before mover.carry_out(_, performed, _) {
+    last lay_out returned laid_out
+      and rehearsal.keeps_permissions(laid_out, performed)
+      and (not keeps_access or protects_new_folders(laid_out))
+  }
+
   // A table that would send a file onto an unlisted one doesn't get as far as the journal.
   claim before journal.save(_, _) {
     last lay_out returned laid_out and laid_out.spares_unlisted(table_rows)
@@ -128,6 +136,14 @@ spec fn keeps_folders(found: Survey, laid_out: Layout, performed: [Operation]) -
           other.content == entry.content
         }
       }
+    }
+  }
+}
+
+spec fn protects_new_folders(laid_out: Layout) -> Bool {
+  locks.are_kept(laid_out) and every place: Place {
+    if laid_out.tree.has(place) and laid_out.is_new_folder(place) {
+      laid_out.original(place) is not none
     }
   }
 }
@@ -235,6 +251,8 @@ fn lay_out(top: io.Folder, table_rows: [Row], keeps_access: Bool, operator: Oper
       and survey.knows_acls(found)
       and result.guards_folders_of(found)
   }
+
+  claim if succeeds and keeps_access { protects_new_folders(result) }
 
   journal.refuse_if_unfinished(top)
   var paths = Tree.new()

@@ -76,6 +76,7 @@ pub spec fn Journal.describes(self, layout: Layout) -> Bool {
   layout.tree.routes.size == @paths.size + 1
     and @has_paths_in(layout.tree)
     and @has_entries_of(layout, layout.tree.routes.size)
+    and @has_new_folders_of(layout, layout.tree.routes.size)
 }
 
 // Whether the tree's first places are the journal's paths.
@@ -102,6 +103,20 @@ spec fn Journal.has_entries_of(self, layout: Layout, end: Int) -> Bool {
     }
 }
 
+spec fn Journal.has_new_folders_of(self, layout: Layout, end: Int) -> Bool {
+  (every folder in @new_folders { folder.is_in(layout) }) and every place: Place {
+    if Int(place) < end and layout.tree.has(place) and layout.is_new_folder(place) {
+      layout.original(place) is none or any folder in @new_folders { Place(folder.place) == place }
+    }
+  }
+}
+
+spec fn SavedNewFolder.is_in(self, layout: Layout) -> Bool {
+  layout.tree.has(Place(@place))
+    and layout.is_new_folder(Place(@place))
+    and layout.original(Place(@place))?.access == @access
+}
+
 spec fn SavedItem.is_in(self, layout: Layout) -> Bool {
   layout.has_item(Place(@from))
     and layout.inode(Place(@from)) == @inode
@@ -125,6 +140,7 @@ pub fn Journal.of(layout: Layout) -> Journal {
     invariant journal.paths.size == max(Int(place) - 1, 0)
       and lead_to(journal.paths, layout.tree.routes)
     invariant journal.has_entries_of(layout, Int(place))
+    invariant journal.has_new_folders_of(layout, Int(place))
 
     if place != root {
       name = layout.tree.spelling(layout.tree.name(place))

@@ -217,6 +217,10 @@ pub fn Layout.may_move(self, from: Place, to: Place) -> Bool {
 
 // Whether the old folder at `from` has the permissions to end at `to`.
 pub fn Layout.suits(self, from: Place, to: Place) -> Bool {
+  claim if result and from != to and @original(to) is some(wanted) {
+    wanted.access.acl is :unknown or @found_accesses.get(from) == wanted.access
+  }
+
   original = @originals.get(to) else return not (@half_made.has(from) or @displaced.has(from))
   if from == to { return not @strays.has(from) }
   @found_accesses.get(from) is some(access) and original.accepts(@inode(from), access)
@@ -227,11 +231,30 @@ pub fn Layout.original(self, place: Place) -> Original? { @originals.get(place) 
 
 // From here on, each new folder's path is kept as if it had had a folder like its model.
 pub fn Layout.set_models(edit self, take models: Models) {
-  for folder, model in models {
-    @originals[folder] = Original.of_new_folder(@found_access(model))
+  claim @adds_models_to(old self, @tree.routes.size)
+
+  for place in root..@tree.end() {
+    invariant @adds_models_to(old self, Int(place))
+
+    if @is_new_folder(place) {
+      @originals[place] = Original.of_new_folder(@found_access(models[place]))
+    }
   }
 
   @models = models
+}
+
+// Whether it's the earlier layout, with permissions for each new folder that's numbered below
+// `end`.
+pub spec fn Layout.adds_models_to(self, earlier: Layout, end: Int) -> Bool {
+  identical(self, Layout { ..earlier, originals: @originals, models: @models })
+    and every place: Place {
+      if Int(place) < end and @tree.has(place) and @is_new_folder(place) {
+        @original(place) is not none
+      } else {
+        @original(place) == earlier.original(place)
+      }
+    }
 }
 
 pub fn Layout.found_access(self, folder: Place) -> Access { @found_accesses[folder] }

@@ -10,8 +10,28 @@ import ./tree { Place, root }
 
 // Gives the new folders their models, and refuses the table if that won't do.
 pub fn keep_access(edit layout: Layout, wanted: [Request], operator: Operator) {
+  claim layout.adds_models_to(old layout, layout.tree.routes.size)
+  claim if succeeds { locks.are_kept(layout) }
+
   layout.set_models(choose(layout, wanted))
   unlocked = locks.unlocked_files(layout)
+  beyond_user = layout.models.filter_map((folder, model) => {
+    access = layout.found_access(model)
+    if operator.can_remake(access) { none } else { (folder, access) }
+  })
+
+  if not unlocked.is_empty() or not beyond_user.is_empty() {
+    fail refusal(layout, wanted, unlocked, beyond_user)
+  }
+}
+
+// Names each folder once, for its first fault.
+fn refusal(
+  layout: Layout,
+  wanted: [Request],
+  unlocked: Set<Place>,
+  beyond_user: [(Place, Access)],
+) -> Refusal {
   var faults = Map<Place, Text>()
   for request in wanted {
     if not unlocked.has(request.from) { continue }
@@ -21,18 +41,11 @@ pub fn keep_access(edit layout: Layout, wanted: [Request], operator: Operator) {
     )
   }
 
-  for folder, model in layout.models {
-    access = layout.found_access(model)
-    if not operator.can_remake(access) {
-      _ = faults.get_or_insert_by(
-        folder,
-        () => "needs {described(access)}, which this user can't give",
-      )
-    }
+  for (folder, access) in beyond_user {
+    _ = faults.get_or_insert(folder, "needs {described(access)}, which this user can't give")
   }
 
-  if faults.is_empty() { return }
-  fail Refusal {
+  Refusal {
     problems: in_byte_order(layout, faults.keys()).map(folder => {
       "the new folder {shown(layout, folder)} {faults[folder]} (you can make it yourself first)"
     }),
