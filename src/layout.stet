@@ -461,6 +461,7 @@ fn place_items(
       if tree.has(other) and (_rest.has(other) or not survey.has(other)) { spots[other].is_blank() }
     }
 
+    // A second item that's bound for one place is noted as a problem.
     invariant if problems.is_empty() { are_items_bound(spots.items) }
 
     spots[place].before = found.content.shape()

@@ -105,6 +105,8 @@ fn set_up(layout: Layout) -> Stage? {
   var scene = Stage.new()
   for place in Place(1)..layout.tree.end() {
     invariant scene.routes.size == Int(place)
+
+    // No path can lead into an item, even if it's a folder on the disk.
     invariant every done in root..place {
       if layout.has_item(done) { not scene.is_folder(Int(done)) }
     }
