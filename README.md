@@ -46,6 +46,31 @@ No step puts a file where someone can reach it who can reach neither its old pat
 
 On a million files in ext4, a regrouping with 200 exceptions took 355 operations in place of 1,020,149, and 3 seconds. Shuffling them all, which saves nothing, took 25 seconds. On tables made to be hard, with up to 333,000 folders, planning took up to 25 seconds and 800 MB of memory. NOTES.md has one kind that takes more.
 
+## Permissions for new folders
+
+A *new folder* is at a path that had no folder before the run. Normally it gets the default permissions, or those of a folder that moves there whole. With `--keep-access`, `plan` and `apply` give it the permissions that its files had. Its *files* are all that end anywhere below it.
+
+A *lock* is the permissions of a folder that isn't open to all, which means that someone lacks `x` or that it has an ACL. A path is *behind* the locks of all the folders above it, the root included. Equal permissions are the same lock, and any others differ. So **locks with different owners differ**, even if their modes and groups are the same.
+
+From the top down, each new folder takes the first of these that applies:
+
+1. A lock that all its files were behind, and that it isn't behind itself. Of several, it takes the one nearest the root on the old path of its earliest row.
+2. The permissions of the folders that held more than half of its files directly, unless that's a lock which some of its files weren't behind.
+3. The permissions of the folder above it.
+
+It ends with exactly those, whatever the umask or a default ACL says. A folder only moves whole to its path if it has them already, so the plan may be longer. Between the operations and the counts, `plan` names the old folder that each new one is like, with `.` for the root:
+
+    folder "dok/sv" is like "produkter/p1"
+
+The option has these limits:
+- The table is refused if a file would end directly in a new folder without being behind every lock that it was behind. So files with different locks often can't share a new folder. The message gives the earliest such row.
+- It's refused if you couldn't make a new folder with its permissions, even if one could move there whole. Nobody can make one with an ACL. Unless you're root, it has to be your own, in one of your groups, and give you `rwx`.
+- Folders that exist keep their own permissions, and a file that ends directly in one may be reached by more people than before. That's your choice, so the way past either refusal is to make the folder yourself first.
+
+`resume` and `undo` don't take the option. `resume` gives each new folder what `apply` had chosen, even if the old folder is gone by then, and `undo` removes them.
+
+Without the option, `plan` and `apply` warn on standard error if files will end directly in new folders without a lock that they were behind, and say how many. A folder that's made with the default permissions counts as no lock.
+
 ## How far it's checked
 
 The proofs start from the table's rows and from what was found on the disk, and end at the calls that change it. They're about calls that return. They take it that a rename carries along all that's below it and moves nothing else (src/effects.stet), and that no other program changes the tree.
@@ -56,8 +81,9 @@ The proofs start from the table's rows and from what was found on the disk, and 
 - A table never gets as far as moving anything if it gives the same new path twice, or sends a file onto an unlisted one, into one, or onto a folder that holds one.
 - Files are only moved by renames that don't replace anything, and only empty folders are removed. The journal is the only file that's written or deleted. `plan` changes nothing.
 - In `apply`, if a folder's path is still needed, any folder that ends there was found with the same mode, owner, group and checksum of its ACL, or else is made private and then given that mode, owner and group. A folder that had an ACL is never made again. The step that removes an inherited ACL comes before the mode is set, but that it works is only tested.
+- `apply --keep-access` only moves anything if permissions have been chosen for each new folder, and if those leave each file that ends directly in a new folder behind every lock that it was behind. It checks that on every run, and refuses the table otherwise. Any folder that ends at a new path was found with the chosen permissions, or else is made private and then given them. Which are chosen is only tested.
 - A plan never has more operations than the program's own plan for moving the files singly.
-- `apply` saves the journal before its first move, and removes it only once every operation has succeeded and it has synced. The journal has the paths, inodes, stamps (checksums of size and time) and permissions of the very layout that's carried out, and decodes to what was saved.
+- `apply` saves the journal before its first move, and removes it only once every operation has succeeded and it has synced. The journal has the paths, inodes, stamps (checksums of size and time) and permissions of the very layout that's carried out, including those chosen for new folders, and decodes to what was saved.
 - Without `--skip-missing`, the operations of `resume` take something with each saved file's inode to its new path, and those of `undo` to its old one. Inodes are reused, and telling the file from a newer one is only tested.
 - `resume` and `undo` only carry out a journal if the open file that it was read from belongs to the user who runs them, or to the one that `--trust` names. That such a journal is accepted is only tested.
 - `resume` and `undo` write no file, and sync the root before their first move.
@@ -69,10 +95,11 @@ The proofs start from the table's rows and from what was found on the disk, and 
 - That every table that leaves its files room is accepted, and gets a plan that passes and that the system can carry out: on random tables and on large ones. slow/million.sh runs the large ones with a million files.
 - The other reasons for refusing a table, such as an unfinished run below the root, and that no folder is missing or left over in the end.
 - That no step lets anyone reach a file who can reach neither of its paths. On random trees with modes, owners and ACLs, five simulated people try every file after each rename and each change of permissions in `apply`, `resume` and `undo`, and after power cuts. For `resume` and `undo`, the test takes a folder at a wholly new path to be open to all.
+- That `--keep-access` chooses by the three rules and refuses just the tables that it should, and that the warning's number is right, against a slow model on random trees. So is that `resume` gives new folders what was chosen, and that the five people reach no file that ends directly in a new folder that they couldn't before, wherever a run stops.
 - Each folder that's moved whole saves operations. On random tables, the program's plan without that move is longer, and on 2,000 fixed ones, so is the best order that a slow model can find. Tables that use up the budget for this are tested too. NOTES.md has two known exceptions. Plans aren't always the shortest possible.
 - That `resume` and `undo` find the files, leave new ones alone and sync the right folders, after simulated kills, power cuts and disk errors, and after real kills. That includes runs in which files are removed, edited and made during the stop. Which folders `apply` syncs is only tested too, and so is the lock.
 - That `resume` and `undo` keep folders' permissions, on random trees with owners, ACLs and a default ACL, where one user begins a run and another ends it. So is keeping a change that someone made during the stop. Users other than root are only simulated, on a disk that lets anyone into any folder. A few cases use real ACLs.
 
 ## The code
 
-`rows` reads the table, `survey` the disk, and `layout` says what has to be where. `matching` proposes a `pairing` of folders, `pruning` withdraws the moves that don't pay and those that `exposure` finds risky, `schedule` orders the steps, and `operations` gives them paths. `plan` ties those together and runs the `rehearsal` on a `stage`. Only `mover`, `journal` and `recovery` change the disk, and they set permissions through `access`. `stamp` tells a file from a newer one with its inode. The main claims are in `commands`.
+`rows` reads the table, `survey` the disk, and `layout` says what has to be where. `likeness` chooses permissions for new folders, and `locks` finds the files that would lose one of their locks. `matching` proposes a `pairing` of folders, `pruning` withdraws the moves that don't pay and those that `exposure` finds risky, `schedule` orders the steps, and `operations` gives them paths. `plan` ties those together and runs the `rehearsal` on a `stage`. Only `mover`, `journal` and `recovery` change the disk, and they set permissions through `access`. `stamp` tells a file from a newer one with its inode. The main claims are in `commands`.
