@@ -1,12 +1,12 @@
 # Notes
 
 ## Open questions
-None.
+- May `apply --record` add to a file that's already below the root, if that's the record of an earlier run? The ticket adds to any FILE that exists, but rule 3 changes no file in the tree. For now rule 3 wins, and `apply` exits with 2. So a record that several `apply`s share has to be outside the root.
 
 ## What must always hold
 1. Every file that I listed ends at exactly the path that I asked for.
 2. Every file that I didn't list ends where it began.
-3. No file is ever overwritten, deleted or changed.
+3. No file is ever overwritten, deleted or changed. The record that I name is only added to, and can't be one of the tree's files.
 4. A table that sends two files to one path, or that can't be carried out, is refused before anything moves.
 5. A folder is moved whole only when that saves operations.
 6. If a run is cut short, I can finish it or put everything back.
@@ -15,13 +15,14 @@ None.
 9. Wherever a run stops, nobody can reach a file who can reach neither its old path nor its new one.
 10. With `--keep-access`, nobody can reach a file that ends directly in a new folder who couldn't reach it before.
 11. With it, new folders end with the same permissions whichever folders move whole, and whether or not the run is cut short.
+12. Short of a kill, a power cut or a failed write to it, the record lists every operation that was carried out, once and in order, and no other.
 
 ## Other rules
 - Each rename, each folder made and each folder removed is one operation. Savings are measured against moving the files singly, counted in the same way. The journal, syncs and setting permissions aren't counted.
 - A folder that the table empties is removed. One that was empty to begin with stays.
 - An unlisted file may travel with its folder and be put back, within rule 9, and a backup may see that as a change.
 - A table is also refused if a row names a folder or a missing file, if a file is listed twice, if a new path is taken by something that stays (even an empty folder), or if a path would be both a file and a folder.
-- A lack of permission or space isn't found in advance. It stops the run partway, with exit code 3. `resume` and `undo` write no file, so they only need space for the folders that they make.
+- A lack of permission or space isn't found in advance. It stops the run partway, with exit code 3. `resume` and `undo` write no file but the record, so without one they only need space for the folders that they make.
 - A path may begin with `./`, but can't be absolute or have a part that's empty, `.`, `..` or over 255 bytes. Names are compared byte for byte, and needn't be UTF-8.
 - Blank lines, CR LF and a byte-order mark are accepted. A row whose two paths are equal is accepted too, and so is a last line with no line break.
 - Names in the root that begin with a dot and contain `regroup-journal` are reserved. Temporary names are `.regroup-parked-N`.
@@ -34,6 +35,9 @@ None.
 - A folder whose path is still needed stays in place if it has an ACL, if this user couldn't make another like it, or if it holds a folder that this user couldn't move. Times and other extended attributes aren't given to a folder that's made again. It keeps no POSIX ACL that it inherits. Other kinds, such as NFSv4's, aren't removed.
 - To reach a file is to have search permission (`x`) on every folder above it. So a folder is open to all if everyone has that and it has no ACL, even with mode 711. Of two other folders whose permissions differ at all, either is taken to let in people whom the other doesn't, and so is a folder that has to be made with the default permissions.
 - A folder doesn't move whole if rule 9 would then depend on the order of the steps, as a power cut can lose any of them. So one private file that enters or leaves a folder can make all the others there move singly.
+- The record is opened after every refusal, and before the journal is saved or anything is changed. A link to it is followed, but one that leads nowhere can't be used. If its last line has no line break, one is added first.
+- An operation is recorded if it has changed the names on the disk, even if the run stops before it's synced or a new folder has its permissions.
+- A record below the root can't be used if it would break rule 2, 3 or 6. That's so if the run moves or removes a folder above it, if its path is reserved or is one that the run or its undo needs, or if it exists already. `resume` and `undo` do add to one that exists, if it's empty or begins with an operation, and isn't among the journal's files. Nor can a record be a hard link to a file below the root.
 - A second run on the same root exits with 2 while the first is working.
 - If `apply` printed no report and `resume` finds no unfinished run, nothing was moved. A finished run can't be undone, and applying its table again would repeat any swaps.
 - `--trust` takes one number, from 0 to 4294967294.
