@@ -11,6 +11,7 @@ import ./locks
 import ./mover { stopping_at }
 import ./operations { Operation }
 import ./plan { Plan }
+import ./record { Record }
 import ./recovery
 import ./rehearsal
 import ./rows { Row }
@@ -31,7 +32,7 @@ pub fn show_plan(root: Path, table_rows: [Row], keeps_access: Bool) {
   Console.print(planned.report())
 }
 
-pub fn apply(root: Path, table_rows: [Row], keeps_access: Bool) {
+pub fn apply(root: Path, table_rows: [Row], keeps_access: Bool, record_path: Path? = none) {
   proved require rows.are_distinct(table_rows.map(row => row.to))
   proved require rows.are_distinct(table_rows.map(row => row.from))
   claim before mover.carry_out(_, performed, _) {
@@ -100,11 +101,14 @@ pub fn apply(root: Path, table_rows: [Row], keeps_access: Bool) {
     panic("the plan would lose a folder's permissions")
   }
 
+  recorded = open_record(record_path)
   warn_of_lost_locks(laid_out, planned)
   journal.save(top, Journal.of(laid_out))
-  mover.carry_out(top, planned.operations, operator)
+  mover.carry_out(top, planned.operations, operator, recorded)
   conclude(top, laid_out, planned)
 }
+
+fn open_record(path: Path?) -> Record? { record.open(try path) }
 
 fn warn_of_lost_locks(laid_out: Layout, planned: Plan) {
   count = locks.unlocked_files(laid_out, planned.brought).size
@@ -160,8 +164,9 @@ pub fn recover(
   direction: recovery.Direction,
   skips_missing: Bool,
   trusted: AccountId?,
+  record_path: Path? = none,
 ) {
-  // It writes no file, not even the journal, since a full disk may be what stopped the run.
+  // It only writes the record, and not the journal, since a full disk may be what stopped the run.
   claim never uses files except [
     files.read,
     io.Folder.open_to_edit,
@@ -174,6 +179,10 @@ pub fn recover(
     file_details.set_metadata,
     FileControl.set_attribute,
     io.Folder.remove,
+    FileControl.open_append,
+    FileControl.append,
+    io.File.sync,
+    io.sync_parent,
   ]
   claim before mover.carry_out(_, performed, _) {
     last Plan.new returned rehearsed and performed == rehearsed.operations
@@ -217,13 +226,14 @@ pub fn recover(
   saved = journal.load(top, operator, trusted)
   laid_out = recovery.lay_out(top, saved, direction, skips_missing, operator)
   planned = Plan.new(laid_out)
+  recorded = open_record(record_path)
   recovery.stop_if_access_would_be_lost(top, planned.operations, direction, operator)
   stopping_at("sync the journal", () => journal.make_durable(top))
   stopping_at(
     "make a folder private",
     () => recovery.close_stand_ins(top, laid_out, planned.stand_ins, operator),
   )
-  mover.carry_out(top, planned.operations, operator)
+  mover.carry_out(top, planned.operations, operator, recorded)
   stopping_at(
     "restore permissions",
     () => recovery.restore_access(top, laid_out, direction, operator),

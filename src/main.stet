@@ -13,17 +13,23 @@ data Regroup { command: Command }
 
 type Command =
   // list the operations, and move nothing
-  | plan(root: cli.File, moves: cli.FileOrDash, TableOptions)
+  | plan(root: cli.File, moves: cli.FileOrDash, PlanOptions)
   // move the files
-  | apply(root: cli.File, moves: cli.FileOrDash, TableOptions)
+  | apply(root: cli.File, moves: cli.FileOrDash, ApplyOptions)
   // finish a run that was cut short
   | resume(root: cli.File, RecoveryOptions)
   // put back what a run that was cut short has moved
   | undo(root: cli.File, RecoveryOptions)
 
-data TableOptions {
+data PlanOptions {
   null: Bool,         // each path in the table ends in a NUL, in place of tabs and line breaks
   keep_access: Bool,  // give new folders the permissions that their files had
+}
+
+data ApplyOptions {
+  null: Bool,            // each path in the table ends in a NUL, in place of tabs and line breaks
+  keep_access: Bool,     // give new folders the permissions that their files had
+  record: cli.Setting?,  // add a line to this file for each operation that's carried out
 }
 
 data RecoveryOptions {
@@ -31,19 +37,25 @@ data RecoveryOptions {
   skip_missing: Bool,
   // follow the journal even if it belongs to the user with this number
   trust: access.AccountId?,
+  // add a line to this file for each operation that's carried out
+  record: cli.Setting?,
 }
 
 Regroup is cli.Cli { command as "COMMAND" }
-TableOptions is cli.Cli { null as "-0 --null" }
-RecoveryOptions is cli.Cli { trust as "--trust UID" }
+PlanOptions is cli.Cli { null as "-0 --null" }
+ApplyOptions is cli.Cli { null as "-0 --null", record as "--record FILE" }
+RecoveryOptions is cli.Cli { trust as "--trust UID", record as "--record FILE" }
 
-fn read_table(file: cli.FileOrDash, options: TableOptions) -> List<rows.Row> {
+fn read_table(file: cli.FileOrDash, has_nulls: Bool) -> List<rows.Row> {
   input = io.reader_or_stdin(file.path()).read_all()
-  rows.parse(input, if options.null { :nulls } else { :lines })
+  rows.parse(input, if has_nulls { :nulls } else { :lines })
 }
 
+// It isn't a `cli.File`, since a dash is an ordinary name here.
+fn record_path(name: cli.Setting?) -> Path? { "{(try name).setting()}" }
+
 fn run(command: Command) {
-  // Apart from the journal, no file is written, replaced or deleted.
+  // Apart from the journal and the record, no file is written, replaced or deleted.
   claim never uses files except [
     files.read,
     io.Folder.open_to_edit,
@@ -57,6 +69,10 @@ fn run(command: Command) {
     FileControl.set_attribute,
     io.Folder.save,
     io.Folder.remove,
+    FileControl.open_append,
+    FileControl.append,
+    io.File.sync,
+    io.sync_parent,
   ]
   claim never uses io.Folder.rename_new except [mover.carry_out]
   claim never uses file_details.set_metadata except [access.Access.give_to]
@@ -66,13 +82,27 @@ fn run(command: Command) {
 
   match command {
     :plan(root, moves, options) =>
-      commands.show_plan(root.path(), read_table(moves, options), options.keep_access)
-    :apply(root, moves, options) =>
-      commands.apply(root.path(), read_table(moves, options), options.keep_access)
-    :resume(root, options) =>
-      commands.recover(root.path(), :onward, options.skip_missing, options.trust)
-    :undo(root, options) =>
-      commands.recover(root.path(), :back, options.skip_missing, options.trust)
+      commands.show_plan(root.path(), read_table(moves, options.null), options.keep_access)
+    :apply(root, moves, options) => commands.apply(
+      root.path(),
+      read_table(moves, options.null),
+      options.keep_access,
+      record_path(options.record),
+    )
+    :resume(root, options) => commands.recover(
+      root.path(),
+      :onward,
+      options.skip_missing,
+      options.trust,
+      record_path(options.record),
+    )
+    :undo(root, options) => commands.recover(
+      root.path(),
+      :back,
+      options.skip_missing,
+      options.trust,
+      record_path(options.record),
+    )
   }
 }
 

@@ -3,6 +3,7 @@ import io
 import ./access { Operator, private_mode }
 import ./layout { Layout }
 import ./operations { Operation }
+import ./record { Record }
 import ./tree { root }
 
 // The run ended early, with files perhaps at neither their old paths nor their new ones.
@@ -12,7 +13,7 @@ pub fn stopping_at(doing: Str, work: fn() fails io.Error) {
   work() catch cause { fail Stopped { doing, cause } }
 }
 
-pub fn carry_out(top: io.Folder, planned: [Operation], operator: Operator) {
+pub fn carry_out(top: io.Folder, planned: [Operation], operator: Operator, record: Record?) {
   claim if succeeds {
     every operation in planned { perform(_, operation, _) returned _ }
   }
@@ -36,6 +37,16 @@ pub fn carry_out(top: io.Folder, planned: [Operation], operator: Operator) {
     } catch cause {
       fail Stopped { doing: operation.describe(), cause }
     }
+
+    if record is some(kept) { add_to(kept, operation) }
+  }
+
+  if record is some(kept) { stopping_at("sync the record", () => kept.sync()) }
+}
+
+fn add_to(record: Record, operation: Operation) {
+  record.add(operation) catch cause {
+    fail Stopped { doing: "record {operation.describe()}", cause }
   }
 }
 
