@@ -884,3 +884,133 @@ test "a failed write to the record stops the run, and the next line is a whole o
     expect read_file("done.log") == "{earlier}move \"x\nmove \"c\" to \"d\"\n"
   })
 }
+
+// Does what the backup's keepers would, to a copy of what `on_disk` found. Each line has to be
+// possible in its turn.
+fn replayed(before: [Text], lines: Str) -> List<Text> {
+  var mirror = copy before
+  for line in lines.lines() {
+    match line.split('"').list() {
+      ["make folder ", path, ""] => {
+        expect has_room_for(mirror, path)
+        mirror.push("{path}/")
+      }
+      ["remove folder ", path, ""] => {
+        expect mirror.filter(entry => entry.starts_with("{path}/")) == ["{path}/"]
+        mirror.retain(entry => entry != "{path}/")
+      }
+      ["move " | "move folder " | "park ", from, " to " | " as ", to, ""] => {
+        expect mirror.any(entry => is_at(entry, from)) and has_room_for(mirror, to)
+        mirror =
+          mirror.map(entry => if is_at(entry, from) { to + entry[from.size..] } else { entry })
+      }
+      else => panic("not an operation: {line}")
+    }
+  }
+
+  mirror.sorted()
+}
+
+fn is_at(entry: Str, path: Str) -> Bool {
+  entry.starts_with("{path}/") or entry.starts_with("{path}=")
+}
+
+fn has_room_for(mirror: [Text], path: Str) -> Bool {
+  (parent, name) = path.cut_last('/')
+  (name is none or mirror.has("{parent}/")) and not mirror.any(entry => is_at(entry, path))
+}
+
+// The same as `on_disk`, without the journal.
+fn tree_on_disk() -> List<Text> {
+  in_docs(top => {
+    entries = top.walk(enter: _ => true).filter(entry => not journal.is_reserved(entry.name))
+    entries
+      .map(entry => {
+        if entry.stat.kind is :folder {
+          "{entry.name}/"
+        } else {
+          "{entry.name}={top.read_text(entry.name)}"
+        }
+      })
+      .sorted()
+  })
+}
+
+// Has the disk fail one call, and returns false if that was a write to the record.
+fn run_on_failing_disk(command: Str, calls: Int, counts_reads: Bool) -> Bool {
+  main_host().edit_disk(disk => {
+    if counts_reads { disk.failing_calls = [calls] } else { disk.failing_changes = [calls] }
+  })
+
+  outcome = run_command(command)
+  main_host().edit_disk(disk => {
+    disk.failing_calls = []
+    disk.failing_changes = []
+  })
+
+  if outcome.stderr.contains("done.log") { expect outcome.exit_code is 2 | 3 }
+  not outcome.stderr.contains("couldn't record")
+}
+
+fn expect_mirror_in_step(files: Str) {
+  expect replayed(expected(files, has_moved: false), read_file("done.log") else "")
+    == tree_on_disk()
+}
+
+test "the record brings a mirror to where the run stopped, whichever call failed" with scenarios {
+  // The folder f/g is removed, and its name is taken.
+  files = "{tangle} f/g/1>1 f/2>f/g"
+  with_table(files, () => {
+    main_host().edit_disk(disk => disk.supports_new_renames = each(true, false))
+    calls = each(0..=400)
+    if run_on_failing_disk("apply docs moves --record done.log", calls, counts_reads: true) {
+      expect_mirror_in_step(files)
+    }
+
+    if calls == 400 { expect on_disk() == expected(files) }  // So no call was left out.
+  })
+}
+
+test "one record keeps a mirror in step through any run, resumes and undos" (seed: u32)
+    with scenarios {
+  var rng = random.new(seed)
+  files = samples.random_files(edit rng)
+  with_table(files, () => {
+    var command = "apply docs moves{["", " --keep-access"][rng.below(2)]}"
+    for _ in 0..3 {
+      if not run_on_failing_disk(
+        "{command} --record done.log",
+        rng.below(40),
+        counts_reads: false,
+      ) {
+        return
+      }
+
+      expect_mirror_in_step(files)
+      command = ["resume docs", "undo docs"][rng.below(2)]
+    }
+
+    outcome = run_command("{command} --record done.log")
+    expect outcome.exit_code == 0 or outcome == refused("there's no unfinished run here")
+    expect_mirror_in_step(files)
+  })
+}
+
+test "runs on two roots can add to one record at once" with scenarios {
+  with_table("a>b c>d", () => {
+    for name in ["1", "2"] { write_file("other/{name}", name) }
+    write_file("others", "1\t3\n2\t4\n")
+    (first, second) = sim.pause_at_file_operation(
+      each(1..=80),
+      1m,
+      () => run_command("apply docs moves --record done.log"),
+      _ => run_command("apply other others --record done.log"),
+    )
+
+    some(other) = second else return
+    expect (first.exit_code, other.exit_code) == (0, 0)
+    lines = (read_file("done.log") else "").lines()
+    expect lines.sorted_by(line => line.bytes.any(byte => byte.is_digit()))
+      == [`move "a" to "b"`, `move "c" to "d"`, `move "1" to "3"`, `move "2" to "4"`]
+  })
+}

@@ -35,6 +35,7 @@ pub fn carry_out(top: io.Folder, planned: [Operation], operator: Operator, recor
         top.sync(if path.cut_last('/') is (parent, some(_)) { parent } else { "" })
       }
     } catch cause {
+      if record is some(kept) and has_taken_effect(top, operation) { add_to(kept, operation) }
       fail Stopped { doing: operation.describe(), cause }
     }
 
@@ -47,6 +48,24 @@ pub fn carry_out(top: io.Folder, planned: [Operation], operator: Operator, recor
 fn add_to(record: Record, operation: Operation) {
   record.add(operation) catch cause {
     fail Stopped { doing: "record {operation.describe()}", cause }
+  }
+}
+
+// An operation can fail after it has changed the names, as in syncing a folder that it has made. No
+// recovery would repeat it, so it belongs in the record.
+fn has_taken_effect(top: io.Folder, operation: Operation) -> Bool {
+  {
+    match operation {
+      :make_folder(path, _) => top.stat(path)?.kind is some(:folder)
+      :move_item(from, to) | :move_folder(from, to) | :park(from, to) => {
+        not top.exists(from) and top.exists(to)
+      }
+      :remove_folder(path) => not top.exists(path)
+    }
+  } catch cause {
+    // Nothing can have been done at a path that this user can't look up.
+    if cause.reason is :denied { return false }
+    fail Stopped { doing: "tell whether to record {operation.describe()}", cause }
   }
 }
 
