@@ -12,6 +12,7 @@ import ./mover { stopping_at }
 import ./operations { Operation }
 import ./plan { Plan }
 import ./record { Record }
+import ./record_place
 import ./recovery
 import ./rehearsal
 import ./rows { Row }
@@ -101,14 +102,25 @@ pub fn apply(root: Path, table_rows: [Row], keeps_access: Bool, record_path: Pat
     panic("the plan would lose a folder's permissions")
   }
 
-  recorded = open_record(record_path)
+  begun = Journal.of(laid_out)
+  recorded = open_record(record_path, root, begun, planned, is_recovery: false)
   warn_of_lost_locks(laid_out, planned)
-  journal.save(top, Journal.of(laid_out))
+  journal.save(top, begun)
   mover.carry_out(top, planned.operations, operator, recorded)
   conclude(top, laid_out, planned)
 }
 
-fn open_record(path: Path?) -> Record? { record.open(try path) }
+fn open_record(
+  path: Path?,
+  root: Path,
+  saved: Journal,
+  planned: Plan,
+  is_recovery: Bool,
+) -> Record? {
+  file = try path
+  record_place.check(file, root, saved, planned.operations, is_recovery)
+  record.open(file)
+}
 
 fn warn_of_lost_locks(laid_out: Layout, planned: Plan) {
   count = locks.unlocked_files(laid_out, planned.brought).size
@@ -226,7 +238,7 @@ pub fn recover(
   saved = journal.load(top, operator, trusted)
   laid_out = recovery.lay_out(top, saved, direction, skips_missing, operator)
   planned = Plan.new(laid_out)
-  recorded = open_record(record_path)
+  recorded = open_record(record_path, root, saved, planned, is_recovery: true)
   recovery.stop_if_access_would_be_lost(top, planned.operations, direction, operator)
   stopping_at("sync the journal", () => journal.make_durable(top))
   stopping_at(

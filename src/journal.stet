@@ -187,6 +187,21 @@ pub fn Journal.tree(self) -> Tree? {
   paths
 }
 
+// Whether a new file at this path could block a resume or an undo. That's so if the path is one of
+// the journal's, or leads through one where a moved item begins or ends.
+pub fn Journal.needs(self, path: Str) -> Bool {
+  var place: u32 = 0
+  for name in path.split('/') {
+    at = @paths.find_where(saved => saved.parent == place and saved.name == name) else return false
+    place = u32(at + 1)
+    if @items.any(item => item.from != item.to and (item.from == place or item.to == place)) {
+      return true
+    }
+  }
+
+  true
+}
+
 // So a place that's read back stands for the path that it did in the run's layout.
 pub proof fn paths_read_back(journal: Journal, first: Tree, again: Tree, place: Place) {
   require journal.has_paths_in(first), journal.has_paths_in(again), Int(place) <= journal.paths.size

@@ -6,6 +6,7 @@ import ./access
 import ./commands
 import ./journal
 import ./mover { Stopped }
+import ./record_place { Unusable }
 import ./rows { Refusal }
 
 // Moves files to the paths that a table gives, by moving whole folders where that saves operations.
@@ -117,6 +118,10 @@ fn main() -> u8 {
       Stopped(stopped) => {
         io.print_error("regroup: couldn't {stopped.doing}: {stopped.cause}")
         io.report(3, "regroup: the run is unfinished, so resume or undo it")
+      }
+      Unusable(unusable) => {
+        io.print_error("regroup: {unusable.problem}")
+        2
       }
       io.Error(error) => io.report(2, "regroup: {error}")
     }

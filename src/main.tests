@@ -1014,3 +1014,122 @@ test "runs on two roots can add to one record at once" with scenarios {
       == [`move "a" to "b"`, `move "c" to "d"`, `move "1" to "3"`, `move "2" to "4"`]
   })
 }
+
+fn unusable(name: Str, why: Str) -> CommandResult {
+  CommandResult { exit_code: 2, stderr: "regroup: \"{name}\" can't be the record, since {why}\n" }
+}
+
+const among_the_files = "it's one of the files below the root"
+const in_the_way = "it would be in the run's way"
+
+test "the record can't be one of the tree's files or in the run's way, however it's named"
+    with scenarios {
+  with_table("{old_to_new} gone/1>1 x>y y>x keep closed/deep/keep", () => {
+    in_docs(_ => {
+      file_details.make_symlink("docs/keep", "to-file")
+      file_details.make_symlink("docs/old", "to-folder")
+      file_details.make_symlink("docs/new", "to-nothing")
+      file_details.make_hard_link("docs/closed/deep/keep", "twin")
+    })
+
+    (name, why) = each(
+      ("docs/old/a", among_the_files),
+      ("docs/keep", among_the_files),
+      ("docs/closed/deep/keep", among_the_files),
+      ("docs/old/../keep", among_the_files),
+      ("to-file", among_the_files),
+      ("twin", `it's a hard link to "closed/deep/keep", below the root`),
+      ("to-nothing", "it's a link that leads nowhere"),
+      ("docs/.regroup-journal", "its name is reserved for the journal"),
+      ("docs/attic-c", in_the_way),
+      ("docs/new", in_the_way),
+      ("docs/.regroup-parked-1", in_the_way),
+      ("docs/old/done.log", in_the_way),
+      ("docs/gone/done.log", in_the_way),
+      ("to-folder/done.log", in_the_way),
+    )
+
+    before = on_disk()
+    expect run_command("apply docs moves --record {name}") == unusable(name, why)
+    expect on_disk() == before
+  })
+}
+
+test "a recovery's record can't be one of the tree's files, or block another recovery"
+    with scenarios {
+  with_table("{old_to_new} a>a/b empty closed/keep", () => {
+    write_file("docs/empty", "")
+    apply_with_no_reader()
+    write_file("docs/newcomer", "new")
+    (name, why) = each(
+      ("docs/new/a", among_the_files),
+      ("docs/closed/keep", among_the_files),
+      ("docs/newcomer", among_the_files),
+      ("docs/.regroup-journal", among_the_files),
+      ("docs/empty", in_the_way),
+      ("docs/old", in_the_way),
+      ("docs/a/done.log", in_the_way),
+    )
+
+    before = tree_on_disk()
+    expect run_command("{each("resume", "undo")} docs --record {name}") == unusable(name, why)
+    expect tree_on_disk() == before
+    expect run_command("undo docs").exit_code == 0
+  })
+}
+
+test "a record that's out of the way can be below the root, and a recovery shares it"
+    with scenarios {
+  with_table("{old_to_new} closed/deep/keep", () => {
+    name = each("docs/done.log", "docs/old.log", "docs/closed/deep/done.log")
+    main_host().edit_disk(disk => disk.denied = [each("docs/attic-c", "docs/new")])
+    expect run_command("apply docs moves --record {name}").exit_code == 3
+    main_host().edit_disk(disk => disk.denied = [])
+    expect run_command("resume docs --record {name}").exit_code == 0
+    expect read_file(name) == its_record
+    expect run_command("apply docs - --record {name}", input: "attic-c\tc\n")
+      == unusable(name, among_the_files)
+  })
+}
+
+test "a record may have a second name that's outside the root" with scenarios {
+  with_table(old_to_new, () => {
+    write_file("done.log", "")
+    in_docs(_ => file_details.make_hard_link("done.log", "twin"))
+    expect run_command("apply docs moves --record done.log").exit_code == 0
+    expect read_file("done.log") == its_record
+  })
+}
+
+test "wherever the record is put, it changes no file and no operation" (seed: u32, goes_back: Bool)
+    with scenarios {
+  var rng = random.new(seed)
+  files = samples.random_files(edit rng)
+  before = expected(files, has_moved: false)
+  folders = before.filter(entry => entry.ends_with("/")) + [""]
+  path = folders[rng.below(folders.size)] + ["a", "1", "log", "log"][rng.below(4)]
+  with_table(files, () => {
+    planned = run_command("plan docs moves").stdout
+    main_host().edit_disk(disk => disk.failing_changes = [rng.below(60)])
+    first = run_command("apply docs moves --record docs/{path}")
+    main_host().edit_disk(disk => disk.failing_changes = [])
+    if first.stderr.contains("can't be the record") {
+      expect first.exit_code == 2 and on_disk() == before
+      return
+    }
+
+    if first.exit_code == 0 {
+      expect "{read_file("docs/{path}") else ""}{first.stdout}" == planned
+    }
+
+    is_unfinished = in_docs(top => top.exists(journal.file_name))
+    if is_unfinished {
+      command = if goes_back { "undo" } else { "resume" }
+      outcome = run_command("{command} docs --record docs/{path}")
+      expect (outcome.exit_code, outcome.stderr) == (0, "")
+    }
+
+    has_moved = if is_unfinished { not goes_back } else { not first.stdout.is_empty() }
+    expect on_disk().filter(entry => not entry.starts_with("{path}=")) == expected(files, has_moved)
+  })
+}

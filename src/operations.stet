@@ -25,6 +25,27 @@ pub fn Operation.describe(self) -> Text {
   }
 }
 
+// Whether the text begins as a description does.
+pub fn starts_like_one(text: [u8]) -> Bool {
+  ["make folder", "move", "move folder", "park", "remove folder"].any(
+    verb => text.starts_with("{verb} \"")
+  )
+}
+
+// Whether it moves, makes, removes or takes this path, or that of a folder above it.
+pub fn Operation.disturbs(self, path: Str) -> Bool {
+  match self {
+    :make_folder(at, _) | :remove_folder(at) => leads_to(at, path)
+    :move_item(from, to) | :move_folder(from, to) | :park(from, to) => {
+      leads_to(from, path) or leads_to(to, path)
+    }
+  }
+}
+
+fn leads_to(above: Str, path: Str) -> Bool {
+  path.strip_prefix(above) is some(rest) and (rest.is_empty() or rest.starts_with("/"))
+}
+
 pub fn spell_out(layout: Layout, pairing: Pairing, steps: [Step]) -> List<Operation> {
   claim result.size == steps.size
 

@@ -10,6 +10,7 @@ import ./access { AccountId }
 import ./commands
 import ./mover { Stopped }
 import ./plain_rules
+import ./record_place { Unusable }
 import ./rows
 import ./samples
 
@@ -682,7 +683,7 @@ fn expect_rights_kept(before: Map<Text, Rights>, user: Int, direction: Direction
 }
 
 // Has the disk fail at some point in `work`, unless that ends first.
-fn cut_short(edit rng: random.Rng, work: fn() fails io.Error | Refusal | Stopped) {
+fn cut_short(edit rng: random.Rng, work: fn() fails io.Error | Refusal | Stopped | Unusable) {
   Fs.failing_changes = [rng.below(40)]
   work() catch _ {}
   Fs.failing_changes = []
@@ -1111,7 +1112,7 @@ fn remake_old_folders(files: Str) {
 // Runs `work` and cuts the power, at some point in it or else afterwards.
 fn reach_after_power_cut(
   edit rng: random.Rng,
-  work: fn() fails io.Error | Refusal | Stopped,
+  work: fn() fails io.Error | Refusal | Stopped | Unusable,
 ) -> Reach {
   io.sync_tree("docs")
   Disk.power_loss_after = rng.below(40)

@@ -238,6 +238,47 @@ def test_an_undo_tells_a_new_folder_or_link_from_the_one_that_had_its_inode():
     assert sorted(os.listdir("kinds")) == ["a", "b", "empty", "link"]
 
 
+def read(path):
+    with open(path, "rb") as file:
+        return file.read()
+
+
+def test_a_new_record_has_the_default_permissions_and_an_old_one_keeps_its_own():
+    make_files(b"recorded", [b"a"])
+    apply(b"recorded", {b"a": b"\xe5\n"}, "--record", "-", umask=0o002)
+    assert permissions("-")[0] == 0o664
+    os.chmod("-", 0o600)
+    apply(b"recorded", {b"\xe5\n": b"b"}, "--record", "-")
+    assert permissions("-")[0] == 0o600
+    assert read("-") == b'move "a" to "\\xe5\\x0a"\nmove "\\xe5\\x0a" to "b"\n'
+
+
+def test_a_record_can_be_a_pipe_or_a_device():
+    make_files(b"piped", [b"a", b"c"])
+    command = [os.environ["PROGRAM"], "apply", "piped", "-", "--record", "/dev/full"]
+    outcome = subprocess.run(command, input="a\tb\nc\td\n", capture_output=True, text=True)
+    assert outcome.returncode == 3 and 'record move "a" to "b"' in outcome.stderr
+
+    command = [os.environ["PROGRAM"], "resume", "piped", "--record", "/dev/stdout"]
+    assert subprocess.check_output(command).startswith(b'move "c" to "d"\nfiles with a new path: 1\n')
+
+
+def test_a_record_below_the_root_is_recognized_under_any_name():
+    make_files(b"\xe4", [b"\xe5/a", b"closed/keep"])
+    before = contents(b"\xe4")
+    os.symlink(b"\xe4", "linked-root")
+    os.symlink(b"\xe4/closed/keep", "soft")
+    os.link(b"\xe4/closed/keep", "hard")
+    for name in [b"soft", b"hard", b"\xe4/\xe5/log", os.path.abspath(b"\xe4/\xf6")]:
+        command = [os.environ["PROGRAM"], "apply", "linked-root", "-", "--record", name]
+        outcome = subprocess.run(command, input=b"\xe5/a\t\xf6/a\n", capture_output=True)
+        assert outcome.returncode == 2 and b"can't be the record" in outcome.stderr
+        assert contents(b"\xe4") == before
+
+    apply("linked-root", {b"\xe5/a": b"\xf6/a"}, "--record", b"\xe4/log")
+    assert read(b"\xe4/log") == b'move folder "\\xe5" to "\\xf6"\n'
+
+
 for name, test in list(globals().items()):
     if name.startswith("test_"):
         test()

@@ -1,0 +1,87 @@
+// A record may be below the root, but mustn't change one of the tree's files or get in a run's way.
+import file_details
+import io
+import system { Stat }
+import unix { FileInfo }
+import ./journal { Journal }
+import ./operations { Operation }
+import ./quoting { quoted }
+
+pub data Unusable { problem: Text }
+
+// Only a recovery may add to a file below the root, since its run may have made that one.
+pub fn check(file: Path, root: Path, saved: Journal, planned: [Operation], is_recovery: Bool) {
+  if flaw_in(file, root, saved, planned, is_recovery) is some(flaw) {
+    fail Unusable { problem: "{quoted(file.display())} can't be the record, since {flaw}" }
+  }
+}
+
+fn flaw_in(
+  file: Path,
+  root: Path,
+  saved: Journal,
+  planned: [Operation],
+  is_recovery: Bool,
+) -> Text? {
+  found = io.stat(file)
+
+  // Opening it would make a file, which could be anywhere.
+  if found is none and io.stat_no_follow(file)?.kind is some(:link) {
+    return "it's a link that leads nowhere"
+  }
+
+  below = path_below(root, file, exists: found is not none)
+  if found is some(stat) and stat.kind is :file {
+    if below is not none and not (is_recovery and is_like_a_record(file)) {
+      return "it's one of the files below the root"
+    }
+
+    if other_name(root, file, stat, below) is some(name) {
+      return "it's a hard link to {quoted(name)}, below the root"
+    }
+  }
+
+  path = try below
+  if journal.is_reserved(path.cut('/').0) { return "its name is reserved for the journal" }
+  if saved.needs(path) or planned.any(operation => operation.disturbs(path)) {
+    return "it would be in the run's way"
+  }
+
+  none
+}
+
+// Where the file is or would be made, with links resolved. Returns none if that's outside the root.
+fn path_below(root: Path, file: Path, exists: Bool) -> Text? {
+  if not io.is_within(file, root) { return none }
+
+  whole = if exists { io.real_path(file) } else { real_path_to_be(file) }
+  top = io.real_path(root)
+  Text(whole.trim_prefix(top).trim_prefix("/"))
+}
+
+fn real_path_to_be(file: Path) -> Text {
+  name = file.name() else fail io.error(file, :missing)
+  folder = match FileInfo.open_parent(file, :read) {
+    :ok(handle) => handle
+    :failed(reason) => fail io.error(file, reason)
+  }
+
+  match FileInfo.real_path_of(folder) {
+    :ok(path) => "{path}/{system.decode_file_name(name.bytes)}"
+    :failed(reason) => fail io.error(file, reason)
+  }
+}
+
+fn is_like_a_record(file: Path) -> Bool {
+  start = io.open(file).reader(max_bytes: 100).read_all()
+  start.is_empty() or operations.starts_like_one(start)
+}
+
+// Few files have a second name, so the whole tree is seldom searched.
+fn other_name(root: Path, file: Path, stat: Stat, own: Text?) -> Text? {
+  if file_details.metadata(file, follow: true)?.links == 1 { return none }
+
+  entries = io.Folder.open_to_read(root)
+    .walk(enter: _ => true, on_failure: (_, error) => if error.reason is not :denied { fail error })
+  entries.first_where(entry => entry.stat.is_same_file(stat) and entry.name != own)?.name
+}
