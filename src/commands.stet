@@ -15,7 +15,7 @@ import ./record { Record }
 import ./record_place
 import ./recovery
 import ./rehearsal
-import ./rows { Row }
+import ./rows { Refusal, Row }
 import ./survey
 import ./tree { Place, Tree, route_of }
 
@@ -93,6 +93,12 @@ pub fn apply(root: Path, table_rows: [Row], keeps_access: Bool, record_path: Pat
 
   claim before journal.remove(_) { mover.carry_out returned _ and mover.sync returned _ }
 
+  // The record is kept just if it's asked for, and a refused command doesn't touch it.
+  claim before mover.carry_out(_, _, _, kept) { (kept is none) == (record_path is none) }
+  claim if record_path is none or fails Refusal {
+    FileControl.open_append never called and FileControl.append never called
+  }
+
   top = io.Folder.open_to_edit(root)
   _lock = top.lock(wait: 0s)
   operator = Operator.current()
@@ -117,6 +123,8 @@ fn open_record(
   planned: Plan,
   is_recovery: Bool,
 ) -> Record? {
+  claim before record.open(opened) { record_place.check(file: opened) returned _ }
+
   file = try path
   record_place.check(file, root, saved, planned.operations, is_recovery)
   record.open(file)
@@ -231,6 +239,12 @@ pub fn recover(
   claim mover.carry_out.calls.size <= 1
   claim if succeeds { mover.carry_out returned _ }
   claim before journal.remove(_) { mover.carry_out returned _ and mover.sync returned _ }
+
+  // The record is kept just if it's asked for, and a refused command doesn't touch it.
+  claim before mover.carry_out(_, _, _, kept) { (kept is none) == (record_path is none) }
+  claim if record_path is none or fails Refusal {
+    FileControl.open_append never called and FileControl.append never called
+  }
 
   top = io.Folder.open_to_edit(root)
   _lock = top.lock(wait: 0s)

@@ -78,6 +78,7 @@ fn run(command: Command) {
   claim never uses io.Folder.rename_new except [mover.carry_out]
   claim never uses file_details.set_metadata except [access.Access.give_to]
   claim never uses FileControl.set_attribute except [access.remove_acls]
+  claim never uses FileControl.open_append except [commands.open_record]
   claim before io.Folder.save(path: saved) { saved == journal.file_name }
   claim before io.Folder.remove(path: removed) { removed == journal.file_name }
 

@@ -1,5 +1,6 @@
 // Carries out operations on the disk.
 import io
+import unix { FileControl }
 import ./access { Operator, private_mode }
 import ./layout { Layout }
 import ./operations { Operation }
@@ -24,6 +25,31 @@ pub fn carry_out(top: io.Folder, planned: [Operation], operator: Operator, recor
   }
 
   claim if succeeds { perform.calls.size == planned.size }
+
+  // Each is recorded once, before the next begins, and none follows a failed write.
+  claim before perform(_, _, _) {
+    record is none or (Record.add.calls.size == perform.calls.size and Record.add never failed)
+  }
+
+  claim if succeeds and record is not none {
+    Record.add.calls.size == planned.size and Record.add never failed and Record.sync returned _
+  }
+
+  // The record never has one that wasn't carried out.
+  claim before Record.add(_, operation) {
+    planned.get(Record.add.calls.size) == operation
+      and perform.calls.size == Record.add.calls.size + 1
+      and (perform never failed or has_taken_effect(_, operation) returned true)
+  }
+
+  // If the run stops, the last one is only left out if it wasn't found to have taken effect.
+  claim if fails and record is not none {
+    Record.add.calls.size == perform.calls.size
+      or has_taken_effect returned false
+      or has_taken_effect failed
+  }
+
+  claim if record is none { FileControl.append never called }
 
   reused = reused_names(planned)
   for operation in planned {

@@ -27,7 +27,13 @@ fn ends_mid_line(path: Path) -> Bool {
   size > 0 and file.read_exact(size - 1, 1) is some([last]) and last != '\n'
 }
 
-pub fn Record.add(self, operation: Operation) { @append("{operation.describe()}\n") }
+pub fn Record.add(self, operation: Operation) {
+  claim before FileControl.append(_, written) { written == "{operation.describe()}\n".bytes }
+  claim FileControl.append.calls.size <= 1
+  claim if succeeds { FileControl.append returned :done }
+
+  @append("{operation.describe()}\n")
+}
 
 // It's one write, so runs on other roots can share the file.
 fn Record.append(self, text: Str) {
