@@ -43,11 +43,22 @@ def run(title, *arguments):
     return operations
 
 
-def apply(title, before, moves):
+def apply(title, before, moves, *options):
     after = write_table(before, moves)
-    operations = run(title, "apply", "docs", "moves.tsv")
+    operations = run(title, "apply", "docs", "moves.tsv", *options)
     assert inodes() == after
     return after, operations
+
+
+def replay(before, record):
+    """Returns what `inodes` finds on a mirror that has repeated a record of single moves."""
+    mirror = dict(before)
+    with open(record) as lines:
+        for line in lines:
+            verb, old, _, new, end = line.split('"')
+            assert verb in ("move ", "park ") and end == "\n" and new not in mirror
+            mirror[new] = mirror.pop(old)
+    return mirror
 
 
 def kill_midway(paths, *options):
@@ -102,12 +113,18 @@ assert 100 <= operations <= 250
 # Every file takes another's path, so nothing can be saved.
 files, _ = apply("shuffled", files, dict(zip(files, rng.sample(list(files), len(files)))))
 
+# The same again, with a record for a mirror to repeat.
+before, moves = files, dict(zip(files, rng.sample(list(files), len(files))))
+files, _ = apply("shuffled and recorded", before, moves, "--record", "shuffle.log")
+assert replay(before, "shuffle.log") == files
+
 # Files are scattered over new folders, and the run is killed.
 moves = {path: f"scattered/{rng.randrange(FILES // 100)}/{os.path.basename(path)}" for path in files}
 after = write_table(files, moves)
 kill_midway(rng.sample(list(files), 3))
-run("undone", "undo", "docs")
-assert inodes() == files
+operations = run("undone", "undo", "docs", "--record", "undo.log")
+with open("undo.log") as record:
+    assert inodes() == files and len(record.readlines()) == operations
 kill_midway(rng.sample(list(files), 3))
 run("resumed", "resume", "docs")
 assert inodes() == after
