@@ -35,9 +35,9 @@
 - A folder whose path is still needed stays in place if it has an ACL, if this user couldn't make another like it, or if it holds a folder that this user couldn't move. Times and other extended attributes aren't given to a folder that's made again. It keeps no POSIX ACL that it inherits. Other kinds, such as NFSv4's, aren't removed.
 - To reach a file is to have search permission (`x`) on every folder above it. So a folder is open to all if everyone has that and it has no ACL, even with mode 711. Of two other folders whose permissions differ at all, either is taken to let in people whom the other doesn't, and so is a folder that has to be made with the default permissions.
 - A folder doesn't move whole if rule 9 would then depend on the order of the steps, as a power cut can lose any of them. So one private file that enters or leaves a folder can make all the others there move singly.
-- The record is opened after every refusal, and before the journal is saved or anything is changed. A link to it is followed, but one that leads nowhere can't be used. If its last line has no line break, one is added first.
+- The record is opened after every refusal, and before the journal is saved or anything is changed. It may be a pipe or a device. A link to it is followed, unless it leads nowhere, or from below the root to outside it. If its last line has no line break, one is added first.
 - An operation is recorded if it has changed the names on the disk, even if the run stops before it's synced or a new folder has its permissions.
-- A record below the root can't be used if it would break rule 2, 3 or 6. That's so if the run moves or removes a folder above it, if its path is reserved or is one that the run or its undo needs, or if it exists already. `resume` and `undo` do add to one that exists, if it's empty or begins with an operation, and isn't among the journal's files. Nor can a record be a hard link to a file below the root.
+- A record below the root can't be used if it would break rule 2, 3 or 6. That's taken to be so if the run moves or removes a folder above it, even to put it back, if its path is reserved or is one that the run or its undo needs, or if it exists already. `resume` and `undo` do add to one that exists, if it's empty or begins with an operation, and isn't among the journal's files. Nor can a record be a hard link to a file below the root.
 - A second run on the same root exits with 2 while the first is working.
 - If `apply` printed no report and `resume` finds no unfinished run, nothing was moved. A finished run can't be undone, and applying its table again would repeat any swaps.
 - `--trust` takes one number, from 0 to 4294967294.
@@ -59,6 +59,7 @@
 ## Limits
 - Only the journal's owner is checked, and not which tree it was written for. So whoever can write in two roots can move my own journal from one to the other. A disk that gives my files to another user, as NFS may do with root's, needs `--trust` for my own run.
 - A folder that no path leads into may travel with the one above it and be put back, even if a run in it is unfinished.
+- Below the root, a recovery knows its run's record only by how it begins. So it would also add to an empty file or an older record that the journal doesn't have, such as one in a folder that no path leads into.
 - A run doesn't fall back on single moves. If an unlisted file can't be moved (`chattr +i`), it still travels with its folder, and then can't be put back. `resume` stops at the same step each time, but `undo` works.
 - A table that's cut off in the middle of its last new path sends that file to the shorter path. With `--null`, it's refused.
 - A recovery takes a new file for a removed one if it has the same inode, name, size and time, as it may after a restore from a backup.

@@ -41,10 +41,26 @@ No step puts a file where someone can reach it who can reach neither its old pat
 |-|-|
 | 0 | Done |
 | 1 | Refused, with the reasons on standard error. Nothing was moved |
-| 2 | A wrong command line, or something that couldn't be read, locked or saved. Nothing was moved |
+| 2 | A wrong command line, or something that couldn't be read, locked, saved or used as the record. Nothing was moved |
 | 3 | Stopped partway. Resume it or undo it |
 
 On a million files in ext4, a regrouping with 200 exceptions took 355 operations in place of 1,020,149, and 3 seconds. Shuffling them all, which saves nothing, took 25 seconds. On tables made to be hard, with up to 333,000 folders, planning took up to 25 seconds and 800 MB of memory. NOTES.md has one kind that takes more.
+
+## Keeping a record
+
+With `--record FILE`, `apply`, `resume` and `undo` add a line to FILE for each operation that they carry out, in order and worded as `plan` words it. So whoever keeps a mirror can repeat them:
+
+    regroup apply docs moves.tsv --record done.log
+    regroup resume docs --record done.log    # if that run stopped
+
+FILE is relative to the working folder, and `-` is an ordinary name. If it's missing, it's made with the default permissions, so it may show private names to others. Its folder isn't made. Each command records only if it's given the option, and a refused one leaves FILE alone.
+
+If FILE can't be used, the command exits with 2 before anything moves. If a write fails later, the run stops with 3 and names the operation that's done but not recorded, though part of its line may be there. After any other error, the record has just the operations that were carried out. A folder counts as made even if it has yet to get its permissions.
+
+The option has these limits:
+- **After a kill (Ctrl-C too) or a power cut, the record may be out of step with the tree.** It can lack operations that happened, or have some that the disk lost, and `resume` and `undo` don't mend it.
+- FILE may be below the root, but not in a folder that the run moves or removes, or at a path that the run needs.
+- It can't be one of the tree's files, since those are never changed. So below the root, `apply` only takes a new name, though its `resume` or `undo` can then share that record.
 
 ## Permissions for new folders
 
@@ -79,14 +95,15 @@ The proofs start from the table's rows and from what was found on the disk, and 
 - The operations that `apply` carries out take each listed file to the path in its row. They leave every other file that was found at its own path, along with all that's in the folders that weren't looked into.
 - They're made once each and in order, with their own paths, and none follows one that failed.
 - A table never gets as far as moving anything if it gives the same new path twice, or sends a file onto an unlisted one, into one, or onto a folder that holds one.
-- Files are only moved by renames that don't replace anything, and only empty folders are removed. The journal is the only file that's written or deleted. `plan` changes nothing.
+- Files are only moved by renames that don't replace anything, and only empty folders are removed. The journal is the only file that's saved or deleted, and the record is only added to. `plan` changes nothing.
 - In `apply`, if a folder's path is still needed, any folder that ends there was found with the same mode, owner, group and checksum of its ACL, or else is made private and then given that mode, owner and group. A folder that had an ACL is never made again. The step that removes an inherited ACL comes before the mode is set, but that it works is only tested.
 - `apply --keep-access` only moves anything if permissions have been chosen for each new folder, and if those leave each file that ends directly in a new folder behind every lock that it was behind. It checks that on every run, and refuses the table otherwise. Any folder that ends at a new path was found with the chosen permissions, or else is made private and then given them. Which are chosen is only tested.
 - A plan never has more operations than the program's own plan for moving the files singly.
 - `apply` saves the journal before its first move, and removes it only once every operation has succeeded and it has synced. The journal has the paths, inodes, stamps (checksums of size and time) and permissions of the very layout that's carried out, including those chosen for new folders, and decodes to what was saved.
 - Without `--skip-missing`, the operations of `resume` take something with each saved file's inode to its new path, and those of `undo` to its old one. Inodes are reused, and telling the file from a newer one is only tested.
 - `resume` and `undo` only carry out a journal if the open file that it was read from belongs to the user who runs them, or to the one that `--trust` names. That such a journal is accepted is only tested.
-- `resume` and `undo` write no file, and sync the root before their first move.
+- `resume` and `undo` write no file but the record, and sync the root before their first move.
+- With `--record`, each operation's line is written once, after it's carried out and before the next begins, and no operation follows a failed write. One that fails gets a line just if a look at the disk finds that it took effect, and that look is only tested. A refused command, or one without the option, opens no record.
 
 **Checked on every run.** The planner itself isn't proved. Before anything moves, its operations are rehearsed on a copy of the names in memory, with their permissions, and `apply` checks that its user can remake each folder that needs it. What's proved above is that a plan which passes has those effects, and that none skips the checks. One that fails stops the program with a panic, and nothing is moved.
 
@@ -98,8 +115,9 @@ The proofs start from the table's rows and from what was found on the disk, and 
 - That `--keep-access` chooses by the three rules and refuses just the tables that it should, and that the warning's number is right, against a slow model on random trees. So is that `resume` gives new folders what was chosen, and that the five people reach no file that ends directly in a new folder that they couldn't before, wherever a run stops.
 - Each folder that's moved whole saves operations. On random tables, the program's plan without that move is longer, and on 2,000 fixed ones, so is the best order that a slow model can find. Tables that use up the budget for this are tested too. NOTES.md has two known exceptions. Plans aren't always the shortest possible.
 - That `resume` and `undo` find the files, leave new ones alone and sync the right folders, after simulated kills, power cuts and disk errors, and after real kills. That includes runs in which files are removed, edited and made during the stop. Which folders `apply` syncs is only tested too, and so is the lock.
+- That the record brings a mirror to where the tree is, when any one call to the disk fails, and through random runs, resumes and undos. So is that it's never one of the tree's files or in a run's way.
 - That `resume` and `undo` keep folders' permissions, on random trees with owners, ACLs and a default ACL, where one user begins a run and another ends it. So is keeping a change that someone made during the stop. Users other than root are only simulated, on a disk that lets anyone into any folder. A few cases use real ACLs.
 
 ## The code
 
-`rows` reads the table, `survey` the disk, and `layout` says what has to be where. `likeness` chooses permissions for new folders, and `locks` finds the files that would lose one of their locks. `matching` proposes a `pairing` of folders, `pruning` withdraws the moves that don't pay and those that `exposure` finds risky, `schedule` orders the steps, and `operations` gives them paths. `plan` ties those together and runs the `rehearsal` on a `stage`. Only `mover`, `journal` and `recovery` change the disk, and they set permissions through `access`. `stamp` tells a file from a newer one with its inode. The main claims are in `commands`.
+`rows` reads the table, `survey` the disk, and `layout` says what has to be where. `likeness` chooses permissions for new folders, and `locks` finds the files that would lose one of their locks. `matching` proposes a `pairing` of folders, `pruning` withdraws the moves that don't pay and those that `exposure` finds risky, `schedule` orders the steps, and `operations` gives them paths. `plan` ties those together and runs the `rehearsal` on a `stage`. Only `mover`, `journal` and `recovery` change the tree, and they set permissions through `access`. `record` writes the record, once `record_place` has checked where it is. `stamp` tells a file from a newer one with its inode. The main claims are in `commands`.
