@@ -95,6 +95,10 @@ pub fn apply(root: Path, table_rows: [Row], keeps_access: Bool, record_path: Pat
 
   // The record is kept just if it's asked for, and a refused command doesn't touch it.
   claim before mover.carry_out(_, _, _, kept) { (kept is none) == (record_path is none) }
+  claim before FileControl.open_append(opened, _) {
+    opened is :path(path) and record_path is some(named) and path.bytes == named.bytes
+  }
+
   claim if record_path is none or fails Refusal {
     FileControl.open_append never called and FileControl.append never called
   }
@@ -242,6 +246,10 @@ pub fn recover(
 
   // The record is kept just if it's asked for, and a refused command doesn't touch it.
   claim before mover.carry_out(_, _, _, kept) { (kept is none) == (record_path is none) }
+  claim before FileControl.open_append(opened, _) {
+    opened is :path(path) and record_path is some(named) and path.bytes == named.bytes
+  }
+
   claim if record_path is none or fails Refusal {
     FileControl.open_append never called and FileControl.append never called
   }

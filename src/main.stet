@@ -6,6 +6,7 @@ import ./access
 import ./commands
 import ./journal
 import ./mover { Stopped }
+import ./record
 import ./record_place { Unusable }
 import ./rows { Refusal }
 
@@ -79,6 +80,7 @@ fn run(command: Command) {
   claim never uses file_details.set_metadata except [access.Access.give_to]
   claim never uses FileControl.set_attribute except [access.remove_acls]
   claim never uses FileControl.open_append except [commands.open_record]
+  claim never uses FileControl.append except [record.open, mover.carry_out]
   claim before io.Folder.save(path: saved) { saved == journal.file_name }
   claim before io.Folder.remove(path: removed) { removed == journal.file_name }
 

@@ -43,6 +43,7 @@ pub fn carry_out(top: io.Folder, planned: [Operation], operator: Operator, recor
   }
 
   // If the run stops, the last one is only left out if it wasn't found to have taken effect.
+  claim before has_taken_effect(_, operation) { planned.get(Record.add.calls.size) == operation }
   claim if fails and record is not none {
     Record.add.calls.size == perform.calls.size
       or has_taken_effect returned false
