@@ -60,6 +60,7 @@
 - Only the journal's owner is checked, and not which tree it was written for. So whoever can write in two roots can move my own journal from one to the other. A disk that gives my files to another user, as NFS may do with root's, needs `--trust` for my own run.
 - A folder that no path leads into may travel with the one above it and be put back, even if a run in it is unfinished.
 - Below the root, a recovery knows its run's record only by how it begins. So it would also add to an empty file or an older record that the journal doesn't have, such as one in a folder that no path leads into.
+- If a disk such as NFS leaves a file with both its names, that move isn't recorded, even if removing the spare name then completes it.
 - A run doesn't fall back on single moves. If an unlisted file can't be moved (`chattr +i`), it still travels with its folder, and then can't be put back. `resume` stops at the same step each time, but `undo` works.
 - A table that's cut off in the middle of its last new path sends that file to the shorter path. With `--null`, it's refused.
 - A recovery takes a new file for a removed one if it has the same inode, name, size and time, as it may after a restore from a backup.
