@@ -89,33 +89,33 @@ Without the option, `plan` and `apply` warn on standard error if files will end 
 
 ## How far it's checked
 
-The proofs start from the table's rows and from what was found on the disk, and end at the calls that change it. They're about calls that return. They take it that a rename carries along all that's below it and moves nothing else (src/effects.stet), and that no other program changes the tree.
+The proofs start from the table's rows and from what was found on the disk, and end at the calls that change it. They don't cover a kill or a power cut. They assume that a rename carries along all that's below it and moves nothing else (src/effects.stet), and that no other program changes the tree.
+
+**Checked on every run.** The planner itself isn't proved. Before anything moves, its operations are rehearsed on a copy of the names and permissions in memory, and `apply` checks that its user can remake each folder that needs it. A plan that fails stops the program with a panic, and nothing is moved. So where the list below says how files and folders end up, what's proved is that no plan skips these checks, and that a plan which passes has that effect.
 
 **Proved**
-- The operations that `apply` carries out take each listed file to the path in its row. They leave every other file that was found at its own path, along with all that's in the folders that weren't looked into.
-- They're made once each and in order, with their own paths, and none follows one that failed.
-- A table never gets as far as moving anything if it gives the same new path twice, or sends a file onto an unlisted one, into one, or onto a folder that holds one.
-- Files are only moved by renames that don't replace anything, and only empty folders are removed. The journal is the only file that's saved or deleted, and the record is only added to. `plan` changes nothing.
-- In `apply`, if a folder's path is still needed, any folder that ends there was found with the same mode, owner, group and checksum of its ACL, or else is made private and then given that mode, owner and group. A folder that had an ACL is never made again. The step that removes an inherited ACL comes before the mode is set, but that it works is only tested.
-- `apply --keep-access` only moves anything if permissions have been chosen for each new folder, and if those leave each file that ends directly in a new folder behind every lock that it was behind. It checks that on every run, and refuses the table otherwise. Any folder that ends at a new path was found with the chosen permissions, or else is made private and then given them. Which are chosen is only tested.
-- A plan never has more operations than the program's own plan for moving the files singly.
-- `apply` saves the journal before its first move, and removes it only once every operation has succeeded and it has synced. The journal has the paths, inodes, stamps (checksums of size and time) and permissions of the very layout that's carried out, including those chosen for new folders, and decodes to what was saved.
-- Without `--skip-missing`, the operations of `resume` take something with each saved file's inode to its new path, and those of `undo` to its old one. Inodes are reused, and telling the file from a newer one is only tested.
-- `resume` and `undo` only carry out a journal if the open file that it was read from belongs to the user who runs them, or to the one that `--trust` names. That such a journal is accepted is only tested.
+- `apply` takes each listed file to the path in its row. Every other file that it found ends where it began, and so does all that's in the folders that it didn't look into.
+- The operations are carried out once each and in order, and none follows one that failed.
+- Nothing is moved if the table gives the same new path twice, or sends a file onto an unlisted one, into one, or onto a folder that holds one.
+- Files are only moved by renames that don't replace anything, and only empty folders are removed. The journal is the only file that's saved or deleted, and the one that `--record` names is the only one that's added to. `plan` changes nothing.
+- After `apply`, a path that had a folder and still needs one has the same mode, owner and group, and an ACL with the same checksum. A folder that has to be made again is private until it's given its permissions, and one that had an ACL is never made again. That it loses any ACL that it inherits is only tested.
+- After `apply --keep-access`, each new folder has the permissions that were chosen for it, and a file that ends directly in one is behind every lock that it was behind. That's checked on every run, and the table is refused otherwise. Which permissions are chosen, and which count as a lock, is only tested.
+- A plan never has more operations than its report gives for moving the files singly. That number is only tested.
+- `apply` saves the journal before its first move, and removes it only once every operation has succeeded and it has synced. The journal has each file's old and new path, its inode and a checksum of its size and time, and the folders' permissions, including those chosen for new ones. It reads back as it was saved.
+- `resume` takes a file with each saved inode to its new path, and `undo` to its old one. Inodes are reused, and telling the file from a newer one is only tested. **This isn't proved with `--skip-missing`,** which can send a file to the path of one of its hard links that has been removed (see REVIEWS.md).
+- `resume` and `undo` only follow a journal that belongs to the user who runs them, or to the one that `--trust` names, even if someone swaps it as they read it. That such a journal is accepted is only tested.
 - `resume` and `undo` write no file but the record, and sync the root before their first move.
-- With `--record`, each operation's line is written once, after it's carried out and before the next begins, and no operation follows a failed write. One that fails gets a line just if a look at the disk finds that it took effect, and that look is only tested. A refused command, or one without the option, opens no record.
-
-**Checked on every run.** The planner itself isn't proved. Before anything moves, its operations are rehearsed on a copy of the names in memory, with their permissions, and `apply` checks that its user can remake each folder that needs it. What's proved above is that a plan which passes has those effects, and that none skips the checks. One that fails stops the program with a panic, and nothing is moved.
+- With `--record`, each operation's line is written once, after it's carried out and before the next begins, and no operation follows a failed write. A refused command, or one without the option, opens no record. An operation that fails gets a line only if a look at the disk finds that it took effect. That look, and the wording of the lines, are only tested.
 
 **Only tested**
-- Reading the table's text, and reading names, inodes and permissions from the disk, which includes what counts as an ACL.
+- Reading the command line and the table's text, and reading names, inodes and permissions from the disk, which includes what counts as an ACL.
 - That every table that leaves its files room is accepted, and gets a plan that passes and that the system can carry out: on random tables and on large ones. slow/million.sh runs the large ones with a million files.
 - The other reasons for refusing a table, such as an unfinished run below the root, and that no folder is missing or left over in the end.
 - That no step lets anyone reach a file who can reach neither of its paths. On random trees with modes, owners and ACLs, five simulated people try every file after each rename and each change of permissions in `apply`, `resume` and `undo`, and after power cuts. For `resume` and `undo`, the test takes a folder at a wholly new path to be open to all.
 - That `--keep-access` chooses by the three rules and refuses just the tables that it should, and that the warning's number is right, against a slow model on random trees. So is that `resume` gives new folders what was chosen, and that the five people reach no file that ends directly in a new folder that they couldn't before, wherever a run stops.
 - Each folder that's moved whole saves operations. On random tables, the program's plan without that move is longer, and on 2,000 fixed ones, so is the best order that a slow model can find. Tables that use up the budget for this are tested too. NOTES.md has two known exceptions. Plans aren't always the shortest possible.
 - That `resume` and `undo` find the files, leave new ones alone and sync the right folders, after simulated kills, power cuts and disk errors, and after real kills. That includes runs in which files are removed, edited and made during the stop. Which folders `apply` syncs is only tested too, and so is the lock.
-- That the record brings a mirror to where the tree is, when any one call to the disk fails, and through random runs, resumes and undos. So is that it's never one of the tree's files or in a run's way.
+- That the record brings a mirror to where the tree is, when any one call to the disk fails, and through random runs, resumes and undos. So is that it isn't in a run's way, or one of the tree's files. There's one exception: `resume` and `undo` will add to a file below the root that's empty or begins like a record, if it's new or in a folder that no row leads into.
 - That `resume` and `undo` keep folders' permissions, on random trees with owners, ACLs and a default ACL, where one user begins a run and another ends it. So is keeping a change that someone made during the stop. Users other than root are only simulated, on a disk that lets anyone into any folder. A few cases use real ACLs.
 
 ## The code
