@@ -548,6 +548,57 @@ test "an undo brings back an empty folder, and each of a file's hard links" with
   })
 }
 
+// Replaces each of these files with a hard link to the first.
+fn link_together(paths: [Str]) {
+  in_docs(
+    top => for path in paths[1..] {
+      top.remove(path)
+      file_details.make_hard_link_in(top, paths[0], path)
+    }
+  )
+}
+
+// Leaves a run unfinished at the first step that uses this path.
+fn apply_until(denied: Str) {
+  main_host().edit_disk(disk => disk.denied = ["docs/{denied}"])
+  expect run_command("apply docs moves").exit_code == 3
+  main_host().edit_disk(disk => disk.denied = [])
+}
+
+test "a resume doesn't swap folders that share files by hard links" with scenarios {
+  public = "public/1>www/1 public/2>www/2 public/3>www/3"
+  hr = "hr/1>staff/1 hr/2>staff/2 hr/3>staff/3 hr/pay>staff/pay"
+  with_table(each("a>b {public} {hr}", "a>b {hr} {public}"), () => {
+    for name in ["1", "2", "3"] { link_together(["hr/{name}", "public/{name}"]) }
+    set_access("hr", 0o700, 0)
+    apply_until("b")
+    expect run_command("resume docs --record done.log").exit_code == 0
+    expect (read_file("done.log") else "").lines().sorted()
+      == [`move "a" to "b"`, `move folder "hr" to "staff"`, `move folder "public" to "www"`]
+    expect mode_and_user("staff") == (0o700, 0) and mode_and_user("www") == (0o755, 0)
+  })
+}
+
+test "hard links cost a recovery none of its savings" with scenarios {
+  var rng = random.new(1)
+  var words = List.filled_by(48, i => {
+    "rel{i / 12}/{i % 3}/{i % 12}>archive/r{i / 12}/{i % 3}/{i % 12}"
+  })
+
+  rng.shuffle(edit words)
+  with_table(words.join(" "), () => {
+    for i in 0..12 {
+      paths = List.filled_by(4, release => "rel{release}/{i % 3}/{i}")
+      link_together(paths.map(path => path[..]))
+    }
+
+    apply_until("archive/r{each(0..4)}")
+    moved = in_docs(top => top.list_names("archive").size)
+    (command, needed) = each(("resume", 4 - moved), ("undo", moved + 1))
+    expect run_command("{command} docs").stdout.lines().get(1) == "operations: {needed}"
+  })
+}
+
 test "what has appeared since the run began stays where it is" with scenarios {
   with_table("a/1>b/1 a/2>b/2", () => {
     apply_with_no_reader()
