@@ -599,6 +599,26 @@ test "hard links cost a recovery none of its savings" with scenarios {
   })
 }
 
+test "a file doesn't go to the path of a hard link that has been removed or replaced"
+    with scenarios {
+  with_table("a>b hr/pay>hr/pay-2026 public/index>public/start public/pay", () => {
+    link_together(["hr/pay", "public/pay"])
+    if each(false, true) { apply_until("b") } else { apply_with_no_reader() }
+    in_docs(top => top.remove("public/pay"))
+    is_replaced = each(false, true)
+    if is_replaced { write_file("docs/public/pay", "public/pay") }
+
+    command = each("resume", "undo")
+    problem = `what was at "public/pay" has been replaced or removed`
+    expect run_command("{command} docs") == refused("{problem} (see --skip-missing)")
+    skipped = run_command("{command} docs --skip-missing")
+    expect (skipped.exit_code, skipped.stderr) == (0, "regroup: {problem}\n")
+    left = "a>b hr/pay>hr/pay-2026 public/index>public/start"
+    expect on_disk()
+      == expected(if is_replaced { "{left} public/pay" } else { left }, command == "resume")
+  })
+}
+
 test "what has appeared since the run began stays where it is" with scenarios {
   with_table("a/1>b/1 a/2>b/2", () => {
     apply_with_no_reader()
