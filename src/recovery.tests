@@ -351,7 +351,7 @@ test "a folder in another's path moves on even if it holds one that belongs ther
   stop_at("x", 1001, files)
 
   // It takes a much larger table to get here by itself.
-  parked = "{parking_prefix}1"
+  parked = "{operations.parking_prefix}1"
   steps: List<(Text, Text)> = [("a", parked), ("c", "a"), ("{parked}/s", "a/s")]
   for (from, to) in steps { docs().rename_new(from, to) }
   expect recover_as(0, :back) == "" and are_in_place(files, has_moved: false)
@@ -855,14 +855,17 @@ test "a recovery takes back no change to a folder that it finds at its path" (se
 
 fn overlap(a: Str, b: Str) -> Bool { "{a}/".starts_with("{b}/") or b.starts_with("{a}/") }
 
+// Gives each file a row, so that the journal has it wherever it is.
+fn all_listed(files: Str) -> List<Text> {
+  files.words().map(word => if word.has('>') { Text(word) } else { "{word}>{word}" })
+}
+
 // While a run is stopped, someone removes some files, edits others in place, and makes new ones
 // where the removed ones were and elsewhere. The disk hands out the freed inodes again.
 fn try_meddled_run(edit rng: random.Rng) {
   directions = [Direction.onward, :back]
   direction = directions[rng.below(2)]
-  listed = samples.random_files(edit rng)
-    .words()
-    .map(word => if word.has('>') { Text(word) } else { "{word}>{word}" })
+  listed = all_listed(samples.random_files(edit rng))
   files = listed.join(" ")
   targets = Map.of(listed, word => (Text(word.cut('>').0), Text(word.cut('>').1 else "")))
   make_files(files)
@@ -959,8 +962,13 @@ fn reach_now() -> Reach {
   reach
 }
 
-// Notes who can reach what after each change that could matter.
-type Watcher { seen: Reach = Set() }
+// Notes who can reach what after each change that could matter, and each rename.
+type Watcher { seen: Reach = Set(), renames: List<(Text, Text)> = [] }
+
+fn path_in(folder: system.OpenFile, name: [u8]) -> Text {
+  :ok(path) = FileInfo.real_path_of(folder) else panic("a folder has no path")
+  "{path}/{name.utf8_lossy()}".trim_prefix("/here/docs/")
+}
 
 fn Watcher.look(edit self) {
   @seen.add_all(reach_now() catch e { panic("{e}") })
@@ -975,6 +983,10 @@ Watcher is FileControl {
     to: [u8],
   ) -> FileControl.rename_new_in {
     outcome = FileControl.rename_new_in(from_folder, from, to_folder, to)
+    if outcome is :done {
+      @renames.push((path_in(from_folder, from), path_in(to_folder, to)))
+    }
+
     @look()
     outcome
   }
@@ -1453,6 +1465,156 @@ test "with --keep-access, new folders end as chosen and let nobody new in, where
   var rng = random.new(seed)
   for _ in 0..10 {
     try_run_that_keeps_access(edit rng)
+    clear_docs()
+  }
+}
+
+// Where the renames have taken what began at this path.
+fn Watcher.trace(self, first: Str) -> Text {
+  var path = Text(first)
+  for (from, to) in @renames {
+    if "{path}/".starts_with("{from}/") { path = to + path[from.size..] }
+  }
+
+  path
+}
+
+// A name in a folder, wherever that folder goes.
+type Slot = (Int, Text)
+
+fn slot_of(path: Str) -> Slot {
+  holder = file_details.metadata_of(folder_at(plain_rules.holder(path))).inode
+  (holder, path.cut_last('/').1 else path)
+}
+
+// What an unbroken run does with a file.
+data Trip { from: Text, to: Text, first: Slot, last: Slot }
+
+fn trips_of(files: Str) -> List<Trip> {
+  make_files(files)
+  var trips = files.words().map(word => {
+    (from, to) = word.cut('>')
+    Trip { from, to: to else from, first: slot_of(from), last: slot_of(from) }
+  })
+
+  expect apply_as(0, files)
+  for edit trip in trips { trip.last = slot_of(trip.to) }
+  clear_docs()
+  trips
+}
+
+// Makes the files, with many as hard links to one another, though only where `can_join` allows.
+fn make_linked_files(
+  files: Str,
+  trips: [Trip],
+  edit rng: random.Rng,
+  can_join: fn(Trip, [Trip]) -> Bool,
+) {
+  make_files(files)
+  var groups = List.filled(1 + rng.below(4), List<Trip>())
+  for trip in trips {
+    edit group = groups[rng.below(groups.size)]
+    if rng.below(4) == 0 or not can_join(trip, group) { continue }
+    if group.first() is some(first) {
+      docs().remove(trip.from)
+      file_details.make_hard_link_in(docs(), first.from, trip.from)
+    }
+
+    group.push(trip)
+  }
+}
+
+// Stops a run, and perhaps some recoveries. Returns false if one of them finished.
+fn stop_a_few_times(files: Str, edit rng: random.Rng, edit watcher: Watcher) -> Bool {
+  with FileControl = edit watcher {
+    cut_short(edit rng, () => { _ = apply_as(0, files) })
+    for _ in 0..rng.below(3) {
+      direction = Direction.all[rng.below(2)]
+      if is_unfinished() {
+        cut_short(edit rng, () => { _ = recover_as(0, direction) })
+      }
+    }
+  }
+
+  is_unfinished()
+}
+
+fn Trip.end(self, direction: Direction) -> Text {
+  if direction is :back { @from } else { @to }
+}
+
+fn Trip.meets(self, other: Trip) -> Bool { @last == other.first or @first == other.last }
+
+// If links take each other's names in a ring, the disk looks the same before and after.
+fn Trip.closes_ring(self, others: [Trip]) -> Bool {
+  var slot = @last
+  for _ in others {
+    slot = (others.first_where(other => other.first == slot) else return false).last
+    if slot == @first { return true }
+  }
+
+  false
+}
+
+fn try_linked_run(edit rng: random.Rng) {
+  files = samples.random_files(edit rng)
+  trips = trips_of(files)
+  make_linked_files(files, trips, edit rng, (trip, others) => not trip.closes_ring(others))
+  var watcher = Watcher {}
+  if not stop_a_few_times(files, edit rng, edit watcher) { return }
+
+  direction = Direction.all[rng.below(2)]
+  with FileControl = edit watcher { expect recover_as(0, direction) == "" }
+  for trip in trips {
+    expect (files, trip.from, watcher.trace(trip.from)) == (files, trip.from, trip.end(direction))
+  }
+}
+
+test "each hard link ends at its own path, however often a run stops" (seed: u32) {
+  set_time_limit(120s)
+  var rng = random.new(seed)
+  for _ in 0..10 {
+    try_linked_run(edit rng)
+    clear_docs()
+  }
+}
+
+// If one link takes another's name, there may be no telling which of the two was removed.
+fn try_run_with_removed_links(edit rng: random.Rng) {
+  files = all_listed(samples.random_crowds(edit rng)).join(" ")
+  trips = trips_of(files)
+  make_linked_files(
+    files,
+    trips,
+    edit rng,
+    (trip, others) => not others.any(other => trip.meets(other)),
+  )
+  var watcher = Watcher {}
+  with FileControl = edit watcher {
+    cut_short(edit rng, () => { _ = apply_as(0, files) })
+  }
+
+  if not is_unfinished() { return }
+
+  removed = trips.filter(_ => rng.below(4) == 0)
+  for trip in removed { docs().remove(watcher.trace(trip.from)) }
+  direction = Direction.all[rng.below(2)]
+  with FileControl = edit watcher {
+    warnings = recover_as(0, direction, skips_missing: true)
+    named = warnings.lines().map(line => Text(line.split('"').get(1) else line))
+    expect (files, named.sorted()) == (files, removed.map(trip => trip.from).sorted())
+  }
+
+  for trip in trips.filter(trip => not removed.has(trip)) {
+    expect (files, trip.from, watcher.trace(trip.from)) == (files, trip.from, trip.end(direction))
+  }
+}
+
+test "the links that were removed are named, and each other one ends at its own path" (seed: u32) {
+  set_time_limit(120s)
+  var rng = random.new(seed)
+  for _ in 0..10 {
+    try_run_with_removed_links(edit rng)
     clear_docs()
   }
 }
