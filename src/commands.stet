@@ -112,7 +112,7 @@ pub fn apply(root: Path, table_rows: [Row], keeps_access: Bool, record_path: Pat
     panic("the plan would lose a folder's permissions")
   }
 
-  begun = Journal.of(laid_out)
+  begun = Journal.of(laid_out, planned)
   recorded = open_record(record_path, root, begun, planned, is_recovery: false)
   warn_of_lost_locks(laid_out, planned)
   journal.save(top, begun)

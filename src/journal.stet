@@ -10,6 +10,7 @@ import io
 import system { FileTime }
 import ./access { Access, AccountId, Acl, Mode, Operator }
 import ./layout { Layout, Original, Survey }
+import ./plan { Plan }
 import ./quoting { quoted }
 import ./rows { Refusal }
 import ./stamp { Stamp }
@@ -24,12 +25,20 @@ pub data Journal {
   items: List<SavedItem>,
   folders: List<SavedFolder>,
   new_folders: List<SavedNewFolder> = [],
+  partners: List<SavedPartner> = [],
+  parkings: List<SavedParking> = [],
 }
 
 pub data SavedPath { parent: u32, name: Text }
 pub data SavedItem { inode: Int, from: u32, to: u32, stamp: Stamp? = none }
 pub data SavedFolder { inode: Int, created: Int?, place: u32, access: Access }
 pub data SavedNewFolder { place: u32, access: Access }
+
+// Where `apply` planned for an old folder to end. One that was to be removed has none.
+pub data SavedPartner { from: u32, to: u32 }
+
+// The temporary name that `apply` planned for what began at `place`.
+pub data SavedParking { place: u32, name: Text }
 
 Journal is Bytes {
   is_saved = true
@@ -132,10 +141,12 @@ spec fn SavedFolder.is_in(self, layout: Layout) -> Bool {
     and original.created == @created
 }
 
-pub fn Journal.of(layout: Layout) -> Journal {
+pub fn Journal.of(layout: Layout, planned: Plan) -> Journal {
   claim result.describes(layout)
 
-  var journal = Journal { paths: [], items: [], folders: [] }
+  partners = planned.partners.map((from, to) => SavedPartner { from: u32(from), to: u32(to) })
+  parkings = planned.parkings.map((place, name) => SavedParking { place: u32(place), name })
+  var journal = Journal { paths: [], items: [], folders: [], partners, parkings }
   for place in root..layout.tree.end() {
     invariant journal.paths.size == max(Int(place) - 1, 0)
       and lead_to(journal.paths, layout.tree.routes)
@@ -180,12 +191,17 @@ pub fn Journal.tree(self) -> Tree? {
 
   if @items.any(item => max(item.from, item.to) > @paths.size)
       or @folders.any(folder => folder.place > @paths.size)
-      or @new_folders.any(folder => folder.place > @paths.size) {
+      or @new_folders.any(folder => folder.place > @paths.size)
+      or @partners.any(partner => max(partner.from, partner.to) > @paths.size)
+      or @parkings.any(parking => parking.place > @paths.size) {
     return none
   }
 
   paths
 }
+
+// An older journal doesn't say where any folder was to end, not even the root.
+pub fn Journal.is_older(self) -> Bool { @partners.is_empty() }
 
 // Whether a new file at this path could block a resume or an undo. That's so if the path is one of
 // the journal's, or leads through one where a moved item begins or ends.

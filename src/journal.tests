@@ -1,4 +1,5 @@
 import codec
+import ./samples
 
 // Root's run of `a/1>one z/1>z/2`, in which both folders had an ACL.
 const version_1 = "83f6096146a2f7a2030507610ab8151a07409803021abb40980605a6023016df300041610141"
@@ -43,4 +44,21 @@ test "a journal makes no sense if a new folder isn't one of its paths" {
   access = Access { mode: 0o700, user: 0, group: 0, acl: :absent }
   new_folders: List<SavedNewFolder> = [SavedNewFolder { place: 1, access }]
   expect Journal { paths: [], items: [], folders: [], new_folders }.tree() is none
+}
+
+test "a journal from before the plan was saved is known for an older one" {
+  for saved in [version_1, unstamped, before_keep_access] {
+    expect decode(codec.from_hex(saved) else panic("not hex"))?.is_older() == true
+  }
+}
+
+test "a journal has where each folder was to end, and each temporary name" {
+  laid_out = samples.layout_of("a/1>b/1 a/2>b/2 gone/3>3 x>y y>x")
+  journal = Journal.of(laid_out, Plan.new(laid_out))
+  paths = journal.tree() else panic("no tree")
+  expect journal.partners.map(pair => (paths.path(Place(pair.from)), paths.path(Place(pair.to))))
+    == [("", ""), ("a", "b")]
+  expect journal.parkings.map(parking => (paths.path(Place(parking.place)), parking.name))
+    == [("x", ".regroup-parked-1")]
+  expect not journal.is_older()
 }

@@ -3,7 +3,7 @@ import io
 import unix { FileControl }
 import ./access { Operator, private_mode }
 import ./layout { Layout }
-import ./operations { Operation }
+import ./operations { Operation, name_of }
 import ./record { Record }
 import ./tree { root }
 
@@ -109,8 +109,6 @@ fn reused_names(planned: [Operation]) -> Set<Text> {
 
   reused
 }
-
-fn name_of(path: Str) -> Str { path.cut_last('/').1 else path }
 
 // None of these calls follows a link, replaces anything or deletes a file, whatever other programs
 // have done since the survey.

@@ -15,6 +15,8 @@ pub type Operation =
 
 pub const parking_prefix = ".regroup-parked-"
 
+pub fn name_of(path: Str) -> Str { path.cut_last('/').1 else path }
+
 pub fn Operation.describe(self) -> Text {
   match self {
     :make_folder(path, _) => "make folder {quoted(path)}"

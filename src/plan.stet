@@ -5,7 +5,7 @@ import ./operations { Operation }
 import ./pairing { Pairing }
 import ./pruning
 import ./rehearsal
-import ./schedule
+import ./schedule { Step }
 import ./tree { Place, root }
 
 pub type Plan {
@@ -14,6 +14,8 @@ pub type Plan {
   // These folders keep another's path, and have to be made private before the first operation.
   pub readonly stand_ins: List<Place>,
   pub readonly brought: Map<Place, Access>,  // the permissions that old folders take to new paths
+  pub readonly partners: Map<Place, Place>,  // where each old folder ends, unless it's removed
+  pub readonly parkings: Map<Place, Text>,   // the temporary names
   files_moved: Int,
 }
 
@@ -42,6 +44,8 @@ pub fn Plan.new(layout: Layout) -> Plan {
     operations_singly: singly.size,
     stand_ins: stand_ins(layout, pairing),
     brought: brought(layout, pairing),
+    partners: partners(layout, pairing),
+    parkings: parkings(steps, planned),
     files_moved: files_moved(layout),
   }
 }
@@ -66,6 +70,26 @@ fn brought(layout: Layout, pairing: Pairing) -> Map<Place, Access> {
   }
 
   accesses
+}
+
+fn partners(layout: Layout, pairing: Pairing) -> Map<Place, Place> {
+  var ends = Map<Place, Place>()
+  for place in root..layout.tree.end() {
+    if pairing.partner(place) is some(end) { ends[place] = end }
+  }
+
+  ends
+}
+
+fn parkings(steps: [Step], planned: [Operation]) -> Map<Place, Text> {
+  var names = Map<Place, Text>()
+  for at, step in steps {
+    if step is :park(place) and planned[at] is :park(_, to) {
+      names[place] = operations.name_of(to)
+    }
+  }
+
+  names
 }
 
 fn files_moved(layout: Layout) -> Int {
