@@ -66,6 +66,20 @@ pub data Goal {
   fixed: Set<Place> = Set(),
   half_made: Set<Place> = Set(),  // empty folders that may never have been given their permissions
   displaced: Set<Place> = Set(),  // folders whose ACLs are needed back at their old paths
+  ties: Ties = Ties {},
+}
+
+// The folders in `holders`, and any that end at the paths in `ends`, may only end as `allowed`
+// says.
+pub data Ties {
+  holders: Set<Place> = Set(),
+  ends: Set<Place> = Set(),
+  allowed: Map<Place, List<Place>> = Map(),
+  first_places: Map<Place, Place> = Map(),  // where each link that's been told apart began
+}
+
+fn Ties.allow(self, from: Place, to: Place) -> Bool {
+  not (@holders.has(from) or @ends.has(to)) or (@allowed.get(from) is some(ends) and ends.has(to))
 }
 
 // A row, with its paths as places.
@@ -116,6 +130,7 @@ pub type Layout {
   half_made: Set<Place>,
   displaced: Set<Place>,
   homes: Map<Place, Place>,
+  ties: Ties,
   pub readonly models: Models = Map(),
 }
   claim @spots.items.size == @tree.routes.size
@@ -212,7 +227,8 @@ pub fn Layout.keeps_folder(self, place: Place) -> Bool {
 
 // Whether the old folder at `from` may become the new one at `to`.
 pub fn Layout.may_move(self, from: Place, to: Place) -> Bool {
-  (from == to or not (@spots[from].is_pinned or @spots[to].is_pinned)) and @suits(from, to)
+  if @spots[from].is_pinned or @spots[to].is_pinned { return from == to and @suits(from, to) }
+  @suits(from, to) and (@ties.allow(from, to) or @home(from) == to)
 }
 
 // Whether the old folder at `from` has the permissions to end at `to`.
@@ -285,6 +301,9 @@ pub fn Layout.owed_to(self, place: Place) -> Place? {
     none
   }
 }
+
+// Where the hard link that's now at `place` began, if this is a recovery.
+pub fn Layout.first_place_of_link(self, place: Place) -> Place? { @ties.first_places.get(place) }
 
 // Where the item that's now at `place` has to end. Returns none if there's no item there.
 pub fn Layout.destination(self, place: Place) -> Place? { @spots[place].destination }
@@ -416,6 +435,7 @@ pub fn Layout.new(take tree: Tree, survey: Survey, goal: Goal, operator: Operato
     half_made: goal.half_made,
     displaced: goal.displaced,
     homes,
+    ties: goal.ties,
   }
 }
 

@@ -619,6 +619,36 @@ test "a file doesn't go to the path of a hard link that has been removed or repl
   })
 }
 
+test "two links that trade names are told apart while one is parked" with scenarios {
+  with_table("a>b b>a", () => {
+    link_together(["a", "b"])
+    apply_with_no_reader()
+    in_docs(top => top.rename_new("a", ".regroup-parked-1"))  // It's as if the run had just begun.
+    (command, wanted) = each(
+      ("resume", [`move "b" to "a"`, `move ".regroup-parked-1" to "b"`].join("\n")),
+      ("undo", `move ".regroup-parked-1" to "a"`),
+    )
+
+    expect run_command("{command} docs --record done.log").exit_code == 0
+    expect read_file("done.log") == "{wanted}\n"
+  })
+}
+
+test "a link that someone has moved is only sent on if none of the others is missing"
+    with scenarios {
+  with_table("a>b hr/pay>hr/pay-2026 hr/old/x>hr/old/y public/pay>public/pay", () => {
+    link_together(["hr/pay", "public/pay"])
+    apply_until("b")
+    in_docs(top => top.rename_new("hr/pay", "hr/old/pay"))
+    is_removed = each(false, true)
+    if is_removed { in_docs(top => top.remove("public/pay")) }
+    outcome = run_command("resume docs --skip-missing")
+    expect (outcome.exit_code, outcome.stderr.lines().size) == (0, if is_removed { 2 } else { 0 })
+    expect names_on_disk().filter(name => name.contains("pay")).join(" ")
+      == if is_removed { "hr/old/pay" } else { "hr/pay-2026 public/pay" }
+  })
+}
+
 test "what has appeared since the run began stays where it is" with scenarios {
   with_table("a/1>b/1 a/2>b/2", () => {
     apply_with_no_reader()

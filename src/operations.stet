@@ -4,7 +4,7 @@ import ./layout { Layout }
 import ./pairing { Pairing }
 import ./quoting { quoted }
 import ./schedule { Entry, Step }
-import ./tree { Place, root }
+import ./tree { Place, Tree, root }
 
 pub type Operation =
   | make_folder(path: Text, access: Access?)
@@ -15,7 +15,14 @@ pub type Operation =
 
 pub const parking_prefix = ".regroup-parked-"
 
+// A recovery parks a hard link under the number of its old path. No other number begins with 0.
+pub const link_parking_prefix = ".regroup-parked-0"
+
 pub fn name_of(path: Str) -> Str { path.cut_last('/').1 else path }
+
+pub fn is_parked(paths: Tree, place: Place) -> Bool {
+  paths.spelling(paths.name(place)).starts_with(parking_prefix)
+}
 
 pub fn Operation.describe(self) -> Text {
   match self {
@@ -69,7 +76,7 @@ fn Tracker.take_step(edit self, step: Step) -> Operation {
     :remove(place) => :remove_folder(@path(:found(place)))
     :park(place) => {
       from = @path(:found(place))
-      name = @unused_name()
+      name = @name_for_link(place) else @unused_name()
       @parked_names[place] = name
       :park(from, @path(:found(place)))
     }
@@ -80,6 +87,11 @@ fn Tracker.take_step(edit self, step: Step) -> Operation {
       if @layout.before(place) is :folder { :move_folder(from, to) } else { :move_item(from, to) }
     }
   }
+}
+
+fn Tracker.name_for_link(self, place: Place) -> Text? {
+  name = "{link_parking_prefix}{Int(try @layout.first_place_of_link(place))}"
+  if @layout.tree.has_name(name) { none } else { name }
 }
 
 fn Tracker.unused_name(edit self) -> Text {

@@ -6,8 +6,9 @@ import system { FileTime }
 import ./access { Access, Operator }
 import ./journal { Journal, SavedItem }
 import ./layout { Found, Goal, Layout, Original, Survey }
+import ./links
 import ./mover { Stopped }
-import ./operations { Operation, parking_prefix }
+import ./operations { Operation, is_parked }
 import ./quoting { quoted }
 import ./rows { Refusal }
 import ./stamp { Stamp }
@@ -32,7 +33,9 @@ pub fn lay_out(
 
   var paths = saved.tree() else fail journal.damaged()
   found = search(top, saved, operator, edit paths)
-  located = locate(saved, direction, paths, found)
+  var originals = originals_of(saved, found)
+  linked = links.identify(saved, direction, paths, found, homes_of(originals))
+  located = locate(saved, direction, paths, found, linked.places)
   var problems = located.spare.map(
     place => "remove {quoted(paths.path(place))}, which is a spare name for a file"
   )
@@ -48,14 +51,22 @@ pub fn lay_out(
   }
 
   if not problems.is_empty() { fail Refusal { problems } }
-  var originals = originals_of(saved, found)
   if direction is :onward { add_new_folders(saved, edit originals) }
   guarded = add_windows_acls(top, paths, found, edit originals)
   displaced = displaced_folders(paths, found, located.moves, guarded, direction)
   folders: List<Place> = if direction is :back { originals.keys() } else { [] }
   fixed = located.newcomers.union(changed_folders(originals, found))
   half_made = half_made_folders(paths, originals, found)
-  goal = Goal { moves: located.moves, folders, originals, fixed, half_made, displaced }
+  goal = Goal {
+    moves: located.moves,
+    folders,
+    originals,
+    fixed,
+    half_made,
+    displaced,
+    ties: linked.ties,
+  }
+
   Layout.new(paths, found, goal, operator)
 }
 
@@ -103,6 +114,11 @@ fn originals_of(saved: Journal, found: Survey) -> Map<Place, Original> {
   })
 }
 
+// The path of each old folder, by its inode.
+fn homes_of(originals: Map<Place, Original>) -> Map<Int, Place> {
+  Map.of_pairs(originals.filter_map((home, original) => (try original.inode, home)))
+}
+
 // A resume treats their paths as it does those of old folders. An undo has no use for them.
 fn add_new_folders(saved: Journal, edit originals: Map<Place, Original>) {
   for folder in saved.new_folders {
@@ -118,7 +134,7 @@ fn add_windows_acls(
   found: Survey,
   edit originals: Map<Place, Original>,
 ) -> Map<Place, Place> {
-  homes = Map.of_pairs(originals.filter_map((home, original) => (try original.inode, home)))
+  homes = homes_of(originals)
   var guarded = Map<Place, Place>()
   for place, entry in found {
     Found { content: :folder(now), inode: some(inode), .. } = entry else continue
@@ -176,8 +192,7 @@ fn search(top: io.Folder, saved: Journal, operator: Operator, edit paths: Tree) 
 
   folder_names = Set.of(saved.paths.map(path => paths.name(Place(path.parent))))
   var found = survey.take_stock(top, operator, edit paths, (tree, place, inode, now) => {
-    name = tree.name(place)
-    (folder_names.has(name) or is_parked(tree, name))
+    (folder_names.has(tree.name(place)) or is_parked(tree, place))
       and not known.has(top, tree, place, inode, now)
   })
 
@@ -203,8 +218,6 @@ fn KnownItems.has(self, top: io.Folder, paths: Tree, place: Place, inode: Int, n
       and stamp.existed_at(@saved_at, top, paths.path(place), now.is_folder))
 }
 
-fn is_parked(paths: Tree, name: Name) -> Bool { paths.spelling(name).starts_with(parking_prefix) }
-
 type Located {
   moves: Map<Place, Place> = Map(),
   missing: List<Place> = [],  // the first places of the items that weren't found
@@ -214,7 +227,7 @@ type Located {
   newcomers: Set<Place> = Set(),  // the items that aren't the journal's
 }
 
-spec fn has_item(found: Survey, place: Place, inode: Int) -> Bool {
+fn has_item(found: Survey, place: Place, inode: Int) -> Bool {
   found.get(place) is some(entry) and entry.inode == inode and entry.content is not :folder(_)
 }
 
@@ -222,37 +235,31 @@ spec fn is_sought(sought: Map<Int, List<SavedItem>>, item: SavedItem) -> Bool {
   sought.get(item.inode) is some(items) and items.has(item)
 }
 
-// Whether what has the item's inode is at `end` and is among those that stay, or else is sent
-// there.
-spec fn is_located(
-  found: Survey,
-  settled: Set<Place>,
-  moves: Map<Place, Place>,
-  inode: Int,
-  end: Place,
-) -> Bool {
-  (settled.has(end) and has_item(found, end, inode))
-    or any place, to in moves { to == end and has_item(found, place, inode) }
+// Whether something with the item's inode is sent to `end`.
+spec fn is_located(found: Survey, moves: Map<Place, Place>, inode: Int, end: Place) -> Bool {
+  any place, to in moves { to == end and has_item(found, place, inode) }
 }
 
-fn locate(saved: Journal, direction: Direction, paths: Tree, found: Survey) -> Located {
+fn locate(
+  saved: Journal,
+  direction: Direction,
+  paths: Tree,
+  found: Survey,
+  link_places: Map<Place, Place?>,
+) -> Located {
   claim if result.missing.is_empty() {
     every item in saved.items {
-      any place, _ in found {
-        has_item(found, place, item.inode)
-          and (result.moves.get(place) else place) == end_of(item, direction)
-      }
+      is_located(found, result.moves, item.inode, end_of(item, direction))
     }
   }
 
-  // Hard links share an inode, and any of them will do for another. Those that are already where
-  // one has to end aren't sought, so that they stay there.
-  var sought = Map<Int, List<SavedItem>>(), settled = Set<Place>(), names = Set<(Int, Name)>()
+  // An item isn't sought if it's a hard link that has been told from the others, or else if it's
+  // already where it has to end.
+  var located = Located {}, sought = Map<Int, List<SavedItem>>(), names = Set<(Int, Name)>()
   for at, item in saved.items {
     invariant every done in saved.items[..at] {
       is_sought(sought, done)
-        or (settled.has(end_of(done, direction))
-          and has_item(found, end_of(done, direction), done.inode))
+        or is_located(found, located.moves, done.inode, end_of(done, direction))
     }
 
     invariant every inode, items in sought {
@@ -261,34 +268,32 @@ fn locate(saved: Journal, direction: Direction, paths: Tree, found: Survey) -> L
 
     for end in [item.from, item.to] { names.add((item.inode, paths.name(Place(end)))) }
     edit items = sought.get_or_insert(item.inode, [])
-    if found.get(end_of(item, direction)) is some(entry)
-        and entry.inode == item.inode
-        and entry.content is not :folder(_) {
-      settled.add(end_of(item, direction))
+    likely: Place? = link_places.get(Place(item.from)) else some(end_of(item, direction))
+    if likely is some(place)
+        and has_item(found, place, item.inode)
+        and not located.moves.has(place) {
+      located.moves[place] = end_of(item, direction)
     } else {
       items.push(item)
     }
   }
 
-  var located = Located {}
-  for place, entry in found {
-    invariant every inode, items in sought {
-      every other in items { other.inode == inode }
-    }
+  // No run gives a file any other name, so one that has another is a link that someone has made.
+  others = found.filter_map((place, entry) => {
+    inode = try entry.inode
+    is_candidate = has_item(found, place, inode)
+      and not located.moves.has(place)
+      and (names.has((inode, paths.name(place))) or is_parked(paths, place))
+    if is_candidate { some((place, inode)) } else { none }
+  })
 
-    invariant every moved, _ in located.moves { not settled.has(moved) and not _rest.has(moved) }
-    invariant every item in saved.items {
-      is_sought(sought, item)
-        or is_located(found, settled, located.moves, item.inode, end_of(item, direction))
-    }
-
-    if settled.has(place) or entry.content is :folder(_) { continue }
-    inode = entry.inode else continue
+  var counts = Map<Int, Int>()
+  for (_, inode) in others { counts.increment(inode) }
+  for (place, inode) in others {
     edit items = sought.get(inode) else continue
 
-    // No run gives a file any other name, so this is a link that someone has made.
-    name = paths.name(place)
-    if not names.has((inode, name)) and not is_parked(paths, name) { continue }
+    // There's no telling which links have been removed, and this one mustn't go to their paths.
+    if items.size > counts[inode] { continue }
     if items.pop() is some(item) {
       located.moves[place] = end_of(item, direction)
     } else {
@@ -305,8 +310,7 @@ fn locate(saved: Journal, direction: Direction, paths: Tree, found: Survey) -> L
   }
 
   located.newcomers = Set.of(found.filter_map((place, entry) => {
-    is_accounted_for = entry.content is :folder(_) or settled.has(place) or located.moves.has(place)
-    if is_accounted_for { none } else { some(place) }
+    if entry.content is :folder(_) or located.moves.has(place) { none } else { some(place) }
   }))
 
   located

@@ -1618,3 +1618,30 @@ test "the links that were removed are named, and each other one ends at its own 
     clear_docs()
   }
 }
+
+// Replaces the journal with one from before the plan was saved.
+fn forget_plan() {
+  saved = journal.load(docs(), Operator.current(), journal_owner())
+  journal.save(docs(), Journal { ..saved, partners: [], parkings: [] })
+}
+
+test "with an older journal, a recovery still gives each file all its names" (seed: u32) {
+  set_time_limit(120s)
+  var rng = random.new(seed)
+  for _ in 0..10 {
+    files = samples.random_files(edit rng)
+    trips = trips_of(files)
+    make_linked_files(files, trips, edit rng, (_, _) => true)
+    held = trips.map(trip => docs().read_text(trip.from))
+    cut_short(edit rng, () => { _ = apply_as(0, files) })
+    if is_unfinished() {
+      forget_plan()
+      direction = Direction.all[rng.below(2)]
+      expect recover_as(0, direction) == ""
+      expect trips.map(trip => docs().read_text(trip.end(direction))) == held
+      expect files_on_disk().size == trips.size
+    }
+
+    clear_docs()
+  }
+}
