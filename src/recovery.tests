@@ -1645,3 +1645,45 @@ test "with an older journal, a recovery still gives each file all its names" (se
     clear_docs()
   }
 }
+
+const hr_to_staff = "a>b hr/1>staff/1 hr/2>staff/2 hr/3>staff/3"
+
+// Stops a run before hr has moved whole, and then keeps it from doing so.
+fn stop_and_pin_hr(had: Rights) {
+  make_files(hr_to_staff)
+  set_rights("hr", had)
+  stop_at("b", 0, hr_to_staff)
+  docs().save("hr/new", "hr/new")
+}
+
+test "a folder that a resume makes in the place of one that was to move whole gets its lock" {
+  had = each(private, Rights { mode: 0o2770, user: 1002, group: 1001 })
+  stop_and_pin_hr(had)
+  changes = each(0..20)
+  Fs.failing_changes = [changes]
+  has_finished = (recover_as(0, :onward) == "") catch _ { false }
+  Fs.failing_changes = []
+  if changes == 19 { expect has_finished }  // So no change was left out.
+  if is_unfinished() { expect recover_as(0, :onward) == "" }
+  expect rights_of("staff") == had and rights_of("hr") == had
+  expect are_in_place("{hr_to_staff} hr/new", has_moved: true)
+}
+
+test "a folder that can't be given that lock is left private, and the resume that ends says so" {
+  (user, had) = each(
+    (0, Rights { ..foreign, acl: "hr" }),
+    (1001, Rights { mode: 0o770, user: 1002, group: 1001 }),
+  )
+
+  stop_and_pin_hr(had)
+  if each(false, true) {
+    Fs.denied = ["docs/staff/{each(1..=3)}"]
+    expect recover_as(user, :onward) fails Stopped { .. }
+    Fs.denied = []
+  }
+
+  expect recover_as(user, :onward)
+    == "regroup: \"staff\" couldn't be given its lock, so it's left private\n"
+  expect rights_of("staff") == Rights { mode: 0o700, user, group: user }
+  expect are_in_place("{hr_to_staff} hr/new", has_moved: true)
+}
