@@ -1687,3 +1687,66 @@ test "a folder that can't be given that lock is left private, and the resume tha
   expect rights_of("staff") == Rights { mode: 0o700, user, group: user }
   expect are_in_place("{hr_to_staff} hr/new", has_moved: true)
 }
+
+// The locks that an unbroken run brings to new paths, by moving folders whole.
+fn locks_brought(files: Str, seed: Int) -> Map<Text, Rights> {
+  make_guarded_files(files, seed)
+  before = folders()
+  expect apply_as(0, files)
+  var brought = all_rights()
+  accesses = accesses_of(brought)
+  brought.retain((path, _) => {
+    path != ""
+      and not before.has(path)
+      and not accesses[path].is_open()
+      and FileInfo.get_attribute(folder_at(path).handle, age_attribute) is :ok(_)
+  })
+
+  clear_docs()
+  brought
+}
+
+// During the first stop, new files appear in old folders, which then can't move whole.
+fn try_run_with_locks(edit rng: random.Rng) {
+  (files, seed) = (samples.random_crowds(edit rng), rng.below(1 << 30))
+  brought = locks_brought(files, seed)
+  make_guarded_files(files, seed)
+  old_folders = folders()
+  cut_short(edit rng, () => { _ = apply_as(0, files) })
+  if not is_unfinished() { return }
+
+  ends = files.words().map(word => word.cut('>').1 else word)
+  for folder in folders() {
+    if old_folders.has(folder)
+        and rng.below(3) == 0
+        and not ends.any(end => overlap(end, "{folder}/new")) {
+      docs().save("{folder}/new", "new")
+    }
+  }
+
+  for _ in 0..rng.below(3) {
+    direction = if rng.below(4) == 0 { Direction.back } else { :onward }
+    cut_short(edit rng, () => { _ = recover_as(0, direction) })
+    if not is_unfinished() { return }
+  }
+
+  warnings = recover_as(0, :onward)
+  for path, lock in brought {
+    has = rights_of(path)
+    if has != lock and is_excused(lock, 0) {
+      expect (files, path, has.mode & 0o777) == (files, path, 0o700)
+      expect warnings.contains(quoted(path))
+    } else {
+      expect (files, path, has) == (files, path, lock)
+    }
+  }
+}
+
+test "a resume ends with every lock that an unbroken run brings to a new path" (seed: u32) {
+  set_time_limit(120s)
+  var rng = random.new(seed)
+  for _ in 0..10 {
+    try_run_with_locks(edit rng)
+    clear_docs()
+  }
+}
