@@ -261,7 +261,7 @@ pub fn recover(
   laid_out = recovery.lay_out(top, saved, direction, skips_missing, operator)
   planned = Plan.new(laid_out)
   recorded = open_record(record_path, root, saved, planned, is_recovery: true)
-  recovery.stop_if_access_would_be_lost(top, planned.operations, direction, operator)
+  recovery.stop_if_access_would_be_lost(top, laid_out, planned, direction, operator)
   stopping_at("sync the journal", () => journal.make_durable(top))
   stopping_at(
     "make a folder private",

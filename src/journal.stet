@@ -203,6 +203,10 @@ pub fn Journal.tree(self) -> Tree? {
 // An older journal doesn't say where any folder was to end, not even the root.
 pub fn Journal.is_older(self) -> Bool { @partners.is_empty() }
 
+pub fn Journal.partners_by_place(self) -> Map<Place, Place> {
+  Map.of(@partners, partner => (Place(partner.from), Place(partner.to)))
+}
+
 // Whether a new file at this path could block a resume or an undo. That's so if the path is one of
 // the journal's, or leads through one where a moved item begins or ends.
 pub fn Journal.needs(self, path: Str) -> Bool {

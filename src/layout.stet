@@ -43,7 +43,12 @@ pub type Survey = Map<Place, Found>
 
 // A folder as it was before the run began. It has no inode once that's known to be another's. With
 // --keep-access, a new folder has one too, with just the permissions that were chosen for it.
-pub data Original { inode: Int?, created: Int?, access: Access }
+pub data Original {
+  inode: Int?,
+  created: Int?,
+  access: Access,
+  is_brought: Bool = false,  // It's a lock that a folder was to bring to a new path.
+}
 
 pub fn Original.of_new_folder(access: Access) -> Original {
   Original { inode: none, created: none, access }
@@ -545,19 +550,23 @@ fn Goal.pins(self, place: Place, content: Content, operator: Operator) -> Bool {
     or content.is_irreplaceable(operator)
     or (content is :folder(_)
       and @originals.get(place) is some(original)
+      and not original.is_brought
       and not operator.can_remake(original.access))
 }
 
 // A folder that's at another's path, and isn't like it, has to make way. It needn't if this user
 // can just set its permissions in the end. A half-made one can't wait for that, since new folders
-// would inherit from it.
+// would inherit from it. Nor can one with a lock at a new path, where a later resume wouldn't mend
+// it.
 fn strays_in(survey: Survey, goal: Goal, operator: Operator) -> Set<Place> {
   var strays = copy goal.displaced
   for place, original in goal.originals {
     some(Found { content: :folder(access), inode, .. }) = survey.get(place) else continue
     if place == root or inode == original.inode or original.accepts(inode, access) { continue }
 
-    can_be_mended = operator.can_remake(access) and operator.can_remake(original.access)
+    can_be_mended = operator.can_remake(access)
+      and operator.can_remake(original.access)
+      and (access.is_open() or not original.is_brought)
     if goal.half_made.has(place) or not can_be_mended { strays.add(place) }
   }
 

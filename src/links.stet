@@ -33,7 +33,7 @@ pub fn identify(
     if is_link { some(place) } else { none }
   })
 
-  partners = Map.of(saved.partners, partner => (Place(partner.from), Place(partner.to)))
+  partners = saved.partners_by_place()
   ends = Map.of_pairs(homes.filter_map((inode, home) => (inode, try partners.get(home))))
   clues = Clues {
     before: View.new(paths, found, linked.map(item => Place(item.from)), homes),

@@ -15,6 +15,7 @@ pub type Plan {
   pub readonly stand_ins: List<Place>,
   pub readonly brought: Map<Place, Access>,  // the permissions that old folders take to new paths
   pub readonly partners: Map<Place, Place>,  // where each old folder ends, unless it's removed
+  pub readonly made: List<Place>,            // where the folders that are made end, in order
   pub readonly parkings: Map<Place, Text>,   // the temporary names
   files_moved: Int,
 }
@@ -45,6 +46,7 @@ pub fn Plan.new(layout: Layout) -> Plan {
     stand_ins: stand_ins(layout, pairing),
     brought: brought(layout, pairing),
     partners: partners(layout, pairing),
+    made: steps.filter_map(step => if step is :make(place) { some(place) } else { none }),
     parkings: parkings(steps, planned),
     files_moved: files_moved(layout),
   }

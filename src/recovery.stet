@@ -4,11 +4,13 @@ import file_details
 import io
 import system { FileTime }
 import ./access { Access, Operator }
+import ./brought_locks
 import ./journal { Journal, SavedItem }
 import ./layout { Found, Goal, Layout, Original, Survey }
 import ./links
 import ./mover { Stopped }
-import ./operations { Operation, is_parked }
+import ./operations { is_parked }
+import ./plan { Plan }
 import ./quoting { quoted }
 import ./rows { Refusal }
 import ./stamp { Stamp }
@@ -53,11 +55,12 @@ pub fn lay_out(
   if not problems.is_empty() { fail Refusal { problems } }
   if direction is :onward { add_new_folders(saved, edit originals) }
   guarded = add_windows_acls(top, paths, found, edit originals)
+  if direction is :onward { brought_locks.add(saved, found, edit originals) }
   displaced = displaced_folders(paths, found, located.moves, guarded, direction)
   folders: List<Place> = if direction is :back { originals.keys() } else { [] }
   fixed = located.newcomers.union(changed_folders(originals, found))
   half_made = half_made_folders(paths, originals, found)
-  goal = Goal {
+  var goal = Goal {
     moves: located.moves,
     folders,
     originals,
@@ -67,6 +70,7 @@ pub fn lay_out(
     ties: linked.ties,
   }
 
+  brought_locks.accept_new_folders(saved, paths, found, operator, edit goal)
   Layout.new(paths, found, goal, operator)
 }
 
@@ -115,7 +119,7 @@ fn originals_of(saved: Journal, found: Survey) -> Map<Place, Original> {
 }
 
 // The path of each old folder, by its inode.
-fn homes_of(originals: Map<Place, Original>) -> Map<Int, Place> {
+pub fn homes_of(originals: Map<Place, Original>) -> Map<Int, Place> {
   Map.of_pairs(originals.filter_map((home, original) => (try original.inode, home)))
 }
 
@@ -317,22 +321,24 @@ fn locate(
 }
 
 // Whether a folder that this user can't remake may be left private. A resume leaves that job for a
-// user who can do it, unless nobody can.
-fn may_give_up(wanted: Access, direction: Direction) -> Bool {
-  direction is :back or wanted.acl is not :absent
+// user who can do it, unless nobody can or the first run wasn't to make the folder at all.
+fn may_give_up(wanted: Original, direction: Direction) -> Bool {
+  direction is :back or wanted.access.acl is not :absent or wanted.is_brought
 }
 
 // Another user may have moved a folder away that this one can't remake. It's best to stop before
 // any file is shut inside a private one.
 pub fn stop_if_access_would_be_lost(
   top: io.Folder,
-  planned: [Operation],
+  layout: Layout,
+  planned: Plan,
   direction: Direction,
   operator: Operator,
 ) {
-  for operation in planned {
-    :make_folder(path, some(wanted)) = operation else continue
-    if not operator.can_remake(wanted) and not may_give_up(wanted, direction) {
+  for at, operation in planned.operations.filter(operation => operation is :make_folder(_, _)) {
+    :make_folder(path, _) = operation else continue
+    wanted = layout.original(planned.made[at]) else continue
+    if not operator.can_remake(wanted.access) and not may_give_up(wanted, direction) {
       fail Stopped { doing: operation.describe(), cause: top.error(path, :denied) }
     }
   }
@@ -340,11 +346,16 @@ pub fn stop_if_access_would_be_lost(
 
 // Files are about to go into these folders, which may let in people whom the old ones at their
 // paths shut out. They can't have the old permissions yet, as other files may still have to leave
-// them.
+// them. One that stands in at a new path is open to all, so it can have its lock at once.
 pub fn close_stand_ins(top: io.Folder, layout: Layout, stand_ins: [Place], operator: Operator) {
   for place in stand_ins {
     path = layout.tree.path(place)
-    closed = Access { ..layout.found_access(place), mode: access.private_mode, user: operator.user }
+    closed = if layout.original(place) is some(Original { is_brought: true, access: lock, .. }) {
+      lock
+    } else {
+      Access { ..layout.found_access(place), mode: access.private_mode, user: operator.user }
+    }
+
     closed.give_to(top, path)
     top.sync(path)
   }
@@ -360,6 +371,14 @@ pub fn restore_access(top: io.Folder, layout: Layout, direction: Direction, oper
 
     path = layout.tree.path(place)
     details = file_details.metadata_in(top, path) else fail top.error(path, :missing)
+
+    if folder.is_brought and details.inode == folder.inode {
+      if brought_locks.warning(access.of_folder(top.subfolder(path)), folder.access) is some(text) {
+        io.print_error("regroup: {quoted(path)} {text}")
+      }
+
+      continue
+    }
 
     // A folder that's removed and made again often gets the same inode. So a private one may be
     // half made, unless its time of creation is the old one's too.
@@ -386,7 +405,9 @@ pub fn restore_access(top: io.Folder, layout: Layout, direction: Direction, oper
       // Otherwise a power cut could bring a private file back into a folder that's been opened up.
       if not replace(edit has_synced, true) { mover.sync(top, layout) }
       folder.access.give_to(top, path)
-    } else if may_give_up(folder.access, direction) {
+    } else if folder.is_brought {
+      io.print_error("regroup: {quoted(path)} {brought_locks.left_private}")
+    } else if may_give_up(folder, direction) {
       io.print_error("regroup: {quoted(path)} couldn't be given its old permissions")
     } else {
       fail top.error(path, :denied)

@@ -433,6 +433,7 @@ test "a run from before Windows ACLs counted is resumed or undone, and loses non
   if changes == 24 { expect has_finished }  // So no change was left out.
   if not is_unfinished() { return }
 
+  forget_plan()
   direction = each(Direction.all)
   expect recover_as(0, direction) == "" and are_in_place(files, has_moved: direction is :onward)
   for path, had in before { expect (path, rights_of(path)) == (path, had) }
@@ -446,6 +447,7 @@ test "an undo of such a run brings back folders that have taken the paths of oth
   expect not apply_as(0, files, sees_windows_acls: false)
   Fs.denied = []
   expect folders() == ["b", "c", "y"]
+  forget_plan()
   expect recover_as(0, :back) == "" and ["a", "b"].all(path => rights_of(path) == on_windows)
 }
 
@@ -759,6 +761,7 @@ test "any run from before Windows ACLs counted can be resumed or undone" (seed: 
 
     cut_short(edit rng, () => { _ = apply_as(0, files, sees_windows_acls: false) })
     if is_unfinished() {
+      forget_plan()
       direction = Direction.all[rng.below(2)]
       _ = recover_as(0, direction)
       expect are_in_place(files, has_moved: direction is :onward)
@@ -1686,6 +1689,77 @@ test "a folder that can't be given that lock is left private, and the resume tha
     == "regroup: \"staff\" couldn't be given its lock, so it's left private\n"
   expect rights_of("staff") == Rights { mode: 0o700, user, group: user }
   expect are_in_place("{hr_to_staff} hr/new", has_moved: true)
+}
+
+test "the new path gets a change that was made to the folder that was to move there" {
+  (had, changed) = each(
+    (private, Rights { ..private, mode: 0o750 }),
+    (Rights { ..private, mode: 0o750 }, private),
+    (foreign, private),
+  )
+
+  make_files(hr_to_staff)
+  set_rights("hr", had)
+  stop_at("b", 0, hr_to_staff)
+  set_rights("hr", changed)
+  if each(false, true) { docs().save("hr/new", "new") }
+  expect recover_as(0, :onward) == "" and rights_of("staff") == changed
+}
+
+test "a change to a folder that has moved to its new path is kept" {
+  files = "{hr_to_staff} y/1>z/1"
+  make_files(files)
+  set_rights("hr", Rights { ..private, mode: 0o750 })
+  stop_at("z", 0, files)
+  changed = each(private, foreign)
+  set_rights("staff", changed)
+  expect recover_as(0, :onward) == "" and rights_of("staff") == changed
+}
+
+test "a change to a folder that a resume has made is kept, with a warning if it's open to all" {
+  stop_and_pin_hr(private)
+  Fs.denied = ["docs/staff/{each(1..=3)}"]
+  expect recover_as(0, :onward) fails Stopped { .. }
+  Fs.denied = []
+  (mode, warning) = each(
+    (0o750, ""),
+    (
+      0o755,
+      "regroup: \"staff\" was there already, so it's left open to all and not given its lock\n",
+    ),
+  )
+
+  set_rights("staff", Rights { ..private, mode })
+  expect recover_as(0, :onward) == warning and rights_of("staff") == Rights { ..private, mode }
+}
+
+test "a public folder that someone makes at the new path doesn't cost the files their lock" {
+  had = each(private, Rights { ..private, acl: "hr" })
+  make_files(hr_to_staff)
+  set_rights("hr", had)
+  stop_at("b", 0, hr_to_staff)
+  docs().make_folders("staff")
+  if had == private and each(false, true) { docs().save("staff/new", "new") }
+  var watcher = Watcher {}
+  with FileControl = edit watcher { expect recover_as(0, :onward) == "" }
+  expect watcher.seen.filter(((file, _)) => file.starts_with("hr/")).keys() == []
+  expect rights_of("staff") == had
+}
+
+test "a folder that was only passing through the new path doesn't keep the lock from it" {
+  // hr was to move to hr/old, so the new hr/old/old is made as hr/old.
+  files = "x>hr/old/old/x " + List.filled_by(6, i => "hr/{i}>hr/old/{i}").join(" ")
+  make_files(files)
+  set_rights("hr", private)
+  Fs.default_umask = each(0o022, 0o027)
+  stop_at("hr/old/x", 0, files)
+  expect folders() == ["hr", "hr/old"]
+  docs().save("hr/new", "new")
+  Fs.failing_changes = [each(0..25)]
+  _ = recover_as(0, :onward) catch _ { "" }
+  Fs.failing_changes = []
+  if is_unfinished() { expect recover_as(0, :onward) == "" }
+  expect rights_of("hr/old") == private
 }
 
 // The locks that an unbroken run brings to new paths, by moving folders whole.
