@@ -40,3 +40,26 @@ test "no other matching has a greater total" (seed: u32) {
 
   expect total == greatest_total(bids, [])
 }
+
+// In these, most bidders have rivals, and a chain of displacements can be as long as the list.
+type Crowd = scattered | rising | falling
+
+fn Crowd.bids(self, count: Size, edit rng: random.Rng) -> List<List<Bid>> {
+  List.filled_by(count, bidder => {
+    if self is :scattered {
+      return List.filled_by(4, _ => Bid { prize: rng.below(count), gain: 2 })
+    }
+
+    // It would rather have what the one before it needs.
+    at = if self is :rising { bidder } else { count - 1 - bidder }
+    wanted = if self is :rising { max(at - 1, 0) } else { min(at + 1, count - 1) }
+    [Bid { prize: wanted, gain: 7 }, Bid { prize: at, gain: 6 }]
+  })
+}
+
+test "a crowd of rivals is matched in seconds" {
+  var rng = random.new(1)
+  count = 100_000
+  bids = each(Crowd.all).bids(count, edit rng)
+  expect best(bids, count).count(won => won is not none) > count * 9 / 10
+}
