@@ -32,7 +32,7 @@ test "no other matching has a greater total" (seed: u32) {
   }
 
   var total = 0, given = Set<Size>()
-  for bidder, won in best(bids, 5) {
+  for bidder, won in best(bids, 5, budget: each(0, 10, orderly_budget)) {
     prize = won else continue
     expect given.add(prize)
     total += (bids[bidder].first_where(bid => bid.prize == prize) else panic("no such bid")).gain
@@ -61,5 +61,5 @@ test "a crowd of rivals is matched in seconds" {
   var rng = random.new(1)
   count = 100_000
   bids = each(Crowd.all).bids(count, edit rng)
-  expect best(bids, count).count(won => won is not none) > count * 9 / 10
+  expect best(bids, count, budget: 100_000).count(won => won is not none) > count * 9 / 10
 }
