@@ -1193,6 +1193,29 @@ test "a record that's out of the way can be below the root, and a recovery share
   })
 }
 
+test "a recovery adds to no file that was there before the run, but can have a new record"
+    with scenarios {
+  with_table(old_to_new, () => {
+    write_file("docs/other/e", "")
+    write_file("docs/other/earlier.log", "move \"x\" to \"y\"\n")
+    apply_until("new")
+    (command, name) = (each("resume", "undo"), each("docs/other/e", "docs/other/earlier.log"))
+    before = tree_on_disk()
+    expect run_command("{command} docs --record {name}") == unusable(name, among_the_files)
+    expect tree_on_disk() == before
+    expect run_command("{command} docs --record docs/other/new.log").exit_code == 0
+  })
+}
+
+test "the record can't be the table" with scenarios {
+  with_table(old_to_new, () => {
+    rows = read_file("moves")
+    name = each("moves", "./moves")
+    expect run_command("apply docs moves --record {name}") == unusable(name, "it's the table")
+    expect read_file("moves") == rows and on_disk() == expected(old_to_new, has_moved: false)
+  })
+}
+
 test "a record may have a second name that's outside the root" with scenarios {
   with_table(old_to_new, () => {
     write_file("done.log", "")

@@ -279,6 +279,16 @@ def test_a_record_below_the_root_is_recognized_under_any_name():
     assert read(b"\xe4/log") == b'move folder "\\xe5" to "\\xf6"\n'
 
 
+def test_a_record_is_not_reached_by_a_link_that_leads_out_of_the_root():
+    make_files(b"linked", [b"docs/a", b"outside/log"])
+    os.symlink("../outside", "linked/docs/logs")
+    command = [os.environ["PROGRAM"], "apply", "docs", "-", "--record", "docs/logs/log"]
+    outcome = subprocess.run(command, input="a\tb\n", capture_output=True, text=True, cwd="linked")
+    why = 'the link "logs" leads out of the root'
+    assert outcome.stderr == f'regroup: "docs/logs/log" can\'t be the record, since {why}\n'
+    assert outcome.returncode == 2 and read("linked/outside/log") == b"outside/log"
+
+
 for name, test in list(globals().items()):
     if name.startswith("test_"):
         test()
