@@ -2,6 +2,7 @@
 import file_details
 import random
 import sim
+import system
 import server/scenarios {
   CommandResult, check_concurrent, main_host, power_loss, read_file, run_command, start_command,
   write_file,
@@ -1255,5 +1256,49 @@ test "wherever the record is put, it changes no file and no operation" (seed: u3
 
     has_moved = if is_unfinished { not goes_back } else { not first.stdout.is_empty() }
     expect on_disk().filter(entry => not entry.starts_with("{path}=")) == expected(files, has_moved)
+  })
+}
+
+test "no command adds to the table or to a file that was in the tree, whatever it holds or is called" (
+  seed: u32,
+) with scenarios {
+  var rng = random.new(seed)
+  files = samples.random_files(edit rng) + " closed/keep closed/deep/keep"
+  with_table(files, () => {
+    for word in files.words() {
+      write_file("docs/{word.cut('>').0}", ["", its_record][rng.below(2)])
+    }
+
+    main_host().edit_disk(disk => disk.failing_changes = [rng.below(30)])
+    _ = run_command("apply docs moves{["", " --record docs/done.log"][rng.below(2)]}")
+    main_host().edit_disk(disk => disk.failing_changes = [])
+    is_unfinished = in_docs(top => top.exists(journal.file_name))
+    if not is_unfinished { write_file("moves", "closed/keep\tclosed/kept\n") }
+
+    before = (tree_on_disk(), read_file("moves"))
+    paths = before.0.filter_map(entry => entry.cut('=').1.map(_ => "docs/{entry.cut('=').0}"))
+    for at, path in paths.filter(path => path != "docs/done.log") + ["moves"] {
+      name = if rng.below(2) == 0 { path } else { "alias{at}" }
+      if name != path {
+        in_docs(_ => {
+          (file, alias) = (system.any_path(path), system.any_path(name))
+          if rng.below(2) == 0 {
+            file_details.make_symlink(file, alias)
+          } else {
+            file_details.make_hard_link(file, alias)
+          }
+        })
+      }
+
+      command = if is_unfinished {
+        ["resume docs", "undo docs"][rng.below(2)]
+      } else {
+        "apply docs moves"
+      }
+
+      expect (path, run_command("{command} --record {name}").exit_code) == (path, 2)
+    }
+
+    expect (tree_on_disk(), read_file("moves")) == before
   })
 }

@@ -280,13 +280,64 @@ def test_a_record_below_the_root_is_recognized_under_any_name():
 
 
 def test_a_record_is_not_reached_by_a_link_that_leads_out_of_the_root():
-    make_files(b"linked", [b"docs/a", b"outside/log"])
-    os.symlink("../outside", "linked/docs/logs")
-    command = [os.environ["PROGRAM"], "apply", "docs", "-", "--record", "docs/logs/log"]
-    outcome = subprocess.run(command, input="a\tb\n", capture_output=True, text=True, cwd="linked")
-    why = 'the link "logs" leads out of the root'
-    assert outcome.stderr == f'regroup: "docs/logs/log" can\'t be the record, since {why}\n'
-    assert outcome.returncode == 2 and read("linked/outside/log") == b"outside/log"
+    make_files(b"linked", [b"docs/a", b"docs/sub/keep", b"outside/log"])
+    top = os.path.realpath("linked")
+    links = {"logs": "../outside", "sub/\udce5": f"{top}/outside/log", "via": "sub/../logs", "null": "/dev/null"}
+    for link, target in links.items():
+        os.symlink(target, f"linked/docs/{link}")
+    os.symlink("docs", "linked/alias")
+    ways = [("logs/log", "logs"), ("logs/new", "logs"), ("via/log", "logs"), ("null", "null")]
+    ways += [("sub/\udce5", r"sub/\xe5"), ("sub/.././/logs/log", "logs")]
+    for folder, root, start in [
+        (top, "docs", "docs"),
+        (top, "./docs/", f"{top}/docs"),
+        (top, f"{top}/docs", "./docs"),
+        (top, "alias", "alias"),
+        (top, "alias", "docs"),
+        (f"{top}/docs", ".", "."),
+        (f"{top}/docs/sub", "..", "../../docs"),
+    ]:
+        for rest, link in ways:
+            command = [os.environ["PROGRAM"], "apply", root, "-", "--record", f"{start}/{rest}"]
+            options = {"cwd": folder, "env": {"PWD": folder}, "capture_output": True, "text": True}
+            outcome = subprocess.run(command, input="a\tb\n", **options)
+            why = f'can\'t be the record, since the link "{link}" leads out of the root\n'
+            assert outcome.returncode == 2 and outcome.stderr.endswith(why), (command, outcome.stderr)
+            assert outcome.stderr.count("\n") == 1 and read("linked/outside/log") == b"outside/log"
+
+    # A link that ends below the root is followed, however it gets there.
+    for i, target in enumerate(["sub", "../docs/sub", f"{top}/docs/sub"]):
+        os.symlink(target, f"linked/docs/in{i}")
+        apply("linked/docs", {b"a": b"a"}, "--record", f"linked/docs/in{i}/{i}.log")
+        assert read(f"linked/docs/sub/{i}.log") == b""
+
+
+def test_the_record_is_not_a_table_on_standard_input():
+    make_files(b"fed", [b"a"])
+    with open("fed.tsv", "w") as table:
+        table.write("a\tb\n")
+    for name in ["-", "/dev/stdin"]:
+        with open("fed.tsv") as table:
+            command = [os.environ["PROGRAM"], "apply", "fed", name, "--record", "fed.tsv"]
+            assert subprocess.run(command, stdin=table, capture_output=True).returncode == 2
+    assert read("fed.tsv") == b"a\tb\n" and os.listdir("fed") == ["a"]
+
+
+def test_recoveries_share_a_record_that_one_of_them_made_but_no_older_file():
+    make_files(b"shared", [b"a", b"other/keep"])
+    open("shared/other/empty", "w").close()
+    apply_but_stop("shared", {b"a": b"b"})
+
+    def recover(command, name):
+        with open("/dev/full", "w") as full:
+            arguments = [os.environ["PROGRAM"], command, "shared", "--record", f"shared/{name}"]
+            return subprocess.run(arguments, stdout=full, stderr=subprocess.DEVNULL).returncode
+
+    for name in ["other/log", "log"] if has_times_of_creation("shared") else ["log"]:
+        assert recover("undo", name) == recover("resume", name) == 3
+        assert read(f"shared/{name}") == b'move "b" to "a"\nmove "a" to "b"\n'
+    os.utime("shared/other/empty")
+    assert recover("undo", "other/empty") == 2 and read("shared/other/empty") == b""
 
 
 for name, test in list(globals().items()):
