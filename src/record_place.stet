@@ -6,6 +6,7 @@ import unix { FileInfo }
 import ./journal { Journal }
 import ./operations { Operation }
 import ./quoting { quoted }
+import ./way_out
 
 pub data Unusable { problem: Text }
 
@@ -23,6 +24,10 @@ fn flaw_in(
   planned: [Operation],
   is_recovery: Bool,
 ) -> Text? {
+  if way_out.on_path_to(file, root) is some(link) {
+    return "the link {quoted(link)} leads out of the root"
+  }
+
   found = io.stat(file)
 
   // Opening it would make a file, which could be anywhere.
