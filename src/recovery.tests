@@ -671,8 +671,19 @@ fn is_excused(had: Rights, user: Int) -> Bool {
 fn expect_rights_kept(before: Map<Text, Rights>, user: Int, direction: Direction, warnings: Str) {
   var wanted_warnings = List<Text>()
   for path in folders() {
-    had = before.get(path) else continue
     has = rights_of(path)
+    had = before.get(path) else {
+      // A new path can be left private, if it was to get a lock that not everyone can give.
+      warning = "regroup: {quoted(path)} couldn't be given its lock, so it's left private\n"
+      if direction is :onward and warnings.contains(warning) {
+        expect (path, has.mode & 0o777, has.acl, has.windows_acl) == (path, 0o700, none, none)
+        expect before.any((_, rights) => is_excused(rights, has.user))
+        wanted_warnings.push(warning)
+      }
+
+      continue
+    }
+
     if direction is :back and is_excused(had, user) and has != had {
       expect (path, has.mode & 0o777, has.acl, has.windows_acl) == (path, 0o700, none, none)
       wanted_warnings.push(warning_about(path))
