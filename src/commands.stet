@@ -4,7 +4,7 @@ import io
 import unix { FileControl, Process }
 import ./access { AccountId, Operator }
 import ./effects { follow }
-import ./journal { Journal }
+import ./journal { Journal, SavedTable }
 import ./layout { Layout, Survey }
 import ./likeness
 import ./locks
@@ -33,7 +33,13 @@ pub fn show_plan(root: Path, table_rows: [Row], keeps_access: Bool) {
   Console.print(planned.report())
 }
 
-pub fn apply(root: Path, table_rows: [Row], keeps_access: Bool, record_path: Path? = none) {
+pub fn apply(
+  root: Path,
+  table_rows: [Row],
+  keeps_access: Bool,
+  record_path: Path? = none,
+  table_file: SavedTable? = none,
+) {
   proved require rows.are_distinct(table_rows.map(row => row.to))
   proved require rows.are_distinct(table_rows.map(row => row.from))
   claim before mover.carry_out(_, performed, _) {
@@ -112,8 +118,10 @@ pub fn apply(root: Path, table_rows: [Row], keeps_access: Bool, record_path: Pat
     panic("the plan would lose a folder's permissions")
   }
 
-  begun = Journal.of(laid_out, planned)
+  var begun = Journal.of(laid_out, planned)
+  begun.table_file = table_file
   recorded = open_record(record_path, root, begun, planned, is_recovery: false)
+  if recorded is some(kept) { begun.record = kept.identity() }
   warn_of_lost_locks(laid_out, planned)
   journal.save(top, begun)
   mover.carry_out(top, planned.operations, operator, recorded)

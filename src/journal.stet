@@ -7,7 +7,7 @@ import bytes { Bytes }
 import crc
 import file_details
 import io
-import system { FileTime }
+import system { FileTime, Stat }
 import ./access { Access, AccountId, Acl, Mode, Operator }
 import ./layout { Layout, Original, Survey }
 import ./plan { Plan }
@@ -27,6 +27,8 @@ pub data Journal {
   new_folders: List<SavedNewFolder> = [],
   partners: List<SavedPartner> = [],
   parkings: List<SavedParking> = [],
+  table_file: SavedTable? = none,
+  record: SavedRecord? = none,  // the one that `apply` was given
 }
 
 pub data SavedPath { parent: u32, name: Text }
@@ -39,6 +41,13 @@ pub data SavedPartner { from: u32, to: u32 }
 
 // The temporary name that `apply` planned for what began at `place`.
 pub data SavedParking { place: u32, name: Text }
+
+pub data SavedTable { inode: Int, stamp: Stamp }
+pub data SavedRecord { inode: Int, created: Int? }
+
+pub fn SavedTable.of(stat: Stat) -> SavedTable? {
+  if stat.kind is :file { SavedTable { inode: stat.inode, stamp: Stamp.of(stat) } } else { none }
+}
 
 Journal is Bytes {
   is_saved = true
@@ -212,14 +221,27 @@ pub fn Journal.partners_by_place(self) -> Map<Place, Place> {
 pub fn Journal.needs(self, path: Str) -> Bool {
   var place: u32 = 0
   for name in path.split('/') {
-    at = @paths.find_where(saved => saved.parent == place and saved.name == name) else return false
-    place = u32(at + 1)
+    place = @child(place, name) else return false
     if @items.any(item => item.from != item.to and (item.from == place or item.to == place)) {
       return true
     }
   }
 
   true
+}
+
+// Whether it has all that was in the folder above this path.
+pub fn Journal.lists_folder_of(self, path: Str) -> Bool {
+  var place: u32 = 0
+  if path.cut_last('/') is (folder, some(_)) {
+    for name in folder.split('/') { place = @child(place, name) else return false }
+  }
+
+  @folders.any(folder => folder.place == place)
+}
+
+fn Journal.child(self, parent: u32, name: Str) -> u32? {
+  u32(1 + try @paths.find_where(saved => saved.parent == parent and saved.name == name))
 }
 
 // So a place that's read back stands for the path that it did in the run's layout.

@@ -4,7 +4,7 @@ import io
 import unix { FileControl }
 import ./access
 import ./commands
-import ./journal
+import ./journal { SavedTable }
 import ./mover { Stopped }
 import ./record
 import ./record_place { Unusable }
@@ -53,6 +53,11 @@ fn read_table(file: cli.FileOrDash, has_nulls: Bool) -> List<rows.Row> {
   rows.parse(input, if has_nulls { :nulls } else { :lines })
 }
 
+fn identify_table(file: cli.FileOrDash) -> SavedTable? {
+  if file.path() is some(path) { return SavedTable.of(try io.stat(path)) }
+  if Stdin.stat_file() is :ok(stat) { SavedTable.of(stat) } else { none }
+}
+
 // It isn't a `cli.File`, since a dash is an ordinary name here.
 fn record_path(name: cli.Setting?) -> Path? { "{(try name).setting()}" }
 
@@ -87,12 +92,16 @@ fn run(command: Command) {
   match command {
     :plan(root, moves, options) =>
       commands.show_plan(root.path(), read_table(moves, options.null), options.keep_access)
-    :apply(root, moves, options) => commands.apply(
-      root.path(),
-      read_table(moves, options.null),
-      options.keep_access,
-      record_path(options.record),
-    )
+    :apply(root, moves, options) => {
+      table_file = identify_table(moves)  // Standard input can only be asked before it's read.
+      commands.apply(
+        root.path(),
+        read_table(moves, options.null),
+        options.keep_access,
+        record_path(options.record),
+        table_file,
+      )
+    }
     :resume(root, options) => commands.recover(
       root.path(),
       :onward,

@@ -7,6 +7,7 @@ import server/scenarios {
   CommandResult, check_concurrent, main_host, power_loss, read_file, run_command, start_command,
   write_file,
 }
+import ./access { Operator }
 import ./journal { Journal, SavedItem, SavedPath }
 import ./samples
 
@@ -1205,6 +1206,33 @@ test "a recovery adds to no file that was there before the run, but can have a n
     expect run_command("{command} docs --record {name}") == unusable(name, among_the_files)
     expect tree_on_disk() == before
     expect run_command("{command} docs --record docs/other/new.log").exit_code == 0
+  })
+}
+
+test "with an older journal, a recovery shares the run's record, and no file from before"
+    with scenarios {
+  with_table(old_to_new, () => {
+    write_file("docs/other/e", "")
+    write_file("docs/other/earlier.log", its_record)
+    (name, denied) = each(("docs/done.log", "docs/attic-c"), ("docs/other/done.log", "docs/new"))
+    main_host().edit_disk(disk => disk.denied = [denied])
+    expect run_command("apply docs moves --record {name}").exit_code == 3
+    main_host().edit_disk(disk => disk.denied = [])
+    in_docs(top => {
+      (saved, time) = (
+        journal.load(top, Operator.current(), none) catch _ { panic("no journal") },
+        journal.time_of_saving(top),
+      )
+      journal.save(top, Journal { paths: saved.paths, items: saved.items, folders: saved.folders })
+      file_details.set_metadata(top, journal.file_name, modified: time)
+    })
+
+    for other in ["docs/other/e", "docs/other/earlier.log"] {
+      expect run_command("resume docs --record {other}") == unusable(other, among_the_files)
+    }
+
+    expect run_command("resume docs --record {name}").exit_code == 0
+    expect read_file(name) == its_record
   })
 }
 

@@ -1,6 +1,7 @@
 // The file that --record names, which gets a line for each operation as soon as it's carried out.
 import io
-import unix { FileControl }
+import unix { FileControl, FileInfo }
+import ./journal { SavedRecord }
 import ./operations { Operation }
 
 pub type Record { file: io.File }
@@ -26,6 +27,22 @@ fn ends_mid_line(path: Path) -> Bool {
   size = file.size()
   size > 0 and file.read_exact(size - 1, 1) is some([last]) and last != '\n'
 }
+
+// Returns none for a pipe or a device.
+pub fn identity_of(file: io.File) -> SavedRecord? {
+  stat = file.stat()
+  if stat.kind is not :file { return none }
+
+  created = match FileInfo.id_of(file.handle) {
+    :ok(identity) => identity.created
+    :unsupported => none
+    :failed(reason) => fail file.error(reason)
+  }
+
+  SavedRecord { inode: stat.inode, created }
+}
+
+pub fn Record.identity(self) -> SavedRecord? { identity_of(@file) }
 
 pub fn Record.add(self, operation: Operation) {
   claim before FileControl.append(_, written) { written == "{operation.describe()}\n".bytes }

@@ -1,14 +1,20 @@
-// A record may be below the root, but mustn't change one of the tree's files or get in a run's way.
+// A record may be below the root, but mustn't change the table or one of the tree's files, or get
+// in a run's way.
 import file_details
 import io
-import system { Stat }
+import system { FileTime, Stat }
+import tasks
 import unix { FileInfo }
-import ./journal { Journal }
+import ./journal { Journal, SavedTable }
 import ./operations { Operation }
 import ./quoting { quoted }
+import ./record
 import ./way_out
 
 pub data Unusable { problem: Text }
+
+const among_the_files = "it's one of the files below the root"
+const longest_tick = 10ms
 
 // Only a recovery may add to a file below the root, since its run may have made that one.
 pub fn check(file: Path, root: Path, saved: Journal, planned: [Operation], is_recovery: Bool) {
@@ -37,9 +43,8 @@ fn flaw_in(
 
   below = path_below(root, file, exists: found is not none)
   if found is some(stat) and stat.kind is :file {
-    if below is not none and not (is_recovery and is_like_a_record(file)) {
-      return "it's one of the files below the root"
-    }
+    if below is not none and not (is_recovery and is_like_a_record(file)) { return among_the_files }
+    if SavedTable.of(stat) == saved.table_file { return "it's the table" }
 
     if other_name(root, file, stat, below) is some(name) {
       return "it's a hard link to {quoted(name)}, below the root"
@@ -52,6 +57,12 @@ fn flaw_in(
     return "it would be in the run's way"
   }
 
+  if found is some(stat) and stat.kind is :file and not is_new(file, stat, path, root, saved) {
+    return among_the_files
+  }
+
+  // The disk's clock moves in ticks, and the next recovery has to find it newer than the journal.
+  if found is none and is_recovery { _ = tasks.sleep(longest_tick) }
   none
 }
 
@@ -75,6 +86,22 @@ fn real_path_to_be(file: Path) -> Text {
     :ok(path) => "{path}/{system.decode_file_name(name.bytes)}"
     :failed(reason) => fail io.error(file, reason)
   }
+}
+
+// Whether a file that's below the root, at `path`, is known not to have been there before the run.
+fn is_new(file: Path, stat: Stat, path: Str, root: Path, saved: Journal) -> Bool {
+  identity = record.identity_of(io.open(file)) else return false
+  if identity == saved.record { return true }
+
+  saved_at = journal.time_of_saving(io.Folder.open_to_read(root))
+  if identity.created is some(nanos) {
+    if FileTime.from_nanos(nanos) > saved_at { return true }
+    if not saved.is_older() { return false }
+  }
+
+  // The disk keeps no time of creation, or the journal doesn't name the record that came before it.
+  if saved.items.any(item => item.inode == stat.inode) { return false }
+  saved.lists_folder_of(path) or (saved.is_older() and stat.size > 0 and stat.modified >= saved_at)
 }
 
 fn is_like_a_record(file: Path) -> Bool {

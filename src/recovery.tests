@@ -1636,7 +1636,13 @@ test "the links that were removed are named, and each other one ends at its own 
 // Replaces the journal with one from before the plan was saved.
 fn forget_plan() {
   saved = journal.load(docs(), Operator.current(), journal_owner())
-  journal.save(docs(), Journal { ..saved, partners: [], parkings: [] })
+  journal.save(docs(), Journal {
+    ..saved,
+    partners: [],
+    parkings: [],
+    table_file: none,
+    record: none,
+  })
 }
 
 test "with an older journal, a recovery still gives each file all its names" (seed: u32) {

@@ -50,7 +50,7 @@ type Walk {
 }
 
 // Returns where the path ends.
-fn Walk.follow(edit self, start: Names, path: Str) -> Names {
+fn Walk.follow(edit self, take start: Names, path: Str) -> Names {
   var at = if path.starts_with("/") { Names() } else { start }
   for name in path.split('/') {
     if at == @written_root { at = copy @real_root }
