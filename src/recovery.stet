@@ -283,17 +283,31 @@ fn locate(
   }
 
   // No run gives a file any other name, so one that has another is a link that someone has made.
-  others = found.filter_map((place, entry) => {
-    inode = try entry.inode
-    is_candidate = has_item(found, place, inode)
-      and not located.moves.has(place)
-      and (names.has((inode, paths.name(place))) or is_parked(paths, place))
-    if is_candidate { some((place, inode)) } else { none }
-  })
+  var others = Map<Place, Int>(), counts = Map<Int, Int>()
+  for place, entry in found {
+    invariant every other, inode in others {
+      has_item(found, other, inode) and not located.moves.has(other)
+    }
 
-  var counts = Map<Int, Int>()
-  for (_, inode) in others { counts.increment(inode) }
-  for (place, inode) in others {
+    if located.moves.has(place) or entry.content is :folder(_) { continue }
+    inode = entry.inode else continue
+    if names.has((inode, paths.name(place))) or is_parked(paths, place) {
+      others[place] = inode
+      counts.increment(inode)
+    }
+  }
+
+  for place, inode in others {
+    invariant every sought_inode, items in sought {
+      every other in items { other.inode == sought_inode }
+    }
+
+    invariant every moved, _ in located.moves { not _rest.has(moved) }
+    invariant every item in saved.items {
+      is_sought(sought, item)
+        or is_located(found, located.moves, item.inode, end_of(item, direction))
+    }
+
     edit items = sought.get(inode) else continue
 
     // There's no telling which links have been removed, and this one mustn't go to their paths.
