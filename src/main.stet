@@ -55,7 +55,10 @@ fn read_table(file: cli.FileOrDash, has_nulls: Bool) -> List<rows.Row> {
 
 fn identify_table(file: cli.FileOrDash) -> SavedTable? {
   if file.path() is some(path) { return SavedTable.of(try io.stat(path)) }
-  if Stdin.stat_file() is :ok(stat) { SavedTable.of(stat) } else { none }
+  if Stdin.stat_file() is :ok(stat) { return SavedTable.of(stat) }
+
+  // It's also a file if someone has read a header from it. But /proc may be closed to this user.
+  SavedTable.of(try (io.stat("/dev/stdin") catch io.Error { reason: :denied, .. } { none }))
 }
 
 // It isn't a `cli.File`, since a dash is an ordinary name here.

@@ -315,12 +315,13 @@ def test_a_record_is_not_reached_by_a_link_that_leads_out_of_the_root():
 def test_the_record_is_not_a_table_on_standard_input():
     make_files(b"fed", [b"a"])
     with open("fed.tsv", "w") as table:
-        table.write("a\tb\n")
-    for name in ["-", "/dev/stdin"]:
-        with open("fed.tsv") as table:
+        table.write("\na\tb\n")
+    for name, mode, start in [("-", "rb", 0), ("/dev/stdin", "rb", 0), ("-", "rb", 1), ("-", "r+b", 0)]:
+        with open("fed.tsv", mode) as table:
+            table.seek(start)
             command = [os.environ["PROGRAM"], "apply", "fed", name, "--record", "fed.tsv"]
             assert subprocess.run(command, stdin=table, capture_output=True).returncode == 2
-    assert read("fed.tsv") == b"a\tb\n" and os.listdir("fed") == ["a"]
+    assert read("fed.tsv") == b"\na\tb\n" and os.listdir("fed") == ["a"]
 
 
 def test_recoveries_share_a_record_that_one_of_them_made_but_no_older_file():
