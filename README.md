@@ -27,6 +27,14 @@ Each line of the table has a file's old path, a tab and its new path, both relat
 
 While it works, `apply` keeps a journal in the root, named `.regroup-journal`. If the run is killed, loses power or meets an error, `regroup resume docs` finishes it, and `regroup undo docs` puts everything back. Folders keep their modes, owners and groups, even if root ends another user's run (NOTES.md has `undo`'s one exception). Don't let other programs change the tree during a run.
 
+If `apply` planned to move a folder with a lock (see below) whole to a new path, `resume` sees that the path gets that lock, even if it has to make a folder there. If it can't give the lock, it leaves the folder private and says so. Changes to permissions during the stop are kept, so an empty folder that it finds there keeps what it has, with a warning if that's open to all.
+
+`resume` and `undo` tell a file's hard links apart by their names and the folders that they're in. That has these limits:
+- If links to one file take each other's names in a ring, the disk looks the same before and after. They're then left in their folders, and each path still ends with the same file.
+- If one link was to take the name that another leaves, and one of the two is removed during the stop, a link with that name is taken for the one that needs no move of its own.
+- A link that someone has moved elsewhere is only sent on if there's one for each missing link of that file. Otherwise it stays where it is, and they all count as removed.
+- For a run that an older program began, a link in a folder that has yet to move may be taken for another.
+
 `plan` and `apply` are refused while a run is unfinished, in the root or in any folder that an old or a new path leads into. They don't look into other folders, or above the root, so they won't notice a run there.
 
 A folder's permissions are its mode, owner, group and ACL. Samba's Windows ACL (`security.NTACL`) counts as an ACL. An SELinux label doesn't, so a folder that's made again gets whatever label the system gives it.
@@ -60,7 +68,8 @@ If FILE can't be used, the command exits with 2 before anything moves. If a writ
 The option has these limits:
 - **After a kill (Ctrl-C too) or a power cut, the record may be out of step with the tree.** It can lack operations that happened, or have some that the disk lost, and `resume` and `undo` don't mend it.
 - FILE may be below the root, but not in a folder that the run moves or removes, or at a path that the run needs.
-- It can't be one of the tree's files, since those are never changed. So below the root, `apply` only takes a new name, though its `resume` or `undo` can then share that record.
+- It can't be the table, or a file that was below the root before the run began, by any name. So below the root, `apply` only takes a new name. A run and its recoveries can share a record that one of them has made there.
+- It can't be reached by a symbolic link that leads from below the root to outside it.
 
 ## Permissions for new folders
 
@@ -102,22 +111,24 @@ The proofs start from the table's rows and from what was found on the disk, and 
 - After `apply --keep-access`, each new folder has the permissions that were chosen for it, and a file that ends directly in one is behind every lock that it was behind. That's checked on every run, and the table is refused otherwise. Which permissions are chosen, and which count as a lock, is only tested.
 - A plan never has more operations than its report gives for moving the files singly. That number is only tested.
 - `apply` saves the journal before its first move, and removes it only once every operation has succeeded and it has synced. The journal has each file's old and new path, its inode and a checksum of its size and time, and the folders' permissions, including those chosen for new ones. It reads back as it was saved.
-- `resume` takes a file with each saved inode to its new path, and `undo` to its old one. Inodes are reused, and telling the file from a newer one is only tested. **This isn't proved with `--skip-missing`,** which can send a file to the path of one of its hard links that has been removed (see REVIEWS.md).
+- `resume` takes a file with each saved inode to its new path, and `undo` to its old one. Telling the file from a newer one with its inode is only tested, and so is telling its hard links apart. **This isn't proved with `--skip-missing`.**
 - `resume` and `undo` only follow a journal that belongs to the user who runs them, or to the one that `--trust` names, even if someone swaps it as they read it. That such a journal is accepted is only tested.
 - `resume` and `undo` write no file but the record, and sync the root before their first move.
 - With `--record`, each operation's line is written once, after it's carried out and before the next begins, and no operation follows a failed write. A refused command, or one without the option, opens no record. An operation that fails gets a line only if a look at the disk finds that it took effect. That look, and the wording of the lines, are only tested.
 
 **Only tested**
 - Reading the command line and the table's text, and reading names, inodes and permissions from the disk, which includes what counts as an ACL.
-- That every table that leaves its files room is accepted, and gets a plan that passes and that the system can carry out: on random tables and on large ones. slow/million.sh runs the large ones with a million files.
+- That every table that leaves its files room is accepted, and gets a plan that passes and that the system can carry out: on random tables and on large ones. slow/million.sh runs the large ones with a million files, and slow/hard_tables.py times three in which many folders compete.
 - The other reasons for refusing a table, such as an unfinished run below the root, and that no folder is missing or left over in the end.
 - That no step lets anyone reach a file who can reach neither of its paths. On random trees with modes, owners and ACLs, five simulated people try every file after each rename and each change of permissions in `apply`, `resume` and `undo`, and after power cuts. For `resume` and `undo`, the test takes a folder at a wholly new path to be open to all.
 - That `--keep-access` chooses by the three rules and refuses just the tables that it should, and that the warning's number is right, against a slow model on random trees. So is that `resume` gives new folders what was chosen, and that the five people reach no file that ends directly in a new folder that they couldn't before, wherever a run stops.
 - Each folder that's moved whole saves operations. On random tables, the program's plan without that move is longer, and on 2,000 fixed ones, so is the best order that a slow model can find. Tables that use up the budget for this are tested too. NOTES.md has two known exceptions. Plans aren't always the shortest possible.
 - That `resume` and `undo` find the files, leave new ones alone and sync the right folders, after simulated kills, power cuts and disk errors, and after real kills. That includes runs in which files are removed, edited and made during the stop. Which folders `apply` syncs is only tested too, and so is the lock.
-- That the record brings a mirror to where the tree is, when any one call to the disk fails, and through random runs, resumes and undos. So is that it isn't in a run's way, or one of the tree's files. There's one exception: `resume` and `undo` will add to a file below the root that's empty or begins like a record, if it's new or in a folder that no row leads into.
+- That the record brings a mirror to where the tree is, when any one call to the disk fails, and through random runs, resumes and undos. So is that it isn't in a run's way, the table, or a file that was in the tree.
+- That each hard link ends at its own path, by following every rename through random runs that stop several times, and that the right ones are named when some are removed.
+- That `resume` ends with each lock that an unbroken run brings to a new path, on random trees where new files keep folders from moving whole.
 - That `resume` and `undo` keep folders' permissions, on random trees with owners, ACLs and a default ACL, where one user begins a run and another ends it. So is keeping a change that someone made during the stop. Users other than root are only simulated, on a disk that lets anyone into any folder. A few cases use real ACLs.
 
 ## The code
 
-`rows` reads the table, `survey` the disk, and `layout` says what has to be where. `likeness` chooses permissions for new folders, and `locks` finds the files that would lose one of their locks. `matching` proposes a `pairing` of folders, `pruning` withdraws the moves that don't pay and those that `exposure` finds risky, `schedule` orders the steps, and `operations` gives them paths. `plan` ties those together and runs the `rehearsal` on a `stage`. Only `mover`, `journal` and `recovery` change the tree, and they set permissions through `access`. `record` writes the record, once `record_place` has checked where it is. `stamp` tells a file from a newer one with its inode. The main claims are in `commands`.
+`rows` reads the table, `survey` the disk, and `layout` says what has to be where. `likeness` chooses permissions for new folders, and `locks` finds the files that would lose one of their locks. `matching` proposes a `pairing` of folders, `pruning` withdraws the moves that don't pay and those that `exposure` finds risky, `schedule` orders the steps, and `operations` gives them paths. `plan` ties those together and runs the `rehearsal` on a `stage`. Only `mover`, `journal` and `recovery` change the tree, and they set permissions through `access`. `record` writes the record, once `record_place` and `way_out` have checked where it is. For a recovery, `stamp` tells a file from a newer one with its inode, `links` tells its hard links apart, and `brought_locks` keeps the locks that were to move to new paths. The main claims are in `commands`.

@@ -1,5 +1,7 @@
 # Reviews
 
+Bugs 1, 2, 4 and 5 below have been fixed, and so have gaps 1 and 3. Bug 3 and the other gaps are open.
+
 ## 2027-01-09, at 8cf1153
 
 I tried the built program as root, on ext4, and timed it on tmpfs. Other users, power cuts, NFS and mounts weren't tried.
