@@ -231,7 +231,7 @@ type Located {
   newcomers: Set<Place> = Set(),  // the items that aren't the journal's
 }
 
-fn has_item(found: Survey, place: Place, inode: Int) -> Bool {
+spec fn has_item(found: Survey, place: Place, inode: Int) -> Bool {
   found.get(place) is some(entry) and entry.inode == inode and entry.content is not :folder(_)
 }
 
@@ -274,7 +274,9 @@ fn locate(
     edit items = sought.get_or_insert(item.inode, [])
     likely: Place? = link_places.get(Place(item.from)) else some(end_of(item, direction))
     if likely is some(place)
-        and has_item(found, place, item.inode)
+        and found.get(place) is some(entry)
+        and entry.inode == item.inode
+        and entry.content is not :folder(_)
         and not located.moves.has(place) {
       located.moves[place] = end_of(item, direction)
     } else {
