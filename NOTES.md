@@ -68,6 +68,7 @@
 - A folder that no path leads into may travel with the one above it and be put back, even if a run in it is unfinished.
 - Below the root, a recovery would also add to an empty file or a record that someone made during the stop. If the disk keeps no time of creation, it takes a file for new if the journal lists its folder without it. So in a folder that no path leads into, only `apply`'s record can be shared there.
 - A journal from before the plan was saved gives `resume` no locks for new paths, and names neither the table nor the record. A recovery then also takes a file for new by that listing, or if it's a record that has been added to since the run began.
+- If a power cut loses the mode that `resume` gave a folder at a new path, but not a move into it, the folder stays at mode 700, as if someone had chosen that.
 - Only the symbolic links below the root are looked at for the record. If its path enters the root by a link outside it, or $PWD is wrong, and it then leaves by a link, the refusal still comes with the runtime's advice about package.stet.
 - If a disk such as NFS leaves a file with both its names, that move isn't recorded, even if removing the spare name then completes it.
 - A run doesn't fall back on single moves. If an unlisted file can't be moved (`chattr +i`), it still travels with its folder, and then can't be put back. `resume` stops at the same step each time, but `undo` works.

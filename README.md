@@ -31,7 +31,7 @@ If `apply` planned to move a folder with a lock (see below) whole to a new path,
 
 `resume` and `undo` tell a file's hard links apart by their names and the folders that they're in. That has these limits:
 - If links to one file take each other's names in a ring, the disk looks the same before and after. They're then left in their folders, and each path still ends with the same file.
-- If one link was to take the name that another leaves, and one of the two is removed during the stop, a link with that name is taken for the one that needs no move of its own.
+- A change during the stop can leave a link that could be either of two, as when one was to take the other's name and one of them is removed. It's then taken for the one that needs no move of its own.
 - A link that someone has moved elsewhere is only sent on if there's one for each missing link of that file. Otherwise it stays where it is, and they all count as removed.
 - For a run that an older program began, a link in a folder that has yet to move may be taken for another.
 
