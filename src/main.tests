@@ -1245,6 +1245,20 @@ test "the record can't be the table" with scenarios {
   })
 }
 
+test "an undo doesn't carry off a folder that no row leads into, if its record is in there"
+    with scenarios {
+  files = "b/a/1>c/a/1 b/3>c/3 b/4>c/4 b/5>c/5 c/1 c/a/closed/1 y/1>z/1"
+  with_table(files, () => {
+    main_host().edit_disk(disk => disk.denied = ["docs/z"])
+    expect run_command("apply docs moves --record docs/c/a/closed/log").exit_code == 3
+    main_host().edit_disk(disk => disk.denied = [])
+    outcome = run_command("undo docs --record docs/c/a/closed/log")
+    expect (outcome.exit_code, outcome.stderr) == (0, "")
+    expect on_disk().filter(entry => not entry.contains("log="))
+      == expected(files, has_moved: false)
+  })
+}
+
 test "a record may have a second name that's outside the root" with scenarios {
   with_table(old_to_new, () => {
     write_file("done.log", "")
