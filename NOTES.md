@@ -43,6 +43,7 @@
 - The record is opened after every refusal, and before the journal is saved or anything is changed. It may be a pipe or a device. A link to it is followed, unless it leads nowhere, or from below the root to outside it. If its last line has no line break, one is added first.
 - An operation is recorded if it has changed the names on the disk, even if the run stops before it's synced or a new folder has its permissions.
 - A record below the root can't be used if it would break rule 2, 3 or 6. That's taken to be so if the run moves or removes a folder above it, even to put it back, if its path is reserved or is one that the run or its undo needs, or if it exists already. `resume` and `undo` do add to one that exists, if it's empty or begins with an operation, and is `apply`'s record or was created after the journal. Nor can a record be a hard link to a file below the root.
+- If a recovery's record is below the root already, the folders above it stay in place, even if that takes more operations.
 - `resume` and `undo` don't take the run's table as their record either, so long as it hasn't been modified.
 - A second run on the same root exits with 2 while the first is working.
 - If `apply` printed no report and `resume` finds no unfinished run, nothing was moved. A finished run can't be undone, and applying its table again would repeat any swaps.

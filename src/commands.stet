@@ -266,7 +266,8 @@ pub fn recover(
   _lock = top.lock(wait: 0s)
   operator = Operator.current()
   saved = journal.load(top, operator, trusted)
-  laid_out = recovery.lay_out(top, saved, direction, skips_missing, operator)
+  record_below = if record_path is some(file) { record_place.found_below(file, root) } else { none }
+  laid_out = recovery.lay_out(top, saved, direction, skips_missing, operator, record_below)
   planned = Plan.new(laid_out)
   recorded = open_record(record_path, root, saved, planned, is_recovery: true)
   recovery.stop_if_access_would_be_lost(top, laid_out, planned, direction, operator)

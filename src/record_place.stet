@@ -66,6 +66,16 @@ fn flaw_in(
   none
 }
 
+// Where the record is, if it's below the root already. It's for `check` to report any trouble.
+pub fn found_below(file: Path, root: Path) -> Text? {
+  {
+    if way_out.on_path_to(file, root) is not none or io.stat(file) is none { return none }
+    path_below(root, file, exists: true)
+  } catch _ {
+    none
+  }
+}
+
 // Where the file is or would be made, with links resolved. Returns none if that's outside the root.
 fn path_below(root: Path, file: Path, exists: Bool) -> Text? {
   if not io.is_within(file, root) { return none }

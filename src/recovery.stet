@@ -27,6 +27,7 @@ pub fn lay_out(
   direction: Direction,
   skips_missing: Bool,
   operator: Operator,
+  record_path: Text?,  // below the root
 ) -> Layout {
   claim if succeeds { saved.has_paths_in(result.tree) }
   claim if succeeds and not skips_missing {
@@ -58,7 +59,12 @@ pub fn lay_out(
   if direction is :onward { brought_locks.add(saved, found, edit originals) }
   displaced = displaced_folders(paths, found, located.moves, guarded, direction)
   folders: List<Place> = if direction is :back { originals.keys() } else { [] }
-  fixed = located.newcomers.union(changed_folders(originals, found))
+  var fixed = located.newcomers.union(changed_folders(originals, found))
+  if record_path is some(path)
+      and closed_folder_above(paths.add_path(path), paths, found) is some(folder) {
+    fixed.add(folder)
+  }
+
   half_made = half_made_folders(paths, originals, found)
   var goal = Goal {
     moves: located.moves,
@@ -72,6 +78,13 @@ pub fn lay_out(
 
   brought_locks.accept_new_folders(saved, paths, found, operator, edit goal)
   Layout.new(paths, found, goal, operator)
+}
+
+// What has appeared in a folder that wasn't looked into can only stay if that folder does.
+fn closed_folder_above(place: Place, paths: Tree, found: Survey) -> Place? {
+  var at = place
+  while not found.has(at) { at = paths.parent(at) }
+  if found[at].content is :closed_folder(_) { at } else { none }
 }
 
 // A folder that's made again is private and empty until it's given its permissions. It has the old
