@@ -1,9 +1,5 @@
 # Notes
 
-## Open questions
-- Should `resume` lock an empty folder, open to all, that it finds at the new path of a folder with a lock? It can't tell one that someone made from one that an earlier `resume` made and someone then opened up. Rule 14 would lock it, but changes to permissions are to be kept. For now, unless the old folder still moves there whole, it's left open and `resume` says so.
-- Is it enough for rule 13 that hard links which trade names in a ring are left in their folders? Nothing on the disk says whether they've traded yet, and the tree ends the same either way.
-
 ## What must always hold
 1. Every file that I listed ends at exactly the path that I asked for.
 2. Every file that I didn't list ends where it began.
@@ -17,8 +13,8 @@
 10. With `--keep-access`, nobody can reach a file that ends directly in a new folder who couldn't reach it before.
 11. With it, new folders end with the same permissions whichever folders move whole, and whether or not the run is cut short.
 12. Short of a kill, a power cut or a failed write to it, the record lists every operation that was carried out, once and in order, and no other.
-13. A recovery never sends one hard link to another's path, if nothing changed during the stop. README.md has the limits.
-14. `resume` drops no lock that moving a folder whole would have kept.
+13. A recovery never sends one hard link to another's path, if nothing changed during the stop. Links that trade names in a ring stay in their folders, and README.md has the other limits.
+14. `resume` drops no lock that moving a folder whole would have kept. But an empty folder, open to all, that it finds at the new path stays open, with a warning, unless the old folder still moves there whole.
 
 ## Other rules
 - Each rename, each folder made and each folder removed is one operation. Savings are measured against moving the files singly, counted in the same way. The journal, syncs and setting permissions aren't counted.
@@ -40,11 +36,11 @@
 - A folder whose path is still needed stays in place if it has an ACL, if this user couldn't make another like it, or if it holds a folder that this user couldn't move. Times and other extended attributes aren't given to a folder that's made again. It keeps no POSIX ACL that it inherits. Other kinds, such as NFSv4's, aren't removed.
 - To reach a file is to have search permission (`x`) on every folder above it. So a folder is open to all if everyone has that and it has no ACL, even with mode 711. Of two other folders whose permissions differ at all, either is taken to let in people whom the other doesn't, and so is a folder that has to be made with the default permissions.
 - A folder doesn't move whole if rule 9 would then depend on the order of the steps, as a power cut can lose any of them. So one private file that enters or leaves a folder can make all the others there move singly.
-- The record is opened after every refusal, and before the journal is saved or anything is changed. It may be a pipe or a device. A link to it is followed, unless it leads nowhere, or from below the root to outside it. If its last line has no line break, one is added first.
+- The record is opened after every refusal, and before the journal is saved or anything is changed. It may be a device or `/dev/stdout`, but a named pipe and a shell's `>(…)` exit with 2. A link to it is followed, unless it leads nowhere, or from below the root to outside it. If its last line has no line break, one is added first.
 - An operation is recorded if it has changed the names on the disk, even if the run stops before it's synced or a new folder has its permissions.
 - A record below the root can't be used if it would break rule 2, 3 or 6. That's taken to be so if the run moves or removes a folder above it, even to put it back, if its path is reserved or is one that the run or its undo needs, or if it exists already. `resume` and `undo` do add to one that exists, if it's empty or begins with an operation, and is `apply`'s record or was created after the journal. Nor can a record be a hard link to a file below the root.
 - If a recovery's record is below the root already, the folders above it stay in place, even if that takes more operations.
-- `resume` and `undo` don't take the run's table as their record either, so long as it hasn't been modified.
+- `resume` and `undo` don't take the run's table as their record either, so long as it hasn't been modified. A table that comes through a pipe isn't recognized by any command if its file is named as the record.
 - A second run on the same root exits with 2 while the first is working.
 - If `apply` printed no report and `resume` finds no unfinished run, nothing was moved. A finished run can't be undone, and applying its table again would repeat any swaps.
 - `--trust` takes one number, from 0 to 4294967294.
