@@ -149,6 +149,38 @@ test "plan lists the operations, and counts them" with scenarios {
   })
 }
 
+test "a spreadsheet's export swaps two folders" with scenarios {
+  with_files(["a/1", "a/2", "b/3", "b/4"], () => {
+    write_file("moves", "\u{feff}./a/1\tb/1\r\n\r\na/2\tb/2\r\nb/3\ta/3\r\nb/4\ta/4")
+    expect run_command("plan docs moves") == CommandResult {
+      stdout: """
+        park "a" as ".regroup-parked-1"
+        move folder "b" to "a"
+        move folder ".regroup-parked-1" to "b"
+        {report_of(4, [2, 0, 1, 0, 0], singly: 4)}
+        """,
+    }
+  })
+}
+
+test "with --null, a path may hold a tab or a line break, which plan escapes" with scenarios {
+  with_files(["a"], () => {
+    listed = `move "a" to "new\x09name\x0a"`
+    expect run_command("plan docs - --null", input: "a\0new\tname\n\0")
+      == CommandResult { stdout: "{listed}\n{report_of(1, [0, 1, 0, 0, 0], singly: 1)}" }
+  })
+}
+
+test "a file can't be sent onto an unlisted one, or out of the root" with scenarios {
+  with_files(["a", "b"], () => {
+    expect run_command("apply docs -", input: "a\tb\n")
+      == refused(`"b" is taken by something that isn't being moved`)
+    expect run_command("apply docs -", input: "a\t../outside\n")
+      == refused(`row 1: "../outside" has a part that's empty, . or ..`)
+    expect on_disk() == expected("a b")
+  })
+}
+
 test "each file ends where the table says, or else where it began, for good" (seed: u32)
     with scenarios {
   var rng = random.new(seed)

@@ -263,6 +263,36 @@ def test_a_record_can_be_a_pipe_or_a_device():
     assert subprocess.check_output(command).startswith(b'move "c" to "d"\nfiles with a new path: 1\n')
 
 
+def test_a_swap_that_stops_at_a_full_record_is_undone():
+    make_files(b"swap", [b"a/1", b"a/2", b"b/3", b"b/4"])
+    before = contents(b"swap")
+    with open("swap.tsv", "wb") as table:
+        table.write(b"\xef\xbb\xbf./a/1\tb/1\r\n\r\na/2\tb/2\r\nb/3\ta/3\r\nb/4\ta/4")
+
+    def regroup(*arguments):
+        return subprocess.run([os.environ["PROGRAM"], *arguments], capture_output=True, text=True)
+
+    planned = regroup("plan", "swap", "swap.tsv").stdout
+    assert planned.startswith('park "a" as ".regroup-parked-1"\n')
+    for exit_code, command, *options in [(3, "apply", "--record", "/dev/full"), (1, "plan")]:
+        outcome = regroup(command, "swap", "swap.tsv", *options)
+        assert (outcome.returncode, outcome.stdout) == (exit_code, "") and "unfinished" in outcome.stderr
+
+    undone = regroup("undo", "swap")
+    assert undone.returncode == 0 and undone.stdout.splitlines() == [
+        "files with a new path: 2",
+        "operations: 1",
+        "  folders moved whole: 1",
+        "  single moves: 0",
+        "  temporary names: 0",
+        "  folders made: 0",
+        "  folders removed: 0",
+        "operations if moved singly: 4",
+        "operations saved: 3",
+    ]
+    assert contents(b"swap") == before and regroup("plan", "swap", "swap.tsv").stdout == planned
+
+
 def test_a_record_below_the_root_is_recognized_under_any_name():
     make_files(b"\xe4", [b"\xe5/a", b"closed/keep"])
     before = contents(b"\xe4")
