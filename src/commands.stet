@@ -3,6 +3,7 @@ import file_details
 import io
 import unix { FileControl, Process }
 import ./access { AccountId, Operator }
+import ./direction { Direction }
 import ./effects { follow }
 import ./journal { Journal, SavedTable }
 import ./layout { Layout, Survey }
@@ -179,7 +180,7 @@ spec fn keeps_folders(found: Survey, laid_out: Layout, performed: [Operation]) -
 spec fn protects_new_folders(laid_out: Layout) -> Bool {
   locks.are_kept(laid_out) and every place: Place {
     if laid_out.tree.has(place) and laid_out.is_new_folder(place) {
-      laid_out.original(place) is not none
+      laid_out.requirement(place) is not none
     }
   }
 }
@@ -193,7 +194,7 @@ fn can_remake_all(operator: Operator, planned: [Operation]) -> Bool {
 
 pub fn recover(
   root: Path,
-  direction: recovery.Direction,
+  direction: Direction,
   skips_missing: Bool,
   trusted: AccountId?,
   record_path: Path? = none,

@@ -92,8 +92,8 @@ fn own_gates_of_old(layout: Layout, pairing: Pairing) -> OwnGates {
     own[place] = gates_of(layout.found_access(place))
 
     // It's kept private during the run, so it shuts out whoever either of the two would.
-    if pairing.partner(place) == place and layout.stood_in_for(place) is some(original) {
-      own[place] += gates_of(original)
+    if pairing.partner(place) == place and layout.stood_in_for(place) is some(required) {
+      own[place] += gates_of(required)
     }
   }
 
@@ -106,8 +106,8 @@ fn own_gates_of_new(layout: Layout, pairing: Pairing, own_old: OwnGates) -> OwnG
     if layout.after(place) is not :folder { continue }
     own[place] = if pairing.origin(place) is some(folder) {
       own_old[folder]
-    } else if layout.original(place) is some(original) {
-      gates_of(original.access)
+    } else if layout.requirement(place) is some(required) {
+      gates_of(required.access)
     } else {
       [:made_at(place)]
     }

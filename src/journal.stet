@@ -9,7 +9,7 @@ import file_details
 import io
 import system { FileTime, Stat }
 import ./access { Access, AccountId, Acl, Mode, Operator }
-import ./layout { Layout, Original, Survey }
+import ./layout { Layout, Survey }
 import ./plan { Plan }
 import ./quoting { quoted }
 import ./rows { Refusal }
@@ -115,7 +115,8 @@ spec fn Journal.has_entries_of(self, layout: Layout, end: Int) -> Bool {
         if layout.has_item(place) {
           any item in @items { Place(item.from) == place }
         } else {
-          layout.original(place) is none or any folder in @folders { Place(folder.place) == place }
+          layout.requirement(place) is none
+            or any folder in @folders { Place(folder.place) == place }
         }
       }
     }
@@ -124,7 +125,8 @@ spec fn Journal.has_entries_of(self, layout: Layout, end: Int) -> Bool {
 spec fn Journal.has_new_folders_of(self, layout: Layout, end: Int) -> Bool {
   (every folder in @new_folders { folder.is_in(layout) }) and every place: Place {
     if Int(place) < end and layout.tree.has(place) and layout.is_new_folder(place) {
-      layout.original(place) is none or any folder in @new_folders { Place(folder.place) == place }
+      layout.requirement(place) is none
+        or any folder in @new_folders { Place(folder.place) == place }
     }
   }
 }
@@ -132,7 +134,7 @@ spec fn Journal.has_new_folders_of(self, layout: Layout, end: Int) -> Bool {
 spec fn SavedNewFolder.is_in(self, layout: Layout) -> Bool {
   layout.tree.has(Place(@place))
     and layout.is_new_folder(Place(@place))
-    and layout.original(Place(@place))?.access == @access
+    and layout.requirement(Place(@place))?.access == @access
 }
 
 spec fn SavedItem.is_in(self, layout: Layout) -> Bool {
@@ -145,9 +147,9 @@ spec fn SavedItem.is_in(self, layout: Layout) -> Bool {
 spec fn SavedFolder.is_in(self, layout: Layout) -> Bool {
   layout.tree.has(Place(@place))
     and layout.inode(Place(@place)) == @inode
-    and layout.original(Place(@place)) is some(original)
-    and original.access == @access
-    and original.created == @created
+    and layout.requirement(Place(@place)) is some(required)
+    and required.access == @access
+    and required.created() == @created
 }
 
 pub fn Journal.of(layout: Layout, planned: Plan) -> Journal {
@@ -167,7 +169,7 @@ pub fn Journal.of(layout: Layout, planned: Plan) -> Journal {
       journal.paths.push(SavedPath { parent: u32(layout.tree.parent(place)), name })
     }
 
-    if layout.is_new_folder(place) and layout.original(place) is some(chosen) {
+    if layout.is_new_folder(place) and layout.requirement(place) is some(chosen) {
       journal.new_folders.push(SavedNewFolder { place: u32(place), access: chosen.access })
     }
 
@@ -179,8 +181,13 @@ pub fn Journal.of(layout: Layout, planned: Plan) -> Journal {
         to: u32(to),
         stamp: layout.stamp(place),
       })
-    } else if layout.original(place) is some(Original { created, access, .. }) {
-      journal.folders.push(SavedFolder { inode, created, place: u32(place), access })
+    } else if layout.requirement(place) is some(had) {
+      journal.folders.push(SavedFolder {
+        inode,
+        created: had.created(),
+        place: u32(place),
+        access: had.access,
+      })
     }
   }
 

@@ -1,6 +1,7 @@
 // What's at each path now, and what has to be there in the end.
 import ./access { Access, Operator }
 import ./quoting { quoted }
+import ./requirement { Requirement, Requirements }
 import ./rows { Refusal, Row }
 import ./stamp { Stamp }
 import ./tree { Place, Route, Tree, root, route_of }
@@ -41,32 +42,10 @@ pub data Found { content: Content, inode: Int?, created: Int? = none, stamp: Sta
 // What was found on the disk.
 pub type Survey = Map<Place, Found>
 
-// A folder as it was before the run began. It has no inode once that's known to be another's. With
-// --keep-access, a new folder has one too, with just the permissions that were chosen for it.
-pub data Original {
-  inode: Int?,
-  created: Int?,
-  access: Access,
-  is_brought: Bool = false,  // It's a lock that a folder was to bring to a new path.
-}
-
-pub fn Original.of_new_folder(access: Access) -> Original {
-  Original { inode: none, created: none, access }
-}
-
-// Whether a folder may take this one's path. If its ACL is unknown, no other will do.
-pub fn Original.accepts(self, inode: Int?, access: Access) -> Bool {
-  if @access.acl is :unknown {
-    inode == @inode and access.is_like(@access)
-  } else {
-    access == @access
-  }
-}
-
 pub data Goal {
-  moves: Map<Place, Place>,         // An item that isn't in here stays where it is.
-  folders: List<Place> = [],        // These have to exist even if they're empty.
-  originals: Map<Place, Original>,  // what a path has to be like if it ends as a folder
+  moves: Map<Place, Place>,   // An item that isn't in here stays where it is.
+  folders: List<Place> = [],  // These have to exist even if they're empty.
+  requirements: Requirements,
   // These mustn't leave their paths even for a moment, and nor may the folders above them.
   fixed: Set<Place> = Set(),
   half_made: Set<Place> = Set(),  // empty folders that may never have been given their permissions
@@ -130,7 +109,7 @@ pub type Layout {
   pub readonly tree: Tree,
   spots: SideTable<Place, Spot>,
   found_accesses: Map<Place, Access>,
-  originals: Map<Place, Original>,
+  requirements: Requirements,
   strays: Set<Place>,  // folders that a stopped run has left at paths that they don't fit
   half_made: Set<Place>,
   displaced: Set<Place>,
@@ -201,11 +180,11 @@ pub spec fn Layout.matches(self, survey: Survey) -> Bool {
   }
 }
 
-// Whether each folder that was found is the original at its path, which only its like can replace.
+// Whether each found folder's path requires its permissions, so only its like can replace it.
 pub spec fn Layout.guards_folders_of(self, survey: Survey) -> Bool {
   every place, found in survey {
     if found.content is :folder(had) and had.acl is not :unknown {
-      @original(place)?.access == had and every from, other in survey {
+      @requirement(place)?.access == had and every from, other in survey {
         if @suits(from, place) { other.content == found.content }
       }
     }
@@ -238,19 +217,19 @@ pub fn Layout.may_move(self, from: Place, to: Place) -> Bool {
 
 // Whether the old folder at `from` has the permissions to end at `to`.
 pub fn Layout.suits(self, from: Place, to: Place) -> Bool {
-  claim if result and from != to and @original(to) is some(wanted) {
+  claim if result and from != to and @requirement(to) is some(wanted) {
     wanted.access.acl is :unknown or @found_accesses.get(from) == wanted.access
   }
 
-  original = @originals.get(to) else return not (@half_made.has(from) or @displaced.has(from))
+  required = @requirements.get(to) else return not (@half_made.has(from) or @displaced.has(from))
   if from == to { return not @strays.has(from) }
-  @found_accesses.get(from) is some(access) and original.accepts(@inode(from), access)
+  @found_accesses.get(from) is some(access) and required.accepts(@inode(from), access)
 }
 
-// A path that had a folder keeps its permissions, whichever folder ends there.
-pub fn Layout.original(self, place: Place) -> Original? { @originals.get(place) }
+// The permissions that a path has to have, whichever folder ends there.
+pub fn Layout.requirement(self, place: Place) -> Requirement? { @requirements.get(place) }
 
-// From here on, each new folder's path is kept as if it had had a folder like its model.
+// From here on, each new folder's path requires the permissions of its model.
 pub fn Layout.set_models(edit self, take models: Models) {
   claim @adds_models_to(old self, @tree.routes.size)
 
@@ -258,7 +237,10 @@ pub fn Layout.set_models(edit self, take models: Models) {
     invariant @adds_models_to(old self, Int(place))
 
     if @is_new_folder(place) {
-      @originals[place] = Original.of_new_folder(@found_access(models[place]))
+      @requirements[place] = Requirement {
+        access: @found_access(models[place]),
+        source: :keep_access,
+      }
     }
   }
 
@@ -268,12 +250,12 @@ pub fn Layout.set_models(edit self, take models: Models) {
 // Whether it's the earlier layout, with permissions for each new folder that's numbered below
 // `end`.
 pub spec fn Layout.adds_models_to(self, earlier: Layout, end: Int) -> Bool {
-  identical(self, Layout { ..earlier, originals: @originals, models: @models })
+  identical(self, Layout { ..earlier, requirements: @requirements, models: @models })
     and every place: Place {
       if Int(place) < end and @tree.has(place) and @is_new_folder(place) {
-        @original(place) is not none
+        @requirement(place) is not none
       } else {
-        @original(place) == earlier.original(place)
+        @requirement(place) == earlier.requirement(place)
       }
     }
 }
@@ -284,15 +266,15 @@ pub fn Layout.found_access(self, folder: Place) -> Access { @found_accesses[fold
 pub fn Layout.has_one_gate(self) -> Bool {
   top = @found_access(root)
   @found_accesses.all((_, access) => access.is_open() or access == top)
-    and @originals.all((_, original) => original.access.is_open() or original.access == top)
+    and @requirements.all((_, required) => required.access.is_open() or required.access == top)
 }
 
-// If the folder at `place` isn't the original, and may let in people whom that shut out, returns
-// the original's permissions. A recovery only sets those in the end.
+// If the folder at `place` may let in people whom its path's requirement shuts out, returns the
+// required permissions. A recovery only sets those in the end.
 pub fn Layout.stood_in_for(self, place: Place) -> Access? {
-  original = try @originals.get(place)
-  if place == root or original.access.is_open() or @inode(place) == original.inode { return none }
-  if original.accepts(@inode(place), @found_access(place)) { none } else { original.access }
+  required = try @requirements.get(place)
+  if place == root or required.access.is_open() { return none }
+  if required.is_unmet_by(@inode(place), @found_access(place)) { required.access } else { none }
 }
 
 // Where the folder that's now at `place` began, if this user couldn't make another like it.
@@ -361,22 +343,22 @@ pub fn Layout.of_requests(
   }
 
   if not problems.is_empty() { fail Refusal { problems } }
-  Layout.new(tree, survey, Goal { moves, originals: originals_in(survey) }, operator)
+  Layout.new(tree, survey, Goal { moves, requirements: requirements_in(survey) }, operator)
 }
 
-fn originals_in(survey: Survey) -> Map<Place, Original> {
+fn requirements_in(survey: Survey) -> Requirements {
   claim every place, found in survey {
     if found.content is :folder(access) { result.get(place)?.access == access }
   }
 
-  var originals = Map<Place, Original>()
+  var requirements = Requirements()
   for place, found in survey {
     if found.content is :folder(access) {
-      originals[place] = Original { inode: found.inode, created: found.created, access }
+      requirements[place] = Requirement { access, source: :old_folder(found.inode, found.created) }
     }
   }
 
-  originals
+  requirements
 }
 
 fn accesses_in(survey: Survey) -> Map<Place, Access> {
@@ -420,9 +402,10 @@ pub fn Layout.new(take tree: Tree, survey: Survey, goal: Goal, operator: Operato
   }
 
   claim if succeeds {
-    identical(result.originals, goal.originals) and every place, access in result.found_accesses {
-      survey.get(place)?.content == :folder(access)
-    }
+    identical(result.requirements, goal.requirements)
+      and every place, access in result.found_accesses {
+        survey.get(place)?.content == :folder(access)
+      }
   }
 
   var problems = List<Text>()
@@ -435,7 +418,7 @@ pub fn Layout.new(take tree: Tree, survey: Survey, goal: Goal, operator: Operato
     tree,
     spots,
     found_accesses: accesses_in(survey),
-    originals: goal.originals,
+    requirements: goal.requirements,
     strays,
     half_made: goal.half_made,
     displaced: goal.displaced,
@@ -549,39 +532,33 @@ fn Goal.pins(self, place: Place, content: Content, operator: Operator) -> Bool {
   @fixed.has(place)
     or content.is_irreplaceable(operator)
     or (content is :folder(_)
-      and @originals.get(place) is some(original)
-      and not original.is_brought
-      and not operator.can_remake(original.access))
+      and @requirements.get(place) is some(required)
+      and required.pins(operator))
 }
 
-// A folder that's at another's path, and isn't like it, has to make way. It needn't if this user
-// can just set its permissions in the end. A half-made one can't wait for that, since new folders
-// would inherit from it. Nor can one with a lock at a new path, where a later resume wouldn't mend
-// it.
+// A folder that doesn't meet its path's requirement has to make way, unless it can stand in. A
+// half-made one can't, since new folders would inherit from it.
 fn strays_in(survey: Survey, goal: Goal, operator: Operator) -> Set<Place> {
   var strays = copy goal.displaced
-  for place, original in goal.originals {
+  for place, required in goal.requirements {
     some(Found { content: :folder(access), inode, .. }) = survey.get(place) else continue
-    if place == root or inode == original.inode or original.accepts(inode, access) { continue }
-
-    can_be_mended = operator.can_remake(access)
-      and operator.can_remake(original.access)
-      and (access.is_open() or not original.is_brought)
-    if goal.half_made.has(place) or not can_be_mended { strays.add(place) }
+    if place == root or not required.is_unmet_by(inode, access) { continue }
+    if goal.half_made.has(place) or not required.allows_stand_in(access, operator) {
+      strays.add(place)
+    }
   }
 
   strays
 }
 
 fn homes_in(survey: Survey, goal: Goal, operator: Operator) -> Map<Place, Place> {
-  first_places =
-    Map.of_pairs(goal.originals.filter_map((place, original) => (try original.inode, place)))
+  own_paths = requirement.own_paths(goal.requirements)
   Map.of_pairs(survey.filter_map((place, found) => {
     if found.content is not :folder(_) or not found.content.is_irreplaceable(operator) {
       return none
     }
 
-    (place, try first_places.get(try found.inode))
+    (place, try own_paths.get(try found.inode))
   }))
 }
 

@@ -4,10 +4,10 @@
 // new name in one that stands for its new parent, or else a temporary name of its own. The journal
 // says which paths an old folder stands for. One that a run has made is known as a link is.
 import ./assignment { Bid }
+import ./direction { Direction }
 import ./journal { Journal, SavedItem }
 import ./layout { Survey, Ties }
 import ./operations { is_parked }
-import ./recovery { Direction }
 import ./tree { Place, Tree, root }
 
 pub data Links {
@@ -15,13 +15,13 @@ pub data Links {
   ties: Ties = Ties {},
 }
 
-// `homes` has the path that each old folder had, by its inode.
+// `old_paths` has the path that each old folder had, by its inode.
 pub fn identify(
   saved: Journal,
   direction: Direction,
   paths: Tree,
   found: Survey,
-  homes: Map<Int, Place>,
+  old_paths: Map<Int, Place>,
 ) -> Links {
   var counts = Map<Int, Int>()
   for item in saved.items { counts.increment(item.inode) }
@@ -34,10 +34,10 @@ pub fn identify(
   })
 
   partners = saved.partners_by_place()
-  ends = Map.of_pairs(homes.filter_map((inode, home) => (inode, try partners.get(home))))
+  new_paths = Map.of_pairs(old_paths.filter_map((inode, path) => (inode, try partners.get(path))))
   clues = Clues {
-    before: View.new(paths, found, linked.map(item => Place(item.from)), homes),
-    after: View.new(paths, found, linked.map(item => Place(item.to)), ends),
+    before: View.new(paths, found, linked.map(item => Place(item.from)), old_paths),
+    after: View.new(paths, found, linked.map(item => Place(item.to)), new_paths),
     parked_by_apply: Map.of(saved.parkings, parking => (parking.name, Place(parking.place))),
   }
 

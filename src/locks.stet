@@ -15,7 +15,7 @@ pub spec fn is_behind(layout: Layout, folder: Place, lock: Access) -> Bool {
 
   layout.tree.has(folder)
     and not lock.is_open()
-    and (layout.original(folder)?.access == lock
+    and (layout.requirement(folder)?.access == lock
       or (folder != root and is_behind(layout, layout.tree.parent(folder), lock)))
 }
 
@@ -61,7 +61,7 @@ pub fn by_folder(layout: Layout, brought: Map<Place, Access>) -> Map<Place, Lock
   for place in root..layout.tree.end() {
     if layout.before(place) is not :folder and layout.after(place) is not :folder { continue }
     above: Locks = if place == root { Frozen.of(Map()) } else { all[layout.tree.parent(place)] }
-    all[place] = inside(place, layout.original(place)?.access else brought.get(place), above)
+    all[place] = inside(place, layout.requirement(place)?.access else brought.get(place), above)
   }
 
   all

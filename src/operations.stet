@@ -72,7 +72,7 @@ type Tracker {
 
 fn Tracker.take_step(edit self, step: Step) -> Operation {
   match step {
-    :make(place) => :make_folder(@path(:made(place)), @layout.original(place)?.access)
+    :make(place) => :make_folder(@path(:made(place)), @layout.requirement(place)?.access)
     :remove(place) => :remove_folder(@path(:found(place)))
     :park(place) => {
       from = @path(:found(place))

@@ -5,19 +5,19 @@ import io
 import system { FileTime }
 import ./access { Access, Operator }
 import ./brought_locks
+import ./direction { Direction }
 import ./journal { Journal, SavedItem }
-import ./layout { Found, Goal, Layout, Original, Survey }
+import ./layout { Found, Goal, Layout, Survey }
 import ./links
 import ./mover { Stopped }
 import ./operations { is_parked }
 import ./plan { Plan }
 import ./quoting { quoted }
+import ./requirement { Requirement, Requirements }
 import ./rows { Refusal }
 import ./stamp { Stamp }
 import ./survey
 import ./tree { Name, Place, Tree, root }
-
-pub type Direction = onward | back
 
 // Whatever has appeared since the run began stays where it is. It can't travel with its folder and
 // be put back, since the journal wouldn't know where it belongs if this run stopped too.
@@ -36,8 +36,8 @@ pub fn lay_out(
 
   var paths = saved.tree() else fail journal.damaged()
   found = search(top, saved, operator, edit paths)
-  var originals = originals_of(saved, found)
-  linked = links.identify(saved, direction, paths, found, homes_of(originals))
+  var requirements = old_folders(saved, found)
+  linked = links.identify(saved, direction, paths, found, requirement.own_paths(requirements))
   located = locate(saved, direction, paths, found, linked.places)
   var problems = located.spare.map(
     place => "remove {quoted(paths.path(place))}, which is a spare name for a file"
@@ -54,29 +54,29 @@ pub fn lay_out(
   }
 
   if not problems.is_empty() { fail Refusal { problems } }
-  if direction is :onward { add_new_folders(saved, edit originals) }
-  guarded = add_windows_acls(top, paths, found, edit originals)
-  if direction is :onward { brought_locks.add(saved, found, edit originals) }
+  if direction is :onward { add_new_folders(saved, edit requirements) }
+  guarded = add_windows_acls(top, paths, found, edit requirements)
+  if direction is :onward { brought_locks.add(saved, found, edit requirements) }
   displaced = displaced_folders(paths, found, located.moves, guarded, direction)
-  folders: List<Place> = if direction is :back { originals.keys() } else { [] }
-  var fixed = located.newcomers.union(changed_folders(originals, found))
+  folders: List<Place> = if direction is :back { requirements.keys() } else { [] }
+  var fixed = located.newcomers.union(changed_folders(requirements, found))
   if record_path is some(path)
       and closed_folder_above(paths.add_path(path), paths, found) is some(folder) {
     fixed.add(folder)
   }
 
-  half_made = half_made_folders(paths, originals, found)
+  half_made = half_made_folders(paths, requirements, found)
   var goal = Goal {
     moves: located.moves,
     folders,
-    originals,
+    requirements,
     fixed,
     half_made,
     displaced,
     ties: linked.ties,
   }
 
-  brought_locks.accept_new_folders(saved, paths, found, operator, edit goal)
+  brought_locks.adopt_new_folders(saved, paths, found, operator, edit goal)
   Layout.new(paths, found, goal, operator)
 }
 
@@ -89,26 +89,26 @@ fn closed_folder_above(place: Place, paths: Tree, found: Survey) -> Place? {
 
 // A folder that's made again is private and empty until it's given its permissions. It has the old
 // one's name, though the folder above it may have yet to move.
-fn half_made_folders(paths: Tree, originals: Map<Place, Original>, found: Survey) -> Set<Place> {
-  old_inodes = Set.of(originals.map((_, original) => original.inode))
-  old_names = Set.of(originals.map((place, _) => paths.name(place)))
+fn half_made_folders(paths: Tree, requirements: Requirements, found: Survey) -> Set<Place> {
+  old_paths = requirement.own_paths(requirements)
+  old_names = Set.of(requirements.map((place, _) => paths.name(place)))
   filled = Set.of(found.map((place, _) => paths.parent(place)))
   Set.of(found.filter_map((place, entry) => {
     :folder(now) = entry.content else return none
     is_half_made = (now.mode & 0o777) == access.private_mode
       and not filled.has(place)
       and old_names.has(paths.name(place))
-      and not old_inodes.has(entry.inode)
+      and not old_paths.has(try entry.inode)
     if is_half_made { some(place) } else { none }
   }))
 }
 
 // The old folders that are at their paths, with other permissions than the journal has. One that's
 // made in the place of such a folder would get the journal's.
-fn changed_folders(originals: Map<Place, Original>, found: Survey) -> Set<Place> {
-  Set.of(originals.filter_map((place, original) => {
+fn changed_folders(requirements: Requirements, found: Survey) -> Set<Place> {
+  Set.of(requirements.filter_map((place, required) => {
     some(Found { content: :folder(now), inode, .. }) = found.get(place) else return none
-    if inode == original.inode and now != original.access { some(place) } else { none }
+    if required.is_own(inode) and now != required.access { some(place) } else { none }
   }))
 }
 
@@ -120,26 +120,24 @@ pub spec fn sends(layout: Layout, inode: Int, end: Place) -> Bool {
 }
 
 // A removed folder's inode is often given to the next one that's made, even at the same path.
-fn originals_of(saved: Journal, found: Survey) -> Map<Place, Original> {
+fn old_folders(saved: Journal, found: Survey) -> Requirements {
   creations = Map.of_pairs(found.filter_map((_, entry) => (try entry.inode, try entry.created)))
   Map.of(saved.folders, folder => {
     is_reused = folder.created is some(created)
       and creations.get(folder.inode) is some(latest)
       and latest != created
     inode: Int? = if is_reused { none } else { folder.inode }
-    (Place(folder.place), Original { inode, created: folder.created, access: folder.access })
+    (
+      Place(folder.place),
+      Requirement { access: folder.access, source: :old_folder(inode, folder.created) },
+    )
   })
 }
 
-// The path of each old folder, by its inode.
-pub fn homes_of(originals: Map<Place, Original>) -> Map<Int, Place> {
-  Map.of_pairs(originals.filter_map((home, original) => (try original.inode, home)))
-}
-
 // A resume treats their paths as it does those of old folders. An undo has no use for them.
-fn add_new_folders(saved: Journal, edit originals: Map<Place, Original>) {
+fn add_new_folders(saved: Journal, edit requirements: Requirements) {
   for folder in saved.new_folders {
-    originals[Place(folder.place)] = Original.of_new_folder(folder.access)
+    requirements[Place(folder.place)] = Requirement { access: folder.access, source: :keep_access }
   }
 }
 
@@ -149,18 +147,18 @@ fn add_windows_acls(
   top: io.Folder,
   paths: Tree,
   found: Survey,
-  edit originals: Map<Place, Original>,
+  edit requirements: Requirements,
 ) -> Map<Place, Place> {
-  homes = homes_of(originals)
+  old_paths = requirement.own_paths(requirements)
   var guarded = Map<Place, Place>()
   for place, entry in found {
     Found { content: :folder(now), inode: some(inode), .. } = entry else continue
-    home = homes.get(inode) else continue
-    had = originals[home].access
+    home = old_paths.get(inode) else continue
+    had = requirements[home].access
     if place == root or now.acl == had.acl or not now.is_like(had) { continue }
 
     if access.acl_apart_from_windows(top.subfolder(paths.path(place))) == had.acl {
-      originals[home].access = now
+      requirements[home].access = now
       guarded[place] = home
     }
   }
@@ -349,12 +347,6 @@ fn locate(
   located
 }
 
-// Whether a folder that this user can't remake may be left private. A resume leaves that job for a
-// user who can do it, unless nobody can or the first run wasn't to make the folder at all.
-fn may_give_up(wanted: Original, direction: Direction) -> Bool {
-  direction is :back or wanted.access.acl is not :absent or wanted.is_brought
-}
-
 // Another user may have moved a folder away that this one can't remake. It's best to stop before
 // any file is shut inside a private one.
 pub fn stop_if_access_would_be_lost(
@@ -366,26 +358,20 @@ pub fn stop_if_access_would_be_lost(
 ) {
   for at, operation in planned.operations.filter(operation => operation is :make_folder(_, _)) {
     :make_folder(path, _) = operation else continue
-    wanted = layout.original(planned.made[at]) else continue
-    if not operator.can_remake(wanted.access) and not may_give_up(wanted, direction) {
+    wanted = layout.requirement(planned.made[at]) else continue
+    if not operator.can_remake(wanted.access) and wanted.excuse(direction) is none {
       fail Stopped { doing: operation.describe(), cause: top.error(path, :denied) }
     }
   }
 }
 
 // Files are about to go into these folders, which may let in people whom the old ones at their
-// paths shut out. They can't have the old permissions yet, as other files may still have to leave
-// them. One that stands in at a new path is open to all, so it can have its lock at once.
+// paths shut out.
 pub fn close_stand_ins(top: io.Folder, layout: Layout, stand_ins: [Place], operator: Operator) {
   for place in stand_ins {
     path = layout.tree.path(place)
-    closed = if layout.original(place) is some(Original { is_brought: true, access: lock, .. }) {
-      lock
-    } else {
-      Access { ..layout.found_access(place), mode: access.private_mode, user: operator.user }
-    }
-
-    closed.give_to(top, path)
+    required = layout.requirement(place) else panic("a folder stands in for nothing")
+    required.for_stand_in(layout.found_access(place), operator).give_to(top, path)
     top.sync(path)
   }
 }
@@ -395,13 +381,13 @@ pub fn close_stand_ins(top: io.Folder, layout: Layout, stand_ins: [Place], opera
 pub fn restore_access(top: io.Folder, layout: Layout, direction: Direction, operator: Operator) {
   var has_synced = false
   for place in root..layout.tree.end() {
-    folder = layout.original(place) else continue
+    folder = layout.requirement(place) else continue
     if place == root or layout.after(place) is not :folder { continue }
 
     path = layout.tree.path(place)
     details = file_details.metadata_in(top, path) else fail top.error(path, :missing)
 
-    if folder.is_brought and details.inode == folder.inode {
+    if folder.source is :adopted_folder(_) and folder.is_own(details.inode) {
       if brought_locks.warning(access.of_folder(top.subfolder(path)), folder.access) is some(text) {
         io.print_error("regroup: {quoted(path)} {text}")
       }
@@ -411,11 +397,11 @@ pub fn restore_access(top: io.Folder, layout: Layout, direction: Direction, oper
 
     // A folder that's removed and made again often gets the same inode. So a private one may be
     // half made, unless its time of creation is the old one's too.
-    if details.inode == folder.inode and (details.mode & 0o777) != access.private_mode { continue }
+    if folder.is_own(details.inode) and (details.mode & 0o777) != access.private_mode { continue }
 
     opened = top.subfolder(path)
-    if details.inode == folder.inode
-        and folder.created is some(created)
+    if folder.is_own(details.inode)
+        and folder.created() is some(created)
         and stamp.time_of_creation(opened.handle, opened) == created {
       continue
     }
@@ -424,7 +410,7 @@ pub fn restore_access(top: io.Folder, layout: Layout, direction: Direction, oper
     if folder.accepts(details.inode, now) { continue }
 
     // A journal of version 1 leaves out the ACL of a folder that stays.
-    if details.inode == folder.inode
+    if folder.is_own(details.inode)
         and folder.access.acl is :absent
         and now.is_like(folder.access) {
       continue
@@ -434,10 +420,8 @@ pub fn restore_access(top: io.Folder, layout: Layout, direction: Direction, oper
       // Otherwise a power cut could bring a private file back into a folder that's been opened up.
       if not replace(edit has_synced, true) { mover.sync(top, layout) }
       folder.access.give_to(top, path)
-    } else if folder.is_brought {
-      io.print_error("regroup: {quoted(path)} {brought_locks.left_private}")
-    } else if may_give_up(folder, direction) {
-      io.print_error("regroup: {quoted(path)} couldn't be given its old permissions")
+    } else if folder.excuse(direction) is some(warning) {
+      io.print_error("regroup: {quoted(path)} {warning}")
     } else {
       fail top.error(path, :denied)
     }

@@ -25,9 +25,9 @@ pub spec fn keeps_permissions(layout: Layout, planned: [Operation]) -> Bool {
   every place: Place {
     if layout.tree.has(place)
         and layout.after(place) is :folder
-        and layout.original(place) is some(original) {
+        and layout.requirement(place) is some(required) {
       end = layout.tree.route(place)
-      is_made_with(planned, end, original.access) and every from: Place {
+      is_made_with(planned, end, required.access) and every from: Place {
         if layout.tree.has(from)
             and layout.before(from) is not :nothing
             and follow(planned, layout.tree.route(from)) == some(end) {
@@ -134,10 +134,10 @@ fn set_up(layout: Layout) -> Stage? {
 
 // Whether this entry may end at `place`, if that's the path of an old folder.
 fn has_permissions(id: Id, place: Place, layout: Layout, planned: [Operation]) -> Bool {
-  original = layout.original(place) else return true
+  required = layout.requirement(place) else return true
   found_count = Int(layout.tree.end())
   if id < found_count { return layout.suits(Place(id), place) }
-  planned.get(id - found_count) is some(:make_folder(_, given)) and given == original.access
+  planned.get(id - found_count) is some(:make_folder(_, given)) and given == required.access
 }
 
 fn is_at_end(scene: Stage, layout: Layout, planned: [Operation]) -> Bool {
