@@ -1,9 +1,9 @@
 // Where `apply` planned to move a folder with a lock whole to a new path, a resume keeps that path
 // as if it had had such a folder. So it has the lock even if the folder can't move there any more.
-import ./access { Access, Operator, private_mode }
+import ./access { Access, Operator }
 import ./journal { Journal }
 import ./layout { Found, Goal, Survey }
-import ./requirement { Requirement, Requirements, left_private }
+import ./requirement { Requirement, Requirements }
 import ./tree { Place, Tree }
 
 pub fn add(saved: Journal, found: Survey, edit requirements: Requirements) {
@@ -74,14 +74,4 @@ pub fn adopt_new_folders(
       or (now.is_open() and in_use.has(place))
     if in_our_use.has(place) or not is_unfit { required.source = :adopted_folder(inode) }
   }
-}
-
-// What the user has to be told of a folder that has kept what it has, in the place of `lock`.
-pub fn warning(now: Access, lock: Access) -> Text? {
-  if now.is_open() {
-    return "was there already, so it's left open to all and not given its lock"
-  }
-
-  is_left_private = (now.mode & 0o777) == private_mode and Access { ..now, mode: lock.mode } != lock
-  if is_left_private { left_private } else { none }
 }

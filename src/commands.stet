@@ -16,6 +16,7 @@ import ./record { Record }
 import ./record_place
 import ./recovery
 import ./rehearsal
+import ./restoring
 import ./rows { Refusal, Row }
 import ./survey
 import ./tree { Place, Tree, route_of }
@@ -271,16 +272,16 @@ pub fn recover(
   laid_out = recovery.lay_out(top, saved, direction, skips_missing, operator, record_below)
   planned = Plan.new(laid_out)
   recorded = open_record(record_path, root, saved, planned, is_recovery: true)
-  recovery.stop_if_access_would_be_lost(top, laid_out, planned, direction, operator)
+  restoring.stop_if_access_would_be_lost(top, laid_out, planned, direction, operator)
   stopping_at("sync the journal", () => journal.make_durable(top))
   stopping_at(
     "make a folder private",
-    () => recovery.close_stand_ins(top, laid_out, planned.stand_ins, operator),
+    () => restoring.close_stand_ins(top, laid_out, planned.stand_ins, operator),
   )
   mover.carry_out(top, planned.operations, operator, recorded)
   stopping_at(
     "restore permissions",
-    () => recovery.restore_access(top, laid_out, direction, operator),
+    () => restoring.restore_access(top, laid_out, direction, operator),
   )
   conclude(top, laid_out, planned)
 }

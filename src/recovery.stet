@@ -1,17 +1,14 @@
 // Works out what's left to do after a run was cut short, by finding the journal's items on the
 // disk.
-import file_details
 import io
 import system { FileTime }
-import ./access { Access, Operator }
+import ./access { Operator }
 import ./brought_locks
 import ./direction { Direction }
 import ./journal { Journal, SavedItem }
 import ./layout { Found, Goal, Layout, Survey }
 import ./links
-import ./mover { Stopped }
 import ./operations { is_parked }
-import ./plan { Plan }
 import ./quoting { quoted }
 import ./requirement { Requirement, Requirements }
 import ./rows { Refusal }
@@ -345,85 +342,4 @@ fn locate(
   }))
 
   located
-}
-
-// Another user may have moved a folder away that this one can't remake. It's best to stop before
-// any file is shut inside a private one.
-pub fn stop_if_access_would_be_lost(
-  top: io.Folder,
-  layout: Layout,
-  planned: Plan,
-  direction: Direction,
-  operator: Operator,
-) {
-  for at, operation in planned.operations.filter(operation => operation is :make_folder(_, _)) {
-    :make_folder(path, _) = operation else continue
-    wanted = layout.requirement(planned.made[at]) else continue
-    if not operator.can_remake(wanted.access) and wanted.excuse(direction) is none {
-      fail Stopped { doing: operation.describe(), cause: top.error(path, :denied) }
-    }
-  }
-}
-
-// Files are about to go into these folders, which may let in people whom the old ones at their
-// paths shut out.
-pub fn close_stand_ins(top: io.Folder, layout: Layout, stand_ins: [Place], operator: Operator) {
-  for place in stand_ins {
-    path = layout.tree.path(place)
-    required = layout.requirement(place) else panic("a folder stands in for nothing")
-    required.for_stand_in(layout.found_access(place), operator).give_to(top, path)
-    top.sync(path)
-  }
-}
-
-// A crash may have come between making a folder and setting its permissions. A folder that has
-// never left its path is left alone, since someone may have changed it so that the run could go on.
-pub fn restore_access(top: io.Folder, layout: Layout, direction: Direction, operator: Operator) {
-  var has_synced = false
-  for place in root..layout.tree.end() {
-    folder = layout.requirement(place) else continue
-    if place == root or layout.after(place) is not :folder { continue }
-
-    path = layout.tree.path(place)
-    details = file_details.metadata_in(top, path) else fail top.error(path, :missing)
-
-    if folder.source is :adopted_folder(_) and folder.is_own(details.inode) {
-      if brought_locks.warning(access.of_folder(top.subfolder(path)), folder.access) is some(text) {
-        io.print_error("regroup: {quoted(path)} {text}")
-      }
-
-      continue
-    }
-
-    // A folder that's removed and made again often gets the same inode. So a private one may be
-    // half made, unless its time of creation is the old one's too.
-    if folder.is_own(details.inode) and (details.mode & 0o777) != access.private_mode { continue }
-
-    opened = top.subfolder(path)
-    if folder.is_own(details.inode)
-        and folder.created() is some(created)
-        and stamp.time_of_creation(opened.handle, opened) == created {
-      continue
-    }
-
-    now = access.of_folder(opened)
-    if folder.accepts(details.inode, now) { continue }
-
-    // A journal of version 1 leaves out the ACL of a folder that stays.
-    if folder.is_own(details.inode)
-        and folder.access.acl is :absent
-        and now.is_like(folder.access) {
-      continue
-    }
-
-    if operator.can_remake(folder.access) {
-      // Otherwise a power cut could bring a private file back into a folder that's been opened up.
-      if not replace(edit has_synced, true) { mover.sync(top, layout) }
-      folder.access.give_to(top, path)
-    } else if folder.excuse(direction) is some(warning) {
-      io.print_error("regroup: {quoted(path)} {warning}")
-    } else {
-      fail top.error(path, :denied)
-    }
-  }
 }

@@ -2,11 +2,12 @@
 // root. The disk keeps owners and refuses to give a folder away, but lets anyone into any folder.
 import bytes { Bytes }
 import crc
+import file_details
 import random
 import system { FakeDisk, FakeStdout }
 import tasks
 import unix { FakeProcess, FakeStderr, FileControl, FileIdentity, FileInfo }
-import ./access { AccountId }
+import ./access { Access, AccountId }
 import ./commands
 import ./mover { Stopped }
 import ./plain_rules

@@ -85,7 +85,36 @@ pub fn Requirement.for_stand_in(self, access: Access, operator: Operator) -> Acc
   }
 }
 
-pub const left_private = "couldn't be given its lock, so it's left private"
+// The folder that's at a path after a recovery's last operation.
+pub type Occupant = old_folder | adopted(Access) | other(Access)
+
+// What the recovery then does about it.
+pub type Ending = leave | leave_and_warn(Text) | give_access | stop
+
+pub fn Requirement.ending(
+  self,
+  occupant: Occupant,
+  direction: Direction,
+  operator: Operator,
+) -> Ending {
+  match occupant {
+    :old_folder => :leave
+    :adopted(now) if now.is_open() => :leave_and_warn(left_open)
+    :adopted(now) if @is_left_private(now) => :leave_and_warn(left_private)
+    :adopted(_) => :leave
+    :other(now) if now == @access => :leave
+    :other(_) if operator.can_remake(@access) => :give_access
+    :other(_) => if @excuse(direction) is some(warning) { :leave_and_warn(warning) } else { :stop }
+  }
+}
+
+const left_open = "was there already, so it's left open to all and not given its lock"
+const left_private = "couldn't be given its lock, so it's left private"
+
+// Whether a folder is as an earlier resume leaves one that it can't give the owner, group or ACL.
+fn Requirement.is_left_private(self, now: Access) -> Bool {
+  (now.mode & 0o777) == private_mode and Access { ..now, mode: @access.mode } != @access
+}
 
 // The warning with which a user who can't give these permissions leaves the folder private. Returns
 // none if a resume has to leave the job to a user who can, though nobody can give an ACL.
