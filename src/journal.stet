@@ -9,6 +9,7 @@ import file_details
 import io
 import system { FileTime, Stat }
 import ./access { Access, AccountId, Acl, Mode, Operator }
+import ./direction { Direction }
 import ./layout { Layout, Survey }
 import ./plan { Plan }
 import ./quoting { quoted }
@@ -44,6 +45,14 @@ pub data SavedParking { place: u32, name: Text }
 
 pub data SavedTable { inode: Int, stamp: Stamp }
 pub data SavedRecord { inode: Int, created: Int? }
+
+// Where a recovery has to take it.
+pub fn SavedItem.end(self, direction: Direction) -> Place {
+  match direction {
+    :onward => Place(@to)
+    :back => Place(@from)
+  }
+}
 
 pub fn SavedTable.of(stat: Stat) -> SavedTable? {
   if stat.kind is :file { SavedTable { inode: stat.inode, stamp: Stamp.of(stat) } } else { none }

@@ -10,6 +10,7 @@ import unix { FakeProcess, FakeStderr, FileControl, FileIdentity, FileInfo }
 import ./access { Access, AccountId }
 import ./commands
 import ./mover { Stopped }
+import ./operations
 import ./plain_rules
 import ./record_place { Unusable }
 import ./rows
@@ -565,7 +566,12 @@ test "a new file stays where it is, even if a resume is cut short too" {
   expect are_in_place("{files} manuals/new", has_moved: true)
 }
 
-data OldJournal { paths: List<journal.SavedPath>, items: List<SavedItem>, folders: List<OldFolder> }
+data OldJournal {
+  paths: List<journal.SavedPath>,
+  items: List<journal.SavedItem>,
+  folders: List<OldFolder>,
+}
+
 data OldFolder { inode: Int, place: u32, access: OldAccess }
 data OldAccess { mode: Int, user: Int, group: Int, can_be_remade: Bool }
 
