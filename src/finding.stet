@@ -4,7 +4,8 @@ import system { FileTime }
 import ./access { Operator }
 import ./direction { Direction }
 import ./journal { Journal, SavedItem }
-import ./layout { Survey }
+import ./layout { Survey, Ties }
+import ./links
 import ./operations { is_parked }
 import ./stamp { Stamp }
 import ./survey
@@ -49,20 +50,15 @@ fn KnownItems.has(self, top: io.Folder, paths: Tree, place: Place, inode: Int, n
 }
 
 pub data Located {
-  moves: Map<Place, Place> = Map(),
-  missing: List<Place> = [],  // the first places of the items that weren't found
-  // Some disks, such as NFS, rename by adding one name and then removing the other. A crash can
-  // leave both. It could also be a link that someone made, so it's for the user to remove.
-  spare: List<Place> = [],
-  newcomers: Set<Place> = Set(),  // the items that aren't the journal's
+  moves: Map<Place, Place>,  // where each item that was found has to end
+  missing: List<Place>,      // where each of the others began
+  spare: List<Place>,        // second names of items that were found
+  newcomers: Set<Place>,     // the items that aren't the journal's
+  ties: Ties,
 }
 
 spec fn has_item(found: Survey, place: Place, inode: Int) -> Bool {
   found.get(place) is some(entry) and entry.inode == inode and entry.content is not :folder(_)
-}
-
-spec fn is_sought(sought: Map<Int, List<SavedItem>>, item: SavedItem) -> Bool {
-  sought.get(item.inode) is some(items) and items.has(item)
 }
 
 // Whether something with the item's inode is sent to `end`.
@@ -70,12 +66,13 @@ spec fn is_located(found: Survey, moves: Map<Place, Place>, inode: Int, end: Pla
   any place, to in moves { to == end and has_item(found, place, inode) }
 }
 
+// `old_paths` has the path that each old folder had, by its inode.
 pub fn locate(
   saved: Journal,
   direction: Direction,
   paths: Tree,
   found: Survey,
-  link_places: Map<Place, Place?>,
+  old_paths: Map<Int, Place>,
 ) -> Located {
   claim if result.missing.is_empty() {
     every item in saved.items {
@@ -83,79 +80,88 @@ pub fn locate(
     }
   }
 
-  // An item isn't sought if it's a hard link that has been told from the others, or else if it's
-  // already where it has to end.
-  var located = Located {}, sought = Map<Int, List<SavedItem>>(), names = Set<(Int, Name)>()
+  candidates = candidates_in(found, saved, paths)
+  linked = links.identify(saved, direction, paths, found, old_paths, candidates)
+  var first_candidates = Map<Int, Place>()
+  for (place, inode) in candidates { _ = first_candidates.get_or_insert(inode, place) }
+
+  var moves = Map<Place, Place>(), missing = List<SavedItem>()
   for at, item in saved.items {
-    invariant every done in saved.items[..at] {
-      is_sought(sought, done) or is_located(found, located.moves, done.inode, done.end(direction))
+    invariant if missing.is_empty() {
+      every done in saved.items[..at] { is_located(found, moves, done.inode, done.end(direction)) }
     }
 
-    invariant every inode, items in sought {
-      every other in items { other.inode == inode }
+    // Only `links` can tell where a hard link is. Any other item may be at its end already.
+    end = item.end(direction)
+    likely: Place? = linked.places.get(Place(item.from))
+      else if is_at(found, end, item) { some(end) } else { first_candidates.get(item.inode) }
+    if likely is some(place) and is_at(found, place, item) and not moves.has(place) {
+      moves[place] = end
+    } else {
+      missing.push(item)
     }
+  }
 
+  Located {
+    missing: in_order_of_files(missing, saved).map(item => Place(item.from)),
+    spare: spare_names(candidates, moves, missing),
+    newcomers: newcomers_in(found, moves),
+    moves,
+    ties: linked.ties,
+  }
+}
+
+fn is_at(found: Survey, place: Place, item: SavedItem) -> Bool {
+  found.get(place) is some(entry) and entry.inode == item.inode and entry.content is not :folder(_)
+}
+
+// Each place, with its inode, that could have one of the journal's items. No run gives a file any
+// name but its old one, its new one or a temporary one, so any other is a link that someone made.
+fn candidates_in(found: Survey, saved: Journal, paths: Tree) -> List<(Place, Int)> {
+  var names = Set<(Int, Name)>()
+  for item in saved.items {
     for end in [item.from, item.to] { names.add((item.inode, paths.name(Place(end)))) }
-    edit items = sought.get_or_insert(item.inode, [])
-    likely: Place? = link_places.get(Place(item.from)) else some(item.end(direction))
-    if likely is some(place)
-        and found.get(place) is some(entry)
-        and entry.inode == item.inode
-        and entry.content is not :folder(_)
-        and not located.moves.has(place) {
-      located.moves[place] = item.end(direction)
-    } else {
-      items.push(item)
-    }
   }
 
-  // No run gives a file any other name, so one that has another is a link that someone has made.
-  var others = Map<Place, Int>(), counts = Map<Int, Int>()
-  for place, entry in found {
-    invariant every other, inode in others {
-      has_item(found, other, inode) and not located.moves.has(other)
-    }
-
-    if located.moves.has(place) or entry.content is :folder(_) { continue }
-    inode = entry.inode else continue
+  found.filter_map((place, entry) => {
+    if entry.content is :folder(_) { return none }
+    inode = try entry.inode
     if names.has((inode, paths.name(place))) or is_parked(paths, place) {
-      others[place] = inode
-      counts.increment(inode)
-    }
-  }
-
-  for place, inode in others {
-    invariant every sought_inode, items in sought {
-      every other in items { other.inode == sought_inode }
-    }
-
-    invariant every moved, _ in located.moves { not _rest.has(moved) }
-    invariant every item in saved.items {
-      is_sought(sought, item) or is_located(found, located.moves, item.inode, item.end(direction))
-    }
-
-    edit items = sought.get(inode) else continue
-
-    // There's no telling which links have been removed, and this one mustn't go to their paths.
-    if items.size > counts[inode] { continue }
-    if items.pop() is some(item) {
-      located.moves[place] = item.end(direction)
+      (place, inode)
     } else {
-      located.spare.push(place)
+      none
     }
-  }
+  })
+}
 
-  for _, items in sought {
-    invariant if located.missing.is_empty() {
-      every inode, left in sought { _rest.has(inode) or left.is_empty() }
-    }
+// Some disks, such as NFS, rename by adding one name and then removing the other. A crash can leave
+// both. It could also be a link that someone made, so it's for the user to remove. But a name isn't
+// spare if it may be one of its file's missing links.
+fn spare_names(
+  candidates: [(Place, Int)],
+  moves: Map<Place, Place>,
+  missing: [SavedItem],
+) -> List<Place> {
+  incomplete = Set.of(missing.map(item => item.inode))
+  candidates.filter_map(((place, inode)) => if moves.has(place) or incomplete.has(inode) {
+    none
+  } else {
+    some(place)
+  })
+}
 
-    located.missing.extend(items.map(item => Place(item.from)))
-  }
-
-  located.newcomers = Set.of(found.filter_map((place, entry) => {
-    if entry.content is :folder(_) or located.moves.has(place) { none } else { some(place) }
+fn newcomers_in(found: Survey, moves: Map<Place, Place>) -> Set<Place> {
+  Set.of(found.filter_map((place, entry) => {
+    if entry.content is :folder(_) or moves.has(place) { none } else { some(place) }
   }))
+}
 
-  located
+// Keeps each file's hard links together, where the journal has the first of them.
+fn in_order_of_files(items: [SavedItem], saved: Journal) -> List<SavedItem> {
+  claim result.size == items.size
+
+  if items.is_empty() { return [] }
+  var ranks = Map<Int, Size>()
+  for at, item in saved.items { _ = ranks.get_or_insert(item.inode, at) }
+  items.sorted_by(item => ranks[item.inode])
 }

@@ -15,13 +15,15 @@ pub data Links {
   ties: Ties = Ties {},
 }
 
-// `old_paths` has the path that each old folder had, by its inode.
+// `old_paths` has the path that each old folder had, by its inode. `candidates` has the places,
+// with their inodes, whose names a run could have given them.
 pub fn identify(
   saved: Journal,
   direction: Direction,
   paths: Tree,
   found: Survey,
   old_paths: Map<Int, Place>,
+  candidates: [(Place, Int)],
 ) -> Links {
   var counts = Map<Int, Int>()
   for item in saved.items { counts.increment(item.inode) }
@@ -53,8 +55,24 @@ pub fn identify(
     links.ties.first_places[seen[at]] = first_place
   }
 
+  match_leftovers(linked, candidates, edit links)
   if not saved.is_older() { clues.view(direction).tie(paths, seen, edit links.ties) }
   links
+}
+
+// A link that someone has moved to another folder fits none of the paths. It's only taken for a
+// missing one if there's one for each that its file is missing. Otherwise there's no telling which
+// have been removed, and it mustn't go to their paths.
+fn match_leftovers(linked: [SavedItem], candidates: [(Place, Int)], edit links: Links) {
+  leftovers = candidates
+    .filter(((place, _)) => not links.ties.first_places.has(place))
+    .group_by(((_, inode)) => inode)
+  unmatched = linked.filter(item => links.places[Place(item.from)] is none)
+  for inode, items in unmatched.group_by(item => item.inode) {
+    places = leftovers.get(inode) else continue
+    if places.size < items.size { continue }
+    for at, item in items.reversed() { links.places[Place(item.from)] = places[at].0 }
+  }
 }
 
 type Clues { before: View, after: View, parked_by_apply: Map<Text, Place> }

@@ -7,7 +7,6 @@ import ./direction { Direction }
 import ./finding
 import ./journal { Journal }
 import ./layout { Found, Goal, Layout, Survey }
-import ./links
 import ./quoting { quoted }
 import ./requirement { Requirement, Requirements }
 import ./rows { Refusal }
@@ -31,8 +30,7 @@ pub fn lay_out(
   var paths = saved.tree() else fail journal.damaged()
   found = finding.search(top, saved, operator, edit paths)
   var requirements = old_folders(saved, found)
-  linked = links.identify(saved, direction, paths, found, requirement.own_paths(requirements))
-  located = finding.locate(saved, direction, paths, found, linked.places)
+  located = finding.locate(saved, direction, paths, found, requirement.own_paths(requirements))
   var problems = located.spare.map(
     place => "remove {quoted(paths.path(place))}, which is a spare name for a file"
   )
@@ -67,7 +65,7 @@ pub fn lay_out(
     fixed,
     half_made,
     displaced,
-    ties: linked.ties,
+    ties: located.ties,
   }
 
   brought_locks.adopt_new_folders(saved, paths, found, operator, edit goal)
