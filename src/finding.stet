@@ -6,6 +6,7 @@ import ./direction { Direction }
 import ./journal { Journal, SavedItem }
 import ./layout { Survey, Ties }
 import ./links
+import ./older_journals
 import ./operations { is_parked }
 import ./stamp { Stamp }
 import ./survey
@@ -17,7 +18,8 @@ pub fn search(top: io.Folder, saved: Journal, operator: Operator, edit paths: Tr
   claim paths.extends(old paths)
 
   known = KnownItems {
-    stamps: Map.of(saved.items, item => (item.inode, item.stamp)),
+    stamps: Map.of_pairs(saved.items.filter_map(item => (item.inode, try item.stamp))),
+    unstamped: older_journals.unstamped_inodes(saved),
     saved_at: journal.time_of_saving(top),
   }
 
@@ -38,12 +40,12 @@ pub fn search(top: io.Folder, saved: Journal, operator: Operator, edit paths: Tr
   found
 }
 
-type KnownItems { stamps: Map<Int, Stamp?>, saved_at: FileTime }  // by inode
+// The journal's items, by their inodes.
+type KnownItems { stamps: Map<Int, Stamp>, unstamped: Set<Int>, saved_at: FileTime }
 
 // Whether what's at `place` is one of them, even if it has been edited in place.
 fn KnownItems.has(self, top: io.Folder, paths: Tree, place: Place, inode: Int, now: Stamp) -> Bool {
-  saved = @stamps.get(inode) else return false
-  had = saved else return true
+  had = @stamps.get(inode) else return @unstamped.has(inode)
   now == had
     or (now.is_folder == had.is_folder
       and stamp.existed_at(@saved_at, top, paths.path(place), now.is_folder))

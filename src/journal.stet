@@ -19,8 +19,8 @@ import ./tree { Place, Route, Tree, root }
 
 pub const file_name = ".regroup-journal"
 
-// Places are saved as their numbers. `paths` has each but the root, in order. An older journal has
-// no stamps, and only a run with --keep-access has new folders.
+// Places are saved as their numbers. `paths` has each but the root, in order. Only a run with
+// --keep-access has new folders. `older_journals` says what earlier programs left out.
 pub data Journal {
   paths: List<SavedPath>,
   items: List<SavedItem>,
@@ -225,9 +225,6 @@ pub fn Journal.tree(self) -> Tree? {
   paths
 }
 
-// An older journal doesn't say where any folder was to end, not even the root.
-pub fn Journal.is_older(self) -> Bool { @partners.is_empty() }
-
 pub fn Journal.partners_by_place(self) -> Map<Place, Place> {
   Map.of(@partners, partner => (Place(partner.from), Place(partner.to)))
 }
@@ -245,6 +242,8 @@ pub fn Journal.needs(self, path: Str) -> Bool {
 
   true
 }
+
+pub fn Journal.has_inode(self, inode: Int) -> Bool { @items.any(item => item.inode == inode) }
 
 // Whether it has all that was in the folder above this path.
 pub fn Journal.lists_folder_of(self, path: Str) -> Bool {

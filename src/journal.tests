@@ -1,4 +1,5 @@
 import codec
+import ./older_journals { lacks_plan }
 import ./samples
 
 // Root's run of `a/1>one z/1>z/2`, in which both folders had an ACL.
@@ -48,7 +49,7 @@ test "a journal makes no sense if a new folder isn't one of its paths" {
 
 test "a journal from before the plan was saved is known for an older one" {
   for saved in [version_1, unstamped, before_keep_access] {
-    expect decode(codec.from_hex(saved) else panic("not hex"))?.is_older() == true
+    expect lacks_plan(decode(codec.from_hex(saved) else panic("not hex")) else panic("refused"))
   }
 }
 
@@ -60,5 +61,5 @@ test "a journal has where each folder was to end, and each temporary name" {
     == [("", ""), ("a", "b")]
   expect journal.parkings.map(parking => (paths.path(Place(parking.place)), parking.name))
     == [("x", ".regroup-parked-1")]
-  expect not journal.is_older()
+  expect not lacks_plan(journal)
 }

@@ -49,7 +49,8 @@ pub data Goal {
   // These mustn't leave their paths even for a moment, and nor may the folders above them.
   fixed: Set<Place> = Set(),
   half_made: Set<Place> = Set(),  // empty folders that may never have been given their permissions
-  displaced: Set<Place> = Set(),  // folders whose ACLs are needed back at their old paths
+  // Folders whose Windows ACLs are needed back at their old paths (see `older_journals`).
+  displaced: Set<Place> = Set(),
   ties: Ties = Ties {},
 }
 
@@ -410,7 +411,7 @@ pub fn Layout.new(take tree: Tree, survey: Survey, goal: Goal, operator: Operato
 
   var problems = List<Text>()
   var spots = place_items(tree, survey, goal, operator, edit problems)
-  strays = strays_in(survey, goal, operator)
+  strays = strays_in(survey, goal, operator).union(goal.displaced)
   add_folders(tree, strays, edit spots, edit problems)
   if not problems.is_empty() { fail Refusal { problems } }
   homes = homes_in(survey, goal, operator)
@@ -539,7 +540,7 @@ fn Goal.pins(self, place: Place, content: Content, operator: Operator) -> Bool {
 // A folder that doesn't meet its path's requirement has to make way, unless it can stand in. A
 // half-made one can't, since new folders would inherit from it.
 fn strays_in(survey: Survey, goal: Goal, operator: Operator) -> Set<Place> {
-  var strays = copy goal.displaced
+  var strays = Set<Place>()
   for place, required in goal.requirements {
     some(Found { content: :folder(access), inode, .. }) = survey.get(place) else continue
     if place == root or not required.is_unmet_by(inode, access) { continue }

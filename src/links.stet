@@ -7,6 +7,7 @@ import ./assignment { Bid }
 import ./direction { Direction }
 import ./journal { Journal, SavedItem }
 import ./layout { Survey, Ties }
+import ./older_journals
 import ./operations { is_parked }
 import ./tree { Place, Tree, root }
 
@@ -56,7 +57,10 @@ pub fn identify(
   }
 
   match_leftovers(linked, candidates, edit links)
-  if not saved.is_older() { clues.view(direction).tie(paths, seen, edit links.ties) }
+  if not older_journals.lacks_plan(saved) {
+    clues.view(direction).tie(paths, seen, edit links.ties)
+  }
+
   links
 }
 

@@ -6,6 +6,7 @@ import system { FileTime, Stat }
 import tasks
 import unix { FileInfo }
 import ./journal { Journal, SavedTable }
+import ./older_journals
 import ./operations { Operation }
 import ./quoting { quoted }
 import ./record
@@ -104,14 +105,13 @@ fn is_new(file: Path, stat: Stat, path: Str, root: Path, saved: Journal) -> Bool
   if identity == saved.record { return true }
 
   saved_at = journal.time_of_saving(io.Folder.open_to_read(root))
-  if identity.created is some(nanos) {
-    if FileTime.from_nanos(nanos) > saved_at { return true }
-    if not saved.is_older() { return false }
+  is_newer = match identity.created {
+    some(nanos) => FileTime.from_nanos(nanos) > saved_at
+    // The disk keeps no time of creation, but the journal may list its folder without it.
+    none => not saved.has_inode(stat.inode) and saved.lists_folder_of(path)
   }
 
-  // The disk keeps no time of creation, or the journal doesn't name the record that came before it.
-  if saved.items.any(item => item.inode == stat.inode) { return false }
-  saved.lists_folder_of(path) or (saved.is_older() and stat.size > 0 and stat.modified >= saved_at)
+  is_newer or older_journals.may_be_unnamed_record(saved, saved_at, path, stat)
 }
 
 fn is_like_a_record(file: Path) -> Bool {

@@ -7,6 +7,7 @@ import ./direction { Direction }
 import ./finding
 import ./journal { Journal }
 import ./layout { Found, Goal, Layout, Survey }
+import ./older_journals
 import ./quoting { quoted }
 import ./requirement { Requirement, Requirements }
 import ./rows { Refusal }
@@ -46,10 +47,13 @@ pub fn lay_out(
   }
 
   if not problems.is_empty() { fail Refusal { problems } }
-  if direction is :onward { add_new_folders(saved, edit requirements) }
-  guarded = add_windows_acls(top, paths, found, edit requirements)
-  if direction is :onward { brought_locks.add(saved, found, edit requirements) }
-  displaced = displaced_folders(paths, found, located.moves, guarded, direction)
+  displaced =
+    older_journals.add_windows_acls(top, paths, found, located.moves, direction, edit requirements)
+  if direction is :onward {
+    add_new_folders(saved, edit requirements)
+    brought_locks.add(saved, found, edit requirements)
+  }
+
   folders: List<Place> = if direction is :back { requirements.keys() } else { [] }
   var fixed = located.newcomers.union(changed_folders(requirements, found))
   if record_path is some(path)
@@ -131,51 +135,4 @@ fn add_new_folders(saved: Journal, edit requirements: Requirements) {
   for folder in saved.new_folders {
     requirements[Place(folder.place)] = Requirement { access: folder.access, source: :keep_access }
   }
-}
-
-// An older journal leaves out Windows ACLs, so they're taken from the folders that still exist.
-// Returns where each of those is now, and where it began.
-fn add_windows_acls(
-  top: io.Folder,
-  paths: Tree,
-  found: Survey,
-  edit requirements: Requirements,
-) -> Map<Place, Place> {
-  old_paths = requirement.own_paths(requirements)
-  var guarded = Map<Place, Place>()
-  for place, entry in found {
-    Found { content: :folder(now), inode: some(inode), .. } = entry else continue
-    home = old_paths.get(inode) else continue
-    had = requirements[home].access
-    if place == root or now.acl == had.acl or not now.is_like(had) { continue }
-
-    if access.acl_apart_from_windows(top.subfolder(paths.path(place))) == had.acl {
-      requirements[home].access = now
-      guarded[place] = home
-    }
-  }
-
-  guarded
-}
-
-// The run that saved such a journal may have moved one of those folders from a path that's
-// needed in the end, where no other can be made like it.
-fn displaced_folders(
-  paths: Tree,
-  found: Survey,
-  moves: Map<Place, Place>,
-  guarded: Map<Place, Place>,
-  direction: Direction,
-) -> Set<Place> {
-  if guarded.is_empty() { return Set() }
-
-  var needed = Set<Place>()
-  for place, entry in found {
-    if entry.content is :folder(_) { continue }
-    paths.add_with_ancestors(paths.parent(moves.get(place) else place), edit needed)
-  }
-
-  Set.of(guarded.filter_map((place, home) => {
-    if place != home and (direction is :back or needed.has(home)) { some(place) } else { none }
-  }))
 }

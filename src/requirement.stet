@@ -43,13 +43,11 @@ pub fn Requirement.created(self) -> Int? {
   if @source is :old_folder(_, created) { created } else { none }
 }
 
-// Whether a folder may take this path. If its ACL is unknown, no other will do.
+// Whether a folder from elsewhere may take this path.
 pub fn Requirement.accepts(self, inode: Int?, access: Access) -> Bool {
-  if @access.acl is :unknown {
-    @is_own(inode) and access.is_like(@access)
-  } else {
-    access == @access
-  }
+  // Only a journal of version 1 leaves an ACL unknown (see `older_journals`).
+  if @access.acl is :unknown { return @is_own(inode) and access.is_like(@access) }
+  access == @access
 }
 
 // Whether the folder that's at this path is neither its own nor has the permissions for it.

@@ -6,6 +6,7 @@ import ./access { Operator }
 import ./direction { Direction }
 import ./layout { Layout }
 import ./mover { Stopped }
+import ./older_journals
 import ./plan { Plan }
 import ./quoting { quoted }
 import ./requirement { Occupant, Requirement }
@@ -80,9 +81,8 @@ fn occupant_of(top: io.Folder, path: Str, required: Requirement) -> Occupant {
     return :old_folder
   }
 
-  // A journal of version 1 leaves out the ACL of a folder that stays.
   now = access.of_folder(opened)
-  if required.access.acl is not :present(_) and now.is_like(required.access) {
+  if older_journals.is_folder_of_version_1(required.access, now) {
     :old_folder
   } else {
     :other(now)
