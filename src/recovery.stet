@@ -1,10 +1,9 @@
-// Works out what's left to do after a run was cut short, by finding the journal's items on the
-// disk.
+// Works out what's left to do after a run was cut short, from its journal and what's on the disk.
 import io
 import ./access { Operator }
 import ./brought_locks
 import ./direction { Direction }
-import ./finding
+import ./finding { Located }
 import ./journal { Journal }
 import ./layout { Found, Goal, Layout, Survey }
 import ./older_journals
@@ -32,21 +31,8 @@ pub fn lay_out(
   found = finding.search(top, saved, operator, edit paths)
   var requirements = old_folders(saved, found)
   located = finding.locate(saved, direction, paths, found, requirement.own_paths(requirements))
-  var problems = located.spare.map(
-    place => "remove {quoted(paths.path(place))}, which is a spare name for a file"
-  )
-  for at, place in located.missing {
-    invariant skips_missing or at == 0 or not problems.is_empty()
+  refuse_unless_found(located, paths, skips_missing)
 
-    problem = "what was at {quoted(paths.path(place))} has been replaced or removed"
-    if skips_missing {
-      io.print_error("regroup: {problem}")
-    } else {
-      problems.push("{problem} (see --skip-missing)")
-    }
-  }
-
-  if not problems.is_empty() { fail Refusal { problems } }
   displaced =
     older_journals.add_windows_acls(top, paths, found, located.moves, direction, edit requirements)
   if direction is :onward {
@@ -54,58 +40,24 @@ pub fn lay_out(
     brought_locks.add(saved, found, edit requirements)
   }
 
-  folders: List<Place> = if direction is :back { requirements.keys() } else { [] }
   var fixed = located.newcomers.union(changed_folders(requirements, found))
   if record_path is some(path)
       and closed_folder_above(paths.add_path(path), paths, found) is some(folder) {
     fixed.add(folder)
   }
 
-  half_made = half_made_folders(paths, requirements, found)
   var goal = Goal {
     moves: located.moves,
-    folders,
+    folders: if direction is :back { requirements.keys() } else { [] },
+    half_made: half_made_folders(paths, requirements, found),
     requirements,
     fixed,
-    half_made,
     displaced,
     ties: located.ties,
   }
 
   brought_locks.adopt_new_folders(saved, paths, found, operator, edit goal)
   Layout.new(paths, found, goal, operator)
-}
-
-// What has appeared in a folder that wasn't looked into can only stay if that folder does.
-fn closed_folder_above(place: Place, paths: Tree, found: Survey) -> Place? {
-  var at = place
-  while not found.has(at) { at = paths.parent(at) }
-  if found[at].content is :closed_folder(_) { at } else { none }
-}
-
-// A folder that's made again is private and empty until it's given its permissions. It has the old
-// one's name, though the folder above it may have yet to move.
-fn half_made_folders(paths: Tree, requirements: Requirements, found: Survey) -> Set<Place> {
-  old_paths = requirement.own_paths(requirements)
-  old_names = Set.of(requirements.map((place, _) => paths.name(place)))
-  filled = Set.of(found.map((place, _) => paths.parent(place)))
-  Set.of(found.filter_map((place, entry) => {
-    :folder(now) = entry.content else return none
-    is_half_made = (now.mode & 0o777) == access.private_mode
-      and not filled.has(place)
-      and old_names.has(paths.name(place))
-      and not old_paths.has(try entry.inode)
-    if is_half_made { some(place) } else { none }
-  }))
-}
-
-// The old folders that are at their paths, with other permissions than the journal has. One that's
-// made in the place of such a folder would get the journal's.
-fn changed_folders(requirements: Requirements, found: Survey) -> Set<Place> {
-  Set.of(requirements.filter_map((place, required) => {
-    some(Found { content: :folder(now), inode, .. }) = found.get(place) else return none
-    if required.is_own(inode) and now != required.access { some(place) } else { none }
-  }))
 }
 
 // Whether an item with this inode is bound for `end`.
@@ -130,9 +82,62 @@ fn old_folders(saved: Journal, found: Survey) -> Requirements {
   })
 }
 
-// A resume treats their paths as it does those of old folders. An undo has no use for them.
+// With --skip-missing, it only warns of the items that are missing.
+fn refuse_unless_found(located: Located, paths: Tree, skips_missing: Bool) {
+  claim if succeeds and not skips_missing { located.missing.is_empty() }
+
+  var problems = located.spare.map(
+    place => "remove {quoted(paths.path(place))}, which is a spare name for a file"
+  )
+  for at, place in located.missing {
+    invariant skips_missing or at == 0 or not problems.is_empty()
+
+    problem = "what was at {quoted(paths.path(place))} has been replaced or removed"
+    if skips_missing {
+      io.print_error("regroup: {problem}")
+    } else {
+      problems.push("{problem} (see --skip-missing)")
+    }
+  }
+
+  if not problems.is_empty() { fail Refusal { problems } }
+}
+
+// Those that --keep-access chose permissions for.
 fn add_new_folders(saved: Journal, edit requirements: Requirements) {
   for folder in saved.new_folders {
     requirements[Place(folder.place)] = Requirement { access: folder.access, source: :keep_access }
   }
+}
+
+// The old folders that are at their paths, with other permissions than the journal has. One that's
+// made in the place of such a folder would get the journal's.
+fn changed_folders(requirements: Requirements, found: Survey) -> Set<Place> {
+  Set.of(requirements.filter_map((place, required) => {
+    some(Found { content: :folder(now), inode, .. }) = found.get(place) else return none
+    if required.is_own(inode) and now != required.access { some(place) } else { none }
+  }))
+}
+
+// What has appeared in a folder that wasn't looked into can only stay if that folder does.
+fn closed_folder_above(place: Place, paths: Tree, found: Survey) -> Place? {
+  var at = place
+  while not found.has(at) { at = paths.parent(at) }
+  if found[at].content is :closed_folder(_) { at } else { none }
+}
+
+// A folder that's made again is private and empty until it's given its permissions. It has the old
+// one's name, though the folder above it may have yet to move.
+fn half_made_folders(paths: Tree, requirements: Requirements, found: Survey) -> Set<Place> {
+  old_paths = requirement.own_paths(requirements)
+  old_names = Set.of(requirements.map((place, _) => paths.name(place)))
+  filled = Set.of(found.map((place, _) => paths.parent(place)))
+  Set.of(found.filter_map((place, entry) => {
+    :folder(now) = entry.content else return none
+    is_half_made = (now.mode & 0o777) == access.private_mode
+      and not filled.has(place)
+      and old_names.has(paths.name(place))
+      and not old_paths.has(try entry.inode)
+    if is_half_made { some(place) } else { none }
+  }))
 }
