@@ -120,27 +120,22 @@ pub fn apply(
     panic("the plan would lose a folder's permissions")
   }
 
-  var begun = Journal.of(laid_out, planned)
-  begun.table_file = table_file
-  recorded = open_record(record_path, root, begun, planned, is_recovery: false)
-  if recorded is some(kept) { begun.record = kept.identity() }
+  recorded = open_record(record_path, root, :starting(laid_out.tree, table_file), planned)
+  begun = Journal.of(laid_out, planned, table_file, recorded?.identity())
   warn_of_lost_locks(laid_out, planned)
   journal.save(top, begun)
   mover.carry_out(top, planned.operations, operator, recorded)
   conclude(top, laid_out, planned)
 }
 
-fn open_record(
-  path: Path?,
-  root: Path,
-  saved: Journal,
-  planned: Plan,
-  is_recovery: Bool,
-) -> Record? {
+fn open_record(path: Path?, root: Path, run: record_place.Run, planned: Plan) -> Record? {
   claim before record.open(opened) { record_place.check(file: opened) returned _ }
 
   file = try path
-  record_place.check(file, root, saved, planned.operations, is_recovery)
+  site = record_place.check(file, root, run, planned.operations)
+
+  // The next recovery only shares this record if it's newer than the journal.
+  if run is :stopped(_) and site.is_missing_below_root() { journal.wait_for_next_tick() }
   record.open(file)
 }
 
@@ -271,7 +266,7 @@ pub fn recover(
   record_below = if record_path is some(file) { record_place.found_below(file, root) } else { none }
   laid_out = recovery.lay_out(top, saved, direction, skips_missing, operator, record_below)
   planned = Plan.new(laid_out)
-  recorded = open_record(record_path, root, saved, planned, is_recovery: true)
+  recorded = open_record(record_path, root, :stopped(saved), planned)
   restoring.stop_if_access_would_be_lost(top, laid_out, planned, direction, operator)
   stopping_at("sync the journal", () => journal.make_durable(top))
   stopping_at(

@@ -8,6 +8,7 @@ import crc
 import file_details
 import io
 import system { FileTime, Stat }
+import tasks
 import ./access { Access, AccountId, Acl, Mode, Operator }
 import ./direction { Direction }
 import ./layout { Layout, Survey }
@@ -161,12 +162,26 @@ spec fn SavedFolder.is_in(self, layout: Layout) -> Bool {
     and required.created() == @created
 }
 
-pub fn Journal.of(layout: Layout, planned: Plan) -> Journal {
+pub fn Journal.of(
+  layout: Layout,
+  planned: Plan,
+  table_file: SavedTable?,
+  record: SavedRecord?,
+) -> Journal {
   claim result.describes(layout)
 
   partners = planned.partners.map((from, to) => SavedPartner { from: u32(from), to: u32(to) })
   parkings = planned.parkings.map((place, name) => SavedParking { place: u32(place), name })
-  var journal = Journal { paths: [], items: [], folders: [], partners, parkings }
+  var journal = Journal {
+    paths: [],
+    items: [],
+    folders: [],
+    partners,
+    parkings,
+    table_file,
+    record,
+  }
+
   for place in root..layout.tree.end() {
     invariant journal.paths.size == max(Int(place) - 1, 0)
       and lead_to(journal.paths, layout.tree.routes)
@@ -332,6 +347,12 @@ fn refuse_unless_trusted(owner: Int, operator: Operator, trusted: AccountId?) {
 pub fn time_of_saving(top: io.Folder) -> FileTime {
   top.stat(file_name)?.modified else fail top.error(file_name, :missing)
 }
+
+const longest_tick = 10ms
+
+// The disk's clock moves in ticks. A file that's made after this is seen to be newer than the
+// journal.
+pub fn wait_for_next_tick() { _ = tasks.sleep(longest_tick) }
 
 fn encode(journal: Journal) -> List<u8> {
   claim decode(result) == journal

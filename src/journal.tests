@@ -55,7 +55,7 @@ test "a journal from before the plan was saved is known for an older one" {
 
 test "a journal has where each folder was to end, and each temporary name" {
   laid_out = samples.layout_of("a/1>b/1 a/2>b/2 gone/3>3 x>y y>x")
-  journal = Journal.of(laid_out, Plan.new(laid_out))
+  journal = Journal.of(laid_out, Plan.new(laid_out), table_file: none, record: none)
   paths = journal.tree() else panic("no tree")
   expect journal.partners.map(pair => (paths.path(Place(pair.from)), paths.path(Place(pair.to))))
     == [("", ""), ("a", "b")]

@@ -1,8 +1,9 @@
 // The file that --record names, which gets a line for each operation as soon as it's carried out.
 import io
-import unix { FileControl, FileInfo }
+import unix { FileControl }
 import ./journal { SavedRecord }
 import ./operations { Operation }
+import ./stamp
 
 pub type Record { file: io.File }
 
@@ -33,12 +34,7 @@ pub fn identity_of(file: io.File) -> SavedRecord? {
   stat = file.stat()
   if stat.kind is not :file { return none }
 
-  created = match FileInfo.id_of(file.handle) {
-    :ok(identity) => identity.created
-    :unsupported => none
-    :failed(reason) => fail file.error(reason)
-  }
-
+  created = stamp.time_of_creation(file.handle, reason => file.error(reason))
   SavedRecord { inode: stat.inode, created }
 }
 

@@ -76,8 +76,7 @@ fn occupant_of(top: io.Folder, path: Str, required: Requirement) -> Occupant {
   // made, unless its time of creation is the old one's too.
   if (details.mode & 0o777) != access.private_mode { return :old_folder }
   opened = top.subfolder(path)
-  if required.created() is some(created)
-      and stamp.time_of_creation(opened.handle, opened) == created {
+  if required.created() is some(created) and stamp.folder_created(opened) == created {
     return :old_folder
   }
 

@@ -2,7 +2,7 @@
 // again at once, so after `sed -i */index.html`, most files have the inode and the name of another.
 import crc
 import io
-import system { FileTime, OpenFile, Stat }
+import system { FileTime, FsError, OpenFile, Stat }
 import unix { FileInfo }
 
 // The checksum is of the size and the time of modification, which a rename leaves as they are.
@@ -26,7 +26,7 @@ pub fn existed_at(time: FileTime, top: io.Folder, path: Str, is_folder: Bool) ->
       top.open(path).into_handle()
     }
 
-    time_of_creation(handle, top, path)
+    time_of_creation(handle, reason => top.error(path, reason))
   } catch io.Error { reason: :denied | :link | :not_file, .. } {
     none
   }
@@ -36,11 +36,15 @@ pub fn existed_at(time: FileTime, top: io.Folder, path: Str, is_folder: Bool) ->
   if created is some(nanos) { FileTime.from_nanos(nanos) <= time } else { is_folder }
 }
 
-// Returns none if the disk keeps no such time. The folder and the path name it in an error.
-pub fn time_of_creation(opened: OpenFile, folder: io.Folder, path: Str = "") -> Int? {
+// Returns none if the disk keeps no such time. `error_for` names what's open in a failure.
+pub fn time_of_creation(opened: OpenFile, error_for: fn(FsError) -> io.Error) -> Int? {
   match FileInfo.id_of(opened) {
     :ok(identity) => identity.created
     :unsupported => none
-    :failed(reason) => fail folder.error(path, reason)
+    :failed(reason) => fail error_for(reason)
   }
+}
+
+pub fn folder_created(folder: io.Folder) -> Int? {
+  time_of_creation(folder.handle, reason => folder.error("", reason))
 }

@@ -56,7 +56,7 @@ fn Surveyor.list(
   @found[parent] = Found {
     content: :folder(access.of_folder(folder)),
     inode: file_details.metadata_of(folder).inode,
-    created: stamp.time_of_creation(folder.handle, folder),
+    created: stamp.folder_created(folder),
   }
 
   for entry in folder.list() {

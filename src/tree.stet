@@ -88,6 +88,12 @@ pub fn Tree.has_children(self, place: Place) -> Bool { @nodes[place].has_childre
 
 pub fn Tree.child(self, parent: Place, name: Name) -> Place? { @children.get((parent, name)) }
 
+pub fn Tree.find(self, path: Str) -> Place? {
+  var place = root
+  for spelling in path.split('/') { place = try @child(place, try @names.get(spelling)) }
+  place
+}
+
 pub fn Tree.path(self, place: Place) -> Text {
   var parts = List<Str>(), at = place
   while at != root {
@@ -151,5 +157,6 @@ test "a path has one place, which comes after its parent's" {
   expect tree.add_path("a/b/a") == deep and tree.path(deep) == "a/b/a" and tree.path(root) == ""
   expect tree.parent(tree.parent(deep)) == top and top < deep
   expect tree.name(deep) == tree.name(top) and tree.child(root, tree.name(deep)) == top
+  expect tree.find("a/b/a") == deep and tree.find("a/a") is none and tree.find("c") is none
   expect tree.has_children(top) and not tree.has_children(deep)
 }
