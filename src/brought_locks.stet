@@ -1,5 +1,5 @@
-// Where `apply` planned to move a folder with a lock whole to a new path, a resume keeps that path
-// as if it had had such a folder. So it has the lock even if the folder can't move there any more.
+// Where `apply` planned to move a folder with a lock whole to a new path, a resume requires that
+// lock of the path. So the path gets it even if the folder can't move there any more.
 import ./access { Access, Operator }
 import ./journal { Journal }
 import ./layout { Found, Goal, Survey }

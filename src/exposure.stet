@@ -1,6 +1,11 @@
 // Finds the folder moves that could show a file to someone who can reach neither its old path nor
 // its new one.
 //
+// A gate is whatever may keep someone out of a folder. That's its lock, or else the unknown default
+// permissions of a folder that has yet to be made. `locks` counts those as no lock, since it
+// mustn't rely on them to keep anyone out. Here it's just as unsafe to rely on them to let anyone
+// in.
+//
 // To reach an entry, a person has to pass the gate of each folder above it. Nothing is assumed of
 // two gates that differ, so an entry is safe only behind all the gates of its old path, or all
 // those of its new one. At any step it's in its old folder or its new one. If that folder is safe,
@@ -11,8 +16,7 @@ import ./layout { Layout }
 import ./pairing { Pairing }
 import ./tree { Place, Tree, root }
 
-// There's no telling who will be let into a folder that's made at a wholly new path.
-type Gate = like(Access) | made_at(Place)
+type Gate = lock(Access) | made_at(Place)
 
 // Those of a folder and all that are above it. Most folders share their parents'.
 type Gates = Frozen<Set<Gate>>
@@ -24,7 +28,7 @@ type Journey { start: Gates, end: Gates }
 // The folders that mustn't keep their partners. Parting them may bring others to light.
 pub fn risky_folders(layout: Layout, pairing: Pairing) -> Set<Place> {
   var risky = Set<Place>()
-  if layout.has_one_gate() { return risky }
+  if layout.has_no_inner_locks() { return risky }
 
   // An entry that's unsafe in one folder would next be unsafe in those above it, so they're all
   // taken at once.
@@ -117,7 +121,7 @@ fn own_gates_of_new(layout: Layout, pairing: Pairing, own_old: OwnGates) -> OwnG
 }
 
 fn gates_of(access: Access) -> List<Gate> {
-  if access.is_open() { [] } else { [:like(access)] }
+  if access.is_open() { [] } else { [:lock(access)] }
 }
 
 // Gives each folder its own gates and its parent's, unless `known` has them all.

@@ -1,4 +1,4 @@
-// The record that lets a run be finished or undone after it was cut short.
+// The journal, which lets a run be finished or undone after it was cut short.
 //
 // It's saved once, before the first operation, and says where each item began and ends. Items are
 // known by their inodes and stamps, so it doesn't matter which renames survived a crash, and none

@@ -264,7 +264,7 @@ pub spec fn Layout.adds_models_to(self, earlier: Layout, end: Int) -> Bool {
 pub fn Layout.found_access(self, folder: Place) -> Access { @found_accesses[folder] }
 
 // Whether every folder is either open to all or just like the root, and will be in the end.
-pub fn Layout.has_one_gate(self) -> Bool {
+pub fn Layout.has_no_inner_locks(self) -> Bool {
   top = @found_access(root)
   @found_accesses.all((_, access) => access.is_open() or access == top)
     and @requirements.all((_, required) => required.access.is_open() or required.access == top)

@@ -159,7 +159,7 @@ fn perform(top: io.Folder, operation: Operation, operator: Operator) {
     :make_folder(path, some(wanted)) => {
       top.make_folders(path, mode: private_mode)
 
-      // Only an undo has to make a folder that can't be remade, and it's left private.
+      // A resume or an undo may have to make a folder that can't be remade, and it's left private.
       if operator.can_remake(wanted) {
         wanted.give_to(top, path)
       } else {

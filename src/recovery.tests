@@ -668,8 +668,8 @@ fn hand_out_rights(edit rng: random.Rng) -> Map<Text, Rights> {
   given
 }
 
-// Whether the ticket's exception lets this user's undo leave such a folder private.
-fn is_excused(had: Rights, user: Int) -> Bool {
+// Whether this user can't make a folder with these permissions.
+fn is_beyond(had: Rights, user: Int) -> Bool {
   had.acl is not none
     or had.windows_acl is not none
     or (user != 0 and (had.user != user or had.group != user))
@@ -684,14 +684,14 @@ fn expect_rights_kept(before: Map<Text, Rights>, user: Int, direction: Direction
       warning = "regroup: {quoted(path)} couldn't be given its lock, so it's left private\n"
       if direction is :onward and warnings.contains(warning) {
         expect (path, has.mode & 0o777, has.acl, has.windows_acl) == (path, 0o700, none, none)
-        expect before.any((_, rights) => is_excused(rights, has.user))
+        expect before.any((_, rights) => is_beyond(rights, has.user))
         wanted_warnings.push(warning)
       }
 
       continue
     }
 
-    if direction is :back and is_excused(had, user) and has != had {
+    if direction is :back and is_beyond(had, user) and has != had {
       expect (path, has.mode & 0o777, has.acl, has.windows_acl) == (path, 0o700, none, none)
       wanted_warnings.push(warning_about(path))
     } else {
@@ -1364,7 +1364,7 @@ fn faults_of(files: Str, user: Int, before: Map<Text, Rights>) -> List<(Text, Te
       return (path, " row {row} ")
     }
 
-    if before.has(path) or not is_excused(rights, user) { none } else { (path, Text("can't give")) }
+    if before.has(path) or not is_beyond(rights, user) { none } else { (path, Text("can't give")) }
   })
 }
 
@@ -1831,7 +1831,7 @@ fn try_run_with_locks(edit rng: random.Rng) {
   warnings = recover_as(0, :onward)
   for path, lock in brought {
     has = rights_of(path)
-    if has != lock and is_excused(lock, 0) {
+    if has != lock and is_beyond(lock, 0) {
       expect (files, path, has.mode & 0o777) == (files, path, 0o700)
       expect warnings.contains(quoted(path))
     } else {

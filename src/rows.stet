@@ -21,9 +21,9 @@ pub fn parse(input: [u8], format: Format) -> List<Row> {
   claim if succeeds { are_distinct(result.map(row => row.from)) }
 
   var rows = List<Row>(), problems = List<Text>()
-  for index, record in records(input, format) {
-    if record.is_empty() { continue }
-    _ = rows.push(parse_row(index + 1, record, format)) catch BadRow(bad) {
+  for index, written in split_rows(input, format) {
+    if written.is_empty() { continue }
+    _ = rows.push(parse_row(index + 1, written, format)) catch BadRow(bad) {
       problems.push(problem(index + 1, bad.message))
     }
   }
@@ -70,7 +70,7 @@ fn repeats(paths: [Text]) -> List<(Size, Size)> {
 }
 
 // Splits the input into the bytes of each row.
-fn records(input: [u8], format: Format) -> List<[u8]> {
+fn split_rows(input: [u8], format: Format) -> List<[u8]> {
   match format {
     :lines => {
       unmarked = input.strip_prefix([0xef, 0xbb, 0xbf]) else input
@@ -96,11 +96,11 @@ fn records(input: [u8], format: Format) -> List<[u8]> {
 
 type BadRow { message: Text }
 
-fn parse_row(number: Int, record: [u8], format: Format) -> Row {
+fn parse_row(number: Int, written: [u8], format: Format) -> Row {
   fields = match format {
-    :lines => record.split('\t').list()
+    :lines => written.split('\t').list()
     :nulls => {
-      whole = record.strip_suffix("\0") else fail BadRow { message: "the last NUL is missing" }
+      whole = written.strip_suffix("\0") else fail BadRow { message: "the last NUL is missing" }
       whole.split(0).list()
     }
   }
