@@ -12,7 +12,6 @@ import ./commands
 import ./mover { Stopped }
 import ./operations
 import ./plain_rules
-import ./record_place { Unusable }
 import ./rows
 import ./samples
 
@@ -221,9 +220,22 @@ fn apply_as(
 }
 
 // Leaves a run unfinished at the first step that uses the path `denied`.
-fn stop_at(denied: Str, user: Int, files: Str, keeps_access: Bool = false) {
+fn stop_at(
+  denied: Str,
+  user: Int,
+  files: Str,
+  sees_windows_acls: Bool = true,
+  keeps_access: Bool = false,
+) {
   Fs.denied = ["docs/{denied}"]
-  expect not apply_as(user, files, keeps_access: keeps_access)
+  expect not apply_as(user, files, sees_windows_acls, keeps_access)
+  Fs.denied = []
+}
+
+// The same, for a resume.
+fn stop_resume_at(denied: Str, user: Int) {
+  Fs.denied = ["docs/{denied}"]
+  expect recover_as(user, :onward) fails Stopped { .. }
   Fs.denied = []
 }
 
@@ -365,9 +377,7 @@ test "an undo brings back an emptied folder that it couldn't remake, if that sti
   (user, had) = each((0, Rights { ..shared_with_us, acl: "b" }), (1001, shared_with_us))
   make_files(files)
   set_rights("b", had)
-  Fs.failing_changes = [each(0..20)]
-  _ = apply_as(1001, files) catch _ { false }
-  Fs.failing_changes = []
+  _ = fail_change(each(0..20), () => apply_as(1001, files))
   if is_unfinished() and not folders().is_empty() {
     expect recover_as(user, :back) == "" and rights_of("b") == had
   }
@@ -428,11 +438,7 @@ test "a run from before Windows ACLs counted is resumed or undone, and loses non
   }
 
   before = Map.of(folders(), path => (path, rights_of(path)))
-  changes = each(0..25)
-  Fs.failing_changes = [changes]
-  has_finished = apply_as(0, files, sees_windows_acls: false) catch _ { false }
-  Fs.failing_changes = []
-  if changes == 24 { expect has_finished }  // So no change was left out.
+  fail_each_change(25, () => apply_as(0, files, sees_windows_acls: false))
   if not is_unfinished() { return }
 
   forget_plan()
@@ -445,9 +451,7 @@ test "an undo of such a run brings back folders that have taken the paths of oth
   files = "a/1>b/1 a/2>b/2 b/3>c/3 b/4>c/4 y/1>z/1"
   make_files(files)
   for path in ["a", "b"] { set_rights(path, on_windows) }
-  Fs.denied = ["docs/z"]
-  expect not apply_as(0, files, sees_windows_acls: false)
-  Fs.denied = []
+  stop_at("z", 0, files, sees_windows_acls: false)
   expect folders() == ["b", "c", "y"]
   forget_plan()
   expect recover_as(0, :back) == "" and ["a", "b"].all(path => rights_of(path) == on_windows)
@@ -463,22 +467,14 @@ test "a folder that's made again doesn't inherit an ACL, wherever the run stops"
   make_files(files)
   set_rights("manuals", had)
   set_default_acl()
-  changes = each(0..30)
-  Fs.failing_changes = [changes]
-  has_finished = apply_as(1001, files) catch _ { false }
-  Fs.failing_changes = []
-  if changes == 29 { expect has_finished }  // So no change was left out.
+  fail_each_change(30, () => apply_as(1001, files))
   if is_unfinished() { expect recover_as(each(0, 1001), each(Direction.all)) == "" }
   expect rights_of("manuals") == had
 }
 
 // Has root's run stop at each of its changes in turn, and resumes it.
 fn stop_anywhere_and_resume(files: Str) {
-  changes = each(0..70)
-  Fs.failing_changes = [changes]
-  has_finished = apply_as(0, files) catch _ { false }
-  Fs.failing_changes = []
-  if changes == 69 { expect has_finished }  // So no change was left out.
+  fail_each_change(70, () => apply_as(0, files))
   if is_unfinished() { expect recover_as(0, :onward) == "" }
 }
 
@@ -519,9 +515,7 @@ test "on a disk with no times of creation, a half-made folder loses its ACL befo
 test "a resume that loses power still has a journal that the first run hadn't made durable" {
   files = "a/1>b/1 a/2>b/2 x>y y>x"
   make_files(files)
-  Fs.failing_changes = [each(0..8)]
-  _ = apply_as(0, files) catch _ { false }
-  Fs.failing_changes = []
+  _ = fail_change(each(0..8), () => apply_as(0, files))
   if not is_unfinished() { return }
 
   Disk.power_loss_after = each(0..6)
@@ -559,9 +553,7 @@ test "a new file stays where it is, even if a resume is cut short too" {
   make_files(files)
   stop_at("library", 0, files)
   docs().save("manuals/new", "manuals/new")
-  Fs.failing_changes = [each(0..12)]
-  _ = recover_as(0, :onward) catch _ { "" }
-  Fs.failing_changes = []
+  _ = fail_change(each(0..12), () => recover_as(0, :onward))
   if is_unfinished() { expect recover_as(0, :onward) == "" }
   expect are_in_place("{files} manuals/new", has_moved: true)
 }
@@ -702,11 +694,25 @@ fn expect_rights_kept(before: Map<Text, Rights>, user: Int, direction: Direction
   expect warnings.lines().map(line => "{line}\n").sorted() == wanted_warnings.sorted()
 }
 
-// Has the disk fail at some point in `work`, unless that ends first.
-fn cut_short(edit rng: random.Rng, work: fn() fails io.Error | Refusal | Stopped | Unusable) {
-  Fs.failing_changes = [rng.below(40)]
-  work() catch _ {}
+// Has the disk fail the change with this number in `work`. Returns none if `work` fails.
+fn fail_change<R: Owned, E>(number: Int, work: fn() -> R fails E) -> R? {
+  Fs.failing_changes = [number]
+  outcome: R? = some(work()) catch _ { none }
   Fs.failing_changes = []
+  outcome
+}
+
+// Runs the test once for each change that `run` makes, with that one failing. `run` returns whether
+// it finished, and has to make fewer changes than `limit`.
+fn fail_each_change<E>(limit: Int, run: fn() -> Bool fails E) {
+  number = each(0..limit)
+  has_finished = fail_change(number, run) == true
+  if number == limit - 1 { expect has_finished }  // So no change was left out.
+}
+
+// Has the disk fail at some point in `work`, unless that ends first.
+fn cut_short<R: Owned, E>(edit rng: random.Rng, work: fn() -> R fails E) {
+  _ = fail_change(rng.below(40), work)
 }
 
 fn is_unfinished() -> Bool { docs().exists(journal.file_name) }
@@ -719,7 +725,7 @@ fn try_random_run(edit rng: random.Rng, has_default_acl: Bool) {
   before = hand_out_rights(edit rng)
   if has_default_acl { set_default_acl() }
   var user = users[rng.below(2)]
-  cut_short(edit rng, () => { _ = apply_as(user, files) })
+  cut_short(edit rng, () => apply_as(user, files))
   var has_changed_hands = false
   if not is_unfinished() {
     expect_rights_kept(before, user, :onward, warnings: "")
@@ -730,7 +736,7 @@ fn try_random_run(edit rng: random.Rng, has_default_acl: Bool) {
     next = users[rng.below(3)]
     has_changed_hands |= replace(edit user, next) != next
     direction = directions[rng.below(2)]
-    cut_short(edit rng, () => { _ = recover_as(user, direction) })
+    cut_short(edit rng, () => recover_as(user, direction))
     if not is_unfinished() {
       expect_rights_kept(before, user, direction, Stderr.bytes.utf8_lossy())
       return
@@ -777,7 +783,7 @@ test "any run from before Windows ACLs counted can be resumed or undone" (seed: 
       set_rights(path, Rights { ..on_windows, windows_acl: "{rng.below(2)}" })
     }
 
-    cut_short(edit rng, () => { _ = apply_as(0, files, sees_windows_acls: false) })
+    cut_short(edit rng, () => apply_as(0, files, sees_windows_acls: false))
     if is_unfinished() {
       forget_plan()
       direction = Direction.all[rng.below(2)]
@@ -820,9 +826,7 @@ test "after a resume, a folder is like an old one, or like any that's made besid
     make_files(files)
     before = folders()
     for path in before { set_rights(path, shared_with_us) }
-    Fs.failing_changes = [changes]
-    _ = apply_as(0, files) catch _ { false }
-    Fs.failing_changes = []
+    _ = fail_change(changes, () => apply_as(0, files))
 
     // One that the first run has made well may be moved whole, and takes its permissions along.
     well_made = folders()
@@ -845,7 +849,7 @@ fn try_run_with_changed_rights(edit rng: random.Rng) {
   files = samples.random_files(edit rng)
   make_files(files)
   inodes = Map.of(folders(), path => (path, docs().stat(path)?.inode))
-  cut_short(edit rng, () => { _ = apply_as(0, files) })
+  cut_short(edit rng, () => apply_as(0, files))
   if not is_unfinished() { return }
 
   var changed = Map<Text, Rights>()
@@ -858,7 +862,7 @@ fn try_run_with_changed_rights(edit rng: random.Rng) {
     }
   }
 
-  cut_short(edit rng, () => { _ = recover_as(0, direction) })
+  cut_short(edit rng, () => recover_as(0, direction))
   if is_unfinished() { expect recover_as(0, direction) == "" }
   expect are_in_place(files, has_moved: direction is :onward)
   for path in folders() {
@@ -891,7 +895,7 @@ fn try_meddled_run(edit rng: random.Rng) {
   targets = Map.of(listed, word => (Text(word.cut('>').0), Text(word.cut('>').1 else "")))
   make_files(files)
   first_folders = folders()
-  cut_short(edit rng, () => { _ = apply_as(0, files) })
+  cut_short(edit rng, () => apply_as(0, files))
   if not is_unfinished() { return }
 
   _ = tasks.sleep(1s)
@@ -910,7 +914,7 @@ fn try_meddled_run(edit rng: random.Rng) {
 
   if rng.below(2) == 0 {
     first = directions[rng.below(2)]
-    cut_short(edit rng, () => { _ = recover_as(0, first, skips_missing: true) })
+    cut_short(edit rng, () => recover_as(0, first, skips_missing: true))
     if not is_unfinished() { return }
   }
 
@@ -923,7 +927,7 @@ fn try_meddled_run(edit rng: random.Rng) {
     docs().open_to_write(path).add(wanted[path])
   }
 
-  cut_short(edit rng, () => { _ = recover_as(0, direction, skips_missing: true) })
+  cut_short(edit rng, () => recover_as(0, direction, skips_missing: true))
   if is_unfinished() { _ = recover_as(0, direction, skips_missing: true) }
   expect files_on_disk() == wanted
   expect Stderr.bytes.utf8_lossy().lines().sorted().join("\n") == warnings.sorted().join("\n")
@@ -1143,13 +1147,10 @@ fn remake_old_folders(files: Str) {
 }
 
 // Runs `work` and cuts the power, at some point in it or else afterwards.
-fn reach_after_power_cut(
-  edit rng: random.Rng,
-  work: fn() fails io.Error | Refusal | Stopped | Unusable,
-) -> Reach {
+fn reach_after_power_cut<R: Owned, E>(edit rng: random.Rng, work: fn() -> R fails E) -> Reach {
   io.sync_tree("docs")
   Disk.power_loss_after = rng.below(40)
-  work() catch _ {}
+  { _ = work() } catch _ {}
   Disk.restart(rng.below(1000))
   reach_now()
 }
@@ -1166,7 +1167,7 @@ fn try_watched_run(edit rng: random.Rng) {
 
   clear_docs()
   make_guarded_files(files, seed)
-  after_cut = reach_after_power_cut(edit rng, () => { _ = apply_as(user, files) })
+  after_cut = reach_after_power_cut(edit rng, () => apply_as(user, files))
   expect (files, after_cut.difference(allowed).keys()) == (files, [])
 }
 
@@ -1176,19 +1177,17 @@ fn try_watched_recovery(edit rng: random.Rng) {
   (first, last) = (Direction.all[rng.below(2)], Direction.all[rng.below(2)])
   make_guarded_files(files, rng.below(1 << 30))
   allowed = reach_now().union(reach_of_new_paths(files))
-  cut_short(edit rng, () => { _ = apply_as(user, files) })
+  cut_short(edit rng, () => apply_as(user, files))
   if not is_unfinished() { return }
 
   if rng.below(2) == 0 { remake_old_folders(files) }
   var watcher = Watcher {}
   if rng.below(2) == 0 {
-    with FileControl = edit watcher {
-      cut_short(edit rng, () => { _ = recover_as(user, first) })
-    }
+    with FileControl = edit watcher { cut_short(edit rng, () => recover_as(user, first)) }
   }
 
   if is_unfinished() and rng.below(3) == 0 {
-    watcher.seen.add_all(reach_after_power_cut(edit rng, () => { _ = recover_as(0, last) }))
+    watcher.seen.add_all(reach_after_power_cut(edit rng, () => recover_as(0, last)))
   } else if is_unfinished() {
     with FileControl = edit watcher { _ = recover_as(0, last) }
     expect are_in_place(files, has_moved: last is :onward)
@@ -1259,11 +1258,7 @@ test "a resume gives new folders what apply chose, and an undo removes them, whe
   set_rights("d", private)
   set_default_acl()
   before = Map.of(folders(), path => (path, rights_of(path)))
-  changes = each(0..40)
-  Fs.failing_changes = [changes]
-  has_finished = apply_as(1001, files, keeps_access: true) catch _ { false }
-  Fs.failing_changes = []
-  if changes == 39 { expect has_finished }  // So no change was left out.
+  fail_each_change(40, () => apply_as(1001, files, keeps_access: true))
   if not is_unfinished() { return }
 
   direction = each(Direction.all)
@@ -1548,12 +1543,10 @@ fn make_linked_files(
 // Stops a run, and perhaps some recoveries. Returns false if one of them finished.
 fn stop_a_few_times(files: Str, edit rng: random.Rng, edit watcher: Watcher) -> Bool {
   with FileControl = edit watcher {
-    cut_short(edit rng, () => { _ = apply_as(0, files) })
+    cut_short(edit rng, () => apply_as(0, files))
     for _ in 0..rng.below(3) {
       direction = Direction.all[rng.below(2)]
-      if is_unfinished() {
-        cut_short(edit rng, () => { _ = recover_as(0, direction) })
-      }
+      if is_unfinished() { cut_short(edit rng, () => recover_as(0, direction)) }
     }
   }
 
@@ -1611,9 +1604,7 @@ fn try_run_with_removed_links(edit rng: random.Rng) {
     (trip, others) => not others.any(other => trip.meets(other)),
   )
   var watcher = Watcher {}
-  with FileControl = edit watcher {
-    cut_short(edit rng, () => { _ = apply_as(0, files) })
-  }
+  with FileControl = edit watcher { cut_short(edit rng, () => apply_as(0, files)) }
 
   if not is_unfinished() { return }
 
@@ -1660,7 +1651,7 @@ test "with an older journal, a recovery still gives each file all its names" (se
     trips = trips_of(files)
     make_linked_files(files, trips, edit rng, (_, _) => true)
     held = trips.map(trip => docs().read_text(trip.from))
-    cut_short(edit rng, () => { _ = apply_as(0, files) })
+    cut_short(edit rng, () => apply_as(0, files))
     if is_unfinished() {
       forget_plan()
       direction = Direction.all[rng.below(2)]
@@ -1686,11 +1677,7 @@ fn stop_and_pin_hr(had: Rights) {
 test "a folder that a resume makes in the place of one that was to move whole gets its lock" {
   had = each(private, Rights { mode: 0o2770, user: 1002, group: 1001 })
   stop_and_pin_hr(had)
-  changes = each(0..20)
-  Fs.failing_changes = [changes]
-  has_finished = (recover_as(0, :onward) == "") catch _ { false }
-  Fs.failing_changes = []
-  if changes == 19 { expect has_finished }  // So no change was left out.
+  fail_each_change(20, () => recover_as(0, :onward) == "")
   if is_unfinished() { expect recover_as(0, :onward) == "" }
   expect rights_of("staff") == had and rights_of("hr") == had
   expect are_in_place("{hr_to_staff} hr/new", has_moved: true)
@@ -1703,11 +1690,7 @@ test "a folder that can't be given that lock is left private, and the resume tha
   )
 
   stop_and_pin_hr(had)
-  if each(false, true) {
-    Fs.denied = ["docs/staff/{each(1..=3)}"]
-    expect recover_as(user, :onward) fails Stopped { .. }
-    Fs.denied = []
-  }
+  if each(false, true) { stop_resume_at("staff/{each(1..=3)}", user) }
 
   expect recover_as(user, :onward)
     == "regroup: \"staff\" couldn't be given its lock, so it's left private\n"
@@ -1742,9 +1725,7 @@ test "a change to a folder that has moved to its new path is kept" {
 
 test "a change to a folder that a resume has made is kept, with a warning if it's open to all" {
   stop_and_pin_hr(private)
-  Fs.denied = ["docs/staff/{each(1..=3)}"]
-  expect recover_as(0, :onward) fails Stopped { .. }
-  Fs.denied = []
+  stop_resume_at("staff/{each(1..=3)}", 0)
   (mode, warning) = each(
     (0o750, ""),
     (
@@ -1779,9 +1760,7 @@ test "a folder that was only passing through the new path doesn't keep the lock 
   stop_at("hr/old/x", 0, files)
   expect folders() == ["hr", "hr/old"]
   docs().save("hr/new", "new")
-  Fs.failing_changes = [each(0..25)]
-  _ = recover_as(0, :onward) catch _ { "" }
-  Fs.failing_changes = []
+  _ = fail_change(each(0..25), () => recover_as(0, :onward))
   if is_unfinished() { expect recover_as(0, :onward) == "" }
   expect rights_of("hr/old") == private
 }
@@ -1810,7 +1789,7 @@ fn try_run_with_locks(edit rng: random.Rng) {
   brought = locks_brought(files, seed)
   make_guarded_files(files, seed)
   old_folders = folders()
-  cut_short(edit rng, () => { _ = apply_as(0, files) })
+  cut_short(edit rng, () => apply_as(0, files))
   if not is_unfinished() { return }
 
   ends = files.words().map(word => word.cut('>').1 else word)
@@ -1824,7 +1803,7 @@ fn try_run_with_locks(edit rng: random.Rng) {
 
   for _ in 0..rng.below(3) {
     direction = if rng.below(4) == 0 { Direction.back } else { :onward }
-    cut_short(edit rng, () => { _ = recover_as(0, direction) })
+    cut_short(edit rng, () => recover_as(0, direction))
     if not is_unfinished() { return }
   }
 
