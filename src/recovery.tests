@@ -715,9 +715,18 @@ fn cut_short<R: Owned, E>(edit rng: random.Rng, work: fn() -> R fails E) {
   _ = fail_change(rng.below(40), work)
 }
 
+// Each run begins with no docs.
+fn try_random_runs<E>(seed: u32, try_run: fn(edit random.Rng) fails E, count: Int = 10) {
+  var rng = random.new(seed)
+  for _ in 0..count {
+    try_run(edit rng)
+    clear_docs()
+  }
+}
+
 fn is_unfinished() -> Bool { docs().exists(journal.file_name) }
 
-fn try_random_run(edit rng: random.Rng, has_default_acl: Bool) {
+fn try_run_by_several_users(edit rng: random.Rng, has_default_acl: Bool) {
   users = [0, 1001, 1002]
   directions = [Direction.onward, :back]
   files = samples.random_files(edit rng)
@@ -757,42 +766,32 @@ fn try_random_run(edit rng: random.Rng, has_default_acl: Bool) {
   expect are_in_place(files, has_moved: direction is :onward)
 }
 
-fn try_random_runs(seed: u32, has_default_acl: Bool) {
-  var rng = random.new(seed)
-  for _ in 0..10 {
-    try_random_run(edit rng, has_default_acl)
-    act_as(0)
-    io.remove_tree("docs")
-  }
-}
-
 test "folders keep their permissions, whoever begins a run and whoever ends it" (seed: u32) {
-  try_random_runs(seed, has_default_acl: false)
+  try_random_runs(seed, (edit rng) => try_run_by_several_users(edit rng, has_default_acl: false))
 }
 
 test "folders keep their permissions under a default ACL too" (seed: u32) {
-  try_random_runs(seed, has_default_acl: true)
+  try_random_runs(seed, (edit rng) => try_run_by_several_users(edit rng, has_default_acl: true))
+}
+
+fn try_run_without_windows_acls(edit rng: random.Rng) {
+  files = samples.random_files(edit rng)
+  make_files(files)
+  for path in folders() {
+    set_rights(path, Rights { ..on_windows, windows_acl: "{rng.below(2)}" })
+  }
+
+  cut_short(edit rng, () => apply_as(0, files, sees_windows_acls: false))
+  if is_unfinished() {
+    forget_plan()
+    direction = Direction.all[rng.below(2)]
+    _ = recover_as(0, direction)
+    expect are_in_place(files, has_moved: direction is :onward)
+  }
 }
 
 test "any run from before Windows ACLs counted can be resumed or undone" (seed: u32) {
-  var rng = random.new(seed)
-  for _ in 0..10 {
-    files = samples.random_files(edit rng)
-    make_files(files)
-    for path in folders() {
-      set_rights(path, Rights { ..on_windows, windows_acl: "{rng.below(2)}" })
-    }
-
-    cut_short(edit rng, () => apply_as(0, files, sees_windows_acls: false))
-    if is_unfinished() {
-      forget_plan()
-      direction = Direction.all[rng.below(2)]
-      _ = recover_as(0, direction)
-      expect are_in_place(files, has_moved: direction is :onward)
-    }
-
-    io.remove_tree("docs")
-  }
+  try_random_runs(seed, try_run_without_windows_acls)
 }
 
 // Adds a row for each old folder that has room, which sends a file to a new folder in it.
@@ -839,7 +838,7 @@ test "after a resume, a folder is like an old one, or like any that's made besid
       expect rights_of(path) == shared_with_us or (is_well_made and not before.has(path))
     }
 
-    io.remove_tree("docs")
+    clear_docs()
   }
 }
 
@@ -871,11 +870,7 @@ fn try_run_with_changed_rights(edit rng: random.Rng) {
 }
 
 test "a recovery takes back no change to a folder that it finds at its path" (seed: u32) {
-  var rng = random.new(seed)
-  for _ in 0..20 {
-    try_run_with_changed_rights(edit rng)
-    io.remove_tree("docs")
-  }
+  try_random_runs(seed, try_run_with_changed_rights, count: 20)
 }
 
 fn overlap(a: Str, b: Str) -> Bool { "{a}/".starts_with("{b}/") or b.starts_with("{a}/") }
@@ -937,11 +932,7 @@ test "whatever was done meanwhile, each old file gets to its end and each new on
   seed: u32,
 ) {
   set_time_limit(120s)
-  var rng = random.new(seed)
-  for _ in 0..20 {
-    try_meddled_run(edit rng)
-    io.remove_tree("docs")
-  }
+  try_random_runs(seed, try_meddled_run, count: 20)
 }
 
 // Someone other than root and user 1001, who run the program.
@@ -1200,20 +1191,12 @@ test "wherever a run stops, only those who can reach a file's old path or its ne
   seed: u32,
 ) {
   set_time_limit(120s)
-  var rng = random.new(seed)
-  for _ in 0..10 {
-    try_watched_run(edit rng)
-    clear_docs()
-  }
+  try_random_runs(seed, try_watched_run)
 }
 
 test "the same goes for wherever a resume or an undo stops" (seed: u32) {
   set_time_limit(120s)
-  var rng = random.new(seed)
-  for _ in 0..10 {
-    try_watched_recovery(edit rng)
-    clear_docs()
-  }
+  try_random_runs(seed, try_watched_recovery)
 }
 
 fn beyond_user(folder: Str, needed: Str) -> Text {
@@ -1317,27 +1300,26 @@ fn accesses_of(rights: Map<Text, Rights>) -> plain_rules.Folders {
   }))
 }
 
+fn try_run_that_warns(edit rng: random.Rng) {
+  files = samples.random_crowds(edit rng)
+  make_guarded_files(files, rng.below(1 << 30))
+  before = all_rights()
+  Stderr.bytes = []
+  expect apply_as(0, files)
+
+  var after = all_rights()
+  after.retain((path, _) => {
+    before.has(path) or FileInfo.get_attribute(folder_at(path).handle, age_attribute) is :ok(_)
+  })
+
+  lost = plain_rules.unlocked(plain_rules.moves_in(files), accesses_of(before), accesses_of(after))
+  counts = Stderr.bytes.utf8_lossy().words().filter_map(word => word.to_int())
+  expect (files, counts) == (files, [lost.size].filter(count => count > 0))
+}
+
 test "the warning counts the files that have lost a lock in the end" (seed: u32) {
   set_time_limit(120s)
-  var rng = random.new(seed)
-  for _ in 0..10 {
-    files = samples.random_crowds(edit rng)
-    make_guarded_files(files, rng.below(1 << 30))
-    before = all_rights()
-    Stderr.bytes = []
-    expect apply_as(0, files)
-
-    var after = all_rights()
-    after.retain((path, _) => {
-      before.has(path) or FileInfo.get_attribute(folder_at(path).handle, age_attribute) is :ok(_)
-    })
-
-    lost =
-      plain_rules.unlocked(plain_rules.moves_in(files), accesses_of(before), accesses_of(after))
-    counts = Stderr.bytes.utf8_lossy().words().filter_map(word => word.to_int())
-    expect (files, counts) == (files, [lost.size].filter(count => count > 0))
-    clear_docs()
-  }
+  try_random_runs(seed, try_run_that_warns)
 }
 
 // By the plain rules, what each old or new folder has in the end with --keep-access.
@@ -1363,29 +1345,29 @@ fn faults_of(files: Str, user: Int, before: Map<Text, Rights>) -> List<(Text, Te
   })
 }
 
+fn try_table_with_option(edit rng: random.Rng) {
+  (files, user) = (samples.random_files(edit rng), [0, 1001][rng.below(2)])
+  make_guarded_files(files, rng.below(1 << 30))
+  faults = faults_of(files, user, all_rights())
+  var problems = List<Text>()
+  _ = apply_as(user, files, keeps_access: true) catch Refusal(refusal) {
+    problems = refusal.problems
+    false
+  }
+
+  expect (files, problems.size) == (files, faults.size)
+  for at, (folder, words) in faults {
+    expect problems[at].contains(quoted(folder)) and problems[at].contains(words)
+  }
+
+  expect are_in_place(files, has_moved: faults.is_empty())
+}
+
 test "with --keep-access, a table is refused just if the plain rules find fault with it" (
   seed: u32,
 ) {
   set_time_limit(120s)
-  var rng = random.new(seed)
-  for _ in 0..10 {
-    (files, user) = (samples.random_files(edit rng), [0, 1001][rng.below(2)])
-    make_guarded_files(files, rng.below(1 << 30))
-    faults = faults_of(files, user, all_rights())
-    var problems = List<Text>()
-    _ = apply_as(user, files, keeps_access: true) catch Refusal(refusal) {
-      problems = refusal.problems
-      false
-    }
-
-    expect (files, problems.size) == (files, faults.size)
-    for at, (folder, words) in faults {
-      expect problems[at].contains(quoted(folder)) and problems[at].contains(words)
-    }
-
-    expect are_in_place(files, has_moved: faults.is_empty())
-    clear_docs()
-  }
+  try_random_runs(seed, try_table_with_option)
 }
 
 // Begins a run with --keep-access, or else recovers it in this direction.
@@ -1478,11 +1460,7 @@ test "with --keep-access, new folders end as chosen and let nobody new in, where
   seed: u32,
 ) {
   set_time_limit(120s)
-  var rng = random.new(seed)
-  for _ in 0..10 {
-    try_run_that_keeps_access(edit rng)
-    clear_docs()
-  }
+  try_random_runs(seed, try_run_that_keeps_access)
 }
 
 // Where the renames have taken what began at this path.
@@ -1586,11 +1564,7 @@ fn try_linked_run(edit rng: random.Rng) {
 
 test "each hard link ends at its own path, however often a run stops" (seed: u32) {
   set_time_limit(120s)
-  var rng = random.new(seed)
-  for _ in 0..10 {
-    try_linked_run(edit rng)
-    clear_docs()
-  }
+  try_random_runs(seed, try_linked_run)
 }
 
 // If one link takes another's name, there may be no telling which of the two was removed.
@@ -1624,11 +1598,7 @@ fn try_run_with_removed_links(edit rng: random.Rng) {
 
 test "the links that were removed are named, and each other one ends at its own path" (seed: u32) {
   set_time_limit(120s)
-  var rng = random.new(seed)
-  for _ in 0..10 {
-    try_run_with_removed_links(edit rng)
-    clear_docs()
-  }
+  try_random_runs(seed, try_run_with_removed_links)
 }
 
 // Replaces the journal with one from before the plan was saved.
@@ -1643,25 +1613,24 @@ fn forget_plan() {
   })
 }
 
+fn try_linked_run_without_plan(edit rng: random.Rng) {
+  files = samples.random_files(edit rng)
+  trips = trips_of(files)
+  make_linked_files(files, trips, edit rng, (_, _) => true)
+  held = trips.map(trip => docs().read_text(trip.from))
+  cut_short(edit rng, () => apply_as(0, files))
+  if is_unfinished() {
+    forget_plan()
+    direction = Direction.all[rng.below(2)]
+    expect recover_as(0, direction) == ""
+    expect trips.map(trip => docs().read_text(trip.end(direction))) == held
+    expect files_on_disk().size == trips.size
+  }
+}
+
 test "with an older journal, a recovery still gives each file all its names" (seed: u32) {
   set_time_limit(120s)
-  var rng = random.new(seed)
-  for _ in 0..10 {
-    files = samples.random_files(edit rng)
-    trips = trips_of(files)
-    make_linked_files(files, trips, edit rng, (_, _) => true)
-    held = trips.map(trip => docs().read_text(trip.from))
-    cut_short(edit rng, () => apply_as(0, files))
-    if is_unfinished() {
-      forget_plan()
-      direction = Direction.all[rng.below(2)]
-      expect recover_as(0, direction) == ""
-      expect trips.map(trip => docs().read_text(trip.end(direction))) == held
-      expect files_on_disk().size == trips.size
-    }
-
-    clear_docs()
-  }
+  try_random_runs(seed, try_linked_run_without_plan)
 }
 
 const hr_to_staff = "a>b hr/1>staff/1 hr/2>staff/2 hr/3>staff/3"
@@ -1821,9 +1790,5 @@ fn try_run_with_locks(edit rng: random.Rng) {
 
 test "a resume ends with every lock that an unbroken run brings to a new path" (seed: u32) {
   set_time_limit(120s)
-  var rng = random.new(seed)
-  for _ in 0..10 {
-    try_run_with_locks(edit rng)
-    clear_docs()
-  }
+  try_random_runs(seed, try_run_with_locks)
 }
