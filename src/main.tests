@@ -29,9 +29,12 @@ fn with_table(files: Str, scene: fn()) {
 }
 
 // All that's in docs: each file with its contents, and each folder with a slash.
-fn on_disk() -> List<Text> {
+fn on_disk(skips_journal: Bool = false) -> List<Text> {
   in_docs(top => {
-    entries = top.walk(enter: _ => true).map(entry => match entry.stat.kind {
+    found = top
+      .walk(enter: _ => true)
+      .filter(entry => not (skips_journal and journal.is_reserved(entry.name)))
+    entries = found.map(entry => match entry.stat.kind {
       :folder => "{entry.name}/"
       :link => "{entry.name} links to {file_details.link_target_in(top, entry.name).utf8_lossy()}"
       else => "{entry.name}={top.read_text(entry.name)}"
@@ -322,8 +325,8 @@ test "whatever fails, the run can be finished" with scenarios {
 }
 
 // Leaves a run unfinished, with every file moved.
-fn apply_with_no_reader() {
-  process = start_command("apply docs moves")
+fn apply_with_no_reader(operands: Str = "docs moves") {
+  process = start_command("apply {operands}")
   process.close_output()
   expect process.wait_for_exit(1m) == 3
 }
@@ -343,9 +346,7 @@ fn unfinished_in(folder: Str) -> Text {
 test "a run doesn't break into an unfinished one in a folder below its root" with scenarios {
   with_table("sub/a>sub/c sub/b", () => {
     write_file("swap", "a\tb\nb\ta\n")
-    process = start_command("apply docs/sub swap")
-    process.close_output()
-    expect process.wait_for_exit(1m) == 3
+    apply_with_no_reader("docs/sub swap")
     expect run_command("{each("apply", "plan")} docs moves") == refused(unfinished_in("sub"))
     expect run_command("undo docs/sub").exit_code == 0
     expect on_disk() == expected("sub/a sub/b")
@@ -559,10 +560,8 @@ test "any table can be resumed or undone, wherever the disk failed" (seed: u32, 
   var rng = random.new(seed)
   files = samples.random_files(edit rng)
   with_table(files, () => {
-    main_host().edit_disk(disk => disk.failing_changes = [rng.below(40)])
-    first = run_command("apply docs moves")
-    main_host().edit_disk(disk => disk.failing_changes = [])
-    undoes = goes_back and in_docs(top => top.exists(".regroup-journal"))
+    first = run_on_failing_disk("apply docs moves", rng.below(40))
+    undoes = goes_back and is_unfinished()
     if undoes { expect run_command("undo docs").exit_code == 0 } else { finish_after(first) }
     expect on_disk() == expected(files, has_moved: not undoes)
   })
@@ -593,11 +592,28 @@ fn link_together(paths: [Str]) {
 }
 
 // Leaves a run unfinished at the first step that uses this path.
-fn apply_until(denied: Str) {
+fn apply_until(denied: Str, options: Str = "") {
   main_host().edit_disk(disk => disk.denied = ["docs/{denied}"])
-  expect run_command("apply docs moves").exit_code == 3
+  expect run_command("apply docs moves {options}".trim()).exit_code == 3
   main_host().edit_disk(disk => disk.denied = [])
 }
+
+// Has the disk fail the change with this number, or with `counts_reads` the call.
+fn run_on_failing_disk(command: Str, number: Int, counts_reads: Bool = false) -> CommandResult {
+  main_host().edit_disk(disk => {
+    if counts_reads { disk.failing_calls = [number] } else { disk.failing_changes = [number] }
+  })
+
+  outcome = run_command(command)
+  main_host().edit_disk(disk => {
+    disk.failing_calls = []
+    disk.failing_changes = []
+  })
+
+  outcome
+}
+
+fn is_unfinished() -> Bool { in_docs(top => top.exists(".regroup-journal")) }
 
 test "a resume doesn't swap folders that share files by hard links" with scenarios {
   public = "public/1>www/1 public/2>www/2 public/3>www/3"
@@ -990,9 +1006,7 @@ test "nothing is moved if the record can't be opened" with scenarios {
 
 test "a run shares its record with a resume or an undo that's given the option too" with scenarios {
   with_table("a>b c>d", () => {
-    main_host().edit_disk(disk => disk.denied = ["docs/d"])
-    expect run_command("apply docs moves --record done.log").exit_code == 3
-    main_host().edit_disk(disk => disk.denied = [])
+    apply_until("d", "--record done.log")
     (command, added) = each(
       ("resume docs --record done.log", "move \"c\" to \"d\"\n"),
       ("undo docs --record done.log", "move \"b\" to \"a\"\n"),
@@ -1055,41 +1069,16 @@ fn has_room_for(mirror: [Text], path: Str) -> Bool {
   (name is none or mirror.has("{parent}/")) and not mirror.any(entry => is_at(entry, path))
 }
 
-// The same as `on_disk`, without the journal.
-fn tree_on_disk() -> List<Text> {
-  in_docs(top => {
-    entries = top.walk(enter: _ => true).filter(entry => not journal.is_reserved(entry.name))
-    entries
-      .map(entry => {
-        if entry.stat.kind is :folder {
-          "{entry.name}/"
-        } else {
-          "{entry.name}={top.read_text(entry.name)}"
-        }
-      })
-      .sorted()
-  })
-}
-
 // Has the disk fail one call, and returns false if that was a write to the record.
-fn run_on_failing_disk(command: Str, calls: Int, counts_reads: Bool) -> Bool {
-  main_host().edit_disk(disk => {
-    if counts_reads { disk.failing_calls = [calls] } else { disk.failing_changes = [calls] }
-  })
-
-  outcome = run_command(command)
-  main_host().edit_disk(disk => {
-    disk.failing_calls = []
-    disk.failing_changes = []
-  })
-
+fn record_on_failing_disk(command: Str, number: Int, counts_reads: Bool = false) -> Bool {
+  outcome = run_on_failing_disk("{command} --record done.log", number, counts_reads)
   if outcome.stderr.contains("done.log") { expect outcome.exit_code is 2 | 3 }
   not outcome.stderr.contains("couldn't record")
 }
 
 fn expect_mirror_in_step(files: Str) {
   expect replayed(expected(files, has_moved: false), read_file("done.log") else "")
-    == tree_on_disk()
+    == on_disk(skips_journal: true)
 }
 
 test "the record brings a mirror to where the run stopped, whichever call failed" with scenarios {
@@ -1098,7 +1087,7 @@ test "the record brings a mirror to where the run stopped, whichever call failed
   with_table(files, () => {
     main_host().edit_disk(disk => disk.supports_new_renames = each(true, false))
     calls = each(0..=400)
-    if run_on_failing_disk("apply docs moves --record done.log", calls, counts_reads: true) {
+    if record_on_failing_disk("apply docs moves", calls, counts_reads: true) {
       expect_mirror_in_step(files)
     }
 
@@ -1113,13 +1102,7 @@ test "one record keeps a mirror in step through any run, resumes and undos" (see
   with_table(files, () => {
     var command = "apply docs moves{["", " --keep-access"][rng.below(2)]}"
     for _ in 0..3 {
-      if not run_on_failing_disk(
-        "{command} --record done.log",
-        rng.below(40),
-        counts_reads: false,
-      ) {
-        return
-      }
+      if not record_on_failing_disk(command, rng.below(40)) { return }
 
       expect_mirror_in_step(files)
       command = ["resume docs", "undo docs"][rng.below(2)]
@@ -1206,9 +1189,9 @@ test "a recovery's record can't be one of the tree's files, or block another rec
       ("docs/a/done.log", in_the_way),
     )
 
-    before = tree_on_disk()
+    before = on_disk(skips_journal: true)
     expect run_command("{each("resume", "undo")} docs --record {name}") == unusable(name, why)
-    expect tree_on_disk() == before
+    expect on_disk(skips_journal: true) == before
     expect run_command("undo docs").exit_code == 0
   })
 }
@@ -1217,9 +1200,7 @@ test "a record that's out of the way can be below the root, and a recovery share
     with scenarios {
   with_table("{old_to_new} closed/deep/keep", () => {
     name = each("docs/done.log", "docs/old.log", "docs/closed/deep/done.log")
-    main_host().edit_disk(disk => disk.denied = [each("docs/attic-c", "docs/new")])
-    expect run_command("apply docs moves --record {name}").exit_code == 3
-    main_host().edit_disk(disk => disk.denied = [])
+    apply_until(each("attic-c", "new"), "--record {name}")
     expect run_command("resume docs --record {name}").exit_code == 0
     expect read_file(name) == its_record
     expect run_command("apply docs - --record {name}", input: "attic-c\tc\n")
@@ -1234,9 +1215,9 @@ test "a recovery adds to no file that was there before the run, but can have a n
     write_file("docs/other/earlier.log", "move \"x\" to \"y\"\n")
     apply_until("new")
     (command, name) = (each("resume", "undo"), each("docs/other/e", "docs/other/earlier.log"))
-    before = tree_on_disk()
+    before = on_disk(skips_journal: true)
     expect run_command("{command} docs --record {name}") == unusable(name, among_the_files)
-    expect tree_on_disk() == before
+    expect on_disk(skips_journal: true) == before
     expect run_command("{command} docs --record docs/other/new.log").exit_code == 0
   })
 }
@@ -1246,10 +1227,8 @@ test "with an older journal, a recovery shares the run's record, and no file fro
   with_table(old_to_new, () => {
     write_file("docs/other/e", "")
     write_file("docs/other/earlier.log", its_record)
-    (name, denied) = each(("docs/done.log", "docs/attic-c"), ("docs/other/done.log", "docs/new"))
-    main_host().edit_disk(disk => disk.denied = [denied])
-    expect run_command("apply docs moves --record {name}").exit_code == 3
-    main_host().edit_disk(disk => disk.denied = [])
+    (name, denied) = each(("docs/done.log", "attic-c"), ("docs/other/done.log", "new"))
+    apply_until(denied, "--record {name}")
     in_docs(top => {
       (saved, time) = (
         journal.load(top, Operator.current(), none) catch _ { panic("no journal") },
@@ -1281,9 +1260,7 @@ test "an undo doesn't carry off a folder that no row leads into, if its record i
     with scenarios {
   files = "b/a/1>c/a/1 b/3>c/3 b/4>c/4 b/5>c/5 c/1 c/a/closed/1 y/1>z/1"
   with_table(files, () => {
-    main_host().edit_disk(disk => disk.denied = ["docs/z"])
-    expect run_command("apply docs moves --record docs/c/a/closed/log").exit_code == 3
-    main_host().edit_disk(disk => disk.denied = [])
+    apply_until("z", "--record docs/c/a/closed/log")
     outcome = run_command("undo docs --record docs/c/a/closed/log")
     expect (outcome.exit_code, outcome.stderr) == (0, "")
     expect on_disk().filter(entry => not entry.contains("log="))
@@ -1309,9 +1286,7 @@ test "wherever the record is put, it changes no file and no operation" (seed: u3
   path = folders[rng.below(folders.size)] + ["a", "1", "log", "log"][rng.below(4)]
   with_table(files, () => {
     planned = run_command("plan docs moves").stdout
-    main_host().edit_disk(disk => disk.failing_changes = [rng.below(60)])
-    first = run_command("apply docs moves --record docs/{path}")
-    main_host().edit_disk(disk => disk.failing_changes = [])
+    first = run_on_failing_disk("apply docs moves --record docs/{path}", rng.below(60))
     if first.stderr.contains("can't be the record") {
       expect first.exit_code == 2 and on_disk() == before
       return
@@ -1321,14 +1296,14 @@ test "wherever the record is put, it changes no file and no operation" (seed: u3
       expect "{read_file("docs/{path}") else ""}{first.stdout}" == planned
     }
 
-    is_unfinished = in_docs(top => top.exists(journal.file_name))
-    if is_unfinished {
+    has_stopped = is_unfinished()
+    if has_stopped {
       command = if goes_back { "undo" } else { "resume" }
       outcome = run_command("{command} docs --record docs/{path}")
       expect (outcome.exit_code, outcome.stderr) == (0, "")
     }
 
-    has_moved = if is_unfinished { not goes_back } else { not first.stdout.is_empty() }
+    has_moved = if has_stopped { not goes_back } else { not first.stdout.is_empty() }
     expect on_disk().filter(entry => not entry.starts_with("{path}=")) == expected(files, has_moved)
   })
 }
@@ -1343,13 +1318,12 @@ test "no command adds to the table or to a file that was in the tree, whatever i
       write_file("docs/{word.cut('>').0}", ["", its_record][rng.below(2)])
     }
 
-    main_host().edit_disk(disk => disk.failing_changes = [rng.below(30)])
-    _ = run_command("apply docs moves{["", " --record docs/done.log"][rng.below(2)]}")
-    main_host().edit_disk(disk => disk.failing_changes = [])
-    is_unfinished = in_docs(top => top.exists(journal.file_name))
-    if not is_unfinished { write_file("moves", "closed/keep\tclosed/kept\n") }
+    (change, options) = (rng.below(30), ["", " --record docs/done.log"][rng.below(2)])
+    _ = run_on_failing_disk("apply docs moves{options}", change)
+    has_stopped = is_unfinished()
+    if not has_stopped { write_file("moves", "closed/keep\tclosed/kept\n") }
 
-    before = (tree_on_disk(), read_file("moves"))
+    before = (on_disk(skips_journal: true), read_file("moves"))
     paths = before.0.filter_map(entry => entry.cut('=').1.map(_ => "docs/{entry.cut('=').0}"))
     for at, path in paths.filter(path => path != "docs/done.log") + ["moves"] {
       name = if rng.below(2) == 0 { path } else { "alias{at}" }
@@ -1364,7 +1338,7 @@ test "no command adds to the table or to a file that was in the tree, whatever i
         })
       }
 
-      command = if is_unfinished {
+      command = if has_stopped {
         ["resume docs", "undo docs"][rng.below(2)]
       } else {
         "apply docs moves"
@@ -1373,6 +1347,6 @@ test "no command adds to the table or to a file that was in the tree, whatever i
       expect (path, run_command("{command} --record {name}").exit_code) == (path, 2)
     }
 
-    expect (tree_on_disk(), read_file("moves")) == before
+    expect (on_disk(skips_journal: true), read_file("moves")) == before
   })
 }
