@@ -4,91 +4,26 @@ import random
 import sim
 import system
 import server/scenarios {
-  CommandResult, check_concurrent, main_host, power_loss, read_file, run_command, start_command,
-  write_file,
+  CommandResult, check_concurrent, main_host, power_loss, read_file, run_command, write_file,
 }
 import ./access { Operator }
 import ./journal { Journal, SavedItem, SavedPath }
 import ./samples
-
-// Runs a scene in which the folder docs has these files, each holding its own first path.
-fn with_files(paths: [Str], scene: fn()) {
-  scenarios.run(main, autostart: false, () => {
-    for path in paths { write_file("docs/{path}", path) }
-    scene()
-  })
+import ./tests/helpers/machine {
+  apply_until, apply_with_no_reader, expected, in_docs, is_unfinished, its_record, mode_and_user,
+  names_on_disk, old_to_new, on_disk, refused, report_of, run_on_failing_disk, set_access, tangle,
+  with_files, with_table,
 }
+import ./tests/helpers/mirror { replayed }
 
-// The same, for files in the notation of `samples.layout_of`, whose rows go in the file moves.
-fn with_table(files: Str, scene: fn()) {
-  with_files(files.words().map(word => word.cut('>').0), () => {
-    listed = files.words().filter(word => word.has('>'))
-    write_file("moves", listed.join("\n").replace(">", "\t"))
-    scene()
-  })
-}
-
-// All that's in docs: each file with its contents, and each folder with a slash.
-fn on_disk(skips_journal: Bool = false) -> List<Text> {
-  in_docs(top => {
-    found = top
-      .walk(enter: _ => true)
-      .filter(entry => not (skips_journal and journal.is_reserved(entry.name)))
-    entries = found.map(entry => match entry.stat.kind {
-      :folder => "{entry.name}/"
-      :link => "{entry.name} links to {file_details.link_target_in(top, entry.name).utf8_lossy()}"
-      else => "{entry.name}={top.read_text(entry.name)}"
-    })
-
-    entries.sorted()
-  })
-}
-
-fn names_on_disk() -> List<Text> {
-  in_docs(top => top.walk(enter: _ => true).map(entry => entry.name).sorted())
-}
-
-// What `on_disk` should find, by the spec alone, before the table is carried out or after.
-fn expected(files: Str, has_moved: Bool = true) -> List<Text> {
-  var entries = List<Text>()
-  for word in files.words() {
-    (from, to) = word.cut('>')
-    path = if has_moved { to else from } else { from }
-    entries.push("{path}={from}")
-    for at, byte in path.bytes {
-      if byte == '/' { _ = entries.push_unique("{path[..at]}/") }
-    }
-  }
-
-  entries.sorted()
-}
-
-// Calls `f` on the simulated machine, with docs open.
-fn in_docs<R: Owned>(f: fn(io.Folder) -> R fails io.Error) -> R {
-  main_host().run_function(() => f(io.Folder.open_to_edit("docs")) catch e { panic("{e}") })
-}
-
-fn set_access(path: Str, mode: Int, user: Int) {
-  in_docs(top => file_details.set_metadata(top, path, mode: mode, user: user))
-  in_docs(top => top.sync(path))
-}
-
-fn mode_and_user(path: Str) -> (Int, Int)? {
-  in_docs(top => file_details.metadata_in(top, path).map(details => (details.mode, details.user)))
-}
+// Runs a scene on a simulated machine, where `run_command` runs the real main.
+pub fn on_machine(scene: fn()) { scenarios.run(main, autostart: false, scene) }
 
 fn folders_moved(command: Str) -> Int? {
   outcome = run_command(command)
   expect outcome.exit_code == 0
   rest = try outcome.stdout.cut_text("folders moved whole: ").1
   rest.cut('\n').0.to_int()
-}
-
-fn refused(problem: Str) -> CommandResult {
-  CommandResult {
-    exit_code: 1,
-    stderr: "regroup: {problem}\nregroup: refused, so nothing was moved\n",
-  }
 }
 
 test "a table that sends two files to one path is refused" with scenarios {
@@ -294,9 +229,6 @@ test "a folder that holds another file system stays" with scenarios {
   })
 }
 
-// It has a swap of folders, a ring of files, a file that's put back and a folder that's removed.
-const tangle = "a/1>b/1 a/2>b/2 b/3>a/3 b/4>a/4 x>y y>x c/1>d/1 c/2>d/2 c/3>d/3 c/stays e/1>z"
-
 // Runs the command again if it asks for spare names to be removed, once they have been.
 fn recover(command: Str) -> CommandResult {
   first = run_command(command)
@@ -322,13 +254,6 @@ test "whatever fails, the run can be finished" with scenarios {
     power_loss()
     expect on_disk() == expected(tangle) and mode_and_user("c") == (0o750, 1000)
   })
-}
-
-// Leaves a run unfinished, with every file moved.
-fn apply_with_no_reader(operands: Str = "docs moves") {
-  process = start_command("apply {operands}")
-  process.close_output()
-  expect process.wait_for_exit(1m) == 3
 }
 
 test "no table is accepted while a run is unfinished" with scenarios {
@@ -591,30 +516,6 @@ fn link_together(paths: [Str]) {
   )
 }
 
-// Leaves a run unfinished at the first step that uses this path.
-fn apply_until(denied: Str, options: Str = "") {
-  main_host().edit_disk(disk => disk.denied = ["docs/{denied}"])
-  expect run_command("apply docs moves {options}".trim()).exit_code == 3
-  main_host().edit_disk(disk => disk.denied = [])
-}
-
-// Has the disk fail the change with this number, or with `counts_reads` the call.
-fn run_on_failing_disk(command: Str, number: Int, counts_reads: Bool = false) -> CommandResult {
-  main_host().edit_disk(disk => {
-    if counts_reads { disk.failing_calls = [number] } else { disk.failing_changes = [number] }
-  })
-
-  outcome = run_command(command)
-  main_host().edit_disk(disk => {
-    disk.failing_calls = []
-    disk.failing_changes = []
-  })
-
-  outcome
-}
-
-fn is_unfinished() -> Bool { in_docs(top => top.exists(".regroup-journal")) }
-
 test "a resume doesn't swap folders that share files by hard links" with scenarios {
   public = "public/1>www/1 public/2>www/2 public/3>www/3"
   hr = "hr/1>staff/1 hr/2>staff/2 hr/3>staff/3 hr/pay>staff/pay"
@@ -767,22 +668,6 @@ test "with no times of creation, an edited file counts as replaced, but a busy f
   })
 }
 
-// `counts` has the kinds of operation, in the report's order.
-fn report_of(files: Int, counts: [Int; 5], singly: Int) -> Text {
-  """
-    files with a new path: {files}
-    operations: {counts.sum()}
-      folders moved whole: {counts[0]}
-      single moves: {counts[1]}
-      temporary names: {counts[2]}
-      folders made: {counts[3]}
-      folders removed: {counts[4]}
-    operations if moved singly: {singly}
-    operations saved: {singly - counts.sum()}
-
-    """
-}
-
 test "in one user's hands, a folder with a file that stays is moved whole and made again"
     with scenarios {
   with_table(samples.manuals_to("library"), () => {
@@ -929,9 +814,6 @@ test "a table is refused if a file would lose a lock, until its folders have bee
   })
 }
 
-const old_to_new = "old/a>new/a old/b>new/b old/c>attic-c"
-const its_record = "move \"old/c\" to \"attic-c\"\nmove folder \"old\" to \"new\"\n"
-
 test "apply adds its operations to the record, and prints what it would without one"
     with scenarios {
   with_table(old_to_new, () => {
@@ -1032,41 +914,6 @@ test "a failed write to the record stops the run, and the next line is a whole o
     expect run_command("resume docs --record done.log").exit_code == 0
     expect read_file("done.log") == "{earlier}move \"x\nmove \"c\" to \"d\"\n"
   })
-}
-
-// Does what the backup's keepers would, to a copy of what `on_disk` found. Each line has to be
-// possible in its turn.
-fn replayed(before: [Text], lines: Str) -> List<Text> {
-  var mirror = copy before
-  for line in lines.lines() {
-    match line.split('"').list() {
-      ["make folder ", path, ""] => {
-        expect has_room_for(mirror, path)
-        mirror.push("{path}/")
-      }
-      ["remove folder ", path, ""] => {
-        expect mirror.filter(entry => entry.starts_with("{path}/")) == ["{path}/"]
-        mirror.retain(entry => entry != "{path}/")
-      }
-      ["move " | "move folder " | "park ", from, " to " | " as ", to, ""] => {
-        expect mirror.any(entry => is_at(entry, from)) and has_room_for(mirror, to)
-        mirror =
-          mirror.map(entry => if is_at(entry, from) { to + entry[from.size..] } else { entry })
-      }
-      else => panic("not an operation: {line}")
-    }
-  }
-
-  mirror.sorted()
-}
-
-fn is_at(entry: Str, path: Str) -> Bool {
-  entry.starts_with("{path}/") or entry.starts_with("{path}=")
-}
-
-fn has_room_for(mirror: [Text], path: Str) -> Bool {
-  (parent, name) = path.cut_last('/')
-  (name is none or mirror.has("{parent}/")) and not mirror.any(entry => is_at(entry, path))
 }
 
 // Has the disk fail one call, and returns false if that was a write to the record.
