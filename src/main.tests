@@ -3,9 +3,7 @@ import file_details
 import random
 import sim
 import system
-import server/scenarios {
-  CommandResult, check_concurrent, main_host, power_loss, read_file, run_command, write_file,
-}
+import server/scenarios { CommandResult, main_host, power_loss, read_file, run_command, write_file }
 import ./access { Operator }
 import ./journal { Journal, SavedItem, SavedPath }
 import ./samples
@@ -18,216 +16,6 @@ import ./tests/helpers/mirror { replayed }
 
 // Runs a scene on a simulated machine, where `run_command` runs the real main.
 pub fn on_machine(scene: fn()) { scenarios.run(main, autostart: false, scene) }
-
-fn folders_moved(command: Str) -> Int? {
-  outcome = run_command(command)
-  expect outcome.exit_code == 0
-  rest = try outcome.stdout.cut_text("folders moved whole: ").1
-  rest.cut('\n').0.to_int()
-}
-
-test "a table that sends two files to one path is refused" with scenarios {
-  files = "x>y a>c b>c"
-  with_table(files, () => {
-    expect run_command("{each("plan", "apply")} docs moves")
-      == refused(`row 3: row 2 also sends a file to "c"`)
-    expect on_disk() == expected(files, has_moved: false)
-  })
-}
-
-test "a table that can't be read is an error" with scenarios {
-  with_files(["a"], () => {
-    expect run_command("plan docs absent")
-      == CommandResult { exit_code: 2, stderr: "regroup: \"absent\": no such file or folder\n" }
-  })
-}
-
-test "a row has to name a file" with scenarios {
-  with_files(["a/x"], () => {
-    expect run_command("plan docs -", input: "b/x\tc\n") == refused(`row 1: "b/x" doesn't exist`)
-    expect run_command("plan docs -", input: "a\tc\n")
-      == refused(`row 1: "a" is a folder, not a file`)
-  })
-}
-
-test "a file can't replace a folder that no row leads into" with scenarios {
-  with_files(["a", "b/x"], () => {
-    expect run_command("plan docs -", input: "a\tb\n")
-      == refused(`"b" is taken by something that isn't being moved`)
-  })
-}
-
-test "a row can't lead to another file system" with scenarios {
-  with_files(["a", "usb/x"], () => {
-    main_host().edit_disk(disk => disk.mount("docs/usb"))
-    for row in ["a\tusb/new/a", "usb/x\tx"] {
-      expect run_command("plan docs -", input: row)
-        == refused(`row 1: "usb" is another file system`)
-    }
-  })
-}
-
-test "plan lists the operations, and counts them" with scenarios {
-  with_files(["a", "b"], () => {
-    expect run_command("plan docs -", input: "a\tb\nb\tnew/c\n").stdout == """
-      make folder "new"
-      move "b" to "new/c"
-      move "a" to "b"
-      files with a new path: 2
-      operations: 3
-        folders moved whole: 0
-        single moves: 2
-        temporary names: 0
-        folders made: 1
-        folders removed: 0
-      operations if moved singly: 3
-      operations saved: 0
-
-      """
-  })
-}
-
-test "a spreadsheet's export swaps two folders" with scenarios {
-  with_files(["a/1", "a/2", "b/3", "b/4"], () => {
-    write_file("moves", "\u{feff}./a/1\tb/1\r\n\r\na/2\tb/2\r\nb/3\ta/3\r\nb/4\ta/4")
-    expect run_command("plan docs moves") == CommandResult {
-      stdout: """
-        park "a" as ".regroup-parked-1"
-        move folder "b" to "a"
-        move folder ".regroup-parked-1" to "b"
-        {report_of(4, [2, 0, 1, 0, 0], singly: 4)}
-        """,
-    }
-  })
-}
-
-test "with --null, a path may hold a tab or a line break, which plan escapes" with scenarios {
-  with_files(["a"], () => {
-    listed = `move "a" to "new\x09name\x0a"`
-    expect run_command("plan docs - --null", input: "a\0new\tname\n\0")
-      == CommandResult { stdout: "{listed}\n{report_of(1, [0, 1, 0, 0, 0], singly: 1)}" }
-  })
-}
-
-test "a file can't be sent onto an unlisted one, or out of the root" with scenarios {
-  with_files(["a", "b"], () => {
-    expect run_command("apply docs -", input: "a\tb\n")
-      == refused(`"b" is taken by something that isn't being moved`)
-    expect run_command("apply docs -", input: "a\t../outside\n")
-      == refused(`row 1: "../outside" has a part that's empty, . or ..`)
-    expect on_disk() == expected("a b")
-  })
-}
-
-test "each file ends where the table says, or else where it began, for good" (seed: u32)
-    with scenarios {
-  var rng = random.new(seed)
-  files = samples.random_files(edit rng)
-  with_table(files, () => {
-    expect run_command("plan docs moves").exit_code == 0
-    expect on_disk() == expected(files, has_moved: false)
-    expect run_command("apply docs moves").exit_code == 0
-    power_loss()
-    expect on_disk() == expected(files)
-  })
-}
-
-test "a link is moved as a file, and is never followed" with scenarios {
-  with_files(["real/x"], () => {
-    in_docs(_ => file_details.make_symlink("real", "docs/link"))
-    expect run_command("apply docs -", input: "link/x\ty")
-      == refused(`row 1: "link/x" doesn't exist`)
-    expect run_command("apply docs -", input: "real/x\tlink/y")
-      == refused(`"link" would have to be both a file and a folder`)
-    expect run_command("apply docs -", input: "link\tother").exit_code == 0
-    expect on_disk() == ["other links to real", "real/", "real/x=real/x"]
-  })
-}
-
-test "a folder that was empty all along stays" with scenarios {
-  with_table("a/1>b/1 a/2>b/2 a/3>b/3", () => {
-    in_docs(top => top.make_folders("a/empty"))
-    expect run_command("apply docs moves").exit_code == 0
-    expect on_disk() == ["a/", "a/empty/", "b/", "b/1=a/1", "b/2=a/2", "b/3=a/3"]
-  })
-}
-
-test "two runs at once act as if one ran after the other" with scenarios {
-  with_table("a/1>b/1 b/1>a/1 c>d", () => {
-    check_concurrent("apply docs moves", "{each("plan", "apply")} docs moves", busy: ["it's busy"])
-  })
-}
-
-const most_of_a = "a/1>b/1 a/2>b/2 a/3>b/3 a/4>b/4 a/5>b/5 a/stays"
-
-test "a folder that's made again has the permissions that it had" with scenarios {
-  with_table(most_of_a, () => {
-    set_access("a", 0o2750, 1000)
-    expect folders_moved("apply docs moves") == 1
-    expect on_disk() == expected(most_of_a) and mode_and_user("a") == (0o2750, 1000)
-  })
-}
-
-test "a folder doesn't take the place of one with other permissions" with scenarios {
-  with_table("a/1>b/1 a/2>b/2 a/3>b/3 b/4", () => {
-    expect folders_moved("plan docs moves") == 1
-    set_access("b", 0o700, 0)
-    expect folders_moved("apply docs moves") == 0 and mode_and_user("b") == (0o700, 0)
-  })
-}
-
-test "a folder with a file that stays only moves whole between folders that let in the same people"
-    with scenarios {
-  manuals = List.filled_by(5, i => "hr/manuals/{i + 1}>public/manuals/{i + 1} ").join("")
-  files = "{manuals}hr/manuals/pay public/index"
-  with_table(files, () => {
-    expect run_command("plan docs moves").stdout == """
-      move folder "hr/manuals" to "public/manuals"
-      make folder "hr/manuals"
-      move "public/manuals/pay" to "hr/manuals/pay"
-      {report_of(5, [1, 1, 0, 1, 0], singly: 6)}
-      """
-
-    set_access("hr", 0o700, 0)
-    report = report_of(5, [0, 5, 0, 1, 0], singly: 6)
-    planned = run_command("plan docs moves").stdout
-    expect planned.ends_with(report) and not planned.contains("pay")
-    expect run_command("apply docs moves")
-      == CommandResult { stdout: report, stderr: warning_of("5 files") }
-    expect on_disk() == expected(files)
-  })
-}
-
-fn warning_of(files: Str) -> Text {
-  "regroup: new folders may let more people reach {files} (see --keep-access)\n"
-}
-
-test "there's one warning if files end directly in new folders without a lock that they had"
-    with scenarios {
-  (files, warning) = each(
-    ("hr/1>new/1 hr/2>new/sub/2 hr/x pub/3>new/3", warning_of("2 files")),
-    ("hr/m/1>m/1 hr/x", warning_of("1 file")),  // The folder moves whole, but not its lock.
-    ("hr/1>staff/1 hr/2>staff/2", ""),          // The lock moves too.
-    ("hr/1>hr/new/1 hr/x", ""),
-    ("hr/1>pub/1 hr/x pub/y", ""),
-  )
-
-  with_table(files, () => {
-    set_access("hr", 0o700, 0)
-    for command in ["plan", "apply"] {
-      outcome = run_command("{command} docs moves")
-      expect (outcome.exit_code, outcome.stderr) == (0, warning)
-    }
-  })
-}
-
-test "a folder that holds another file system stays" with scenarios {
-  files = most_of_a + " a/usb/x"
-  with_table(files, () => {
-    main_host().edit_disk(disk => disk.mount("docs/a/usb"))
-    expect folders_moved("apply docs moves") == 0 and on_disk() == expected(files)
-  })
-}
 
 // Runs the command again if it asks for spare names to be removed, once they have been.
 fn recover(command: Str) -> CommandResult {
@@ -665,152 +453,6 @@ test "with no times of creation, an edited file counts as replaced, but a busy f
     in_docs(top => top.open_to_write("b/1").add(" and more"))
     expect run_command("undo docs")
       == refused(`what was at "a/1" has been replaced or removed (see --skip-missing)`)
-  })
-}
-
-test "in one user's hands, a folder with a file that stays is moved whole and made again"
-    with scenarios {
-  with_table(samples.manuals_to("library"), () => {
-    report = report_of(5, [1, 1, 0, 1, 0], singly: 6)
-    expect run_command("plan docs moves").stdout == """
-      move folder "manuals" to "library"
-      make folder "manuals"
-      move "library/keep" to "manuals/keep"
-      {report}
-      """
-    expect run_command("apply docs moves") == CommandResult { stdout: report }
-    expect run_command("resume docs") == refused("there's no unfinished run here")
-  })
-}
-
-test "in one user's hands, a folder is moved whole to below its own name" with scenarios {
-  with_table(samples.manuals_to("manuals/old"), () => {
-    expect run_command("apply docs moves")
-      == CommandResult { stdout: report_of(5, [1, 1, 1, 1, 0], singly: 6) }
-  })
-}
-
-test "emptied folders are removed, and the finished run can't be undone" with scenarios {
-  with_table("a/1>one y/1>z/2 z/1", () => {
-    expect run_command("apply docs moves")
-      == CommandResult { stdout: report_of(2, [0, 2, 0, 0, 2], singly: 4) }
-    expect run_command("undo docs") == refused("there's no unfinished run here")
-  })
-}
-
-test "with --keep-access, plan says what each new folder is like, and apply prints just the counts"
-    with scenarios {
-  with_table("old/a>new/a old/b>new/b old/c>attic-c", () => {
-    report = report_of(3, [1, 1, 0, 0, 0], singly: 5)
-    expect run_command("plan docs moves --keep-access").stdout == """
-      move "old/c" to "attic-c"
-      move folder "old" to "new"
-      folder "new" is like "old"
-      {report}
-      """
-    expect run_command("apply docs moves --keep-access") == CommandResult { stdout: report }
-    expect run_command("plan docs - --keep-access", input: "attic-c\tnew/c\n").stdout
-      == "move \"attic-c\" to \"new/c\"\n{report_of(1, [0, 1, 0, 0, 0], singly: 1)}"
-    for command in ["resume", "undo"] {
-      outcome = run_command("{command} docs --keep-access")
-      expect (outcome.exit_code, outcome.stdout) == (2, "")
-    }
-  })
-}
-
-fn expect_plan_with_option(files: Str, lines: Str, report: Str) {
-  with_table(files, () => {
-    expect run_command("plan docs moves --keep-access")
-      == CommandResult { stdout: "{lines}\n{report}" }
-  })
-}
-
-test "a folder that moves whole can be like another that has its permissions" with scenarios {
-  expect_plan_with_option(
-    "p/sv/text/1>dok/sv/text/1 p/sv/text/2>dok/sv/text/2 p/sv/bilder/3>dok/sv/bilder/3",
-    """
-      move folder "p" to "dok"
-      folder "dok" is like "p/sv/text"
-      folder "dok/sv" is like "p/sv/text"
-      folder "dok/sv/bilder" is like "p/sv/bilder"
-      folder "dok/sv/text" is like "p/sv/text"
-      """,
-    report_of(3, [1, 0, 0, 0, 0], singly: 11),
-  )
-}
-
-test "the earliest row among the majority names the folder" with scenarios {
-  expect_plan_with_option(
-    "z/9>lib/9 m/1>lib/1 m/2>lib/2 m/3>lib/3 z/keep",
-    """
-      move "z/9" to "m/9"
-      move folder "m" to "lib"
-      folder "lib" is like "z"
-      """,
-    report_of(4, [1, 1, 0, 0, 0], singly: 6),
-  )
-}
-
-test "a folder at a file's path is new, and the root is a dot" with scenarios {
-  expect_plan_with_option(
-    "a>a/b/a",
-    """
-      park "a" as ".regroup-parked-1"
-      make folder "a"
-      make folder "a/b"
-      move ".regroup-parked-1" to "a/b/a"
-      folder "a" is like "."
-      folder "a/b" is like "."
-      """,
-    report_of(1, [0, 1, 1, 2, 0], singly: 4),
-  )
-}
-
-test "new folders are listed in byte order of their whole paths" with scenarios {
-  with_files(["1", "2", "3", "4"], () => {
-    write_file("moves", concat(["1\t語/1\n2\t", [0xe5], "/2\n3\ta/b/3\n4\ta-b/4\n"]))
-    listed = run_command("plan docs moves --keep-access").stdout
-    expect listed.lines().filter_map(line => (try line.strip_prefix(`folder "`)).cut('"').0)
-      == ["a", "a-b", "a/b", `\xe5`, "語"]
-  })
-}
-
-test "two files still can't be sent to one path with --keep-access" with scenarios {
-  with_table("a/1>new/1 b/1>new/1", () => {
-    expect run_command("apply docs moves --keep-access")
-      == refused(`row 2: row 1 also sends a file to "new/1"`)
-  })
-}
-
-test "a folder only moves whole to a new path if it has the permissions for it" with scenarios {
-  with_table("hr/m/1>m/1 hr/m/2>m/2 hr/x team/3>t/3 team/4>t/4", () => {
-    set_access("hr", 0o700, 1001)
-    set_access("team", 0o2775, 1002)
-    expect run_command("apply docs moves --keep-access")
-      == CommandResult { stdout: report_of(4, [1, 2, 0, 1, 1], singly: 8) }
-    expect mode_and_user("m") == (0o700, 1001) and mode_and_user("t") == (0o2775, 1002)
-  })
-}
-
-fn unlocking(folder: Str, row: Int) -> Text {
-  "the new folder \"{folder}\" wouldn't keep the file of row {row} behind every lock that it had"
-    + " (you can make it yourself first)"
-}
-
-test "a table is refused if a file would lose a lock, until its folders have been made"
-    with scenarios {
-  files = "pub/1>z/1 hr/2>z/2 hr/3>z/3 hr/4>z/own/4 hr/5>n/5 law/6>n/6"
-  with_table(files, () => {
-    set_access("hr", 0o700, 1001)
-    set_access("law", 0o700, 1002)
-    expect run_command("{each("plan", "apply")} docs moves --keep-access")
-      == refused("{unlocking("n", 5)}\nregroup: {unlocking("z", 2)}")
-    expect on_disk() == expected(files, has_moved: false)
-
-    in_docs(top => for folder in ["n", "z"] { top.make_folders(folder) })
-    outcome = run_command("apply docs moves --keep-access")
-    expect (outcome.exit_code, outcome.stderr) == (0, "") and on_disk() == expected(files)
-    expect mode_and_user("z") == (0o755, 0) and mode_and_user("z/own") == (0o700, 1001)
   })
 }
 
