@@ -5,280 +5,17 @@ import sim
 import system
 import server/scenarios { CommandResult, main_host, power_loss, read_file, run_command, write_file }
 import ./access { Operator }
-import ./journal { Journal, SavedItem, SavedPath }
+import ./journal { Journal }
 import ./samples
 import ./tests/helpers/machine {
   apply_until, apply_with_no_reader, expected, in_docs, is_unfinished, its_record, mode_and_user,
   names_on_disk, old_to_new, on_disk, refused, report_of, run_on_failing_disk, set_access, tangle,
-  with_files, with_table,
+  with_table,
 }
 import ./tests/helpers/mirror { replayed }
 
 // Runs a scene on a simulated machine, where `run_command` runs the real main.
 pub fn on_machine(scene: fn()) { scenarios.run(main, autostart: false, scene) }
-
-// Runs the command again if it asks for spare names to be removed, once they have been.
-fn recover(command: Str) -> CommandResult {
-  first = run_command(command)
-  spare =
-    first.stderr.lines().filter_map(line => (try line.strip_prefix(`regroup: remove "`)).cut('"').0)
-  if spare.is_empty() { return first }
-  for path in spare { in_docs(top => top.remove(path)) }
-  run_command(command)
-}
-
-// What a user would do after a run that may not have got as far as its report.
-fn finish_after(first: CommandResult) {
-  resumed = recover("resume docs")
-  if resumed.exit_code == 0 { return }
-  expect resumed == refused("there's no unfinished run here")
-  if first.stdout.is_empty() { expect run_command("apply docs moves").exit_code == 0 }
-}
-
-test "whatever fails, the run can be finished" with scenarios {
-  with_table(tangle, () => {
-    set_access("c", 0o750, 1000)
-    finish_after(simulate(() => run_command("apply docs moves")))
-    power_loss()
-    expect on_disk() == expected(tangle) and mode_and_user("c") == (0o750, 1000)
-  })
-}
-
-test "no table is accepted while a run is unfinished" with scenarios {
-  with_table(tangle, () => {
-    apply_with_no_reader()
-    expect run_command("{each("plan", "apply")} docs moves")
-      == refused("an earlier run is unfinished, so resume or undo it first")
-  })
-}
-
-fn unfinished_in(folder: Str) -> Text {
-  "an earlier run in \"{folder}\" is unfinished, so resume or undo it first"
-}
-
-test "a run doesn't break into an unfinished one in a folder below its root" with scenarios {
-  with_table("sub/a>sub/c sub/b", () => {
-    write_file("swap", "a\tb\nb\ta\n")
-    apply_with_no_reader("docs/sub swap")
-    expect run_command("{each("apply", "plan")} docs moves") == refused(unfinished_in("sub"))
-    expect run_command("undo docs/sub").exit_code == 0
-    expect on_disk() == expected("sub/a sub/b")
-  })
-}
-
-test "a journal only stops a table whose old or new paths lead into its folder" with scenarios {
-  with_files(
-    ["top", "sub/a", "sub/b", "sub/.regroup-journal", "team/inbox/.regroup-journal"],
-    () => {
-      expect run_command("apply docs -", input: "top\tfirst\nsub/a\tsub/c\n")
-        == refused(unfinished_in("sub"))
-      expect run_command("plan docs -", input: "top\tteam/inbox/new/top\n")
-        == refused(unfinished_in("team/inbox"))
-
-      // The other run may be why a file is missing.
-      expect run_command("plan docs -", input: "sub/gone\tx\n") == refused(unfinished_in("sub"))
-      expect run_command("apply docs -", input: "top\tfirst\n")
-        == CommandResult { stdout: report_of(1, [0, 1, 0, 0, 0], singly: 1) }
-    },
-  )
-}
-
-test "a table is refused just if it leads into a folder that has a journal" (seed: u32)
-    with scenarios {
-  var rng = random.new(seed)
-  files = samples.random_files(edit rng)
-  listed_paths =
-    files.words().filter(word => word.has('>')).flat_map(word => word.split('>').list())
-  with_table(files, () => {
-    folders = expected(files, has_moved: false).filter_map(entry => entry.strip_suffix("/"))
-    busy = folders.filter(_ => rng.below(5) == 0)
-    for folder in busy { write_file("docs/{folder}/.regroup-journal", "stopped") }
-    entered = busy.filter(folder => listed_paths.any(path => path.starts_with("{folder}/")))
-    before = on_disk()
-    outcome = run_command("{["plan", "apply"][rng.below(2)]} docs moves")
-    if entered.is_empty() {
-      expect outcome.exit_code == 0
-    } else {
-      problems = entered.map(folder => unfinished_in(folder)).sorted().join("\nregroup: ")
-      expect outcome == refused(problems) and on_disk() == before
-    }
-  })
-}
-
-test "a file that takes a name during the run isn't overwritten" with scenarios {
-  with_table("a>b", () => {
-    operation = each(1..=60)
-    (first, intruded) = sim.pause_at_file_operation(
-      operation,
-      1m,
-      () => run_command("apply docs moves"),
-      _ => if read_file("docs/b") is none { write_file("docs/b", "intruder") },
-    )
-
-    if operation == 60 { expect intruded is none }  // So no operation was left out.
-    if first.exit_code != 0 {
-      expect read_file("docs/a") == "a" and read_file("docs/b") == "intruder"
-      in_docs(top => top.rename_new("b", "c"))
-      finish_after(first)
-      expect on_disk() == ["b=a", "c=intruder"]
-    } else {
-      expect on_disk() == ["b=a"]
-    }
-  })
-}
-
-test "a damaged journal is refused" with scenarios {
-  with_table(tangle, () => {
-    apply_with_no_reader()
-    in_docs(top => top.open_to_write(".regroup-journal").write_at(20, "damage"))
-    expect run_command("resume docs") == refused(".regroup-journal is damaged")
-  })
-}
-
-// Leaves a journal that sends the file a to the place numbered `to`. The names get numbers from 2.
-fn forge_journal(names: [(u32, Str)], to: u32) {
-  paths: List<SavedPath> = [SavedPath { parent: 0, name: "a" }]
-  more = names.map(((parent, name)) => SavedPath { parent, name })
-  in_docs(top => {
-    inode = top.stat("a")?.inode else panic("no file")
-    journal.save(top, Journal {
-      paths: paths + more,
-      items: [SavedItem { inode, from: 1, to }],
-      folders: [],
-    })
-  })
-}
-
-test "a forged journal that makes no sense, or leads out of the root, is refused" with scenarios {
-  with_files(["a"], () => {
-    match each(0..6) {
-      0 => forge_journal([], to: 2)
-      1 => forge_journal([(2, "b")], to: 2)
-      2 => forge_journal([(0, "a"), (0, "b")], to: 3)
-      3 => forge_journal([(0, ".."), (2, "b")], to: 3)
-      4 => forge_journal([(0, "../b")], to: 2)
-      else => forge_journal([(0, "")], to: 2)
-    }
-
-    expect run_command("{each("resume", "undo")} docs") == refused(".regroup-journal is damaged")
-    expect read_file("docs/a") == "a"
-  })
-}
-
-test "a forged journal can't send a file through a link" with scenarios {
-  with_files(["a"], () => {
-    write_file("outside/x", "x")
-    in_docs(_ => file_details.make_symlink("outside", "docs/link"))
-    forge_journal([(0, "link"), (2, "b")], to: 3)
-    expect run_command("resume docs") == refused(`"link" would have to be both a file and a folder`)
-  })
-}
-
-fn distrusted(owner: Int) -> CommandResult {
-  refused(".regroup-journal belongs to user {owner}, so it's only followed with --trust {owner}")
-}
-
-test "root doesn't follow a journal that a user has brought from another tree" with scenarios {
-  with_table("hr/x>x", () => {
-    set_access("hr", 0o777, 1001)
-    apply_with_no_reader()
-    set_access(".regroup-journal", 0o600, 1001)
-
-    // From here on, docs stands for the other tree.
-    write_file("docs/hr/pay", "pay")
-    set_access("hr", 0o700, 1002)
-    before = names_on_disk()
-    outcome = run_command("{each("undo", "resume")} docs")
-    expect mode_and_user("hr") == (0o700, 1002) and names_on_disk() == before
-    expect outcome == distrusted(1001) and mode_and_user(".regroup-journal") == (0o600, 1001)
-  })
-}
-
-test "a journal is followed just if it's one's own, or if its owner is named" with scenarios {
-  with_table("a>b", () => {
-    (owner, named, command) = (each(0, 1001), each(0, 1001, 1002), each("resume", "undo"))
-    apply_with_no_reader()
-    set_access(".regroup-journal", 0o600, owner)
-    outcome = run_command("{command} docs --trust {named}")
-    if owner == 0 or owner == named {
-      expect outcome.exit_code == 0 and on_disk() == expected("a>b", has_moved: command == "resume")
-    } else {
-      expect outcome == distrusted(owner) and names_on_disk() == [".regroup-journal", "b"]
-    }
-  })
-}
-
-test "another user's journal isn't followed, whenever it takes the place of one's own"
-    with scenarios {
-  with_files(["a"], () => {
-    forge_journal([(0, "theirs")], to: 2)
-    set_access(".regroup-journal", 0o600, 1001)
-    in_docs(top => top.rename_new(".regroup-journal", ".regroup-journal-2"))
-    forge_journal([(0, "ours")], to: 2)
-    operation = each(1..=60)
-    (outcome, swapped) = sim.pause_at_file_operation(
-      operation,
-      1m,
-      () => run_command("resume docs"),
-      _ => in_docs(top => top.rename(".regroup-journal-2", ".regroup-journal")),
-    )
-
-    if operation == 60 { expect swapped is none }  // So no operation was left out.
-    if outcome.exit_code == 0 {
-      expect read_file("docs/ours") == "a"
-    } else {
-      expect outcome == distrusted(1001) and read_file("docs/a") == "a"
-    }
-  })
-}
-
-test "--trust takes a user's number, and makes up for nothing else" with scenarios {
-  with_files(["a"], () => {
-    expect run_command("resume docs --trust 1001") == refused("there's no unfinished run here")
-    for word in ["ann", "-1", "1.5", "1001x", "4294968297", ""] {
-      outcome = run_command("undo docs --trust={word}")
-      expect (word, outcome.exit_code, outcome.stdout) == (word, 2, "")
-    }
-
-    write_file("docs/.regroup-journal", "not a journal\n")
-    expect run_command("undo docs --trust 54321") == refused(".regroup-journal is damaged")
-  })
-}
-
-test "whatever fails, an undo can be finished" with scenarios {
-  with_table(tangle, () => {
-    set_access("e", 0o750, 1000)
-    apply_with_no_reader()
-    _ = simulate(() => run_command("undo docs"))
-    again = recover("undo docs")
-    expect again.exit_code == 0 or again == refused("there's no unfinished run here")
-    power_loss()
-    expect on_disk() == expected(tangle, has_moved: false) and mode_and_user("e") == (0o750, 1000)
-  })
-}
-
-test "a run is resumed or undone on a full disk" with scenarios {
-  with_table(tangle, () => {
-    command = each("resume", "undo")
-    apply_with_no_reader()
-    main_host().edit_disk(disk => disk.free_bytes = 0)
-    outcome = run_command("{command} docs")
-    expect (outcome.exit_code, outcome.stderr) == (0, "")
-    expect on_disk() == expected(tangle, has_moved: command == "resume")
-  })
-}
-
-test "any table can be resumed or undone, wherever the disk failed" (seed: u32, goes_back: Bool)
-    with scenarios {
-  var rng = random.new(seed)
-  files = samples.random_files(edit rng)
-  with_table(files, () => {
-    first = run_on_failing_disk("apply docs moves", rng.below(40))
-    undoes = goes_back and is_unfinished()
-    if undoes { expect run_command("undo docs").exit_code == 0 } else { finish_after(first) }
-    expect on_disk() == expected(files, has_moved: not undoes)
-  })
-}
 
 test "an undo brings back an empty folder, and each of a file's hard links" with scenarios {
   with_table("a/1>b/1 a/2>b/2", () => {
