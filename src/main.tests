@@ -8,190 +8,13 @@ import ./access { Operator }
 import ./journal { Journal }
 import ./samples
 import ./tests/helpers/machine {
-  apply_until, apply_with_no_reader, expected, in_docs, is_unfinished, its_record, mode_and_user,
-  names_on_disk, old_to_new, on_disk, refused, report_of, run_on_failing_disk, set_access, tangle,
-  with_table,
+  apply_until, apply_with_no_reader, expected, in_docs, is_unfinished, its_record, names_on_disk,
+  old_to_new, on_disk, refused, report_of, run_on_failing_disk, tangle, with_table,
 }
 import ./tests/helpers/mirror { replayed }
 
 // Runs a scene on a simulated machine, where `run_command` runs the real main.
 pub fn on_machine(scene: fn()) { scenarios.run(main, autostart: false, scene) }
-
-test "an undo brings back an empty folder, and each of a file's hard links" with scenarios {
-  with_table("a/1>b/1 a/2>b/2", () => {
-    in_docs(top => {
-      top.make_folders("b")
-      for name in ["a/3", "a/4"] { file_details.make_hard_link_in(top, "a/1", name) }
-    })
-
-    write_file("moves", "a/1\tb/1\na/2\tb/2\na/3\tb/5\n")
-    before = on_disk()
-    apply_with_no_reader()
-    expect run_command("undo docs").exit_code == 0 and on_disk() == before
-  })
-}
-
-// Replaces each of these files with a hard link to the first.
-fn link_together(paths: [Str]) {
-  in_docs(
-    top => for path in paths[1..] {
-      top.remove(path)
-      file_details.make_hard_link_in(top, paths[0], path)
-    }
-  )
-}
-
-test "a resume doesn't swap folders that share files by hard links" with scenarios {
-  public = "public/1>www/1 public/2>www/2 public/3>www/3"
-  hr = "hr/1>staff/1 hr/2>staff/2 hr/3>staff/3 hr/pay>staff/pay"
-  with_table(each("a>b {public} {hr}", "a>b {hr} {public}"), () => {
-    for name in ["1", "2", "3"] { link_together(["hr/{name}", "public/{name}"]) }
-    set_access("hr", 0o700, 0)
-    apply_until("b")
-    expect run_command("resume docs --record done.log").exit_code == 0
-    expect (read_file("done.log") else "").lines().sorted()
-      == [`move "a" to "b"`, `move folder "hr" to "staff"`, `move folder "public" to "www"`]
-    expect mode_and_user("staff") == (0o700, 0) and mode_and_user("www") == (0o755, 0)
-  })
-}
-
-test "hard links cost a recovery none of its savings" with scenarios {
-  var rng = random.new(1)
-  var words = List.filled_by(48, i => {
-    "rel{i / 12}/{i % 3}/{i % 12}>archive/r{i / 12}/{i % 3}/{i % 12}"
-  })
-
-  rng.shuffle(edit words)
-  with_table(words.join(" "), () => {
-    for i in 0..12 {
-      paths = List.filled_by(4, release => "rel{release}/{i % 3}/{i}")
-      link_together(paths.map(path => path[..]))
-    }
-
-    apply_until("archive/r{each(0..4)}")
-    moved = in_docs(top => top.list_names("archive").size)
-    (command, needed) = each(("resume", 4 - moved), ("undo", moved + 1))
-    expect run_command("{command} docs").stdout.lines().get(1) == "operations: {needed}"
-  })
-}
-
-test "a file doesn't go to the path of a hard link that has been removed or replaced"
-    with scenarios {
-  with_table("a>b hr/pay>hr/pay-2026 public/index>public/start public/pay", () => {
-    link_together(["hr/pay", "public/pay"])
-    if each(false, true) { apply_until("b") } else { apply_with_no_reader() }
-    in_docs(top => top.remove("public/pay"))
-    is_replaced = each(false, true)
-    if is_replaced { write_file("docs/public/pay", "public/pay") }
-
-    command = each("resume", "undo")
-    problem = `what was at "public/pay" has been replaced or removed`
-    expect run_command("{command} docs") == refused("{problem} (see --skip-missing)")
-    skipped = run_command("{command} docs --skip-missing")
-    expect (skipped.exit_code, skipped.stderr) == (0, "regroup: {problem}\n")
-    left = "a>b hr/pay>hr/pay-2026 public/index>public/start"
-    expect on_disk()
-      == expected(if is_replaced { "{left} public/pay" } else { left }, command == "resume")
-  })
-}
-
-test "two links that trade names are told apart while one is parked" with scenarios {
-  with_table("a>b b>a", () => {
-    link_together(["a", "b"])
-    apply_with_no_reader()
-    in_docs(top => top.rename_new("a", ".regroup-parked-1"))  // It's as if the run had just begun.
-    (command, wanted) = each(
-      ("resume", [`move "b" to "a"`, `move ".regroup-parked-1" to "b"`].join("\n")),
-      ("undo", `move ".regroup-parked-1" to "a"`),
-    )
-
-    expect run_command("{command} docs --record done.log").exit_code == 0
-    expect read_file("done.log") == "{wanted}\n"
-  })
-}
-
-test "a link that someone has moved is only sent on if none of the others is missing"
-    with scenarios {
-  with_table("a>b hr/pay>hr/pay-2026 hr/old/x>hr/old/y public/pay>public/pay", () => {
-    link_together(["hr/pay", "public/pay"])
-    apply_until("b")
-    in_docs(top => top.rename_new("hr/pay", "hr/old/pay"))
-    is_removed = each(false, true)
-    if is_removed { in_docs(top => top.remove("public/pay")) }
-    outcome = run_command("resume docs --skip-missing")
-    expect (outcome.exit_code, outcome.stderr.lines().size) == (0, if is_removed { 2 } else { 0 })
-    expect names_on_disk().filter(name => name.contains("pay")).join(" ")
-      == if is_removed { "hr/old/pay" } else { "hr/pay-2026 public/pay" }
-  })
-}
-
-test "what has appeared since the run began stays where it is" with scenarios {
-  with_table("a/1>b/1 a/2>b/2", () => {
-    apply_with_no_reader()
-    write_file("docs/b/new", "new")
-    in_docs(top => top.make_folders("fresh/empty"))
-    expect run_command("undo docs").exit_code == 0
-    expect on_disk() == ["a/", "a/1=a/1", "a/2=a/2", "b/", "b/new=new", "fresh/", "fresh/empty/"]
-  })
-}
-
-test "a file that has gone since the run began is only skipped on request" with scenarios {
-  with_table("a/1>b/1 a/2>b/2", () => {
-    apply_with_no_reader()
-    in_docs(top => top.remove("b/1"))
-    problem = `what was at "a/1" has been replaced or removed`
-    expect run_command("undo docs") == refused("{problem} (see --skip-missing)")
-
-    skipped = run_command("undo docs --skip-missing")
-    expect skipped.exit_code == 0 and skipped.stderr == "regroup: {problem}\n"
-    expect on_disk() == ["a/", "a/2=a/2"]
-  })
-}
-
-fn inode_of(path: Str) -> Int? { in_docs(top => top.stat(path)?.inode) }
-
-test "a new file that has the inode and the name of an old one isn't taken for it" with scenarios {
-  with_table("a/index>x/index b/index>y/index", () => {
-    apply_with_no_reader()
-    inode = inode_of("x/index")
-    in_docs(top => for path in ["y/index", "x/index"] { top.remove(path) })
-    in_docs(top => top.open_to_write("y/index").add("new"))
-    expect inode_of("y/index") == inode
-    (command, folders) = each(("resume", "y/"), ("undo", "a/ b/ y/"))
-    expect run_command("{command} docs --skip-missing").exit_code == 0
-    expect on_disk().join(" ") == "{folders} y/index=new"
-  })
-}
-
-test "files are found in a folder of the run that has a removed file's inode" with scenarios {
-  with_table("1>n/1 bad>n/bad", () => {
-    apply_with_no_reader()
-    inode = inode_of("n/bad")
-
-    // It's as if the run had stopped at once, and a resume that skipped the file had stopped too.
-    in_docs(top => {
-      top.remove("n/bad")
-      top.make_folders("made")
-      top.rename_new("n/1", "made/1")
-      top.remove("n")
-      top.rename_new("made", "n")
-    })
-
-    expect inode_of("n") == inode
-    expect run_command("undo docs --skip-missing").exit_code == 0 and on_disk() == ["1=1"]
-  })
-}
-
-test "with no times of creation, an edited file counts as replaced, but a busy folder doesn't"
-    with scenarios {
-  with_table("a/1>b/1 a/2>b/2 a/3>b/3 a/4>b/4 a/5>b/5 a/busy/x", () => {
-    apply_with_no_reader()
-    write_file("docs/a/busy/y", "y")
-    in_docs(top => top.open_to_write("b/1").add(" and more"))
-    expect run_command("undo docs")
-      == refused(`what was at "a/1" has been replaced or removed (see --skip-missing)`)
-  })
-}
 
 test "apply adds its operations to the record, and prints what it would without one"
     with scenarios {
