@@ -1,260 +1,36 @@
-// These tests have several users take turns, which main.tests can't, since its machine only has
-// root. The disk keeps owners and refuses to give a folder away, but lets anyone into any folder.
+// These tests have several users take turns.
 import bytes { Bytes }
 import crc
 import file_details
+import io
 import random
-import system { FakeDisk, FakeStdout }
+import system
 import tasks
-import unix { FakeProcess, FakeStderr, FileControl, FileIdentity, FileInfo }
-import ./access { Access, AccountId }
+import unix { FileControl, FileInfo }
+import ./access { Access, Operator }
 import ./commands
+import ./direction { Direction }
+import ./journal { Journal }
 import ./mover { Stopped }
 import ./operations
 import ./plain_rules
-import ./rows
-import ./samples
-
-with Fs, Disk, FileInfo, FileControl = FakeDisk.new(),
-  Process = FakeProcess.new(),
-  Stdout, Console = FakeStdout.new(),
-  Stderr = FakeStderr.new()
-
-// Each user has the group of the same number, and no other.
-fn act_as(user: Int) {
-  Fs.user = user
-  Fs.group = user
-  Process.own_user = user
-  Process.own_group = user
+import ./quoting { quoted }
+import ./rows { Refusal }
+import ./samples { all_listed, overlap }
+import ./tests/helpers/fake_disk {
+  Rights, act_as, all_rights, are_in_place, clear_docs, docs, files_on_disk, folder_at, folders,
+  is_old_folder, make_files, rights_of, set_rights,
+}
+import ./tests/helpers/runs {
+  apply_as, cut_short, fail_change, fail_each_change, is_unfinished, journal_owner, recover_as,
+  stop_at, stop_resume_at, try_random_runs, warning_about,
+}
+import ./tests/helpers/sample_rights {
+  accesses_of, foreign, is_beyond, make_guarded_files, on_windows, private, set_default_acl,
+  shared_with_us,
 }
 
-fn docs() -> io.Folder { io.Folder.open_to_edit("docs") }
-
-// The disk has no ACLs and no times of creation, so attributes stand in for them.
-const acl_attribute = "user.acl"
-const windows_attribute = "user.security.NTACL"
-const age_attribute = "user.was-there-first"
-
-// An ACL on docs stands for the worst of default ACLs, which every new folder inherits in both
-// kinds. As on Linux, each kind is removed by setting it to nothing.
-fn inherited_acls(folder: system.OpenFile) -> List<Text> {
-  top = docs() catch e { panic("{e}") }
-  if FileInfo.get_attribute(top.handle, acl_attribute) is not :ok(_) { return [] }
-  if FileInfo.get_attribute(folder, age_attribute) is :ok(_) { return [] }
-
-  kinds: List<Text> = ["system.posix_acl_access", "system.posix_acl_default"]
-  kinds.filter(kind => FileInfo.get_attribute(folder, "user.{kind}") is not :ok([]))
-}
-
-fn acl_text(folder: system.OpenFile) -> Text? {
-  if FileInfo.get_attribute(folder, acl_attribute) is :ok(value) { return value.utf8_lossy() }
-  if inherited_acls(folder).is_empty() { none } else { "inherited" }
-}
-
-fn windows_acl_text(folder: system.OpenFile) -> Text? {
-  :ok(value) = FileInfo.get_attribute(folder, windows_attribute) else return none
-  value.utf8_lossy()
-}
-
-// Every folder has an SELinux label too, which mustn't count for anything.
-type FullerDisk { shows_windows_acls: Bool = true }
-
-FullerDisk is FileInfo {
-  fn read_attributes(self, f: system.OpenFile) -> FileInfo.read_attributes {
-    var names: List<Text> = if FileInfo.get_attribute(f, acl_attribute) is :ok(_) {
-      ["system.posix_acl_access", "system.posix_acl_default"]
-    } else {
-      inherited_acls(f)
-    }
-
-    if @shows_windows_acls and windows_acl_text(f) is not none { names.push("security.NTACL") }
-    names.push("security.selinux")
-    :ok(names.map(name => copy name.bytes))
-  }
-
-  fn id_of(self, f: system.OpenFile) -> FileInfo.id_of {
-    created: Int? = match FileInfo.get_attribute(f, age_attribute) {
-      :ok(time) => time.to_int()
-      else => Int.max_value()
-    }
-
-    :ok(FileIdentity { mount: 1, created })
-  }
-
-  fn get_attribute(self, f: system.OpenFile, name: Str) -> FileInfo.get_attribute {
-    value = if name == "security.NTACL" { windows_acl_text(f) } else { acl_text(f) }
-    if value is some(text) { :ok(copy text.bytes) } else { :failed(:missing) }
-  }
-
-  forward stat,
-    stat_of,
-    open_parent,
-    read_folder,
-    read_names,
-    read_link_in,
-    disk_space,
-    check_access,
-    has_writer_in,
-    real_path_of,
-    take_cause,
-    forget_causes,
-    are_new_files_private
-}
-
-FullerDisk is FileControl {
-  fn set_attribute(self, f: system.OpenFile, name: Str, data: [u8]) -> FileControl.set_attribute {
-    FileControl.set_attribute(f, "user.{name}", data)
-  }
-
-  forward reopen,
-    check_write_access_in,
-    open_append,
-    append,
-    set_crash_log,
-    set_crash_file,
-    make_pipe_in,
-    remove_in,
-    remove_folder_in,
-    rename_new_in,
-    swap_in,
-    link_in,
-    symlink_in,
-    any_link_in,
-    chmod_in,
-    chown_in,
-    set_times_in,
-    flock,
-    sync_filesystem,
-    send_to_drive,
-    clone_file
-}
-
-data Rights { mode: Int, user: Int, group: Int, acl: Text? = none, windows_acl: Text? = none }
-
-fn folder_at(path: Str) -> io.Folder {
-  if path.is_empty() { docs() } else { docs().subfolder(path) }
-}
-
-fn set_rights(path: Str, rights: Rights) {
-  act_as(0)
-  folder = folder_at(path)
-  file_details.set_metadata(folder, mode: rights.mode, user: rights.user, group: rights.group)
-  if rights.acl is some(acl) {
-    expect FileControl.set_attribute(folder.handle, acl_attribute, acl) is :done
-  }
-
-  if rights.windows_acl is some(acl) {
-    expect FileControl.set_attribute(folder.handle, windows_attribute, acl) is :done
-  }
-}
-
-fn rights_of(path: Str) -> Rights {
-  folder = folder_at(path)
-  details = file_details.metadata_of(folder)
-  Rights {
-    mode: details.mode,
-    user: details.user,
-    group: details.group,
-    acl: acl_text(folder.handle),
-    windows_acl: windows_acl_text(folder.handle),
-  }
-}
-
-// Has user 1001 make the files, in the notation of `samples.layout_of`. Each holds its first path.
-fn make_files(files: Str) {
-  io.make_folders("docs")
-  file_details.set_metadata(docs(), user: 1001, group: 1001)
-  act_as(1001)
-  for word in files.words() {
-    path = word.cut('>').0
-    if path.cut_last('/') is (folder, some(_)) { docs().make_folders(folder) }
-    docs().save(path, path)
-    expect FileControl.set_attribute(docs().open_to_write(path).handle, age_attribute, "1") is :done
-  }
-
-  // After a power cut, this disk can bring a removed folder back with the inode of another.
-  for at, path in folders() {
-    expect FileControl.set_attribute(docs().subfolder(path).handle, age_attribute, "{at}") is :done
-  }
-}
-
-// Each file's path and contents.
-fn files_on_disk() -> Map<Text, Text> {
-  entries = docs().walk(enter: _ => true).filter(entry => entry.stat.kind is :file)
-  Map.of(
-    entries,
-    entry => (
-      entry.name,
-      if entry.name == journal.file_name { "" } else { docs().read_text(entry.name) },
-    ),
-  )
-}
-
-// Whether the files, and no others, are where they should be after the table or before it.
-fn are_in_place(files: Str, has_moved: Bool) -> Bool {
-  found = files_on_disk().map((path, contents) => "{contents}>{path}")
-  wanted = files.words().map(word => {
-    (from, to) = word.cut('>')
-    "{from}>{if has_moved { to else from } else { from }}"
-  })
-
-  found.sorted() == wanted.sorted()
-}
-
-// Returns whether the run finished.
-fn apply_as(
-  user: Int,
-  files: Str,
-  sees_windows_acls: Bool = true,
-  keeps_access: Bool = false,
-) -> Bool {
-  act_as(user)
-  listing = files.words().filter(word => word.has('>')).join("\n").replace(">", "\t")
-  with FileInfo, FileControl = FullerDisk { shows_windows_acls: sees_windows_acls } {
-    commands.apply("docs", rows.parse(listing, :lines), keeps_access) catch Stopped(_) {
-      return false
-    }
-  }
-
-  true
-}
-
-// Leaves a run unfinished at the first step that uses the path `denied`.
-fn stop_at(
-  denied: Str,
-  user: Int,
-  files: Str,
-  sees_windows_acls: Bool = true,
-  keeps_access: Bool = false,
-) {
-  Fs.denied = ["docs/{denied}"]
-  expect not apply_as(user, files, sees_windows_acls, keeps_access)
-  Fs.denied = []
-}
-
-// The same, for a resume.
-fn stop_resume_at(denied: Str, user: Int) {
-  Fs.denied = ["docs/{denied}"]
-  expect recover_as(user, :onward) fails Stopped { .. }
-  Fs.denied = []
-}
-
-fn journal_owner() -> AccountId? { file_details.metadata_in(docs(), journal.file_name)?.user }
-
-// Trusts whoever began the run, and returns the warnings.
-fn recover_as(user: Int, direction: Direction, skips_missing: Bool = false) -> Text {
-  act_as(user)
-  Stderr.bytes = []
-  trusted = journal_owner()
-  with FileInfo, FileControl = FullerDisk {} {
-    commands.recover("docs", direction, skips_missing, trusted)
-  }
-
-  Stderr.bytes.utf8_lossy()
-}
-
-const foreign = Rights { mode: 0o755, user: 1002, group: 1002 }
-const shared_with_us = Rights { mode: 0o2775, user: 1002, group: 1001 }
+with commands
 
 test "root resumes a user's run, and another user's folder keeps its permissions" {
   target = each("library", "manuals/old")
@@ -288,10 +64,6 @@ test "root undoes a user's run, and another user's folder is back as it was" {
   warnings = recover_as(0, :back)
   expect rights_of("a") == shared_with_us and rights_of("z") == foreign
   expect warnings == "" and are_in_place(files, has_moved: false)
-}
-
-fn warning_about(path: Str) -> Text {
-  "regroup: \"{path}\" couldn't be given its old permissions\n"
 }
 
 test "a user who can't remake a folder that root has moved away leaves the resume to root" {
@@ -413,8 +185,6 @@ test "a folder that was made where one was just removed isn't taken for it" {
   expect are_in_place(files, has_moved: false)
 }
 
-const on_windows = Rights { mode: 0o755, user: 1001, group: 1001, windows_acl: "manuals" }
-
 test "a folder with a Windows ACL stays in place if its path is needed" {
   files = samples.manuals_to("library")
   make_files(files)
@@ -455,10 +225,6 @@ test "an undo of such a run brings back folders that have taken the paths of oth
   expect folders() == ["b", "c", "y"]
   forget_plan()
   expect recover_as(0, :back) == "" and ["a", "b"].all(path => rights_of(path) == on_windows)
-}
-
-fn set_default_acl() {
-  set_rights("", Rights { mode: 0o755, user: 1001, group: 1001, acl: "docs" })
 }
 
 test "a folder that's made again doesn't inherit an ACL, wherever the run stops" {
@@ -626,10 +392,6 @@ test "an undo of version 1 moves a folder back, but can't tell if one that's gon
   expect rights_of("m") == shared_with_us
 }
 
-fn folders() -> List<Text> {
-  docs().walk(enter: _ => true).filter(entry => entry.stat.kind is :folder).map(entry => entry.name)
-}
-
 // Returns what each folder was given. Each POSIX ACL is different, but Windows ones may be equal.
 fn hand_out_rights(edit rng: random.Rng) -> Map<Text, Rights> {
   kinds = [
@@ -660,13 +422,6 @@ fn hand_out_rights(edit rng: random.Rng) -> Map<Text, Rights> {
   given
 }
 
-// Whether this user can't make a folder with these permissions.
-fn is_beyond(had: Rights, user: Int) -> Bool {
-  had.acl is not none
-    or had.windows_acl is not none
-    or (user != 0 and (had.user != user or had.group != user))
-}
-
 fn expect_rights_kept(before: Map<Text, Rights>, user: Int, direction: Direction, warnings: Str) {
   var wanted_warnings = List<Text>()
   for path in folders() {
@@ -693,38 +448,6 @@ fn expect_rights_kept(before: Map<Text, Rights>, user: Int, direction: Direction
 
   expect warnings.lines().map(line => "{line}\n").sorted() == wanted_warnings.sorted()
 }
-
-// Has the disk fail the change with this number in `work`. Returns none if `work` fails.
-fn fail_change<R: Owned, E>(number: Int, work: fn() -> R fails E) -> R? {
-  Fs.failing_changes = [number]
-  outcome: R? = some(work()) catch _ { none }
-  Fs.failing_changes = []
-  outcome
-}
-
-// Runs the test once for each change that `run` makes, with that one failing. `run` returns whether
-// it finished, and has to make fewer changes than `limit`.
-fn fail_each_change<E>(limit: Int, run: fn() -> Bool fails E) {
-  number = each(0..limit)
-  has_finished = fail_change(number, run) == true
-  if number == limit - 1 { expect has_finished }  // So no change was left out.
-}
-
-// Has the disk fail at some point in `work`, unless that ends first.
-fn cut_short<R: Owned, E>(edit rng: random.Rng, work: fn() -> R fails E) {
-  _ = fail_change(rng.below(40), work)
-}
-
-// Each run begins with no docs.
-fn try_random_runs<E>(seed: u32, try_run: fn(edit random.Rng) fails E, count: Int = 10) {
-  var rng = random.new(seed)
-  for _ in 0..count {
-    try_run(edit rng)
-    clear_docs()
-  }
-}
-
-fn is_unfinished() -> Bool { docs().exists(journal.file_name) }
 
 fn try_run_by_several_users(edit rng: random.Rng, has_default_acl: Bool) {
   users = [0, 1001, 1002]
@@ -853,8 +576,9 @@ fn try_run_with_changed_rights(edit rng: random.Rng) {
 
   var changed = Map<Text, Rights>()
   for path in folders() {
-    is_old = FileInfo.get_attribute(docs().subfolder(path).handle, age_attribute) is :ok(_)
-    if is_old and inodes.get(path) == some(docs().stat(path)?.inode) and rng.below(2) == 0 {
+    if is_old_folder(path)
+        and inodes.get(path) == some(docs().stat(path)?.inode)
+        and rng.below(2) == 0 {
       mode = [0o700, 0o2700, 0o750, 0o777][rng.below(4)]
       changed[path] = Rights { mode, user: 1001 + rng.below(2), group: 1001 }
       set_rights(path, changed[path])
@@ -871,13 +595,6 @@ fn try_run_with_changed_rights(edit rng: random.Rng) {
 
 test "a recovery takes back no change to a folder that it finds at its path" (seed: u32) {
   try_random_runs(seed, try_run_with_changed_rights, count: 20)
-}
-
-fn overlap(a: Str, b: Str) -> Bool { "{a}/".starts_with("{b}/") or b.starts_with("{a}/") }
-
-// Gives each file a row, so that the journal has it wherever it is.
-fn all_listed(files: Str) -> List<Text> {
-  files.words().map(word => if word.has('>') { Text(word) } else { "{word}>{word}" })
 }
 
 // While a run is stopped, someone removes some files, edits others in place, and makes new ones
@@ -956,7 +673,7 @@ fn Rights.lets_in(self, person: Person) -> Bool {
 }
 
 // Each file, by its contents, with each user who can reach it.
-type Reach = Set<(Text, Int)>
+pub type Reach = Set<(Text, Int)>
 
 fn reach_now() -> Reach {
   top = rights_of("")
@@ -990,7 +707,7 @@ fn Watcher.look(edit self) {
   @seen.add_all(reach_now() catch e { panic("{e}") })
 }
 
-Watcher is FileControl {
+pub Watcher is FileControl {
   fn rename_new_in(
     edit self,
     from_folder: system.OpenFile,
@@ -1035,8 +752,6 @@ Watcher is FileControl {
     set_attribute,
     clone_file
 }
-
-const private = Rights { mode: 0o700, user: 1001, group: 1001 }
 
 const pay_stays =
   "hr/manuals/1>public/manuals/1 hr/manuals/2>public/manuals/2 hr/manuals/3>public/manuals/3 "
@@ -1085,37 +800,6 @@ test "a folder isn't opened up until a private file has left it for good" {
   expect reach_now().filter(((file, _)) => file == "hr/pay").keys() == []
 }
 
-// Makes the files in folders that let in different people, and always the same for one seed.
-fn make_guarded_files(files: Str, seed: Int) {
-  kinds = [
-    private,
-    Rights { mode: 0o750, user: 1001, group: 1001 },
-    Rights { mode: 0o2750, user: 1001, group: 1002 },
-    Rights { mode: 0o770, user: 1002, group: 1001 },
-    Rights { mode: 0o705, user: 1001, group: 1001 },
-    Rights { mode: 0o754, user: 1001, group: 1003 },
-    Rights { mode: 0o711, user: 1001, group: 1001 },
-    Rights { mode: 0o755, user: 1001, group: 1001, acl: "posix" },
-    on_windows,
-  ]
-
-  var rng = random.new(seed)
-  Fs.default_umask = 0o022
-  make_files(files)
-  Fs.default_umask = [0o022, 0o022, 0o027][rng.below(3)]
-  few = List.filled_by(1 + rng.below(3), _ => kinds[rng.below(kinds.size)])
-  for path in folders().sorted() {
-    if rng.below(2) == 0 { set_rights(path, few[rng.below(few.size)]) }
-  }
-
-  if rng.below(8) == 0 { set_rights("", kinds[1]) }
-}
-
-fn clear_docs() {
-  act_as(0)
-  io.remove_tree("docs")
-}
-
 // Who could reach each file's new path, by the folders above it that exist now. A resume may not
 // put the same folder at a wholly new path as the first run would have, so those can't be told yet.
 fn reach_of_new_paths(files: Str) -> Reach {
@@ -1141,7 +825,7 @@ fn remake_old_folders(files: Str) {
 fn reach_after_power_cut<R: Owned, E>(edit rng: random.Rng, work: fn() -> R fails E) -> Reach {
   io.sync_tree("docs")
   Disk.power_loss_after = rng.below(40)
-  { _ = work() } catch _ {}
+  _ = some(work()) catch _ { none }
   Disk.restart(rng.below(1000))
   reach_now()
 }
@@ -1289,17 +973,6 @@ test "a user who can't make a new folder as apply chose leaves the resume to roo
   expect recover_as(0, :onward) == "" and rights_of("new") == shared_with_us
 }
 
-// The root's path is empty.
-fn all_rights() -> Map<Text, Rights> { Map.of(folders() + [""], path => (path, rights_of(path))) }
-
-fn accesses_of(rights: Map<Text, Rights>) -> plain_rules.Folders {
-  Map.of_pairs(rights.map((path, had) => {
-    acls = "{had.acl else ""}/{had.windows_acl else ""}"
-    acl: access.Acl = if acls == "/" { :absent } else { :present(crc.crc32(0, acls)) }
-    (path, Access { mode: had.mode, user: had.user, group: had.group, acl })
-  }))
-}
-
 fn try_run_that_warns(edit rng: random.Rng) {
   files = samples.random_crowds(edit rng)
   make_guarded_files(files, rng.below(1 << 30))
@@ -1308,9 +981,7 @@ fn try_run_that_warns(edit rng: random.Rng) {
   expect apply_as(0, files)
 
   var after = all_rights()
-  after.retain((path, _) => {
-    before.has(path) or FileInfo.get_attribute(folder_at(path).handle, age_attribute) is :ok(_)
-  })
+  after.retain((path, _) => { before.has(path) or is_old_folder(path) })
 
   lost = plain_rules.unlocked(plain_rules.moves_in(files), accesses_of(before), accesses_of(after))
   counts = Stderr.bytes.utf8_lossy().words().filter_map(word => word.to_int())
@@ -1742,10 +1413,7 @@ fn locks_brought(files: Str, seed: Int) -> Map<Text, Rights> {
   var brought = all_rights()
   accesses = accesses_of(brought)
   brought.retain((path, _) => {
-    path != ""
-      and not before.has(path)
-      and not accesses[path].is_open()
-      and FileInfo.get_attribute(folder_at(path).handle, age_attribute) is :ok(_)
+    path != "" and not before.has(path) and not accesses[path].is_open() and is_old_folder(path)
   })
 
   clear_docs()

@@ -107,6 +107,14 @@ pub fn random_crowds(edit rng: random.Rng) -> Text {
   more
 }
 
+// Gives each file a row, so that the journal has it wherever it is.
+pub fn all_listed(files: Str) -> List<Text> {
+  files.words().map(word => if word.has('>') { Text(word) } else { "{word}>{word}" })
+}
+
+// Whether the paths are the same, or one is inside the other.
+pub fn overlap(a: Str, b: Str) -> Bool { "{a}/".starts_with("{b}/") or b.starts_with("{a}/") }
+
 fn beside(path: Str, name: Str) -> Text {
   if path.cut_last('/') is (folder, some(_)) { "{folder}/{name}" } else { name }
 }
