@@ -4,9 +4,8 @@ import crc
 import file_details
 import io
 import random
-import system
 import tasks
-import unix { FileControl, FileInfo }
+import unix { FileControl }
 import ./access { Access, Operator }
 import ./commands
 import ./direction { Direction }
@@ -28,6 +27,9 @@ import ./tests/helpers/runs {
 import ./tests/helpers/sample_rights {
   accesses_of, foreign, is_beyond, make_guarded_files, on_windows, private, set_default_acl,
   shared_with_us,
+}
+import ./tests/helpers/watcher {
+  Reach, Watcher, reach_after_power_cut, reach_now, reach_of_new_paths,
 }
 
 with commands
@@ -652,237 +654,6 @@ test "whatever was done meanwhile, each old file gets to its end and each new on
   try_random_runs(seed, try_meddled_run, count: 20)
 }
 
-// Someone other than root and user 1001, who run the program.
-data Person { user: Int, group: Int }
-
-const people: List<Person> = [
-  Person { user: 1002, group: 1002 },
-  Person { user: 1003, group: 1001 },
-  Person { user: 1004, group: 1002 },
-  Person { user: 1005, group: 1003 },
-  Person { user: 1006, group: 1006 },
-]
-
-// Each ACL shuts out some people, by chance.
-fn Rights.lets_in(self, person: Person) -> Bool {
-  bit = if person.user == @user { 0o100 } else if person.group == @group { 0o010 } else { 0o001 }
-  (@mode & bit) != 0
-    and [@acl, @windows_acl].all(
-      acl => acl is not some(text) or crc.crc32(0, "{text} {person.user}") % 3 != 0
-    )
-}
-
-// Each file, by its contents, with each user who can reach it.
-pub type Reach = Set<(Text, Int)>
-
-fn reach_now() -> Reach {
-  top = rights_of("")
-  var rights = Map<Text, Rights>(), reach = Reach()
-  for full_path, contents in copy Fs.files {
-    path = full_path.strip_prefix("docs/") else panic("{full_path} is outside docs")
-    if journal.is_reserved(path) { continue }
-
-    var admitted = people.filter(person => top.lets_in(person))
-    for at, byte in path.bytes {
-      if byte != '/' { continue }
-      if not rights.has(path[..at]) { rights[path[..at]] = rights_of(path[..at]) }
-      admitted.retain(person => rights[path[..at]].lets_in(person))
-    }
-
-    reach.extend(admitted.map(person => (contents.utf8_lossy(), person.user)))
-  }
-
-  reach
-}
-
-// Notes who can reach what after each change that could matter, and each rename.
-type Watcher { seen: Reach = Set(), renames: List<(Text, Text)> = [] }
-
-fn path_in(folder: system.OpenFile, name: [u8]) -> Text {
-  :ok(path) = FileInfo.real_path_of(folder) else panic("a folder has no path")
-  "{path}/{name.utf8_lossy()}".trim_prefix("/here/docs/")
-}
-
-fn Watcher.look(edit self) {
-  @seen.add_all(reach_now() catch e { panic("{e}") })
-}
-
-pub Watcher is FileControl {
-  fn rename_new_in(
-    edit self,
-    from_folder: system.OpenFile,
-    from: [u8],
-    to_folder: system.OpenFile,
-    to: [u8],
-  ) -> FileControl.rename_new_in {
-    outcome = FileControl.rename_new_in(from_folder, from, to_folder, to)
-    if outcome is :done {
-      @renames.push((path_in(from_folder, from), path_in(to_folder, to)))
-    }
-
-    @look()
-    outcome
-  }
-
-  fn chmod_in(edit self, at: system.OpenFile, name: [u8], mode: Int) -> FileControl.chmod_in {
-    @look()  // The owner has just been set.
-    outcome = FileControl.chmod_in(at, name, mode)
-    @look()
-    outcome
-  }
-
-  forward reopen,
-    check_write_access_in,
-    open_append,
-    append,
-    set_crash_log,
-    set_crash_file,
-    make_pipe_in,
-    remove_in,
-    remove_folder_in,
-    swap_in,
-    link_in,
-    symlink_in,
-    any_link_in,
-    chown_in,
-    set_times_in,
-    flock,
-    sync_filesystem,
-    send_to_drive,
-    set_attribute,
-    clone_file
-}
-
-const pay_stays =
-  "hr/manuals/1>public/manuals/1 hr/manuals/2>public/manuals/2 hr/manuals/3>public/manuals/3 "
-    + "hr/manuals/4>public/manuals/4 hr/manuals/5>public/manuals/5 public/index hr/manuals/pay"
-
-const pay_moves = "public/m/1>hr/m/1 public/m/2>hr/m/2 public/m/3>hr/m/3 public/m/4>hr/m/4 "
-  + "public/m/5>hr/m/5 public/index hr/pay>hr/m/pay"
-
-test "a private file doesn't pass through a public folder" {
-  files = each(pay_stays, pay_moves)
-  make_files(files)
-  set_rights("hr", private)
-  var watcher = Watcher {}
-  with FileControl = edit watcher { expect apply_as(0, files) }
-  expect watcher.seen.filter(((file, _)) => file.ends_with("pay")).keys() == []
-  expect are_in_place(files, has_moved: true)
-}
-
-test "an undo doesn't put a private file back in a public folder that has taken its old one's path" {
-  files = "hr/pay>safe/pay safe/x y/1>z/1 z/2"
-  make_files(files)
-  for path in ["hr", "safe"] { set_rights(path, private) }
-  stop_at("z/1", 0, files)
-  docs().make_folders("hr")
-  var watcher = Watcher {}
-  with FileControl = edit watcher { expect recover_as(0, :back) == "" }
-  expect watcher.seen.filter(((file, _)) => file.ends_with("pay")).keys() == []
-  expect are_in_place(files, has_moved: false) and rights_of("hr") == private
-}
-
-test "a folder isn't opened up until a private file has left it for good" {
-  files = "team/1>one hr/pay>hr/old-pay hr/x y/1>z/1 z/2"
-  make_files(files)
-  set_rights("hr", private)
-  stop_at("z/1", 0, files)
-
-  // It's as if a private folder were passing through the path of the public one.
-  docs().make_folders("team", mode: 0o700)
-  docs().rename_new("hr/old-pay", "team/old-pay")
-  io.sync_tree("docs")
-  changes = each(0..25)
-  Disk.power_loss_after = changes
-  has_finished = (recover_as(0, :back) == "") catch _ { false }
-  if changes == 24 { expect has_finished }  // So no change was left out.
-  Disk.restart(each(0..10))
-  expect reach_now().filter(((file, _)) => file == "hr/pay").keys() == []
-}
-
-// Who could reach each file's new path, by the folders above it that exist now. A resume may not
-// put the same folder at a wholly new path as the first run would have, so those can't be told yet.
-fn reach_of_new_paths(files: Str) -> Reach {
-  existing = folders().map(path => ("{path}/", rights_of(path))) + [(Text(""), rights_of(""))]
-  Set.of(files.words().list().flat_map(word => {
-    (from, to) = word.cut('>')
-    above = existing.filter(((prefix, _)) => (to else from).starts_with(prefix))
-    admitted = people.filter(person => above.all(((_, rights)) => rights.lets_in(person)))
-    admitted.map(person => (Text(from), person.user))
-  }))
-}
-
-// Someone makes the folders again that listed files have left, for all to use.
-fn remake_old_folders(files: Str) {
-  for word in files.words() {
-    (from, some(_)) = word.cut('>') else continue
-    (folder, some(_)) = from.cut_last('/') else continue
-    docs().make_folders(folder) catch io.Error { reason: :exists | :not_folder, .. } {}
-  }
-}
-
-// Runs `work` and cuts the power, at some point in it or else afterwards.
-fn reach_after_power_cut<R: Owned, E>(edit rng: random.Rng, work: fn() -> R fails E) -> Reach {
-  io.sync_tree("docs")
-  Disk.power_loss_after = rng.below(40)
-  _ = some(work()) catch _ { none }
-  Disk.restart(rng.below(1000))
-  reach_now()
-}
-
-fn try_watched_run(edit rng: random.Rng) {
-  (files, seed) = (samples.random_crowds(edit rng), rng.below(1 << 30))
-  user = [0, 1001][rng.below(2)]
-  make_guarded_files(files, seed)
-  at_first = reach_now()
-  var watcher = Watcher {}
-  with FileControl = edit watcher { expect apply_as(user, files) }
-  allowed = reach_now().union(at_first)
-  expect (files, watcher.seen.difference(allowed).keys()) == (files, [])
-
-  clear_docs()
-  make_guarded_files(files, seed)
-  after_cut = reach_after_power_cut(edit rng, () => apply_as(user, files))
-  expect (files, after_cut.difference(allowed).keys()) == (files, [])
-}
-
-fn try_watched_recovery(edit rng: random.Rng) {
-  files = samples.random_crowds(edit rng)
-  user = [0, 1001][rng.below(2)]
-  (first, last) = (Direction.all[rng.below(2)], Direction.all[rng.below(2)])
-  make_guarded_files(files, rng.below(1 << 30))
-  allowed = reach_now().union(reach_of_new_paths(files))
-  cut_short(edit rng, () => apply_as(user, files))
-  if not is_unfinished() { return }
-
-  if rng.below(2) == 0 { remake_old_folders(files) }
-  var watcher = Watcher {}
-  if rng.below(2) == 0 {
-    with FileControl = edit watcher { cut_short(edit rng, () => recover_as(user, first)) }
-  }
-
-  if is_unfinished() and rng.below(3) == 0 {
-    watcher.seen.add_all(reach_after_power_cut(edit rng, () => recover_as(0, last)))
-  } else if is_unfinished() {
-    with FileControl = edit watcher { _ = recover_as(0, last) }
-    expect are_in_place(files, has_moved: last is :onward)
-  }
-
-  expect (files, watcher.seen.difference(allowed).keys()) == (files, [])
-}
-
-test "wherever a run stops, only those who can reach a file's old path or its new one can reach it" (
-  seed: u32,
-) {
-  set_time_limit(120s)
-  try_random_runs(seed, try_watched_run)
-}
-
-test "the same goes for wherever a resume or an undo stops" (seed: u32) {
-  set_time_limit(120s)
-  try_random_runs(seed, try_watched_recovery)
-}
-
 fn beyond_user(folder: Str, needed: Str) -> Text {
   "the new folder \"{folder}\" needs {needed}, which this user can't give"
     + " (you can make it yourself first)"
@@ -1132,16 +903,6 @@ test "with --keep-access, new folders end as chosen and let nobody new in, where
 ) {
   set_time_limit(120s)
   try_random_runs(seed, try_run_that_keeps_access)
-}
-
-// Where the renames have taken what began at this path.
-fn Watcher.trace(self, first: Str) -> Text {
-  var path = Text(first)
-  for (from, to) in @renames {
-    if "{path}/".starts_with("{from}/") { path = to + path[from.size..] }
-  }
-
-  path
 }
 
 // A name in a folder, wherever that folder goes.
