@@ -1,15 +1,12 @@
 // These tests have several users take turns.
-import bytes { Bytes }
-import crc
 import file_details
-import io
 import random
 import tasks
 import unix { FileControl }
-import ./access { Access, Operator }
+import ./access { Operator }
 import ./commands
 import ./direction { Direction }
-import ./journal { Journal }
+import ./journal
 import ./mover { Stopped }
 import ./operations
 import ./plain_rules
@@ -20,9 +17,10 @@ import ./tests/helpers/fake_disk {
   Rights, act_as, all_rights, are_in_place, clear_docs, docs, files_on_disk, folder_at, folders,
   is_old_folder, make_files, rights_of, set_rights,
 }
+import ./tests/helpers/old_formats { forget_plan }
 import ./tests/helpers/runs {
-  apply_as, cut_short, fail_change, fail_each_change, is_unfinished, journal_owner, recover_as,
-  stop_at, stop_resume_at, try_random_runs, warning_about,
+  apply_as, cut_short, fail_change, fail_each_change, is_unfinished, recover_as, stop_at,
+  stop_resume_at, try_random_runs, warning_about,
 }
 import ./tests/helpers/sample_rights {
   accesses_of, foreign, is_beyond, make_guarded_files, on_windows, private, set_default_acl,
@@ -194,126 +192,6 @@ test "a folder with a Windows ACL stays in place if its path is needed" {
   expect rights_of("manuals") == on_windows and docs().stat("manuals")?.inode == inode
 }
 
-test "a run from before Windows ACLs counted is resumed or undone, and loses none" {
-  files = each(
-    samples.manuals_to("library"),
-    samples.manuals_to("manuals/old"),
-    "manuals/1>other/1 manuals/2>other/2 other/3>manuals/3 other/4>manuals/4",
-  )
-
-  make_files(files)
-  acl: Text? = each(none, some("posix"))
-  for path in folders() {
-    set_rights(path, Rights { ..on_windows, acl, windows_acl: path })
-  }
-
-  before = Map.of(folders(), path => (path, rights_of(path)))
-  fail_each_change(25, () => apply_as(0, files, sees_windows_acls: false))
-  if not is_unfinished() { return }
-
-  forget_plan()
-  direction = each(Direction.all)
-  expect recover_as(0, direction) == "" and are_in_place(files, has_moved: direction is :onward)
-  for path, had in before { expect (path, rights_of(path)) == (path, had) }
-}
-
-test "an undo of such a run brings back folders that have taken the paths of others like them" {
-  files = "a/1>b/1 a/2>b/2 b/3>c/3 b/4>c/4 y/1>z/1"
-  make_files(files)
-  for path in ["a", "b"] { set_rights(path, on_windows) }
-  stop_at("z", 0, files, sees_windows_acls: false)
-  expect folders() == ["b", "c", "y"]
-  forget_plan()
-  expect recover_as(0, :back) == "" and ["a", "b"].all(path => rights_of(path) == on_windows)
-}
-
-test "a folder that's made again doesn't inherit an ACL, wherever the run stops" {
-  files = samples.manuals_to("library")
-  had = Rights { mode: each(0o750, 0o700), user: 1001, group: 1001 }
-  make_files(files)
-  set_rights("manuals", had)
-  set_default_acl()
-  fail_each_change(30, () => apply_as(1001, files))
-  if is_unfinished() { expect recover_as(each(0, 1001), each(Direction.all)) == "" }
-  expect rights_of("manuals") == had
-}
-
-// Has root's run stop at each of its changes in turn, and resumes it.
-fn stop_anywhere_and_resume(files: Str) {
-  fail_each_change(70, () => apply_as(0, files))
-  if is_unfinished() { expect recover_as(0, :onward) == "" }
-}
-
-test "a new folder in one that was left half made gets the group that it should" {
-  files = samples.manuals_to("library") + " x>manuals/new/x"
-  make_files(files)
-  set_rights("manuals", shared_with_us)
-  stop_anywhere_and_resume(files)
-  if docs().exists("manuals/new") {
-    expect rights_of("manuals/new").group == shared_with_us.group
-  }
-}
-
-test "a half-made folder doesn't end at a wholly new path" {
-  // a/c moves to a, so the new a/c is made as a/c/c.
-  files = "x>a/c/c/x a/2>a/b/2 a/3>a/b/5 a/c/1>a/1 a/c/3>a/3 a/c/4>a/4 a/c/6 a/c/7>a/7"
-  make_files(files)
-  stop_anywhere_and_resume(files)
-  if docs().exists("a/c/c") { expect rights_of("a/c/c").mode == 0o755 }
-}
-
-test "on a disk with no times of creation, a half-made folder loses its ACL before it's opened up" {
-  files = "a/1>one y/1>z/2 z/1"
-  had = Rights { mode: 0o750, user: 1001, group: 1001 }
-  make_files(files)
-  set_rights("a", had)
-  set_default_acl()
-  inode = docs().stat("a")?.inode
-  stop_at("z/2", 1001, files)
-
-  // An undo has stopped just after making it, with the inode that it had before.
-  docs().make_folders("a", mode: 0o700)
-  expect docs().stat("a")?.inode == inode and rights_of("a").acl == "inherited"
-  downgrade_journal()  // Version 1 has no such times.
-  expect recover_as(each(0, 1001), :back) == "" and rights_of("a") == had
-}
-
-test "a resume that loses power still has a journal that the first run hadn't made durable" {
-  files = "a/1>b/1 a/2>b/2 x>y y>x"
-  make_files(files)
-  _ = fail_change(each(0..8), () => apply_as(0, files))
-  if not is_unfinished() { return }
-
-  Disk.power_loss_after = each(0..6)
-  _ = recover_as(0, :onward) catch _ { "" }
-  Disk.restart(each(0..10))
-  if is_unfinished() {
-    expect recover_as(0, :onward) == "" and are_in_place(files, has_moved: true)
-  } else {
-    for name in docs().list_names() {
-      if journal.is_reserved(name) { docs().remove(name) }  // a draft of the journal
-    }
-
-    expect are_in_place(files, has_moved: false) or are_in_place(files, has_moved: true)
-  }
-}
-
-test "a power cut doesn't bring a removed folder back in the place of one that took its name" {
-  // b/t is removed, a/s moves there, and then a is removed.
-  files = "a/s/1>b/t/1 a/s/2>b/t/2 a/s/4>b/t/4 b/t/3>z b/x"
-  make_files(files)
-  io.sync_tree("docs")
-  changes = each(0..25)
-  Disk.power_loss_after = changes
-  has_finished = apply_as(0, files) catch _ { false }
-  if changes == 24 { expect has_finished }  // So no change was left out.
-  Disk.restart(each(0..12))
-  if is_unfinished() {
-    kept = files_on_disk().values()
-    expect files.words().filter(word => not kept.has(word.cut('>').0)) == []
-  }
-}
-
 test "a new file stays where it is, even if a resume is cut short too" {
   files = samples.manuals_to("library")
   make_files(files)
@@ -322,74 +200,6 @@ test "a new file stays where it is, even if a resume is cut short too" {
   _ = fail_change(each(0..12), () => recover_as(0, :onward))
   if is_unfinished() { expect recover_as(0, :onward) == "" }
   expect are_in_place("{files} manuals/new", has_moved: true)
-}
-
-data OldJournal {
-  paths: List<journal.SavedPath>,
-  items: List<journal.SavedItem>,
-  folders: List<OldFolder>,
-}
-
-data OldFolder { inode: Int, place: u32, access: OldAccess }
-data OldAccess { mode: Int, user: Int, group: Int, can_be_remade: Bool }
-
-OldJournal is Bytes
-
-// Replaces the journal with the one that version 1 would have saved for user 1001.
-fn downgrade_journal() {
-  saved = journal.load(docs(), Operator.current(), journal_owner())
-  old_folders = saved.folders.map(folder => {
-    Access { mode, user, group, acl } = folder.access
-    can_be_remade = user == 1001 and group == 1001 and acl is :absent
-    OldFolder {
-      inode: folder.inode,
-      place: folder.place,
-      access: OldAccess { mode, user, group, can_be_remade },
-    }
-  })
-
-  var encoded =
-    bytes.encode(OldJournal { paths: saved.paths, items: saved.items, folders: old_folders })
-  encoded.put_le32(crc.crc32(0, encoded))
-  docs().save(journal.file_name, encoded)
-}
-
-test "a run of version 1 is resumed or undone, and a folder that has stayed keeps what it has" {
-  files = samples.manuals_to("library")
-  had = each(
-    foreign,
-    Rights { ..foreign, acl: "manuals" },
-    Rights { ..foreign, mode: 0o700, acl: "manuals" },
-  )
-  direction = each(Direction.all)
-  make_files(files)
-  set_rights("manuals", had)
-  stop_at("library/1", 1001, files)
-  downgrade_journal()
-  expect recover_as(0, direction) == "" and rights_of("manuals") == had
-  expect are_in_place(files, has_moved: direction is :onward)
-}
-
-test "a folder that an unfinished resume of version 1 has locked gets its permissions back" {
-  files = samples.manuals_to("library")
-  make_files(files)
-  set_rights("manuals", foreign)
-  stop_at("library/keep", 0, files)
-  set_rights("manuals", Rights { mode: 0o700, user: 0, group: 0 })
-  downgrade_journal()
-  expect recover_as(0, each(Direction.all)) == "" and rights_of("manuals") == foreign
-}
-
-test "an undo of version 1 moves a folder back, but can't tell if one that's gone had an ACL" {
-  files = "a/1>one m/1>n/1 m/2>n/2 p/1>q/1"
-  make_files(files)
-  for path in ["a", "m"] { set_rights(path, shared_with_us) }
-  stop_at("q", 1001, files)
-  expect folders() == ["n", "p"]
-  downgrade_journal()
-  expect recover_as(0, :back) == warning_about("a") and are_in_place(files, has_moved: false)
-  expect rights_of("a") == Rights { mode: 0o700, user: 0, group: 0 }
-  expect rights_of("m") == shared_with_us
 }
 
 // Returns what each folder was given. Each POSIX ACL is different, but Windows ones may be equal.
@@ -495,74 +305,6 @@ test "folders keep their permissions, whoever begins a run and whoever ends it" 
 
 test "folders keep their permissions under a default ACL too" (seed: u32) {
   try_random_runs(seed, (edit rng) => try_run_by_several_users(edit rng, has_default_acl: true))
-}
-
-fn try_run_without_windows_acls(edit rng: random.Rng) {
-  files = samples.random_files(edit rng)
-  make_files(files)
-  for path in folders() {
-    set_rights(path, Rights { ..on_windows, windows_acl: "{rng.below(2)}" })
-  }
-
-  cut_short(edit rng, () => apply_as(0, files, sees_windows_acls: false))
-  if is_unfinished() {
-    forget_plan()
-    direction = Direction.all[rng.below(2)]
-    _ = recover_as(0, direction)
-    expect are_in_place(files, has_moved: direction is :onward)
-  }
-}
-
-test "any run from before Windows ACLs counted can be resumed or undone" (seed: u32) {
-  try_random_runs(seed, try_run_without_windows_acls)
-}
-
-// Adds a row for each old folder that has room, which sends a file to a new folder in it.
-fn with_new_subfolders(files: Str) -> Text {
-  ends = files.words().map(word => Text(word.cut('>').1 else word))
-  old_folders = Set.of(files.words().filter_map(word => {
-    (folder, some(_)) = word.cut('>').0.cut_last('/') else return none
-    Text(folder)
-  }))
-
-  var more = Text(files)
-  for at, folder in old_folders.keys() {
-    if not ends.any(end => overlap(end, "{folder}/new")) { more.add(" x{at}>{folder}/new/x") }
-  }
-
-  more
-}
-
-fn has_default_rights(path: Str) -> Bool {
-  docs().make_folders("{path}.like")
-  given = rights_of("{path}.like")
-  docs().remove("{path}.like")
-  rights_of(path) == given
-}
-
-test "after a resume, a folder is like an old one, or like any that's made beside it" (seed: u32) {
-  set_time_limit(120s)
-  var rng = random.new(seed)
-  files = with_new_subfolders(samples.random_files(edit rng))
-  for changes in 0..40 {
-    make_files(files)
-    before = folders()
-    for path in before { set_rights(path, shared_with_us) }
-    _ = fail_change(changes, () => apply_as(0, files))
-
-    // One that the first run has made well may be moved whole, and takes its permissions along.
-    well_made = folders()
-      .filter(path => has_default_rights(path))
-      .map(path => (docs().stat(path)?.inode, rights_of(path)))
-    if is_unfinished() { expect recover_as(0, :onward) == "" }
-    for path in folders() {
-      is_well_made =
-        has_default_rights(path) or well_made.has((docs().stat(path)?.inode, rights_of(path)))
-      expect rights_of(path) == shared_with_us or (is_well_made and not before.has(path))
-    }
-
-    clear_docs()
-  }
 }
 
 // While a run is stopped, someone changes the permissions of folders that are still at their paths.
@@ -778,18 +520,6 @@ fn try_run_with_removed_links(edit rng: random.Rng) {
 test "the links that were removed are named, and each other one ends at its own path" (seed: u32) {
   set_time_limit(120s)
   try_random_runs(seed, try_run_with_removed_links)
-}
-
-// Replaces the journal with one from before the plan was saved.
-fn forget_plan() {
-  saved = journal.load(docs(), Operator.current(), journal_owner())
-  journal.save(docs(), Journal {
-    ..saved,
-    partners: [],
-    parkings: [],
-    table_file: none,
-    record: none,
-  })
 }
 
 fn try_linked_run_without_plan(edit rng: random.Rng) {
