@@ -23,20 +23,74 @@ def contents(root):
     return found
 
 
+def read(path):
+    with open(path, "rb") as file:
+        return file.read()
+
+
+def permissions(path):
+    details = os.stat(path)
+    acls = {name: os.getxattr(path, name) for name in os.listxattr(path) if "acl" in name}
+    return details.st_mode & 0o7777, details.st_uid, details.st_gid, acls
+
+
+def set_acl(folder, kind, user, rights):
+    """Returns the ACL, or None if the file system has no ACLs."""
+    anyone = 0xFFFFFFFF
+    entries = [(1, 7, anyone), (2, rights, user), (4, 5, anyone), (16, 5, anyone), (32, 5, anyone)]
+    acl = struct.pack("<I", 2) + b"".join(struct.pack("<HHI", *entry) for entry in entries)
+    try:
+        os.setxattr(folder, f"system.posix_acl_{kind}", acl)
+    except OSError as error:
+        if error.errno != errno.EOPNOTSUPP:
+            raise
+        print("skipped a case, since this file system has no ACLs")
+        return None
+    return acl
+
+
+def deny_by_acl(folder, user):
+    return set_acl(folder, "access", user, 0)
+
+
+def has_times_of_creation(path):
+    return subprocess.check_output(["stat", "--format=%W", path]).strip() != b"0"
+
+
+def regroup(*arguments, table=None, **options):
+    """Runs the program, with `table` on its standard input. Its outputs are read as text."""
+    options = {"stdout": subprocess.PIPE, "stderr": subprocess.PIPE} | options
+    outcome = subprocess.run([os.environ["PROGRAM"], *arguments], input=table, **options)
+    outcome.stdout, outcome.stderr = (outcome.stdout or b"").decode(), outcome.stderr.decode()
+    return outcome
+
+
+def succeed(*arguments, **options):
+    outcome = regroup(*arguments, **options)
+    assert outcome.returncode == 0, outcome
+    return outcome
+
+
+def with_full_output(*arguments, **options):
+    """Returns the exit code of a command that can't print its report."""
+    with open("/dev/full", "w") as full:
+        return regroup(*arguments, stdout=full, **options).returncode
+
+
 def apply(root, moves, *options, umask=-1):
     """Carries out the moves, and returns the report's counts."""
     table = b"".join(old + b"\0" + new + b"\0" for old, new in moves.items())
-    command = [os.environ["PROGRAM"], "apply", "--null", root, "-", *options]
-    report = subprocess.run(command, input=table, stdout=subprocess.PIPE, check=True, umask=umask).stdout
-    return {name.strip(): int(n) for name, n in (l.split(": ") for l in report.decode().splitlines())}
+    report = succeed("apply", "--null", root, "-", *options, table=table, umask=umask).stdout
+    return {name.strip(): int(n) for name, n in (l.split(": ") for l in report.splitlines())}
 
 
 def apply_but_stop(root, moves):
     """Leaves a run unfinished, with every file moved."""
     table = b"".join(old + b"\t" + new + b"\n" for old, new in moves.items())
-    with open("/dev/full", "w") as full:
-        command = [os.environ["PROGRAM"], "apply", root, "-"]
-        assert subprocess.run(command, input=table, stdout=full, stderr=subprocess.DEVNULL).returncode == 3
+    assert with_full_output("apply", root, "-", table=table) == 3
+
+
+# Names and paths
 
 
 def test_any_bytes_can_be_a_name():
@@ -56,23 +110,7 @@ def test_paths_can_be_longer_than_path_max():
     assert os.listdir(b"deep") == [b"b"]
 
 
-def deny_by_acl(folder, user):
-    return set_acl(folder, "access", user, 0)
-
-
-def set_acl(folder, kind, user, rights):
-    """Returns the ACL, or None if the file system has no ACLs."""
-    anyone = 0xFFFFFFFF
-    entries = [(1, 7, anyone), (2, rights, user), (4, 5, anyone), (16, 5, anyone), (32, 5, anyone)]
-    acl = struct.pack("<I", 2) + b"".join(struct.pack("<HHI", *entry) for entry in entries)
-    try:
-        os.setxattr(folder, f"system.posix_acl_{kind}", acl)
-    except OSError as error:
-        if error.errno != errno.EOPNOTSUPP:
-            raise
-        print("skipped a case, since this file system has no ACLs")
-        return None
-    return acl
+# ACLs
 
 
 def test_a_folder_with_an_acl_stays_if_its_path_is_needed():
@@ -116,20 +154,13 @@ def test_an_undo_gives_no_folder_the_acl_of_another():
     # With these gone, the folder that was a has more in common with b.
     for name in "123":
         os.remove(f"undo/c/{name}")
-    command = [os.environ["PROGRAM"], "undo", "undo", "--skip-missing"]
-    warnings = subprocess.run(command, capture_output=True, text=True, check=True).stderr
+    warnings = succeed("undo", "undo", "--skip-missing").stderr
     assert [line for line in warnings.splitlines() if "permissions" in line] == [
         'regroup: "b" couldn\'t be given its old permissions'
     ]
     assert os.getxattr("undo/a", "system.posix_acl_access") == acl
     assert "system.posix_acl_access" not in os.listxattr("undo/b")
     assert os.stat("undo/b").st_mode & 0o777 == 0o700
-
-
-def permissions(path):
-    details = os.stat(path)
-    acls = {name: os.getxattr(path, name) for name in os.listxattr(path) if "acl" in name}
-    return details.st_mode & 0o7777, details.st_uid, details.st_gid, acls
 
 
 def test_a_folder_that_is_made_again_inherits_no_acl():
@@ -159,9 +190,12 @@ def test_a_folder_that_an_undo_makes_again_inherits_no_acl():
 
     apply_but_stop("remade", moves)
     assert permissions("remade/.regroup-journal")[0] == 0o600
-    subprocess.run([os.environ["PROGRAM"], "undo", "remade"], capture_output=True, check=True)
+    succeed("undo", "remade")
     assert permissions("remade/plain") == before
     assert permissions("remade/guarded") == (0o700, *before[1:])
+
+
+# --keep-access
 
 
 def test_a_new_folder_gets_just_what_was_chosen_for_it():
@@ -185,14 +219,12 @@ def test_a_new_folder_that_would_need_an_acl_is_refused():
     if deny_by_acl("needy/a", 1234) is None:
         return
 
-    command = [os.environ["PROGRAM"], "apply", "needy", "-", "--keep-access"]
-    outcome = subprocess.run(command, input="a/1\tb/1\n", capture_output=True, text=True)
+    outcome = regroup("apply", "needy", "-", "--keep-access", table=b"a/1\tb/1\n")
     assert outcome.returncode == 1 and '"b" needs an ACL' in outcome.stderr
     assert os.listdir("needy") == ["a"]
 
 
-def has_times_of_creation(path):
-    return subprocess.check_output(["stat", "--format=%W", path]).strip() != b"0"
+# Inodes that are reused during a stop
 
 
 def test_an_undo_tells_a_replaced_file_from_one_that_was_edited_in_place():
@@ -208,8 +240,7 @@ def test_an_undo_tells_a_replaced_file_from_one_that_was_edited_in_place():
     with open("edited/new/3/index", "ab") as file:
         file.write(b" and more")
 
-    command = [os.environ["PROGRAM"], "undo", "edited", "--skip-missing"]
-    subprocess.run(command, capture_output=True, check=True)
+    succeed("undo", "edited", "--skip-missing")
     expected = {b"new/%d/index" % i: b"new/%d/draft" % i for i in range(3)}
     if has_times_of_creation("edited"):
         expected[b"old/3/index"] = b"old/3/index and more"
@@ -232,15 +263,12 @@ def test_an_undo_tells_a_new_folder_or_link_from_the_one_that_had_its_inode():
     os.mkdir("kinds/empty")
     os.remove("kinds/a/link")
     os.symlink("new", "kinds/link")
-    command = [os.environ["PROGRAM"], "undo", "kinds", "--skip-missing"]
-    warnings = subprocess.run(command, capture_output=True, text=True, check=True).stderr
+    warnings = succeed("undo", "kinds", "--skip-missing").stderr
     assert sorted(line.split('"')[1] for line in warnings.splitlines()) == ["a/empty", "a/link"]
     assert sorted(os.listdir("kinds")) == ["a", "b", "empty", "link"]
 
 
-def read(path):
-    with open(path, "rb") as file:
-        return file.read()
+# --record
 
 
 def test_a_new_record_has_the_default_permissions_and_an_old_one_keeps_its_own():
@@ -253,14 +281,13 @@ def test_a_new_record_has_the_default_permissions_and_an_old_one_keeps_its_own()
     assert read("-") == b'move "a" to "\\xe5\\x0a"\nmove "\\xe5\\x0a" to "b"\n'
 
 
-def test_a_record_can_be_a_pipe_or_a_device():
+def test_a_record_can_be_a_device_or_standard_output():
     make_files(b"piped", [b"a", b"c"])
-    command = [os.environ["PROGRAM"], "apply", "piped", "-", "--record", "/dev/full"]
-    outcome = subprocess.run(command, input="a\tb\nc\td\n", capture_output=True, text=True)
+    outcome = regroup("apply", "piped", "-", "--record", "/dev/full", table=b"a\tb\nc\td\n")
     assert outcome.returncode == 3 and 'record move "a" to "b"' in outcome.stderr
 
-    command = [os.environ["PROGRAM"], "resume", "piped", "--record", "/dev/stdout"]
-    assert subprocess.check_output(command).startswith(b'move "c" to "d"\nfiles with a new path: 1\n')
+    printed = succeed("resume", "piped", "--record", "/dev/stdout").stdout
+    assert printed.startswith('move "c" to "d"\nfiles with a new path: 1\n')
 
 
 def test_a_swap_that_stops_at_a_full_record_is_undone():
@@ -268,9 +295,6 @@ def test_a_swap_that_stops_at_a_full_record_is_undone():
     before = contents(b"swap")
     with open("swap.tsv", "wb") as table:
         table.write(b"\xef\xbb\xbf./a/1\tb/1\r\n\r\na/2\tb/2\r\nb/3\ta/3\r\nb/4\ta/4")
-
-    def regroup(*arguments):
-        return subprocess.run([os.environ["PROGRAM"], *arguments], capture_output=True, text=True)
 
     planned = regroup("plan", "swap", "swap.tsv").stdout
     assert planned.startswith('park "a" as ".regroup-parked-1"\n')
@@ -300,9 +324,8 @@ def test_a_record_below_the_root_is_recognized_under_any_name():
     os.symlink(b"\xe4/closed/keep", "soft")
     os.link(b"\xe4/closed/keep", "hard")
     for name in [b"soft", b"hard", b"\xe4/\xe5/log", os.path.abspath(b"\xe4/\xf6")]:
-        command = [os.environ["PROGRAM"], "apply", "linked-root", "-", "--record", name]
-        outcome = subprocess.run(command, input=b"\xe5/a\t\xf6/a\n", capture_output=True)
-        assert outcome.returncode == 2 and b"can't be the record" in outcome.stderr
+        outcome = regroup("apply", "linked-root", "-", "--record", name, table=b"\xe5/a\t\xf6/a\n")
+        assert outcome.returncode == 2 and "can't be the record" in outcome.stderr
         assert contents(b"\xe4") == before
 
     apply("linked-root", {b"\xe5/a": b"\xf6/a"}, "--record", b"\xe4/log")
@@ -328,11 +351,10 @@ def test_a_record_is_not_reached_by_a_link_that_leads_out_of_the_root():
         (f"{top}/docs/sub", "..", "../../docs"),
     ]:
         for rest, link in ways:
-            command = [os.environ["PROGRAM"], "apply", root, "-", "--record", f"{start}/{rest}"]
-            options = {"cwd": folder, "env": {"PWD": folder}, "capture_output": True, "text": True}
-            outcome = subprocess.run(command, input="a\tb\n", **options)
+            options = {"table": b"a\tb\n", "cwd": folder, "env": {"PWD": folder}}
+            outcome = regroup("apply", root, "-", "--record", f"{start}/{rest}", **options)
             why = f'can\'t be the record, since the link "{link}" leads out of the root\n'
-            assert outcome.returncode == 2 and outcome.stderr.endswith(why), (command, outcome.stderr)
+            assert outcome.returncode == 2 and outcome.stderr.endswith(why), outcome
             assert outcome.stderr.count("\n") == 1 and read("linked/outside/log") == b"outside/log"
 
     # A link that ends below the root is followed, however it gets there.
@@ -349,8 +371,7 @@ def test_the_record_is_not_a_table_on_standard_input():
     for name, mode, start in [("-", "rb", 0), ("/dev/stdin", "rb", 0), ("-", "rb", 1), ("-", "r+b", 0)]:
         with open("fed.tsv", mode) as table:
             table.seek(start)
-            command = [os.environ["PROGRAM"], "apply", "fed", name, "--record", "fed.tsv"]
-            assert subprocess.run(command, stdin=table, capture_output=True).returncode == 2
+            assert regroup("apply", "fed", name, "--record", "fed.tsv", stdin=table).returncode == 2
     assert read("fed.tsv") == b"\na\tb\n" and os.listdir("fed") == ["a"]
 
 
@@ -360,9 +381,7 @@ def test_recoveries_share_a_record_that_one_of_them_made_but_no_older_file():
     apply_but_stop("shared", {b"a": b"b"})
 
     def recover(command, name):
-        with open("/dev/full", "w") as full:
-            arguments = [os.environ["PROGRAM"], command, "shared", "--record", f"shared/{name}"]
-            return subprocess.run(arguments, stdout=full, stderr=subprocess.DEVNULL).returncode
+        return with_full_output(command, "shared", "--record", f"shared/{name}")
 
     for name in ["other/log", "log"] if has_times_of_creation("shared") else ["log"]:
         assert recover("undo", name) == recover("resume", name) == 3
