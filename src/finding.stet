@@ -145,11 +145,8 @@ fn spare_names(
   missing: [SavedItem],
 ) -> List<Place> {
   incomplete = Set.of(missing.map(item => item.inode))
-  candidates.filter_map(((place, inode)) => if moves.has(place) or incomplete.has(inode) {
-    none
-  } else {
-    some(place)
-  })
+  spare = candidates.filter(((place, inode)) => not moves.has(place) and not incomplete.has(inode))
+  spare.map(((place, _)) => place)
 }
 
 fn newcomers_in(found: Survey, moves: Map<Place, Place>) -> Set<Place> {

@@ -4,7 +4,7 @@
 // **Version 1** has no ACLs, but only whether its user could remake each folder, and no times of
 // creation. `Journal.upgrade` takes a folder that couldn't be remade to have an unknown ACL, unless
 // the run had to leave it in place. Nobody can remake such a folder, and `Requirement.accepts` lets
-// no other take its path. A private folder is known by `is_folder_of_version_1`.
+// no other take its path. A private folder is known by `passes_for_old_folder`.
 //
 // **No stamps.** An item is known by its inode and its name alone (`unstamped_inodes`).
 //
@@ -26,8 +26,9 @@ import ./requirement { Requirements }
 import ./tree { Place, Tree, root }
 
 // Whether a folder with the old one's inode is that one, if no time of creation says so. Version 1
-// leaves out the ACL of a folder that stays, so an ACL only counts if the journal has one.
-pub fn is_folder_of_version_1(saved: Access, now: Access) -> Bool {
+// leaves out the ACL of a folder that stays. An upgraded journal looks like any other, so for all
+// of them, an ACL only counts if one was saved.
+pub fn passes_for_old_folder(saved: Access, now: Access) -> Bool {
   saved.acl is not :present(_) and now.is_like(saved)
 }
 

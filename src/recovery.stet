@@ -10,7 +10,7 @@ import ./older_journals
 import ./quoting { quoted }
 import ./requirement { Requirement, Requirements }
 import ./rows { Refusal }
-import ./tree { Place, Tree, root }
+import ./tree { Place, Tree }
 
 // Whatever has appeared since the run began stays where it is. It can't travel with its folder and
 // be put back, since the journal wouldn't know where it belongs if this run stopped too.

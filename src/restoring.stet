@@ -55,8 +55,7 @@ pub fn restore_access(top: io.Folder, layout: Layout, direction: Direction, oper
       :leave => {}
       :leave_and_warn(warning) => io.print_error("regroup: {quoted(path)} {warning}")
       :give_access => {
-        // Otherwise a power cut could bring a private file back into a folder that's been opened
-        // up.
+        // Otherwise a power cut could bring a private file back into an opened folder.
         if not replace(edit has_synced, true) { mover.sync(top, layout) }
         required.access.give_to(top, path)
       }
@@ -81,9 +80,5 @@ fn occupant_of(top: io.Folder, path: Str, required: Requirement) -> Occupant {
   }
 
   now = access.of_folder(opened)
-  if older_journals.is_folder_of_version_1(required.access, now) {
-    :old_folder
-  } else {
-    :other(now)
-  }
+  if older_journals.passes_for_old_folder(required.access, now) { :old_folder } else { :other(now) }
 }

@@ -13,9 +13,7 @@ import ../helpers/runs {
   apply_as, cut_short, fail_change, is_unfinished, recover_as, stop_at, try_random_runs,
   warning_about,
 }
-import ../helpers/sample_rights {
-  foreign, is_beyond, on_windows, private, set_default_acl, shared_with_us,
-}
+import ../helpers/sample_rights { foreign, is_beyond, on_windows, set_default_acl, shared_with_us }
 
 with commands
 
