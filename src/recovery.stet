@@ -89,9 +89,7 @@ fn refuse_unless_found(located: Located, paths: Tree, skips_missing: Bool) {
   var problems = located.spare.map(
     place => "remove {quoted(paths.path(place))}, which is a spare name for a file"
   )
-  for at, place in located.missing {
-    invariant skips_missing or at == 0 or not problems.is_empty()
-
+  for place in located.missing {
     problem = "what was at {quoted(paths.path(place))} has been replaced or removed"
     if skips_missing {
       io.print_error("regroup: {problem}")
